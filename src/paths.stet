@@ -1,0 +1,62 @@
+// The paths of a paper's files, such as "figures/knot.pdf". They are keys in a table, and never
+// name anything on the server's disk.
+
+pub const max_path_bytes = 1_000
+const max_name_bytes = 200
+
+// Each file has exactly one such path, since it can't contain ".", ".." or an empty name.
+pub type FilePath = Text where is_path(it), "isn't a usable path"
+
+// These mean something to TeX, or can't be in a file's name on the editor's computer.
+const unusable = ascii_set(`\{}%#~$^"*?:<>|`)
+
+// Returns whether the text has only characters that a path may have.
+pub fn is_literal(text: Str) -> Bool {
+  text.find_in(unusable) is none
+    and not text.char_list().any(c => c.is_unsafe_to_print())
+    and not text.bytes.any(byte => byte < ' ')
+}
+
+// Returns whether a file or a folder can have this name.
+pub fn is_name(name: Str) -> Bool {
+  1 <= name.size <= max_name_bytes
+    and name != "."
+    and name != ".."
+    and not name.has('/')
+    and name == name.trim()
+    and is_literal(name)
+}
+
+pub fn is_path(path: Str) -> Bool {
+  path.size <= max_path_bytes and path.split('/').all(name => is_name(name))
+}
+
+// The path's last name.
+pub fn name_of(path: Str) -> Str { path.cut_last('/').1 else path }
+
+// The folder that the path is in, which is "" at the top.
+pub fn folder_of(path: Str) -> Str {
+  (folder, name) = path.cut_last('/')
+  if name is none { "" } else { folder }
+}
+
+// Splits "knot.v2.pdf" into "knot.v2" and ".pdf". A name without a dot has the extension "".
+pub fn split_extension(name: Str) -> (Str, Str) {
+  stem = if name.has('.') { name.cut_last('.').0 } else { name }
+  (stem, name[stem.size..])
+}
+
+// Follows `relative` from `folder`. Returns none if it's absolute, or leaves the paper.
+pub fn resolve(folder: Str, relative: Str) -> Text? {
+  if relative.starts_with("/") { return none }
+  var names = List<Str>()
+  for name in folder.split('/').list() + relative.split('/').list() {
+    match name {
+      "" | "." => {}
+      ".." => _ = try names.pop()
+      else => names.push(name)
+    }
+  }
+
+  names.join("/")
+}
