@@ -1,0 +1,129 @@
+// Finds the comments and commands in TeX source. It works on bytes, since older papers aren't
+// UTF-8.
+
+pub data Span { start: Size, end: Size } where start <= end
+
+// A comment's span is the text after its percent sign, and a command's is the name after its
+// backslash.
+pub type Token = comment(Span) | command(Span)
+
+pub const line_ends = ascii_set("\r\n")
+const token_starts = ascii_set(`\%`)
+const letters = ascii_set_where(byte => byte.is_letter())
+const brace_or_line_end = ascii_set("\{}\r\n")
+const bracket_or_line_end = ascii_set("[]\r\n")
+
+// Passes over text that's printed as it is, where a percent sign or a backslash means nothing. Such
+// text counts only if it's closed, so that a stray \verb can't hide the comments that follow it.
+pub type Scanner {
+  text: [u8],
+  at: Size,
+  environments: List<Text>,  // The verbatim environments that may still have an \end.
+  listing: Span?,            // The body of one whose first line is being read.
+}
+
+pub fn Scanner.new(text: [u8], verbatim: [Text]) -> Scanner {
+  Scanner { text, at: 0, environments: verbatim.map(name => "{name}*") + verbatim, listing: none }
+}
+
+pub fn Scanner.next(edit self) -> Token? {
+  var mark = @at + @text[@at..].find_in_or_end(token_starts)
+  if @listing is some(body) and mark >= body.start {
+    mark = body.end + @text[body.end..].find_in_or_end(token_starts)
+    @listing = none
+  }
+
+  start = mark + 1
+  if try @text.get(mark) == '%' {
+    @at = line_end(@text, start)
+    return :comment(Span { start, end: @at })
+  }
+
+  // A name is a run of letters, or else one other character, as in \% and \\.
+  end = max(@text.skip(start, letters), min(start + 1, @text.size))
+  @at = end
+  if @text[start..end] == "begin" {
+    @begin_environment()
+  } else if inline_verbatim_end(@text, @text[start..end], end) is some(after) {
+    @at = after
+  }
+
+  :command(Span { start, end })
+}
+
+fn Scanner.begin_environment(edit self) {
+  open = @text.skip(@at, " ")
+  after = group_end(@text, open) else return
+  name = @text[open + 1..after - 1]
+  known = @environments.find_where(each_name => each_name.bytes == name) else return
+  if @listing is not none { return }
+  size = @text[after..].find_bytes(concat([`\end{`, name, "}"])) else {
+    _ = @environments.swap_remove(known)
+    return
+  }
+
+  // LaTeX's own environment prints the rest of its first line. The others have options there, which
+  // a comment may follow.
+  end = after + size
+  body = Span { start: line_end(@text[..end], after), end }
+  if name == "verbatim" or name == "verbatim*" or body.start == end {
+    @at = end
+  } else {
+    @listing = body
+  }
+}
+
+// Returns where a command's argument ends, if it's one that is printed as it is.
+fn inline_verbatim_end(text: [u8], command: [u8], at: Size) -> Size? {
+  match command {
+    "verb" => delimited_end(text, if text.get(at) == '*' { at + 1 } else { at })
+    "url" | "nolinkurl" | "href" | "path" =>
+      group_end(text, text.skip(after_options(text, at), " "))
+    "lstinline" => code_end(text, after_options(text, at))
+    "mintinline" => code_end(text, try group_end(text, after_options(text, at)))
+    else => none
+  }
+}
+
+fn code_end(text: [u8], at: Size) -> Size? {
+  if text.get(at) == '{' { group_end(text, at) } else { delimited_end(text, at) }
+}
+
+// The end of |…| on one line. A space or a brace after \verb means that it's being defined or
+// named.
+fn delimited_end(text: [u8], at: Size) -> Size? {
+  delimiter = try text.get(at)
+  if delimiter.is_space() or delimiter == '}' { return none }
+  stop = at + 1 + try text[at + 1..].find_where(byte => byte == delimiter or line_ends.has(byte))
+  if text[stop] == delimiter { stop + 1 } else { none }
+}
+
+// The end of {…} on one line, with no braces inside.
+fn group_end(text: [u8], at: Size) -> Size? {
+  if text.get(at) != '{' { return none }
+  stop = at + 1 + try text[at + 1..].find_in(brace_or_line_end)
+  if text[stop] == '}' { stop + 1 } else { none }
+}
+
+fn after_options(text: [u8], at: Size) -> Size {
+  if text.get(at) != '[' { return at }
+  stop = at + 1 + text[at + 1..].find_in_or_end(bracket_or_line_end)
+  if text.get(stop) == ']' { stop + 1 } else { at }
+}
+
+pub fn line_end(text: [u8], from: Size) -> Size { from + text[from..].find_in_or_end(line_ends) }
+
+// Removes what each comment says. Its percent sign stays, because that also swallows the end of the
+// line, so removing it would print a space or start a paragraph. Lines keep their numbers.
+pub fn strip_comments(text: [u8], verbatim: [Text]) -> List<u8> {
+  var scanner = Scanner(text, verbatim), stripped = List<u8>(), copied = 0
+  while scanner.next() is some(token) {
+    if token is :comment(comment) {
+      stripped.extend(text[copied..comment.start])
+      copied = comment.end
+    }
+  }
+
+  stripped.extend(text[copied..])
+  stripped
+}

@@ -1,0 +1,104 @@
+fn stripped(text: Str) -> Text {
+  strip_comments(text, ["verbatim", "lstlisting"]).utf8_lossy()
+}
+
+test "a comment loses its words, and keeps its percent sign and its line" {
+  expect stripped("a % wrong?\n%% ask Bo\nb%c") == "a %\n%\nb%"
+}
+
+test "a comment ends at any kind of line end" {
+  end = each("\n", "\r\n", "\r")
+  expect stripped("a%x{end}b%y\\{end}c") == "a%{end}b%{end}c"
+}
+
+test "a percent sign is escaped by an odd number of backslashes" {
+  expect stripped(`5\% of \\% x`) == `5\% of \\%`
+  expect stripped(`\\\% of \\\\% x`) == `\\\% of \\\\%`
+}
+
+test "a percent sign that's printed as it is stays, and a comment after it goes" {
+  printed = each(
+    `\verb|5% a|`,
+    `\verb*+%\+`,
+    `\verb%a%`,
+    `\url{http://a/b%20c}`,
+    `\href {http://a/b%20c}{link}`,
+    `\lstinline[style=c]!a % b!`,
+    `\lstinline{a % b}`,
+    `\mintinline{c}{a % b}`,
+    "\\begin\{verbatim}% a\n% b\n\\end\{verbatim}",
+    "\\begin \{verbatim*}\n% b \\end\{verbatim} % c\n\\end\{verbatim*}",
+    "\\begin\{lstlisting}[language=C]\na % b\n\\end\{lstlisting}",
+    `\begin{lstlisting}a % b\end{lstlisting}`,
+  )
+
+  expect stripped("{printed} % secret") == "{printed} %"
+}
+
+test "a comment on a listing's first line is stripped" {
+  expect stripped("\\begin\{lstlisting}[a] % secret\n% b\n\\end\{lstlisting}")
+    == "\\begin\{lstlisting}[a] %\n% b\n\\end\{lstlisting}"
+}
+
+test "verbatim text that isn't closed hides no comment" {
+  opening =
+    each(`\verb|a`, `\url{a`, `\begin{verbatim}`, `\begin{lstlisting}`, `\let\v\verb`, `{\verb}`)
+  expect stripped("{opening} % secret\n| } % secret") == "{opening} %\n| } %"
+}
+
+test "a comment can't open verbatim text" {
+  expect stripped("% \\begin\{verbatim}\n% secret\n% \\end\{verbatim}") == "%\n%\n%"
+}
+
+test "text that isn't UTF-8 is kept" {
+  expect strip_comments([0xe9, '%', 0xe9, '\n', '\\'], []) == [0xe9, '%', '\n', '\\']
+}
+
+table Piece     | text: Str {
+  percent       | "%"
+  backslash     | `\`
+  newline       | "\n"
+  return_key    | "\r"
+  word          | "a"
+  space         | " "
+  bar           | "|"
+  open          | `{`
+  close         | "}"
+  open_bracket  | "["
+  close_bracket | "]"
+  verb          | `\verb`
+  url           | `\url`
+  inline_code   | `\lstinline`
+  begin_plain   | `\begin{verbatim}`
+  end_plain     | `\end{verbatim}`
+  begin_listing | `\begin{lstlisting}`
+  end_listing   | `\end{lstlisting}`
+}
+
+test "stripping only cuts lines short at a percent sign, and leaves nothing to strip" (
+  pieces: List<Piece>,
+) {
+  text = pieces.map(piece => piece.text).join("")
+  once = stripped(text)
+  (before, after) = (text.split_in(line_ends), once.split_in(line_ends))
+  expect before.size == after.size
+  for i, line in after {
+    expect line == before[i] or (before[i].starts_with(line) and line.ends_with("%"))
+  }
+
+  expect stripped(once) == once
+}
+
+test "without verbatim text, it agrees with a plain version" (pieces: List<Piece>) {
+  text = pieces.filter(piece => piece.text.size == 1).map(piece => piece.text).join("")
+  var expected = List<u8>(), is_escaped = false, is_comment = false
+  for byte in text.bytes {
+    if byte == '\n' or byte == '\r' { is_comment = false }
+    if is_comment { continue }
+    expected.push(byte)
+    is_comment = byte == '%' and not is_escaped
+    is_escaped = byte == '\\' and not is_escaped
+  }
+
+  expect stripped(text).bytes == expected
+}
