@@ -9,7 +9,7 @@ pub type Token = comment(Span) | command(Span)
 
 pub const line_ends = ascii_set("\r\n")
 const token_starts = ascii_set(`\%`)
-const letters = ascii_set_where(byte => byte.is_letter())
+pub const letters = ascii_set_where(byte => byte.is_letter())
 const brace_or_line_end = ascii_set("\{}\r\n")
 const bracket_or_line_end = ascii_set("[]\r\n")
 

@@ -1,0 +1,107 @@
+// Finds where a TeX file names other files. The file's comments have to be stripped first.
+import ./paper_settings { Settings }
+import ./tex { Span }
+
+// One path, as it's written. If the argument can't be read, the span has a character that no path
+// may have, so the reference is reported and not silently dropped.
+pub data Reference { command: Size, span: Span, line: Size }  // `command` indexes the settings'.
+
+pub data TooMany {}
+
+const blanks = ascii_set(" \t\r\n%")  // A percent sign is all that's left of a comment.
+const braces = ascii_set(`{}`)
+const word_ends = ascii_set(" \t\r\n%\\\{}~")
+
+// Returns the references in the order of the text. Fails if there are more than `limit`.
+pub fn find(text: [u8], settings: Settings, limit: Int) -> List<Reference> {
+  var scanner = tex.Scanner(text, settings.verbatim), found = List<Reference>()
+  var read_until = 0, line = 1, counted = 0
+  while scanner.next() is some(token) {
+    :command(name) = token else continue
+    if name.start <= read_until { continue }
+    if is_definition(text[name.start..name.end]) {
+      // The next command is the one that's being defined, and isn't being used.
+      read_until = text.skip(name.end, ascii_set(" *")) + 1
+      continue
+    }
+
+    command = settings.find_command(text[name.start..name.end]) else continue
+    argument = argument_of(text, name, settings) else continue
+    read_until = argument.end
+    line += text[counted..name.start].count(byte => byte == '\n')
+    counted = name.start
+    each_path(text, argument, settings.commands[command].takes_list, span => {
+      if found.size >= limit { fail TooMany {} }
+      found.push(Reference { command, span, line })
+    })
+  }
+
+  found
+}
+
+fn is_definition(name: [u8]) -> Bool {
+  name is "def" | "gdef" | "edef" | "xdef" | "let" | "newcommand" | "renewcommand"
+    | "providecommand" | "DeclareRobustCommand"
+}
+
+// Returns what's inside the braces of a command such as \name*[options]{…}. A command with no
+// braces after it is only being mentioned, except for plain TeX's \input name.
+fn argument_of(text: [u8], name: Span, settings: Settings) -> Span? {
+  var at = text.skip(name.end, blanks)
+  if text.get(at) == '*' { at = text.skip(at + 1, blanks) }
+  while text.get(at) == '[' {
+    end = options_end(text, at, settings) else return Span { start: name.start - 1, end: at + 1 }
+    at = text.skip(end, blanks)
+  }
+
+  if text.get(at) != '{' {
+    return if text[name.start..name.end] == "input" { word_after(text, name.end) } else { none }
+  }
+
+  stop = at + 1 + text[at + 1..].find_in_or_end(braces)
+  match text.get(stop) {
+    some('}') => Span { start: at + 1, end: stop }
+    some(_) => Span { start: at + 1, end: stop + 1 }
+    none => Span { start: at, end: at + 1 }
+  }
+}
+
+// Returns none if the options never end, or if they hold a reference of their own.
+fn options_end(text: [u8], open: Size, settings: Settings) -> Size? {
+  var at = open + 1, depth = 0
+  loop {
+    byte = try text.get(at)
+    at += 1
+    match byte {
+      ']' if depth == 0 => return at
+      '{' => depth += 1
+      '}' => depth -= 1
+      '\\' => {
+        end = text.skip(at, tex.letters)
+        if settings.find_command(text[at..end]) is not none { return none }
+        at = max(end, at + 1)
+      }
+      else => {}
+    }
+  }
+}
+
+fn word_after(text: [u8], from: Size) -> Span? {
+  start = text.skip(from, ascii_set(" \t"))
+  first = try text.get(start)
+  if blanks.has(first) or first is '}' | '@' { return none }  // \input@path is another command.
+  Span { start, end: start + 1 + text[start + 1..].find_in_or_end(word_ends) }
+}
+
+// Visits each path in an argument, without the blanks around it. A list may have empty places.
+fn each_path(text: [u8], argument: Span, takes_list: Bool, visit: fn(Span) fails TooMany) {
+  var start = argument.start
+  while start <= argument.end {
+    rest = text[start..argument.end]
+    part = if takes_list { rest.cut(',').0 } else { rest }
+    path_start = start + part.skip(0, blanks)
+    path = Span { start: path_start, end: path_start + part.trim_chars(blanks).size }
+    if path.start < path.end or not takes_list { visit(path) }
+    start += part.size + 1
+  }
+}

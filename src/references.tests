@@ -1,0 +1,99 @@
+fn written(source: Str) -> List<Text> {
+  text = tex.strip_comments(source, Settings {}.verbatim)
+  find(text, Settings {}, 100).map(found => text[found.span.start..found.span.end].utf8_lossy())
+}
+
+test "the configured commands are found, with their lines" {
+  text = "\\input\{a}\\section\{b}\n\n\\includegraphics\{c/d}\\inputenc\{e}"
+  expect written(text) == ["a", "c/d"]
+  expect find(text, Settings {}, 100).map(found => found.line) == [1, 3]
+  expect find(text, Settings { commands: [] }, 100).is_empty()
+}
+
+test "a star, options, blanks and comments may come before the path" {
+  expect written(
+    each(
+      `\includegraphics*[width=.5\textwidth]{a b}`,
+      `\includegraphics [0,0] [alt={[0,1]}, x=\]] { a b }`,
+      "\\includegraphics% why ]\n [x=1, % y]\n]%\n  \{% \{old}\n a b% c\n}",
+    )
+  ) == ["a b"]
+}
+
+test "only a list is split at commas" {
+  expect written("\\usepackage\{a, b/c,% d,\n e,}\\input\{f,g}\\includeonly\{}")
+    == ["a", "b/c", "e", "f,g"]
+}
+
+test "comments, verbatim text and escaped backslashes hold no references" {
+  expect written(
+    each(
+      `% \input{a}`,
+      `\\% \input{a}`,
+      `\verb|\input{a}|`,
+      `\begin{verbatim}\input{a}\end{verbatim}`,
+      `\\input{a}`,
+    )
+  ).is_empty()
+
+  expect written(`5\% \\\input{a}`) == ["a"]
+}
+
+test "a command that's being defined or mentioned isn't a reference" {
+  expect written(
+    each(
+      `\renewcommand{\input}[1]{a}`,
+      `\renewcommand*\input[1]{a}`,
+      `\def\bibliography{a}`,
+      "\\let\\old\\input\nText",
+      `\input@path{{a/}}`,
+    )
+  ).is_empty()
+
+  expect written(`\def\a{\input{b}}\newcommand{\c}{\input{d}}`) == ["b", "d"]
+}
+
+test "plain TeX's input needs no braces" {
+  expect written("\\input a/b c\n\{\\input d}\\input e\\input f%") == ["a/b", "d", "e", "f"]
+}
+
+test "an argument that can't be read is still a reference" {
+  expect written(`\input{\folder/a}\input{#1}\input\name`) == [`\folder/a`, "#1", `\name`]
+  expect written(`\includegraphics{{a.b}.pdf}`) == [`{`]
+  expect written(`\input{a`) == [`{`]
+  expect written(`\includegraphics[a{b}`) == [`\includegraphics[`]
+  expect written(`\includegraphics[\input{a}]{b}`) == [`\includegraphics[`, "a"]
+}
+
+test "the search stops at its limit" {
+  expect find(`\usepackage{a,b}\input{c}`, Settings {}, 3).size == 3
+  expect find(`\usepackage{a,b}\input{c}`, Settings {}, 2) fails TooMany {}
+}
+
+const pieces = [
+  `\input`,
+  `\usepackage`,
+  `\def`,
+  `\`,
+  `{`,
+  "}",
+  "[",
+  "]",
+  "*",
+  ",",
+  " ",
+  "%",
+  "\n",
+  "a",
+]
+
+type Piece = Int where 0 <= it < 14
+
+test "references are in order, and never overlap" (chosen: List<Piece>) {
+  text = tex.strip_comments(chosen.map(piece => pieces[piece]).join(""), [])
+  var end = 0
+  for found in find(text, Settings {}, text.size) {
+    expect end <= found.span.start and found.span.end <= text.size
+    end = found.span.end
+  }
+}
