@@ -1,0 +1,79 @@
+// Works out which file a written path means.
+import ./paper_settings { Command, Settings }
+import ./paths
+
+pub type Outcome =
+  | file(Text)
+  | left_alone  // It isn't part of the paper, and needn't be.
+  | missing
+  | unreadable  // It's made by a macro, or its braces or brackets can't be followed.
+
+// The files that a paper has.
+pub type Listing { paths: Set<Text>, names: Set<Text> }
+
+pub fn Listing.new(all: [Text]) -> Listing {
+  Listing { paths: Set.of(all), names: Set.of(all.map(path => copy paths.name_of(path))) }
+}
+
+// Looks up what `command` names in the file at `from`.
+pub fn Listing.look_up(
+  self,
+  settings: Settings,
+  command: Command,
+  from: Str,
+  written: Str,
+) -> Outcome {
+  claim if result is :file(path) { @paths.has(path) }
+
+  if candidates(settings, command, from, written).first_where(path => @paths.has(path))
+      is some(path) {
+    return :file(path)
+  }
+
+  if settings.external.any(path => path == written) { return :left_alone }
+  if not paths.is_literal(written) { return :unreadable }
+
+  // If the paper has a file of that name somewhere else, that's probably the one that was meant.
+  is_installed = command.may_be_installed
+    and paths.is_name(written)
+    and not file_names(command, written).any(name => @names.has(name))
+  if is_installed { :left_alone } else { :missing }
+}
+
+// The paths to try, in order. TeX runs in the main file's folder, so that's the first place to
+// look.
+fn candidates(settings: Settings, command: Command, from: Str, written: Str) -> List<Text> {
+  var found = List<Text>()
+  if written.size > paths.max_path_bytes or not paths.is_literal(written) { return found }
+  name = paths.name_of(written)
+  if not paths.is_name(name) { return found }
+
+  var starts: List<Text> = [paths.folder_of(settings.main)]
+  for start in command.folders { starts.push_unique(start) }
+  starts.push_unique(paths.folder_of(from))
+  names = file_names(command, name)
+  for start in starts {
+    folder = paths.resolve(start, written[..written.size - name.size]) else continue
+    for each_name in names {
+      found.push(if folder == "" { each_name } else { "{folder}/{each_name}" })
+    }
+  }
+
+  found
+}
+
+// The names that a file may have, in the order that they're tried, when `command` is given `name`.
+pub fn file_names(command: Command, name: Str) -> List<Text> {
+  if command.extensions.any(extension => name.ends_with(extension)) { return [name] }
+  var names = command.extensions.map(extension => "{name}{extension}")
+  if not command.adds_extension { names.push(name) }
+  names
+}
+
+// What to write in `command`'s braces for a file in the flat folder. The extension is written out
+// wherever TeX allows it, so that knot.png can't be taken for a knot.pdf from another folder.
+pub fn spelling(command: Command, name: Str) -> Text {
+  stem = paths.split_extension(name).0
+  is_enough = command.adds_extension and paths.is_name(stem) and file_names(command, stem) == [name]
+  if is_enough { stem } else { name }
+}
