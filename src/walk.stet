@@ -1,0 +1,141 @@
+// Follows references from the main file, and says what stops a paper from being frozen.
+import json { Json }
+import ./bibtex
+import ./cycles
+import ./lookup { Listing, Outcome }
+import ./paper_settings { Format, Settings }
+import ./references { Reference }
+import ./tex
+
+pub const max_references = 20_000
+
+// A figure's bytes are never read, so only texts come with theirs.
+pub type Content = text(List<u8>) | figure
+pub type Sources = Map<Text, Content>
+
+pub data Link { at: Reference, written: Text, outcome: Outcome }
+
+// A file that the main file leads to. `text` has no comments, and is none if the file wasn't read.
+pub data Reached { path: Text, format: Format, text: List<u8>?, links: List<Link> }
+
+// Returns the main file, and then each file that it leads to, once. Fails if those have more than
+// `max_references` between them.
+pub fn reach(settings: Settings, sources: Sources) -> List<Reached> {
+  require sources.has(settings.main)
+
+  listing = Listing(sources.keys())
+  var files: List<Reached> = [read(settings, sources, listing, settings.main, :tex, max_references)]
+  var room = max_references - files[0].links.size, done = 0
+  while done < files.size {
+    for link in copy files[done].links {
+      :file(path) = link.outcome else continue
+      if files.any(file => file.path == path) { continue }
+      file = read(settings, sources, listing, path, settings.commands[link.at.command].format, room)
+      room -= file.links.size
+      files.push(file)
+    }
+
+    done += 1
+  }
+
+  files
+}
+
+fn read(
+  settings: Settings,
+  sources: Sources,
+  listing: Listing,
+  path: Str,
+  format: Format,
+  room: Int,
+) -> Reached {
+  :text(original) = sources[path] else return Reached { path, format, text: none, links: [] }
+  match format {
+    :raw => Reached { path, format, text: none, links: [] }
+    :bibtex => Reached { path, format, text: bibtex.strip_comments(original), links: [] }
+    :tex => {
+      text = tex.strip_comments(original, settings.verbatim)
+      links = links_in(settings, listing, path, text, room)
+      Reached { path, format, text, links }
+    }
+  }
+}
+
+pub fn links_in(
+  settings: Settings,
+  listing: Listing,
+  path: Str,
+  text: [u8],
+  room: Int,
+) -> List<Link> {
+  references.find(text, settings, room).map(at => {
+    written = text[at.span.start..at.span.end].utf8_lossy()
+    outcome = listing.look_up(settings, settings.commands[at.command], path, written)
+    Link { at, written, outcome }
+  })
+}
+
+pub table ProblemKind | advice: Str {
+  missing             | "Upload this file, or list its path under external in the settings."
+  unreadable          | "Write this path out in braces, or list it under external in the settings."
+  circular            | "These files include one another in a circle."
+  not_text            | "This command reads text, but the file is a figure."
+  used_two_ways       | "Commands of two formats name this file, and one copy can't serve both."
+  too_many_references | "A submission can have at most 20,000 references."
+  not_rewritable      | "This file would be read differently once its paths were rewritten."
+}
+
+// `line` and `written` are there if a reference is at fault. In a `circle`, each file includes the
+// next, and the last includes the first.
+pub data Problem {
+  kind: ProblemKind,
+  file: Text,
+  line: Int? = none,
+  written: Text? = none,
+  circle: List<Text>? = none,
+}
+
+pub Problem is Json
+
+// Returns every reference that can't be followed, and one circle if there are any.
+pub fn problems(settings: Settings, files: [Reached]) -> List<Problem> {
+  var found = List<Problem>()
+  for file in files {
+    for link in file.links {
+      kind = fault_in(settings, files, link) else continue
+      found.push(Problem {
+        kind,
+        file: file.path,
+        line: link.at.line,
+        written: link.written.first_bytes(1_000),
+      })
+    }
+  }
+
+  includes = files.map(file => file.links.filter_map(link => target_of(files, link)))
+  if cycles.find(includes) is some(circle) {
+    paths = circle.map(at => files[at].path)
+    found.push(Problem { kind: :circular, file: paths[0], circle: paths })
+  }
+
+  found
+}
+
+fn fault_in(settings: Settings, files: [Reached], link: Link) -> ProblemKind? {
+  match link.outcome {
+    :left_alone => none
+    :missing => :missing
+    :unreadable => :unreadable
+    :file(_) => {
+      target = files[target_of(files, link) else panic("a linked file wasn't reached")]
+      if target.format != settings.commands[link.at.command].format { return :used_two_ways }
+      if target.format is not :raw and target.text is none { :not_text } else { none }
+    }
+  }
+}
+
+// The position in `files` of the file that a link leads to.
+pub fn target_of(files: [Reached], link: Link) -> Size? {
+  :file(path) = link.outcome else return none
+  files.find_where(file => file.path == path)
+}
