@@ -1,0 +1,48 @@
+// Chooses each file's name in the flat folder.
+import unicode
+import ./paths
+
+// Returns a name for each path. A file keeps its own unless an earlier file has taken it, or it's
+// `reserved`. Then it gets a number, as in knot-2.pdf, which is no other file's own name.
+pub fn assign(files: [Text], reserved: [Text]) -> List<Text> {
+  var taken = Taken {}, names = List<Text>(), last_numbers = Map<Text, Int>()
+  for name in reserved { taken.add(name) }
+  own_names = Set.of(files.map(path => unicode.name_key(paths.name_of(path))))
+  for path in files {
+    own = paths.name_of(path)
+    var name = copy own
+    if taken.clashes_with(name) {
+      edit number = last_numbers.get_or_insert(unicode.name_key(own), 1)
+      while taken.clashes_with(name) or own_names.has(unicode.name_key(name)) {
+        number += 1
+        name = numbered(own, number)
+      }
+    }
+
+    taken.add(name)
+    names.push(name)
+  }
+
+  names
+}
+
+// Shortens the parts of a long name, so that it's still a usable one with its number.
+fn numbered(name: Str, number: Int) -> Text {
+  (stem, extension) = paths.split_extension(name)
+  "{stem.first_bytes(160)}-{number}{extension.first_bytes(20).trim()}"
+}
+
+// Names are compared without case, since many file systems can't keep Knot.pdf beside knot.pdf.
+type Taken { names: Set<Text> = Set(), stems: Set<Text> = Set() }
+
+fn Taken.add(edit self, name: Str) {
+  key = unicode.name_key(name)
+  @stems.add(paths.split_extension(key).0)
+  @names.add(key)
+}
+
+// "macros" also clashes with "macros.tex", because \input{macros} would find the second.
+fn Taken.clashes_with(self, name: Str) -> Bool {
+  key = unicode.name_key(name)
+  @names.has(key) or @stems.has(key) or @names.has(paths.split_extension(key).0)
+}
