@@ -1,24 +1,71 @@
 // The stored data, and the rules that every change to it has to pass.
+import json { Json }
 import server/private_rows { Private }
 import server/saved_state { Tx }
 import server/store
+import ./paper_settings { Settings }
 
 pub type Title = Text where 1 <= it.char_count() <= 300
 
-pub data Paper { title: Title }
+pub data Paper { title: Title, settings: Settings = Settings {} }
 
-pub type State { pub papers: store.Table<Text, Private<Paper>> = store.Table() }
+pub type Role = lead | coauthor | editor
+pub Role is Json
+
+pub data RoleIndexes { member: store.Index<Text>, lead: store.Index<Text> }
+
+pub RoleIndexes is store.Indexes<(Text, Text), Role> {
+  fn add_keys(edit self, key: (Text, Text), role: Role) {
+    @member.add(key.1)
+    if role is :lead { @lead.add(key.1) }
+  }
+}
+
+// Every key begins with a paper's id, which is also the owner of each Private row.
+pub type State {
+  pub papers: store.Table<Text, Private<Paper>> = store.Table(),
+  // by member
+  pub roles: store.Table<(Text, Text), Role, store.InMemory, RoleIndexes> = store.Table(),
+}
+
 pub State is store.Tables
 
 pub const database = saved_state.Database<State>.new()
+
+pub fn State.role(self, paper: Str, member: Str) -> Role? { @roles.get((paper, member)) }
+
+fn State.is_author(self, paper: Str, member: Str) -> Bool {
+  @role(paper, member) is some(:lead | :coauthor)
+}
 
 pub State is saved_state.Stored {
   keeps_members = true
 
   fn rules(before: State, after: State, edit tx: Tx) {
-    State { papers } = after  // A new table won't compile until it's listed here.
+    State { papers, roles } = after  // A new table won't compile until it's listed here.
+    user = tx.user_id
 
-    is_kept = papers.all_changes(before.papers, (id, _, _) => papers.has(id))
-    tx.guard_rule("a paper is never removed", is_kept)
+    authors_edit_papers = papers.all_changes(before.papers, (paper, old_row, new_row) => {
+      new_row is not none and (old_row is none or before.is_author(paper, user))
+    })
+
+    tx.guard_rule("only its authors change a paper, and nobody removes it", authors_edit_papers)
+
+    lead_is_fixed = roles.all_changes(before.roles, ((paper, member), old_role, new_role) => {
+      if new_role is some(:lead) {
+        member == user and not before.papers.has(paper)
+      } else {
+        old_role is not some(:lead)
+      }
+    })
+
+    tx.guard_rule("a paper's lead author is whoever created it", lead_is_fixed)
+
+    led = roles.count_by(it => it.lead, user)
+    tx.guard_rule(
+      "a member leads at most 1,000 papers",
+      led <= 1_000,
+      message: "You lead too many papers.",
+    )
   }
 }

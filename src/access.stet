@@ -1,0 +1,66 @@
+// Who may do what. Handlers look inside rows only through these functions.
+import error
+import server/http
+import server/private_rows { Private, Reader }
+import server/saved_state { Tx }
+import ./state { Paper, Role, State, Title }
+
+pub type Action = see_sources | edit_sources
+
+table may(role: Role, action: Action) -> Bool {
+  :lead or :coauthor | _ => true
+  :editor            | _ => false
+}
+
+// Someone who has a role in one paper.
+pub check Viewer { reader: Reader, pub readonly role: Role }
+
+// A stranger gets 404, as if the paper didn't exist.
+pub fn viewer_for(state: State, caller: http.SignedIn<Text>, paper: Str) -> Viewer {
+  claim if succeeds {
+    result.reader.owner == paper and state.role(paper, caller.id) == result.role
+  }
+
+  role = error.found(state.role(paper, caller.id))
+  Viewer { reader: private_rows.read_as(paper), role }
+}
+
+// The same for whoever a change is made for. It also fails unless they may do `action`.
+pub fn writer_for(state: State, tx: Tx, paper: Str, action: Action) -> Viewer {
+  claim if succeeds {
+    result.reader.owner == paper and state.role(paper, tx.user_id) == result.role
+  }
+
+  role = error.found(state.role(paper, tx.user_id))
+  viewer = Viewer { reader: private_rows.read_as(paper), role }
+  viewer.permit(action)
+  viewer
+}
+
+pub fn Viewer.paper(self) -> Str { @reader.owner }
+
+pub fn Viewer.can(self, action: Action) -> Bool { may(@role, action) }
+
+pub fn Viewer.permit(self, action: Action) {
+  if not @can(action) {
+    fail error.forbidden("Your role in this paper doesn't allow that.", code: "not_allowed")
+  }
+}
+
+fn Viewer.open<T: Copy>(self, row: Private<T>) -> T {
+  row.read(@reader) else panic("a row is stored under another paper's key")
+}
+
+fn stored_paper(state: State, viewer: Viewer) -> Paper {
+  viewer.open(state.papers.get(viewer.paper()) else panic("a role has no paper"))
+}
+
+pub fn title(state: State, viewer: Viewer) -> Title { stored_paper(state, viewer).title }
+
+// The settings name the authors' folders, so an editor gets only the title.
+pub fn paper(state: State, viewer: Viewer) -> Paper {
+  claim if succeeds { viewer.role is not :editor }
+
+  viewer.permit(:see_sources)
+  stored_paper(state, viewer)
+}

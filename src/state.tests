@@ -1,0 +1,39 @@
+// These break each rule in `State.rules` on purpose. The routes never do, so nothing else would
+// notice if one were weakened.
+
+// Returns whether the rules let `user` make this edit. In paper "p", Ann leads, Bo is a coauthor
+// and Ed is an editor.
+fn is_allowed(user: Str, make_edit: fn(edit State)) -> Bool {
+  var before = State {}
+  add_paper(edit before, "p", "ann")
+  before.roles.put(("p", "bo"), :coauthor)
+  before.roles.put(("p", "ed"), :editor)
+  var after = copy before, tx = saved_state.fake_tx(user, Moment.epoch())
+  make_edit(edit after)
+  saved_state.run_rules(before, after, edit tx)
+  tx.broken_rule is none
+}
+
+fn add_paper(edit state: State, paper: Str, lead: Str) {
+  state.papers.put(paper, Private(paper, Paper { title: "Knots" }))
+  state.roles.put((paper, lead), :lead)
+}
+
+test "only its authors change a paper, and nobody removes it" {
+  user = each("ann", "bo", "ed", "stranger")
+  renamed = Private("p", Paper { title: "Links" })
+  expect is_allowed(user, state => state.papers.put("p", renamed)) == (user is "ann" | "bo")
+  expect not is_allowed(user, state => state.papers.remove("p"))
+}
+
+test "a paper's lead author is whoever created it" {
+  expect is_allowed("bo", state => add_paper(edit state, "q", "bo"))
+  expect not is_allowed("bo", state => add_paper(edit state, "q", "ann"))
+  expect not is_allowed(each("ann", "bo"), state => state.roles.put(("p", "bo"), :lead))
+  expect not is_allowed("ann", state => state.roles.remove(("p", "ann")))
+}
+
+test "a member leads at most 1,000 papers" {
+  expect is_allowed("bo", state => for i in 0..1_000 { add_paper(edit state, "{i}", "bo") })
+  expect not is_allowed("bo", state => for i in 0..1_001 { add_paper(edit state, "{i}", "bo") })
+}
