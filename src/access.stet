@@ -5,11 +5,13 @@ import server/private_rows { Private, Reader }
 import server/saved_state { Tx }
 import ./state { Paper, Role, State, Title }
 
-pub type Action = see_sources | edit_sources
+pub type Action = see_sources | edit_sources | see_people | manage_people | leave
 
 table may(role: Role, action: Action) -> Bool {
-  :lead or :coauthor | _ => true
-  :editor            | _ => false
+  :lead     | _      => true
+  :coauthor | :see_sources or :edit_sources or :see_people => true
+  _         | :leave => true
+  _         | _      => false
 }
 
 // Someone who has a role in one paper.

@@ -13,6 +13,7 @@ import server/saved_state
 import ./access
 import ./accounts
 import ./papers
+import ./people
 import ./state { database }
 
 // A paper's rows can be read only for someone who has a role in it.
@@ -21,6 +22,7 @@ claim never uses private_rows.read_as except [access.viewer_for, access.writer_f
 fn add_routes(edit router: http.Router<Text>) {
   accounts.add_routes(edit router)
   papers.add_routes(edit router)
+  people.add_routes(edit router)
   router.health("/healthz", () => true)
 }
 

@@ -1,6 +1,6 @@
 // These tests run the real server on a simulated network, disk and clock.
 import json
-import server/scenarios { TestClient, anonymous, as_user, kill, start }
+import server/scenarios { Reply, TestClient, anonymous, as_user, kill, start }
 
 fn with_server(scenario: fn()) { scenarios.run(main, scenario) }
 
@@ -59,5 +59,55 @@ test "a member's papers are listed in pages, and a stranger finds none of them" 
     expect bo.get("/papers").int_at("papers.size") == 0
     expect bo.get(papers[0]).status() == 404
     expect bo.patch(papers[0], `{"title":"Mine"}`).status() == 404
+  })
+}
+
+fn give_role(by: TestClient, paper: Str, name: Str, role: Str) -> Reply {
+  by.post("{paper}/people", json.object().put("name", name).put("role", role).finish())
+}
+
+// Ann leads the paper, Bo is her coauthor, and Ed is the editor.
+data Team { paper: Text, ann: TestClient, bo: TestClient, ed: TestClient }
+
+fn new_team() -> Team {
+  (ann, bo, ed) = (sign_up("ann"), sign_up("bo"), sign_up("ed"))
+  paper = new_paper(ann)
+  expect give_role(ann, paper, "bo", "coauthor").status() == 200
+  expect give_role(ann, paper, "ed", "editor").status() == 200
+  Team { paper, ann, bo, ed }
+}
+
+test "only the lead author gives roles, and her own stays" with scenarios {
+  with_server(() => {
+    Team { paper, ann, bo, ed } = new_team()
+    expect bo.get("{paper}/people").int_at("people.size") == 3
+    expect give_role(bo, paper, "ed", "coauthor").status() == 403
+    expect give_role(ed, paper, "ed", "coauthor").status() == 403
+    expect give_role(ann, paper, "bo", "lead").status() == 400
+    expect give_role(ann, paper, "ann", "editor").status() == 409
+    expect give_role(ann, paper, "nobody", "editor").status() == 422
+  })
+}
+
+test "an editor sees a paper's title, but not its settings or its people" with scenarios {
+  with_server(() => {
+    Team { paper, ed, .. } = new_team()
+    expect ed.get(paper).text_at("title") == "Knots" and not ed.get(paper).contains("main.tex")
+    expect ed.get("{paper}/people").status() == 403
+    expect ed.patch(paper, `{"title":"Mine"}`).status() == 403
+  })
+}
+
+test "people lose a paper when they're removed or they leave" with scenarios {
+  with_server(() => {
+    Team { paper, ann, bo, ed } = new_team()
+    bo_address = "{paper}/people/{give_role(ann, paper, "bo", "coauthor").text_at("id")}"
+    ed_address = "{paper}/people/{give_role(ann, paper, "ed", "editor").text_at("id")}"
+    expect bo.delete(ed_address).status() == 403
+    expect ann.delete(bo_address).status() == 204 and bo.get(paper).status() == 404
+    expect ed.delete(ed_address).status() == 204 and ed.get(paper).status() == 404
+    expect ann.delete(bo_address).status() == 404
+    expect ann.delete("{paper}/people/{ann.get("{paper}/people").text_at("people.0.id")}").status()
+      == 409
   })
 }

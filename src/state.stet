@@ -61,6 +61,20 @@ pub State is saved_state.Stored {
 
     tx.guard_rule("a paper's lead author is whoever created it", lead_is_fixed)
 
+    lead_picks_people = roles.all_changes(before.roles, ((paper, member), _, new_role) => {
+      after.role(paper, user) is some(:lead) or (member == user and new_role is none)
+    })
+
+    tx.guard_rule("only the lead author gives roles, though anyone may leave", lead_picks_people)
+
+    few_people =
+      roles.all_changes(before.roles, ((paper, _), _, _) => roles.count_under(paper) <= 100)
+    tx.guard_rule(
+      "a paper has at most 100 people",
+      few_people,
+      message: "This paper has too many people.",
+    )
+
     led = roles.count_by(it => it.lead, user)
     tx.guard_rule(
       "a member leads at most 1,000 papers",

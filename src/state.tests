@@ -37,3 +37,14 @@ test "a member leads at most 1,000 papers" {
   expect is_allowed("bo", state => for i in 0..1_000 { add_paper(edit state, "{i}", "bo") })
   expect not is_allowed("bo", state => for i in 0..1_001 { add_paper(edit state, "{i}", "bo") })
 }
+
+test "only the lead author gives roles, though anyone may leave" {
+  user = each("ann", "bo", "ed", "stranger")
+  expect is_allowed(user, state => state.roles.put(("p", "ed"), :coauthor)) == (user == "ann")
+  expect is_allowed(user, state => state.roles.remove(("p", "ed"))) == (user is "ann" | "ed")
+}
+
+test "a paper has at most 100 people" {
+  expect is_allowed("ann", state => for i in 3..100 { state.roles.put(("p", "{i}"), :editor) })
+  expect not is_allowed("ann", state => for i in 3..101 { state.roles.put(("p", "{i}"), :editor) })
+}
