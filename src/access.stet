@@ -1,9 +1,10 @@
 // Who may do what. Handlers look inside rows only through these functions.
 import error
+import server/attachments
 import server/http
 import server/private_rows { Private, Reader }
 import server/saved_state { Tx }
-import ./state { Paper, Role, State, Title }
+import ./state { Paper, Role, State, StoredFile, Title }
 
 pub type Action = see_sources | edit_sources | see_people | manage_people | leave
 
@@ -65,4 +66,26 @@ pub fn paper(state: State, viewer: Viewer) -> Paper {
 
   viewer.permit(:see_sources)
   stored_paper(state, viewer)
+}
+
+// The paper's files, in the order of their paths.
+pub fn sources(state: State, viewer: Viewer) -> List<(Text, StoredFile)> {
+  claim if succeeds { viewer.role is not :editor }
+
+  viewer.permit(:see_sources)
+  state.sources.all()
+    .under(viewer.paper())
+    .to_list()
+    .map((((_, path), row)) => (path, viewer.open(row)))
+}
+
+pub type Body = text(List<u8>) | figure(attachments.File)
+
+pub fn source_body(state: State, viewer: Viewer, path: Str) -> Body? {
+  claim if succeeds { viewer.role is not :editor }
+
+  viewer.permit(:see_sources)
+  key = (viewer.paper(), path)
+  if viewer.open(try state.sources.get(key)).figure is some(figure) { return :figure(figure) }
+  :text(viewer.open(state.source_texts.get(key) else panic("a file has lost its text")).bytes)
 }

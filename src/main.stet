@@ -10,8 +10,10 @@ import server/http
 import server/members
 import server/private_rows
 import server/saved_state
+import server/saved_state_disk
 import ./access
 import ./accounts
+import ./files
 import ./papers
 import ./people
 import ./state { database }
@@ -23,6 +25,7 @@ fn add_routes(edit router: http.Router<Text>) {
   accounts.add_routes(edit router)
   papers.add_routes(edit router)
   people.add_routes(edit router)
+  files.add_routes(edit router)
   router.health("/healthz", () => true)
 }
 
@@ -40,7 +43,7 @@ fn main() {
 
   // Check the settings first, since opening the data may upgrade it, and that can't be undone.
   http_config.validate(host)
-  with saved_state.Store = database.open() {
+  with saved_state.Store = saved_state_disk.open(database) {
     cores.each(config.core_count(port), _ => {
       http.serve(
         host,

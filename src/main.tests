@@ -111,3 +111,74 @@ test "people lose a paper when they're removed or they leave" with scenarios {
       == 409
   })
 }
+
+fn upload(by: TestClient, paper: Str, path: Str, bytes: [u8]) -> Reply {
+  by.call_with_bytes("PUT", "{paper}/files/{path}", bytes)
+}
+
+test "a file comes back byte for byte, even after a crash" with scenarios {
+  with_server(() => {
+    Team { paper, ann, bo, .. } = new_team()
+    path = each("text/Poincar%C3%A9%20map.tex", "figures/knot.PDF")
+    bytes: List<u8> = [0xe9, '%', 0, '\r', '\n']
+    expect upload(ann, paper, path, "abc").status() == 201
+    expect ann.get("{paper}/files").text_at("files.0.sha256").starts_with("ba7816bf")
+    expect upload(bo, paper, path, bytes).status() == 200
+
+    kill()
+    start([])
+    expect ann.get("{paper}/files/{path}").bytes() == bytes
+    listed = ann.get("{paper}/files")
+    expect listed.int_at("revision") == 2 and listed.int_at("files.size") == 1
+    expect listed.text_at("files.0.path").bytes == path.percent_decode()
+  })
+}
+
+test "a file can be empty, and can be removed" with scenarios {
+  with_server(() => {
+    Team { paper, bo, .. } = new_team()
+    path = each("a.tex", "a.png")
+    expect upload(bo, paper, path, "").status() == 201
+    expect bo.get("{paper}/files/{path}").body == ""
+    expect bo.delete("{paper}/files/{path}").status() == 204
+    expect bo.get("{paper}/files/{path}").status() == 404
+    expect bo.delete("{paper}/files/{path}").status() == 404
+  })
+}
+
+test "a path that TeX couldn't name is refused" with scenarios {
+  with_server(() => {
+    Team { paper, ann, .. } = new_team()
+    for path in [
+      "a/../b.tex", "%2e%2e/b.tex", "a//b.tex", "a%5Cb.tex", "50%25.tex", "a%00", "%ff", "a/",
+    ] {
+      expect upload(ann, paper, path, "a").status() == 400
+    }
+
+    expect ann.get("{paper}/files").int_at("files.size") == 0
+  })
+}
+
+test "an editor can't see or change the originals" with scenarios {
+  with_server(() => {
+    Team { paper, ann, ed, .. } = new_team()
+    path = each("a.tex", "a.png")
+    expect upload(ann, paper, path, "a").status() == 201
+    expect ed.get("{paper}/files").status() == 403
+    expect ed.get("{paper}/files/{path}").status() == 403
+      and ed.get("{paper}/files/b").status() == 403
+    expect upload(ed, paper, path, "b").status() == 403
+    expect ed.delete("{paper}/files/{path}").status() == 403
+  })
+}
+
+test "the last upload wins, whatever idempotency key it has" with scenarios {
+  with_server(() => {
+    Team { paper, ann, bo, .. } = new_team()
+    (path, keyed) = (each("a.tex", "a.png"), ann.with_header("idempotency-key", "k"))
+    expect upload(keyed, paper, path, "a").status() == 201
+    expect upload(bo, paper, path, "b").status() == 200
+    expect upload(keyed, paper, path, "a").status() == 200
+    expect ann.get("{paper}/files/{path}").body == "a"
+  })
+}

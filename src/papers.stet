@@ -73,6 +73,7 @@ fn change(
       settings: new.settings,
     }))
 
+    if new.settings != current.settings { state.revise(paper) }
     http.json_of(200, details(state, viewer))
   })
 }

@@ -1,5 +1,8 @@
 // The stored data, and the rules that every change to it has to pass.
+import codec
 import json { Json }
+import sha256
+import server/attachments
 import server/private_rows { Private }
 import server/saved_state { Tx }
 import server/store
@@ -21,11 +24,27 @@ pub RoleIndexes is store.Indexes<(Text, Text), Role> {
   }
 }
 
+// A file that isn't a figure has its bytes in a StoredText, under the same key.
+pub data StoredFile { size: Size, sha256: Text, figure: attachments.File? = none }
+pub data StoredText { bytes: List<u8> }
+
+pub fn StoredFile.of_text(bytes: [u8]) -> StoredFile {
+  StoredFile { size: bytes.size, sha256: codec.hex(sha256.sha256(bytes)) }
+}
+
 // Every key begins with a paper's id, which is also the owner of each Private row.
 pub type State {
   pub papers: store.Table<Text, Private<Paper>> = store.Table(),
-  // by member
+
+  // By member.
   pub roles: store.Table<(Text, Text), Role, store.InMemory, RoleIndexes> = store.Table(),
+
+  // By path.
+  pub sources: store.Table<(Text, Text), Private<StoredFile>> = store.Table(),
+  pub source_texts: store.Table<(Text, Text), Private<StoredText>, store.OnDisk> = store.Table(),
+
+  // How many times each paper's files or settings have changed.
+  revisions: store.Table<Text, Int> = store.Table(),
 }
 
 pub State is store.Tables
@@ -38,11 +57,17 @@ fn State.is_author(self, paper: Str, member: Str) -> Bool {
   @role(paper, member) is some(:lead | :coauthor)
 }
 
+pub fn State.revision(self, paper: Str) -> Int { @revisions.get(paper) else 0 }
+
+pub fn State.revise(edit self, paper: Str) { @revisions.put(paper, @revision(paper) + 1) }
+
 pub State is saved_state.Stored {
   keeps_members = true
+  keeps_files = true
 
   fn rules(before: State, after: State, edit tx: Tx) {
-    State { papers, roles } = after  // A new table won't compile until it's listed here.
+    // A new table won't compile until it's listed here.
+    State { papers, roles, sources, source_texts, revisions: _ } = after
     user = tx.user_id
 
     authors_edit_papers = papers.all_changes(before.papers, (paper, old_row, new_row) => {
@@ -66,6 +91,26 @@ pub State is saved_state.Stored {
     })
 
     tx.guard_rule("only the lead author gives roles, though anyone may leave", lead_picks_people)
+
+    is_revised_by_author = sources.all_changes(before.sources, ((paper, _), _, _) => {
+      before.is_author(paper, user) and after.revision(paper) > before.revision(paper)
+    })
+      and source_texts.all_changes(before.source_texts, ((paper, _), _, _) => {
+        before.is_author(paper, user) and after.revision(paper) > before.revision(paper)
+      })
+
+    tx.guard_rule(
+      "only its authors change a paper's files, in a new revision",
+      is_revised_by_author,
+    )
+
+    few_files =
+      sources.all_changes(before.sources, ((paper, _), _, _) => sources.count_under(paper) <= 2_000)
+    tx.guard_rule(
+      "a paper has at most 2,000 files",
+      few_files,
+      message: "This paper has too many files.",
+    )
 
     few_people =
       roles.all_changes(before.roles, ((paper, _), _, _) => roles.count_under(paper) <= 100)

@@ -48,3 +48,25 @@ test "a paper has at most 100 people" {
   expect is_allowed("ann", state => for i in 3..100 { state.roles.put(("p", "{i}"), :editor) })
   expect not is_allowed("ann", state => for i in 3..101 { state.roles.put(("p", "{i}"), :editor) })
 }
+
+fn add_source(edit state: State, path: Str) {
+  state.sources.put(("p", path), Private("p", StoredFile.of_text("")))
+  state.revise("p")
+}
+
+test "only its authors change a paper's files, in a new revision" {
+  user = each("ann", "bo", "ed", "stranger")
+  expect is_allowed(user, state => add_source(edit state, "a")) == (user is "ann" | "bo")
+  expect not is_allowed(
+    user,
+    state => state.sources.put(("p", "a"), Private("p", StoredFile.of_text(""))),
+  )
+  expect not is_allowed(user, state => state.source_texts.put(("p", "a"), Private("p", StoredText {
+    bytes: [],
+  })))
+}
+
+test "a paper has at most 2,000 files" {
+  expect is_allowed("bo", state => for i in 0..2_000 { add_source(edit state, "{i}") })
+  expect not is_allowed("bo", state => for i in 0..2_001 { add_source(edit state, "{i}") })
+}
