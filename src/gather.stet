@@ -15,8 +15,10 @@ pub data Flat { files: List<FlatFile>, left_alone: List<Text> }
 pub type Gathered = ready(Flat) | blocked(List<Problem>)
 
 pub fn gather(settings: Settings, sources: Sources) -> Gathered {
-  if not sources.has(settings.main) {
-    return :blocked([Problem { kind: :missing, file: settings.main }])
+  main = sources.get(settings.main)
+    else return :blocked([Problem { kind: :missing, file: settings.main }])
+  if main is :figure {
+    return :blocked([Problem { kind: :not_text, file: settings.main }])
   }
 
   files = walk.reach(settings, sources) catch references.TooMany(_) {

@@ -64,6 +64,10 @@ test "a missing file, a circle or too many references blocks the paper" {
   expect blocked_by([("main.tex", `\usepackage{a}`.repeat(20_001))]) == [:too_many_references]
 }
 
+test "the main file can't be a figure" {
+  expect blocked_by([("main.tex", "figure")]) == [:not_text]
+}
+
 test "a paper is blocked if a new name would change how it's read" {
   expect blocked_by([("main.tex", `\verb.\input{a}`), ("a.tex", "")]) == [:not_rewritable]
 }

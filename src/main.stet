@@ -16,6 +16,7 @@ import ./accounts
 import ./files
 import ./papers
 import ./people
+import ./preview
 import ./state { database }
 
 // A paper's rows can be read only for someone who has a role in it.
@@ -26,6 +27,7 @@ fn add_routes(edit router: http.Router<Text>) {
   papers.add_routes(edit router)
   people.add_routes(edit router)
   files.add_routes(edit router)
+  preview.add_routes(edit router)
   router.health("/healthz", () => true)
 }
 

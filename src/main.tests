@@ -182,3 +182,40 @@ test "the last upload wins, whatever idempotency key it has" with scenarios {
     expect ann.get("{paper}/files/{path}").body == "a"
   })
 }
+
+const sample = [
+  (
+    "main.tex",
+    "\\usepackage\{amsmath}\\input\{text/intro} % Is this true?\n\\verbatiminput\{code/run.m}",
+  ),
+  ("text/intro.tex", `\includegraphics{old/knot}\includegraphics{new/knot}`),
+  ("old/knot.pdf", "%PDF old"),
+  ("new/knot.pdf", "%PDF new"),
+  ("code/run.m", "% Printed in the paper"),
+  ("referee.tex", "Not for the journal"),
+]
+
+fn upload_sample(by: TestClient, paper: Str) {
+  for (path, text) in sample { expect upload(by, paper, path, text).status() == 201 }
+}
+
+test "a preview shows authors what would be submitted, or what's in the way" with scenarios {
+  with_server(() => {
+    Team { paper, bo, ed, .. } = new_team()
+    upload_sample(bo, paper)
+    ready = bo.get("{paper}/preview")
+    expect ready.json_at("ready") == "true" and ready.int_at("files.size") == 5
+    expect ready.text_at("files.4.name") == "knot-2.pdf"
+      and ready.text_at("files.4.source") == "new/knot.pdf"
+    expect ready.json_at("left_alone") == `["amsmath"]`
+    expect ed.get("{paper}/preview").status() == 403
+
+    expect bo.delete("{paper}/files/old/knot.pdf").status() == 204
+    blocked = bo.get("{paper}/preview")
+    expect blocked.json_at("ready") == "false" and blocked.int_at("problems.size") == 1
+    expect blocked.text_at("problems.0.kind") == "missing"
+      and blocked.int_at("problems.0.line") == 1
+    expect blocked.text_at("problems.0.file") == "text/intro.tex"
+    expect blocked.text_at("problems.0.written") == "old/knot"
+  })
+}

@@ -79,7 +79,7 @@ pub table ProblemKind | advice: Str {
   missing             | "Upload this file, or list its path under external in the settings."
   unreadable          | "Write this path out in braces, or list it under external in the settings."
   circular            | "These files include one another in a circle."
-  not_text            | "This command reads text, but the file is a figure."
+  not_text            | "This has to be a text file, but it's a figure."
   used_two_ways       | "Commands of two formats name this file, and one copy can't serve both."
   too_many_references | "A submission can have at most 20,000 references."
   not_rewritable      | "This file would be read differently once its paths were rewritten."

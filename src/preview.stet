@@ -1,0 +1,95 @@
+// Works out what a paper's submission would be now, and has the route that shows that.
+import format
+import json { Json }
+import server/http { Request, SignedIn }
+import server/verbs { Verbs }
+import ./access { Viewer }
+import ./gather { FlatFile }
+import ./state { database, State, StoredFile }
+import ./walk { Problem, Sources }
+
+pub fn add_routes(edit router: http.Router<Text>) {
+  router.read("GET /papers/:paper/preview", show)
+}
+
+// `text` is none for a figure, which a submission shares with the original.
+pub data ReadyFile { name: Text, source: Text, stored: StoredFile, text: List<u8>? }
+
+// The main file is first.
+pub data Ready { files: List<ReadyFile>, left_alone: List<Text> }
+pub type Prepared = ready(Ready) | blocked(List<Problem>)
+
+pub fn prepare(state: State, viewer: Viewer) -> Prepared {
+  originals = Map.of_pairs(access.sources(state, viewer))
+  var sources = Sources()
+  for path, _ in originals {
+    sources[path] = match take access.source_body(state, viewer, path)
+        else panic("a listed file is gone") {
+      :text(bytes) => :text(bytes)
+      :figure(_) => :figure
+    }
+  }
+
+  match gather.gather(access.paper(state, viewer).settings, sources) {
+    :blocked(problems) => :blocked(problems)
+    :ready(flat) => :ready(Ready {
+      files: flat.files.map(file => ready_file(file, originals[file.source], sources[file.source])),
+      left_alone: flat.left_alone,
+    })
+  }
+}
+
+fn ready_file(file: FlatFile, original: StoredFile, content: walk.Content) -> ReadyFile {
+  (name, source) = (file.name, file.source)
+  if file.text is some(text) {
+    return ReadyFile { name, source, stored: StoredFile.of_text(text), text }
+  }
+
+  match content {
+    :text(text) => ReadyFile { name, source, stored: original, text }
+    :figure => ReadyFile { name, source, stored: original, text: none }
+  }
+}
+
+// `source` is the original's path, which an editor isn't sent.
+pub data FileResponse is Json { name: Text, size: Int, sha256: Text, source: Text? }
+
+pub fn file_response(name: Str, stored: StoredFile, source: Str?) -> FileResponse {
+  FileResponse { name, size: stored.size, sha256: stored.sha256, source }
+}
+
+pub data ProblemResponse is Json { problem: format.Flat<Problem>, message: Text }
+
+pub fn problem_responses(problems: [Problem]) -> List<ProblemResponse> {
+  problems.map(problem => ProblemResponse {
+    problem: format.Flat(problem),
+    message: problem.kind.advice,
+  })
+}
+
+data PreviewResponse is Json {
+  revision: Int,
+  ready: Bool,
+  files: List<FileResponse> = [],
+  left_alone: List<Text> = [],
+  problems: List<ProblemResponse> = [],
+}
+
+fn show(caller: SignedIn<Text>, request: Request, paper: Str) -> PreviewResponse {
+  database.read(request, state => {
+    revision = state.revision(paper)
+    match prepare(state, access.viewer_for(state, caller, paper)) {
+      :blocked(problems) => PreviewResponse {
+        revision,
+        ready: false,
+        problems: problem_responses(problems),
+      }
+      :ready(ready) => PreviewResponse {
+        revision,
+        ready: true,
+        files: ready.files.map(file => file_response(file.name, file.stored, file.source)),
+        left_alone: ready.left_alone,
+      }
+    }
+  })
+}
