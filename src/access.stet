@@ -4,9 +4,9 @@ import server/attachments
 import server/http
 import server/private_rows { Private, Reader }
 import server/saved_state { Tx }
-import ./state { Paper, Role, State, StoredFile, Title }
+import ./state { Paper, Role, State, StoredFile, Submission, SubmittedFile, Title }
 
-pub type Action = see_sources | edit_sources | see_people | manage_people | leave
+pub type Action = see_sources | edit_sources | see_people | manage_people | freeze | leave
 
 table may(role: Role, action: Action) -> Bool {
   :lead     | _      => true
@@ -88,4 +88,38 @@ pub fn source_body(state: State, viewer: Viewer, path: Str) -> Body? {
   key = (viewer.paper(), path)
   if viewer.open(try state.sources.get(key)).figure is some(figure) { return :figure(figure) }
   :text(viewer.open(state.source_texts.get(key) else panic("a file has lost its text")).bytes)
+}
+
+// Everyone who has a role may see the paper's submissions.
+pub fn submissions(state: State, viewer: Viewer) -> List<(Int, Submission)> {
+  rows = state.submissions.all().under(viewer.paper()).to_list()
+  rows.map((((_, number), row)) => (number, viewer.open(row)))
+}
+
+pub fn submission(state: State, viewer: Viewer, number: Int) -> Submission? {
+  viewer.open(try state.submissions.get((viewer.paper(), number)))
+}
+
+// The names of the authors' folders are private too, so `source` is none for an editor.
+pub data ListedFile { name: Text, stored: StoredFile, source: Text? }
+
+pub fn submitted_files(state: State, viewer: Viewer, number: Int) -> List<ListedFile> {
+  claim if succeeds and viewer.role is :editor {
+    every file in result { file.source is none }
+  }
+
+  rows = state.submitted.all().under((viewer.paper(), number)).to_list()
+  rows.map((((_, _, name), row)) => {
+    SubmittedFile { source, stored } = viewer.open(row)
+    ListedFile { name, stored, source: if viewer.can(:see_sources) { source } else { none } }
+  })
+}
+
+pub fn submitted_body(state: State, viewer: Viewer, number: Int, name: Str) -> Body? {
+  key = (viewer.paper(), number, name)
+  if viewer.open(try state.submitted.get(key)).stored.figure is some(figure) {
+    return :figure(figure)
+  }
+
+  :text(viewer.open(state.submitted_texts.get(key) else panic("a file has lost its text")).bytes)
 }

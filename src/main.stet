@@ -18,6 +18,7 @@ import ./papers
 import ./people
 import ./preview
 import ./state { database }
+import ./submissions
 
 // A paper's rows can be read only for someone who has a role in it.
 claim never uses private_rows.read_as except [access.viewer_for, access.writer_for]
@@ -28,6 +29,7 @@ fn add_routes(edit router: http.Router<Text>) {
   people.add_routes(edit router)
   files.add_routes(edit router)
   preview.add_routes(edit router)
+  submissions.add_routes(edit router)
   router.health("/healthz", () => true)
 }
 

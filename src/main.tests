@@ -1,6 +1,8 @@
 // These tests run the real server on a simulated network, disk and clock.
+import codec
 import json
-import server/scenarios { Reply, TestClient, anonymous, as_user, kill, start }
+import sha256
+import server/scenarios { Reply, TestClient, anonymous, as_user, kill, power_loss, start, wait }
 
 fn with_server(scenario: fn()) { scenarios.run(main, scenario) }
 
@@ -217,5 +219,82 @@ test "a preview shows authors what would be submitted, or what's in the way" wit
       and blocked.int_at("problems.0.line") == 1
     expect blocked.text_at("problems.0.file") == "text/intro.tex"
     expect blocked.text_at("problems.0.written") == "old/knot"
+  })
+}
+
+fn freeze(by: TestClient, paper: Str) -> Reply { by.post("{paper}/submissions", "") }
+
+// The sample's submission, in the order of its names.
+const flat_sample = [
+  ("intro.tex", `\includegraphics{knot.pdf}\includegraphics{knot-2.pdf}`),
+  ("knot-2.pdf", "%PDF new"),
+  ("knot.pdf", "%PDF old"),
+  ("main.tex", "\\usepackage\{amsmath}\\input\{intro.tex} %\n\\verbatiminput\{run.m}"),
+  ("run.m", "% Printed in the paper"),
+]
+
+fn expect_flat_sample(reader: TestClient, submission: Str) {
+  listed = reader.get(submission)
+  expect listed.text_at("main") == "main.tex" and listed.int_at("files.size") == flat_sample.size
+  for i, (name, text) in flat_sample {
+    expect listed.text_at("files.{i}.name") == name and listed.int_at("files.{i}.size") == text.size
+    expect listed.text_at("files.{i}.sha256") == codec.hex(sha256.sha256(text))
+    expect reader.get("{submission}/files/{name}").body == text
+  }
+}
+
+test "an editor downloads a frozen submission file by file, and the originals stay" with scenarios {
+  with_server(() => {
+    Team { paper, ann, bo, ed } = new_team()
+    upload_sample(bo, paper)
+    expect freeze(bo, paper).status() == 403 and freeze(ed, paper).status() == 403
+    expect freeze(ann, paper).int_at("number") == 1
+    expect_flat_sample(ed, "{paper}/submissions/1")
+    expect ed.get("{paper}/submissions/1/files/referee.tex").status() == 404
+    expect ed.get("{paper}/submissions/2").status() == 404
+    expect not ed.get("{paper}/submissions/1").contains("text/intro")
+    expect bo.get("{paper}/submissions/1").text_at("files.0.source") == "text/intro.tex"
+    for (path, text) in sample { expect bo.get("{paper}/files/{path}").body == text }
+  })
+}
+
+test "a submission outlasts its originals and a power failure" with scenarios {
+  with_server(() => {
+    Team { paper, ann, bo, ed } = new_team()
+    upload_sample(bo, paper)
+    expect freeze(ann, paper).status() == 201
+    for (path, _) in sample { expect bo.delete("{paper}/files/{path}").status() == 204 }
+    expect upload(bo, paper, "main.tex", "Rewritten").status() == 201
+    expect freeze(ann, paper).int_at("number") == 2
+
+    wait(25h)
+    power_loss()
+    start([])
+    expect ed.get("{paper}/submissions").int_at("submissions.size") == 2
+    expect_flat_sample(ed, "{paper}/submissions/1")
+    expect ed.get("{paper}/submissions/2/files/main.tex").body == "Rewritten"
+  })
+}
+
+test "a missing file or a circle blocks freezing" with scenarios {
+  with_server(() => {
+    Team { paper, ann, ed, .. } = new_team()
+    (kind, text) = each(("missing", `\input{nowhere}`), ("circular", `\input{main}`))
+    upload_sample(ann, paper)
+    expect upload(ann, paper, "text/intro.tex", text).status() == 200
+    refused = freeze(ann, paper)
+    expect refused.status() == 409 and refused.text_at("problems.0.kind") == kind
+    expect ed.get("{paper}/submissions").int_at("submissions.size") == 0
+  })
+}
+
+test "the lead author can insist on the revision that she previewed" with scenarios {
+  with_server(() => {
+    Team { paper, ann, bo, .. } = new_team()
+    upload_sample(bo, paper)
+    seen = ann.get("{paper}/preview").int_at("revision")
+    expect bo.patch(paper, `{"settings":{"main":"referee.tex"}}`).status() == 200
+    expect ann.post("{paper}/submissions?revision={seen}", "").text_at("error") == "paper_changed"
+    expect ann.post("{paper}/submissions?revision={seen + 1}", "").text_at("main") == "referee.tex"
   })
 }

@@ -32,6 +32,9 @@ pub fn StoredFile.of_text(bytes: [u8]) -> StoredFile {
   StoredFile { size: bytes.size, sha256: codec.hex(sha256.sha256(bytes)) }
 }
 
+pub data Submission { revision: Int, frozen_at: Moment, main: Text }
+pub data SubmittedFile { source: Text, stored: StoredFile }
+
 // Every key begins with a paper's id, which is also the owner of each Private row.
 pub type State {
   pub papers: store.Table<Text, Private<Paper>> = store.Table(),
@@ -42,6 +45,13 @@ pub type State {
   // By path.
   pub sources: store.Table<(Text, Text), Private<StoredFile>> = store.Table(),
   pub source_texts: store.Table<(Text, Text), Private<StoredText>, store.OnDisk> = store.Table(),
+
+  // By number, which starts at 1, and then by flat name.
+  pub submissions: store.Table<(Text, Int), Private<Submission>> = store.Table(),
+  pub submitted: store.Table<(Text, Int, Text), Private<SubmittedFile>, store.OnDisk> =
+    store.Table(),
+  pub submitted_texts: store.Table<(Text, Int, Text), Private<StoredText>, store.OnDisk> =
+    store.Table(),
 
   // How many times each paper's files or settings have changed.
   revisions: store.Table<Text, Int> = store.Table(),
@@ -67,7 +77,17 @@ pub State is saved_state.Stored {
 
   fn rules(before: State, after: State, edit tx: Tx) {
     // A new table won't compile until it's listed here.
-    State { papers, roles, sources, source_texts, revisions: _ } = after
+    State {
+      papers,
+      roles,
+      sources,
+      source_texts,
+      submissions,
+      submitted,
+      submitted_texts,
+      revisions: _,
+    } = after
+
     user = tx.user_id
 
     authors_edit_papers = papers.all_changes(before.papers, (paper, old_row, new_row) => {
@@ -102,6 +122,38 @@ pub State is saved_state.Stored {
     tx.guard_rule(
       "only its authors change a paper's files, in a new revision",
       is_revised_by_author,
+    )
+
+    lead_freezes = submissions.all_changes(before.submissions, ((paper, _), _, _) => {
+      before.role(paper, user) is some(:lead)
+    })
+
+    tx.guard_rule("only the lead author freezes a submission", lead_freezes)
+
+    originals_stay = submissions.all_changes(before.submissions, ((paper, _), _, _) => {
+      after.revision(paper) == before.revision(paper)
+    })
+
+    tx.guard_rule("freezing leaves the originals alone", originals_stay)
+
+    stays_frozen = submissions.all_old_rows(before.submissions, _ => false)
+      and submitted.all_changes(before.submitted, ((paper, number, _), _, _) => {
+        submissions.has((paper, number)) and not before.submissions.has((paper, number))
+      })
+      and submitted_texts.all_changes(before.submitted_texts, ((paper, number, _), _, _) => {
+        submissions.has((paper, number)) and not before.submissions.has((paper, number))
+      })
+
+    tx.guard_rule("a frozen submission never changes", stays_frozen)
+
+    few_submissions = submissions.all_changes(
+      before.submissions,
+      ((paper, _), _, _) => submissions.count_under(paper) <= 100,
+    )
+    tx.guard_rule(
+      "a paper has at most 100 submissions",
+      few_submissions,
+      message: "This paper has too many submissions.",
     )
 
     few_files =

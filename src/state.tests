@@ -2,12 +2,13 @@
 // notice if one were weakened.
 
 // Returns whether the rules let `user` make this edit. In paper "p", Ann leads, Bo is a coauthor
-// and Ed is an editor.
+// and Ed is an editor. It has one submission.
 fn is_allowed(user: Str, make_edit: fn(edit State)) -> Bool {
   var before = State {}
   add_paper(edit before, "p", "ann")
   before.roles.put(("p", "bo"), :coauthor)
   before.roles.put(("p", "ed"), :editor)
+  add_submission(edit before, 1)
   var after = copy before, tx = saved_state.fake_tx(user, Moment.epoch())
   make_edit(edit after)
   saved_state.run_rules(before, after, edit tx)
@@ -69,4 +70,41 @@ test "only its authors change a paper's files, in a new revision" {
 test "a paper has at most 2,000 files" {
   expect is_allowed("bo", state => for i in 0..2_000 { add_source(edit state, "{i}") })
   expect not is_allowed("bo", state => for i in 0..2_001 { add_source(edit state, "{i}") })
+}
+
+fn add_submitted(edit state: State, number: Int, name: Str) {
+  file = SubmittedFile { source: name, stored: StoredFile.of_text("") }
+  state.submitted.put(("p", number, name), Private("p", file))
+}
+
+fn add_submission(edit state: State, number: Int, main: Str = "main.tex") {
+  submission = Submission { revision: 0, frozen_at: Moment.epoch(), main }
+  state.submissions.put(("p", number), Private("p", submission))
+  add_submitted(edit state, number, "main.tex")
+}
+
+test "only the lead author freezes a submission" {
+  user = each("ann", "bo", "ed", "stranger")
+  expect is_allowed(user, state => add_submission(edit state, 2)) == (user == "ann")
+}
+
+test "freezing leaves the originals alone" {
+  expect not is_allowed("ann", state => {
+    add_submission(edit state, 2)
+    add_source(edit state, "main.tex")
+  })
+}
+
+test "a frozen submission never changes" {
+  text = Private("p", StoredText { bytes: [] })
+  expect not is_allowed("ann", state => add_submission(edit state, 1, "other.tex"))
+  expect not is_allowed("ann", state => state.submissions.remove(("p", 1)))
+  expect not is_allowed("ann", state => add_submitted(edit state, each(1, 2), "late.tex"))
+  expect not is_allowed("ann", state => state.submitted.remove(("p", 1, "main.tex")))
+  expect not is_allowed("ann", state => state.submitted_texts.put(("p", 1, "main.tex"), text))
+}
+
+test "a paper has at most 100 submissions" {
+  expect is_allowed("ann", state => for i in 2..=100 { add_submission(edit state, i) })
+  expect not is_allowed("ann", state => for i in 2..=101 { add_submission(edit state, i) })
 }

@@ -1,0 +1,135 @@
+// The routes that freeze a submission, and hand it out.
+import error
+import json { Json }
+import server/http { Created, Reply, Request, Response, SignedIn }
+import server/private_rows { Private }
+import server/verbs { Verbs }
+import ./access
+import ./files
+import ./preview { FileResponse, ProblemResponse, Ready }
+import ./state { database, State, StoredText, Submission, SubmittedFile }
+import ./walk
+
+pub fn add_routes(edit router: http.Router<Text>) {
+  router.write("POST /papers/:paper/submissions", freeze)
+  router.read("GET /papers/:paper/submissions", list)
+  router.read("GET /papers/:paper/submissions/:number", show)
+  router.stream("GET /papers/:paper/submissions/:number/files/:name", download)
+}
+
+// `files` is sent only when one submission is asked for.
+data SubmissionResponse is Json {
+  number: Int,
+  revision: Int,
+  frozen_at: Moment,
+  main: Text,
+  files: List<FileResponse>? = none,
+}
+
+fn summary(number: Int, submission: Submission) -> SubmissionResponse {
+  Submission { revision, frozen_at, main } = submission
+  SubmissionResponse { number, revision, frozen_at, main }
+}
+
+// The lead author can name the revision that she previewed, so as not to freeze a later one.
+data Previewed { revision: Int? = none }
+Previewed is http.Query { null_is_none = false }
+
+data BlockedResponse is Json { error: Text, message: Text, problems: List<ProblemResponse> }
+
+fn freeze(caller: SignedIn<Text>, request: Request, paper: Str, previewed: Previewed) -> Response {
+  // Gathering can take seconds, so it's done before the change, which other writers wait for.
+  (revision, prepared) = database.read(request, state => {
+    viewer = access.viewer_for(state, caller, paper)
+    viewer.permit(:freeze)
+    (state.revision(paper), preview.prepare(state, viewer))
+  })
+
+  database.write(request, caller, (state, tx) => {
+    _ = access.writer_for(state, tx, paper, :freeze)
+    if state.revision(paper) != revision
+        or (previewed.revision is some(seen) and seen != revision) {
+      fail error.conflict(
+        "The paper has changed. Preview it, and try again.",
+        code: "paper_changed",
+      )
+    }
+
+    match prepared {
+      :ready(ready) => Created(save(edit state, paper, ready, tx.now)).respond()
+      :blocked(problems) => refusal(problems)
+    }
+  })
+}
+
+fn refusal(problems: [walk.Problem]) -> Response {
+  blocked = BlockedResponse {
+    error: "blocked",
+    message: "The paper can't be frozen until these problems are fixed.",
+    problems: preview.problem_responses(problems),
+  }
+
+  http.json(409, json.encode(blocked))
+}
+
+fn save(edit state: State, paper: Str, ready: Ready, now: Moment) -> SubmissionResponse {
+  number = state.submissions.count_under(paper) + 1
+  submission = Submission {
+    revision: state.revision(paper),
+    frozen_at: now,
+    main: ready.files[0].name,
+  }
+
+  state.submissions.insert((paper, number), Private(paper, submission))
+  for file in ready.files {
+    key = (paper, number, file.name)
+    state.submitted.insert(key, Private(paper, SubmittedFile {
+      source: file.source,
+      stored: file.stored,
+    }))
+
+    if file.text is some(bytes) {
+      state.submitted_texts.insert(key, Private(paper, StoredText { bytes }))
+    }
+  }
+
+  summary(number, submission)
+}
+
+data SubmissionsResponse is Json { submissions: List<SubmissionResponse> }
+
+fn list(caller: SignedIn<Text>, request: Request, paper: Str) -> SubmissionsResponse {
+  database.read(request, state => {
+    all = access.submissions(state, access.viewer_for(state, caller, paper))
+    SubmissionsResponse {
+      submissions: all.map(((number, submission)) => summary(number, submission)),
+    }
+  })
+}
+
+fn show(caller: SignedIn<Text>, request: Request, paper: Str, number: Int) -> SubmissionResponse {
+  database.read(request, state => {
+    viewer = access.viewer_for(state, caller, paper)
+    submission = error.found(access.submission(state, viewer, number))
+    listed = access.submitted_files(state, viewer, number)
+    SubmissionResponse {
+      ..summary(number, submission),
+      files: listed.map(file => preview.file_response(file.name, file.stored, file.source)),
+    }
+  })
+}
+
+fn download(
+  caller: SignedIn<Text>,
+  edit out: http.Stream,
+  request: Request,
+  paper: Str,
+  number: Int,
+  name: Str,
+) {
+  body = database.read(request, state => {
+    error.found(access.submitted_body(state, access.viewer_for(state, caller, paper), number, name))
+  })
+
+  files.send(request, edit out, name, body)
+}
