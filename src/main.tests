@@ -2,6 +2,9 @@
 import codec
 import json
 import sha256
+import tasks
+import server/access_test { Customer }
+import server/request_search
 import server/scenarios { Reply, TestClient, anonymous, as_user, kill, power_loss, start, wait }
 
 fn with_server(scenario: fn()) { scenarios.run(main, scenario) }
@@ -297,4 +300,102 @@ test "the lead author can insist on the revision that she previewed" with scenar
     expect ann.post("{paper}/submissions?revision={seen}", "").text_at("error") == "paper_changed"
     expect ann.post("{paper}/submissions?revision={seen + 1}", "").text_at("main") == "referee.tex"
   })
+}
+
+// `simulate` runs these many times. With `only: []`, just the order of the server's tasks changes.
+test "a freeze during coauthors' edits takes one whole revision, or nothing" with scenarios {
+  with_server(() => {
+    Team { paper, ann, bo, ed } = new_team()
+    upload_sample(bo, paper)
+    replies = simulate(only: [], () => tasks.map_index(4, i => match i {
+      0 => upload(bo, paper, "new/knot.pdf", "%PDF newer")
+      1 => bo.delete("{paper}/files/text/intro.tex")
+      else => freeze(ann, paper)
+    }))
+
+    expect replies[0].status() == 200 and replies[1].status() == 204
+    frozen = replies[2..].filter(reply => reply.status() == 201)
+    expect replies[2..].all(reply => reply.status() is 201 | 409)
+    expect ed.get("{paper}/submissions").int_at("submissions.size") == frozen.size
+    for reply in frozen {
+      submission = "{paper}/submissions/{reply.int_at("number")}"
+      if reply.int_at("revision") == sample.size {
+        expect_flat_sample(ed, submission)
+      } else {
+        expect reply.int_at("revision") == sample.size + 1
+        expect ed.get("{submission}/files/knot-2.pdf").body == "%PDF newer"
+        expect ed.get("{submission}/files/intro.tex").status() == 200
+      }
+    }
+  })
+}
+
+test "whatever fails, a freeze is whole, and a retry doesn't make a second" with scenarios {
+  set_time_limit(120s)
+  with_server(() => {
+    Team { paper, ann, ed, .. } = new_team()
+    upload_sample(ann, paper)
+    keyed = ann.with_header("idempotency-key", "k")
+    reply = simulate(() => freeze(keyed, paper))
+    if reply.end is :status(201) { expect_flat_sample(ed, "{paper}/submissions/1") }
+
+    expect freeze(keyed, paper).int_at("number") == 1
+    expect ed.get("{paper}/submissions").int_at("submissions.size") == 1
+    expect_flat_sample(ed, "{paper}/submissions/1")
+  })
+}
+
+test "whatever fails, a replaced file is the old one or the new one" with scenarios {
+  with_server(() => {
+    ann = sign_up("ann")
+    (paper, path) = (new_paper(ann), each("a.tex", "a.png"))
+    expect upload(ann, paper, path, "old").status() == 201
+    reply = simulate(() => upload(ann, paper, path, "new"))
+    saved = ann.get("{paper}/files/{path}").body
+    expect saved == "new" or (saved == "old" and reply.end is not :status(200))
+  })
+}
+
+// A customer is one paper, with a person in each role and a spare coauthor to remove.
+fn set_up_customer(name: Str) -> Customer {
+  (lead, coauthor) = (sign_up(name), sign_up("{name}_coauthor"))
+  (editor, spare) = (sign_up("{name}_editor"), sign_up("{name}_spare"))
+  paper = new_paper(lead, "Knots by {name}")
+  _ = give_role(lead, paper, "{name}_coauthor", "coauthor")
+  _ = give_role(lead, paper, "{name}_editor", "editor")
+  spare_id = give_role(lead, paper, "{name}_spare", "coauthor").text_at("id")
+  _ = upload(lead, paper, "main.tex", "By {name} \\includegraphics\{figures/knot}")
+  _ = upload(lead, paper, "figures/knot.pdf", "Drawn by {name}")
+  _ = upload(lead, paper, "draft.tex", "A draft by {name}")
+  _ = lead.delete("{paper}/files/draft.tex")
+  _ = freeze(lead, paper)
+  custom = `{"title":"Links","settings":{"commands":[{"name":"part","format":"tex","extensions":[".tex"],"adds_extension":true}]}}`
+  _ = lead.patch("/papers/{lead.post("/papers", custom).text_at("id")}", custom)
+  _ = lead.get("{paper}/files/main.tex")
+  _ = lead.get("{paper}/submissions/1/files/main.tex")
+  Customer {
+    people: [lead, coauthor, editor],
+    leavers: [(spare, lead.new_request("DELETE", "{paper}/people/{spare_id}", ""))],
+    refused: [
+      (coauthor, "POST /papers/:paper/submissions"),
+      (coauthor, "POST /papers/:paper/people"),
+      (editor, "POST PUT PATCH /papers/:paper/*"),
+      (editor, "/papers/:paper/files/*"),
+      (editor, "/papers/:paper/preview"),
+    ],
+  }
+}
+
+test "each route keeps papers apart" with scenarios {
+  set_time_limit(5m)
+
+  // Accounts belong to no paper, so a lead author may add anyone whose name she knows.
+  access_test.run(with_server, set_up_customer, [
+    :shared_input("POST /papers/:paper/people", "name"),
+  ])
+}
+
+test "no sequence of requests breaks a rule" (seed: request_search.Seed) with scenarios {
+  set_time_limit(5m)
+  request_search.run(with_server, seed, set_up_customer)
 }
