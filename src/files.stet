@@ -11,10 +11,9 @@ import ./paths { FilePath }
 import ./state { database, State, StoredFile, StoredText }
 
 const max_figure_bytes = 100 << 20
-const max_text_bytes = 16 << 20
 
-// A freeze reads all of a paper's text at once, and saves it in one change.
-const max_paper_text_bytes = 32 << 20
+// For all of a paper's text, since a freeze saves that in one change, which other writers wait for.
+const max_text_bytes = 16 << 20
 
 // These are kept as files and never read. Anything else might be TeX, so it's kept in a table.
 const figure_extensions = [
@@ -26,7 +25,7 @@ pub fn add_routes(edit router: http.Router<Text>) {
   router.stream("GET /papers/:paper/files/*", download)
   router.write("DELETE /papers/:paper/files/*", remove)
   router.with(
-    http.Options { max_body: max_figure_bytes, stream_body: true, time_limit: 30m },
+    http.Options { max_body: max_figure_bytes, stream_body: true, time_limit: 30m, cpu: 5s },
     group => { group.write_stream("PUT /papers/:paper/files/*", upload) },
   )
 }
@@ -110,8 +109,8 @@ fn upload_text(
   file = request.compute(() => StoredFile.of_text(bytes))
   out.send(database.write(request, uploader(caller), (state, tx) => {
     viewer = access.writer_for(state, tx, paper, :edit_sources)
-    if text_bytes_beside(state, viewer, path) + file.size > max_paper_text_bytes {
-      fail error.conflict("A paper can have at most 32 MiB of text.", code: "too_much_text")
+    if text_bytes_beside(state, viewer, path) + file.size > max_text_bytes {
+      fail error.conflict("A paper can have at most 16 MiB of text.", code: "too_much_text")
     }
 
     state.source_texts.put((paper, path), Private(paper, StoredText { bytes }))

@@ -302,6 +302,20 @@ test "the lead author can insist on the revision that she previewed" with scenar
   })
 }
 
+test "a freeze follows the paper's own commands, and no others" with scenarios {
+  with_server(() => {
+    Team { paper, ann, ed, .. } = new_team()
+    command =
+      `{"name":"fig","format":"raw","extensions":[".pdf"],"folders":["new"],"adds_extension":true}`
+    expect ann.patch(paper, `{"settings":{"commands":[` + command + "]}}").status() == 200
+    expect upload(ann, paper, "main.tex", `\fig{./knot}\input{nowhere}`).status() == 201
+    expect upload(ann, paper, "new/knot.pdf", "%PDF new").status() == 201
+    expect freeze(ann, paper).status() == 201
+    expect ed.get("{paper}/submissions/1/files/main.tex").body == `\fig{knot}\input{nowhere}`
+    expect ed.get("{paper}/submissions/1/files/knot.pdf").body == "%PDF new"
+  })
+}
+
 // `simulate` runs these many times. With `only: []`, just the order of the server's tasks changes.
 test "a freeze during coauthors' edits takes one whole revision, or nothing" with scenarios {
   with_server(() => {
@@ -369,8 +383,6 @@ fn set_up_customer(name: Str) -> Customer {
   _ = upload(lead, paper, "draft.tex", "A draft by {name}")
   _ = lead.delete("{paper}/files/draft.tex")
   _ = freeze(lead, paper)
-  custom = `{"title":"Links","settings":{"commands":[{"name":"part","format":"tex","extensions":[".tex"],"adds_extension":true}]}}`
-  _ = lead.patch("/papers/{lead.post("/papers", custom).text_at("id")}", custom)
   _ = lead.get("{paper}/files/main.tex")
   _ = lead.get("{paper}/submissions/1/files/main.tex")
   Customer {

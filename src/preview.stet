@@ -8,8 +8,11 @@ import ./gather { FlatFile }
 import ./state { database, State, StoredFile }
 import ./walk { Problem, Sources }
 
+// For a route that gathers a paper, which holds its text a few times over.
+pub const limits = http.Options { cpu: 20s, time_limit: 2m, memory: 512 << 20 }
+
 pub fn add_routes(edit router: http.Router<Text>) {
-  router.read("GET /papers/:paper/preview", show)
+  router.with(limits, group => group.read("GET /papers/:paper/preview", show))
 }
 
 // `text` is none for a figure, which a submission shares with the original.

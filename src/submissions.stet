@@ -11,7 +11,7 @@ import ./state { database, State, StoredText, Submission, SubmittedFile }
 import ./walk
 
 pub fn add_routes(edit router: http.Router<Text>) {
-  router.write("POST /papers/:paper/submissions", freeze)
+  router.with(preview.limits, group => group.write("POST /papers/:paper/submissions", freeze))
   router.read("GET /papers/:paper/submissions", list)
   router.read("GET /papers/:paper/submissions/:number", show)
   router.stream("GET /papers/:paper/submissions/:number/files/:name", download)

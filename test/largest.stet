@@ -1,0 +1,79 @@
+// Sends the largest paper that the limits allow through the built server: 2,000 files, 20,000
+// references, nearly 16 MiB of text and a figure of 100 MiB. It has to survive a kill.
+import exec
+import json { Json }
+import settings
+import web
+
+data Joined is Json { token: Text }
+data Paper is Json { id: Text }
+data File is Json { name: Text }
+data Listed is Json { files: List<File> }
+
+const sections = 1_996
+
+fn start() -> exec.Child {
+  program = settings.program("PROGRAM") else panic("PROGRAM isn't set")
+  options = exec.Start { output: :pipe, overrides: exec.any_environment() }
+  :started(server) = exec.start(program, options) else panic("the server didn't start")
+  if Exec.stream(server, :output)?.next() is none { panic("the server didn't start") }
+  server
+}
+
+fn upload(api: web.Client, paper: Str, folder: Str, name: Str, bytes: [u8], status: u16 = 201) {
+  request = web.Request { method: "PUT", body: :bytes("application/octet-stream", bytes) }
+  :response(reply) =
+    api.send("/papers/{paper}/files/{folder}/{name}", request) else panic("no reply to {name}")
+  if reply.status != status { panic("{name} got {reply.status}") }
+}
+
+fn expect_file(api: web.Client, paper: Str, name: Str, bytes: [u8]) {
+  request = web.Request { max_body: 128 << 20 }
+  reply = api.request("/papers/{paper}/submissions/1/files/{name}", request)
+  if reply.body != bytes { panic("{name} is wrong") }
+}
+
+// 64 bytes a line.
+fn prose(lines: Int, comment: Str) -> Text { "{"x".repeat(56)}%{comment}\n".repeat(lines) }
+
+fn main() {
+  url = settings.url("URL") else panic("URL isn't set")
+  var api = web.Client { site: web.site(url), timeout: 120s }, server = start()
+  token = api.post_json<Joined>("/join", `{"name":"ann","password":"a long password"}`).token
+  api.auth = web.bearer_from_secret(copy token, url)
+  paper = api.post_json<Paper>("/papers", `{"title":"Knots","settings":{"main":"top/main.tex"}}`).id
+
+  // One file may have all of the text, and is then replaced by a smaller one.
+  upload(api, paper, "top", "long.tex", prose(1 << 18, "secret"))
+  upload(api, paper, "top", "long.tex", prose(1 << 17, "secret"), 200)
+
+  var main_text = `\input{long}\input{notation}` + `\includegraphics{knot}`.repeat(38)
+  for i in 0..sections {
+    main_text.add("\\input\{../part{i}/text}")
+    upload(api, paper, "part{i}", "text.tex", `\input{notation}`.repeat(9) + prose(61, "secret"))
+  }
+
+  figure = List.filled(100 << 20, u8('%'))
+  upload(api, paper, "top", "main.tex", main_text)
+  upload(api, paper, "top", "notation.tex", "")
+  upload(api, paper, "top", "knot.pdf", figure)
+  upload(api, paper, "top", "one-too-many.tex", "", 409)
+  upload(api, paper, "top", "notation.tex", prose(1 << 13, "secret"), 409)
+
+  if api.get_json<Listed>("/papers/{paper}/preview").files.size != 2_000 {
+    panic("the preview is wrong")
+  }
+
+  _ = api.post("/papers/{paper}/submissions", :empty)
+  _ = exec.stop(server, :kill, 0s)
+  server = start()
+
+  if api.get_json<Listed>("/papers/{paper}/submissions/1").files.size != 2_000 {
+    panic("files are lost")
+  }
+
+  expect_file(api, paper, "long.tex", prose(1 << 17, ""))
+  expect_file(api, paper, "text-{sections}.tex", `\input{notation.tex}`.repeat(9) + prose(61, ""))
+  expect_file(api, paper, "knot.pdf", figure)
+  if exec.stop(server, :term, 30s) is not :exited(0) { panic("the server didn't stop cleanly") }
+}
