@@ -15,6 +15,11 @@ pub data Flat { files: List<FlatFile>, left_alone: List<Text> }
 pub type Gathered = ready(Flat) | blocked(List<Problem>)
 
 pub fn gather(settings: Settings, sources: Sources) -> Gathered {
+  claim if result is :ready(flat) {
+    sources.has(settings.main)
+      and (is_submission_of(settings, walk.reach(settings, sources), flat.files) catch _ { false })
+  }
+
   main = sources.get(settings.main)
     else return :blocked([Problem { kind: :missing, file: settings.main }])
   if main is :figure {
@@ -40,11 +45,22 @@ pub fn gather(settings: Settings, sources: Sources) -> Gathered {
     text: rewritten(settings, files, names, files[at]),
   })
 
+  prove flat.map(file => file.name) == names
   if first_misread(settings, files, flat) is some(at) {
     return :blocked([Problem { kind: :not_rewritable, file: files[at].path }])
   }
 
   :ready(Flat { files: flat, left_alone: Set.of(left_alone.map(link => link.written)).keys() })
+}
+
+// `flat` has just the files that the main file leads to, under different names. Nothing that they
+// need is missing, and they have no circle.
+spec fn is_submission_of(settings: Settings, files: [Reached], flat: [FlatFile]) -> Bool {
+  walk.is_all_reached_from(files, settings.main)
+    and walk.is_complete(settings, files)
+    and flat.size == files.size
+    and (every at in 0..files.size { flat[at].source == files[at].path })
+    and naming.are_distinct(flat.map(file => file.name))
 }
 
 // Replaces each path in `file` that leads to another file with that one's flat name.

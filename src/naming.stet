@@ -5,10 +5,16 @@ import ./paths
 // Returns a name for each path. A file keeps its own unless an earlier file has taken it, or it's
 // `reserved`. Then it gets a number, as in knot-2.pdf, which is no other file's own name.
 pub fn assign(files: [Text], reserved: [Text]) -> List<Text> {
+  claim result.size == files.size
+  claim are_distinct(result)
+
   var taken = Taken {}, names = List<Text>(), last_numbers = Map<Text, Int>()
   for name in reserved { taken.add(name) }
   own_names = Set.of(files.map(path => unicode.name_key(paths.name_of(path))))
   for path in files {
+    invariant are_distinct(names)
+    invariant every name in names { taken.names.has(unicode.name_key(name)) }
+
     own = paths.name_of(path)
     var name = copy own
     if taken.clashes_with(name) {
@@ -26,6 +32,12 @@ pub fn assign(files: [Text], reserved: [Text]) -> List<Text> {
   names
 }
 
+pub spec fn are_distinct(names: [Text]) -> Bool {
+  every i in 0..names.size {
+    every j in 0..i { unicode.name_key(names[j]) != unicode.name_key(names[i]) }
+  }
+}
+
 // Shortens the parts of a long name, so that it's still a usable one with its number.
 fn numbered(name: Str, number: Int) -> Text {
   (stem, extension) = paths.split_extension(name)
@@ -36,6 +48,9 @@ fn numbered(name: Str, number: Int) -> Text {
 type Taken { names: Set<Text> = Set(), stems: Set<Text> = Set() }
 
 fn Taken.add(edit self, name: Str) {
+  claim @names.has(unicode.name_key(name))
+  claim every key in old @names { @names.has(key) }
+
   key = unicode.name_key(name)
   @stems.add(paths.split_extension(key).0)
   @names.add(key)
@@ -43,6 +58,8 @@ fn Taken.add(edit self, name: Str) {
 
 // "macros" also clashes with "macros.tex", because \input{macros} would find the second.
 fn Taken.clashes_with(self, name: Str) -> Bool {
+  claim result or not @names.has(unicode.name_key(name))
+
   key = unicode.name_key(name)
   @names.has(key) or @stems.has(key) or @names.has(paths.split_extension(key).0)
 }

@@ -18,16 +18,61 @@ pub data Link { at: Reference, written: Text, outcome: Outcome }
 // A file that the main file leads to. `text` has no comments, and is none if the file wasn't read.
 pub data Reached { path: Text, format: Format, text: List<u8>?, links: List<Link> }
 
+spec fn links_to(file: Reached, path: Str) -> Bool {
+  any link in file.links { link.outcome is :file(target) and target == path }
+}
+
+spec fn has_targets(files: [Reached], links: [Link]) -> Bool {
+  every link in links {
+    if link.outcome is :file(path) {
+      any file in files { file.path == path }
+    }
+  }
+}
+
+spec fn has_no_repeats(files: [Reached]) -> Bool {
+  every i in 0..files.size {
+    every j in 0..i { files[j].path != files[i].path }
+  }
+}
+
+// Following these earlier files back always ends at the first.
+spec fn stems_from_first(files: [Reached]) -> Bool {
+  every i in 1..files.size {
+    any j in 0..i { links_to(files[j], files[i].path) }
+  }
+}
+
+// The files are exactly those that `main` leads to.
+pub spec fn is_all_reached_from(files: [Reached], main: Str) -> Bool {
+  files.size > 0
+    and files[0].path == main
+    and stems_from_first(files)
+    and has_no_repeats(files)
+    and every file in files { has_targets(files, file.links) }
+}
+
 // Returns the main file, and then each file that it leads to, once. Fails if those have more than
 // `max_references` between them.
 pub fn reach(settings: Settings, sources: Sources) -> List<Reached> {
   require sources.has(settings.main)
+  claim if succeeds { is_all_reached_from(result, settings.main) }
 
   listing = Listing(sources.keys())
   var files: List<Reached> = [read(settings, sources, listing, settings.main, :tex, max_references)]
   var room = max_references - files[0].links.size, done = 0
   while done < files.size {
-    for link in copy files[done].links {
+    invariant 0 <= done <= files.size and files.size > 0 and files[0].path == settings.main
+    invariant stems_from_first(files) and has_no_repeats(files)
+    invariant every i in 0..done { has_targets(files, files[i].links) }
+
+    links = copy files[done].links
+    for at, link in links {
+      invariant done < files.size and files[0].path == settings.main and files[done].links == links
+      invariant stems_from_first(files) and has_no_repeats(files)
+      invariant every i in 0..done { has_targets(files, files[i].links) }
+      invariant has_targets(files, links[..at])
+
       :file(path) = link.outcome else continue
       if files.any(file => file.path == path) { continue }
       file = read(settings, sources, listing, path, settings.commands[link.at.command].format, room)
@@ -49,6 +94,8 @@ fn read(
   format: Format,
   room: Int,
 ) -> Reached {
+  claim if succeeds { result.path == path }
+
   :text(original) = sources[path] else return Reached { path, format, text: none, links: [] }
   match format {
     :raw => Reached { path, format, text: none, links: [] }
@@ -97,11 +144,40 @@ pub data Problem {
 
 pub Problem is Json
 
+// The link leads to a file that can be read as its command reads it, or else it needn't lead to
+// one.
+spec fn can_follow(settings: Settings, files: [Reached], link: Link) -> Bool {
+  link.outcome is :left_alone
+    or link.outcome is :file(path) and any file in files {
+      file.path == path
+        and settings.commands.get(link.at.command)?.format == file.format
+        and (file.format is :raw or file.text is not none)
+    }
+}
+
+pub spec fn is_complete(settings: Settings, files: [Reached]) -> Bool {
+  (every file in files {
+    every link in file.links { can_follow(settings, files, link) }
+  }) and every circle: [Size] { not cycles.is_circle(inclusions(files), circle) }
+}
+
 // Returns every reference that can't be followed, and one circle if there are any.
 pub fn problems(settings: Settings, files: [Reached]) -> List<Problem> {
+  proved require has_no_repeats(files)
+  claim result.is_empty() == is_complete(settings, files)
+
   var found = List<Problem>()
-  for file in files {
-    for link in file.links {
+  for done, file in files {
+    invariant found.is_empty() == every earlier in files[..done] {
+      every link in earlier.links { can_follow(settings, files, link) }
+    }
+
+    spec was_empty = found.is_empty()
+    for at, link in file.links {
+      invariant found.is_empty()
+        == (was_empty
+          and every earlier in file.links[..at] { can_follow(settings, files, earlier) })
+
       kind = fault_in(settings, files, link) else continue
       found.push(Problem {
         kind,
@@ -112,8 +188,7 @@ pub fn problems(settings: Settings, files: [Reached]) -> List<Problem> {
     }
   }
 
-  includes = files.map(file => file.links.filter_map(link => target_of(files, link)))
-  if cycles.find(includes) is some(circle) {
+  if cycles.find(inclusions(files)) is some(circle) {
     paths = circle.map(at => files[at].path)
     found.push(Problem { kind: :circular, file: paths[0], circle: paths })
   }
@@ -121,7 +196,21 @@ pub fn problems(settings: Settings, files: [Reached]) -> List<Problem> {
   found
 }
 
+// The positions of the files that each file links to.
+fn inclusions(files: [Reached]) -> List<List<Size>> {
+  claim result.size == files.size
+  claim if has_no_repeats(files) {
+    every a in 0..files.size {
+      every b in 0..files.size { result[a].has(b) == links_to(files[a], files[b].path) }
+    }
+  }
+
+  files.map(file => file.links.filter_map(link => target_of(files, link)))
+}
+
 fn fault_in(settings: Settings, files: [Reached], link: Link) -> ProblemKind? {
+  claim if has_no_repeats(files) { (result is none) == can_follow(settings, files, link) }
+
   match link.outcome {
     :left_alone => none
     :missing => :missing
