@@ -87,7 +87,8 @@ fn upload_figure(
     edit out,
     database,
     (state, tx) => copy access.writer_for(state, tx, paper, :edit_sources).paper(),
-    (state, _, figure) => {
+    (state, tx, figure) => {
+      _ = access.writer_for(state, tx, paper, :edit_sources)
       save(edit state, paper, path, StoredFile {
         size: figure.blob.size,
         sha256: figure.sha256,

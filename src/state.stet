@@ -78,105 +78,158 @@ pub State is saved_state.Stored {
   fn rules(before: State, after: State, edit tx: Tx) {
     // A new table won't compile until it's listed here.
     State {
-      papers,
-      roles,
-      sources,
-      source_texts,
-      submissions,
-      submitted,
-      submitted_texts,
+      papers: _,
+      roles: _,
+      sources: _,
+      source_texts: _,
+      submissions: _,
+      submitted: _,
+      submitted_texts: _,
       revisions: _,
     } = after
 
     user = tx.user_id
+    papers_kept = tx.keeps_rule(
+      "only its authors change a paper, and nobody removes it",
+      only_authors_edit_papers(before, after, user),
+    )
+    proved require papers_kept
 
-    authors_edit_papers = papers.all_changes(before.papers, (paper, old_row, new_row) => {
-      new_row is not none and (old_row is none or before.is_author(paper, user))
-    })
+    lead_kept = tx.keeps_rule(
+      "a paper's lead author is whoever created it",
+      lead_is_creator(before, after, user),
+    )
+    proved require lead_kept
 
-    tx.guard_rule("only its authors change a paper, and nobody removes it", authors_edit_papers)
+    roles_kept = tx.keeps_rule(
+      "only the lead author gives roles, though anyone may leave",
+      only_lead_gives_roles(before, after, user),
+    )
+    proved require roles_kept
 
-    lead_is_fixed = roles.all_changes(before.roles, ((paper, member), old_role, new_role) => {
-      if new_role is some(:lead) {
-        member == user and not before.papers.has(paper)
-      } else {
-        old_role is not some(:lead)
-      }
-    })
-
-    tx.guard_rule("a paper's lead author is whoever created it", lead_is_fixed)
-
-    lead_picks_people = roles.all_changes(before.roles, ((paper, member), _, new_role) => {
-      after.role(paper, user) is some(:lead) or (member == user and new_role is none)
-    })
-
-    tx.guard_rule("only the lead author gives roles, though anyone may leave", lead_picks_people)
-
-    is_revised_by_author = sources.all_changes(before.sources, ((paper, _), _, _) => {
-      before.is_author(paper, user) and after.revision(paper) > before.revision(paper)
-    })
-      and source_texts.all_changes(before.source_texts, ((paper, _), _, _) => {
-        before.is_author(paper, user) and after.revision(paper) > before.revision(paper)
-      })
-
-    tx.guard_rule(
+    sources_kept = tx.keeps_rule(
       "only its authors change a paper's files, in a new revision",
-      is_revised_by_author,
+      only_authors_revise(before, after, user),
     )
+    proved require sources_kept
 
-    lead_freezes = submissions.all_changes(before.submissions, ((paper, _), _, _) => {
-      before.role(paper, user) is some(:lead)
-    })
-
-    tx.guard_rule("only the lead author freezes a submission", lead_freezes)
-
-    originals_stay = submissions.all_changes(before.submissions, ((paper, _), _, _) => {
-      after.revision(paper) == before.revision(paper)
-    })
-
-    tx.guard_rule("freezing leaves the originals alone", originals_stay)
-
-    stays_frozen = submissions.all_old_rows(before.submissions, _ => false)
-      and submitted.all_changes(before.submitted, ((paper, number, _), _, _) => {
-        submissions.has((paper, number)) and not before.submissions.has((paper, number))
-      })
-      and submitted_texts.all_changes(before.submitted_texts, ((paper, number, _), _, _) => {
-        submissions.has((paper, number)) and not before.submissions.has((paper, number))
-      })
-
-    tx.guard_rule("a frozen submission never changes", stays_frozen)
-
-    few_submissions = submissions.all_changes(
-      before.submissions,
-      ((paper, _), _, _) => submissions.count_under(paper) <= 100,
+    freezer_kept = tx.keeps_rule(
+      "only the lead author freezes a submission",
+      only_lead_freezes(before, after, user),
     )
-    tx.guard_rule(
-      "a paper has at most 100 submissions",
-      few_submissions,
-      message: "This paper has too many submissions.",
-    )
+    proved require freezer_kept
 
-    few_files =
-      sources.all_changes(before.sources, ((paper, _), _, _) => sources.count_under(paper) <= 2_000)
-    tx.guard_rule(
-      "a paper has at most 2,000 files",
-      few_files,
-      message: "This paper has too many files.",
-    )
+    originals_kept =
+      tx.keeps_rule("freezing leaves the originals alone", freezing_keeps_revision(before, after))
+    proved require originals_kept
 
-    few_people =
-      roles.all_changes(before.roles, ((paper, _), _, _) => roles.count_under(paper) <= 100)
-    tx.guard_rule(
-      "a paper has at most 100 people",
-      few_people,
-      message: "This paper has too many people.",
-    )
+    frozen_kept =
+      tx.keeps_rule("a frozen submission never changes", submissions_stay(before, after))
+    proved require frozen_kept
 
-    led = roles.count_by(it => it.lead, user)
-    tx.guard_rule(
-      "a member leads at most 1,000 papers",
-      led <= 1_000,
-      message: "You lead too many papers.",
-    )
+    guard_quotas(before, after, edit tx)
   }
+}
+
+fn only_authors_edit_papers(before: State, after: State, user: Str) -> Bool {
+  after.papers.all_changes(before.papers, (paper, old_row, new_row) => {
+    new_row is not none and (old_row is none or before.is_author(paper, user))
+  })
+}
+
+fn lead_is_creator(before: State, after: State, user: Str) -> Bool {
+  after.roles.all_changes(before.roles, ((paper, member), old_role, new_role) => {
+    if new_role is some(:lead) {
+      member == user and not before.papers.has(paper)
+    } else {
+      old_role is not some(:lead)
+    }
+  })
+}
+
+fn only_lead_gives_roles(before: State, after: State, user: Str) -> Bool {
+  after.roles.all_changes(before.roles, ((paper, member), _, new_role) => {
+    after.role(paper, user) is some(:lead) or (member == user and new_role is none)
+  })
+}
+
+fn only_authors_revise(before: State, after: State, user: Str) -> Bool {
+  after.sources.all_changes(
+    before.sources,
+    ((paper, _), _, _) => is_revised_by(before, after, paper, user),
+  )
+    and after.source_texts.all_changes(
+      before.source_texts,
+      ((paper, _), _, _) => is_revised_by(before, after, paper, user),
+    )
+}
+
+fn is_revised_by(before: State, after: State, paper: Str, user: Str) -> Bool {
+  before.is_author(paper, user) and after.revision(paper) > before.revision(paper)
+}
+
+fn only_lead_freezes(before: State, after: State, user: Str) -> Bool {
+  after.submissions.all_changes(before.submissions, ((paper, _), _, _) => {
+    before.role(paper, user) is some(:lead)
+  })
+}
+
+// That leaves the originals alone, since they change only in a new revision.
+fn freezing_keeps_revision(before: State, after: State) -> Bool {
+  after.submissions.all_changes(before.submissions, ((paper, _), _, _) => {
+    after.revision(paper) == before.revision(paper)
+  })
+}
+
+fn submissions_stay(before: State, after: State) -> Bool {
+  after.submissions.all_old_rows(before.submissions, _ => false)
+    and after.submitted.all_changes(
+      before.submitted,
+      ((paper, number, _), _, _) => is_being_frozen(before, after, paper, number),
+    )
+    and after.submitted_texts.all_changes(
+      before.submitted_texts,
+      ((paper, number, _), _, _) => is_being_frozen(before, after, paper, number),
+    )
+}
+
+fn is_being_frozen(before: State, after: State, paper: Str, number: Int) -> Bool {
+  after.submissions.has((paper, number)) and not before.submissions.has((paper, number))
+}
+
+// A request may break these, and gets 409 with the message.
+fn guard_quotas(before: State, after: State, edit tx: Tx) {
+  State { roles, sources, submissions, .. } = after
+  few_papers = roles.count_by(it => it.lead, tx.user_id) <= 1_000
+  tx.guard_rule(
+    "a member leads at most 1,000 papers",
+    few_papers,
+    message: "You lead too many papers.",
+  )
+
+  few_people =
+    roles.all_changes(before.roles, ((paper, _), _, _) => roles.count_under(paper) <= 100)
+  tx.guard_rule(
+    "a paper has at most 100 people",
+    few_people,
+    message: "This paper has too many people.",
+  )
+
+  few_files =
+    sources.all_changes(before.sources, ((paper, _), _, _) => sources.count_under(paper) <= 2_000)
+  tx.guard_rule(
+    "a paper has at most 2,000 files",
+    few_files,
+    message: "This paper has too many files.",
+  )
+
+  few_submissions = submissions.all_changes(
+    before.submissions,
+    ((paper, _), _, _) => submissions.count_under(paper) <= 100,
+  )
+  tx.guard_rule(
+    "a paper has at most 100 submissions",
+    few_submissions,
+    message: "This paper has too many submissions.",
+  )
 }
