@@ -56,7 +56,9 @@ fn Scanner.begin_environment(edit self) {
   after = group_end(@text, open) else return
   name = @text[open + 1..after - 1]
   known = @environments.find_where(each_name => each_name.bytes == name) else return
-  if @listing is not none { return }
+
+  // A closing brace means that this is the body of a macro, as in \def\code{\begin{verbatim}}.
+  if @listing is not none or @text.get(after) == '}' { return }
   size = @text[after..].find_bytes(concat([`\end{`, name, "}"])) else {
     _ = @environments.swap_remove(known)
     return

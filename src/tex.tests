@@ -46,6 +46,11 @@ test "verbatim text that isn't closed hides no comment" {
   expect stripped("{opening} % secret\n| } % secret") == "{opening} %\n| } %"
 }
 
+test "a macro that opens verbatim text hides no comment where it's defined" {
+  definition = `\def\code{\begin{verbatim}}`
+  expect stripped("{definition} % secret\n\\end\{verbatim}") == "{definition} %\n\\end\{verbatim}"
+}
+
 test "a comment can't open verbatim text" {
   expect stripped("% \\begin\{verbatim}\n% secret\n% \\end\{verbatim}") == "%\n%\n%"
 }
