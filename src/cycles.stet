@@ -27,16 +27,12 @@ pub fn find(includes: [List<Size>]) -> List<Size>? {
   spec var ranks: [Int] = range_list(0, includes.size)
   spec var done_count = 0
   for start in 0..includes.size {
-    invariant is_done.size == includes.size and ranks.size == includes.size
-    invariant every file in 0..start { is_done[file] }
     invariant is_ranked(includes, is_done, ranks, done_count)
 
     if is_done[start] { continue }
     var trail: List<Size> = [start]
     while trail.last() is some(file) {
-      invariant is_done.size == includes.size and ranks.size == includes.size
       invariant every earlier in 0..start { is_done[earlier] }
-      invariant is_ranked(includes, is_done, ranks, done_count)
       invariant is_chain(includes, trail)
       invariant is_done[start] or (trail.size > 0 and trail[0] == start)
 
@@ -58,6 +54,7 @@ pub fn find(includes: [List<Size>]) -> List<Size>? {
     }
   }
 
+  // Every file now outranks those that it includes, which no file in a circle could.
   prove every files: [Size] { not is_circle(includes, files) } by {
     if is_circle(includes, files) { ranks_fall(includes, ranks, files, files.size - 1) }
   }

@@ -12,9 +12,6 @@ pub fn assign(files: [Text], reserved: [Text]) -> List<Text> {
   for name in reserved { taken.add(name) }
   own_names = Set.of(files.map(path => unicode.name_key(paths.name_of(path))))
   for path in files {
-    invariant are_distinct(names)
-    invariant every name in names { taken.names.has(unicode.name_key(name)) }
-
     own = paths.name_of(path)
     var name = copy own
     if taken.clashes_with(name) {

@@ -62,15 +62,11 @@ pub fn reach(settings: Settings, sources: Sources) -> List<Reached> {
   var files: List<Reached> = [read(settings, sources, listing, settings.main, :tex, max_references)]
   var room = max_references - files[0].links.size, done = 0
   while done < files.size {
-    invariant 0 <= done <= files.size and files.size > 0 and files[0].path == settings.main
     invariant stems_from_first(files) and has_no_repeats(files)
-    invariant every i in 0..done { has_targets(files, files[i].links) }
 
     links = copy files[done].links
     for at, link in links {
-      invariant done < files.size and files[0].path == settings.main and files[done].links == links
       invariant stems_from_first(files) and has_no_repeats(files)
-      invariant every i in 0..done { has_targets(files, files[i].links) }
       invariant has_targets(files, links[..at])
 
       :file(path) = link.outcome else continue
@@ -172,12 +168,7 @@ pub fn problems(settings: Settings, files: [Reached]) -> List<Problem> {
       every link in earlier.links { can_follow(settings, files, link) }
     }
 
-    spec was_empty = found.is_empty()
-    for at, link in file.links {
-      invariant found.is_empty()
-        == (was_empty
-          and every earlier in file.links[..at] { can_follow(settings, files, earlier) })
-
+    for link in file.links {
       kind = fault_in(settings, files, link) else continue
       found.push(Problem {
         kind,
