@@ -1,13 +1,17 @@
 # Notes
 
 ## Open questions
-- **Where does a path start?** TeX looks in the main file's folder, so that comes first. SPEC.md says
-  that files "refer to one another", so the folder of the file that has the reference is tried last.
+- **Where does a path start?** TeX looks in the main file's folder, so that comes first, and then the
+  command's `folders`. SPEC.md says that files "refer to one another", so the folder of the file that
+  has the reference is tried last. That can find a file which TeX wouldn't.
 - **Is `\usepackage{x}` missing if nobody uploaded x.sty?** It can't be told from `amsmath`, so it's
-  left to the journal's TeX. It does count as missing if its path has a folder, or if the paper has
-  an x.sty somewhere that TeX wouldn't look.
+  left to the journal's TeX, and the preview lists it. It does count as missing if its path has a
+  folder, or if the paper has an x.sty somewhere else. The same goes for classes and .bst files.
 - **Is anything but a percent-sign comment private?** SPEC.md names only those. So `\iffalse`, a
   `comment` environment and text after `\end{document}` are submitted, and their references followed.
+- **Are comments in a `raw` file private?** A listing's comments are printed in the paper, so a raw
+  file is copied whole. That includes a .bst file, and a figure's metadata.
+- **Should anything be deletable?** SPEC.md doesn't say. Papers, submissions and accounts are kept.
 
 ## Rules that must always hold
 1. My submission has every file that the main file leads to, and no other.
@@ -17,3 +21,26 @@
 5. My originals stay exactly as I uploaded them.
 6. A frozen submission never changes.
 7. Only the lead author freezes, only authors see or change the sources, and strangers see nothing.
+
+## Other rules
+- A stripped comment leaves its `%`, so spacing and line numbers stay the same.
+- `\%` is no comment. Nor is a `%` inside a closed `\verb`, `\lstinline`, `\mintinline`, `\url`,
+  `\nolinkurl`, `\href` address, `\path` or verbatim environment, or inside a BibTeX value.
+- Macros aren't expanded, and `\catcode` and `\graphicspath` aren't obeyed. A command that isn't
+  configured isn't followed, and nor is one with two arguments, such as `\import`.
+- `\input name`, without braces, is followed too.
+- A file that no command names, such as a .bbl, isn't submitted.
+- A file that's named by commands of two formats blocks freezing. Only one circle is reported at a time.
+- Of files with one name, the first that's reached keeps it, and the others become name-2.ext and so
+  on. Names clash if they differ only in case, or if one is the other plus an extension. No file
+  gets a name that's left to the journal's TeX.
+- A path is case-sensitive, and has at most 1,000 bytes, with 200 in each name. It can't have `.` or
+  `..` as a name, a space at either end of one, a control character, or any of `\{}%#~$^"*?:<>|`.
+- A figure is a file that ends in .pdf, .eps, .ps, .png, .jpg, .jpeg, .gif, .tif, .tiff, .bmp, .webp
+  or .svg. Any other file counts as text, and may be in any encoding that extends ASCII.
+- The last upload to a path wins. Uploads ignore an idempotency key, and a freeze honors one.
+- A freeze gets 409 `paper_changed` if the files or settings change while it's gathering them.
+- An editor sees all of a paper's submissions, but not the paths that their files came from.
+- The lead author can add any member without asking, and they can leave. The lead's role never moves.
+- Settings can have 100 commands, each with 8 extensions and 8 folders, and 200 entries in each of
+  `external` and `verbatim`.

@@ -1,4 +1,112 @@
 # Journal Submission File Gatherer
 
 An HTTP service that stores a paper's source folders, and freezes the flat set of files that a
-journal wants.
+journal wants. It follows commands such as `\input{…}` from the main file, strips comments, renames
+files that clash, and rewrites each reference to match. An editor then downloads the files.
+
+## Running it
+
+    stet build
+    tmp/main
+
+It listens on http://127.0.0.1:8080 and keeps its data in data/. The environment variables HOST,
+PORT and DATA change those, and HOSTS lists the names that it answers to. In another shell, with
+curl 7.82 or later and jq:
+
+```sh
+api=http://127.0.0.1:8080
+join() { curl -s $api/join --json "{\"name\":\"$1\",\"password\":\"a long password\"}" | jq -r .token; }
+ann="Authorization: Bearer $(join ann)"
+ed="Authorization: Bearer $(join ed)"
+
+paper=$api/papers/$(curl -s -H "$ann" $api/papers --json '{"title":"Knots"}' | jq -r .id)
+curl -s -H "$ann" $paper/people --json '{"name":"ed","role":"editor"}'
+
+put() { curl -s -H "$ann" -X PUT "$paper/files/$1" --data-binary "$2"; }
+put main.tex '\input{one/text} \input{two/text} % Is Lemma 2 true?'
+put one/text.tex 'The first part.'
+put two/text.tex 'The second part.'
+
+curl -s -H "$ann" $paper/preview
+curl -s -H "$ann" -X POST $paper/submissions
+curl -s -H "$ed" $paper/submissions/1/files/main.tex    # \input{text.tex} \input{text-2.tex} %
+```
+
+## Routes
+
+Whoever creates a paper is its lead author. "Authors" are the lead and the coauthors. Someone with
+no role in a paper gets 404, and someone with the wrong role gets 403.
+
+| Route | Who | What it does |
+|-|-|-|
+| `POST /join`, `POST /login` | anyone | Takes `name` and `password`, and returns a bearer `token` |
+| `POST /logout` | signed in | Ends the session |
+| `POST /papers` | signed in | Creates a paper from a `title` and optional `settings` |
+| `GET /papers` | signed in | Lists your papers. Takes `?limit=`, and `?from=` with the last page's `next` |
+| `GET /papers/ID` | any role | Shows the title, and to authors the settings |
+| `PATCH /papers/ID` | authors | Changes the `title` or `settings`. A list is replaced whole |
+| `GET /papers/ID/people` | authors | Lists who has which role |
+| `POST /papers/ID/people` | lead | Gives the member called `name` a `role`, `coauthor` or `editor` |
+| `DELETE /papers/ID/people/MEMBER_ID` | lead, or that member | Takes the role away |
+| `GET /papers/ID/files` | authors | Lists the originals |
+| `PUT`, `GET`, `DELETE /papers/ID/files/PATH` | authors | Uploads, downloads or removes one. The body is the file |
+| `GET /papers/ID/preview` | authors | Shows the `revision`, and the flat `files` or the `problems` |
+| `POST /papers/ID/submissions` | lead | Freezes a submission, or gets 409 with the `problems`. With `?revision=N`, only that revision is frozen |
+| `GET /papers/ID/submissions` | any role | Lists the submissions |
+| `GET /papers/ID/submissions/N` | any role | Lists one's files, with their sizes and SHA-256 hashes |
+| `GET /papers/ID/submissions/N/files/NAME` | any role | Downloads one file |
+| `GET /healthz` | anyone | Says that the server is up |
+
+A problem has a `kind`, a `file` and a `message`, and either the `line` and the path as `written`, or
+the files in the `circle`, where those apply. The kinds are `missing`, `circular`, `unreadable` (as
+when a macro makes the path), `not_text`, `used_two_ways`, `too_many_references` and `not_rewritable`.
+
+## Settings
+
+| Setting | Default | Meaning |
+|-|-|-|
+| `main` | `main.tex` | The main file's path |
+| `commands` | `input`, `include`, `includeonly`, `usepackage`, `RequirePackage`, `documentclass`, `LoadClass`, `bibliography`, `addbibresource`, `bibliographystyle`, `includegraphics`, `includepdf`, `lstinputlisting`, `verbatiminput` | The commands to follow |
+| `external` | none | Paths, exactly as written, to leave alone if the paper has no such file, such as `xy` or `#1` |
+| `verbatim` | `verbatim`, `Verbatim`, `lstlisting`, `minted` | Environments in which `%` and `\` are just text |
+
+| A command's field | Meaning |
+|-|-|
+| `name` | Its name, without the backslash |
+| `format` | `tex` files are stripped and followed, `bibtex` files are only stripped, and `raw` files are copied |
+| `extensions` | Tried in order when the path has none of them, as in `[".pdf", ".png"]` |
+| `folders` | More folders to look in, from the paper's top. Use it where the paper has `\graphicspath` |
+| `takes_list` | The braces hold paths between commas |
+| `adds_extension` | TeX always adds the extension, so it's left off the rewritten path |
+| `may_be_installed` | A bare name that the paper doesn't have is left to the journal's TeX. The preview lists these in `left_alone` |
+
+## Limits
+
+A paper can have 2,000 files, 16 MiB of text, 20,000 references, 100 people and 100 submissions. A
+figure can be 100 MiB, and a paper's figures 1 GiB, counting those that only a submission still has.
+A member can lead 1,000 papers. NOTES.md has the finer rules.
+
+## What's proved, and what's only tested
+
+**Proved**
+- Given the references that were found in each file, the gathered files are exactly those that the
+  main file leads to, and no two have the same name, even ignoring case.
+- Gathering is blocked if one of those references is missing or unreadable, or if they form a circle.
+  The search for circles finds one if and only if there is one.
+- No route changes a frozen submission, or changes a paper's originals while freezing it.
+- Only the lead author freezes or gives roles, and only authors change a paper's files or settings.
+- A paper's stored contents are opened only for someone who has a role in it, and the functions that
+  return the originals or the settings refuse an editor.
+
+**Checked on every preview and freeze**
+- Each rewritten reference leads to the same file as before. The flat folder is read back with the
+  same scanner, and a paper that reads differently is blocked.
+
+**Only tested**
+- Finding references, working out which file each means, and stripping comments. Nothing is
+  tested against a real TeX.
+- That a sound paper isn't blocked. Gathering is compared with a model on generated papers.
+- That the freeze route saves what was gathered, that downloads return it, and that an editor is
+  sent nothing else.
+- Crashes, a failing disk, freezes that race with uploads, the limits on counts and on text, and the
+  largest paper.
