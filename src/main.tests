@@ -321,10 +321,19 @@ test "a freeze during coauthors' edits takes one whole revision, or nothing" wit
   with_server(() => {
     Team { paper, ann, bo, ed } = new_team()
     upload_sample(bo, paper)
+
+    // With a pause, the second freeze comes between the two edits.
+    pause = each(0s, 1s)
     replies = simulate(only: [], () => tasks.map_index(4, i => match i {
       0 => upload(bo, paper, "new/knot.pdf", "%PDF newer")
-      1 => bo.delete("{paper}/files/text/intro.tex")
-      else => freeze(ann, paper)
+      1 => {
+        wait(pause * 2)
+        bo.delete("{paper}/files/text/intro.tex")
+      }
+      else => {
+        wait(pause * (i - 2))
+        freeze(ann, paper)
+      }
     }))
 
     expect replies[0].status() == 200 and replies[1].status() == 204
