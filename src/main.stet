@@ -20,8 +20,13 @@ import ./preview
 import ./state { database }
 import ./submissions
 
-// A paper's rows can be read only for someone who has a role in it.
-claim never uses private_rows.read_as except [access.viewer_for, access.writer_for]
+// A paper's rows can be read only for someone who has a role in it, or by the rules, which only say
+// whether a change is allowed.
+claim never uses private_rows.read_as except [
+  access.viewer_for,
+  access.writer_for,
+  state.State.rules,
+]
 
 fn add_routes(edit router: http.Router<Text>) {
   accounts.add_routes(edit router)

@@ -54,6 +54,24 @@ test "a change of settings keeps those that it doesn't name" with scenarios {
   })
 }
 
+test "only a real change of settings makes a new revision" with scenarios {
+  with_server(() => {
+    ann = sign_up("ann")
+    paper = new_paper(ann)
+    (change, revision) = each(
+      (`{"title":"Links"}`, 0),
+      (`{"settings":{"main":"main.tex"}}`, 0),
+      (`{"settings":{"main":"other.tex"}}`, 1),
+      (`{"settings":{"commands":[]}}`, 1),
+      (`{"settings":{"external":["xy"]}}`, 1),
+      (`{"settings":{"verbatim":[]}}`, 1),
+    )
+
+    expect ann.patch(paper, change).status() == 200
+    expect ann.get("{paper}/files").int_at("revision") == revision
+  })
+}
+
 test "a member's papers are listed in pages, and a stranger finds none of them" with scenarios {
   with_server(() => {
     (ann, bo) = (sign_up("ann"), sign_up("bo"))

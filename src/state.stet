@@ -3,7 +3,7 @@ import codec
 import json { Json }
 import sha256
 import server/attachments
-import server/private_rows { Private }
+import server/private_rows { Private, Reader }
 import server/saved_state { Tx }
 import server/store
 import ./paper_settings { Settings }
@@ -113,6 +113,16 @@ pub State is saved_state.Stored {
     )
     proved require sources_kept
 
+    settings_kept = tx.keeps_rule(
+      "a change of settings makes a new revision",
+      settings_are_revised(before, after, owner => private_rows.read_as(owner)),
+    )
+    proved require settings_kept
+
+    revisions_kept =
+      tx.keeps_rule("a revision's number is never used again", revisions_only_rise(before, after))
+    proved require revisions_kept
+
     freezer_kept = tx.keeps_rule(
       "only the lead author freezes a submission",
       only_lead_freezes(before, after, user),
@@ -166,6 +176,22 @@ fn only_authors_revise(before: State, after: State, user: Str) -> Bool {
 
 fn is_revised_by(before: State, after: State, paper: Str, user: Str) -> Bool {
   before.is_author(paper, user) and after.revision(paper) > before.revision(paper)
+}
+
+// `reader_for` is passed in so that only `State.rules`, and no later caller, can open every row.
+fn settings_are_revised(before: State, after: State, reader_for: fn(Str) -> Reader) -> Bool {
+  after.papers.all_changes(before.papers, (paper, old_row, new_row) => {
+    (some(was), some(now)) = (old_row, new_row) else return true
+    reader = reader_for(paper)
+    was.read(reader)?.settings == now.read(reader)?.settings
+      or after.revision(paper) > before.revision(paper)
+  })
+}
+
+fn revisions_only_rise(before: State, after: State) -> Bool {
+  after.revisions.all_changes(before.revisions, (paper, _, _) => {
+    after.revision(paper) >= before.revision(paper)
+  })
 }
 
 fn only_lead_freezes(before: State, after: State, user: Str) -> Bool {

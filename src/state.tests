@@ -2,12 +2,13 @@
 // notice if one were weakened.
 
 // Returns whether the rules let `user` make this edit. In paper "p", Ann leads, Bo is a coauthor
-// and Ed is an editor. It has one submission.
+// and Ed is an editor. It has one file and one submission.
 fn is_allowed(user: Str, make_edit: fn(edit State)) -> Bool {
   var before = State {}
   add_paper(edit before, "p", "ann")
   before.roles.put(("p", "bo"), :coauthor)
   before.roles.put(("p", "ed"), :editor)
+  add_source(edit before, "main.tex")
   add_submission(edit before, 1)
   var after = copy before, tx = saved_state.fake_tx(user, Moment.epoch())
   make_edit(edit after)
@@ -67,9 +68,23 @@ test "only its authors change a paper's files, in a new revision" {
   })))
 }
 
+test "a change of settings makes a new revision" {
+  moved = Private("p", Paper { title: "Knots", settings: Settings { main: "other.tex" } })
+  expect not is_allowed("ann", state => state.papers.put("p", moved))
+  expect is_allowed("ann", state => {
+    state.papers.put("p", moved)
+    state.revise("p")
+  })
+}
+
+test "a revision's number is never used again" {
+  expect not is_allowed("ann", state => state.revisions.put("p", 0))
+  expect not is_allowed("ann", state => state.revisions.remove("p"))
+}
+
 test "a paper has at most 2,000 files" {
-  expect is_allowed("bo", state => for i in 0..2_000 { add_source(edit state, "{i}") })
-  expect not is_allowed("bo", state => for i in 0..2_001 { add_source(edit state, "{i}") })
+  expect is_allowed("bo", state => for i in 1..2_000 { add_source(edit state, "{i}") })
+  expect not is_allowed("bo", state => for i in 1..2_001 { add_source(edit state, "{i}") })
 }
 
 fn add_submitted(edit state: State, number: Int, name: Str) {
