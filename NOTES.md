@@ -25,7 +25,9 @@
 ## Other rules
 - A stripped comment leaves its `%`, so spacing and line numbers stay the same.
 - `\%` is no comment. Nor is a `%` inside a closed `\verb`, `\lstinline`, `\mintinline`, `\url`,
-  `\nolinkurl`, `\href` address, `\path` or verbatim environment, or inside a BibTeX value.
+  `\nolinkurl`, `\href` address, `\path` or verbatim environment, or inside a closed BibTeX value.
+- A BibTeX value is the braces or quotes after an entry's `=` or `#`, or at its start, as in a
+  `@preamble`. If one is never closed, each `%` starts a comment up to where BibTeX would give up.
 - Macros aren't expanded, and `\catcode` and `\graphicspath` aren't obeyed. A command that isn't
   configured isn't followed, and nor is one with two arguments, such as `\import`.
 - `\input name`, without braces, is followed too.

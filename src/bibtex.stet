@@ -1,44 +1,66 @@
 // Strips comments from a bibliography. Inside a field's value a percent sign is data, as in a URL.
 import ./tex
 
-// Removes what each comment outside a value says, and keeps its percent sign and its line.
+// Removes what each comment outside a value says, and keeps its percent sign and its line. A value
+// counts only if it's closed, so that a stray quote or brace can't hide the comments that follow
+// it.
 pub fn strip_comments(text: [u8]) -> List<u8> {
-  var stripped = List<u8>(), reader = Reader {}, at = 0
+  var stripped = List<u8>(), place = Place.between_entries, at = 0, broken_until = 0
   while text.get(at) is some(byte) {
-    stripped.push(byte)
-    at += 1
-    if byte == '%' and not reader.is_in_value() {
-      at = tex.line_end(text, at)
-    } else {
-      reader.pass(byte)
+    if byte == '%' {
+      stripped.push(byte)
+      at = tex.line_end(text, at + 1)
+      continue
     }
+
+    var end = at + 1
+    if place is :before_value(_) and byte is '{' | '"' and at >= broken_until {
+      last = value_end(text, at)
+      if text.get(last) == closer_of(byte) { end = last + 1 } else { broken_until = last }
+    }
+
+    stripped.extend(text[at..end])
+    place = place.after(byte)
+    at = end
   }
 
   stripped
 }
 
-// An entry is written @type{…} or @type(…), and its values are in braces or quotes.
-type Place = between_entries | in_type | in_entry(closer: u8)
-type Reader { place: Place = :between_entries, open_braces: Size = 0, is_quoted: Bool = false }
+fn closer_of(opener: u8) -> u8 {
+  match opener {
+    '{' => '}'
+    '(' => ')'
+    else => opener
+  }
+}
 
-fn Reader.is_in_value(self) -> Bool { @open_braces > 0 or @is_quoted }
+// Returns where BibTeX stops reading the value that opens at `open`. That's at its closing brace or
+// quote, or else at a brace that it didn't open or at the end of the text.
+fn value_end(text: [u8], open: Size) -> Size {
+  var depth = 0
+  for at in open + 1..text.size {
+    if depth == 0 and (text[at] == '}' or text[at] == closer_of(text[open])) { return at }
+    if text[at] == '{' { depth += 1 } else if text[at] == '}' { depth -= 1 }
+  }
 
-fn Reader.pass(edit self, byte: u8) {
-  match @place {
-    :between_entries => if byte == '@' { @place = :in_type }
-    :in_type => match byte {
-      '{' => @place = :in_entry('}')
-      '(' => @place = :in_entry(')')
-      else => if not byte.is_letter() and not byte.is_space() { @place = :between_entries }
-    }
-    :in_entry(closer) => if byte == '{' {
-      @open_braces += 1
-    } else if @open_braces > 0 {
-      if byte == '}' { @open_braces -= 1 }
-    } else if byte == '"' {
-      @is_quoted = not @is_quoted
-    } else if byte == closer and not @is_quoted {
-      @place = :between_entries
+  text.size
+}
+
+// An entry is written @type{…} or @type(…). A value follows = or #, or comes first in a @preamble.
+type Place = between_entries | in_type | in_entry(closer: u8) | before_value(closer: u8)
+
+fn Place.after(self, byte: u8) -> Place {
+  match self {
+    :between_entries | :in_type if byte == '@' => :in_type
+    :between_entries => self
+    :in_type if byte is '{' | '(' => :before_value(closer_of(byte))
+    :in_type => if byte.is_letter() or byte.is_space() { self } else { :between_entries }
+    :in_entry(closer) | :before_value(closer) => match byte {
+      '=' | '#' => :before_value(closer)
+      _ if byte == closer => :between_entries
+      _ if byte.is_space() => self
+      else => :in_entry(closer)
     }
   }
 }

@@ -18,3 +18,112 @@ test "a percent sign in a value stays" {
 test "a stray quote or brace between entries hides no comment" {
   expect stripped("ann@example.org's \" \{\n% secret") == "ann@example.org's \" \{\n%"
 }
+
+test "a mistyped entry hides no later comment, and spoils no later value" {
+  entry = each(
+    `@misc{a, author = "M\"uller"}`,
+    `@misc{a, title = "Knots}`,
+    `@misc{a, title = {On {K}nots, year = 1}`,
+    `@misc{a, title = Knots"}`,
+    `@comment{`,
+    `Write to ann@home`,
+  )
+
+  expect stripped("{entry}\n@misc\{b, % secret\n url = \"a%20b\"} % secret")
+    == "{entry}\n@misc\{b, %\n url = \"a%20b\"} %"
+}
+
+test "a value that's never closed hides no comment" {
+  opening = each(`@misc{a, title = {{{`, `@misc(a, title = "`)
+  expect stripped("{opening} % secret\n@misc(b) % secret") == "{opening} %\n@misc(b) %"
+}
+
+test "values that are never closed are read just once" {
+  text = "@a(" + each("=\{", "=\"\{").repeat(200_000)
+  expect stripped("{text}% secret") == "{text}%"
+}
+
+// A generated bibliography is built from parts that are known to be values or comments, so nothing
+// has to parse it to say what should be left.
+table Filler | text: Str {
+  word       | "a"
+  percent    | "%20"
+  newline    | "\n"
+  at_sign    | "@misc("
+  equals     | " = "
+  bracket    | ")"
+  quoted     | `{"%}`
+  nested     | `{{%}a}`
+  backslash  | `\`
+}
+
+type Gap = nothing | space | comment(words: List<Filler>, last: Stray, is_crlf: Bool)
+
+table Stray | text: Str {
+  open      | `{`
+  close     | "}"
+  quote     | `"`
+  entry     | `@misc{a, b = {`
+}
+
+data Value { gap: Gap, is_quoted: Bool, parts: List<Filler> }
+data Field { gap: Gap, first: Value, joined: Value?, end_gap: Gap }
+data Entry { stray: Stray?, gap: Gap, is_round: Bool, preamble: Value?, fields: List<Field> }
+
+type Written { original: Text = "", expected: Text = "" }
+
+fn Written.keep(edit self, text: Str) {
+  @original.add(text)
+  @expected.add(text)
+}
+
+fn Written.add_gap(edit self, gap: Gap) {
+  match gap {
+    :nothing => {}
+    :space => @keep(" \n")
+    :comment(words, last, is_crlf) => {
+      @keep("%")
+      for word in words {
+        if word is not :newline { @original.add(word.text) }
+      }
+
+      @original.add(last.text)
+      @keep(if is_crlf { "\r\n" } else { "\n" })
+    }
+  }
+}
+
+fn Written.add_value(edit self, value: Value) {
+  inside = value.parts.map(part => part.text).join("")
+  @add_gap(value.gap)
+  @keep(if value.is_quoted { "\"{inside}\"" } else { "\{{inside}}" })
+}
+
+fn Written.add_entry(edit self, entry: Entry) {
+  if entry.stray is some(stray) and stray is not :entry { @keep("note = {stray.text}") }
+  @add_gap(entry.gap)
+  @keep(if entry.preamble is none { "@misc " } else { "@preamble" })
+  @keep(if entry.is_round { "(" } else { `{` })
+  if entry.preamble is some(value) { @add_value(value) } else { @keep("ann@home") }
+  for field in entry.fields {
+    @keep(",")
+    @add_gap(field.gap)
+    @keep("title =")
+    @add_value(field.first)
+    if field.joined is some(value) {
+      @keep(" # jan #")
+      @add_value(value)
+    }
+
+    @add_gap(field.end_gap)
+  }
+
+  @keep(if entry.is_round { ")" } else { "}" })
+}
+
+test "any bibliography loses every comment, and nothing else" (entries: List<Entry>, end: Gap) {
+  var written = Written {}
+  for entry in entries { written.add_entry(entry) }
+  written.add_gap(end)
+  expect stripped(written.original) == written.expected
+}
