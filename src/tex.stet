@@ -57,22 +57,27 @@ fn Scanner.begin_environment(edit self) {
   name = @text[open + 1..after - 1]
   known = @environments.find_where(each_name => each_name.bytes == name) else return
 
+  // LaTeX's own environment prints the rest of its first line. The others have options there, which
+  // a comment may follow.
+  has_options = name != "verbatim" and name != "verbatim*"
+
   // A closing brace means that this is the body of a macro, as in \def\code{\begin{verbatim}}.
-  if @listing is not none or @text.get(after) == '}' { return }
+  opening_end = if has_options { after_arguments(@text, after) } else { after }
+  if @listing is not none or @text.get(opening_end) == '}' { return }
   size = @text[after..].find_bytes(concat([`\end{`, name, "}"])) else {
     _ = @environments.swap_remove(known)
     return
   }
 
-  // LaTeX's own environment prints the rest of its first line. The others have options there, which
-  // a comment may follow.
   end = after + size
   body = Span { start: line_end(@text[..end], after), end }
-  if name == "verbatim" or name == "verbatim*" or body.start == end {
-    @at = end
-  } else {
-    @listing = body
-  }
+  if has_options and body.start < end { @listing = body } else { @at = end }
+}
+
+// Passes over [options]{language}, either of which may be left out.
+fn after_arguments(text: [u8], at: Size) -> Size {
+  options_end = after_options(text, at)
+  group_end(text, options_end) else options_end
 }
 
 // Returns where a command's argument ends, if it's one that is printed as it is.

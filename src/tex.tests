@@ -1,5 +1,5 @@
 fn stripped(text: Str) -> Text {
-  strip_comments(text, ["verbatim", "lstlisting"]).utf8_lossy()
+  strip_comments(text, ["verbatim", "lstlisting", "minted"]).utf8_lossy()
 }
 
 test "a comment loses its words, and keeps its percent sign and its line" {
@@ -49,6 +49,13 @@ test "verbatim text that isn't closed hides no comment" {
 test "a macro that opens verbatim text hides no comment where it's defined" {
   definition = `\def\code{\begin{verbatim}}`
   expect stripped("{definition} % secret\n\\end\{verbatim}") == "{definition} %\n\\end\{verbatim}"
+}
+
+test "nor does a macro that opens a listing with options or a language" {
+  opening = each(`\begin{minted}[fontsize=\small]`, `\begin{minted}{c}`, `\begin{minted}[a]{c}`)
+  definition = `\newenvironment{code}{\VerbatimEnvironment` + opening + "}"
+  expect stripped("{definition}\n% secret\n\{\\end\{minted}}")
+    == "{definition}\n%\n\{\\end\{minted}}"
 }
 
 test "a comment can't open verbatim text" {
@@ -106,4 +113,95 @@ test "without verbatim text, it agrees with a plain version" (pieces: List<Piece
   }
 
   expect stripped(text).bytes == expected
+}
+
+// A generated document is built from parts that are known to be verbatim text or comments, so
+// nothing has to scan it to say what should be left.
+table Prose | text: Str {
+  word      | "a "
+  newline   | "\n"
+  escaped   | `\%`
+  new_row   | `\\`
+  math      | `$|x|$`
+  group     | `{\bf[a]}`
+  theorem   | `\begin{theorem}`
+  mention   | `\let\v\verb `
+  longer    | `\verbose `
+}
+
+table Inline | open: Str              | close: Str {
+  verb       | `\verb|`               | "|"
+  starred    | `\verb*+`              | "+"
+  url        | `\url{`                | "}"
+  no_link    | `\nolinkurl {`         | "}"
+  href       | `\href[page=2]{`       | `}{link}`
+  path       | `\path{`               | "}"
+  code       | `\lstinline[style=c]!` | "!"
+  braced     | `\lstinline{`          | "}"
+  minted     | `\mintinline[a]{c}|`   | "|"
+}
+
+table Environment | title: Str   | options: Str {
+  plain           | "verbatim"   | ""
+  starred         | "verbatim*"  | ""
+  listing         | "lstlisting" | "[language=C]"
+  bare_listing    | "lstlisting" | ""
+  minted          | "minted"     | `[linenos]{c}`
+}
+
+table Printed | text: Str {
+  word        | "a "
+  percent     | "%"
+  backslash   | `\`
+  verb        | `\verb`
+}
+
+type Part =
+  | prose(Prose)
+  | comment(List<Piece>)
+  | inline_text(Inline, List<Printed>)
+  | unclosed(Inline, comment: List<Piece>)
+  | block(Environment, has_comment: Bool, body: List<Piece>)
+  | macro(Environment)
+
+type Written { original: Text = "", expected: Text = "" }
+
+fn Written.keep(edit self, text: Str) {
+  @original.add(text)
+  @expected.add(text)
+}
+
+fn Written.add_comment(edit self, words: [Piece]) {
+  @keep("%")
+  @original.add("secret")
+  for word in words {
+    if word is not :newline | :return_key { @original.add(word.text) }
+  }
+
+  @keep("\n")
+}
+
+fn Written.add_part(edit self, part: Part) {
+  match part {
+    :prose(prose) => @keep(prose.text)
+    :comment(words) => @add_comment(words)
+    :inline_text(kind, inside) => @keep(kind.open + inside.map(it => it.text).join("") + kind.close)
+    :unclosed(kind, words) => {
+      @keep(kind.open)
+      @add_comment(words.filter(word => not word.text.has(kind.close[0])))
+    }
+    :block(kind, has_comment, body) => {
+      end = "\\end\{{kind.title}}"
+      @keep("\\begin\{{kind.title}}{kind.options} ")
+      if has_comment and kind is not :plain | :starred { @add_comment([]) } else { @keep("\n") }
+      @keep(body.map(piece => piece.text).filter(text => text != end).join("") + end)
+    }
+    :macro(kind) => @keep("\\def\\code\{\\begin\{{kind.title}}{kind.options}}")
+  }
+}
+
+test "any document loses every comment, and keeps all of its verbatim text" (parts: List<Part>) {
+  var written = Written {}
+  for part in parts { written.add_part(part) }
+  expect stripped(written.original) == written.expected
 }
