@@ -1,5 +1,6 @@
 // Finds the comments and commands in TeX source. It works on bytes, since older papers aren't
 // UTF-8.
+import ./tex_spec { Body }
 
 pub data Span { start: Size, end: Size } where start <= end
 
@@ -20,19 +21,72 @@ pub type Scanner {
   at: Size,
   environments: List<Text>,  // The verbatim environments that may still have an \end.
   listing: Span?,            // The body of one whose first line is being read.
+  verbatim: ProofOnly<List<Text>>,
+}
+  claim @at <= @text.size
+  claim if @listing is some(body) {
+    body.start < body.end <= @text.size
+      and tex_spec.is_line_end(@text[body.start])
+      and @at <= body.start + 1
+  }
+
+  // Forgetting the environments that have no \end changes no answer.
+  claim every name in @environments { tex_spec.is_verbatim(@verbatim, name.bytes) }
+  claim every name in @verbatim {
+    is_remembered(@text, @at, @environments, name.bytes)
+      and is_remembered(@text, @at, @environments, name.bytes + ['*'])
+  }
+
+spec fn is_remembered(text: [u8], at: Int, environments: [Text], name: [u8]) -> Bool {
+  (any known in environments { known.bytes == name }) or never_ends(text, at, name)
 }
 
+// No \begin{name} from `at` on has an \end.
+spec fn never_ends(text: [u8], at: Int, name: [u8]) -> Bool {
+  every close in max(at, 0)..text.size {
+    if text[close] == '}' { tex_spec.environment_end(text, name, close + 1) == text.size }
+  }
+}
+
+spec fn Scanner.coming(self) -> Body? {
+  if @listing is some(body) { Body { start: body.start, end: body.end } } else { none }
+}
+
+// What stripping has to leave of the text that hasn't been read.
+spec fn Scanner.rest(self) -> [u8] { tex_spec.stripped_from(@text, @verbatim, @at, @coming()) }
+
 pub fn Scanner.new(text: [u8], verbatim: [Text]) -> Scanner {
-  Scanner { text, at: 0, environments: verbatim.map(name => "{name}*") + verbatim, listing: none }
+  claim result.text == text and result.at == 0
+  claim result.rest() == tex_spec.stripped(text, verbatim)
+
+  environments = verbatim.map(name => "{name}*") + verbatim
+  Scanner { text, at: 0, environments, listing: none, verbatim: proof_only(verbatim) }
 }
 
 pub fn Scanner.next(edit self) -> Token? {
-  var mark = @at + @text[@at..].find_in_or_end(token_starts)
-  if @listing is some(body) and mark >= body.start {
-    mark = body.end + @text[body.end..].find_in_or_end(token_starts)
-    @listing = none
+  claim @text == old @text
+  claim match result {
+    none => (old self).rest() == @text[old @at..]
+    some(:comment(span)) => old @at <= span.start
+      and span.end == @at
+      and (old self).rest() == @text[old @at..span.start] + @rest()
+    some(:command(span)) => old @at < span.start
+      and span.end <= @at
+      and (old self).rest() == @text[old @at..@at] + @rest()
   }
 
+  var mark = @at + @text[@at..].find_in_or_end(token_starts)
+  if @listing is some(body) and mark >= body.start {
+    proof tex_spec.prose_is_kept(@text, @verbatim, @at, max(@at, body.start), @coming())
+    mark = body.end + @text[body.end..].find_in_or_end(token_starts)
+    proof tex_spec.prose_is_kept(@text, @verbatim, body.end, mark, none)
+    @listing = none
+  } else {
+    proof tex_spec.prose_is_kept(@text, @verbatim, @at, mark, @coming())
+  }
+
+  prove (old self).rest()
+    == @text[@at..mark] + tex_spec.stripped_from(@text, @verbatim, mark, @coming())
   start = mark + 1
   if try @text.get(mark) == '%' {
     @at = line_end(@text, start)
@@ -41,6 +95,7 @@ pub fn Scanner.next(edit self) -> Token? {
 
   // A name is a run of letters, or else one other character, as in \% and \\.
   end = max(@text.skip(start, letters), min(start + 1, @text.size))
+  prove end == tex_spec.name_end(@text, start)
   @at = end
   if @text[start..end] == "begin" {
     @begin_environment()
@@ -52,6 +107,17 @@ pub fn Scanner.next(edit self) -> Token? {
 }
 
 fn Scanner.begin_environment(edit self) {
+  claim @text == old @text and @verbatim == old @verbatim and old @at <= @at
+  claim if old @listing is not none { @at == old @at and @listing == old @listing }
+  claim if old @listing is none {
+    tex_spec.stripped_from(
+      @text,
+      @verbatim,
+      old @at,
+      tex_spec.body_after(@text, @verbatim, old @at),
+    ) == @text[old @at..@at] + @rest()
+  }
+
   open = @text.skip(@at, " ")
   after = group_end(@text, open) else return
   name = @text[open + 1..after - 1]
@@ -65,7 +131,12 @@ fn Scanner.begin_environment(edit self) {
   opening_end = if has_options { after_arguments(@text, after) } else { after }
   if @listing is not none or @text.get(opening_end) == '}' { return }
   size = @text[after..].find_bytes(concat([`\end{`, name, "}"])) else {
+    prove every i in @at..after - 1 { @text[i] != '}' }
+    prove tex_spec.environment_end(@text, name, after) == @text.size
+    prove never_ends(@text, @at, name)
+    spec before = @environments
     _ = @environments.swap_remove(known)
+    prove every other in before { other.bytes == name or @environments.has(other) }
     return
   }
 
@@ -82,6 +153,9 @@ fn after_arguments(text: [u8], at: Size) -> Size {
 
 // Returns where a command's argument ends, if it's one that is printed as it is.
 fn inline_verbatim_end(text: [u8], command: [u8], at: Size) -> Size? {
+  require at <= text.size
+  claim result == tex_spec.after_inline(text, command, at)
+
   match command {
     "verb" => delimited_end(text, if text.get(at) == '*' { at + 1 } else { at })
     "url" | "nolinkurl" | "href" | "path" =>
@@ -99,6 +173,8 @@ fn code_end(text: [u8], at: Size) -> Size? {
 // The end of |…| on one line. A space or a brace after \verb means that it's being defined or
 // named.
 fn delimited_end(text: [u8], at: Size) -> Size? {
+  claim result == tex_spec.after_delimiters(text, at)
+
   delimiter = try text.get(at)
   if delimiter.is_space() or delimiter == '}' { return none }
   stop = at + 1 + try text[at + 1..].find_where(byte => byte == delimiter or line_ends.has(byte))
@@ -107,24 +183,46 @@ fn delimited_end(text: [u8], at: Size) -> Size? {
 
 // The end of {…} on one line, with no braces inside.
 fn group_end(text: [u8], at: Size) -> Size? {
+  claim result == tex_spec.after_braces(text, at)
+
   if text.get(at) != '{' { return none }
   stop = at + 1 + try text[at + 1..].find_in(brace_or_line_end)
   if text[stop] == '}' { stop + 1 } else { none }
 }
 
 fn after_options(text: [u8], at: Size) -> Size {
+  claim result == tex_spec.after_options(text, at)
+
   if text.get(at) != '[' { return at }
   stop = at + 1 + text[at + 1..].find_in_or_end(bracket_or_line_end)
   if text.get(stop) == ']' { stop + 1 } else { at }
 }
 
-pub fn line_end(text: [u8], from: Size) -> Size { from + text[from..].find_in_or_end(line_ends) }
+pub fn line_end(text: [u8], from: Size) -> Size {
+  require from <= text.size
+  claim result == tex_spec.line_end(text, from)
+
+  from + text[from..].find_in_or_end(line_ends)
+}
 
 // Removes what each comment says. Its percent sign stays, because that also swallows the end of the
 // line, so removing it would print a space or start a paragraph. Lines keep their numbers.
 pub fn strip_comments(text: [u8], verbatim: [Text]) -> List<u8> {
+  claim result == tex_spec.stripped(text, verbatim)
+  claim tex_spec.is_cut_from(text, 0, result) by {
+    tex_spec.only_cuts_lines(text, verbatim, 0, none)
+  }
+
+  claim if tex_spec.has_no_verbatim(text, verbatim) { tex_spec.has_no_comments(result) } by {
+    tex_spec.leaves_no_comments(text, verbatim, 0)
+  }
+
   var scanner = Scanner(text, verbatim), stripped = List<u8>(), copied = 0
   while scanner.next() is some(token) {
+    invariant scanner.text == text and copied <= scanner.at
+    invariant stripped + text[copied..scanner.at] + scanner.rest()
+      == tex_spec.stripped(text, verbatim)
+
     if token is :comment(comment) {
       stripped.extend(text[copied..comment.start])
       copied = comment.end

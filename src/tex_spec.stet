@@ -1,0 +1,284 @@
+// What stripping a TeX file has to leave, said a byte at a time. It's only used by proofs, and
+// shares no code with tex.stet, which is proved to agree with it.
+
+pub spec fn is_line_end(byte: u8) -> Bool { byte == '\r' or byte == '\n' }
+
+// The first place from `from` on that has `one`, `other` or the end of a line or of the text.
+pub spec fn first_of(text: [u8], from: Int, one: u8, other: u8) -> Int {
+  require 0 <= from <= text.size
+  decreases text.size - from
+  claim from <= result <= text.size
+  claim result == text.size or is_stop(text[result], one, other)
+  claim every i in from..result { not is_stop(text[i], one, other) }
+
+  if from == text.size or is_stop(text[from], one, other) { return from }
+  first_of(text, from + 1, one, other)
+}
+
+spec fn is_stop(byte: u8, one: u8, other: u8) -> Bool {
+  byte == one or byte == other or is_line_end(byte)
+}
+
+pub spec fn line_end(text: [u8], from: Int) -> Int {
+  require 0 <= from <= text.size
+
+  first_of(text, from, '\r', '\n')
+}
+
+// Where the text after `open` is closed, if that's on the same line and `nested` doesn't come
+// first.
+pub spec fn closed_by(text: [u8], open: Int, closer: u8, nested: u8) -> Int? {
+  require 0 <= open < text.size
+
+  stop = first_of(text, open + 1, closer, nested)
+  if text.get(stop) == closer { stop + 1 } else { none }
+}
+
+pub spec fn after_braces(text: [u8], at: Int) -> Int? {
+  if text.get(at) == '{' { closed_by(text, at, '}', '{') } else { none }
+}
+
+pub spec fn after_options(text: [u8], at: Int) -> Int {
+  if text.get(at) == '[' { closed_by(text, at, ']', '[') else at } else { at }
+}
+
+pub spec fn after_delimiters(text: [u8], at: Int) -> Int? {
+  delimiter = text.get(at) else return none
+  if delimiter.is_space() or delimiter == '}' { return none }
+  closed_by(text, at, delimiter, delimiter)
+}
+
+pub spec fn after_code(text: [u8], at: Int) -> Int? {
+  if text.get(at) == '{' { after_braces(text, at) } else { after_delimiters(text, at) }
+}
+
+pub spec fn after_spaces(text: [u8], at: Int) -> Int {
+  decreases text.size - at
+  claim at <= result <= max(at, text.size) and text.get(result) != ' '
+  claim every i in at..result { text.get(i) == ' ' }
+
+  if text.get(at) == ' ' { after_spaces(text, at + 1) } else { at }
+}
+
+pub spec fn after_letters(text: [u8], at: Int) -> Int {
+  decreases text.size - at
+  claim at <= result <= max(at, text.size) and not is_letter_at(text, result)
+  claim every i in at..result { is_letter_at(text, i) }
+
+  if is_letter_at(text, at) { after_letters(text, at + 1) } else { at }
+}
+
+spec fn is_letter_at(text: [u8], at: Int) -> Bool {
+  text.get(at) is some(byte) and ('a' <= byte <= 'z' or 'A' <= byte <= 'Z')
+}
+
+// Where the name that follows a backslash ends. It's a run of letters, or one other character.
+pub spec fn name_end(text: [u8], start: Int) -> Int {
+  if is_letter_at(text, start) { after_letters(text, start) } else { min(start + 1, text.size) }
+}
+
+// Where a command's argument ends, if it's closed and is printed as it is.
+pub spec fn after_inline(text: [u8], name: [u8], at: Int) -> Int? {
+  opaque
+
+  require 0 <= at <= text.size
+  claim if result is some(end) { is_within_line(text, at, end) }
+
+  start = after_options(text, at)
+  if name == "verb" {
+    after_delimiters(text, if text.get(at) == '*' { at + 1 } else { at })
+  } else if name == "url" or name == "nolinkurl" or name == "href" or name == "path" {
+    after_braces(text, after_spaces(text, start))
+  } else if name == "lstinline" {
+    after_code(text, start)
+  } else if name == "mintinline" and after_braces(text, start) is some(language_end) {
+    after_code(text, language_end)
+  } else {
+    none
+  }
+}
+
+pub spec fn is_within_line(text: [u8], start: Int, end: Int) -> Bool {
+  0 <= start <= end <= text.size and every i in start..end { not is_line_end(text[i]) }
+}
+
+pub spec fn is_verbatim(verbatim: [Text], name: [u8]) -> Bool {
+  any listed in verbatim { name == listed.bytes or name == listed.bytes + ['*'] }
+}
+
+// Where the environment's next \end is, or the size of the text if it has none.
+pub spec fn environment_end(text: [u8], name: [u8], from: Int) -> Int {
+  require 0 <= from <= text.size
+  decreases text.size - from
+  claim from <= result <= text.size
+  claim result == text.size or appears_at(text, end_command(name), result)
+  claim every i in from..result { not appears_at(text, end_command(name), i) }
+
+  if from == text.size or appears_at(text, end_command(name), from) { return from }
+  environment_end(text, name, from + 1)
+}
+
+pub spec fn end_command(name: [u8]) -> [u8] { `\end{`.bytes + name + "}".bytes }
+
+// Text that's printed as it is.
+pub spec data Body { start: Int, end: Int }
+
+// The body of the closed verbatim environment whose \begin ends at `at`, unless a macro is being
+// defined. If the environment takes options, its body starts on the next line.
+pub spec fn body_after(text: [u8], verbatim: [Text], at: Int) -> Body? {
+  opaque
+
+  require 0 <= at <= text.size
+  claim if result is some(body) { at <= body.start <= body.end <= text.size }
+
+  open = after_spaces(text, at)
+  after = after_braces(text, open) else return none
+  name = text[open + 1..after - 1]
+  has_options = name != "verbatim" and name != "verbatim*"
+  options_end = after_options(text, after)
+  opening_end = if has_options { after_braces(text, options_end) else options_end } else { after }
+  end = environment_end(text, name, after)
+  if not is_verbatim(verbatim, name) or text.get(opening_end) == '}' or end == text.size {
+    return none
+  }
+
+  start = line_end(text, after)
+  Body { start: if has_options and start < end { start } else { at }, end }
+}
+
+// What's left of the text from `at` on. `coming` is the body of an environment that has begun.
+pub spec fn stripped_from(text: [u8], verbatim: [Text], at: Int, coming: Body?) -> [u8] {
+  require 0 <= at <= text.size
+  decreases (text.size - at, if coming is none { 0 } else { 1 })
+
+  if coming is some(body) and body.start <= at <= body.end <= text.size {
+    return text[at..body.end] + stripped_from(text, verbatim, body.end, none)
+  }
+
+  if at == text.size { return [] }
+  if text[at] == '%' {
+    return text[at..at + 1] + stripped_from(text, verbatim, line_end(text, at + 1), coming)
+  }
+
+  if text[at] != '\\' {
+    return text[at..at + 1] + stripped_from(text, verbatim, at + 1, coming)
+  }
+
+  end = name_end(text, at + 1)
+  name = text[at + 1..end]
+  next = after_inline(text, name, end) else end
+  body = if name == "begin" and coming is none { body_after(text, verbatim, end) } else { coming }
+  text[at..next] + stripped_from(text, verbatim, next, body)
+}
+
+pub spec fn stripped(text: [u8], verbatim: [Text]) -> [u8] {
+  stripped_from(text, verbatim, 0, none)
+}
+
+// Text that has no percent sign or backslash is kept.
+pub proof fn prose_is_kept(text: [u8], verbatim: [Text], at: Int, end: Int, coming: Body?) {
+  require 0 <= at <= end <= text.size
+  require every i in at..end { text[i] != '%' and text[i] != '\\' }
+  require if coming is some(body) { end <= max(at, body.start) }
+  decreases end - at
+  claim stripped_from(text, verbatim, at, coming)
+    == text[at..end] + stripped_from(text, verbatim, end, coming)
+
+  if at < end { prose_is_kept(text, verbatim, at + 1, end, coming) }
+}
+
+// The rest of this file is about harms that stripping must never do, whatever the rules above say.
+
+// `left` is `text` with some lines cut short just after a percent sign, and no other change.
+pub spec fn is_cut_from(text: [u8], at: Int, left: [u8]) -> Bool {
+  require 0 <= at <= text.size
+  decreases text.size - at
+
+  if at == text.size { return left.size == 0 }
+  left.get(0) == text[at]
+    and (is_cut_from(text, at + 1, left[1..])
+      or (text[at] == '%' and is_cut_from(text, line_end(text, at + 1), left[1..])))
+}
+
+pub proof fn copying_cuts_nothing(text: [u8], at: Int, end: Int, left: [u8]) {
+  require 0 <= at <= end <= text.size, is_cut_from(text, end, left)
+  decreases end - at
+  claim is_cut_from(text, at, text[at..end] + left)
+
+  if at < end {
+    copying_cuts_nothing(text, at + 1, end, left)
+    prove (text[at..end] + left)[1..] == text[at + 1..end] + left
+  }
+}
+
+pub proof fn only_cuts_lines(text: [u8], verbatim: [Text], at: Int, coming: Body?) {
+  require 0 <= at <= text.size
+  decreases (text.size - at, if coming is none { 0 } else { 1 })
+  claim is_cut_from(text, at, stripped_from(text, verbatim, at, coming))
+
+  if coming is some(body) and body.start <= at <= body.end <= text.size {
+    only_cuts_lines(text, verbatim, body.end, none)
+    copying_cuts_nothing(text, at, body.end, stripped_from(text, verbatim, body.end, none))
+  } else if text.get(at) == '%' {
+    only_cuts_lines(text, verbatim, line_end(text, at + 1), coming)
+    prove stripped_from(text, verbatim, at, coming)[1..]
+      == stripped_from(text, verbatim, line_end(text, at + 1), coming)
+  } else if text.get(at) == '\\' {
+    end = name_end(text, at + 1)
+    name = text[at + 1..end]
+    next = after_inline(text, name, end) else end
+    body = if name == "begin" and coming is none { body_after(text, verbatim, end) } else { coming }
+    only_cuts_lines(text, verbatim, next, body)
+    copying_cuts_nothing(text, at, next, stripped_from(text, verbatim, next, body))
+  } else if at < text.size {
+    only_cuts_lines(text, verbatim, at + 1, coming)
+    copying_cuts_nothing(text, at, at + 1, stripped_from(text, verbatim, at + 1, coming))
+  }
+}
+
+// The text has no command that prints its argument as it is, and no verbatim environment's \end.
+pub spec fn has_no_verbatim(text: [u8], verbatim: [Text]) -> Bool {
+  every at in 0..text.size {
+    if text[at] == '\\' {
+      not is_inline_command(text[at + 1..name_end(text, at + 1)]) and every listed in verbatim {
+        not appears_at(text, end_command(listed.bytes), at)
+          and not appears_at(text, end_command(listed.bytes + ['*']), at)
+      }
+    }
+  }
+}
+
+spec fn is_inline_command(name: [u8]) -> Bool {
+  name == "verb"
+    or name == "url"
+    or name == "nolinkurl"
+    or name == "href"
+    or name == "path"
+    or name == "lstinline"
+    or name == "mintinline"
+}
+
+// Each percent sign is the last thing on its line, unless it comes straight after a backslash.
+pub spec fn has_no_comments(text: [u8]) -> Bool {
+  every i in 0..text.size - 1 {
+    if text[i] == '%' and text.get(i - 1) != '\\' { is_line_end(text[i + 1]) }
+  }
+}
+
+pub proof fn leaves_no_comments(text: [u8], verbatim: [Text], at: Int) {
+  require 0 <= at <= text.size, has_no_verbatim(text, verbatim)
+  decreases text.size - at
+  claim has_no_comments(stripped_from(text, verbatim, at, none))
+  claim stripped_from(text, verbatim, at, none).get(0) == text.get(at)
+
+  if text.get(at) == '%' {
+    leaves_no_comments(text, verbatim, line_end(text, at + 1))
+  } else if text.get(at) == '\\' {
+    end = name_end(text, at + 1)
+    prove after_inline(text, text[at + 1..end], end) is none
+    prove body_after(text, verbatim, end) is none
+    leaves_no_comments(text, verbatim, end)
+  } else if at < text.size {
+    leaves_no_comments(text, verbatim, at + 1)
+  }
+}
