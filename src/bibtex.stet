@@ -1,12 +1,22 @@
 // Strips comments from a bibliography. Inside a field's value a percent sign is data, as in a URL.
+import ./bibtex_spec
 import ./tex
+import ./tex_spec
 
 // Removes what each comment outside a value says, and keeps its percent sign and its line. A value
-// counts only if it's closed, so that a stray quote or brace can't hide the comments that follow
-// it.
+// counts only if it's closed, so that a stray quote or brace can't hide later comments.
 pub fn strip_comments(text: [u8]) -> List<u8> {
+  claim result == bibtex_spec.stripped(text)
+  claim tex_spec.is_cut_from(text, 0, result) by {
+    bibtex_spec.only_cuts_lines(text, 0, 0, '}', false)
+  }
+
   var stripped = List<u8>(), place = Place.between_entries, at = 0, broken_until = 0
   while text.get(at) is some(byte) {
+    invariant 0 <= at <= text.size
+    invariant if place is :in_entry(closer) | :before_value(closer) { closer is '}' | ')' }
+    invariant stripped + rest(text, at, broken_until, place) == bibtex_spec.stripped(text)
+
     if byte == '%' {
       stripped.push(byte)
       at = tex.line_end(text, at + 1)
@@ -27,6 +37,17 @@ pub fn strip_comments(text: [u8]) -> List<u8> {
   stripped
 }
 
+spec fn rest(text: [u8], at: Int, broken_until: Int, place: Place) -> [u8] {
+  require 0 <= at <= text.size
+
+  match place {
+    :between_entries => bibtex_spec.between_entries(text, at, broken_until)
+    :in_type => bibtex_spec.in_type(text, at, broken_until)
+    :in_entry(closer) => bibtex_spec.in_entry(text, at, broken_until, closer, false)
+    :before_value(closer) => bibtex_spec.in_entry(text, at, broken_until, closer, true)
+  }
+}
+
 fn closer_of(opener: u8) -> u8 {
   match opener {
     '{' => '}'
@@ -38,8 +59,14 @@ fn closer_of(opener: u8) -> u8 {
 // Returns where BibTeX stops reading the value that opens at `open`. That's at its closing brace or
 // quote, or else at a brace that it didn't open or at the end of the text.
 fn value_end(text: [u8], open: Size) -> Size {
+  proved require open < text.size and text[open] is '{' | '"'
+  claim result == bibtex_spec.value_end(text, open, open + 1)
+
   var depth = 0
   for at in open + 1..text.size {
+    invariant depth == bibtex_spec.open_braces(text[open + 1..at])
+    invariant bibtex_spec.value_end(text, open, at) == bibtex_spec.value_end(text, open, open + 1)
+
     if depth == 0 and (text[at] == '}' or text[at] == closer_of(text[open])) { return at }
     if text[at] == '{' { depth += 1 } else if text[at] == '}' { depth -= 1 }
   }
