@@ -42,8 +42,21 @@ pub fn folder_of(path: Str) -> Str {
 
 // Splits "knot.v2.pdf" into "knot.v2" and ".pdf". A name without a dot has the extension "".
 pub fn split_extension(name: Str) -> (Str, Str) {
+  claim result.0.bytes + result.1.bytes == name.bytes
+  claim result.1 == "" or is_extended(name.bytes, result.0.bytes)
+  claim every stem: List<u8> {
+    if is_extended(name.bytes, stem) { result.0.bytes == stem }
+  }
+
   stem = if name.has('.') { name.cut_last('.').0 } else { name }
   (stem, name[stem.size..])
+}
+
+// `name` is `stem` plus one extension.
+pub spec fn is_extended(name: [u8], stem: [u8]) -> Bool {
+  name.get(stem.size) == '.'
+    and name[..stem.size] == stem
+    and every i in stem.size + 1..name.size { name[i] != '.' }
 }
 
 // Follows `relative` from `folder`. Returns none if it's absolute, or leaves the paper.
