@@ -12,11 +12,27 @@ const blanks = ascii_set(" \t\r\n%")  // A percent sign is all that's left of a 
 const braces = ascii_set(`{}`)
 const word_ends = ascii_set(" \t\r\n%\\\{}~")
 
+// The references don't overlap, and none goes past `end`.
+pub spec fn are_in_order(found: [Reference], end: Int) -> Bool {
+  (every reference in found { reference.span.end <= end })
+    and every i in 1..found.size { found[i - 1].span.end <= found[i].span.start }
+}
+
+// Each reference takes a backslash or a comma, so a text can't have more than this.
+pub spec fn most_in(text: [u8]) -> Int { text.count(byte => byte == '\\' or byte == ',') }
+
 // Returns the references in the order of the text. Fails if there are more than `limit`.
 pub fn find(text: [u8], settings: Settings, limit: Int) -> List<Reference> {
+  claim if succeeds { are_in_order(result, text.size) }
+  claim if fails { most_in(text) > limit }
+
   var scanner = tex.Scanner(text, settings.verbatim), found = List<Reference>()
   var read_until = 0, line = 1, counted = 0
+  spec var done = 0
   while scanner.next() is some(token) {
+    invariant scanner.text == text and 0 <= done <= read_until and done <= text.size
+    invariant are_in_order(found, done) and found.size <= most_in(text[..done])
+
     :command(name) = token else continue
     if name.start <= read_until { continue }
     if is_definition(text[name.start..name.end]) {
@@ -30,10 +46,17 @@ pub fn find(text: [u8], settings: Settings, limit: Int) -> List<Reference> {
     read_until = argument.end
     line += text[counted..name.start].count(byte => byte == '\n')
     counted = name.start
-    each_path(text, argument, settings.commands[command].takes_list, span => {
-      if found.size >= limit { fail TooMany {} }
+    proof counts_argument(text, done, name.start - 1, argument.start, argument.end)
+    spec earlier = found.size
+    spans = paths_in(text, argument, settings.commands[command].takes_list, limit - found.size)
+    for at, span in spans {
+      invariant found.size == earlier + at
+      invariant are_in_order(found, if at == 0 { done } else { spans[at - 1].end })
+
       found.push(Reference { command, span, line })
-    })
+    }
+
+    spec done = argument.end
   }
 
   found
@@ -47,6 +70,11 @@ fn is_definition(name: [u8]) -> Bool {
 // Returns what's inside the braces of a command such as \name*[options]{…}. A command with no
 // braces after it is only being mentioned, except for plain TeX's \input name.
 fn argument_of(text: [u8], name: Span, settings: Settings) -> Span? {
+  proved require 0 < name.start and name.end <= text.size
+  claim if result is some(span) {
+    name.start - 1 <= span.start and name.start <= span.end <= text.size
+  }
+
   var at = text.skip(name.end, blanks)
   if text.get(at) == '*' { at = text.skip(at + 1, blanks) }
   while text.get(at) == '[' {
@@ -68,6 +96,8 @@ fn argument_of(text: [u8], name: Span, settings: Settings) -> Span? {
 
 // Returns none if the options never end, or if they hold a reference of their own.
 fn options_end(text: [u8], open: Size, settings: Settings) -> Size? {
+  claim if result is some(end) { open < end <= text.size }
+
   var at = open + 1, depth = 0
   loop {
     byte = try text.get(at)
@@ -93,15 +123,62 @@ fn word_after(text: [u8], from: Size) -> Span? {
   Span { start, end: start + 1 + text[start + 1..].find_in_or_end(word_ends) }
 }
 
-// Visits each path in an argument, without the blanks around it. A list may have empty places.
-fn each_path(text: [u8], argument: Span, takes_list: Bool, visit: fn(Span) fails TooMany) {
-  var start = argument.start
+// Returns each path in an argument, without the blanks around it. A list may have empty places.
+// Fails if there are more than `room`.
+fn paths_in(text: [u8], argument: Span, takes_list: Bool, room: Int) -> List<Span> {
+  proved require argument.end <= text.size
+  claim if succeeds {
+    result.size <= 1 + commas_in(text[argument.start..argument.end])
+      and are_within(result, argument.start, argument.end)
+  }
+
+  claim if fails { 1 + commas_in(text[argument.start..argument.end]) > room }
+
+  var found = List<Span>(), start = argument.start
   while start <= argument.end {
+    invariant argument.start <= start
+      and are_within(found, argument.start, min(start, argument.end))
+    invariant if start <= argument.end {
+      found.size <= commas_in(text[argument.start..start])
+    } else {
+      found.size <= 1 + commas_in(text[argument.start..argument.end])
+    }
+
     rest = text[start..argument.end]
     part = if takes_list { rest.cut(',').0 } else { rest }
     path_start = start + part.skip(0, blanks)
     path = Span { start: path_start, end: path_start + part.trim_chars(blanks).size }
-    if path.start < path.end or not takes_list { visit(path) }
+    if path.start < path.end or not takes_list {
+      if found.size >= room { fail TooMany {} }
+      found.push(path)
+    }
+
     start += part.size + 1
   }
+
+  found
+}
+
+spec fn commas_in(text: [u8]) -> Int { text.count(byte => byte == ',') }
+
+spec fn are_within(spans: [Span], start: Int, end: Int) -> Bool {
+  (every span in spans { start <= span.start and span.end <= end })
+    and every i in 1..spans.size { spans[i - 1].end <= spans[i].start }
+}
+
+proof fn counts_argument(text: [u8], done: Int, backslash: Int, start: Int, end: Int) {
+  require 0 <= done <= backslash <= start <= end <= text.size,
+    backslash < end,
+    text[backslash] == '\\'
+  claim most_in(text[..done]) + 1 + commas_in(text[start..end]) <= most_in(text[..end])
+  claim most_in(text[..end]) <= most_in(text)
+
+  prove most_in(text[..end])
+    == most_in(text[..done])
+      + most_in(text[done..backslash])
+      + 1
+      + most_in(text[backslash + 1..end])
+  prove commas_in(text[backslash + 1..end]) <= most_in(text[backslash + 1..end])
+  prove commas_in(text[backslash + 1..end]) == commas_in(text[backslash..end])
+  prove commas_in(text[start..end]) <= commas_in(text[backslash..end])
 }

@@ -17,7 +17,7 @@ const bracket_or_line_end = ascii_set("[]\r\n")
 // Passes over text that's printed as it is, where a percent sign or a backslash means nothing. Such
 // text counts only if it's closed, so that a stray \verb can't hide the comments that follow it.
 pub type Scanner {
-  text: [u8],
+  pub readonly text: [u8],
   at: Size,
   environments: List<Text>,  // The verbatim environments that may still have an \end.
   listing: Span?,            // The body of one whose first line is being read.
@@ -71,6 +71,7 @@ pub fn Scanner.next(edit self) -> Token? {
       and span.end == @at
       and (old self).rest() == @text[old @at..span.start] + @rest()
     some(:command(span)) => old @at < span.start
+      and @text[span.start - 1] == '\\'
       and span.end <= @at
       and (old self).rest() == @text[old @at..@at] + @rest()
   }
