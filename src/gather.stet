@@ -1,4 +1,8 @@
 // Turns a paper's folders into the flat set of files that a submission would have.
+import ./gather_spec {
+  end_of, is_flat_form_of, is_rewriting_of, is_right_path, is_spared, is_submission_of,
+  is_with_paths, with_paths,
+}
 import ./lookup { Listing }
 import ./naming
 import ./paper_settings { Settings }
@@ -17,7 +21,9 @@ pub type Gathered = ready(Flat) | blocked(List<Problem>)
 pub fn gather(settings: Settings, sources: Sources) -> Gathered {
   claim if result is :ready(flat) {
     sources.has(settings.main)
-      and (is_submission_of(settings, walk.reach(settings, sources), flat.files) catch _ { false })
+      and (is_submission_of(settings, sources, walk.reach(settings, sources), flat.files) catch _ {
+        false
+      })
   }
 
   main = sources.get(settings.main)
@@ -33,12 +39,30 @@ pub fn gather(settings: Settings, sources: Sources) -> Gathered {
   problems = walk.problems(settings, files)
   if not problems.is_empty() { return :blocked(problems) }
 
-  left_alone = files.flat_map(file => file.links.filter(link => link.outcome is :left_alone))
-  reserved = left_alone.flat_map(link => {
-    lookup.file_names(settings.commands[link.at.command], paths.name_of(link.written))
-  })
+  flat = flatten(settings, files)
+  if first_misread(settings, files, flat.files) is some(at) {
+    return :blocked([Problem { kind: :not_rewritable, file: files[at].path }])
+  }
 
-  names = naming.assign(files.map(file => file.path), reserved)
+  :ready(flat)
+}
+
+fn flatten(settings: Settings, files: [Reached]) -> Flat {
+  proved require walk.has_no_repeats(files) and walk.is_complete(settings, files)
+  proved require every file in files { walk.are_links_in(settings, file.text else [], file.links) }
+
+  claim is_flat_form_of(settings, files, result.files)
+
+  left_alone = files.flat_map(file => file.links.filter(link => link.outcome is :left_alone))
+  names = flat_names(settings, files, left_alone)
+  prove every file in files {
+    every link in file.links { link.outcome is :file(_) or left_alone.has(link) }
+  }
+
+  prove every file in files {
+    every link in file.links { link.outcome is :file(_) or is_spared(settings, names, link) }
+  }
+
   flat = List.filled_by(files.size, at => FlatFile {
     name: names[at],
     source: files[at].path,
@@ -46,36 +70,83 @@ pub fn gather(settings: Settings, sources: Sources) -> Gathered {
   })
 
   prove flat.map(file => file.name) == names
-  if first_misread(settings, files, flat) is some(at) {
-    return :blocked([Problem { kind: :not_rewritable, file: files[at].path }])
-  }
-
-  :ready(Flat { files: flat, left_alone: Set.of(left_alone.map(link => link.written)).keys() })
+  Flat { files: flat, left_alone: Set.of(left_alone.map(link => link.written)).keys() }
 }
 
-// `flat` has just the files that the main file leads to, under different names. Nothing that they
-// need is missing, and they have no circle.
-spec fn is_submission_of(settings: Settings, files: [Reached], flat: [FlatFile]) -> Bool {
-  walk.is_all_reached_from(files, settings.main)
-    and walk.is_complete(settings, files)
-    and flat.size == files.size
-    and (every at in 0..files.size { flat[at].source == files[at].path })
-    and naming.are_distinct(flat.map(file => file.name))
+fn flat_names(settings: Settings, files: [Reached], left_alone: [Link]) -> List<Text> {
+  proved require every link in left_alone { link.at.command < settings.commands.size }
+  claim result.size == files.size
+    and naming.are_distinct(result)
+    and naming.are_unmistakable(result, [])
+  claim every link in left_alone { is_spared(settings, result, link) }
+
+  tried = left_alone.map(link => {
+    lookup.file_names(settings.commands[link.at.command], paths.name_of(link.written))
+  })
+
+  reserved = tried.flat_map(names => names)
+  names = naming.assign(files.map(file => file.path), reserved)
+  prove every at, link in left_alone { is_spared(settings, names, link) } by {
+    prove every other in tried[at] { reserved.has(other) }
+    lookup.opens_none(
+      settings.commands[link.at.command],
+      paths.name_of(link.written).bytes,
+      tried[at],
+      names,
+    )
+  }
+
+  names
 }
 
 // Replaces each path in `file` that leads to another file with that one's flat name.
 fn rewritten(settings: Settings, files: [Reached], names: [Text], file: Reached) -> List<u8>? {
+  proved require walk.has_no_repeats(files)
+    and names.size == files.size
+    and naming.are_unmistakable(names, [])
+  proved require walk.are_links_in(settings, file.text else [], file.links)
+  proved require every link in file.links {
+    link.outcome is :file(_) or is_spared(settings, names, link)
+  }
+
+  claim is_rewriting_of(settings, files, names, file, result)
+
   text = try file.text
+  new_paths = file.links.map(link => new_path(settings, files, names, text, link))
   var output = List<u8>(), copied = 0
-  for link in file.links {
-    target = walk.target_of(files, link) else continue
+  for at, link in file.links {
+    invariant copied == end_of(file.links, at)
+      and output == with_paths(text, file.links, new_paths, at)
+
     output.extend(text[copied..link.at.span.start])
-    output.extend(lookup.spelling(settings.commands[link.at.command], names[target]))
+    output.extend(new_paths[at])
     copied = link.at.span.end
   }
 
   output.extend(text[copied..])
+  prove is_with_paths(settings, text, file.links, new_paths, output)
   output
+}
+
+fn new_path(
+  settings: Settings,
+  files: [Reached],
+  names: [Text],
+  text: [u8],
+  link: Link,
+) -> List<u8> {
+  proved require walk.has_no_repeats(files)
+    and names.size == files.size
+    and naming.are_unmistakable(names, [])
+  proved require link.outcome is :file(_) or is_spared(settings, names, link)
+  claim is_right_path(settings, files, names, text, link, result)
+
+  if link.outcome is not :file(_) { return text[link.at.span.start..link.at.span.end] }
+  target = walk.target_of(files, link) else panic("a linked file wasn't reached")
+  command = settings.commands[link.at.command]
+  path = lookup.spelling(command, names[target])
+  proof lookup.opens_no_other(command, path.bytes, names, target)
+  path.into_bytes()
 }
 
 // Reads the flat folder as a paper of its own, and returns the first file whose references don't

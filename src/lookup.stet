@@ -1,5 +1,6 @@
 // Works out which file a written path means.
-import ./paper_settings { Command, Settings }
+import ./naming
+import ./paper_settings { Command, Extension, Settings }
 import ./paths
 
 pub type Outcome =
@@ -64,16 +65,66 @@ fn candidates(settings: Settings, command: Command, from: Str, written: Str) -> 
 
 // The names that a file may have, in the order that they're tried, when `command` is given `name`.
 pub fn file_names(command: Command, name: Str) -> List<Text> {
+  claim stands_for(command, name.bytes, result)
+
   if command.extensions.any(extension => name.ends_with(extension)) { return [name] }
   var names = command.extensions.map(extension => "{name}{extension}")
   if not command.adds_extension { names.push(name) }
   names
 }
 
+// In whatever order TeX tries the extensions, a bare name opens no file but one of these.
+pub spec fn could_mean(command: Command, written: [u8], name: [u8]) -> Bool {
+  name == written or any extension in command.extensions { name == written + extension.bytes }
+}
+
 // What to write in `command`'s braces for a file in the flat folder. The extension is written out
 // wherever TeX allows it, so that knot.png can't be taken for a knot.pdf from another folder.
 pub fn spelling(command: Command, name: Str) -> Text {
+  claim could_mean(command, result.bytes, name.bytes)
+  claim result == name or command.extensions.size == 1
+
   stem = paths.split_extension(name).0
   is_enough = command.adds_extension and paths.is_name(stem) and file_names(command, stem) == [name]
   if is_enough { stem } else { name }
+}
+
+// `tried` has the name as it's written, or else has it with each of the command's extensions.
+pub spec fn stands_for(command: Command, written: [u8], tried: [Text]) -> Bool {
+  (any name in tried { name.bytes == written })
+    or (command.extensions.size > 0 and every extension in command.extensions {
+      any name in tried { name.bytes == written + extension.bytes }
+    })
+}
+
+pub proof fn opens_no_other(command: Command, written: [u8], names: [Text], target: Int) {
+  require naming.are_unmistakable(names, []), 0 <= target < names.size
+  require could_mean(command, written, names[target].bytes)
+  require written == names[target].bytes or command.extensions.size == 1
+  claim every at, name in names { could_mean(command, written, name.bytes) == (at == target) }
+
+  prove every extension in command.extensions {
+    paths.is_extended(written + extension.bytes, written)
+  } by {
+    extends(written, extension)
+  }
+}
+
+pub proof fn opens_none(command: Command, written: [u8], tried: [Text], names: [Text]) {
+  require stands_for(command, written, tried)
+  require every name in names {
+    every other in tried { naming.are_apart(name.bytes, other.bytes) }
+  }
+
+  claim every name in names { not could_mean(command, written, name.bytes) }
+
+  prove every extension in command.extensions {
+    paths.is_extended(written + extension.bytes, written)
+  } by {
+    extends(written, extension)
+  }
+}
+
+proof fn extends(stem: [u8], extension: Extension) {
+  claim paths.is_extended(stem + extension.bytes, stem)
 }

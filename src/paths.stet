@@ -32,7 +32,12 @@ pub fn is_path(path: Str) -> Bool {
 }
 
 // The path's last name.
-pub fn name_of(path: Str) -> Str { path.cut_last('/').1 else path }
+pub fn name_of(path: Str) -> Str {
+  claim not result.has('/') and path.ends_with(result)
+  claim result == path or path[path.size - result.size - 1] == '/'
+
+  path.cut_last('/').1 else path
+}
 
 // The folder that the path is in, which is "" at the top.
 pub fn folder_of(path: Str) -> Str {

@@ -24,6 +24,10 @@ pub spec fn most_in(text: [u8]) -> Int { text.count(byte => byte == '\\' or byte
 // Returns the references in the order of the text. Fails if there are more than `limit`.
 pub fn find(text: [u8], settings: Settings, limit: Int) -> List<Reference> {
   claim if succeeds { are_in_order(result, text.size) }
+  claim if succeeds {
+    every reference in result { reference.command < settings.commands.size }
+  }
+
   claim if fails { most_in(text) > limit }
 
   var scanner = tex.Scanner(text, settings.verbatim), found = List<Reference>()

@@ -1,11 +1,13 @@
 // Follows references from the main file, and says what stops a paper from being frozen.
 import json { Json }
 import ./bibtex
+import ./bibtex_spec
 import ./cycles
 import ./lookup { Listing, Outcome }
 import ./paper_settings { Format, Settings }
 import ./references { Reference }
 import ./tex
+import ./tex_spec
 
 pub const max_references = 20_000
 
@@ -30,7 +32,7 @@ spec fn has_targets(files: [Reached], links: [Link]) -> Bool {
   }
 }
 
-spec fn has_no_repeats(files: [Reached]) -> Bool {
+pub spec fn has_no_repeats(files: [Reached]) -> Bool {
   every i in 0..files.size {
     every j in 0..i { files[j].path != files[i].path }
   }
@@ -52,22 +54,55 @@ pub spec fn is_all_reached_from(files: [Reached], main: Str) -> Bool {
     and every file in files { has_targets(files, file.links) }
 }
 
+// The file's text is the original without its comments, and its links are places in that text.
+pub spec fn is_read_from(settings: Settings, sources: Sources, file: Reached) -> Bool {
+  content = sources.get(file.path) else return false
+  if file.format is :raw or content is :figure {
+    return file.text is none and file.links.is_empty()
+  }
+
+  :text(original) = content else return false
+  text = file.text else return false
+  if file.format is :bibtex {
+    return text == bibtex_spec.stripped(original) and file.links.is_empty()
+  }
+
+  text == tex_spec.stripped(original, settings.verbatim)
+    and are_links_in(settings, text, file.links)
+}
+
+pub spec fn are_links_in(settings: Settings, text: [u8], links: [Link]) -> Bool {
+  (every link in links {
+    link.at.span.end <= text.size
+      and link.at.command < settings.commands.size
+      and link.written.bytes == text[link.at.span.start..link.at.span.end].utf8_lossy()
+  }) and every i in 1..links.size { links[i - 1].at.span.end <= links[i].at.span.start }
+}
+
 // Returns the main file, and then each file that it leads to, once. Fails if those have more than
 // `max_references` between them.
 pub fn reach(settings: Settings, sources: Sources) -> List<Reached> {
   require sources.has(settings.main)
-  claim if succeeds { is_all_reached_from(result, settings.main) }
+  claim if succeeds {
+    is_all_reached_from(result, settings.main) and result[0].format is :tex
+  }
+
+  claim if succeeds {
+    every file in result { is_read_from(settings, sources, file) }
+  }
 
   listing = Listing(sources.keys())
   var files: List<Reached> = [read(settings, sources, listing, settings.main, :tex, max_references)]
   var room = max_references - files[0].links.size, done = 0
   while done < files.size {
     invariant stems_from_first(files) and has_no_repeats(files)
+    invariant every file in files { is_read_from(settings, sources, file) }
 
     links = copy files[done].links
     for at, link in links {
       invariant stems_from_first(files) and has_no_repeats(files)
       invariant has_targets(files, links[..at])
+      invariant every file in files { is_read_from(settings, sources, file) }
 
       :file(path) = link.outcome else continue
       if files.any(file => file.path == path) { continue }
@@ -90,7 +125,8 @@ fn read(
   format: Format,
   room: Int,
 ) -> Reached {
-  claim if succeeds { result.path == path }
+  claim if succeeds { result.path == path and result.format == format }
+  claim if succeeds { is_read_from(settings, sources, result) }
 
   :text(original) = sources[path] else return Reached { path, format, text: none, links: [] }
   match format {
@@ -111,6 +147,8 @@ pub fn links_in(
   text: [u8],
   room: Int,
 ) -> List<Link> {
+  claim if succeeds { are_links_in(settings, text, result) }
+
   references.find(text, settings, room).map(at => {
     written = text[at.span.start..at.span.end].utf8_lossy()
     outcome = listing.look_up(settings, settings.commands[at.command], path, written)

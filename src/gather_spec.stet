@@ -1,0 +1,104 @@
+// What a gathered paper has to be. It's only used by proofs, and says what a rewritten path means
+// without the scanner or the lookup that gather.stet relies on.
+import ./gather { FlatFile }
+import ./lookup { could_mean }
+import ./naming
+import ./paper_settings { Settings }
+import ./paths
+import ./walk { Link, Reached, Sources }
+
+// `flat` has just the files that the main file leads to, without their comments. Nothing that they
+// need is missing, and they have no circle.
+pub spec fn is_submission_of(
+  settings: Settings,
+  sources: Sources,
+  files: [Reached],
+  flat: [FlatFile],
+) -> Bool {
+  walk.is_all_reached_from(files, settings.main)
+    and files[0].format is :tex
+    and (every file in files { walk.is_read_from(settings, sources, file) })
+    and walk.is_complete(settings, files)
+    and is_flat_form_of(settings, files, flat)
+}
+
+// The files have different names, and only their paths have changed.
+pub spec fn is_flat_form_of(settings: Settings, files: [Reached], flat: [FlatFile]) -> Bool {
+  names = flat.map(file => file.name)
+  flat.size == files.size and naming.are_distinct(names) and every at in 0..files.size {
+    flat[at].source == files[at].path
+      and is_rewriting_of(settings, files, names, files[at], flat[at].text)
+  }
+}
+
+pub spec fn is_rewriting_of(
+  settings: Settings,
+  files: [Reached],
+  names: [Text],
+  file: Reached,
+  new_text: List<u8>?,
+) -> Bool {
+  text = file.text else return new_text is none
+  output = new_text else return false
+  any new_paths: List<List<u8>> {
+    is_with_paths(settings, text, file.links, new_paths, output) and every i, link in file.links {
+      is_right_path(settings, files, names, text, link, new_paths[i])
+    }
+  }
+}
+
+pub spec fn is_with_paths(
+  settings: Settings,
+  text: [u8],
+  links: [Link],
+  new_paths: [List<u8>],
+  output: [u8],
+) -> Bool {
+  walk.are_links_in(settings, text, links)
+    and new_paths.size == links.size
+    and output == with_paths(text, links, new_paths, links.size) + text[end_of(links, links.size)..]
+}
+
+// The text as far as the end of its first `count` links, with a new path in the place of each.
+pub spec fn with_paths(text: [u8], links: [Link], new_paths: [List<u8>], count: Int) -> [u8] {
+  require 0 <= count <= links.size == new_paths.size
+  require every i, link in links { end_of(links, i) <= link.at.span.start <= text.size }
+  decreases count
+
+  if count == 0 { return [] }
+  with_paths(text, links, new_paths, count - 1)
+    + text[end_of(links, count - 1)..links[count - 1].at.span.start]
+    + new_paths[count - 1]
+}
+
+pub spec fn end_of(links: [Link], count: Int) -> Int { links.get(count - 1)?.at.span.end else 0 }
+
+// A new path could mean the file that the old one led to, and no other in the flat folder. One
+// that's left to the journal stays as it was, and couldn't mean any.
+pub spec fn is_right_path(
+  settings: Settings,
+  files: [Reached],
+  names: [Text],
+  text: [u8],
+  link: Link,
+  path: [u8],
+) -> Bool {
+  command = settings.commands.get(link.at.command) else return false
+  if link.outcome is :file(source) {
+    names.size == files.size and every at, file in files {
+      could_mean(command, path, names[at].bytes) == (file.path == source)
+    }
+  } else {
+    link.at.span.end <= text.size
+      and path == text[link.at.span.start..link.at.span.end]
+      and is_spared(settings, names, link)
+  }
+}
+
+// Only the path's last name counts, since ./name is in the flat folder too.
+pub spec fn is_spared(settings: Settings, names: [Text], link: Link) -> Bool {
+  command = settings.commands.get(link.at.command) else return false
+  every name in names {
+    not could_mean(command, paths.name_of(link.written).bytes, name.bytes)
+  }
+}
