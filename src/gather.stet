@@ -1,7 +1,7 @@
 // Turns a paper's folders into the flat set of files that a submission would have.
 import ./gather_spec {
   end_of, is_flat_form_of, is_rewriting_of, is_right_path, is_spared, is_submission_of,
-  is_with_paths, with_paths,
+  is_with_paths, reads_back, with_paths,
 }
 import ./lookup { Listing }
 import ./naming
@@ -24,6 +24,17 @@ pub fn gather(settings: Settings, sources: Sources) -> Gathered {
       and (is_submission_of(settings, sources, walk.reach(settings, sources), flat.files) catch _ {
         false
       })
+  }
+
+  // A paper is blocked only for a cause, and some problem is always reported.
+  claim if result is :blocked(problems) { not problems.is_empty() }
+  claim if result is :blocked(_) and sources.get(settings.main) is some(:text(_)) {
+    if walk.reach(settings, sources) returns files {
+      not walk.is_complete(settings, files)
+        or first_misread(settings, files, flatten(settings, files).files) is not none
+    } else {
+      walk.most_references(sources) > walk.max_references
+    }
   }
 
   main = sources.get(settings.main)
@@ -152,9 +163,16 @@ fn new_path(
 // Reads the flat folder as a paper of its own, and returns the first file whose references don't
 // lead where they did before. A new name can do that to odd TeX, as by closing a stray \verb.
 fn first_misread(settings: Settings, files: [Reached], flat: [FlatFile]) -> Size? {
-  flat_settings = Settings { ..settings, main: paths.FilePath(flat[0].name) }
-  listing = Listing(flat.map(file => file.name))
+  claim (result is none) == every at in 0..files.size {
+    reads_back(flat_settings_of(settings, flat), listing_of(flat), files[at], flat, at)
+  }
+
+  (flat_settings, listing) = (flat_settings_of(settings, flat), listing_of(flat))
   for at, file in files {
+    invariant every earlier in 0..at {
+      reads_back(flat_settings, listing, files[earlier], flat, earlier)
+    }
+
     if file.format is not :tex { continue }
     text = flat[at].text else return at
     links = walk.links_in(
@@ -175,6 +193,12 @@ fn first_misread(settings: Settings, files: [Reached], flat: [FlatFile]) -> Size
 
   none
 }
+
+fn flat_settings_of(settings: Settings, flat: [FlatFile]) -> Settings {
+  Settings { ..settings, main: paths.FilePath(flat[0].name) }
+}
+
+fn listing_of(flat: [FlatFile]) -> Listing { Listing(flat.map(file => file.name)) }
 
 fn means_the_same(before: Link, after: Link, flat: [FlatFile]) -> Bool {
   if before.at.command != after.at.command { return false }

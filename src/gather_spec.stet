@@ -1,7 +1,7 @@
 // What a gathered paper has to be. It's only used by proofs, and says what a rewritten path means
 // without the scanner or the lookup that gather.stet relies on.
 import ./gather { FlatFile }
-import ./lookup { could_mean }
+import ./lookup { could_mean, Listing }
 import ./naming
 import ./paper_settings { Settings }
 import ./paths
@@ -101,4 +101,33 @@ pub spec fn is_spared(settings: Settings, names: [Text], link: Link) -> Bool {
   every name in names {
     not could_mean(command, paths.name_of(link.written).bytes, name.bytes)
   }
+}
+
+// Read again in the flat folder, the file has the references that it had, to the same files.
+pub spec fn reads_back(
+  settings: Settings,
+  listing: Listing,
+  file: Reached,
+  flat: [FlatFile],
+  at: Int,
+) -> Bool {
+  if file.format is not :tex { return true }
+  flat_file = flat.get(at) else return false
+  text = flat_file.text else return false
+  walk.links_in(settings, listing, flat_file.name, text, file.links.size) returns links
+    and links.size == file.links.size
+    and every i, link in links { leads_alike(file.links[i], link, flat) }
+}
+
+spec fn leads_alike(before: Link, after: Link, flat: [FlatFile]) -> Bool {
+  before.at.command == after.at.command
+    and if before.outcome is :file(source) {
+      any file in flat {
+        file.source == source and after.outcome is :file(name) and name == file.name
+      }
+    } else {
+      before.outcome is :left_alone
+        and after.outcome is :left_alone
+        and before.written == after.written
+    }
 }

@@ -23,7 +23,10 @@ pub spec fn most_in(text: [u8]) -> Int { text.count(byte => byte == '\\' or byte
 
 // Returns the references in the order of the text. Fails if there are more than `limit`.
 pub fn find(text: [u8], settings: Settings, limit: Int) -> List<Reference> {
-  claim if succeeds { are_in_order(result, text.size) }
+  claim if succeeds {
+    are_in_order(result, text.size) and result.size <= most_in(text)
+  }
+
   claim if succeeds {
     every reference in result { reference.command < settings.commands.size }
   }

@@ -1,4 +1,6 @@
 // Follows references from the main file, and says what stops a paper from being frozen.
+part walk_proofs
+
 import json { Json }
 import ./bibtex
 import ./bibtex_spec
@@ -79,6 +81,17 @@ pub spec fn are_links_in(settings: Settings, text: [u8], links: [Link]) -> Bool 
   }) and every i in 1..links.size { links[i - 1].at.span.end <= links[i].at.span.start }
 }
 
+// The paper can't have more references than this, which is its number of backslashes and commas.
+pub spec fn most_references(sources: Sources) -> Int {
+  sources.entry_list().sum(entry => most_in(entry.value))
+}
+
+spec fn most_in(content: Content) -> Int {
+  claim result >= 0
+
+  if content is :text(original) { references.most_in(original) } else { 0 }
+}
+
 // Returns the main file, and then each file that it leads to, once. Fails if those have more than
 // `max_references` between them.
 pub fn reach(settings: Settings, sources: Sources) -> List<Reached> {
@@ -91,24 +104,34 @@ pub fn reach(settings: Settings, sources: Sources) -> List<Reached> {
     every file in result { is_read_from(settings, sources, file) }
   }
 
+  claim if fails { most_references(sources) > max_references }
+
   listing = Listing(sources.keys())
+  proof counts_one_more(sources, [], settings.main)
   var files: List<Reached> = [read(settings, sources, listing, settings.main, :tex, max_references)]
   var room = max_references - files[0].links.size, done = 0
   while done < files.size {
     invariant stems_from_first(files) and has_no_repeats(files)
     invariant every file in files { is_read_from(settings, sources, file) }
+    invariant max_references - room
+      <= most_among(sources.entry_list(), files.map(file => file.path))
 
     links = copy files[done].links
     for at, link in links {
       invariant stems_from_first(files) and has_no_repeats(files)
       invariant has_targets(files, links[..at])
       invariant every file in files { is_read_from(settings, sources, file) }
+      invariant max_references - room
+        <= most_among(sources.entry_list(), files.map(file => file.path))
 
       :file(path) = link.outcome else continue
       if files.any(file => file.path == path) { continue }
+      spec earlier = files.map(file => file.path)
+      proof counts_one_more(sources, earlier, path)
       file = read(settings, sources, listing, path, settings.commands[link.at.command].format, room)
       room -= file.links.size
       files.push(file)
+      prove files.map(each_file => each_file.path) == earlier + [path]
     }
 
     done += 1
@@ -127,6 +150,8 @@ fn read(
 ) -> Reached {
   claim if succeeds { result.path == path and result.format == format }
   claim if succeeds { is_read_from(settings, sources, result) }
+  claim sources.get(path) is some(content)
+    and if succeeds { result.links.size <= most_in(content) } else { room < most_in(content) }
 
   :text(original) = sources[path] else return Reached { path, format, text: none, links: [] }
   match format {
@@ -134,6 +159,7 @@ fn read(
     :bibtex => Reached { path, format, text: bibtex.strip_comments(original), links: [] }
     :tex => {
       text = tex.strip_comments(original, settings.verbatim)
+      proof cutting_adds_none(original, 0, text)
       links = links_in(settings, listing, path, text, room)
       Reached { path, format, text, links }
     }
@@ -148,6 +174,11 @@ pub fn links_in(
   room: Int,
 ) -> List<Link> {
   claim if succeeds { are_links_in(settings, text, result) }
+  claim if succeeds {
+    result.size <= references.most_in(text)
+  } else {
+    room < references.most_in(text)
+  }
 
   references.find(text, settings, room).map(at => {
     written = text[at.span.start..at.span.end].utf8_lossy()

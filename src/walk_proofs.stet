@@ -1,0 +1,47 @@
+// Shows that the files which were read can't have more references than the whole paper could.
+part of walk
+
+spec fn most_among(entries: [MapEntry<Text, Content>], paths: [Text]) -> Int {
+  entries.sum(entry => if paths.has(entry.key) { most_in(entry.value) } else { 0 })
+}
+
+proof fn counts_one_more(sources: Sources, paths: [Text], path: Text) {
+  require not paths.has(path)
+  claim if sources.get(path) is some(content) {
+    most_among(sources.entry_list(), paths) + most_in(content)
+      <= most_among(sources.entry_list(), paths + [path])
+  }
+
+  claim most_among(sources.entry_list(), paths + [path]) <= most_references(sources)
+
+  entries = sources.entry_list()
+  prove every at in 0..entries.size {
+    if entries[at].key == path {
+      most_among(entries, paths) + most_in(entries[at].value) <= most_among(entries, paths + [path])
+    }
+  } by {
+    counts_entry(entries, paths, at)
+  }
+}
+
+proof fn counts_entry(entries: [MapEntry<Text, Content>], paths: [Text], at: Int) {
+  require 0 <= at < entries.size, not paths.has(entries[at].key)
+  claim most_among(entries, paths) + most_in(entries[at].value)
+    <= most_among(entries, paths + [entries[at].key])
+}
+
+proof fn cutting_adds_none(text: [u8], at: Int, left: [u8]) {
+  require 0 <= at <= text.size, tex_spec.is_cut_from(text, at, left)
+  decreases text.size - at
+  claim references.most_in(left) <= references.most_in(text[at..])
+
+  if at < text.size {
+    next = if tex_spec.is_cut_from(text, at + 1, left[1..]) {
+      at + 1
+    } else {
+      tex_spec.line_end(text, at + 1)
+    }
+
+    cutting_adds_none(text, next, left[1..])
+  }
+}
