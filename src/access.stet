@@ -4,6 +4,7 @@ import server/attachments
 import server/http
 import server/private_rows { Private, Reader }
 import server/saved_state { Tx }
+import ./paper_settings { Settings }
 import ./state { Paper, Role, State, StoredFile, Submission, SubmittedFile, Title }
 
 pub type Action = see_sources | edit_sources | see_people | manage_people | freeze | leave
@@ -63,6 +64,7 @@ pub fn title(state: State, viewer: Viewer) -> Title { stored_paper(state, viewer
 // The settings name the authors' folders, so an editor gets only the title.
 pub fn paper(state: State, viewer: Viewer) -> Paper {
   claim if succeeds { viewer.role is not :editor }
+  claim if succeeds { result.settings == settings_of(state, viewer) }
 
   viewer.permit(:see_sources)
   stored_paper(state, viewer)
@@ -71,6 +73,17 @@ pub fn paper(state: State, viewer: Viewer) -> Paper {
 // The paper's files, in the order of their paths.
 pub fn sources(state: State, viewer: Viewer) -> List<(Text, StoredFile)> {
   claim if succeeds { viewer.role is not :editor }
+  claim if succeeds {
+    every (path, file) in result { original(state, viewer, path) == file }
+  }
+
+  claim if succeeds {
+    every path: Text {
+      if state.sources.row((viewer.paper(), path)) is not none {
+        any listed in result { listed.0 == path }
+      }
+    }
+  }
 
   viewer.permit(:see_sources)
   state.sources.all()
@@ -83,6 +96,9 @@ pub type Body = text(List<u8>) | figure(attachments.File)
 
 pub fn source_body(state: State, viewer: Viewer, path: Str) -> Body? {
   claim if succeeds { viewer.role is not :editor }
+  claim if succeeds {
+    is_body(result, original(state, viewer, path), original_text(state, viewer, path))
+  }
 
   viewer.permit(:see_sources)
   key = (viewer.paper(), path)
@@ -116,10 +132,45 @@ pub fn submitted_files(state: State, viewer: Viewer, number: Int) -> List<Listed
 }
 
 pub fn submitted_body(state: State, viewer: Viewer, number: Int, name: Str) -> Body? {
+  claim is_body(
+    result,
+    frozen(state, viewer, number, name)?.stored,
+    frozen_text(state, viewer, number, name),
+  )
+
   key = (viewer.paper(), number, name)
   if viewer.open(try state.submitted.get(key)).stored.figure is some(figure) {
     return :figure(figure)
   }
 
   :text(viewer.open(state.submitted_texts.get(key) else panic("a file has lost its text")).bytes)
+}
+
+// What's stored for the viewer's paper, for claims to use.
+pub spec fn settings_of(state: State, viewer: Viewer) -> Settings? {
+  (try state.papers.row(viewer.paper())).read(viewer.reader)?.settings
+}
+
+pub spec fn original(state: State, viewer: Viewer, path: Str) -> StoredFile? {
+  (try state.sources.row((viewer.paper(), path))).read(viewer.reader)
+}
+
+pub spec fn original_text(state: State, viewer: Viewer, path: Str) -> List<u8>? {
+  (try state.source_texts.row((viewer.paper(), path))).read(viewer.reader)?.bytes
+}
+
+pub spec fn frozen(state: State, viewer: Viewer, number: Int, name: Str) -> SubmittedFile? {
+  (try state.submitted.row((viewer.paper(), number, name))).read(viewer.reader)
+}
+
+pub spec fn frozen_text(state: State, viewer: Viewer, number: Int, name: Str) -> List<u8>? {
+  (try state.submitted_texts.row((viewer.paper(), number, name))).read(viewer.reader)?.bytes
+}
+
+spec fn is_body(body: Body?, file: StoredFile?, text: List<u8>?) -> Bool {
+  match body {
+    none => file is none
+    some(:figure(figure)) => file is some(stored) and stored.figure == figure
+    some(:text(bytes)) => file is some(stored) and stored.figure is none and text == bytes
+  }
 }

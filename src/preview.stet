@@ -18,12 +18,95 @@ pub fn add_routes(edit router: http.Router<Text>) {
 // `text` is none for a figure, which a submission shares with the original.
 pub data ReadyFile { name: Text, source: Text, stored: StoredFile, text: List<u8>? }
 
-// The main file is first.
-pub data Ready { files: List<ReadyFile>, left_alone: List<Text> }
+// One revision of a paper, gathered. Only `prepare` makes one. The main file is first.
+pub type Ready {
+  pub readonly paper: Text,
+  pub readonly revision: Int,
+  pub readonly files: List<ReadyFile>,
+  left_alone: List<Text>,
+}
+
 pub type Prepared = ready(Ready) | blocked(List<Problem>)
 
 pub fn prepare(state: State, viewer: Viewer) -> Prepared {
+  claim before gather.gather(settings, sources) {
+    access.settings_of(state, viewer) == settings and are_originals(state, viewer, sources)
+  }
+
+  claim if succeeds {
+    any gather.gather(_, _) returned gathered { is_prepared_from(state, viewer, gathered, result) }
+  }
+
   originals = Map.of_pairs(access.sources(state, viewer))
+  sources = read_sources(state, viewer, originals)
+  match gather.gather(access.paper(state, viewer).settings, sources) {
+    :blocked(problems) => :blocked(problems)
+    :ready(flat) => :ready(Ready {
+      paper: viewer.paper(),
+      revision: state.revision(viewer.paper()),
+      files: flat.files.map(file => ready_file(file, originals[file.source], sources[file.source])),
+      left_alone: flat.left_alone,
+    })
+  }
+}
+
+// `sources` has each of the paper's files as it's stored, and no others.
+spec fn are_originals(state: State, viewer: Viewer, sources: Sources) -> Bool {
+  every path: Text { is_original(state, viewer, path, sources.get(path)) }
+}
+
+spec fn is_original(state: State, viewer: Viewer, path: Str, content: walk.Content?) -> Bool {
+  stored = access.original(state, viewer, path) else return content is none
+  match content {
+    none => false
+    some(:figure) => stored.figure is not none
+    some(:text(bytes)) =>
+      stored.figure is none and access.original_text(state, viewer, path) == bytes
+  }
+}
+
+spec fn is_prepared_from(
+  state: State,
+  viewer: Viewer,
+  gathered: gather.Gathered,
+  prepared: Prepared,
+) -> Bool {
+  match gathered {
+    :blocked(problems) => prepared is :blocked(reported) and reported == problems
+    :ready(flat) => prepared is :ready(ready)
+      and ready.paper == viewer.paper()
+      and ready.revision == state.revision(viewer.paper())
+      and ready.files.size == flat.files.size
+      and every at, file in flat.files { is_made_from(state, viewer, file, ready.files[at]) }
+  }
+}
+
+// A file has the text that was gathered, or else is a copy of its original.
+spec fn is_made_from(state: State, viewer: Viewer, flat: FlatFile, file: ReadyFile) -> Bool {
+  file.name == flat.name
+    and file.source == flat.source
+    and if flat.text is some(text) {
+      file.text == text and file.stored.size == text.size and file.stored.figure is none
+    } else {
+      access.original(state, viewer, flat.source) == file.stored
+        and file.text
+          == if file.stored.figure is none {
+            access.original_text(state, viewer, flat.source)
+          } else {
+            none
+          }
+    }
+}
+
+fn read_sources(state: State, viewer: Viewer, originals: Map<Text, StoredFile>) -> Sources {
+  claim if succeeds {
+    every path: Text { result.has(path) == originals.has(path) }
+  }
+
+  claim if succeeds {
+    every path, content in result { is_original(state, viewer, path, content) }
+  }
+
   var sources = Sources()
   for path, _ in originals {
     sources[path] = match take access.source_body(state, viewer, path)
@@ -33,13 +116,7 @@ pub fn prepare(state: State, viewer: Viewer) -> Prepared {
     }
   }
 
-  match gather.gather(access.paper(state, viewer).settings, sources) {
-    :blocked(problems) => :blocked(problems)
-    :ready(flat) => :ready(Ready {
-      files: flat.files.map(file => ready_file(file, originals[file.source], sources[file.source])),
-      left_alone: flat.left_alone,
-    })
-  }
+  sources
 }
 
 fn ready_file(file: FlatFile, original: StoredFile, content: walk.Content) -> ReadyFile {

@@ -4,9 +4,9 @@ import json { Json }
 import server/http { Created, Reply, Request, Response, SignedIn }
 import server/private_rows { Private }
 import server/verbs { Verbs }
-import ./access
+import ./access { Viewer }
 import ./files
-import ./preview { FileResponse, ProblemResponse, Ready }
+import ./preview { FileResponse, ProblemResponse, Ready, ReadyFile }
 import ./state { database, State, StoredText, Submission, SubmittedFile }
 import ./walk
 
@@ -46,7 +46,7 @@ fn freeze(caller: SignedIn<Text>, request: Request, paper: Str, previewed: Previ
   })
 
   database.write(request, caller, (state, tx) => {
-    _ = access.writer_for(state, tx, paper, :freeze)
+    viewer = access.writer_for(state, tx, paper, :freeze)
     if state.revision(paper) != revision
         or (previewed.revision is some(seen) and seen != revision) {
       fail error.conflict(
@@ -56,7 +56,7 @@ fn freeze(caller: SignedIn<Text>, request: Request, paper: Str, previewed: Previ
     }
 
     match prepared {
-      :ready(ready) => Created(save(edit state, paper, ready, tx.now)).respond()
+      :ready(ready) => Created(save(edit state, viewer, ready, tx.now)).respond()
       :blocked(problems) => refusal(problems)
     }
   })
@@ -72,7 +72,19 @@ fn refusal(problems: [walk.Problem]) -> Response {
   http.json(409, json.encode(blocked))
 }
 
-fn save(edit state: State, paper: Str, ready: Ready, now: Moment) -> SubmissionResponse {
+fn save(edit state: State, viewer: Viewer, ready: Ready, now: Moment) -> SubmissionResponse {
+  // The paper hasn't changed since it was gathered.
+  require ready.paper == viewer.paper() and ready.revision == state.revision(viewer.paper())
+
+  // The submission gets each file that was gathered, and no other.
+  claim every file in ready.files { is_saved(state, viewer, result.number, file) }
+  claim every name: Text {
+    key = (viewer.paper(), result.number, name)
+    state.submitted.row(key) == (old state).submitted.row(key)
+      or any file in ready.files { file.name == name }
+  }
+
+  paper = viewer.paper()
   number = state.submissions.count_under(paper) + 1
   submission = Submission {
     revision: state.revision(paper),
@@ -81,7 +93,9 @@ fn save(edit state: State, paper: Str, ready: Ready, now: Moment) -> SubmissionR
   }
 
   state.submissions.insert((paper, number), Private(paper, submission))
-  for file in ready.files {
+  for at, file in ready.files {
+    invariant every earlier in ready.files[..at] { is_saved(state, viewer, number, earlier) }
+
     key = (paper, number, file.name)
     state.submitted.insert(key, Private(paper, SubmittedFile {
       source: file.source,
@@ -94,6 +108,13 @@ fn save(edit state: State, paper: Str, ready: Ready, now: Moment) -> SubmissionR
   }
 
   summary(number, submission)
+}
+
+spec fn is_saved(state: State, viewer: Viewer, number: Int, file: ReadyFile) -> Bool {
+  access.frozen(state, viewer, number, file.name) is some(saved)
+    and saved.source == file.source
+    and saved.stored == file.stored
+    and (file.text is none or access.frozen_text(state, viewer, number, file.name) == file.text)
 }
 
 data SubmissionsResponse is Json { submissions: List<SubmissionResponse> }
