@@ -137,6 +137,18 @@ pub State is saved_state.Stored {
       tx.keeps_rule("a frozen submission never changes", submissions_stay(before, after))
     proved require frozen_kept
 
+    recorded_kept = tx.keeps_rule(
+      "a submission records the revision that it's frozen from",
+      submissions_record_revision(before, after, owner => private_rows.read_as(owner)),
+    )
+    proved require recorded_kept
+
+    // This can't be proved of one change, since the files were gathered before it began.
+    tx.guard_rule(
+      "a submission is whole, and each of its files has an original",
+      submissions_are_whole(before, after, owner => private_rows.read_as(owner)),
+    )
+
     guard_quotas(before, after, edit tx)
   }
 }
@@ -221,6 +233,31 @@ fn submissions_stay(before: State, after: State) -> Bool {
 
 fn is_being_frozen(before: State, after: State, paper: Str, number: Int) -> Bool {
   after.submissions.has((paper, number)) and not before.submissions.has((paper, number))
+}
+
+fn submissions_record_revision(before: State, after: State, reader_for: fn(Str) -> Reader) -> Bool {
+  after.submissions.all_changes(before.submissions, ((paper, _), _, new_row) => {
+    row = new_row else return true
+    row.read(reader_for(paper))?.revision == before.revision(paper)
+  })
+}
+
+fn submissions_are_whole(before: State, after: State, reader_for: fn(Str) -> Reader) -> Bool {
+  has_main = after.submissions.all_changes(before.submissions, ((paper, number), _, new_row) => {
+    (row, reader) = (new_row else return true, reader_for(paper))
+    submission = row.read(reader) else return false
+    after.submitted.has((paper, number, submission.main))
+  })
+
+  has_main
+    and after.submitted.all_changes(before.submitted, ((paper, number, name), _, new_row) => {
+      (row, reader) = (new_row else return true, reader_for(paper))
+      file = row.read(reader) else return false
+      original_row = before.sources.get((paper, file.source)) else return false
+      original = original_row.read(reader) else return false
+      if original.figure is not none { return file.stored == original }
+      file.stored.figure is none and after.submitted_texts.has((paper, number, name))
+    })
 }
 
 // A request may break these, and gets 409 with the message.
