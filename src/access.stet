@@ -46,9 +46,11 @@ pub fn Viewer.paper(self) -> Str { @reader.owner }
 pub fn Viewer.can(self, action: Action) -> Bool { may(@role, action) }
 
 pub fn Viewer.permit(self, action: Action) {
-  if not @can(action) {
-    fail error.forbidden("Your role in this paper doesn't allow that.", code: "not_allowed")
-  }
+  if not @can(action) { fail not_allowed() }
+}
+
+fn not_allowed() -> error.Error {
+  error.forbidden("Your role in this paper doesn't allow that.", code: "not_allowed")
 }
 
 fn Viewer.open<T: Copy>(self, row: Private<T>) -> T {
@@ -63,7 +65,7 @@ pub fn title(state: State, viewer: Viewer) -> Title { stored_paper(state, viewer
 
 // The settings name the authors' folders, so an editor gets only the title.
 pub fn paper(state: State, viewer: Viewer) -> Paper {
-  claim if succeeds { viewer.role is not :editor }
+  claim if viewer.role is :editor { fails refusal and identical(refusal, not_allowed()) }
   claim if succeeds { result.settings == settings_of(state, viewer) }
 
   viewer.permit(:see_sources)
@@ -72,7 +74,7 @@ pub fn paper(state: State, viewer: Viewer) -> Paper {
 
 // The paper's files, in the order of their paths.
 pub fn sources(state: State, viewer: Viewer) -> List<(Text, StoredFile)> {
-  claim if succeeds { viewer.role is not :editor }
+  claim if viewer.role is :editor { fails refusal and identical(refusal, not_allowed()) }
   claim if succeeds {
     every (path, file) in result { original(state, viewer, path) == file }
   }
@@ -95,7 +97,7 @@ pub fn sources(state: State, viewer: Viewer) -> List<(Text, StoredFile)> {
 pub type Body = text(List<u8>) | figure(attachments.File)
 
 pub fn source_body(state: State, viewer: Viewer, path: Str) -> Body? {
-  claim if succeeds { viewer.role is not :editor }
+  claim if viewer.role is :editor { fails refusal and identical(refusal, not_allowed()) }
   claim if succeeds {
     is_body(result, original(state, viewer, path), original_text(state, viewer, path))
   }

@@ -17,6 +17,7 @@ import ./files
 import ./papers
 import ./people
 import ./preview
+import ./privacy
 import ./state { database }
 import ./submissions
 

@@ -6,6 +6,7 @@ import tasks
 import server/access_test { Customer }
 import server/request_search
 import server/scenarios { Reply, TestClient, anonymous, as_user, kill, power_loss, start, wait }
+import server/two_worlds
 
 fn with_server(scenario: fn()) { scenarios.run(main, scenario) }
 
@@ -395,6 +396,34 @@ test "whatever fails, a replaced file is the old one or the new one" with scenar
     saved = ann.get("{paper}/files/{path}").body
     expect saved == "new" or (saved == "old" and reply.end is not :status(200))
   })
+}
+
+// The comments differ in their words, their lengths and the files that they name. The scene is
+// small because each of its words is then tried in every input of every route.
+test "an editor can't tell what the comments say" with scenarios {
+  set_time_limit(5m)
+  two_worlds.run(with_server, worlds => {
+    (ann, ed) = (sign_up("ann"), sign_up("ed"))
+    paper = new_paper(ann)
+    expect give_role(ann, paper, "ed", "editor").status() == 200
+    _ = worlds.secretly_either(
+      owner: ann,
+      outsiders: [ed],
+      () => upload_with_comment(ann, paper, "wrong"),
+      () => upload_with_comment(ann, paper, `\input{a}`),
+    )
+
+    expect freeze(ann, paper).status() == 201
+    expect ed.delete("{paper}/files/main.tex").status() == 403
+    for name in ["main.tex", "a.bib"] {
+      worlds.also_get(["{paper}/files/{name}", "{paper}/submissions/1/files/{name}"])
+    }
+  })
+}
+
+fn upload_with_comment(by: TestClient, paper: Str, comment: Str) -> Reply {
+  expect upload(by, paper, "a.bib", "%{comment}").status() == 201
+  upload(by, paper, "main.tex", "\\bibliography\{a}%{comment}")
 }
 
 // A customer is one paper, with a person in each role and a spare coauthor to remove.
