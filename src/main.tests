@@ -398,6 +398,81 @@ test "whatever fails, a replaced file is the old one or the new one" with scenar
   })
 }
 
+// The main file names the other three, which clash in the flat folder or are of different kinds.
+table Original | path: Str    | flat_name: Str {
+  main_file    | "main.tex"   | "main.tex"
+  section      | "a/main.tex" | "main-2.tex"
+  figure       | "a/knot.pdf" | "knot.pdf"
+  listing      | "a/run.m"    | "run.m"
+}
+
+// Each upload has its own `version`, so a stale file can't pass for a new one.
+fn Original.uploaded(self, version: Int) -> Text {
+  body = `\input{a/main}\includegraphics{a/knot}\verbatiminput{a/run.m}`
+  "{version}{if self is :main_file { body } else { "" }}% secret"
+}
+
+fn Original.submitted(self, version: Int) -> Text {
+  match self {
+    :main_file => "{version}" + `\input{main-2.tex}\includegraphics{knot.pdf}\verbatiminput{run.m}%`
+    :section => "{version}%"
+    :figure | :listing => "{version}% secret"
+  }
+}
+
+type Step = upload(Original) | remove(Original) | freeze | rename | crash
+type Steps = List<Step> where it.size <= 10
+
+test "after any steps, the originals are as uploaded and each submission is as frozen" (
+  steps: Steps,
+) with scenarios {
+  set_time_limit(120s)
+  with_server(() => {
+    Team { paper, ann, bo, ed } = new_team()
+    var versions = Map<Original, Int>(), frozen = List<Map<Original, Int>>(), revision = 0
+    for step in Original.all.map(file => Step.upload(file)) + steps {
+      match step {
+        :upload(file) => {
+          revision += 1
+          expect upload(bo, paper, file.path, file.uploaded(revision)).status()
+            == if versions.has(file) { 200 } else { 201 }
+          versions[file] = revision
+        }
+        :remove(file) => {
+          existed = versions.swap_remove(file) is not none
+          expect bo.delete("{paper}/files/{file.path}").status() == if existed { 204 } else { 404 }
+          if existed { revision += 1 }
+        }
+        :freeze => {
+          is_whole = versions.size == Original.all.size
+          expect ann.post("{paper}/submissions?revision={revision}", "").status()
+            == if is_whole { 201 } else { 409 }
+          if is_whole { frozen.push(versions) }
+        }
+        :rename => expect bo.patch(paper, `{"title":"Links"}`).status() == 200
+        :crash => {
+          power_loss()
+          start([])
+        }
+      }
+    }
+
+    expect bo.get("{paper}/files").int_at("files.size") == versions.size
+    for file, version in versions {
+      expect bo.get("{paper}/files/{file.path}").body == file.uploaded(version)
+    }
+
+    expect ed.get("{paper}/submissions").int_at("submissions.size") == frozen.size
+    for at, files in frozen {
+      submission = "{paper}/submissions/{at + 1}"
+      expect ed.get(submission).int_at("files.size") == files.size
+      for file, version in files {
+        expect ed.get("{submission}/files/{file.flat_name}").body == file.submitted(version)
+      }
+    }
+  })
+}
+
 // The comments differ in their words, their lengths and the files that they name. The scene is
 // small because each of its words is then tried in every input of every route.
 test "an editor can't tell what the comments say" with scenarios {
