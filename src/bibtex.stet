@@ -13,7 +13,6 @@ pub fn strip_comments(text: [u8]) -> List<u8> {
 
   var stripped = List<u8>(), place = Place.between_entries, at = 0, broken_until = 0
   while text.get(at) is some(byte) {
-    invariant 0 <= at <= text.size
     invariant if place is :in_entry(closer) | :before_value(closer) { closer is '}' | ')' }
     invariant stripped + rest(text, at, broken_until, place) == bibtex_spec.stripped(text)
 
@@ -65,7 +64,6 @@ fn value_end(text: [u8], open: Size) -> Size {
   var depth = 0
   for at in open + 1..text.size {
     invariant depth == bibtex_spec.open_braces(text[open + 1..at])
-    invariant bibtex_spec.value_end(text, open, at) == bibtex_spec.value_end(text, open, open + 1)
 
     if depth == 0 and (text[at] == '}' or text[at] == closer_of(text[open])) { return at }
     if text[at] == '{' { depth += 1 } else if text[at] == '}' { depth -= 1 }

@@ -98,7 +98,6 @@ fn flat_names(settings: Settings, files: [Reached], left_alone: [Link]) -> List<
   reserved = tried.flat_map(names => names)
   names = naming.assign(files.map(file => file.path), reserved)
   prove every at, link in left_alone { is_spared(settings, names, link) } by {
-    prove every other in tried[at] { reserved.has(other) }
     lookup.opens_none(
       settings.commands[link.at.command],
       paths.name_of(link.written).bytes,
@@ -156,6 +155,8 @@ fn new_path(
   target = walk.target_of(files, link) else panic("a linked file wasn't reached")
   command = settings.commands[link.at.command]
   path = lookup.spelling(command, names[target])
+
+  // No flat name is another plus an extension, so this spelling fits no other file.
   proof lookup.opens_no_other(command, path.bytes, names, target)
   path.into_bytes()
 }

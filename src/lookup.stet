@@ -102,12 +102,6 @@ pub proof fn opens_no_other(command: Command, written: [u8], names: [Text], targ
   require could_mean(command, written, names[target].bytes)
   require written == names[target].bytes or command.extensions.size == 1
   claim every at, name in names { could_mean(command, written, name.bytes) == (at == target) }
-
-  prove every extension in command.extensions {
-    paths.is_extended(written + extension.bytes, written)
-  } by {
-    extends(written, extension)
-  }
 }
 
 pub proof fn opens_none(command: Command, written: [u8], tried: [Text], names: [Text]) {
@@ -117,14 +111,4 @@ pub proof fn opens_none(command: Command, written: [u8], tried: [Text], names: [
   }
 
   claim every name in names { not could_mean(command, written, name.bytes) }
-
-  prove every extension in command.extensions {
-    paths.is_extended(written + extension.bytes, written)
-  } by {
-    extends(written, extension)
-  }
-}
-
-proof fn extends(stem: [u8], extension: Extension) {
-  claim paths.is_extended(stem + extension.bytes, stem)
 }

@@ -20,7 +20,6 @@ pub fn assign(files: [Text], reserved: [Text]) -> List<Text> {
   for path in files {
     invariant every name in reserved { taken.has(name) }
     invariant every name in names { taken.has(name) }
-    invariant are_distinct(names) and are_unmistakable(names, reserved)
 
     own = paths.name_of(path)
     var name = copy own

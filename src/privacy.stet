@@ -61,6 +61,8 @@ pub fn editor_sees_no_original(
   state.sources.put(key, file)
   state.source_texts.put(key, text)
   after = answer(state, viewer, wanted)
+
+  // Each kind of read is proved by itself, which is quicker.
   prove identical(before, after) by { cases wanted }
   proof_only(identical(before, after))
 }

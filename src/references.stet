@@ -54,10 +54,8 @@ pub fn find(text: [u8], settings: Settings, limit: Int) -> List<Reference> {
     line += text[counted..name.start].count(byte => byte == '\n')
     counted = name.start
     proof counts_argument(text, done, name.start - 1, argument.start, argument.end)
-    spec earlier = found.size
     spans = paths_in(text, argument, settings.commands[command].takes_list, limit - found.size)
     for at, span in spans {
-      invariant found.size == earlier + at
       invariant are_in_order(found, if at == 0 { done } else { spans[at - 1].end })
 
       found.push(Reference { command, span, line })
@@ -179,13 +177,4 @@ proof fn counts_argument(text: [u8], done: Int, backslash: Int, start: Int, end:
     text[backslash] == '\\'
   claim most_in(text[..done]) + 1 + commas_in(text[start..end]) <= most_in(text[..end])
   claim most_in(text[..end]) <= most_in(text)
-
-  prove most_in(text[..end])
-    == most_in(text[..done])
-      + most_in(text[done..backslash])
-      + 1
-      + most_in(text[backslash + 1..end])
-  prove commas_in(text[backslash + 1..end]) <= most_in(text[backslash + 1..end])
-  prove commas_in(text[backslash + 1..end]) == commas_in(text[backslash..end])
-  prove commas_in(text[start..end]) <= commas_in(text[backslash..end])
 }

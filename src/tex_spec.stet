@@ -205,10 +205,7 @@ pub proof fn copying_cuts_nothing(text: [u8], at: Int, end: Int, left: [u8]) {
   decreases end - at
   claim is_cut_from(text, at, text[at..end] + left)
 
-  if at < end {
-    copying_cuts_nothing(text, at + 1, end, left)
-    prove (text[at..end] + left)[1..] == text[at + 1..end] + left
-  }
+  if at < end { copying_cuts_nothing(text, at + 1, end, left) }
 }
 
 pub proof fn only_cuts_lines(text: [u8], verbatim: [Text], at: Int, coming: Body?) {
@@ -218,11 +215,8 @@ pub proof fn only_cuts_lines(text: [u8], verbatim: [Text], at: Int, coming: Body
 
   if coming is some(body) and body.start <= at <= body.end <= text.size {
     only_cuts_lines(text, verbatim, body.end, none)
-    copying_cuts_nothing(text, at, body.end, stripped_from(text, verbatim, body.end, none))
   } else if text.get(at) == '%' {
     only_cuts_lines(text, verbatim, line_end(text, at + 1), coming)
-    prove stripped_from(text, verbatim, at, coming)[1..]
-      == stripped_from(text, verbatim, line_end(text, at + 1), coming)
   } else if text.get(at) == '\\' {
     end = name_end(text, at + 1)
     name = text[at + 1..end]
@@ -232,7 +226,6 @@ pub proof fn only_cuts_lines(text: [u8], verbatim: [Text], at: Int, coming: Body
     copying_cuts_nothing(text, at, next, stripped_from(text, verbatim, next, body))
   } else if at < text.size {
     only_cuts_lines(text, verbatim, at + 1, coming)
-    copying_cuts_nothing(text, at, at + 1, stripped_from(text, verbatim, at + 1, coming))
   }
 }
 
@@ -275,8 +268,6 @@ pub proof fn leaves_no_comments(text: [u8], verbatim: [Text], at: Int) {
     leaves_no_comments(text, verbatim, line_end(text, at + 1))
   } else if text.get(at) == '\\' {
     end = name_end(text, at + 1)
-    prove after_inline(text, text[at + 1..end], end) is none
-    prove body_after(text, verbatim, end) is none
     leaves_no_comments(text, verbatim, end)
   } else if at < text.size {
     leaves_no_comments(text, verbatim, at + 1)

@@ -107,12 +107,10 @@ pub fn reach(settings: Settings, sources: Sources) -> List<Reached> {
   claim if fails { most_references(sources) > max_references }
 
   listing = Listing(sources.keys())
-  proof counts_one_more(sources, [], settings.main)
   var files: List<Reached> = [read(settings, sources, listing, settings.main, :tex, max_references)]
   var room = max_references - files[0].links.size, done = 0
   while done < files.size {
     invariant stems_from_first(files) and has_no_repeats(files)
-    invariant every file in files { is_read_from(settings, sources, file) }
     invariant max_references - room
       <= most_among(sources.entry_list(), files.map(file => file.path))
 
@@ -131,7 +129,6 @@ pub fn reach(settings: Settings, sources: Sources) -> List<Reached> {
       file = read(settings, sources, listing, path, settings.commands[link.at.command].format, room)
       room -= file.links.size
       files.push(file)
-      prove files.map(each_file => each_file.path) == earlier + [path]
     }
 
     done += 1

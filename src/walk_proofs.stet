@@ -13,21 +13,6 @@ proof fn counts_one_more(sources: Sources, paths: [Text], path: Text) {
   }
 
   claim most_among(sources.entry_list(), paths + [path]) <= most_references(sources)
-
-  entries = sources.entry_list()
-  prove every at in 0..entries.size {
-    if entries[at].key == path {
-      most_among(entries, paths) + most_in(entries[at].value) <= most_among(entries, paths + [path])
-    }
-  } by {
-    counts_entry(entries, paths, at)
-  }
-}
-
-proof fn counts_entry(entries: [MapEntry<Text, Content>], paths: [Text], at: Int) {
-  require 0 <= at < entries.size, not paths.has(entries[at].key)
-  claim most_among(entries, paths) + most_in(entries[at].value)
-    <= most_among(entries, paths + [entries[at].key])
 }
 
 proof fn cutting_adds_none(text: [u8], at: Int, left: [u8]) {
