@@ -29,11 +29,13 @@
 - A stripped comment leaves its `%`, so spacing and line numbers stay the same.
 - `\%` is no comment. Nor is a `%` inside a closed `\verb`, `\lstinline`, `\mintinline`, `\url`,
   `\nolinkurl`, `\href` address, `\path` or verbatim environment, or inside a closed BibTeX value.
+- `\url`, `\nolinkurl`, `\href` and `\path` count only with braces, so `\url|a%b|` has a comment.
 - A BibTeX value is the braces or quotes after an entry's `=` or `#`, or at its start, as in a
   `@preamble`. If one is never closed, each `%` starts a comment up to where BibTeX would give up.
+  If it's closed by a brace or quote that was meant for something else, it runs that far.
 - Macros aren't expanded, and `\catcode` and `\graphicspath` aren't obeyed. A command that isn't
   configured isn't followed, and nor is one with two arguments, such as `\import`.
-- `\input name`, without braces, is followed too.
+- `\input name`, without braces, is followed too, if the name is on the same line.
 - A file that no command names, such as a .bbl, isn't submitted.
 - A file that's named by commands of two formats blocks freezing. Only one circle is reported at a time.
 - Of files with one name, the first that's reached keeps it, and the others become name-2.ext and so
@@ -44,6 +46,7 @@
 - A figure is a file that ends in .pdf, .eps, .ps, .png, .jpg, .jpeg, .gif, .tif, .tiff, .bmp, .webp
   or .svg. Any other file counts as text, and may be in any encoding that extends ASCII.
 - The last upload to a path wins. Uploads ignore an idempotency key, and a freeze honors one.
+- Each upload, removal or change of settings makes a new revision. A change of title doesn't.
 - A freeze gets 409 `paper_changed` if the files or settings change while it's gathering them.
 - An editor sees all of a paper's submissions, but not the paths that their files came from.
 - The lead author can add any member without asking, and they can leave. The lead's role never moves.

@@ -88,25 +88,54 @@ A member can lead 1,000 papers. NOTES.md has the finer rules.
 
 ## What's proved, and what's only tested
 
-**Proved**
-- Given the references that were found in each file, the gathered files are exactly those that the
-  main file leads to, and no two have the same name, even ignoring case.
-- Gathering is blocked if one of those references is missing or unreadable, or if they form a circle.
-  The search for circles finds one if and only if there is one.
-- No route changes a frozen submission, or changes a paper's originals while freezing it.
-- Only the lead author freezes or gives roles, and only authors change a paper's files or settings.
-- A paper's stored contents are opened only for someone who has a role in it, and the functions that
-  return the originals or the settings refuse an editor.
+The proofs take the store, and the rest of Stet's libraries, to work as documented. Nothing is
+checked against a real TeX or BibTeX.
 
-**Checked on every preview and freeze**
-- Each rewritten reference leads to the same file as before. The flat folder is read back with the
-  same scanner, and a paper that reads differently is blocked.
+**Proved: gathering.** All of these start from the references that were found in each file, and the
+file that each was taken to mean. Finding and looking those up is only tested.
+- The gathered files are exactly those that the main file leads to, and no two have the same name,
+  even ignoring case.
+- Each TeX file or bibliography is its stripped original, with no change but to its paths.
+- A rewritten path is its file's flat name, with or without one of the command's extensions, and fits
+  no other file in the folder. A path that's left to the journal is unchanged, and fits none.
+- Gathering is blocked if a reference is missing or unreadable, or if they form a circle.
+- It's blocked for nothing else, except a main file that isn't there, a figure that's read as text, a
+  file that's used two ways, a flat folder that reads back differently, or too many references. The
+  last takes over 20,000 backslashes and commas, and the exact count is only tested. So is that an
+  ordinary paper reads back the same.
+
+**Proved: stripping**
+- It leaves exactly what src/tex_spec.stet and src/bibtex_spec.stet say. Those restate the rules in
+  NOTES.md about escapes, verbatim text and values, and so share any mistake in those rules.
+- Whatever those rules say, it only cuts lines short after a percent sign. In a TeX file with no
+  verbatim command or environment, no text is left after a `%` that doesn't follow a backslash.
+
+**Proved: stored data**
+- Gathering is given the paper's stored settings and files. Saving its answer stores each gathered
+  file, with its gathered text or else its original's contents, and no other file. The function that
+  reads a file for a download returns what's stored under that name.
+- No route changes a frozen submission, or changes a paper's originals while freezing it.
+- Each change to a paper's files or settings makes a new revision, revisions never go back, and a
+  submission records the revision that the paper had when it was saved.
+- Only the lead author freezes or gives roles, and only authors change a paper's files or settings.
+- A paper's stored contents are opened only for someone who has a role in it, or by the rules that
+  check a change. The functions that return the originals or the settings refuse an editor.
+- Adding or replacing an original changes no answer or refusal that an editor gets from the reads
+  that are listed in src/privacy.stet. That leaves out timing, and a later freeze.
+
+**Checked as it runs**
+- On each preview and freeze, the flat folder is read back with the same scanner and lookup, and a
+  paper that reads differently is blocked.
+- A freeze saves only what was gathered from that paper's current revision.
+- A new submission has its main file and each text. Each of its files has an original, and each
+  figure is that original.
+- The limits on the numbers of papers, people, files and submissions.
 
 **Only tested**
-- Finding references, working out which file each means, and stripping comments. Nothing is
-  tested against a real TeX.
-- That a sound paper isn't blocked. Gathering is compared with a model on generated papers.
-- That the freeze route saves what was gathered, that downloads return it, and that an editor is
-  sent nothing else.
-- Crashes, a failing disk, freezes that race with uploads, the limits on counts and on text, and the
-  largest paper.
+- Finding references, working out which file each means, and that a sound paper isn't blocked.
+  Generated papers that use every usual command are compared, byte for byte, with a model that has
+  its own lookup. Generated documents and bibliographies test stripping in the same way.
+- That the routes call those functions and send what they return, with the right hashes, and that an
+  upload is stored as it's sent. The server is compared with a model over generated steps.
+- That no reply to an editor depends on what a comment says, even after a freeze.
+- Crashes, a failing disk, freezes that race with uploads, the limit on text, and the largest paper.
