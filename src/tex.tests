@@ -40,6 +40,18 @@ test "a comment on a listing's first line is stripped" {
     == "\\begin\{lstlisting}[a] %\n% b\n\\end\{lstlisting}"
 }
 
+test "so is a comment among options that take several lines" {
+  (name, before, after) = each(
+    ("lstlisting", "[language=C,\n", "numbers=left]"),
+    ("lstlisting", "%\n[language=C,", "]"),
+    ("minted", "\n[\nframe=lines, ", "]\n\{python}"),
+  )
+
+  listing = "{after}\na % b\n\\end\{{name}}"
+  expect stripped("\\begin\{{name}}{before}% caption=secret]\n{listing}")
+    == "\\begin\{{name}}{before}%\n{listing}"
+}
+
 test "verbatim text that isn't closed hides no comment" {
   opening =
     each(`\verb|a`, `\url{a`, `\begin{verbatim}`, `\begin{lstlisting}`, `\let\v\verb`, `{\verb}`)
