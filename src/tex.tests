@@ -168,12 +168,24 @@ table Printed | text: Str {
   verb        | `\verb`
 }
 
+// What TeX passes over before an argument, and what it takes as part of a listing's options.
+type Gap = space | newline | comment(List<Piece>)
+type Option = gap(Gap) | setting(Setting)
+
+table Setting | text: Str {
+  plain       | "numbers=left,"
+  dialect     | `language={[ISO]C},`
+  escaped     | `caption=5\% \] \{,`
+  nested      | `caption={a {b]} \\},`
+}
+
 type Part =
   | prose(Prose)
   | comment(List<Piece>)
   | inline_text(Inline, List<Printed>)
   | unclosed(Inline, comment: List<Piece>)
   | block(Environment, has_comment: Bool, body: List<Piece>)
+  | spread_block(is_minted: Bool, gap: List<Gap>, options: List<Option>, body: List<Piece>)
   | macro(Environment)
 
 type Written { original: Text = "", expected: Text = "" }
@@ -193,6 +205,19 @@ fn Written.add_comment(edit self, words: [Piece]) {
   @keep("\n")
 }
 
+fn Written.add_gap(edit self, gap: Gap) {
+  match gap {
+    :space => @keep(" ")
+    :newline => @keep("\r\n")
+    :comment(words) => @add_comment(words.filter(word => word is not :end_listing))
+  }
+}
+
+fn Written.add_body(edit self, title: Str, body: [Piece]) {
+  end = "\\end\{{title}}"
+  @keep(body.map(piece => piece.text).filter(text => text != end).join("") + end)
+}
+
 fn Written.add_part(edit self, part: Part) {
   match part {
     :prose(prose) => @keep(prose.text)
@@ -203,10 +228,36 @@ fn Written.add_part(edit self, part: Part) {
       @add_comment(words.filter(word => not word.text.has(kind.close[0])))
     }
     :block(kind, has_comment, body) => {
-      end = "\\end\{{kind.title}}"
       @keep("\\begin\{{kind.title}}{kind.options} ")
       if has_comment and kind is not :plain | :starred { @add_comment([]) } else { @keep("\n") }
-      @keep(body.map(piece => piece.text).filter(text => text != end).join("") + end)
+
+      // A comment hides the end of its line, so TeX would take a bracket after it for options.
+      if has_comment and kind is :bare_listing { @keep("a") }
+      @add_body(kind.title, body)
+    }
+    :spread_block(is_minted, gap, options, body) => {
+      title = if is_minted { "minted" } else { "lstlisting" }
+      @keep("\\begin\{{title}}")
+      for blank in gap {
+        if is_minted or blank is not :newline { @add_gap(blank) }
+      }
+
+      @keep("[")
+      for option in options {
+        match option {
+          :gap(blank) => @add_gap(blank)
+          :setting(setting) => @keep(setting.text)
+        }
+      }
+
+      @keep("]")
+      if is_minted {
+        for blank in gap { @add_gap(blank) }
+        @keep(`{c}`)
+      }
+
+      @add_comment([])
+      @add_body(title, body)
     }
     :macro(kind) => @keep("\\def\\code\{\\begin\{{kind.title}}{kind.options}}")
   }
