@@ -14,13 +14,16 @@ pub const letters = ascii_set_where(byte => byte.is_letter())
 const brace_or_line_end = ascii_set("\{}\r\n")
 const bracket_or_line_end = ascii_set("[]\r\n")
 
+// Deeper braces count as never closed, so that a text of unclosed ones isn't read over and over.
+const max_depth = 16
+
 // Passes over text that's printed as it is, where a percent sign or a backslash means nothing. Such
 // text counts only if it's closed, so that a stray \verb can't hide the comments that follow it.
 pub type Scanner {
   pub readonly text: [u8],
   at: Size,
   environments: List<Text>,  // The verbatim environments that may still have an \end.
-  listing: Span?,            // The body of one whose first line is being read.
+  listing: Span?,            // The body of one whose options are being read.
   verbatim: ProofOnly<List<Text>>,
 }
   claim @at <= @text.size
@@ -129,7 +132,7 @@ fn Scanner.begin_environment(edit self) {
   has_options = name != "verbatim" and name != "verbatim*"
 
   // A closing brace means that this is the body of a macro, as in \def\code{\begin{verbatim}}.
-  opening_end = if has_options { after_arguments(@text, after) } else { after }
+  opening_end = if has_options { after_arguments(@text, name, after) } else { after }
   if @listing is not none or @text.get(opening_end) == '}' { return }
   size = @text[after..].find_bytes(concat([`\end{`, name, "}"])) else {
     prove every i in @at..after - 1 { @text[i] != '}' }
@@ -142,14 +145,76 @@ fn Scanner.begin_environment(edit self) {
   }
 
   end = after + size
-  body = Span { start: line_end(@text[..end], after), end }
-  if has_options and body.start < end { @listing = body } else { @at = end }
+  if not has_options or line_end(@text[..end], after) == end {
+    @at = end
+    return
+  }
+
+  start = line_end(@text, opening_end)
+  if start < end { @listing = Span { start, end } }
 }
 
-// Passes over [options]{language}, either of which may be left out.
-fn after_arguments(text: [u8], at: Size) -> Size {
-  options_end = after_options(text, at)
-  group_end(text, options_end) else options_end
+// Passes over an environment's [options]{language}, either of which may be left out.
+fn after_arguments(text: [u8], name: [u8], at: Size) -> Size {
+  require at <= text.size
+  claim result == tex_spec.after_arguments(text, name, at)
+
+  // Only minted has to have an argument, so only it looks for one on a later line.
+  is_minted = name == "minted"
+  options_end = argument_end(text, after_gap(text, at, is_minted), '[', ']') else at
+  language = if is_minted { after_gap(text, options_end, true) } else { options_end }
+  argument_end(text, language, '{', '}') else options_end
+}
+
+// Passes over blanks and comments. A comment hides the end of its line.
+fn after_gap(text: [u8], from: Size, crosses_lines: Bool) -> Size {
+  require from <= text.size
+  claim result == tex_spec.after_gap(text, from, crosses_lines)
+
+  var at = from
+  while text.get(at) is some(byte) {
+    invariant at <= text.size
+    invariant tex_spec.after_gap(text, at, crosses_lines)
+      == tex_spec.after_gap(text, from, crosses_lines)
+
+    if byte == '%' {
+      end = line_end(text, at + 1)
+      at = if text[end..].starts_with("\r\n") { end + 2 } else { min(end + 1, text.size) }
+    } else if byte is ' ' | '\t' or (crosses_lines and line_ends.has(byte)) {
+      at += 1
+    } else {
+      break
+    }
+  }
+
+  at
+}
+
+// The end of an argument as TeX reads it, with its comments, escapes and inner braces.
+fn argument_end(text: [u8], open: Size, opener: u8, closer: u8) -> Size? {
+  claim result == tex_spec.after_argument(text, open, opener, closer)
+
+  if text.get(open) != opener { return none }
+  var at = open + 1, depth = 0
+  while text.get(at) is some(byte) {
+    invariant at <= text.size and 0 <= depth <= max_depth
+    invariant tex_spec.argument_end(text, at, closer, depth)
+      == tex_spec.argument_end(text, open + 1, closer, 0)
+
+    at += 1
+    match byte {
+      _ if byte == closer and depth == 0 => return at
+      '[' | '}' if depth == 0 => return none
+      '{' if depth == max_depth => return none
+      '{' => depth += 1
+      '}' => depth -= 1
+      '%' => at = line_end(text, at)
+      '\\' => at = min(at + 1, text.size)
+      else => {}
+    }
+  }
+
+  none
 }
 
 // Returns where a command's argument ends, if it's one that is printed as it is.

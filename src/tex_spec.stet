@@ -120,11 +120,61 @@ pub spec fn environment_end(text: [u8], name: [u8], from: Int) -> Int {
 
 pub spec fn end_command(name: [u8]) -> [u8] { `\end{`.bytes + name + "}".bytes }
 
+// The first place from `at` on that isn't a blank or a comment. A comment has its line's end.
+pub spec fn after_gap(text: [u8], at: Int, crosses_lines: Bool) -> Int {
+  require 0 <= at <= text.size
+  decreases text.size - at
+  claim at <= result <= text.size
+
+  byte = text.get(at) else return at
+  if byte == '%' {
+    end = line_end(text, at + 1)
+    is_pair = text.get(end) == '\r' and text.get(end + 1) == '\n'
+    return after_gap(text, min(end + if is_pair { 2 } else { 1 }, text.size), crosses_lines)
+  }
+
+  is_blank = byte == ' ' or byte == '\t' or (crosses_lines and is_line_end(byte))
+  if is_blank { after_gap(text, at + 1, crosses_lines) } else { at }
+}
+
+// Where an argument is closed, if `depth` braces are open inside it at `at`.
+pub spec fn argument_end(text: [u8], at: Int, closer: u8, depth: Int) -> Int? {
+  require 0 <= at <= text.size
+  decreases text.size - at
+  claim if result is some(end) { at < end <= text.size }
+
+  byte = text.get(at) else return none
+  if depth == 0 and byte == closer { return at + 1 }
+  inner = depth + if byte == '{' { 1 } else if byte == '}' { -1 } else { 0 }
+  if not 0 <= inner <= 16 or (depth == 0 and byte == '[') { return none }
+  next = match byte {
+    '%' => line_end(text, at + 1)
+    '\\' => min(at + 2, text.size)
+    else => at + 1
+  }
+
+  argument_end(text, next, closer, inner)
+}
+
+pub spec fn after_argument(text: [u8], at: Int, opener: u8, closer: u8) -> Int? {
+  if text.get(at) == opener { argument_end(text, at + 1, closer, 0) } else { none }
+}
+
+// Where the options and the language end, after a \begin{name} that ends at `at`.
+pub spec fn after_arguments(text: [u8], name: [u8], at: Int) -> Int {
+  require 0 <= at <= text.size
+  claim at <= result <= text.size
+
+  options_end = after_argument(text, after_gap(text, at, name == "minted"), '[', ']') else at
+  language = if name == "minted" { after_gap(text, options_end, true) } else { options_end }
+  after_argument(text, language, '{', '}') else options_end
+}
+
 // Text that's printed as it is.
 pub spec data Body { start: Int, end: Int }
 
 // The body of the closed verbatim environment whose \begin ends at `at`, unless a macro is being
-// defined. If the environment takes options, its body starts on the next line.
+// defined. If the environment takes options, its body starts on the line after them.
 pub spec fn body_after(text: [u8], verbatim: [Text], at: Int) -> Body? {
   opaque
 
@@ -135,15 +185,15 @@ pub spec fn body_after(text: [u8], verbatim: [Text], at: Int) -> Body? {
   after = after_braces(text, open) else return none
   name = text[open + 1..after - 1]
   has_options = name != "verbatim" and name != "verbatim*"
-  options_end = after_options(text, after)
-  opening_end = if has_options { after_braces(text, options_end) else options_end } else { after }
+  opening_end = if has_options { after_arguments(text, name, after) } else { after }
   end = environment_end(text, name, after)
   if not is_verbatim(verbatim, name) or text.get(opening_end) == '}' or end == text.size {
     return none
   }
 
-  start = line_end(text, after)
-  Body { start: if has_options and start < end { start } else { at }, end }
+  if not has_options or end <= line_end(text, after) { return Body { start: at, end } }
+  start = line_end(text, opening_end)
+  if start < end { Body { start, end } } else { none }
 }
 
 // What's left of the text from `at` on. `coming` is the body of an environment that has begun.
