@@ -70,6 +70,18 @@ test "nor does a macro that opens a listing with options or a language" {
     == "{definition}\n%\n\{\\end\{minted}}"
 }
 
+test "nor does one whose closing brace comes after a space, or on a later line" {
+  (opening, closing) = each(
+    (
+      "\\newenvironment\{code}\{%\n\\VerbatimEnvironment\n\\begin\{minted}\{c}%\n}\{",
+      `\end{minted}}`,
+    ),
+    (`\newcommand{\code}{\begin{lstlisting}[language=C] }`, `\begin{lstlisting}a\end{lstlisting}`),
+  )
+
+  expect stripped("{opening}\n% secret\n{closing}") == "{opening}\n%\n{closing}"
+}
+
 test "a comment can't open verbatim text" {
   expect stripped("% \\begin\{verbatim}\n% secret\n% \\end\{verbatim}") == "%\n%\n%"
 }
