@@ -198,7 +198,8 @@ type Part =
   | unclosed(Inline, comment: List<Piece>)
   | block(Environment, has_comment: Bool, body: List<Piece>)
   | spread_block(is_minted: Bool, gap: List<Gap>, options: List<Option>, body: List<Piece>)
-  | macro(Environment)
+  | macro(Environment, has_space: Bool)
+  | wrapper(Environment, gap: List<Gap>, is_centered: Bool)
 
 type Written { original: Text = "", expected: Text = "" }
 
@@ -271,7 +272,20 @@ fn Written.add_part(edit self, part: Part) {
       @add_comment([])
       @add_body(title, body)
     }
-    :macro(kind) => @keep("\\def\\code\{\\begin\{{kind.title}}{kind.options}}")
+    :macro(kind, has_space) => {
+      @keep("\\def\\code\{\\begin\{{kind.title}}{kind.options}")
+      @keep(if has_space and kind is not :plain | :starred { " }" } else { "}" })
+    }
+    :wrapper(kind, gap, is_centered) => {
+      center = if is_centered { `\begin{center}` } else { "" }
+      opening = "{center}\\begin\{{kind.title}}{kind.options}"
+      for text in [`\newenvironment{code}{`, `\VerbatimEnvironment`, opening, "}", `{`] {
+        @keep(text)
+        for blank in gap { @add_gap(blank) }
+      }
+
+      @keep("\\end\{{kind.title}}}")
+    }
   }
 }
 
