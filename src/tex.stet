@@ -1,6 +1,6 @@
 // Finds the comments and commands in TeX source. It works on bytes, since older papers aren't
 // UTF-8.
-import ./tex_spec { Body }
+import ./tex_spec { Body, Mode }
 
 pub data Span { start: Size, end: Size } where start <= end
 
@@ -24,6 +24,7 @@ pub type Scanner {
   at: Size,
   environments: List<Text>,  // The verbatim environments that may still have an \end.
   listing: Span?,            // The body of one whose options are being read.
+  is_wrapper: Bool,          // An environment that wraps a verbatim one is being defined.
   verbatim: ProofOnly<List<Text>>,
 }
   claim @at <= @text.size
@@ -51,19 +52,32 @@ spec fn never_ends(text: [u8], at: Int, name: [u8]) -> Bool {
   }
 }
 
-spec fn Scanner.coming(self) -> Body? {
-  if @listing is some(body) { Body { start: body.start, end: body.end } } else { none }
+spec fn Scanner.mode(self) -> Mode {
+  coming: Body? = if @listing is some(body) {
+    Body { start: body.start, end: body.end }
+  } else {
+    none
+  }
+
+  Mode { coming, is_wrapper: @is_wrapper }
 }
 
 // What stripping has to leave of the text that hasn't been read.
-spec fn Scanner.rest(self) -> [u8] { tex_spec.stripped_from(@text, @verbatim, @at, @coming()) }
+spec fn Scanner.rest(self) -> [u8] { tex_spec.stripped_from(@text, @verbatim, @at, @mode()) }
 
 pub fn Scanner.new(text: [u8], verbatim: [Text]) -> Scanner {
   claim result.text == text and result.at == 0
   claim result.rest() == tex_spec.stripped(text, verbatim)
 
   environments = verbatim.map(name => "{name}*") + verbatim
-  Scanner { text, at: 0, environments, listing: none, verbatim: proof_only(verbatim) }
+  Scanner {
+    text,
+    at: 0,
+    environments,
+    listing: none,
+    is_wrapper: false,
+    verbatim: proof_only(verbatim),
+  }
 }
 
 pub fn Scanner.next(edit self) -> Token? {
@@ -81,16 +95,16 @@ pub fn Scanner.next(edit self) -> Token? {
 
   var mark = @at + @text[@at..].find_in_or_end(token_starts)
   if @listing is some(body) and mark >= body.start {
-    proof tex_spec.prose_is_kept(@text, @verbatim, @at, max(@at, body.start), @coming())
+    proof tex_spec.prose_is_kept(@text, @verbatim, @at, max(@at, body.start), @mode())
     mark = body.end + @text[body.end..].find_in_or_end(token_starts)
-    proof tex_spec.prose_is_kept(@text, @verbatim, body.end, mark, none)
     @listing = none
+    proof tex_spec.prose_is_kept(@text, @verbatim, body.end, mark, @mode())
   } else {
-    proof tex_spec.prose_is_kept(@text, @verbatim, @at, mark, @coming())
+    proof tex_spec.prose_is_kept(@text, @verbatim, @at, mark, @mode())
   }
 
   prove (old self).rest()
-    == @text[@at..mark] + tex_spec.stripped_from(@text, @verbatim, mark, @coming())
+    == @text[@at..mark] + tex_spec.stripped_from(@text, @verbatim, mark, @mode())
   start = mark + 1
   if try @text.get(mark) == '%' {
     @at = line_end(@text, start)
@@ -101,9 +115,14 @@ pub fn Scanner.next(edit self) -> Token? {
   end = max(@text.skip(start, letters), min(start + 1, @text.size))
   prove end == tex_spec.name_end(@text, start)
   @at = end
-  if @text[start..end] == "begin" {
-    @begin_environment()
-  } else if inline_verbatim_end(@text, @text[start..end], end) is some(after) {
+  name = @text[start..end]
+  if name == "begin" {
+    if not @is_wrapper { @begin_environment() }
+  } else if name == "VerbatimEnvironment" {
+    @is_wrapper = true
+  } else if name.starts_with("end") {
+    @is_wrapper = false
+  } else if inline_verbatim_end(@text, name, end) is some(after) {
     @at = after
   }
 
@@ -112,14 +131,13 @@ pub fn Scanner.next(edit self) -> Token? {
 
 fn Scanner.begin_environment(edit self) {
   claim @text == old @text and @verbatim == old @verbatim and old @at <= @at
+  claim @is_wrapper == old @is_wrapper
   claim if old @listing is not none { @at == old @at and @listing == old @listing }
   claim if old @listing is none {
-    tex_spec.stripped_from(
-      @text,
-      @verbatim,
-      old @at,
-      tex_spec.body_after(@text, @verbatim, old @at),
-    ) == @text[old @at..@at] + @rest()
+    tex_spec.stripped_from(@text, @verbatim, old @at, Mode {
+      ..@mode(),
+      coming: tex_spec.body_after(@text, @verbatim, old @at),
+    }) == @text[old @at..@at] + @rest()
   }
 
   open = @text.skip(@at, " ")
@@ -133,7 +151,8 @@ fn Scanner.begin_environment(edit self) {
 
   // A closing brace means that this is the body of a macro, as in \def\code{\begin{verbatim}}.
   opening_end = if has_options { after_arguments(@text, name, after) } else { after }
-  if @listing is not none or @text.get(opening_end) == '}' { return }
+  next = if has_options { @text.skip(opening_end, " ") } else { opening_end }
+  if @listing is not none or @text.get(next) == '}' { return }
   size = @text[after..].find_bytes(concat([`\end{`, name, "}"])) else {
     prove every i in @at..after - 1 { @text[i] != '}' }
     prove tex_spec.environment_end(@text, name, after) == @text.size
@@ -276,11 +295,11 @@ pub fn line_end(text: [u8], from: Size) -> Size {
 pub fn strip_comments(text: [u8], verbatim: [Text]) -> List<u8> {
   claim result == tex_spec.stripped(text, verbatim)
   claim tex_spec.is_cut_from(text, 0, result) by {
-    tex_spec.only_cuts_lines(text, verbatim, 0, none)
+    tex_spec.only_cuts_lines(text, verbatim, 0, tex_spec.at_first())
   }
 
   claim if tex_spec.has_no_verbatim(text, verbatim) { tex_spec.has_no_comments(result) } by {
-    tex_spec.leaves_no_comments(text, verbatim, 0)
+    tex_spec.leaves_no_comments(text, verbatim, 0, tex_spec.at_first())
   }
 
   var scanner = Scanner(text, verbatim), stripped = List<u8>(), copied = 0

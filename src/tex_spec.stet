@@ -187,7 +187,8 @@ pub spec fn body_after(text: [u8], verbatim: [Text], at: Int) -> Body? {
   has_options = name != "verbatim" and name != "verbatim*"
   opening_end = if has_options { after_arguments(text, name, after) } else { after }
   end = environment_end(text, name, after)
-  if not is_verbatim(verbatim, name) or text.get(opening_end) == '}' or end == text.size {
+  next = if has_options { after_spaces(text, opening_end) } else { opening_end }
+  if not is_verbatim(verbatim, name) or text.get(next) == '}' or end == text.size {
     return none
   }
 
@@ -196,45 +197,62 @@ pub spec fn body_after(text: [u8], verbatim: [Text], at: Int) -> Body? {
   if start < end { Body { start, end } } else { none }
 }
 
-// What's left of the text from `at` on. `coming` is the body of an environment that has begun.
-pub spec fn stripped_from(text: [u8], verbatim: [Text], at: Int, coming: Body?) -> [u8] {
-  require 0 <= at <= text.size
-  decreases (text.size - at, if coming is none { 0 } else { 1 })
+// `coming` is the body of an environment that has begun. `is_wrapper` holds from a
+// \VerbatimEnvironment to the next \end, where an environment is only being defined.
+pub spec data Mode { coming: Body?, is_wrapper: Bool }
 
-  if coming is some(body) and body.start <= at <= body.end <= text.size {
-    return text[at..body.end] + stripped_from(text, verbatim, body.end, none)
+pub spec fn at_first() -> Mode { Mode { coming: none, is_wrapper: false } }
+
+// The mode after the command `name`, which ends at `at`.
+pub spec fn Mode.after(self, text: [u8], verbatim: [Text], name: [u8], at: Int) -> Mode {
+  require 0 <= at <= text.size
+
+  may_begin = name == "begin" and @coming is none and not @is_wrapper
+  Mode {
+    coming: if may_begin { body_after(text, verbatim, at) } else { @coming },
+    is_wrapper: name == "VerbatimEnvironment" or (@is_wrapper and not name.starts_with("end")),
+  }
+}
+
+// What's left of the text from `at` on.
+pub spec fn stripped_from(text: [u8], verbatim: [Text], at: Int, mode: Mode) -> [u8] {
+  require 0 <= at <= text.size
+  decreases (text.size - at, if mode.coming is none { 0 } else { 1 })
+
+  if mode.coming is some(body) and body.start <= at <= body.end <= text.size {
+    return text[at..body.end] + stripped_from(text, verbatim, body.end, Mode { ..mode, coming: none })
   }
 
   if at == text.size { return [] }
   if text[at] == '%' {
-    return text[at..at + 1] + stripped_from(text, verbatim, line_end(text, at + 1), coming)
+    return text[at..at + 1] + stripped_from(text, verbatim, line_end(text, at + 1), mode)
   }
 
   if text[at] != '\\' {
-    return text[at..at + 1] + stripped_from(text, verbatim, at + 1, coming)
+    return text[at..at + 1] + stripped_from(text, verbatim, at + 1, mode)
   }
 
   end = name_end(text, at + 1)
   name = text[at + 1..end]
   next = after_inline(text, name, end) else end
-  body = if name == "begin" and coming is none { body_after(text, verbatim, end) } else { coming }
-  text[at..next] + stripped_from(text, verbatim, next, body)
+  next_mode = mode.after(text, verbatim, name, end)
+  text[at..next] + stripped_from(text, verbatim, next, next_mode)
 }
 
 pub spec fn stripped(text: [u8], verbatim: [Text]) -> [u8] {
-  stripped_from(text, verbatim, 0, none)
+  stripped_from(text, verbatim, 0, at_first())
 }
 
 // Text that has no percent sign or backslash is kept.
-pub proof fn prose_is_kept(text: [u8], verbatim: [Text], at: Int, end: Int, coming: Body?) {
+pub proof fn prose_is_kept(text: [u8], verbatim: [Text], at: Int, end: Int, mode: Mode) {
   require 0 <= at <= end <= text.size
   require every i in at..end { text[i] != '%' and text[i] != '\\' }
-  require if coming is some(body) { end <= max(at, body.start) }
+  require if mode.coming is some(body) { end <= max(at, body.start) }
   decreases end - at
-  claim stripped_from(text, verbatim, at, coming)
-    == text[at..end] + stripped_from(text, verbatim, end, coming)
+  claim stripped_from(text, verbatim, at, mode)
+    == text[at..end] + stripped_from(text, verbatim, end, mode)
 
-  if at < end { prose_is_kept(text, verbatim, at + 1, end, coming) }
+  if at < end { prose_is_kept(text, verbatim, at + 1, end, mode) }
 }
 
 // The rest of this file is about harms that stripping must never do, whatever the rules above say.
@@ -258,24 +276,24 @@ pub proof fn copying_cuts_nothing(text: [u8], at: Int, end: Int, left: [u8]) {
   if at < end { copying_cuts_nothing(text, at + 1, end, left) }
 }
 
-pub proof fn only_cuts_lines(text: [u8], verbatim: [Text], at: Int, coming: Body?) {
+pub proof fn only_cuts_lines(text: [u8], verbatim: [Text], at: Int, mode: Mode) {
   require 0 <= at <= text.size
-  decreases (text.size - at, if coming is none { 0 } else { 1 })
-  claim is_cut_from(text, at, stripped_from(text, verbatim, at, coming))
+  decreases (text.size - at, if mode.coming is none { 0 } else { 1 })
+  claim is_cut_from(text, at, stripped_from(text, verbatim, at, mode))
 
-  if coming is some(body) and body.start <= at <= body.end <= text.size {
-    only_cuts_lines(text, verbatim, body.end, none)
+  if mode.coming is some(body) and body.start <= at <= body.end <= text.size {
+    only_cuts_lines(text, verbatim, body.end, Mode { ..mode, coming: none })
   } else if text.get(at) == '%' {
-    only_cuts_lines(text, verbatim, line_end(text, at + 1), coming)
+    only_cuts_lines(text, verbatim, line_end(text, at + 1), mode)
   } else if text.get(at) == '\\' {
     end = name_end(text, at + 1)
     name = text[at + 1..end]
     next = after_inline(text, name, end) else end
-    body = if name == "begin" and coming is none { body_after(text, verbatim, end) } else { coming }
-    only_cuts_lines(text, verbatim, next, body)
-    copying_cuts_nothing(text, at, next, stripped_from(text, verbatim, next, body))
+    next_mode = mode.after(text, verbatim, name, end)
+    only_cuts_lines(text, verbatim, next, next_mode)
+    copying_cuts_nothing(text, at, next, stripped_from(text, verbatim, next, next_mode))
   } else if at < text.size {
-    only_cuts_lines(text, verbatim, at + 1, coming)
+    only_cuts_lines(text, verbatim, at + 1, mode)
   }
 }
 
@@ -308,18 +326,18 @@ pub spec fn has_no_comments(text: [u8]) -> Bool {
   }
 }
 
-pub proof fn leaves_no_comments(text: [u8], verbatim: [Text], at: Int) {
-  require 0 <= at <= text.size, has_no_verbatim(text, verbatim)
+pub proof fn leaves_no_comments(text: [u8], verbatim: [Text], at: Int, mode: Mode) {
+  require 0 <= at <= text.size, mode.coming is none, has_no_verbatim(text, verbatim)
   decreases text.size - at
-  claim has_no_comments(stripped_from(text, verbatim, at, none))
-  claim stripped_from(text, verbatim, at, none).get(0) == text.get(at)
+  claim has_no_comments(stripped_from(text, verbatim, at, mode))
+  claim stripped_from(text, verbatim, at, mode).get(0) == text.get(at)
 
   if text.get(at) == '%' {
-    leaves_no_comments(text, verbatim, line_end(text, at + 1))
+    leaves_no_comments(text, verbatim, line_end(text, at + 1), mode)
   } else if text.get(at) == '\\' {
     end = name_end(text, at + 1)
-    leaves_no_comments(text, verbatim, end)
+    leaves_no_comments(text, verbatim, end, mode.after(text, verbatim, text[at + 1..end], end))
   } else if at < text.size {
-    leaves_no_comments(text, verbatim, at + 1)
+    leaves_no_comments(text, verbatim, at + 1, mode)
   }
 }
