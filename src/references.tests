@@ -46,6 +46,8 @@ test "a command that's being defined or mentioned isn't a reference" {
       `\renewcommand*\input[1]{a}`,
       `\def\bibliography{a}`,
       "\\let\\old\\input\nText",
+      `\let\old\input \def\a{b}`,
+      "\\let\\old=\\includegraphics\n\{\\bf a}",
       `\input@path{{a/}}`,
     )
   ).is_empty()

@@ -82,6 +82,11 @@ test "nor does one whose closing brace comes after a space, or on a later line" 
   expect stripped("{opening}\n% secret\n{closing}") == "{opening}\n%\n{closing}"
 }
 
+test "a verbatim command that's being defined or copied hides no comment" {
+  definition = each(`\let\code\lstinline`, `\def\verb@font{\tt} `)
+  expect stripped("{definition}%% secret, says bo@home") == "{definition}%"
+}
+
 test "a comment can't open verbatim text" {
   expect stripped("% \\begin\{verbatim}\n% secret\n% \\end\{verbatim}") == "%\n%\n%"
 }
