@@ -55,6 +55,14 @@ test "a command that's being defined or mentioned isn't a reference" {
   expect written(`\def\a{\input{b}}\newcommand{\c}{\input{d}}`) == ["b", "d"]
 }
 
+test "whatever follows a copied command, only the real references are found" {
+  copying = each(`\let\old`, `\let \@old = `, `\global\let\old@a=`)
+  commands = Settings {}.commands
+  name = commands[each(0..commands.size)].name
+  after = each("", " a", `{a}`, "[a]", "%\n\{a}", `\relax`)
+  expect written("{copying}\\{name}{after}\\input\{b}") == ["b"]
+}
+
 test "plain TeX's input needs no braces" {
   expect written("\\input a/b c\n\{\\input d}\\input e\\input f%") == ["a/b", "d", "e", "f"]
 }

@@ -185,6 +185,22 @@ table Printed | text: Str {
   verb        | `\verb`
 }
 
+table Definer | text: Str {
+  def         | `\def`
+  global      | `\gdef `
+  renewed     | `\renewcommand*`
+  replaced    | `\let`
+  copied      | `\let\old`
+  assigned    | `\let \@old = `
+}
+
+table Named | text: Str {
+  verb      | `\verb`
+  private   | `\verb@font`
+  code      | `\lstinline`
+  wrapper   | `\VerbatimEnvironment`
+}
+
 // What TeX passes over before an argument, and what it takes as part of a listing's options.
 type Gap = space | newline | comment(List<Piece>)
 type Option = gap(Gap) | setting(Setting)
@@ -203,6 +219,7 @@ type Part =
   | unclosed(Inline, comment: List<Piece>)
   | block(Environment, has_comment: Bool, body: List<Piece>)
   | spread_block(is_minted: Bool, gap: List<Gap>, options: List<Option>, body: List<Piece>)
+  | named(Definer, Named, comment: List<Piece>)
   | macro(Environment, has_space: Bool)
   | wrapper(Environment, gap: List<Gap>, is_centered: Bool)
 
@@ -276,6 +293,10 @@ fn Written.add_part(edit self, part: Part) {
 
       @add_comment([])
       @add_body(title, body)
+    }
+    :named(definer, command, words) => {
+      @keep(definer.text + command.text)
+      @add_comment(words)
     }
     :macro(kind, has_space) => {
       @keep("\\def\\code\{\\begin\{{kind.title}}{kind.options}")
