@@ -38,6 +38,7 @@
   If it's closed by a brace or quote that was meant for something else, it runs that far.
 - Macros aren't expanded, and `\catcode` and `\graphicspath` aren't obeyed. A command that isn't
   configured isn't followed, and nor is one with two arguments, such as `\import`.
+- A command that's named straight after a `\def`, a `\let` or the like isn't being used there.
 - `\input name`, without braces, is followed too, if the name is on the same line.
 - A file that no command names, such as a .bbl, isn't submitted.
 - A file that's named by commands of two formats blocks freezing. Only one circle is reported at a time.

@@ -42,12 +42,6 @@ pub fn find(text: [u8], settings: Settings, limit: Int) -> List<Reference> {
 
     :command(name) = token else continue
     if name.start <= read_until { continue }
-    if is_definition(text[name.start..name.end]) {
-      // The next command is the one that's being defined, and isn't being used.
-      read_until = text.skip(name.end, ascii_set(" *")) + 1
-      continue
-    }
-
     command = settings.find_command(text[name.start..name.end]) else continue
     argument = argument_of(text, name, settings) else continue
     read_until = argument.end
@@ -65,11 +59,6 @@ pub fn find(text: [u8], settings: Settings, limit: Int) -> List<Reference> {
   }
 
   found
-}
-
-fn is_definition(name: [u8]) -> Bool {
-  name is "def" | "gdef" | "edef" | "xdef" | "let" | "newcommand" | "renewcommand"
-    | "providecommand" | "DeclareRobustCommand"
 }
 
 // Returns what's inside the braces of a command such as \name*[options]{…}. A command with no

@@ -11,6 +11,7 @@ pub type Token = comment(Span) | command(Span)
 pub const line_ends = ascii_set("\r\n")
 const token_starts = ascii_set(`\%`)
 pub const letters = ascii_set_where(byte => byte.is_letter())
+const name_bytes = ascii_set_where(byte => byte.is_letter() or byte == '@')
 const brace_or_line_end = ascii_set("\{}\r\n")
 const bracket_or_line_end = ascii_set("[]\r\n")
 
@@ -122,8 +123,8 @@ pub fn Scanner.next(edit self) -> Token? {
     @is_wrapper = true
   } else if name.starts_with("end") {
     @is_wrapper = false
-  } else if inline_verbatim_end(@text, name, end) is some(after) {
-    @at = after
+  } else {
+    @at = inline_verbatim_end(@text, name, end) else after_named(@text, name, end)
   }
 
   :command(Span { start, end })
@@ -234,6 +235,29 @@ fn argument_end(text: [u8], open: Size, opener: u8, closer: u8) -> Size? {
   }
 
   none
+}
+
+// Passes over the commands that a definition names and doesn't use, as in \let\old=\input.
+fn after_named(text: [u8], command: [u8], at: Size) -> Size {
+  require at <= text.size
+  claim result == tex_spec.after_named(text, command, at)
+
+  match command {
+    "let" => after_command(text, after_command(text, at))
+    "def" | "gdef" | "edef" | "xdef" | "newcommand" | "renewcommand" | "providecommand"
+      | "DeclareRobustCommand" => after_command(text, at)
+    else => at
+  }
+}
+
+fn after_command(text: [u8], at: Size) -> Size {
+  require at <= text.size
+  claim result == tex_spec.after_command(text, at)
+
+  backslash = text.skip(at, ascii_set(" *="))
+  if text.get(backslash) != '\\' { return at }
+  end = text.skip(backslash + 1, name_bytes)
+  if end > backslash + 1 { end } else { at }
 }
 
 // Returns where a command's argument ends, if it's one that is printed as it is.

@@ -98,6 +98,48 @@ pub spec fn after_inline(text: [u8], name: [u8], at: Int) -> Int? {
   }
 }
 
+// Where the commands end that `name` defines or copies, if it does. They aren't being used.
+pub spec fn after_named(text: [u8], name: [u8], at: Int) -> Int {
+  opaque
+
+  require 0 <= at <= text.size
+  claim is_within_line(text, at, result) and every i in at..result { text[i] != '%' }
+
+  is_definition = name is "def" | "gdef" | "edef" | "xdef" | "newcommand" | "renewcommand"
+    | "providecommand" | "DeclareRobustCommand"
+  if name == "let" { return after_command(text, after_command(text, at)) }
+  if is_definition { after_command(text, at) } else { at }
+}
+
+// Where the next command ends, if it's a word that has only spaces, stars or = before it.
+pub spec fn after_command(text: [u8], at: Int) -> Int {
+  require 0 <= at <= text.size
+  claim is_within_line(text, at, result) and every i in at..result { text[i] != '%' }
+
+  start = after_filler(text, at) + 1
+  if text.get(start - 1) == '\\' and is_word_at(text, start) { after_word(text, start) } else { at }
+}
+
+spec fn is_filler_at(text: [u8], at: Int) -> Bool { text.get(at) is some(' ' | '*' | '=') }
+
+spec fn after_filler(text: [u8], at: Int) -> Int {
+  decreases text.size - at
+  claim at <= result <= max(at, text.size) and not is_filler_at(text, result)
+  claim every i in at..result { is_filler_at(text, i) }
+
+  if is_filler_at(text, at) { after_filler(text, at + 1) } else { at }
+}
+
+spec fn is_word_at(text: [u8], at: Int) -> Bool { is_letter_at(text, at) or text.get(at) == '@' }
+
+spec fn after_word(text: [u8], at: Int) -> Int {
+  decreases text.size - at
+  claim at <= result <= max(at, text.size) and not is_word_at(text, result)
+  claim every i in at..result { is_word_at(text, i) }
+
+  if is_word_at(text, at) { after_word(text, at + 1) } else { at }
+}
+
 pub spec fn is_within_line(text: [u8], start: Int, end: Int) -> Bool {
   0 <= start <= end <= text.size and every i in start..end { not is_line_end(text[i]) }
 }
@@ -234,7 +276,7 @@ pub spec fn stripped_from(text: [u8], verbatim: [Text], at: Int, mode: Mode) -> 
 
   end = name_end(text, at + 1)
   name = text[at + 1..end]
-  next = after_inline(text, name, end) else end
+  next = after_inline(text, name, end) else after_named(text, name, end)
   next_mode = mode.after(text, verbatim, name, end)
   text[at..next] + stripped_from(text, verbatim, next, next_mode)
 }
@@ -288,7 +330,7 @@ pub proof fn only_cuts_lines(text: [u8], verbatim: [Text], at: Int, mode: Mode) 
   } else if text.get(at) == '\\' {
     end = name_end(text, at + 1)
     name = text[at + 1..end]
-    next = after_inline(text, name, end) else end
+    next = after_inline(text, name, end) else after_named(text, name, end)
     next_mode = mode.after(text, verbatim, name, end)
     only_cuts_lines(text, verbatim, next, next_mode)
     copying_cuts_nothing(text, at, next, stripped_from(text, verbatim, next, next_mode))
@@ -336,7 +378,9 @@ pub proof fn leaves_no_comments(text: [u8], verbatim: [Text], at: Int, mode: Mod
     leaves_no_comments(text, verbatim, line_end(text, at + 1), mode)
   } else if text.get(at) == '\\' {
     end = name_end(text, at + 1)
-    leaves_no_comments(text, verbatim, end, mode.after(text, verbatim, text[at + 1..end], end))
+    name = text[at + 1..end]
+    next_mode = mode.after(text, verbatim, name, end)
+    leaves_no_comments(text, verbatim, after_named(text, name, end), next_mode)
   } else if at < text.size {
     leaves_no_comments(text, verbatim, at + 1, mode)
   }
