@@ -26,6 +26,9 @@ test "a percent sign that's printed as it is stays, and a comment after it goes"
     `\lstinline[style=c]!a % b!`,
     `\lstinline{a % b}`,
     `\mintinline{c}{a % b}`,
+    `\mintinline{c}{if (n % 2) {a;}}`,
+    `\lstinline[language={[ISO]C++}]|n % 2|`,
+    `\url|http://a/b%20c|`,
     "\\begin\{verbatim}% a\n% b\n\\end\{verbatim}",
     "\\begin \{verbatim*}\n% b \\end\{verbatim} % c\n\\end\{verbatim*}",
     "\\begin\{lstlisting}[language=C]\na % b\n\\end\{lstlisting}",
