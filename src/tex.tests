@@ -171,6 +171,21 @@ table Inline | open: Str              | close: Str {
   code       | `\lstinline[style=c]!` | "!"
   braced     | `\lstinline{`          | "}"
   minted     | `\mintinline[a]{c}|`   | "|"
+  barred_url | `\url|`                | "|"
+  plus_url   | `\url+`                | "+"
+}
+
+// Code in braces may have more braces inside, and so may the options before it.
+type Code = printed(Printed) | braced(List<Printed>) | twice_braced(List<Printed>)
+
+fn printed_text(parts: [Printed]) -> Text { parts.map(part => part.text).join("") }
+
+fn Code.text(self) -> Text {
+  match self {
+    :printed(part) => part.text
+    :braced(parts) => "\{{printed_text(parts)}}"
+    :twice_braced(parts) => "\{[\{{printed_text(parts)}}}"
+  }
 }
 
 table Environment | title: Str   | options: Str {
@@ -219,6 +234,7 @@ type Part =
   | prose(Prose)
   | comment(List<Piece>)
   | inline_text(Inline, List<Printed>)
+  | inline_code(is_minted: Bool, options: List<Setting>, code: List<Code>)
   | unclosed(Inline, comment: List<Piece>)
   | block(Environment, has_comment: Bool, body: List<Piece>)
   | spread_block(is_minted: Bool, gap: List<Gap>, options: List<Option>, body: List<Piece>)
@@ -260,7 +276,12 @@ fn Written.add_part(edit self, part: Part) {
   match part {
     :prose(prose) => @keep(prose.text)
     :comment(words) => @add_comment(words)
-    :inline_text(kind, inside) => @keep(kind.open + inside.map(it => it.text).join("") + kind.close)
+    :inline_text(kind, inside) => @keep(kind.open + printed_text(inside) + kind.close)
+    :inline_code(is_minted, options, code) => {
+      settings = "[{options.map(setting => setting.text).join("")}]"
+      @keep(if is_minted { "\\mintinline{settings}\{c}" } else { "\\lstinline{settings}" })
+      @keep("\{{code.map(piece => piece.text()).join("")}}")
+    }
     :unclosed(kind, words) => {
       @keep(kind.open)
       @add_comment(words.filter(word => not word.text.has(kind.close[0])))
@@ -322,4 +343,10 @@ test "any document loses every comment, and keeps all of its verbatim text" (par
   var written = Written {}
   for part in parts { written.add_part(part) }
   expect stripped(written.original) == written.expected
+}
+
+test "arguments that are never closed are read just a few times" {
+  opening = each(`\lstinline{`, `\lstinline[{`, `\mintinline{c}{`, `\begin{minted}[{`)
+  text = opening.repeat(100_000)
+  expect stripped("{text}% secret") == "{text}%"
 }
