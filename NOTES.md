@@ -31,8 +31,9 @@
 - A stripped comment leaves its `%`, so spacing and line numbers stay the same.
 - `\%` is no comment. Nor is a `%` inside a closed `\verb`, `\lstinline`, `\mintinline`, `\url`,
   `\nolinkurl`, `\href` address, `\path` or verbatim environment, or inside a closed BibTeX value.
+- Those commands have to close on their line, options and all. `\url` counts with braces, `|`, `!` or
+  `+`, and `\nolinkurl`, `\href` and `\path` only with braces. Code and options can nest 16 braces.
 - A listing starts on the line after its options and language, so comments among those are stripped.
-- `\url`, `\nolinkurl`, `\href` and `\path` count only with braces, so `\url|a%b|` has a comment.
 - A BibTeX value is the braces or quotes after an entry's `=` or `#`, or at its start, as in a
   `@preamble`. If one is never closed, each `%` starts a comment up to where BibTeX would give up.
   If it's closed by a brace or quote that was meant for something else, it runs that far.

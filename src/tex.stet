@@ -13,7 +13,6 @@ const token_starts = ascii_set(`\%`)
 pub const letters = ascii_set_where(byte => byte.is_letter())
 const name_bytes = ascii_set_where(byte => byte.is_letter() or byte == '@')
 const brace_or_line_end = ascii_set("\{}\r\n")
-const bracket_or_line_end = ascii_set("[]\r\n")
 
 // Deeper braces count as never closed, so that a text of unclosed ones isn't read over and over.
 const max_depth = 16
@@ -141,6 +140,7 @@ fn Scanner.begin_environment(edit self) {
     }) == @text[old @at..@at] + @rest()
   }
 
+  if @listing is not none { return }
   open = @text.skip(@at, " ")
   after = group_end(@text, open) else return
   name = @text[open + 1..after - 1]
@@ -153,7 +153,7 @@ fn Scanner.begin_environment(edit self) {
   // A closing brace means that this is the body of a macro, as in \def\code{\begin{verbatim}}.
   opening_end = if has_options { after_arguments(@text, name, after) } else { after }
   next = if has_options { @text.skip(opening_end, " ") } else { opening_end }
-  if @listing is not none or @text.get(next) == '}' { return }
+  if @text.get(next) == '}' { return }
   size = @text[after..].find_bytes(concat([`\end{`, name, "}"])) else {
     prove every i in @at..after - 1 { @text[i] != '}' }
     prove tex_spec.environment_end(@text, name, after) == @text.size
@@ -181,9 +181,9 @@ fn after_arguments(text: [u8], name: [u8], at: Size) -> Size {
 
   // Only minted has to have an argument, so only it looks for one on a later line.
   is_minted = name == "minted"
-  options_end = argument_end(text, after_gap(text, at, is_minted), '[', ']') else at
+  options_end = argument_end(text, after_gap(text, at, is_minted), '[', ']', true) else at
   language = if is_minted { after_gap(text, options_end, true) } else { options_end }
-  argument_end(text, language, '{', '}') else options_end
+  argument_end(text, language, '{', '}', true) else options_end
 }
 
 // Passes over blanks and comments. A comment hides the end of its line.
@@ -211,25 +211,26 @@ fn after_gap(text: [u8], from: Size, crosses_lines: Bool) -> Size {
 }
 
 // The end of an argument as TeX reads it, with its comments, escapes and inner braces.
-fn argument_end(text: [u8], open: Size, opener: u8, closer: u8) -> Size? {
-  claim result == tex_spec.after_argument(text, open, opener, closer)
+fn argument_end(text: [u8], open: Size, opener: u8, closer: u8, crosses_lines: Bool) -> Size? {
+  claim result == tex_spec.after_argument(text, open, opener, closer, crosses_lines)
 
   if text.get(open) != opener { return none }
   var at = open + 1, depth = 0
   while text.get(at) is some(byte) {
     invariant at <= text.size and 0 <= depth <= max_depth
-    invariant tex_spec.argument_end(text, at, closer, depth)
-      == tex_spec.argument_end(text, open + 1, closer, 0)
+    invariant tex_spec.argument_end(text, at, closer, crosses_lines, depth)
+      == tex_spec.argument_end(text, open + 1, closer, crosses_lines, 0)
 
     at += 1
     match byte {
+      '%' | '\r' | '\n' if not crosses_lines => return none
       _ if byte == closer and depth == 0 => return at
       '[' | '}' if depth == 0 => return none
       '{' if depth == max_depth => return none
       '{' => depth += 1
       '}' => depth -= 1
       '%' => at = line_end(text, at)
-      '\\' => at = min(at + 1, text.size)
+      '\\' => if text.get(at) is some(next) and not line_ends.has(next) { at += 1 }
       else => {}
     }
   }
@@ -267,6 +268,7 @@ fn inline_verbatim_end(text: [u8], command: [u8], at: Size) -> Size? {
 
   match command {
     "verb" => delimited_end(text, if text.get(at) == '*' { at + 1 } else { at })
+    "url" if text.get(at) is some('|' | '!' | '+') => delimited_end(text, at)
     "url" | "nolinkurl" | "href" | "path" =>
       group_end(text, text.skip(after_options(text, at), " "))
     "lstinline" => code_end(text, after_options(text, at))
@@ -275,8 +277,27 @@ fn inline_verbatim_end(text: [u8], command: [u8], at: Size) -> Size? {
   }
 }
 
+// The end of |…| or {…} on one line. Code may have paired braces inside, and has no escapes.
 fn code_end(text: [u8], at: Size) -> Size? {
-  if text.get(at) == '{' { group_end(text, at) } else { delimited_end(text, at) }
+  claim result == tex_spec.after_code(text, at)
+
+  if text.get(at) != '{' { return delimited_end(text, at) }
+  var depth = 0
+  for i in at + 1..text.size {
+    invariant 0 <= depth <= max_depth
+    invariant tex_spec.code_end(text, i, depth) == tex_spec.code_end(text, at + 1, 0)
+
+    match text[i] {
+      '}' if depth == 0 => return i + 1
+      '{' if depth == max_depth => return none
+      '{' => depth += 1
+      '}' => depth -= 1
+      '\r' | '\n' => return none
+      else => {}
+    }
+  }
+
+  none
 }
 
 // The end of |…| on one line. A space or a brace after \verb means that it's being defined or
@@ -300,11 +321,7 @@ fn group_end(text: [u8], at: Size) -> Size? {
 }
 
 fn after_options(text: [u8], at: Size) -> Size {
-  claim result == tex_spec.after_options(text, at)
-
-  if text.get(at) != '[' { return at }
-  stop = at + 1 + text[at + 1..].find_in_or_end(bracket_or_line_end)
-  if text.get(stop) == ']' { stop + 1 } else { at }
+  argument_end(text, at, '[', ']', false) else at
 }
 
 pub fn line_end(text: [u8], from: Size) -> Size {

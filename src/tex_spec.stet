@@ -39,7 +39,7 @@ pub spec fn after_braces(text: [u8], at: Int) -> Int? {
 }
 
 pub spec fn after_options(text: [u8], at: Int) -> Int {
-  if text.get(at) == '[' { closed_by(text, at, ']', '[') else at } else { at }
+  after_argument(text, at, '[', ']', false) else at
 }
 
 pub spec fn after_delimiters(text: [u8], at: Int) -> Int? {
@@ -49,7 +49,25 @@ pub spec fn after_delimiters(text: [u8], at: Int) -> Int? {
 }
 
 pub spec fn after_code(text: [u8], at: Int) -> Int? {
-  if text.get(at) == '{' { after_braces(text, at) } else { after_delimiters(text, at) }
+  if text.get(at) == '{' { code_end(text, at + 1, 0) } else { after_delimiters(text, at) }
+}
+
+// Where code in braces is closed on its line, if `depth` more braces are open at `at`.
+pub spec fn code_end(text: [u8], at: Int, depth: Int) -> Int? {
+  require 0 <= at <= text.size
+  decreases text.size - at
+  claim if result is some(end) { is_within_line(text, at, end) }
+
+  byte = text.get(at) else return none
+  inner = depth_after(byte, depth)
+  if byte == '}' and depth == 0 { return at + 1 }
+  if inner > max_depth or is_line_end(byte) { none } else { code_end(text, at + 1, inner) }
+}
+
+const max_depth = 16
+
+spec fn depth_after(byte: u8, depth: Int) -> Int {
+  depth + if byte == '{' { 1 } else if byte == '}' { -1 } else { 0 }
 }
 
 pub spec fn after_spaces(text: [u8], at: Int) -> Int {
@@ -87,6 +105,8 @@ pub spec fn after_inline(text: [u8], name: [u8], at: Int) -> Int? {
   start = after_options(text, at)
   if name == "verb" {
     after_delimiters(text, if text.get(at) == '*' { at + 1 } else { at })
+  } else if name == "url" and text.get(at) is some('|' | '!' | '+') {
+    after_delimiters(text, at)
   } else if name == "url" or name == "nolinkurl" or name == "href" or name == "path" {
     after_braces(text, after_spaces(text, start))
   } else if name == "lstinline" {
@@ -180,26 +200,27 @@ pub spec fn after_gap(text: [u8], at: Int, crosses_lines: Bool) -> Int {
 }
 
 // Where an argument is closed, if `depth` braces are open inside it at `at`.
-pub spec fn argument_end(text: [u8], at: Int, closer: u8, depth: Int) -> Int? {
+pub spec fn argument_end(text: [u8], at: Int, closer: u8, crosses_lines: Bool, depth: Int) -> Int? {
   require 0 <= at <= text.size
   decreases text.size - at
-  claim if result is some(end) { at < end <= text.size }
+  claim if result is some(end) { at < end <= text.size and (crosses_lines or is_within_line(text, at, end)) }
 
   byte = text.get(at) else return none
+  if not crosses_lines and (byte == '%' or is_line_end(byte)) { return none }
   if depth == 0 and byte == closer { return at + 1 }
-  inner = depth + if byte == '{' { 1 } else if byte == '}' { -1 } else { 0 }
-  if not 0 <= inner <= 16 or (depth == 0 and byte == '[') { return none }
+  inner = depth_after(byte, depth)
+  if not 0 <= inner <= max_depth or (depth == 0 and byte == '[') { return none }
   next = match byte {
     '%' => line_end(text, at + 1)
-    '\\' => min(at + 2, text.size)
+    '\\' if at + 1 < text.size and not is_line_end(text[at + 1]) => at + 2
     else => at + 1
   }
 
-  argument_end(text, next, closer, inner)
+  argument_end(text, next, closer, crosses_lines, inner)
 }
 
-pub spec fn after_argument(text: [u8], at: Int, opener: u8, closer: u8) -> Int? {
-  if text.get(at) == opener { argument_end(text, at + 1, closer, 0) } else { none }
+pub spec fn after_argument(text: [u8], at: Int, opener: u8, closer: u8, crosses_lines: Bool) -> Int? {
+  if text.get(at) == opener { argument_end(text, at + 1, closer, crosses_lines, 0) } else { none }
 }
 
 // Where the options and the language end, after a \begin{name} that ends at `at`.
@@ -207,9 +228,9 @@ pub spec fn after_arguments(text: [u8], name: [u8], at: Int) -> Int {
   require 0 <= at <= text.size
   claim at <= result <= text.size
 
-  options_end = after_argument(text, after_gap(text, at, name == "minted"), '[', ']') else at
+  options_end = after_argument(text, after_gap(text, at, name == "minted"), '[', ']', true) else at
   language = if name == "minted" { after_gap(text, options_end, true) } else { options_end }
-  after_argument(text, language, '{', '}') else options_end
+  after_argument(text, language, '{', '}', true) else options_end
 }
 
 // Text that's printed as it is.
