@@ -64,6 +64,12 @@ test "a missing file, a circle or too many references blocks the paper" {
   expect blocked_by([("main.tex", `\usepackage{a}`.repeat(20_001))]) == [:too_many_references]
 }
 
+test "a path without braces isn't silently left out" {
+  expect flattened([("main.tex", "\\input\n  a/b"), ("a/b.tex", "")])
+    == [("main.tex", "\\input\n  b.tex"), ("b.tex", "")]
+  expect blocked_by([("main.tex", `\includegraphics[width=1cm]\knot`)]) == [:unreadable]
+}
+
 test "the main file can't be a figure" {
   expect blocked_by([("main.tex", "figure")]) == [:not_text]
 }
