@@ -67,6 +67,20 @@ test "plain TeX's input needs no braces" {
   expect written("\\input a/b c\n\{\\input d}\\input e\\input f%") == ["a/b", "d", "e", "f"]
 }
 
+test "a use is found whatever blanks come before its path" {
+  (opening, argument, path) = each(
+    (`\input`, " a/b", "a/b"),
+    (`\input`, `\name`, `\name`),
+    (`\include`, `{a/b}`, "a/b"),
+    (`\includegraphics*[a]`, `{a/b}`, "a/b"),
+    (`\includegraphics[a]`, `\name`, `\name`),
+    (`\includepdf[a][b]`, "#1", "#1"),
+  )
+
+  gap = each("", " ", "\t") + each("", "\n", "\r\n", "\r", "% a\n", "%\n% a\n") + each("", " ")
+  expect written("\{{opening}{gap}{argument}}") == [path]
+}
+
 test "an argument that can't be read is still a reference" {
   expect written(`\input{\folder/a}\input{#1}\input\name`) == [`\folder/a`, "#1", `\name`]
   expect written(`\includegraphics{{a.b}.pdf}`) == [`{`]

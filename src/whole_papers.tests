@@ -197,10 +197,11 @@ fn Paper.text(self, path: Str, comment: Str, spell: fn(Use, Str) -> Text) -> Tex
       mention.paths
     }
 
-    tight = "{use.opening}{paths.join(",")}{if use is :plain { " " } else { "}" }}"
+    closing = if use is :plain { " " } else { "}" }
+    tight = "{use.opening}{paths.join(",")}{closing}"
     text.add(match mention.layout {
-      :loose if use is not :plain => "{use.opening}%{comment}\n {paths.join(" ,%{comment}\n")} }"
-      :tight | :loose => tight
+      :loose => "{use.opening}%{comment}\n {paths.join(" ,%{comment}\n")} {closing}"
+      :tight => tight
       :commented_out => "\\\\%{if comment == "" { "" } else { tight }}\n"
       :verbatim => "\\verb|%{tight}|"
     })
