@@ -62,7 +62,8 @@ pub fn find(text: [u8], settings: Settings, limit: Int) -> List<Reference> {
 }
 
 // Returns what's inside the braces of a command such as \name*[options]{…}. A command with no
-// braces after it is only being mentioned, except for plain TeX's \input name.
+// braces after it is only being mentioned, except for plain TeX's \input name, and one whose
+// options are followed by a macro.
 fn argument_of(text: [u8], name: Span, settings: Settings) -> Span? {
   proved require 0 < name.start and name.end <= text.size
   claim if result is some(span) {
@@ -71,13 +72,16 @@ fn argument_of(text: [u8], name: Span, settings: Settings) -> Span? {
 
   var at = text.skip(name.end, blanks)
   if text.get(at) == '*' { at = text.skip(at + 1, blanks) }
+  has_options = text.get(at) == '['
   while text.get(at) == '[' {
     end = options_end(text, at, settings) else return Span { start: name.start - 1, end: at + 1 }
     at = text.skip(end, blanks)
   }
 
   if text.get(at) != '{' {
-    return if text[name.start..name.end] == "input" { word_after(text, name.end) } else { none }
+    is_made_by_macro = has_options and text.get(at) is some('\\' | '#')
+    is_used = is_made_by_macro or text[name.start..name.end] == "input"
+    return if is_used { word_at(text, at) } else { none }
   }
 
   stop = at + 1 + text[at + 1..].find_in_or_end(braces)
@@ -110,10 +114,8 @@ fn options_end(text: [u8], open: Size, settings: Settings) -> Size? {
   }
 }
 
-fn word_after(text: [u8], from: Size) -> Span? {
-  start = text.skip(from, ascii_set(" \t"))
-  first = try text.get(start)
-  if blanks.has(first) or first is '}' | '@' { return none }  // \input@path is another command.
+fn word_at(text: [u8], start: Size) -> Span? {
+  if try text.get(start) is '}' | '@' { return none }  // \input@path is another command.
   Span { start, end: start + 1 + text[start + 1..].find_in_or_end(word_ends) }
 }
 
