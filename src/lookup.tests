@@ -28,6 +28,12 @@ test "extensions are tried in order, unless one is written" {
   expect meaning(files, usual("include"), "c.pgf") == :missing
 }
 
+test "a figure's first extension is tried in each of its folders before the next is" {
+  command = Command { ..usual("includegraphics"), folders: ["figures"] }
+  expect meaning(["paper/knot.png", "figures/knot.pdf"], command, "knot")
+    == :file("figures/knot.pdf")
+}
+
 test "a path outside the paper, or to a folder, is missing" {
   written = each("/a", "../../../a", "", ".", "a.tex/", "a.tex/b/..", "A")
   expect meaning(["a.tex", "paper/a.tex"], usual("input"), written) == :missing
