@@ -34,6 +34,19 @@ test "a figure's first extension is tried in each of its folders before the next
     == :file("figures/knot.pdf")
 }
 
+test "of any two files that a path could mean, the one that TeX would open is taken" {
+  // Each list is in TeX's order, and ends with the file's own folder, where TeX doesn't look.
+  (name, order) = each(
+    ("input", "paper/a.tex paper/a x/a.tex x/a y/a.tex paper/text/a.tex"),
+    ("includegraphics", "paper/a.pdf x/a.pdf y/a.pdf paper/a.png y/a.png x/a.eps paper/text/a.pdf"),
+  )
+
+  files = order.words().map(path => copy path)
+  first = each(0..files.size)
+  both = [files[each(first..files.size)], files[first]]
+  expect meaning(both, Command { ..usual(name), folders: ["x", "y"] }, "a") == :file(files[first])
+}
+
 test "a path outside the paper, or to a folder, is missing" {
   written = each("/a", "../../../a", "", ".", "a.tex/", "a.tex/b/..", "A")
   expect meaning(["a.tex", "paper/a.tex"], usual("input"), written) == :missing

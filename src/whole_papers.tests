@@ -129,10 +129,18 @@ fn tries(use: Use, written: Str) -> List<Text> {
 
 fn Paper.find(self, from: Str, use: Use, written: Str) -> Text? {
   files = @files.keys()
+  in_main = open(files, @setup.main_folder.path, use, written)
   in_library = if @setup.has_library { open(files, "library/", use, written) } else { none }
-  open(files, @setup.main_folder.path, use, written)
-    else in_library
-    else open(files, folder_in(from), use, written)
+
+  // graphicx takes the earlier extension, whichever of its folders has it.
+  found = [in_main, in_library].filter_map(path => path)
+  best = found.min_by(path => if use is :figure {
+    tries(use, written).find(name_in(path)) else panic("it wasn't tried")
+  } else {
+    0
+  })
+
+  best else open(files, folder_in(from), use, written)
 }
 
 fn Paper.may_lack(self, use: Use, written: Str) -> Bool {
