@@ -42,6 +42,8 @@
 - A command that's named straight after a `\def`, a `\let` or the like isn't being used there.
 - `\input name`, without braces, is followed too. Any other command without braces is only being
   mentioned, unless it has options and then a macro, which is an unreadable path.
+- A command that has several extensions tries each in the main file's folder and its `folders` before
+  the next, as `\includegraphics` does.
 - A file that no command names, such as a .bbl, isn't submitted.
 - A file that's named by commands of two formats blocks freezing. Only one circle is reported at a time.
 - Of files with one name, the first that's reached keeps it, and the others become name-2.ext and so

@@ -42,26 +42,32 @@ pub fn Listing.look_up(
 }
 
 // The paths to try, in order. TeX runs in the main file's folder, so that's the first place to
-// look.
+// look. It doesn't look in the folder of `from`, so that's the last.
 fn candidates(settings: Settings, command: Command, from: Str, written: Str) -> List<Text> {
-  var found = List<Text>()
-  if written.size > paths.max_path_bytes or not paths.is_literal(written) { return found }
+  if written.size > paths.max_path_bytes or not paths.is_literal(written) { return [] }
   name = paths.name_of(written)
-  if not paths.is_name(name) { return found }
+  if not paths.is_name(name) { return [] }
 
+  (route, names) = (written[..written.size - name.size], file_names(command, name))
   var starts: List<Text> = [paths.folder_of(settings.main)]
   for start in command.folders { starts.push_unique(start) }
-  starts.push_unique(paths.folder_of(from))
-  names = file_names(command, name)
-  for start in starts {
-    folder = paths.resolve(start, written[..written.size - name.size]) else continue
-    for each_name in names {
-      found.push(if folder == "" { each_name } else { "{folder}/{each_name}" })
-    }
+  folders = starts.filter_map(start => paths.resolve(start, route))
+
+  // Given a choice of extensions, graphicx tries each in every folder before the next.
+  var found = if command.extensions.size > 1 {
+    names.flat_map(each_name => folders.map(folder => path_in(folder, each_name)))
+  } else {
+    folders.flat_map(folder => names.map(each_name => path_in(folder, each_name)))
+  }
+
+  if paths.resolve(paths.folder_of(from), route) is some(own) and not folders.has(own) {
+    for each_name in names { found.push(path_in(own, each_name)) }
   }
 
   found
 }
+
+fn path_in(folder: Str, name: Str) -> Text { if folder == "" { name } else { "{folder}/{name}" } }
 
 // The names that a file may have, in the order that they're tried, when `command` is given `name`.
 pub fn file_names(command: Command, name: Str) -> List<Text> {
