@@ -183,6 +183,16 @@ test "a path that TeX couldn't name is refused" with scenarios {
   })
 }
 
+test "part of a text doesn't replace the whole" with scenarios {
+  with_server(() => {
+    ann = sign_up("ann")
+    paper = new_paper(ann)
+    expect upload(ann, paper, "a.tex", "headtail").status() == 201
+    _ = upload(ann.with_header("content-range", "bytes 4-7/8"), paper, "a.tex", "tail")
+    expect ann.get("{paper}/files/a.tex").body == "headtail"
+  })
+}
+
 test "an editor can't see or change the originals" with scenarios {
   with_server(() => {
     Team { paper, ann, ed, .. } = new_team()
