@@ -193,6 +193,26 @@ test "part of a text doesn't replace the whole" with scenarios {
   })
 }
 
+test "a text or a figure is replaced only by a body that's the whole file" with scenarios {
+  (header, value, status) = each(
+    ("content-range", "bytes 3-5/6", 400),
+    ("content-encoding", "gzip", 415),
+    ("content-type", "Multipart/Form-Data; boundary=a", 415),
+    ("content-encoding", "Identity", 200),
+    ("content-type", "application/x-www-form-urlencoded", 200),
+  )
+
+  with_server(() => {
+    ann = sign_up("ann")
+    paper = new_paper(ann)
+    for path in ["a.png", "a.tex"] {
+      expect upload(ann, paper, path, "old").status() == 201
+      expect upload(ann.with_header(header, value), paper, path, "new").status() == status
+      expect ann.get("{paper}/files/{path}").body == if status == 200 { "new" } else { "old" }
+    }
+  })
+}
+
 test "an editor can't see or change the originals" with scenarios {
   with_server(() => {
     Team { paper, ann, ed, .. } = new_team()
