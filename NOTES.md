@@ -53,6 +53,7 @@
   `..` as a name, a space at either end of one, a control character, or any of `\{}%#~$^"*?:<>|`.
 - A figure is a file that ends in .pdf, .eps, .ps, .png, .jpg, .jpeg, .gif, .tif, .tiff, .bmp, .webp
   or .svg. Any other file counts as text, and may be in any encoding that extends ASCII.
+- An upload that's a range of a file gets 400, and one that's a multipart form or compressed gets 415.
 - The last upload to a path wins. Uploads ignore an idempotency key, and a freeze honors one.
 - Each upload, removal or change of settings makes a new revision. A change of title doesn't.
 - A freeze gets 409 `paper_changed` if the files or settings change while it's gathering them.

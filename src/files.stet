@@ -58,11 +58,25 @@ fn upload(
   database.read(request, state => access.viewer_for(state, caller, paper).permit(:edit_sources))
   path = FilePath.of(rest.text)
     else fail error.bad_request("A file can't have that path.", code: "bad_path")
+  check_body_is_the_file(request)
   extension = paths.split_extension(paths.name_of(path)).1
   if figure_extensions.any(known => extension.equals_no_case_ascii(known)) {
     upload_figure(caller, edit out, request, paper, path)
   } else {
     upload_text(caller, edit out, request, paper, path)
+  }
+}
+
+// The body is stored as it comes, so it can't be part of a file, or have anything around it.
+fn check_body_is_the_file(request: Request) {
+  if request.header("content-range") is not none {
+    fail error.bad_request("Send the whole file, and not a range of it.")
+  }
+
+  encoding = request.header("content-encoding") else ""
+  is_encoded = encoding != "" and not encoding.equals_no_case_ascii("identity")
+  if is_encoded or request.media_type() == "multipart/form-data" {
+    fail error.new(415, "Send the file itself as the body, with no form or encoding.", code: "bad_type")
   }
 }
 
