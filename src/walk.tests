@@ -41,6 +41,10 @@ test "every reference that can't be followed is reported, with its place" {
     ]
 }
 
+test "a problem has the right line in a file from an old Mac" {
+  expect problems_in([("main.tex", "a\rb\r\\input\{c}")])[0].line == 3
+}
+
 test "a circle is reported with its files" {
   files = [("main.tex", `\input{a}`), ("a.tex", `\input{b/b}`), ("b/b.tex", `\include{./a}`)]
   expect problems_in(files)
