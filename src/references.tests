@@ -10,6 +10,23 @@ test "the configured commands are found, with their lines" {
   expect find(text, Settings { commands: [] }, 100).is_empty()
 }
 
+table LineEnd | text: Str {
+  unix        | "\n"
+  windows     | "\r\n"
+  old_mac     | "\r"
+}
+
+test "a reference has its line, however the lines end" (lines: List<(Bool, LineEnd)>) {
+  var text = "", expected = List<Int>()
+  for at, (has_reference, end) in lines {
+    text.add(if has_reference { `\input{a}` } else { "%" })
+    text.add(end.text)
+    if has_reference { expected.push(at + 1) }
+  }
+
+  expect find(text, Settings {}, lines.size).map(found => Int(found.line)) == expected
+}
+
 test "a star, options, blanks and comments may come before the path" {
   expect written(
     each(
