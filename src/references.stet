@@ -45,7 +45,7 @@ pub fn find(text: [u8], settings: Settings, limit: Int) -> List<Reference> {
     command = settings.find_command(text[name.start..name.end]) else continue
     argument = argument_of(text, name, settings) else continue
     read_until = argument.end
-    line += text[counted..name.start].count(byte => byte == '\n')
+    line += count_line_ends(text[counted..name.start])
     counted = name.start
     proof counts_argument(text, done, name.start - 1, argument.start, argument.end)
     spans = paths_in(text, argument, settings.commands[command].takes_list, limit - found.size)
@@ -59,6 +59,16 @@ pub fn find(text: [u8], settings: Settings, limit: Int) -> List<Reference> {
   }
 
   found
+}
+
+// A line ends with LF, CR LF or CR.
+fn count_line_ends(text: [u8]) -> Int {
+  var count = 0
+  for at, byte in text {
+    if byte == '\n' or (byte == '\r' and text.get(at + 1) != '\n') { count += 1 }
+  }
+
+  count
 }
 
 // Returns what's inside the braces of a command such as \name*[options]{…}. A command with no
