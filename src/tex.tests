@@ -350,3 +350,11 @@ test "arguments that are never closed are read just a few times" {
   text = opening.repeat(100_000)
   expect stripped("{text}% secret") == "{text}%"
 }
+
+// Each opening is in what the one before would take for a comment among its options.
+test "a listing's options aren't read again for each listing" {
+  opening =
+    each(`\begin{minted}[\verb|%|`, "\\verb|%|\\begin\{minted}[\n", `\begin{minted}[%\end{minted}`)
+  text = opening.repeat(200_000) + each("\n]}", "\n]}\n\\end\{minted}", "\n\\end\{minted}]")
+  expect stripped(text) == text
+}
