@@ -10,9 +10,9 @@
 - **Is anything but a percent-sign comment private?** SPEC.md names only those. So `\iffalse`, a
   `comment` environment and text after `\end{document}` are submitted, and their references followed.
 - **Is `\begin{minted}{c}` in a macro's body the start of a listing?** Macros aren't expanded, so it's
-  taken for a definition only if `}` comes next on its line, or if it's between `\VerbatimEnvironment`
-  and the next `\end`. Otherwise the text from the next line to `\end{minted}` is submitted as a
-  listing, with any comments that it has. The alternative is to take a `}` on the next line for a
+  taken for a definition only if `}` follows it and its options on the same line, or if it's between
+  `\VerbatimEnvironment` and the next `\end`. Otherwise the text up to `\end{minted}` is submitted as
+  a listing, with any comments that it has. The alternative is to take a `}` on a later line for a
   definition too, which would cut the lines of a real listing that starts with one.
 - **Are comments in a `raw` file private?** A listing's comments are printed in the paper, so a raw
   file is copied whole. That includes a .bst file, and a figure's metadata.

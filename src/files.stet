@@ -76,7 +76,7 @@ fn check_body_is_the_file(request: Request) {
   encoding = request.header("content-encoding") else ""
   is_encoded = encoding != "" and not encoding.equals_no_case_ascii("identity")
   if is_encoded or request.media_type() == "multipart/form-data" {
-    fail error.new(415, "Send the file itself as the body, with no form or encoding.", code: "bad_type")
+    fail error.new(415, "Send the file itself, with no form or encoding.", code: "bad_type")
   }
 }
 

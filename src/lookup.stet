@@ -67,7 +67,9 @@ fn candidates(settings: Settings, command: Command, from: Str, written: Str) -> 
   found
 }
 
-fn path_in(folder: Str, name: Str) -> Text { if folder == "" { name } else { "{folder}/{name}" } }
+fn path_in(folder: Str, name: Str) -> Text {
+  if folder == "" { name } else { "{folder}/{name}" }
+}
 
 // The names that a file may have, in the order that they're tried, when `command` is given `name`.
 pub fn file_names(command: Command, name: Str) -> List<Text> {

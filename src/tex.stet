@@ -151,8 +151,7 @@ fn Scanner.begin_environment(edit self) {
   has_options = name != "verbatim" and name != "verbatim*"
 
   // A closing brace means that this is the body of a macro, as in \def\code{\begin{verbatim}}.
-  opening_end = if has_options { after_arguments(@text, name, after) } else { after }
-  next = if has_options { @text.skip(opening_end, " ") } else { opening_end }
+  next = if has_options { after_opening(@text, after) } else { after }
   if @text.get(next) == '}' { return }
   size = @text[after..].find_bytes(concat([`\end{`, name, "}"])) else {
     prove every i in @at..after - 1 { @text[i] != '}' }
@@ -165,13 +164,27 @@ fn Scanner.begin_environment(edit self) {
   }
 
   end = after + size
-  if not has_options or line_end(@text[..end], after) == end {
-    @at = end
-    return
-  }
+  start = if has_options { body_start(@text[..end], name, after) } else { end }
+  prove end == tex_spec.environment_end(@text, name, after) and end < @text.size
+  prove tex_spec.body_after(@text, @verbatim, @at)
+    == Body { start: if start < end { start } else { @at }, end }
+  if start < end { @listing = Span { start, end } } else { @at = end }
+}
 
-  start = line_end(@text, opening_end)
-  if start < end { @listing = Span { start, end } }
+// Passes over [options]{language} and spaces, as far as they're on one line.
+fn after_opening(text: [u8], at: Size) -> Size {
+  options_end = after_options(text, text.skip(at, " "))
+  text.skip(group_end(text, options_end) else options_end, " ")
+}
+
+// Returns the end of the line on which a listing's arguments end, or else of its first line. `text`
+// stops at the listing's \end, so that no text is read for two listings.
+fn body_start(text: [u8], name: [u8], at: Size) -> Size {
+  require at <= text.size
+  claim result == tex_spec.body_start(text, name, at)
+
+  start = line_end(text, after_arguments(text, name, at))
+  if start < text.size { start } else { line_end(text, at) }
 }
 
 // Passes over an environment's [options]{language}, either of which may be left out.
@@ -320,9 +333,7 @@ fn group_end(text: [u8], at: Size) -> Size? {
   if text[stop] == '}' { stop + 1 } else { none }
 }
 
-fn after_options(text: [u8], at: Size) -> Size {
-  argument_end(text, at, '[', ']', false) else at
-}
+fn after_options(text: [u8], at: Size) -> Size { argument_end(text, at, '[', ']', false) else at }
 
 pub fn line_end(text: [u8], from: Size) -> Size {
   require from <= text.size

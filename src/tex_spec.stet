@@ -203,7 +203,9 @@ pub spec fn after_gap(text: [u8], at: Int, crosses_lines: Bool) -> Int {
 pub spec fn argument_end(text: [u8], at: Int, closer: u8, crosses_lines: Bool, depth: Int) -> Int? {
   require 0 <= at <= text.size
   decreases text.size - at
-  claim if result is some(end) { at < end <= text.size and (crosses_lines or is_within_line(text, at, end)) }
+  claim if result is some(end) {
+    at < end <= text.size and (crosses_lines or is_within_line(text, at, end))
+  }
 
   byte = text.get(at) else return none
   if not crosses_lines and (byte == '%' or is_line_end(byte)) { return none }
@@ -219,7 +221,13 @@ pub spec fn argument_end(text: [u8], at: Int, closer: u8, crosses_lines: Bool, d
   argument_end(text, next, closer, crosses_lines, inner)
 }
 
-pub spec fn after_argument(text: [u8], at: Int, opener: u8, closer: u8, crosses_lines: Bool) -> Int? {
+pub spec fn after_argument(
+  text: [u8],
+  at: Int,
+  opener: u8,
+  closer: u8,
+  crosses_lines: Bool,
+) -> Int? {
   if text.get(at) == opener { argument_end(text, at + 1, closer, crosses_lines, 0) } else { none }
 }
 
@@ -231,6 +239,18 @@ pub spec fn after_arguments(text: [u8], name: [u8], at: Int) -> Int {
   options_end = after_argument(text, after_gap(text, at, name == "minted"), '[', ']', true) else at
   language = if name == "minted" { after_gap(text, options_end, true) } else { options_end }
   after_argument(text, language, '{', '}', true) else options_end
+}
+
+// Where the line ends that has the end of the arguments, or else the first line. `text` stops at
+// the environment's \end.
+pub spec fn body_start(text: [u8], name: [u8], at: Int) -> Int {
+  opaque
+
+  require 0 <= at <= text.size
+  claim at <= result <= text.size and (result == text.size or is_line_end(text[result]))
+
+  last = line_end(text, after_arguments(text, name, at))
+  if last == text.size { line_end(text, at) } else { last }
 }
 
 // Text that's printed as it is.
@@ -248,16 +268,14 @@ pub spec fn body_after(text: [u8], verbatim: [Text], at: Int) -> Body? {
   after = after_braces(text, open) else return none
   name = text[open + 1..after - 1]
   has_options = name != "verbatim" and name != "verbatim*"
-  opening_end = if has_options { after_arguments(text, name, after) } else { after }
+  options_end = after_options(text, after_spaces(text, after))
+  opening_end = after_braces(text, options_end) else options_end
   end = environment_end(text, name, after)
-  next = if has_options { after_spaces(text, opening_end) } else { opening_end }
-  if not is_verbatim(verbatim, name) or text.get(next) == '}' or end == text.size {
-    return none
-  }
+  next = if has_options { after_spaces(text, opening_end) } else { after }
+  if not is_verbatim(verbatim, name) or text.get(next) == '}' or end == text.size { return none }
 
-  if not has_options or end <= line_end(text, after) { return Body { start: at, end } }
-  start = line_end(text, opening_end)
-  if start < end { Body { start, end } } else { none }
+  start = body_start(text[..end], name, after)
+  Body { start: if has_options and start < end { start } else { at }, end }
 }
 
 // `coming` is the body of an environment that has begun. `is_wrapper` holds from a
@@ -283,7 +301,8 @@ pub spec fn stripped_from(text: [u8], verbatim: [Text], at: Int, mode: Mode) -> 
   decreases (text.size - at, if mode.coming is none { 0 } else { 1 })
 
   if mode.coming is some(body) and body.start <= at <= body.end <= text.size {
-    return text[at..body.end] + stripped_from(text, verbatim, body.end, Mode { ..mode, coming: none })
+    after_body = Mode { ..mode, coming: none }
+    return text[at..body.end] + stripped_from(text, verbatim, body.end, after_body)
   }
 
   if at == text.size { return [] }
