@@ -173,6 +173,9 @@ fn Scanner.begin_environment(edit self) {
 
 // Passes over [options]{language} and spaces, as far as they're on one line.
 fn after_opening(text: [u8], at: Size) -> Size {
+  require at <= text.size
+  claim result == tex_spec.after_opening(text, at)
+
   options_end = after_options(text, text.skip(at, " "))
   text.skip(group_end(text, options_end) else options_end, " ")
 }
@@ -206,7 +209,6 @@ fn after_gap(text: [u8], from: Size, crosses_lines: Bool) -> Size {
 
   var at = from
   while text.get(at) is some(byte) {
-    invariant at <= text.size
     invariant tex_spec.after_gap(text, at, crosses_lines)
       == tex_spec.after_gap(text, from, crosses_lines)
 
@@ -298,7 +300,6 @@ fn code_end(text: [u8], at: Size) -> Size? {
   var depth = 0
   for i in at + 1..text.size {
     invariant 0 <= depth <= max_depth
-    invariant tex_spec.code_end(text, i, depth) == tex_spec.code_end(text, at + 1, 0)
 
     match text[i] {
       '}' if depth == 0 => return i + 1

@@ -241,6 +241,14 @@ pub spec fn after_arguments(text: [u8], name: [u8], at: Int) -> Int {
   after_argument(text, language, '{', '}', true) else options_end
 }
 
+// Where the options, the language and any spaces end, as far as they're on one line.
+pub spec fn after_opening(text: [u8], at: Int) -> Int {
+  opaque
+
+  options_end = after_options(text, after_spaces(text, at))
+  after_spaces(text, after_braces(text, options_end) else options_end)
+}
+
 // Where the line ends that has the end of the arguments, or else the first line. `text` stops at
 // the environment's \end.
 pub spec fn body_start(text: [u8], name: [u8], at: Int) -> Int {
@@ -268,10 +276,8 @@ pub spec fn body_after(text: [u8], verbatim: [Text], at: Int) -> Body? {
   after = after_braces(text, open) else return none
   name = text[open + 1..after - 1]
   has_options = name != "verbatim" and name != "verbatim*"
-  options_end = after_options(text, after_spaces(text, after))
-  opening_end = after_braces(text, options_end) else options_end
   end = environment_end(text, name, after)
-  next = if has_options { after_spaces(text, opening_end) } else { after }
+  next = if has_options { after_opening(text, after) } else { after }
   if not is_verbatim(verbatim, name) or text.get(next) == '}' or end == text.size { return none }
 
   start = body_start(text[..end], name, after)
