@@ -3,10 +3,18 @@
 ## Open questions
 - **Where does a path start?** TeX looks in the main file's folder, so that comes first, and then the
   command's `folders`. SPEC.md says that files "refer to one another", so the folder of the file that
-  has the reference is tried last. That can find a file which TeX wouldn't.
+  has the reference is tried last. That can find a file which TeX wouldn't, and with no warning. If a
+  paper has `\graphicspath{{figs/}}` but no `folders`, a stale sec/knot.pdf is taken for figs/knot.pdf.
+  The alternatives are to block such a paper, or to read `\graphicspath`.
 - **Is `\usepackage{x}` missing if nobody uploaded x.sty?** It can't be told from `amsmath`, so it's
   left to the journal's TeX, and the preview lists it. It does count as missing if its path has a
-  folder, or if the paper has an x.sty somewhere else. The same goes for classes and .bst files.
+  folder, or if the paper has an x.sty somewhere else. The same goes for classes and .bst files. So a
+  paper freezes without notation.sty if it says `\usepackage{Notation}`, which compiles on a Mac.
+- **Should a paper be blocked if it names a file in a way that can't be followed?** These freeze with
+  no warning, and the file is left out or its path isn't rewritten: `\include\name`, `\import{a/}{b}`,
+  `\subfile` and other commands that aren't configured, the test in `\IfFileExists{a/b}`, an `external`
+  path with a folder such as `figs/#1`, and a file in UTF-16. Blocking the first would also block
+  classes that only mention a command, as in `\ifx\bibliography\undefined`.
 - **Is anything but a percent-sign comment private?** SPEC.md names only those. So `\iffalse`, a
   `comment` environment and text after `\end{document}` are submitted, and their references followed.
 - **Is `\begin{minted}{c}` in a macro's body the start of a listing?** Macros aren't expanded, so it's
@@ -15,7 +23,14 @@
   a listing, with any comments that it has. The alternative is to take a `}` on a later line for a
   definition too, which would cut the lines of a real listing that starts with one.
 - **Are comments in a `raw` file private?** A listing's comments are printed in the paper, so a raw
-  file is copied whole. That includes a .bst file, and a figure's metadata.
+  file is copied whole. That includes a .bst file, a .tikz file that `\includegraphics` names, and a
+  figure's metadata, whose comments aren't printed. The alternative is a format for each of those.
+- **Is a `%` inside a BibTeX value private?** BibTeX reads it as data, so it's submitted. That includes
+  a coauthor who is commented out of a long `author`, and the comments in an entry that lacks a brace.
+  The alternative is to strip any line of a value that starts with `%`.
+- **Should a `%` be kept in other printed text?** The rest of its line is lost, with no warning, in
+  `\path|…|`, `\Verb`, after `\catcode`, and in an environment that isn't listed in `verbatim`, such as
+  `alltt`. Keeping more risks a leak, since a paper may give those names other meanings.
 - **Should anything be deletable?** SPEC.md doesn't say. Papers, submissions and accounts are kept.
 
 ## Rules that must always hold
@@ -52,7 +67,8 @@
 - A path is case-sensitive, and has at most 1,000 bytes, with 200 in each name. It can't have `.` or
   `..` as a name, a space at either end of one, a control character, or any of `\{}%#~$^"*?:<>|`.
 - A figure is a file that ends in .pdf, .eps, .ps, .png, .jpg, .jpeg, .gif, .tif, .tiff, .bmp, .webp
-  or .svg. Any other file counts as text, and may be in any encoding that extends ASCII.
+  or .svg. Any other file counts as text, and may be in any encoding that extends ASCII. In Shift JIS
+  or GBK, a character's second byte can pass for a backslash, and keep a comment straight after it.
 - An upload that's a range of a file gets 400, and one that's a multipart form or compressed gets 415.
 - The last upload to a path wins. Uploads ignore an idempotency key, and a freeze honors one.
 - Each upload, removal or change of settings makes a new revision. A change of title doesn't.
@@ -60,4 +76,4 @@
 - An editor sees all of a paper's submissions, but not the paths that their files came from.
 - The lead author can add any member without asking, and they can leave. The lead's role never moves.
 - Settings can have 100 commands, each with 8 extensions and 8 folders, and 200 entries in each of
-  `external` and `verbatim`.
+  `external` and `verbatim`. A request that sets them can be 64 KiB.

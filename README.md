@@ -49,7 +49,7 @@ no role in a paper gets 404, and someone with the wrong role gets 403.
 | `POST /papers/ID/people` | lead | Gives the member called `name` a `role`, `coauthor` or `editor` |
 | `DELETE /papers/ID/people/MEMBER_ID` | lead, or that member | Takes the role away |
 | `GET /papers/ID/files` | authors | Lists the originals |
-| `PUT`, `GET`, `DELETE /papers/ID/files/PATH` | authors | Uploads, downloads or removes one. The body is the file |
+| `PUT`, `GET`, `DELETE /papers/ID/files/PATH` | authors | Uploads, downloads or removes one. The body is the file, as curl's `--data-binary` or `-T` sends it |
 | `GET /papers/ID/preview` | authors | Shows the `revision`, and the flat `files` or the `problems` |
 | `POST /papers/ID/submissions` | lead | Freezes a submission, or gets 409 with the `problems`. With `?revision=N`, only that revision is frozen |
 | `GET /papers/ID/submissions` | any role | Lists the submissions |
@@ -95,7 +95,8 @@ checked against a real TeX or BibTeX.
 file that each was taken to mean. Finding and looking those up is only tested.
 - The gathered files are exactly those that the main file leads to, and no two have the same name,
   even ignoring case.
-- Each TeX file or bibliography is its stripped original, with no change but to its paths.
+- Each TeX file or bibliography is its stripped original, with no change but to its paths. A file
+  that a `raw` command names is copied whole, with any comments.
 - A rewritten path is its file's flat name, with or without one of the command's extensions, and fits
   no other file in the folder. A path that's left to the journal is unchanged, and fits none.
 - Gathering is blocked if a reference is missing or unreadable, or if they form a circle.
@@ -106,9 +107,11 @@ file that each was taken to mean. Finding and looking those up is only tested.
 
 **Proved: stripping**
 - It leaves exactly what src/tex_spec.stet and src/bibtex_spec.stet say. Those restate the rules in
-  NOTES.md about escapes, verbatim text and values, and so share any mistake in those rules.
+  NOTES.md about escapes, verbatim text and values, and so share any mistake in those rules. NOTES.md
+  has the known cases where a comment is kept or printed text is cut.
 - Whatever those rules say, it only cuts lines short after a percent sign. In a TeX file with no
-  verbatim command or environment, no text is left after a `%` that doesn't follow a backslash.
+  verbatim text, inline code, `\url`, `\nolinkurl`, `\href` or `\path`, no text is left after a `%` that
+  doesn't follow a backslash. In other files, that the rules find every comment is only tested.
 
 **Proved: stored data**
 - Gathering is given the paper's stored settings and files. Saving its answer stores each gathered
