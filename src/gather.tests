@@ -11,6 +11,12 @@ fn blocked_by(files: [(Str, Str)]) -> List<walk.ProblemKind> {
   problems.map(problem => problem.kind)
 }
 
+// Each problem's kind, file, line and path.
+fn reported(files: [(Str, Str)], settings: Settings = Settings {}) -> List<Text> {
+  :blocked(problems) = gather(settings, sources_of(files)) else return []
+  problems.map(it => "{it.kind.name} {it.file}:{it.line else 0} {it.written else ""}")
+}
+
 test "a paper is flattened, with its clashes renamed and its comments stripped" {
   files = [
     (
@@ -76,6 +82,38 @@ test "the main file can't be a figure" {
 
 test "a paper is blocked if a new name would change how it's read" {
   expect blocked_by([("main.tex", `\verb.\input{a}`), ("a.tex", "")]) == [:not_rewritable]
+}
+
+test "the figure that graphicspath leads to is submitted, and not an old one" {
+  (preamble, submitted, figure, source) = each(
+    (`\graphicspath{{gone/}{figs}}`, `\graphicspath{{gone/}{figs}}`, "knot.pdf", "figs/knot.pdf"),
+    (`%\graphicspath{{gone/}{figs}}`, "%", "knot.png", "knot.png"),
+  )
+
+  files = [
+    ("main.tex", `\input{sec/one}\input{pre}`),
+    ("pre.tex", preamble),
+    ("sec/one.tex", `\includegraphics{knot}`),
+    ("figs/knot.pdf", "figure"),
+    ("sec/knot.pdf", "figure"),
+    ("knot.png", "figure"),
+  ]
+
+  expect flattened(files) == [
+    ("main.tex", `\input{one.tex}\input{pre.tex}`),
+    ("one.tex", "\\includegraphics\{{figure}}"),
+    ("pre.tex", submitted),
+    (figure, "copy of {source}"),
+  ]
+}
+
+test "a folder that a macro makes is unreadable, unless it's external" {
+  files = [("main.tex", `\graphicspath{{\figs/}{b/}}\includegraphics{y}`), ("b/y.pdf", "figure")]
+  expect reported(files) == [`unreadable main.tex:1 \figs/`]
+  expect flattened(files, Settings { external: [`\figs/`] }) == [
+    ("main.tex", `\graphicspath{{\figs/}{b/}}\includegraphics{y.pdf}`),
+    ("y.pdf", "copy of b/y.pdf"),
+  ]
 }
 
 // The files of a generated paper. Their names clash in each way that naming.stet knows.

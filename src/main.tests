@@ -340,6 +340,31 @@ test "a missing file or a circle blocks freezing" with scenarios {
   })
 }
 
+test "a figure is looked up under each graphicspath, and two answers block freezing"
+    with scenarios {
+  with_server(() => {
+    Team { paper, ann, ed, .. } = new_team()
+    lines = [
+      `\graphicspath{{../a/}}\includegraphics{x}`,
+      `\graphicspath{{../b/}}\includegraphics{y}`,
+    ]
+
+    expect ann.patch(paper, `{"settings":{"main":"paper/main.tex"}}`).status() == 200
+    expect upload(ann, paper, "paper/main.tex", lines.join("\n")).status() == 201
+    for path in ["a/x.pdf", "b/y.pdf"] { expect upload(ann, paper, path, path).status() == 201 }
+    expect freeze(ann, paper).status() == 201
+
+    expect upload(ann, paper, "a/y.pdf", "a/y.pdf").status() == 201
+    refused = freeze(ann, paper)
+    expect refused.status() == 409 and refused.int_at("problems.size") == 1
+    expect refused.text_at("problems.0.kind") == "ambiguous"
+    expect refused.text_at("problems.0.file") == "paper/main.tex"
+    expect refused.int_at("problems.0.line") == 2 and refused.text_at("problems.0.written") == "y"
+    expect ed.get("{paper}/submissions/1/files/x.pdf").body == "a/x.pdf"
+    expect ed.get("{paper}/submissions/1/files/y.pdf").body == "b/y.pdf"
+  })
+}
+
 test "the lead author can insist on the revision that she previewed" with scenarios {
   with_server(() => {
     Team { paper, ann, bo, .. } = new_team()
