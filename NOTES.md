@@ -1,11 +1,6 @@
 # Notes
 
 ## Open questions
-- **Where does a path start?** TeX looks in the main file's folder, so that comes first, and then the
-  command's `folders`. SPEC.md says that files "refer to one another", so the folder of the file that
-  has the reference is tried last. That can find a file which TeX wouldn't, and with no warning. If a
-  paper has `\graphicspath{{figs/}}` but no `folders`, a stale sec/knot.pdf is taken for figs/knot.pdf.
-  The alternatives are to block such a paper, or to read `\graphicspath`.
 - **Is `\usepackage{x}` missing if nobody uploaded x.sty?** It can't be told from `amsmath`, so it's
   left to the journal's TeX, and the preview lists it. It does count as missing if its path has a
   folder, or if the paper has an x.sty somewhere else. The same goes for classes and .bst files. So a
@@ -41,6 +36,8 @@
 5. My originals stay exactly as I uploaded them.
 6. A frozen submission never changes.
 7. Only the lead author freezes, only authors see or change the sources, and strangers see nothing.
+8. When my `\graphicspath` leads to a figure, that's the one submitted, or I'm told why the paper
+   can't be frozen.
 
 ## Other rules
 - A stripped comment leaves its `%`, so spacing and line numbers stay the same.
@@ -52,13 +49,25 @@
 - A BibTeX value is the braces or quotes after an entry's `=` or `#`, or at its start, as in a
   `@preamble`. If one is never closed, each `%` starts a comment up to where BibTeX would give up.
   If it's closed by a brace or quote that was meant for something else, it runs that far.
-- Macros aren't expanded, and `\catcode` and `\graphicspath` aren't obeyed. A command that isn't
+- Macros aren't expanded, and `\catcode` isn't obeyed. A command that isn't
   configured isn't followed, and nor is one with two arguments, such as `\import`.
 - A command that's named straight after a `\def`, a `\let` or the like isn't being used there.
 - `\input name`, without braces, is followed too. Any other command without braces is only being
   mentioned, unless it has options and then a macro, which is an unreadable path.
+- A path starts from the main file's folder, and then from the command's `folders`. The folder of the
+  file that has the reference is tried only if nothing else fits, though TeX wouldn't look there.
 - A command that has several extensions tries each in the main file's folder and its `folders` before
   the next, as `\includegraphics` does.
+- A `\graphicspath` counts in any gathered TeX file, wherever it comes, unless that file is reached
+  only through a figure. Its text is submitted as it is.
+- Its folders start from the main file's folder, with or without their last slash. Only
+  `\includegraphics` tries them: in order, after the main file's folder and before `folders`.
+- Each figure is looked up under each list, even an empty one. Two different files are `ambiguous`.
+- A listed folder that the paper doesn't have is passed over. So are `C:/figs/`, `~/figs/`, and text
+  that has no braces of its own, as in `\graphicspath{figs/}`, where TeX finds no folder either.
+- A listed folder is `unreadable`, unless it's in `external`, if it has a macro, inner braces, quotes,
+  a `^` or a line end. So is a macro between the folders, or in place of the list, unless `\ifx` or
+  `\ifdefined` comes just before `\graphicspath`. Only the first 20,000 of these are reported.
 - A file that no command names, such as a .bbl, isn't submitted.
 - A file that's named by commands of two formats blocks freezing. Only one circle is reported at a time.
 - Of files with one name, the first that's reached keeps it, and the others become name-2.ext and so

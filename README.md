@@ -59,7 +59,8 @@ no role in a paper gets 404, and someone with the wrong role gets 403.
 
 A problem has a `kind`, a `file` and a `message`, and either the `line` and the path as `written`, or
 the files in the `circle`, where those apply. The kinds are `missing`, `circular`, `unreadable` (as
-when a macro makes the path), `not_text`, `used_two_ways`, `too_many_references` and `not_rewritable`.
+when a macro makes the path), `ambiguous` (when two `\graphicspath` lists lead to different figures),
+`not_text`, `used_two_ways`, `too_many_references` and `not_rewritable`.
 
 ## Settings
 
@@ -75,7 +76,7 @@ when a macro makes the path), `not_text`, `used_two_ways`, `too_many_references`
 | `name` | Its name, without the backslash |
 | `format` | `tex` files are stripped and followed, `bibtex` files are only stripped, and `raw` files are copied |
 | `extensions` | Tried in order when the path has none of them, as in `[".pdf", ".png"]` |
-| `folders` | More folders to look in, from the paper's top. Use it where the paper has `\graphicspath` |
+| `folders` | More folders to look in, from the paper's top. `\includegraphics` tries those in a `\graphicspath` first |
 | `takes_list` | The braces hold paths between commas |
 | `adds_extension` | TeX always adds the extension, so it's left off the rewritten path |
 | `may_be_installed` | A bare name that the paper doesn't have is left to the journal's TeX. The preview lists these in `left_alone` |

@@ -3,6 +3,7 @@ import ./gather_spec {
   end_of, is_flat_form_of, is_rewriting_of, is_right_path, is_spared, is_submission_of,
   is_with_paths, reads_back, with_paths,
 }
+import ./graphics_path
 import ./lookup { Listing }
 import ./naming
 import ./paper_settings { Settings }
@@ -21,17 +22,18 @@ pub type Gathered = ready(Flat) | blocked(List<Problem>)
 pub fn gather(settings: Settings, sources: Sources) -> Gathered {
   claim if result is :ready(flat) {
     sources.has(settings.main)
-      and (is_submission_of(settings, sources, walk.reach(settings, sources), flat.files) catch _ {
-        false
-      })
+      and survey(settings, sources) returns found
+      and found.unreadable.is_empty()
+      and is_submission_of(settings, sources, found.files, flat.files)
   }
 
   // A paper is blocked only for a cause, and some problem is always reported.
   claim if result is :blocked(problems) { not problems.is_empty() }
   claim if result is :blocked(_) and sources.get(settings.main) is some(:text(_)) {
-    if walk.reach(settings, sources) returns files {
-      not walk.is_complete(settings, files)
-        or first_misread(settings, files, flatten(settings, files).files) is not none
+    if survey(settings, sources) returns found {
+      not found.unreadable.is_empty()
+        or not walk.is_complete(settings, found.files)
+        or first_misread(settings, found.files, flatten(settings, found.files).files) is not none
     } else {
       walk.most_references(sources) > walk.max_references
     }
@@ -43,12 +45,12 @@ pub fn gather(settings: Settings, sources: Sources) -> Gathered {
     return :blocked([Problem { kind: :not_text, file: settings.main }])
   }
 
-  files = walk.reach(settings, sources) catch references.TooMany(_) {
+  Survey { files, unreadable } = survey(settings, sources) catch references.TooMany(_) {
     return :blocked([Problem { kind: :too_many_references, file: settings.main }])
   }
 
-  problems = walk.problems(settings, files)
-  if not problems.is_empty() { return :blocked(problems) }
+  problems = unreadable + walk.problems(settings, files)
+  if not problems.is_empty() { return :blocked(in_reading_order(files, problems)) }
 
   flat = flatten(settings, files)
   if first_misread(settings, files, flat.files) is some(at) {
@@ -56,6 +58,24 @@ pub fn gather(settings: Settings, sources: Sources) -> Gathered {
   }
 
   :ready(flat)
+}
+
+// The files that the main file leads to, and what's unreadable in them besides their references.
+data Survey { files: List<Reached>, unreadable: List<Problem> }
+
+fn survey(settings: Settings, sources: Sources) -> Survey {
+  graphics = graphics_path.of_paper(settings, sources)
+  Survey { files: walk.reach(settings, sources, graphics.lists), unreadable: graphics.unreadable }
+}
+
+// Sorts by file and line. A circle has no line, and comes last.
+fn in_reading_order(files: [Reached], problems: [Problem]) -> List<Problem> {
+  order = Map.of_pairs(List.filled_by(files.size, at => (files[at].path, at)))
+  problems.sorted_by(problem => if problem.line is some(line) {
+    (order[problem.file], line)
+  } else {
+    (files.size, 0)
+  })
 }
 
 fn flatten(settings: Settings, files: [Reached]) -> Flat {

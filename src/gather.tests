@@ -116,6 +116,17 @@ test "a folder that a macro makes is unreadable, unless it's external" {
   ]
 }
 
+test "problems are listed by file and line" {
+  main = "\\input\{main}\\input\{a}\\input\{b}\n\\graphicspath\{\{#1}}\n\\input\{c}"
+  expect reported([("main.tex", main), ("a.tex", `\graphicspath{{#2}}`)]) == [
+    "missing main.tex:1 b",
+    "unreadable main.tex:2 #1",
+    "missing main.tex:3 c",
+    "unreadable a.tex:1 #2",
+    "circular main.tex:0 ",
+  ]
+}
+
 // The files of a generated paper. Their names clash in each way that naming.stet knows.
 const places = [
   "main.tex", "a/main.tex", "a/x.tex", "b/x.tex", "b/X.tex", "c/x", "c/x-2.tex", "a/b/x.tex",

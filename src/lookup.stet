@@ -1,19 +1,25 @@
 // Works out which file a written path means.
 import ./naming
 import ./paper_settings { Command, Extension, Settings }
-import ./paths
+import ./paths { path_in }
 
 pub type Outcome =
   | file(Text)
   | left_alone  // It isn't part of the paper, and needn't be.
   | missing
   | unreadable  // It's made by a macro, or its braces or brackets can't be followed.
+  | ambiguous   // It's a figure, and two lists of folders lead to different files.
 
-// The files that a paper has.
-pub type Listing { paths: Set<Text>, names: Set<Text> }
+// The files that a paper has, and the folders that each of its \graphicspath commands lists.
+pub type Listing {
+  paths: Set<Text>,
+  by_name: Map<Text, List<Text>>,
+  figure_lists: List<List<Text>>,
+}
 
-pub fn Listing.new(all: [Text]) -> Listing {
-  Listing { paths: Set.of(all), names: Set.of(all.map(path => copy paths.name_of(path))) }
+pub fn Listing.new(all: [Text], figure_lists: [List<Text>] = []) -> Listing {
+  by_name = all.group_by(path => copy paths.name_of(path))
+  Listing { paths: Set.of(all), by_name, figure_lists }
 }
 
 // Looks up what `command` names in the file at `from`.
@@ -26,29 +32,84 @@ pub fn Listing.look_up(
 ) -> Outcome {
   claim if result is :file(path) { @paths.has(path) }
 
-  if candidates(settings, command, from, written).first_where(path => @paths.has(path))
-      is some(path) {
-    return :file(path)
-  }
+  figures = if command.is_graphics() { @figures(settings, command, written) } else { [] }
+  if figures.size > 1 { return :ambiguous }
+  tried = if figures.is_empty() { candidates(settings, command, from, written) } else { figures }
+  if tried.first_where(path => @paths.has(path)) is some(path) { return :file(path) }
 
-  if settings.external.any(path => path == written) { return :left_alone }
+  if settings.is_external(written) { return :left_alone }
   if not paths.is_literal(written) { return :unreadable }
 
   // If the paper has a file of that name somewhere else, that's probably the one that was meant.
   is_installed = command.may_be_installed
     and paths.is_name(written)
-    and not file_names(command, written).any(name => @names.has(name))
+    and not file_names(command, written).any(name => @by_name.has(name))
   if is_installed { :left_alone } else { :missing }
+}
+
+// The different files that a figure's path leads to under each \graphicspath, or the first two.
+fn Listing.figures(self, settings: Settings, command: Command, written: Str) -> List<Text> {
+  if @figure_lists.is_empty() { return [] }
+  (relative, name) = split(written) else return []
+  route = paths.route_of(relative) else return []
+
+  // There may be thousands of folders, so this works back from the files that have the right name.
+  // Each is kept under the folder that the route goes down from, with the rank of its extension.
+  var fits = Map<Str, Fit>()
+  for rank, each_name in reverse file_names(command, name) {
+    rest = path_in(route.down, each_name)
+    for path in @by_name.get(each_name) else continue {
+      base = if path == rest { "" } else { path.strip_suffix("/{rest}") else continue }
+      fits[base] = Fit { rank, path }
+    }
+  }
+
+  first = best_fit(fits, route, [paths.folder_of(settings.main)], none)
+  last = best_fit(fits, route, command.folders, none)
+  var found = List<Text>()
+  for list in @figure_lists {
+    if found.size == min(fits.size, 2) { break }
+    if better(best_fit(fits, route, list, first), last) is some(best) {
+      found.push_unique(best.path)
+    }
+  }
+
+  found
+}
+
+data Fit { rank: Int, path: Str }
+
+// Tries each folder of `starts`, after those that gave `so_far`.
+fn best_fit(fits: Map<Str, Fit>, route: paths.Route, starts: [Text], so_far: Fit?) -> Fit? {
+  var best = so_far
+  for start in starts {
+    best = better(best, fits.get(paths.above(start, route.ups) else continue))
+  }
+
+  best
+}
+
+// A later folder wins only if it has an earlier extension.
+fn better(earlier: Fit?, later: Fit?) -> Fit? {
+  if earlier is some(a) and later is some(b) and b.rank < a.rank {
+    later
+  } else {
+    earlier else later
+  }
+}
+
+// Splits a path into its folders and its last name. Returns none if no file could have it.
+fn split(written: Str) -> (Str, Str)? {
+  if written.size > paths.max_path_bytes or not paths.is_literal(written) { return none }
+  name = paths.name_of(written)
+  if paths.is_name(name) { (written[..written.size - name.size], name) } else { none }
 }
 
 // The paths to try, in order. TeX runs in the main file's folder, so that's the first place to
 // look. It doesn't look in the folder of `from`, so that's the last.
 fn candidates(settings: Settings, command: Command, from: Str, written: Str) -> List<Text> {
-  if written.size > paths.max_path_bytes or not paths.is_literal(written) { return [] }
-  name = paths.name_of(written)
-  if not paths.is_name(name) { return [] }
-
-  (route, names) = (written[..written.size - name.size], file_names(command, name))
+  (route, name) = split(written) else return []
+  names = file_names(command, name)
   var starts: List<Text> = [paths.folder_of(settings.main)]
   for start in command.folders { starts.push_unique(start) }
   folders = starts.filter_map(start => paths.resolve(start, route))
@@ -65,10 +126,6 @@ fn candidates(settings: Settings, command: Command, from: Str, written: Str) -> 
   }
 
   found
-}
-
-fn path_in(folder: Str, name: Str) -> Text {
-  if folder == "" { name } else { "{folder}/{name}" }
 }
 
 // The names that a file may have, in the order that they're tried, when `command` is given `name`.

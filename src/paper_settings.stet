@@ -25,12 +25,15 @@ pub data Command {
   name: CommandName,
   format: Format,
   extensions: Extensions = [],   // Tried in order when a path has none of them.
-  folders: Folders = [],         // More places to look, as with \graphicspath.
+  folders: Folders = [],         // More places to look.
   takes_list: Bool = false,      // The braces hold paths between commas.
   adds_extension: Bool = false,  // TeX always adds the extension, so a rewritten path omits it.
   // A name that the paper doesn't have comes with the journal's TeX.
   may_be_installed: Bool = false,
 } where not adds_extension or extensions.size == 1, "adds_extension needs exactly one extension"
+
+// Only this command tries the folders of a \graphicspath.
+pub fn Command.is_graphics(self) -> Bool { @name == "includegraphics" }
 
 pub type Commands = List<Command>
   where it.size <= 100 and Set.of(it.map(command => command.name)).size == it.size,
@@ -83,3 +86,5 @@ fn installable(name: CommandName, format: Format, extension: Extension) -> Comma
 pub fn Settings.find_command(self, name: [u8]) -> Int? {
   @commands.find_where(command => command.name.bytes == name)
 }
+
+pub fn Settings.is_external(self, written: Str) -> Bool { @external.any(path => path == written) }

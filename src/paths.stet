@@ -64,17 +64,41 @@ pub spec fn is_extended(name: [u8], stem: [u8]) -> Bool {
     and every i in stem.size + 1..name.size { name[i] != '.' }
 }
 
-// Follows `relative` from `folder`. Returns none if it's absolute, or leaves the paper.
-pub fn resolve(folder: Str, relative: Str) -> Text? {
+pub fn path_in(folder: Str, rest: Str) -> Text {
+  if folder == "" or rest == "" { folder + rest } else { "{folder}/{rest}" }
+}
+
+// A relative path goes up some folders, and then down.
+pub data Route { ups: Size, down: Text }
+
+// Returns none if the path is absolute.
+pub fn route_of(relative: Str) -> Route? {
   if relative.starts_with("/") { return none }
-  var names = List<Str>()
-  for name in folder.split('/').list() + relative.split('/').list() {
+  var ups = 0, names = List<Str>()
+  for name in relative.split('/') {
     match name {
       "" | "." => {}
-      ".." => _ = try names.pop()
+      ".." => if names.pop() is none { ups += 1 }
       else => names.push(name)
     }
   }
 
-  names.join("/")
+  Route { ups, down: names.join("/") }
+}
+
+// The folder that's `ups` above this one. Returns none if that leaves the paper.
+pub fn above(folder: Str, ups: Size) -> Str? {
+  var found = folder
+  for _ in 0..ups {
+    if found == "" { return none }
+    found = folder_of(found)
+  }
+
+  found
+}
+
+// Follows `relative` from `folder`. Returns none if it's absolute, or leaves the paper.
+pub fn resolve(folder: Str, relative: Str) -> Text? {
+  route = try route_of(relative)
+  path_in(try above(folder, route.ups), route.down)
 }

@@ -8,7 +8,7 @@ pub data Reference { command: Size, span: Span, line: Size }  // `command` index
 
 pub data TooMany {}
 
-const blanks = ascii_set(" \t\r\n%")  // A percent sign is all that's left of a comment.
+pub const blanks = ascii_set(" \t\r\n%")  // A percent sign is all that's left of a comment.
 const braces = ascii_set(`{}`)
 const word_ends = ascii_set(" \t\r\n%\\\{}~")
 
@@ -59,6 +59,45 @@ pub fn find(text: [u8], settings: Settings, limit: Int) -> List<Reference> {
   }
 
   found
+}
+
+// A command that's in the text, for those whose arguments aren't rewritten.
+pub data Use { name: Span, line: Size }
+
+// Returns each place where one of these commands is, in the order of the text.
+pub fn uses_of(text: [u8], settings: Settings, names: [Str]) -> List<Use> {
+  var scanner = tex.Scanner(text, settings.verbatim), found = List<Use>(), line = 1, counted = 0
+  while scanner.next() is some(token) {
+    :command(name) = token else continue
+    if not names.any(wanted => wanted.bytes == text[name.start..name.end]) { continue }
+    line += count_line_ends(text[counted..name.start])
+    counted = name.start
+    found.push(Use { name, line })
+  }
+
+  found
+}
+
+// What's inside the braces that open at `open`. Returns none if they're never closed.
+pub fn group_at(text: [u8], open: Size) -> Span? {
+  var at = open + 1, depth = 0
+  loop {
+    match try text.get(at) {
+      '}' if depth == 0 => return Span { start: open + 1, end: at }
+      '{' if depth == tex.max_depth => return none
+      '{' => depth += 1
+      '}' => depth -= 1
+      '\\' => at += 1
+      else => {}
+    }
+
+    at += 1
+  }
+}
+
+// The path that's in `span`, without the blanks around it.
+pub fn path_at(text: [u8], span: Span) -> Text {
+  text[span.start..span.end].trim_chars(blanks).utf8_lossy()
 }
 
 // A line ends with LF, CR LF or CR.
@@ -124,7 +163,7 @@ fn options_end(text: [u8], open: Size, settings: Settings) -> Size? {
   }
 }
 
-fn word_at(text: [u8], start: Size) -> Span? {
+pub fn word_at(text: [u8], start: Size) -> Span? {
   if try text.get(start) is '}' | '@' { return none }  // \input@path is another command.
   Span { start, end: start + 1 + text[start + 1..].find_in_or_end(word_ends) }
 }

@@ -15,7 +15,7 @@ const name_bytes = ascii_set_where(byte => byte.is_letter() or byte == '@')
 const brace_or_line_end = ascii_set("\{}\r\n")
 
 // Deeper braces count as never closed, so that a text of unclosed ones isn't read over and over.
-const max_depth = 16
+pub const max_depth = 16
 
 // Passes over text that's printed as it is, where a percent sign or a backslash means nothing. Such
 // text counts only if it's closed, so that a stray \verb can't hide the comments that follow it.

@@ -93,8 +93,12 @@ spec fn most_in(content: Content) -> Int {
 }
 
 // Returns the main file, and then each file that it leads to, once. Fails if those have more than
-// `max_references` between them.
-pub fn reach(settings: Settings, sources: Sources) -> List<Reached> {
+// `max_references` between them. `figure_lists` has the folders of each \graphicspath.
+pub fn reach(
+  settings: Settings,
+  sources: Sources,
+  figure_lists: [List<Text>] = [],
+) -> List<Reached> {
   require sources.has(settings.main)
   claim if succeeds {
     is_all_reached_from(result, settings.main) and result[0].format is :tex
@@ -106,7 +110,7 @@ pub fn reach(settings: Settings, sources: Sources) -> List<Reached> {
 
   claim if fails { most_references(sources) > max_references }
 
-  listing = Listing(sources.keys())
+  listing = Listing(sources.keys(), figure_lists)
   var files: List<Reached> = [read(settings, sources, listing, settings.main, :tex, max_references)]
   var room = max_references - files[0].links.size, done = 0
   while done < files.size {
@@ -187,6 +191,7 @@ pub fn links_in(
 pub table ProblemKind | advice: Str {
   missing             | "Upload this file, or list its path under external in the settings."
   unreadable          | "Write this path out in braces, or list it under external in the settings."
+  ambiguous           | "Two lists of figure folders lead to different files. Write this figure's folder."
   circular            | "These files include one another in a circle."
   not_text            | "This has to be a text file, but it's a figure."
   used_two_ways       | "Commands of two formats name this file, and one copy can't serve both."
@@ -205,6 +210,10 @@ pub data Problem {
 }
 
 pub Problem is Json
+
+pub fn Problem.of_path(kind: ProblemKind, file: Str, line: Int, written: Str) -> Problem {
+  Problem { kind, file, line, written: written.first_bytes(1_000) }
+}
 
 // The link leads to a file that can be read as its command reads it, or else it needn't lead to
 // one.
@@ -236,12 +245,7 @@ pub fn problems(settings: Settings, files: [Reached]) -> List<Problem> {
 
     for link in file.links {
       kind = fault_in(settings, files, link) else continue
-      found.push(Problem {
-        kind,
-        file: file.path,
-        line: link.at.line,
-        written: link.written.first_bytes(1_000),
-      })
+      found.push(Problem.of_path(kind, file.path, link.at.line, link.written))
     }
   }
 
@@ -272,6 +276,7 @@ fn fault_in(settings: Settings, files: [Reached], link: Link) -> ProblemKind? {
     :left_alone => none
     :missing => :missing
     :unreadable => :unreadable
+    :ambiguous => :ambiguous
     :file(_) => {
       target = files[target_of(files, link) else panic("a linked file wasn't reached")]
       if target.format != settings.commands[link.at.command].format { return :used_two_ways }
