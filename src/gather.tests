@@ -127,6 +127,18 @@ test "problems are listed by file and line" {
   ]
 }
 
+test "a chapter that's imported isn't silently left out" {
+  main = "\\import\{ch/}\{one}\n\\subfile\{ch/two}"
+  expect reported([("main.tex", main), ("ch/one.tex", ""), ("ch/two.tex", "")])
+    == ["unreadable main.tex:1 ch/", "unreadable main.tex:2 ch/two"]
+}
+
+test "nor is a file that's input if it exists" {
+  main = `\def\import{x}\InputIfFileExists{j.cfg}{}{}`
+  expect flattened([("main.tex", main)]) == [("main.tex", main)]
+  expect reported([("main.tex", main), ("j.cfg", "")]) == ["unreadable main.tex:1 j.cfg"]
+}
+
 // The files of a generated paper. Their names clash in each way that naming.stet knows.
 const places = [
   "main.tex", "a/main.tex", "a/x.tex", "b/x.tex", "b/X.tex", "c/x", "c/x-2.tex", "a/b/x.tex",
