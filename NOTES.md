@@ -5,11 +5,6 @@
   left to the journal's TeX, and the preview lists it. It does count as missing if its path has a
   folder, or if the paper has an x.sty somewhere else. The same goes for classes and .bst files. So a
   paper freezes without notation.sty if it says `\usepackage{Notation}`, which compiles on a Mac.
-- **Should a paper be blocked if it names a file in a way that can't be followed?** These freeze with
-  no warning, and the file is left out or its path isn't rewritten: `\include\name`, `\import{a/}{b}`,
-  `\subfile` and other commands that aren't configured, the test in `\IfFileExists{a/b}`, an `external`
-  path with a folder such as `figs/#1`, and a file in UTF-16. Blocking the first would also block
-  classes that only mention a command, as in `\ifx\bibliography\undefined`.
 - **Is anything but a percent-sign comment private?** SPEC.md names only those. So `\iffalse`, a
   `comment` environment and text after `\end{document}` are submitted, and their references followed.
 - **Is `\begin{minted}{c}` in a macro's body the start of a listing?** Macros aren't expanded, so it's
@@ -50,10 +45,15 @@
   `@preamble`. If one is never closed, each `%` starts a comment up to where BibTeX would give up.
   If it's closed by a brace or quote that was meant for something else, it runs that far.
 - Macros aren't expanded, and `\catcode` isn't obeyed. A command that isn't
-  configured isn't followed, and nor is one with two arguments, such as `\import`.
+  configured isn't followed.
+- `\import`, `\subimport`, `\inputfrom`, `\subinputfrom`, `\includefrom`, `\subincludefrom` and
+  `\subfile` with braces are `unreadable`. So are `\IfFileExists` and `\InputIfFileExists` if the paper
+  has the file, looked up as for `\input`. They don't block if the command is configured, or if what's
+  in their first braces is in `external`. Only the first 20,000 are reported.
+- A path in `external` isn't rewritten, even if it has a folder, as `figs/#1` does.
 - A command that's named straight after a `\def`, a `\let` or the like isn't being used there.
 - `\input name`, without braces, is followed too. Any other command without braces is only being
-  mentioned, unless it has options and then a macro, which is an unreadable path.
+  mentioned, as in `\include\name`, unless it has options and then a macro, which is an unreadable path.
 - A path starts from the main file's folder, and then from the command's `folders`. The folder of the
   file that has the reference is tried only if nothing else fits, though TeX wouldn't look there.
 - A command that has several extensions tries each in the main file's folder and its `folders` before
@@ -72,7 +72,8 @@
 - A file that's named by commands of two formats blocks freezing. Only one circle is reported at a time.
 - Of files with one name, the first that's reached keeps it, and the others become name-2.ext and so
   on. Names clash if they differ only in case, or if one is the other plus an extension. No file
-  gets a name that's left to the journal's TeX.
+  gets a name that's left to the journal's TeX, or that `\IfFileExists` or `\InputIfFileExists`
+  looked for and didn't find.
 - A path is case-sensitive, and has at most 1,000 bytes, with 200 in each name. It can't have `.` or
   `..` as a name, a space at either end of one, a control character, or any of `\{}%#~$^"*?:<>|`.
 - A figure is a file that ends in .pdf, .eps, .ps, .png, .jpg, .jpeg, .gif, .tif, .tiff, .bmp, .webp

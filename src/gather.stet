@@ -9,6 +9,7 @@ import ./naming
 import ./paper_settings { Settings }
 import ./paths
 import ./references
+import ./unfollowed
 import ./walk { Link, Problem, Reached, Sources }
 
 // `text` is none if the file is submitted just as it was uploaded.
@@ -33,7 +34,11 @@ pub fn gather(settings: Settings, sources: Sources) -> Gathered {
     if survey(settings, sources) returns found {
       not found.unreadable.is_empty()
         or not walk.is_complete(settings, found.files)
-        or first_misread(settings, found.files, flatten(settings, found.files).files) is not none
+        or first_misread(
+          settings,
+          found.files,
+          flatten(settings, found.files, found.absent_names).files,
+        ) is not none
     } else {
       walk.most_references(sources) > walk.max_references
     }
@@ -45,14 +50,16 @@ pub fn gather(settings: Settings, sources: Sources) -> Gathered {
     return :blocked([Problem { kind: :not_text, file: settings.main }])
   }
 
-  Survey { files, unreadable } = survey(settings, sources) catch references.TooMany(_) {
+  Survey { files, unreadable, absent_names } = survey(
+    settings, sources,
+  ) catch references.TooMany(_) {
     return :blocked([Problem { kind: :too_many_references, file: settings.main }])
   }
 
   problems = unreadable + walk.problems(settings, files)
   if not problems.is_empty() { return :blocked(in_reading_order(files, problems)) }
 
-  flat = flatten(settings, files)
+  flat = flatten(settings, files, absent_names)
   if first_misread(settings, files, flat.files) is some(at) {
     return :blocked([Problem { kind: :not_rewritable, file: files[at].path }])
   }
@@ -61,11 +68,18 @@ pub fn gather(settings: Settings, sources: Sources) -> Gathered {
 }
 
 // The files that the main file leads to, and what's unreadable in them besides their references.
-data Survey { files: List<Reached>, unreadable: List<Problem> }
+// They test for `absent_names`, and have to go on finding nothing.
+data Survey { files: List<Reached>, unreadable: List<Problem>, absent_names: List<Text> }
 
 fn survey(settings: Settings, sources: Sources) -> Survey {
   graphics = graphics_path.of_paper(settings, sources)
-  Survey { files: walk.reach(settings, sources, graphics.lists), unreadable: graphics.unreadable }
+  files = walk.reach(settings, sources, graphics.lists)
+  others = unfollowed.in_files(settings, sources, files)
+  Survey {
+    files,
+    unreadable: graphics.unreadable + others.unreadable,
+    absent_names: others.absent_names,
+  }
 }
 
 // Sorts by file and line. A circle has no line, and comes last.
@@ -78,14 +92,14 @@ fn in_reading_order(files: [Reached], problems: [Problem]) -> List<Problem> {
   })
 }
 
-fn flatten(settings: Settings, files: [Reached]) -> Flat {
+fn flatten(settings: Settings, files: [Reached], absent_names: [Text]) -> Flat {
   proved require walk.has_no_repeats(files) and walk.is_complete(settings, files)
   proved require every file in files { walk.are_links_in(settings, file.text else [], file.links) }
 
   claim is_flat_form_of(settings, files, result.files)
 
   left_alone = files.flat_map(file => file.links.filter(link => link.outcome is :left_alone))
-  names = flat_names(settings, files, left_alone)
+  names = flat_names(settings, files, left_alone, absent_names)
   prove every file in files {
     every link in file.links { link.outcome is :file(_) or left_alone.has(link) }
   }
@@ -104,7 +118,12 @@ fn flatten(settings: Settings, files: [Reached]) -> Flat {
   Flat { files: flat, left_alone: Set.of(left_alone.map(link => link.written)).keys() }
 }
 
-fn flat_names(settings: Settings, files: [Reached], left_alone: [Link]) -> List<Text> {
+fn flat_names(
+  settings: Settings,
+  files: [Reached],
+  left_alone: [Link],
+  absent_names: [Text],
+) -> List<Text> {
   proved require every link in left_alone { link.at.command < settings.commands.size }
   claim result.size == files.size
     and naming.are_distinct(result)
@@ -115,7 +134,7 @@ fn flat_names(settings: Settings, files: [Reached], left_alone: [Link]) -> List<
     lookup.file_names(settings.commands[link.at.command], paths.name_of(link.written))
   })
 
-  reserved = tried.flat_map(names => names)
+  reserved = tried.flat_map(names => names) + absent_names
   names = naming.assign(files.map(file => file.path), reserved)
   prove every at, link in left_alone { is_spared(settings, names, link) } by {
     lookup.opens_none(

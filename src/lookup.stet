@@ -22,6 +22,8 @@ pub fn Listing.new(all: [Text], figure_lists: [List<Text>] = []) -> Listing {
   Listing { paths: Set.of(all), by_name, figure_lists }
 }
 
+pub fn Listing.has_name(self, name: Str) -> Bool { @by_name.has(name) }
+
 // Looks up what `command` names in the file at `from`.
 pub fn Listing.look_up(
   self,
@@ -43,7 +45,7 @@ pub fn Listing.look_up(
   // If the paper has a file of that name somewhere else, that's probably the one that was meant.
   is_installed = command.may_be_installed
     and paths.is_name(written)
-    and not file_names(command, written).any(name => @by_name.has(name))
+    and not file_names(command, written).any(name => @has_name(name))
   if is_installed { :left_alone } else { :missing }
 }
 

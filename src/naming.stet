@@ -62,6 +62,11 @@ fn numbered(name: Str, number: Int) -> Text {
   "{stem.first_bytes(160)}-{number}{extension.first_bytes(20).trim()}"
 }
 
+// Returns whether this looks like a name that was given a number.
+pub fn is_numbered(name: Str) -> Bool {
+  paths.split_extension(name).0.cut_last('-').1?.to_u64() is not none
+}
+
 // Names are compared without case, since many file systems can't keep Knot.pdf beside knot.pdf.
 type Taken { names: Set<Text> = Set(), stems: Set<Text> = Set() }
 

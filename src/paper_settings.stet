@@ -87,4 +87,10 @@ pub fn Settings.find_command(self, name: [u8]) -> Int? {
   @commands.find_where(command => command.name.bytes == name)
 }
 
+// The paper's own \input, or the usual one if it has none.
+pub fn Settings.input_command(self) -> Command {
+  (@commands + usual_commands).first_where(command => command.name == "input")
+    else panic("input is a usual command")
+}
+
 pub fn Settings.is_external(self, written: Str) -> Bool { @external.any(path => path == written) }

@@ -65,7 +65,9 @@ pub fn find(text: [u8], settings: Settings, limit: Int) -> List<Reference> {
 pub data Use { name: Span, line: Size }
 
 // Returns each place where one of these commands is, in the order of the text.
-pub fn uses_of(text: [u8], settings: Settings, names: [Str]) -> List<Use> {
+pub fn uses_of(text: [u8], settings: Settings, names: [Text]) -> List<Use> {
+  // Most texts needn't be scanned.
+  if not names.any(name => text.contains("\\{name}")) { return [] }
   var scanner = tex.Scanner(text, settings.verbatim), found = List<Use>(), line = 1, counted = 0
   while scanner.next() is some(token) {
     :command(name) = token else continue

@@ -334,7 +334,10 @@ fn group_end(text: [u8], at: Size) -> Size? {
   if text[stop] == '}' { stop + 1 } else { none }
 }
 
-fn after_options(text: [u8], at: Size) -> Size { argument_end(text, at, '[', ']', false) else at }
+// Passes over [options], if they're on one line.
+pub fn after_options(text: [u8], at: Size) -> Size {
+  argument_end(text, at, '[', ']', false) else at
+}
 
 pub fn line_end(text: [u8], from: Size) -> Size {
   require from <= text.size

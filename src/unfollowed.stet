@@ -1,0 +1,55 @@
+// Finds the commands that name a file in a way that isn't followed, so that it isn't left out.
+import ./lookup { Listing }
+import ./naming
+import ./paper_settings { Command, Settings }
+import ./paths
+import ./references
+import ./tex { Span }
+import ./walk { Problem, Reached, Sources }
+
+const importers: List<Text> = [
+  "import", "subimport", "inputfrom", "subinputfrom", "includefrom", "subincludefrom", "subfile",
+]
+
+const testers: List<Text> = ["IfFileExists", "InputIfFileExists"]
+
+// No flat file may have one of `absent_names`, or a test that found no file would find that one.
+pub data Found { unreadable: List<Problem>, absent_names: List<Text> }
+
+pub fn in_files(settings: Settings, sources: Sources, files: [Reached]) -> Found {
+  (listing, input) = (Listing(sources.keys()), settings.input_command())
+  watched = (importers + testers).filter(name => settings.find_command(name) is none)
+  var unreadable = List<Problem>(), absent_names = Set<Text>()
+  for file in files {
+    if file.format is not :tex { continue }
+    text = file.text else continue
+    for use in references.uses_of(text, settings, watched) {
+      written = references.path_at(text, first_braces(text, use.name) else continue)
+      is_test = testers.any(name => name.bytes == text[use.name.start..use.name.end])
+      if is_test and listing.look_up(settings, input, file.path, written) is not :file(_) {
+        absent_names.extend(names_at_risk(listing, input, written))
+      } else if not settings.is_external(written) and unreadable.size < walk.max_references {
+        unreadable.push(Problem.of_path(:unreadable, file.path, use.line, written))
+      }
+    }
+  }
+
+  Found { unreadable, absent_names: absent_names.keys() }
+}
+
+// What's in the first braces after a command's name, star and options. If they're never closed,
+// that's just the opening brace.
+fn first_braces(text: [u8], name: Span) -> Span? {
+  var at = text.skip(name.end, references.blanks)
+  if text.get(at) == '*' { at = text.skip(at + 1, references.blanks) }
+  at = text.skip(tex.after_options(text, at), references.blanks)
+  if text.get(at) != '{' { return none }
+  references.group_at(text, at) else Span { start: at, end: at + 1 }
+}
+
+// The names that a test would find in the flat folder, and that a gathered file might be given.
+fn names_at_risk(listing: Listing, input: Command, written: Str) -> List<Text> {
+  name = paths.resolve("", written) else return []
+  if not paths.is_name(name) { return [] }
+  lookup.file_names(input, name).filter(it => listing.has_name(it) or naming.is_numbered(it))
+}
