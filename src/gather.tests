@@ -208,6 +208,13 @@ test "a test for a file that the paper lacks fails in the flat folder too" {
   expect flat.map(file => file.0).join(" ") == names
 }
 
+test "a package that the paper has in other capitals isn't silently left out" {
+  files = [("main.tex", `\usepackage{amsmath,Notation}`), ("shared/notation.sty", "")]
+  expect reported(files) == ["missing main.tex:1 Notation"]
+  expect flattened(files, Settings { external: ["Notation"] })
+    == [("main.tex", `\usepackage{amsmath,Notation}`)]
+}
+
 // The files of a generated paper. Their names clash in each way that naming.stet knows.
 const places = [
   "main.tex", "a/main.tex", "a/x.tex", "b/x.tex", "b/X.tex", "c/x", "c/x-2.tex", "a/b/x.tex",
