@@ -59,6 +59,20 @@ test "a package that the paper doesn't have is left to the journal" {
   expect meaning(["shared/ours.sty"], usual("usepackage"), "ours") == :missing
 }
 
+test "nothing is left to the journal that the paper has anywhere, in any capitals" {
+  (name, extension) = each(
+    ("usepackage", ".sty"),
+    ("RequirePackage", ".STY"),
+    ("documentclass", ".cls"),
+    ("LoadClass", ".Cls"),
+    ("bibliographystyle", ".bst"),
+  )
+
+  file = each("", "paper/", "paper/text/", "old/") + each("étale", "ÉTALE") + extension
+  expect meaning([file], usual(name), "Étale") == :missing
+  expect meaning([file], usual(name), "Etale") == :left_alone
+}
+
 test "a path that a macro makes is unreadable" {
   expect meaning([], usual(each("input", "usepackage")), each(`\name`, "a/#1")) == :unreadable
 }

@@ -144,7 +144,8 @@ fn Paper.find(self, from: Str, use: Use, written: Str) -> Text? {
 }
 
 fn Paper.may_lack(self, use: Use, written: Str) -> Bool {
-  is_elsewhere = @files.keys().any(path => tries(use, written).has(name_in(path)))
+  wanted = tries(use, written).map(name => name.lower_ascii())
+  is_elsewhere = @files.keys().any(path => wanted.has(name_in(path).lower_ascii()))
   (@setup.has_library and written == "X")
     or (use.may_be_installed() and not written.has('/') and not is_elsewhere)
 }
