@@ -1,10 +1,6 @@
 # Notes
 
 ## Open questions
-- **Is `\usepackage{x}` missing if nobody uploaded x.sty?** It can't be told from `amsmath`, so it's
-  left to the journal's TeX, and the preview lists it. It does count as missing if its path has a
-  folder, or if the paper has an x.sty somewhere else. The same goes for classes and .bst files. So a
-  paper freezes without notation.sty if it says `\usepackage{Notation}`, which compiles on a Mac.
 - **Is anything but a percent-sign comment private?** SPEC.md names only those. So `\iffalse`, a
   `comment` environment and text after `\end{document}` are submitted, and their references followed.
 - **Is `\begin{minted}{c}` in a macro's body the start of a listing?** Macros aren't expanded, so it's
@@ -68,6 +64,8 @@
 - A listed folder is `unreadable`, unless it's in `external`, if it has a macro, inner braces, quotes,
   a `^` or a line end. So is a macro between the folders, or in place of the list, unless `\ifx` or
   `\ifdefined` comes just before `\graphicspath`. Only the first 20,000 of these are reported.
+- A bare package, class or .bst file that nobody uploaded is the journal's. It's `missing`, unless
+  it's in `external`, if its path has a folder or the paper has such a file anywhere, in any capitals.
 - A file that no command names, such as a .bbl, isn't submitted.
 - A file that's named by commands of two formats blocks freezing. Only one circle is reported at a time.
 - Of files with one name, the first that's reached keeps it, and the others become name-2.ext and so

@@ -79,7 +79,7 @@ when a macro makes the path), `ambiguous` (when two `\graphicspath` lists lead t
 | `folders` | More folders to look in, from the paper's top. `\includegraphics` tries those in a `\graphicspath` first |
 | `takes_list` | The braces hold paths between commas |
 | `adds_extension` | TeX always adds the extension, so it's left off the rewritten path |
-| `may_be_installed` | A bare name that the paper doesn't have is left to the journal's TeX. The preview lists these in `left_alone` |
+| `may_be_installed` | A bare name that the paper doesn't have, in any folder or capitals, is left to the journal's TeX. The preview lists these in `left_alone` |
 
 ## Limits
 

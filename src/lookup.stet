@@ -1,4 +1,5 @@
 // Works out which file a written path means.
+import unicode
 import ./naming
 import ./paper_settings { Command, Extension, Settings }
 import ./paths { path_in }
@@ -13,16 +14,17 @@ pub type Outcome =
 // The files that a paper has, and the folders that each of its \graphicspath commands lists.
 pub type Listing {
   paths: Set<Text>,
-  by_name: Map<Text, List<Text>>,
+  by_name: Map<Text, List<Text>>,  // The paths that have each name, ignoring case.
   figure_lists: List<List<Text>>,
 }
 
 pub fn Listing.new(all: [Text], figure_lists: [List<Text>] = []) -> Listing {
-  by_name = all.group_by(path => copy paths.name_of(path))
+  by_name = all.group_by(path => unicode.name_key(paths.name_of(path)))
   Listing { paths: Set.of(all), by_name, figure_lists }
 }
 
-pub fn Listing.has_name(self, name: Str) -> Bool { @by_name.has(name) }
+// Returns whether a file in any folder has this name, in any capitals.
+pub fn Listing.has_name(self, name: Str) -> Bool { @by_name.has(unicode.name_key(name)) }
 
 // Looks up what `command` names in the file at `from`.
 pub fn Listing.look_up(
@@ -60,7 +62,7 @@ fn Listing.figures(self, settings: Settings, command: Command, written: Str) -> 
   var fits = Map<Str, Fit>()
   for rank, each_name in reverse file_names(command, name) {
     rest = path_in(route.down, each_name)
-    for path in @by_name.get(each_name) else continue {
+    for path in @by_name.get(unicode.name_key(each_name)) else continue {
       base = if path == rest { "" } else { path.strip_suffix("/{rest}") else continue }
       fits[base] = Fit { rank, path }
     }
