@@ -215,6 +215,17 @@ test "a package that the paper has in other capitals isn't silently left out" {
     == [("main.tex", `\usepackage{amsmath,Notation}`)]
 }
 
+test "a figure that's drawn in TeX loses its comments, and brings the files that it inputs" {
+  files = [
+    ("main.tex", `\includegraphics{figs/k.tikz}`),
+    ("figs/k.tikz", `\input{sh/n} % mine`),
+    ("sh/n.tex", "n"),
+  ]
+
+  expect flattened(files)
+    == [("main.tex", `\includegraphics{k.tikz}`), ("k.tikz", `\input{n.tex} %`), ("n.tex", "n")]
+}
+
 // The files of a generated paper. Their names clash in each way that naming.stet knows.
 const places = [
   "main.tex", "a/main.tex", "a/x.tex", "b/x.tex", "b/X.tex", "c/x", "c/x-2.tex", "a/b/x.tex",
