@@ -4,7 +4,7 @@ import ./gather
 import ./paper_settings { Command, Settings }
 import ./walk { Sources }
 
-// The main file is in paper/, and the figure is named in paper/sec/one.tex.
+// The main file is in paper/, and the figure is named in paper/sec/one.tex or one.tikz.
 table Place | path: Str {
   top       | ""
   paper     | "paper/"
@@ -30,15 +30,18 @@ table Folder | text: Str          | path: Str {
   windows    | `{C:/art/}`        | "C:/art/"
 }
 
-table Host  | path: Str           | before: Str | is_obeyed: Bool {
-  main_file | "paper/main.tex"    | ""          | true
-  section   | "paper/sec/one.tex" | ""          | true
-  later     | "paper/sec/two.tex" | ""          | true
-  package   | "art/ours.sty"      | ""          | true
-  comment   | "paper/main.tex"    | "%"         | false
-  defined   | "paper/main.tex"    | `\def`      | false
-  listing   | "paper/demo.tex"    | ""          | false
-  unused    | "paper/unused.tex"  | ""          | false
+table Host   | path: Str           | before: Str | is_obeyed: Bool {
+  main_file  | "paper/main.tex"    | ""          | true
+  section    | "paper/sec/one.tex" | ""          | true
+  later      | "paper/sec/two.tex" | ""          | true
+  package    | "art/ours.sty"      | ""          | true
+  drawing    | "paper/k.tikz"      | ""          | false
+  in_drawing | "paper/axes.tex"    | ""          | false
+  shared     | "paper/colors.tex"  | ""          | true
+  comment    | "paper/main.tex"    | "%"         | false
+  defined    | "paper/main.tex"    | `\def`      | false
+  listing    | "paper/demo.tex"    | ""          | false
+  unused     | "paper/unused.tex"  | ""          | false
 }
 
 table Gap | text: Str {
@@ -66,13 +69,17 @@ type Lists = List<Declared> where it.size <= 3
 type Figures = List<(Place, Extension)> where it.size <= 8
 
 // With `has_library`, every command has library/ in its `folders`.
-data Paper { lists: Lists, figures: Figures, has_library: Bool }
+data Paper { lists: Lists, figures: Figures, has_library: Bool, is_in_drawing: Bool }
 
 fn Paper.sources(self, reference: Str) -> Sources {
   var texts = Map.of(Host.all, host => (copy host.path, copy ""))
   texts["paper/main.tex"] =
     `\input{sec/one}\input{sec/two}\usepackage{../art/ours}\verbatiminput{demo.tex}`
-  texts["paper/sec/one.tex"] = reference
+  texts["paper/main.tex"].add(`\includegraphics{k.tikz}\includegraphics{sec/one.tikz}`)
+  texts["paper/k.tikz"] = `\input{axes}\input{colors}`
+  texts["paper/sec/two.tex"] = `\input{colors}`
+  texts["paper/sec/one.tikz"] = ""
+  texts[if @is_in_drawing { "paper/sec/one.tikz" } else { "paper/sec/one.tex" }] = reference
   for list in @lists {
     folders = list.folders.map(folder => folder.text).join(list.gap.text)
     texts[list.host.path].add("{list.host.before}\\graphicspath \{{folders}}\n")

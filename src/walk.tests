@@ -1,4 +1,5 @@
 import ./helpers { sources_of }
+import ./paper_settings { Command }
 
 fn reached(files: [(Str, Str)]) -> List<Text> {
   reach(Settings {}, sources_of(files)).map(file => file.path)
@@ -61,6 +62,19 @@ test "a file can't be both stripped and printed with its comments" {
   main = each(`\input{a}\verbatiminput{a.tex}`, `\verbatiminput{a.tex}\input{a}`)
   expect problems_in([("main.tex", main), ("a.tex", "% a")]).map(problem => problem.kind)
     == [:used_two_ways]
+}
+
+test "a drawing is TeX only to includegraphics, however its name is found" {
+  graphics = Command { name: "includegraphics", format: :raw, extensions: [".tikz"] }
+  settings = Settings { commands: [graphics, Command { name: "includepdf", format: :raw }] }
+  (main, path, format) = each(
+    (`\includegraphics{k}`, "k.tikz", Format.tex),
+    (`\includegraphics{k.TikZ}`, "k.TikZ", Format.tex),
+    (`\includegraphics{k.tikz.txt}`, "k.tikz.txt", Format.raw),
+    (`\includepdf{k.tikz}`, "k.tikz", Format.raw),
+  )
+
+  expect reach(settings, sources_of([("main.tex", main), (path, "% a")]))[1].format == format
 }
 
 test "the limit on references is for all the files together" {

@@ -9,7 +9,7 @@ type Kind = tex | bibtex | raw
 
 // `tries` has the extensions that TeX tries, and `exists` has those that the named files may have.
 table Use | opening: Str                   | kind: Kind | tries: Str       | exists: Str {
-  input   | `\input{`                      | :tex       | ".tex"           | ".tex none .pgf"
+  input   | `\input{`                      | :tex       | ".tex"           | ".tex none .pgf .tikz"
   plain   | `\input `                      | :tex       | ".tex"           | ".tex"
   include | `\include {`                   | :tex       | ".tex"           | ".tex"
   only    | `\includeonly{`                | :tex       | ".tex"           | ".tex"
@@ -20,15 +20,19 @@ table Use | opening: Str                   | kind: Kind | tries: Str       | exi
   refs    | `\bibliography{`               | :bibtex    | ".bib"           | ".bib"
   biber   | `\addbibresource{`             | :bibtex    | ""               | ".bib"
   style   | `\bibliographystyle{`          | :raw       | ".bst"           | ".bst"
-  figure  | `\includegraphics*[a=\b] [c]{` | :raw       | ".pdf .png .eps" | ".pdf .png .eps"
+  figure  | `\includegraphics*[a=\b] [c]{` | :raw       | ".pdf .png .eps" | ".pdf .png .eps .tikz"
   pages   | `\includepdf[pages=-]{`        | :raw       | ".pdf"           | ".pdf"
-  listing | `\lstinputlisting{`            | :raw       | ""               | ".m .tex none"
+  listing | `\lstinputlisting{`            | :raw       | ""               | ".m .tex none .tikz"
   printed | `\verbatiminput{`              | :raw       | ""               | ".m"
 }
 
 fn Use.is_list(self) -> Bool { self is :only | :package | :needs | :refs }
 fn Use.may_be_installed(self) -> Bool { self is :package | :needs | :class | :parent | :style }
 fn Use.always_adds(self) -> Bool { @may_be_installed() or self is :include | :only | :refs }
+
+fn Use.kind_of(self, path: Str) -> Kind {
+  if self is :figure and path.ends_with(".tikz") { :tex } else { @kind }
+}
 
 table Folder | path: Str {
   top        | ""
@@ -166,8 +170,8 @@ fn Paper.beyond(self, from: Str) -> Map<Text, Kind> {
     for edge in @edges(waiting.remove(0)) {
       target = edge.target else continue
       if found.has(target) { continue }
-      found[target] = edge.use.kind
-      if edge.use.kind is :tex { waiting.push(target) }
+      found[target] = edge.use.kind_of(target)
+      if found[target] is :tex { waiting.push(target) }
     }
   }
 
@@ -186,7 +190,7 @@ fn Paper.is_sound(self) -> Bool {
     (path, kind) => kind is not :tex
       or (not @beyond(path).has(path) and @edges(path).all(edge => {
         if edge.target is some(target) {
-          reached[target] == edge.use.kind
+          reached[target] == edge.use.kind_of(target)
         } else {
           @may_lack(edge.use, edge.written)
         }
