@@ -8,9 +8,6 @@
   `\VerbatimEnvironment` and the next `\end`. Otherwise the text up to `\end{minted}` is submitted as
   a listing, with any comments that it has. The alternative is to take a `}` on a later line for a
   definition too, which would cut the lines of a real listing that starts with one.
-- **Are comments in a `raw` file private?** A listing's comments are printed in the paper, so a raw
-  file is copied whole. That includes a .bst file, a .tikz file that `\includegraphics` names, and a
-  figure's metadata, whose comments aren't printed. The alternative is a format for each of those.
 - **Is a `%` inside a BibTeX value private?** BibTeX reads it as data, so it's submitted. That includes
   a coauthor who is commented out of a long `author`, and the comments in an entry that lacks a brace.
   The alternative is to strip any line of a value that starts with `%`.
@@ -66,6 +63,8 @@
   `\ifdefined` comes just before `\graphicspath`. Only the first 20,000 of these are reported.
 - A bare package, class or .bst file that nobody uploaded is the journal's. It's `missing`, unless
   it's in `external`, if its path has a folder or the paper has such a file anywhere, in any capitals.
+- A file that `\includegraphics` names is TeX if it ends in .tikz, in any capitals. Other raw files
+  are submitted whole, such as a listing, a .bst file, or a figure with its metadata.
 - A file that no command names, such as a .bbl, isn't submitted.
 - A file that's named by commands of two formats blocks freezing. Only one circle is reported at a time.
 - Of files with one name, the first that's reached keeps it, and the others become name-2.ext and so

@@ -74,7 +74,7 @@ when a macro makes the path), `ambiguous` (when two `\graphicspath` lists lead t
 | A command's field | Meaning |
 |-|-|
 | `name` | Its name, without the backslash |
-| `format` | `tex` files are stripped and followed, `bibtex` files are only stripped, and `raw` files are copied |
+| `format` | `tex` files are stripped and followed, `bibtex` files are only stripped, and `raw` files are copied. A .tikz file that `\includegraphics` names is always `tex` |
 | `extensions` | Tried in order when the path has none of them, as in `[".pdf", ".png"]` |
 | `folders` | More folders to look in, from the paper's top. `\includegraphics` tries those in a `\graphicspath` first |
 | `takes_list` | The braces hold paths between commas |
@@ -97,7 +97,8 @@ file that each was taken to mean. Finding and looking those up is only tested.
 - The gathered files are exactly those that the main file leads to, and no two have the same name,
   even ignoring case.
 - Each TeX file or bibliography is its stripped original, with no change but to its paths. A file
-  that a `raw` command names is copied whole, with any comments.
+  that a `raw` command names is copied whole, with any comments, unless `\includegraphics` takes it
+  for TeX. That it does so for just the .tikz files is only tested.
 - A rewritten path is its file's flat name, with or without one of the command's extensions, and fits
   no other file in the folder. A path that's left to the journal is unchanged, and fits none.
 - Gathering is blocked if a reference is missing or unreadable, or if they form a circle.

@@ -35,6 +35,13 @@ pub data Command {
 // Only this command tries the folders of a \graphicspath.
 pub fn Command.is_graphics(self) -> Bool { @name == "includegraphics" }
 
+// A figure that's drawn by TikZ is TeX, though the command's other files are pictures.
+pub fn Command.format_of(self, path: Str) -> Format {
+  claim result == @format or (@name == "includegraphics" and result is :tex)
+
+  if @is_graphics() and path.lower_ascii().ends_with(".tikz") { :tex } else { @format }
+}
+
 pub type Commands = List<Command>
   where it.size <= 100 and Set.of(it.map(command => command.name)).size == it.size,
     "must be at most 100 commands, with different names"

@@ -130,7 +130,8 @@ pub fn reach(
       if files.any(file => file.path == path) { continue }
       spec earlier = files.map(file => file.path)
       proof counts_one_more(sources, earlier, path)
-      file = read(settings, sources, listing, path, settings.commands[link.at.command].format, room)
+      format = settings.commands[link.at.command].format_of(path)
+      file = read(settings, sources, listing, path, format, room)
       room -= file.links.size
       files.push(file)
     }
@@ -221,7 +222,7 @@ spec fn can_follow(settings: Settings, files: [Reached], link: Link) -> Bool {
   link.outcome is :left_alone
     or link.outcome is :file(path) and any file in files {
       file.path == path
-        and settings.commands.get(link.at.command)?.format == file.format
+        and settings.commands.get(link.at.command)?.format_of(path) == file.format
         and (file.format is :raw or file.text is not none)
     }
 }
@@ -277,9 +278,12 @@ fn fault_in(settings: Settings, files: [Reached], link: Link) -> ProblemKind? {
     :missing => :missing
     :unreadable => :unreadable
     :ambiguous => :ambiguous
-    :file(_) => {
+    :file(path) => {
       target = files[target_of(files, link) else panic("a linked file wasn't reached")]
-      if target.format != settings.commands[link.at.command].format { return :used_two_ways }
+      if target.format != settings.commands[link.at.command].format_of(path) {
+        return :used_two_ways
+      }
+
       if target.format is not :raw and target.text is none { :not_text } else { none }
     }
   }
