@@ -226,6 +226,17 @@ test "a figure that's drawn in TeX loses its comments, and brings the files that
     == [("main.tex", `\includegraphics{k.tikz}`), ("k.tikz", `\input{n.tex} %`), ("n.tex", "n")]
 }
 
+test "a file in UTF-16 isn't read as TeX, but can be printed" {
+  var sources = sources_of([("main.tex", `\input{a}`)])
+  sources["a.tex"] = :text([0xff, 0xfe, '%', 0, 'a', 0, '\n', 0])
+  expect gather(Settings {}, sources)
+    == :blocked([Problem { kind: :not_text, file: "main.tex", line: 1, written: "a" }])
+
+  sources["main.tex"] = :text(copy `\lstinputlisting{a.tex}`.bytes)
+  expect gather(Settings {}, sources) is :ready(flat)
+    and flat.files[1] == FlatFile { name: "a.tex", source: "a.tex", text: none }
+}
+
 // The files of a generated paper. Their names clash in each way that naming.stet knows.
 const places = [
   "main.tex", "a/main.tex", "a/x.tex", "b/x.tex", "b/X.tex", "c/x", "c/x-2.tex", "a/b/x.tex",
