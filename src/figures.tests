@@ -148,6 +148,18 @@ fn Paper.outcome(self, command: Str, written: Written) -> Text {
   }
 }
 
+test "a path with a folder of its own starts from a listed one" {
+  list = Declared { host: :main_file, folders: [:figs], gap: :nothing }
+  paper = Paper {
+    lists: [list],
+    figures: [(:inner, :png)],
+    has_library: false,
+    is_in_drawing: false,
+  }
+
+  expect paper.outcome("includegraphics", :below) == "paper/figs/sec/x.png"
+}
+
 test "the figure that TeX would print is submitted, or else the paper is blocked" (paper: Paper) {
   for written in Written.all {
     expect paper.outcome("includegraphics", written) == paper.model(true, written)

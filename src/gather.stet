@@ -28,6 +28,14 @@ pub fn gather(settings: Settings, sources: Sources) -> Gathered {
       and is_submission_of(settings, sources, found.files, flat.files)
   }
 
+  // No file in UTF-16 is taken for TeX or a bibliography.
+  claim if result is :ready(flat) {
+    every file in flat.files {
+      file.text is none
+        or (sources.get(file.source) is some(:text(original)) and not walk.has_utf16_mark(original))
+    }
+  }
+
   // A paper is blocked only for a cause, and some problem is always reported.
   claim if result is :blocked(problems) { not problems.is_empty() }
   claim if result is :blocked(_) and sources.get(settings.main) is some(:text(_)) {

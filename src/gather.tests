@@ -237,6 +237,31 @@ test "a file in UTF-16 isn't read as TeX, but can be printed" {
     and flat.files[1] == FlatFile { name: "a.tex", source: "a.tex", text: none }
 }
 
+test "just a byte-order mark of UTF-16 blocks a file, wherever it's read as text" {
+  (start, is_blocked): (List<u8>, Bool) = each(
+    ([0xff, 0xfe], true),
+    ([0xfe, 0xff, 0, 'a'], true),
+    ([0xef, 0xbb, 0xbf], false),
+    ([0xff], false),
+    (['a', 0xff, 0xfe], false),
+  )
+
+  (main, path) = each(
+    ("", "main.tex"),
+    (`\include{a}`, "a.tex"),
+    (`\usepackage{a}`, "a.sty"),
+    (`\bibliography{a}`, "a.bib"),
+    (`\includegraphics{a.tikz}`, "a.tikz"),
+  )
+
+  var sources = sources_of([("main.tex", main)])
+  sources[path] = :text(start)
+  match gather(Settings {}, sources) {
+    :blocked(problems) => expect is_blocked and problems.map(problem => problem.kind) == [:not_text]
+    :ready(_) => expect not is_blocked
+  }
+}
+
 // The files of a generated paper. Their names clash in each way that naming.stet knows.
 const places = [
   "main.tex", "a/main.tex", "a/x.tex", "b/x.tex", "b/X.tex", "c/x", "c/x-2.tex", "a/b/x.tex",

@@ -64,6 +64,7 @@ pub spec fn is_read_from(settings: Settings, sources: Sources, file: Reached) ->
   }
 
   :text(original) = content else return false
+  if has_utf16_mark(original) { return file.text is none and file.links.is_empty() }
   text = file.text else return false
   if file.format is :bibtex {
     return text == bibtex_spec.stripped(original) and file.links.is_empty()
@@ -71,6 +72,11 @@ pub spec fn is_read_from(settings: Settings, sources: Sources, file: Reached) ->
 
   text == tex_spec.stripped(original, settings.verbatim)
     and are_links_in(settings, text, file.links)
+}
+
+pub spec fn has_utf16_mark(text: [u8]) -> Bool {
+  text.size >= 2
+    and ((text[0] == 0xff and text[1] == 0xfe) or (text[0] == 0xfe and text[1] == 0xff))
 }
 
 pub spec fn are_links_in(settings: Settings, text: [u8], links: [Link]) -> Bool {
