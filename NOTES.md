@@ -76,6 +76,8 @@
 - A figure is a file that ends in .pdf, .eps, .ps, .png, .jpg, .jpeg, .gif, .tif, .tiff, .bmp, .webp
   or .svg. Any other file counts as text, and may be in any encoding that extends ASCII. In Shift JIS
   or GBK, a character's second byte can pass for a backslash, and keep a comment straight after it.
+- A TeX file or bibliography that starts with a UTF-16 byte-order mark is `not_text`. Without the
+  mark it isn't noticed, and a raw file may have one.
 - An upload that's a range of a file gets 400, and one that's a multipart form or compressed gets 415.
 - The last upload to a path wins. Uploads ignore an idempotency key, and a freeze honors one.
 - Each upload, removal or change of settings makes a new revision. A change of title doesn't.

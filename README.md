@@ -102,7 +102,7 @@ file that each was taken to mean. Finding and looking those up is only tested.
 - A rewritten path is its file's flat name, with or without one of the command's extensions, and fits
   no other file in the folder. A path that's left to the journal is unchanged, and fits none.
 - Gathering is blocked if a reference is missing or unreadable, or if they form a circle.
-- It's blocked for nothing else, except a main file that isn't there, a figure that's read as text, a
+- It's blocked for nothing else, except a main file that isn't there, a figure or UTF-16 that's read as text, a
   file that's used two ways, a flat folder that reads back differently, or too many references. The
   last takes over 20,000 backslashes and commas, and the exact count is only tested. So is that an
   ordinary paper reads back the same.

@@ -38,7 +38,9 @@ pub fn gather(settings: Settings, sources: Sources) -> Gathered {
 
   // A paper is blocked only for a cause, and some problem is always reported.
   claim if result is :blocked(problems) { not problems.is_empty() }
-  claim if result is :blocked(_) and sources.get(settings.main) is some(:text(_)) {
+  claim if result is :blocked(_)
+      and sources.get(settings.main) is some(:text(original))
+      and not walk.has_utf16_mark(original) {
     if survey(settings, sources) returns found {
       not found.unreadable.is_empty()
         or not walk.is_complete(settings, found.files)
@@ -54,7 +56,7 @@ pub fn gather(settings: Settings, sources: Sources) -> Gathered {
 
   main = sources.get(settings.main)
     else return :blocked([Problem { kind: :missing, file: settings.main }])
-  if main is :figure {
+  if not main.can_be_read() {
     return :blocked([Problem { kind: :not_text, file: settings.main }])
   }
 

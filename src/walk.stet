@@ -17,6 +17,13 @@ pub const max_references = 20_000
 pub type Content = text(List<u8>) | figure
 pub type Sources = Map<Text, Content>
 
+// In UTF-16, a percent sign's or a backslash's byte may be half of any character.
+pub fn Content.can_be_read(self) -> Bool {
+  self is :text(bytes)
+    and not bytes.starts_with([0xff, 0xfe])
+    and not bytes.starts_with([0xfe, 0xff])
+}
+
 pub data Link { at: Reference, written: Text, outcome: Outcome }
 
 // A file that the main file leads to. `text` has no comments, and is none if the file wasn't read.
@@ -161,9 +168,11 @@ fn read(
   claim sources.get(path) is some(content)
     and if succeeds { result.links.size <= most_in(content) } else { room < most_in(content) }
 
-  :text(original) = sources[path] else return Reached { path, format, text: none, links: [] }
+  unread = Reached { path, format, text: none, links: [] }
+  :text(original) = sources[path] else return unread
+  if not sources[path].can_be_read() { return unread }
   match format {
-    :raw => Reached { path, format, text: none, links: [] }
+    :raw => unread
     :bibtex => Reached { path, format, text: bibtex.strip_comments(original), links: [] }
     :tex => {
       text = tex.strip_comments(original, settings.verbatim)
@@ -200,7 +209,7 @@ pub table ProblemKind | advice: Str {
   unreadable          | "Write this path out in braces, or list it under external in the settings."
   ambiguous           | "Two lists of figure folders lead to different files. Write this figure's folder."
   circular            | "These files include one another in a circle."
-  not_text            | "This has to be a text file, but it's a figure."
+  not_text            | "This has to be a text file, but it's a figure or is in UTF-16."
   used_two_ways       | "Commands of two formats name this file, and one copy can't serve both."
   too_many_references | "A submission can have at most 20,000 references."
   not_rewritable      | "This file would be read differently once its paths were rewritten."
