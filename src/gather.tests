@@ -262,6 +262,24 @@ test "just a byte-order mark of UTF-16 blocks a file, wherever it's read as text
   }
 }
 
+test "a percent sign that alltt, Verb or path prints is submitted with the rest of its line" {
+  main = [
+    `\newenvironment{gp}{\begin{alltt}\small}% mine`,
+    `{\end{alltt}}`,
+    `\begin{alltt}`,
+    `%1 = 691`,
+    `\end{alltt} \Verb|a%b| \path|c%d| % mine`,
+  ].join("\n")
+
+  expect flattened([("main.tex", main)]) == [("main.tex", main.replace("% mine", "%"))]
+}
+
+test "a reference in alltt is followed, even after a percent sign" {
+  files = [("main.tex", `\begin{alltt}%1 \input{a/b}\end{alltt}% \input{c}`), ("a/b.tex", "")]
+  expect flattened(files)
+    == [("main.tex", `\begin{alltt}%1 \input{b.tex}\end{alltt}%`), ("b.tex", "")]
+}
+
 // The files of a generated paper. Their names clash in each way that naming.stet knows.
 const places = [
   "main.tex", "a/main.tex", "a/x.tex", "b/x.tex", "b/X.tex", "c/x", "c/x-2.tex", "a/b/x.tex",
