@@ -159,20 +159,24 @@ table Prose | text: Str {
   theorem   | `\begin{theorem}`
   mention   | `\let\v\verb `
   longer    | `\verbose `
+  drawing   | `\path (a) |- (b);`
 }
 
-table Inline | open: Str              | close: Str {
-  verb       | `\verb|`               | "|"
-  starred    | `\verb*+`              | "+"
-  url        | `\url{`                | "}"
-  no_link    | `\nolinkurl {`         | "}"
-  href       | `\href[page=2]{`       | `}{link}`
-  path       | `\path{`               | "}"
-  code       | `\lstinline[style=c]!` | "!"
-  braced     | `\lstinline{`          | "}"
-  minted     | `\mintinline[a]{c}|`   | "|"
-  barred_url | `\url|`                | "|"
-  plus_url   | `\url+`                | "+"
+table Inline  | open: Str              | close: Str {
+  verb        | `\verb|`               | "|"
+  starred     | `\verb*+`              | "+"
+  url         | `\url{`                | "}"
+  no_link     | `\nolinkurl {`         | "}"
+  href        | `\href[page=2]{`       | `}{link}`
+  path        | `\path{`               | "}"
+  code        | `\lstinline[style=c]!` | "!"
+  braced      | `\lstinline{`          | "}"
+  minted      | `\mintinline[a]{c}|`   | "|"
+  barred_url  | `\url|`                | "|"
+  plus_url    | `\url+`                | "+"
+  fancy       | `\Verb|`               | "|"
+  set_fancy   | `\Verb*[a={b]}]|`      | "|"
+  barred_path | `\path|`               | "|"
 }
 
 // Code in braces may have more braces inside, and so may the options before it.
@@ -230,6 +234,38 @@ table Setting | text: Str {
   nested      | `caption={a {b]} \\},`
 }
 
+// What an alltt may have. Its braces are paired on each line.
+type Typed = word(TypedWord) | group(List<TypedWord>)
+
+table TypedWord | text: Str {
+  word          | "a "
+  percent       | "%1"
+  escaped       | `\} \{ \\end{alltt}`
+  code          | `\verb|}\end{alltt}|`
+  command       | `\textbf{5%}`
+}
+
+fn Typed.text(self) -> Text {
+  match self {
+    :word(typed) => typed.text
+    :group(words) => "\{{words.map(typed => typed.text).join("")}}"
+  }
+}
+
+// The two halves of a definition whose first opens alltt, and whose second closes it.
+table Halves  | opening: Str           | between: Str {
+  environment | `\newenvironment{gp}{` | `}{`
+  macros      | `\def\gp{\small`       | `}\def\endgp{`
+}
+
+// What a comment in such a definition may say.
+table Remark | text: Str {
+  open       | `{`
+  close      | "}"
+  backslash  | `\`
+  ending     | `\end{alltt}`
+}
+
 type Part =
   | prose(Prose)
   | comment(List<Piece>)
@@ -241,6 +277,8 @@ type Part =
   | named(Definer, Named, comment: List<Piece>)
   | macro(Environment, has_space: Bool)
   | wrapper(Environment, gap: List<Gap>, is_centered: Bool)
+  | alltt(lines: List<List<Typed>>)
+  | alltt_macro(Halves, first: List<Remark>, second: List<Remark>)
 
 type Written { original: Text = "", expected: Text = "" }
 
@@ -336,6 +374,22 @@ fn Written.add_part(edit self, part: Part) {
 
       @keep("\\end\{{kind.title}}}")
     }
+    :alltt(lines) => {
+      typed = lines.map(line => line.map(item => item.text()).join(""))
+      @keep(`\begin{alltt}` + typed.join("\n") + `\end{alltt}`)
+    }
+    :alltt_macro(halves, first, second) => {
+      for (text, remarks) in [
+        (halves.opening + `\begin{alltt}`, first),
+        (copy halves.between, second),
+      ] {
+        @keep("{text}%")
+        @original.add("secret {remarks.map(remark => remark.text).join(" ")}")
+        @keep("\n")
+      }
+
+      @keep(`\end{alltt}}`)
+    }
   }
 }
 
@@ -343,6 +397,47 @@ test "any document loses every comment, and keeps all of its verbatim text" (par
   var written = Written {}
   for part in parts { written.add_part(part) }
   expect stripped(written.original) == written.expected
+}
+
+test "alltt keeps a group that opens after a percent sign, and closes on a later line" {
+  text =
+    each("\\begin\{alltt}\nif (n % 2) \{\n}\n\\end\{alltt}", "\{\\begin \{alltt}%1\\end\{alltt}\n}")
+  expect stripped("{text}% secret\n{text}") == "{text}%\n{text}"
+}
+
+test "an alltt that isn't closed hides no comment, even if a later one is" {
+  later = each(
+    "",
+    `\end {alltt}`,
+    `\\end{alltt}`,
+    `\begin{alltt}%1\end{alltt}`,
+    `\begin {alltt}%1\end{alltt}`,
+  )
+  expect stripped("\\begin\{alltt}% secret\n{later}") == "\\begin\{alltt}%\n{later}"
+}
+
+test "Verb and path keep only what's between bars on one line" {
+  opening = each(
+    `\Verb+`,
+    `\Verb |`,
+    `\path+`,
+    `\path |- (a);`,
+    `\path[draw]|`,
+    "\\Verb|\n",
+    `\let\p\path|`,
+  )
+  expect stripped("{opening}% secret |+") == "{opening}%"
+}
+
+test "alltt has the same rule if it's listed as verbatim" {
+  text = "\\def\\a\{\\begin\{alltt}\\tt}\n% secret\n\\begin\{alltt}%1\n\\end\{alltt}"
+  expect strip_comments(text, ["alltt"]).utf8_lossy() == text.replace(" secret", "")
+}
+
+test "no text is read for more than one alltt" {
+  opening = each(`\begin {alltt}`, `\begin{alltt}%\end{alltt}`, `\verb\a\\begin{alltt}`, `\Verb[{`)
+  text = opening.repeat(200_000)
+  expect stripped("{text}% secret") == "{text}%"
 }
 
 test "arguments that are never closed are read just a few times" {
