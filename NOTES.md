@@ -11,9 +11,6 @@
 - **Is a `%` inside a BibTeX value private?** BibTeX reads it as data, so it's submitted. That includes
   a coauthor who is commented out of a long `author`, and the comments in an entry that lacks a brace.
   The alternative is to strip any line of a value that starts with `%`.
-- **Should a `%` be kept in other printed text?** The rest of its line is lost, with no warning, in
-  `\path|…|`, `\Verb`, after `\catcode`, and in an environment that isn't listed in `verbatim`, such as
-  `alltt`. Keeping more risks a leak, since a paper may give those names other meanings.
 - **Should anything be deletable?** SPEC.md doesn't say. Papers, submissions and accounts are kept.
 
 ## Rules that must always hold
@@ -26,13 +23,20 @@
 7. Only the lead author freezes, only authors see or change the sources, and strangers see nothing.
 8. When my `\graphicspath` leads to a figure, that's the one submitted, or I'm told why the paper
    can't be frozen.
+9. Keeping printed text sends the editor no comment from outside it.
 
 ## Other rules
 - A stripped comment leaves its `%`, so spacing and line numbers stay the same.
 - `\%` is no comment. Nor is a `%` inside a closed `\verb`, `\lstinline`, `\mintinline`, `\url`,
-  `\nolinkurl`, `\href` address, `\path` or verbatim environment, or inside a closed BibTeX value.
+  `\nolinkurl`, `\href` address, `\path`, `\Verb`, `alltt` or verbatim environment, or inside a
+  closed BibTeX value.
 - Those commands have to close on their line, options and all. `\url` counts with braces, `|`, `!` or
-  `+`, and `\nolinkurl`, `\href` and `\path` only with braces. Code and options can nest 16 braces.
+  `+`, `\path` with braces or `|`, `\Verb` only with `|`, and `\nolinkurl` and `\href` only with braces.
+  No space may come before such a `|`. Code and options can nest 16 braces.
+- An `alltt` is closed if its `\end{alltt}` comes before the next `\begin{alltt}`. It keeps all of its
+  text, and its references are followed, even if it's listed in `verbatim`.
+- It's a definition, and loses its comments, if a `}` closes nothing before its `\end{alltt}`. So is
+  one that would have such a `}`, and then its `\end{alltt}` in braces, once its comments were gone.
 - A listing starts on the line after its options and language, so comments among those are stripped.
 - A BibTeX value is the braces or quotes after an entry's `=` or `#`, or at its start, as in a
   `@preamble`. If one is never closed, each `%` starts a comment up to where BibTeX would give up.

@@ -112,7 +112,7 @@ file that each was taken to mean. Finding and looking those up is only tested.
   NOTES.md about escapes, verbatim text and values, and so share any mistake in those rules. NOTES.md
   has the known cases where a comment is kept or printed text is cut.
 - Whatever those rules say, it only cuts lines short after a percent sign. In a TeX file with no
-  verbatim text, inline code, `\url`, `\nolinkurl`, `\href` or `\path`, no text is left after a `%` that
+  verbatim text, `alltt`, inline code, `\url`, `\nolinkurl`, `\href` or `\path`, no text is left after a `%` that
   doesn't follow a backslash. In other files, that the rules find every comment is only tested.
 
 **Proved: stored data**

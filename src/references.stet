@@ -33,7 +33,7 @@ pub fn find(text: [u8], settings: Settings, limit: Int) -> List<Reference> {
 
   claim if fails { most_in(text) > limit }
 
-  var scanner = tex.Scanner(text, settings.verbatim), found = List<Reference>()
+  var scanner = tex.Scanner.of_stripped(text, settings.verbatim), found = List<Reference>()
   var read_until = 0, line = 1, counted = 0
   spec var done = 0
   while scanner.next() is some(token) {
@@ -68,7 +68,10 @@ pub data Use { name: Span, line: Size }
 pub fn uses_of(text: [u8], settings: Settings, names: [Text]) -> List<Use> {
   // Most texts needn't be scanned.
   if not names.any(name => text.contains("\\{name}")) { return [] }
-  var scanner = tex.Scanner(text, settings.verbatim), found = List<Use>(), line = 1, counted = 0
+  var scanner = tex.Scanner.of_stripped(text, settings.verbatim)
+  var found = List<Use>()
+  var line = 1
+  var counted = 0
   while scanner.next() is some(token) {
     :command(name) = token else continue
     if not names.any(wanted => wanted.bytes == text[name.start..name.end]) { continue }

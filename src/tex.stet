@@ -9,6 +9,7 @@ pub data Span { start: Size, end: Size } where start <= end
 pub type Token = comment(Span) | command(Span)
 
 pub const line_ends = ascii_set("\r\n")
+const backslashes = ascii_set(`\`)
 const token_starts = ascii_set(`\%`)
 pub const letters = ascii_set_where(byte => byte.is_letter())
 const name_bytes = ascii_set_where(byte => byte.is_letter() or byte == '@')
@@ -25,9 +26,11 @@ pub type Scanner {
   environments: List<Text>,  // The verbatim environments that may still have an \end.
   listing: Span?,            // The body of one whose options are being read.
   is_wrapper: Bool,          // An environment that wraps a verbatim one is being defined.
+  printed_until: Size,       // A percent sign before this is text, though commands still count.
   verbatim: ProofOnly<List<Text>>,
 }
   claim @at <= @text.size
+  claim @printed_until == 0 or @printed_until == @text.size or @text.get(@printed_until) == '\\'
   claim if @listing is some(body) {
     body.start < body.end <= @text.size
       and tex_spec.is_line_end(@text[body.start])
@@ -59,7 +62,7 @@ spec fn Scanner.mode(self) -> Mode {
     none
   }
 
-  Mode { coming, is_wrapper: @is_wrapper }
+  Mode { coming, is_wrapper: @is_wrapper, printed_until: @printed_until }
 }
 
 // What stripping has to leave of the text that hasn't been read.
@@ -76,8 +79,17 @@ pub fn Scanner.new(text: [u8], verbatim: [Text]) -> Scanner {
     environments,
     listing: none,
     is_wrapper: false,
+    printed_until: 0,
     verbatim: proof_only(verbatim),
   }
+}
+
+// For a text whose comments are gone, so that no percent sign that stripping kept can hide a
+// command.
+pub fn Scanner.of_stripped(text: [u8], verbatim: [Text]) -> Scanner {
+  claim result.text == text and result.at == 0
+
+  Scanner { ..Scanner(text, verbatim), printed_until: text.size }
 }
 
 pub fn Scanner.next(edit self) -> Token? {
@@ -93,10 +105,10 @@ pub fn Scanner.next(edit self) -> Token? {
       and (old self).rest() == @text[old @at..@at] + @rest()
   }
 
-  var mark = @at + @text[@at..].find_in_or_end(token_starts)
+  var mark = @next_mark(@at)
   if @listing is some(body) and mark >= body.start {
     proof tex_spec.prose_is_kept(@text, @verbatim, @at, max(@at, body.start), @mode())
-    mark = body.end + @text[body.end..].find_in_or_end(token_starts)
+    mark = @next_mark(body.end)
     @listing = none
     proof tex_spec.prose_is_kept(@text, @verbatim, body.end, mark, @mode())
   } else {
@@ -111,27 +123,124 @@ pub fn Scanner.next(edit self) -> Token? {
     return :comment(Span { start, end: @at })
   }
 
-  // A name is a run of letters, or else one other character, as in \% and \\.
-  end = max(@text.skip(start, letters), min(start + 1, @text.size))
-  prove end == tex_spec.name_end(@text, start)
+  end = name_end(@text, start)
   @at = end
   name = @text[start..end]
   if name == "begin" {
-    if not @is_wrapper { @begin_environment() }
+    if opens_alltt(@text, end) { @begin_alltt() } else if not @is_wrapper { @begin_environment() }
   } else if name == "VerbatimEnvironment" {
     @is_wrapper = true
   } else if name.starts_with("end") {
     @is_wrapper = false
   } else {
-    @at = inline_verbatim_end(@text, name, end) else after_named(@text, name, end)
+    @at = after_use(@text, name, end)
   }
 
   :command(Span { start, end })
 }
 
+// Returns where the next command or comment starts, or else the end of the text.
+fn Scanner.next_mark(self, from: Size) -> Size {
+  from
+    + @text[from..].find_in_or_end(if from < @printed_until { backslashes } else { token_starts })
+}
+
+fn Scanner.begin_alltt(edit self) {
+  if @is_wrapper or @listing is not none or @at < @printed_until { return }
+  @printed_until = alltt_end(@text, @at) else return
+}
+
+fn opens_alltt(text: [u8], at: Size) -> Bool {
+  require at <= text.size
+  claim result == tex_spec.opens_alltt(text, at)
+
+  text[text.skip(at, " ")..].starts_with(`{alltt}`)
+}
+
+// Returns where the \end is of the alltt whose \begin ends at `at`. Returns none if it has no \end
+// before the next alltt, or if this is a definition that only opens one.
+fn alltt_end(text: [u8], at: Size) -> Size? {
+  require at <= text.size
+  claim result == tex_spec.alltt_end(text, at)
+
+  own = text[..next_alltt(text, at)]
+  printed = try read_alltt(own, at, false)
+  if printed.has_stray_brace { return none }
+
+  // A definition's comments could hide its closing brace from that reading. Without them, its \end
+  // is in the braces of a second body, as in {\begin{alltt}}{\end{alltt}}.
+  is_definition =
+    read_alltt(own, at, true) is some(code) and code.has_stray_brace and code.depth > 0
+  if is_definition { none } else { printed.end }
+}
+
+fn next_alltt(text: [u8], from: Size) -> Size {
+  require from <= text.size
+  claim result == tex_spec.next_alltt(text, from)
+
+  for at in from..text.size {
+    invariant tex_spec.next_alltt(text, at) == tex_spec.next_alltt(text, from)
+
+    if text[at..].starts_with(`\begin`) and opens_alltt(text, at + 6) { return at }
+  }
+
+  text.size
+}
+
+// `depth` braces are open at the \end. A stray brace is a } before it that closes nothing.
+data Reading { end: Size, depth: Int, has_stray_brace: Bool }
+
+// Reads as far as \end{alltt}, and returns none if there isn't one.
+fn read_alltt(text: [u8], from: Size, has_comments: Bool) -> Reading? {
+  require from <= text.size
+  claim match tex_spec.alltt_reading(text, from, has_comments, 0, false) {
+    none => result is none
+    some(reading) => result is some(found)
+      and found.end == reading.end
+      and found.depth == reading.depth
+      and found.has_stray_brace == reading.has_stray_brace
+  }
+
+  var at = from, depth = 0, has_stray_brace = false
+  while text.get(at) is some(byte) {
+    invariant 0 <= depth <= at <= text.size
+    invariant tex_spec.alltt_reading(text, at, has_comments, depth, has_stray_brace)
+      == tex_spec.alltt_reading(text, from, has_comments, 0, false)
+
+    if text[at..].starts_with(`\end{alltt}`) { return Reading { end: at, depth, has_stray_brace } }
+    at += 1
+    match byte {
+      '{' => depth += 1
+      '}' if depth == 0 => has_stray_brace = true
+      '}' => depth -= 1
+      '%' if has_comments => at = line_end(text, at)
+      '\\' => {
+        end = name_end(text, at)
+        at = after_use(text, text[at..end], end)
+      }
+      else => {}
+    }
+  }
+
+  none
+}
+
+// A name is a run of letters, or else one other character, as in \% and \\.
+fn name_end(text: [u8], start: Size) -> Size {
+  require start <= text.size
+  claim result == tex_spec.name_end(text, start)
+
+  max(text.skip(start, letters), min(start + 1, text.size))
+}
+
+// Passes over whatever comes after a command's name and isn't read as TeX.
+fn after_use(text: [u8], command: [u8], at: Size) -> Size {
+  inline_verbatim_end(text, command, at) else after_named(text, command, at)
+}
+
 fn Scanner.begin_environment(edit self) {
   claim @text == old @text and @verbatim == old @verbatim and old @at <= @at
-  claim @is_wrapper == old @is_wrapper
+  claim @is_wrapper == old @is_wrapper and @printed_until == old @printed_until
   claim if old @listing is not none { @at == old @at and @listing == old @listing }
   claim if old @listing is none {
     tex_spec.stripped_from(@text, @verbatim, old @at, Mode {
@@ -283,6 +392,11 @@ fn inline_verbatim_end(text: [u8], command: [u8], at: Size) -> Size? {
 
   match command {
     "verb" => delimited_end(text, if text.get(at) == '*' { at + 1 } else { at })
+    "Verb" => {
+      bar = after_options(text, if text.get(at) == '*' { at + 1 } else { at })
+      if text.get(bar) == '|' { delimited_end(text, bar) } else { none }
+    }
+    "path" if text.get(at) == '|' => delimited_end(text, at)
     "url" if text.get(at) is some('|' | '!' | '+') => delimited_end(text, at)
     "url" | "nolinkurl" | "href" | "path" =>
       group_end(text, text.skip(after_options(text, at), " "))

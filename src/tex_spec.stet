@@ -48,6 +48,10 @@ pub spec fn after_delimiters(text: [u8], at: Int) -> Int? {
   closed_by(text, at, delimiter, delimiter)
 }
 
+spec fn after_bars(text: [u8], at: Int) -> Int? {
+  if text.get(at) == '|' { closed_by(text, at, '|', '|') } else { none }
+}
+
 pub spec fn after_code(text: [u8], at: Int) -> Int? {
   if text.get(at) == '{' { code_end(text, at + 1, 0) } else { after_delimiters(text, at) }
 }
@@ -105,6 +109,10 @@ pub spec fn after_inline(text: [u8], name: [u8], at: Int) -> Int? {
   start = after_options(text, at)
   if name == "verb" {
     after_delimiters(text, if text.get(at) == '*' { at + 1 } else { at })
+  } else if name == "Verb" {
+    after_bars(text, after_options(text, if text.get(at) == '*' { at + 1 } else { at }))
+  } else if name == "path" and text.get(at) == '|' {
+    after_bars(text, at)
   } else if name == "url" and text.get(at) is some('|' | '!' | '+') {
     after_delimiters(text, at)
   } else if name == "url" or name == "nolinkurl" or name == "href" or name == "path" {
@@ -284,20 +292,85 @@ pub spec fn body_after(text: [u8], verbatim: [Text], at: Int) -> Body? {
   Body { start: if has_options and start < end { start } else { at }, end }
 }
 
-// `coming` is the body of an environment that has begun. `is_wrapper` holds from a
-// \VerbatimEnvironment to the next \end, where an environment is only being defined.
-pub spec data Mode { coming: Body?, is_wrapper: Bool }
+pub spec fn opens_alltt(text: [u8], at: Int) -> Bool {
+  appears_at(text, `{alltt}`.bytes, after_spaces(text, at))
+}
 
-pub spec fn at_first() -> Mode { Mode { coming: none, is_wrapper: false } }
+// Where the next alltt's \begin is, or the size of the text if there isn't one.
+pub spec fn next_alltt(text: [u8], from: Int) -> Int {
+  require 0 <= from <= text.size
+  decreases text.size - from
+  claim from <= result <= text.size
+
+  is_here = appears_at(text, `\begin`.bytes, from) and opens_alltt(text, from + 6)
+  if from == text.size or is_here { from } else { next_alltt(text, from + 1) }
+}
+
+pub spec data Reading { end: Int, depth: Int, has_stray_brace: Bool }
+
+// Where an alltt's \end is, how many braces are open there, and whether a } has closed nothing.
+pub spec fn alltt_reading(
+  text: [u8],
+  at: Int,
+  has_comments: Bool,
+  depth: Int,
+  has_stray_brace: Bool,
+) -> Reading? {
+  require 0 <= at <= text.size
+  decreases text.size - at
+  claim if result is some(reading) {
+    at <= reading.end and appears_at(text, `\end{alltt}`.bytes, reading.end)
+  }
+
+  byte = text.get(at) else return none
+  if appears_at(text, `\end{alltt}`.bytes, at) {
+    return Reading { end: at, depth, has_stray_brace }
+  }
+
+  name = text[at + 1..name_end(text, at + 1)]
+  next = match byte {
+    '%' if has_comments => line_end(text, at + 1)
+    '\\' =>
+      after_inline(text, name, at + 1 + name.size) else after_named(text, name, at + 1 + name.size)
+    else => at + 1
+  }
+
+  inner = depth_after(byte, depth)
+  alltt_reading(text, next, has_comments, max(inner, 0), has_stray_brace or inner < 0)
+}
+
+// Where the \end is of the closed alltt whose \begin ends at `at`, unless a macro is being defined.
+pub spec fn alltt_end(text: [u8], at: Int) -> Int? {
+  opaque
+
+  require 0 <= at <= text.size
+  claim if result is some(end) { at <= end and appears_at(text, `\end{alltt}`.bytes, end) }
+
+  own = text[..next_alltt(text, at)]
+  printed = alltt_reading(own, at, false, 0, false) else return none
+  has_two_bodies =
+    alltt_reading(own, at, true, 0, false) is some(code) and code.has_stray_brace and code.depth > 0
+  if printed.has_stray_brace or has_two_bodies { none } else { printed.end }
+}
+
+// `coming` is the body of an environment that has begun. `is_wrapper` holds from a
+// \VerbatimEnvironment to the next \end, where an environment is only being defined. An alltt
+// that has begun ends at `printed_until`.
+pub spec data Mode { coming: Body?, is_wrapper: Bool, printed_until: Int }
+
+pub spec fn at_first() -> Mode { Mode { coming: none, is_wrapper: false, printed_until: 0 } }
 
 // The mode after the command `name`, which ends at `at`.
 pub spec fn Mode.after(self, text: [u8], verbatim: [Text], name: [u8], at: Int) -> Mode {
   require 0 <= at <= text.size
 
   may_begin = name == "begin" and @coming is none and not @is_wrapper
+  is_alltt = opens_alltt(text, at)
+  closing = if may_begin and is_alltt and at >= @printed_until { alltt_end(text, at) } else { none }
   Mode {
-    coming: if may_begin { body_after(text, verbatim, at) } else { @coming },
+    coming: if may_begin and not is_alltt { body_after(text, verbatim, at) } else { @coming },
     is_wrapper: name == "VerbatimEnvironment" or (@is_wrapper and not name.starts_with("end")),
+    printed_until: closing else @printed_until,
   }
 }
 
@@ -312,7 +385,7 @@ pub spec fn stripped_from(text: [u8], verbatim: [Text], at: Int, mode: Mode) -> 
   }
 
   if at == text.size { return [] }
-  if text[at] == '%' {
+  if text[at] == '%' and at >= mode.printed_until {
     return text[at..at + 1] + stripped_from(text, verbatim, line_end(text, at + 1), mode)
   }
 
@@ -331,10 +404,13 @@ pub spec fn stripped(text: [u8], verbatim: [Text]) -> [u8] {
   stripped_from(text, verbatim, 0, at_first())
 }
 
-// Text that has no percent sign or backslash is kept.
+// Text that has no comment or backslash is kept.
 pub proof fn prose_is_kept(text: [u8], verbatim: [Text], at: Int, end: Int, mode: Mode) {
   require 0 <= at <= end <= text.size
-  require every i in at..end { text[i] != '%' and text[i] != '\\' }
+  require every i in at..end {
+    (text[i] != '%' or i < mode.printed_until) and text[i] != '\\'
+  }
+
   require if mode.coming is some(body) { end <= max(at, body.start) }
   decreases end - at
   claim stripped_from(text, verbatim, at, mode)
@@ -371,7 +447,7 @@ pub proof fn only_cuts_lines(text: [u8], verbatim: [Text], at: Int, mode: Mode) 
 
   if mode.coming is some(body) and body.start <= at <= body.end <= text.size {
     only_cuts_lines(text, verbatim, body.end, Mode { ..mode, coming: none })
-  } else if text.get(at) == '%' {
+  } else if text.get(at) == '%' and at >= mode.printed_until {
     only_cuts_lines(text, verbatim, line_end(text, at + 1), mode)
   } else if text.get(at) == '\\' {
     end = name_end(text, at + 1)
@@ -385,20 +461,24 @@ pub proof fn only_cuts_lines(text: [u8], verbatim: [Text], at: Int, mode: Mode) 
   }
 }
 
-// The text has no command that prints its argument as it is, and no verbatim environment's \end.
+// The text has no command that prints its argument as it is, and no \end of an alltt or of a
+// verbatim environment.
 pub spec fn has_no_verbatim(text: [u8], verbatim: [Text]) -> Bool {
   every at in 0..text.size {
     if text[at] == '\\' {
-      not is_inline_command(text[at + 1..name_end(text, at + 1)]) and every listed in verbatim {
-        not appears_at(text, end_command(listed.bytes), at)
-          and not appears_at(text, end_command(listed.bytes + ['*']), at)
-      }
+      not is_inline_command(text[at + 1..name_end(text, at + 1)])
+        and not appears_at(text, `\end{alltt}`.bytes, at)
+        and every listed in verbatim {
+          not appears_at(text, end_command(listed.bytes), at)
+            and not appears_at(text, end_command(listed.bytes + ['*']), at)
+        }
     }
   }
 }
 
 spec fn is_inline_command(name: [u8]) -> Bool {
   name == "verb"
+    or name == "Verb"
     or name == "url"
     or name == "nolinkurl"
     or name == "href"
@@ -415,7 +495,10 @@ pub spec fn has_no_comments(text: [u8]) -> Bool {
 }
 
 pub proof fn leaves_no_comments(text: [u8], verbatim: [Text], at: Int, mode: Mode) {
-  require 0 <= at <= text.size, mode.coming is none, has_no_verbatim(text, verbatim)
+  require 0 <= at <= text.size,
+    mode.coming is none,
+    mode.printed_until == 0,
+    has_no_verbatim(text, verbatim)
   decreases text.size - at
   claim has_no_comments(stripped_from(text, verbatim, at, mode))
   claim stripped_from(text, verbatim, at, mode).get(0) == text.get(at)
