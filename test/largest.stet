@@ -1,5 +1,6 @@
 // Sends the largest paper that the limits allow through the built server: 2,000 files, 20,000
-// references, nearly 16 MiB of text and a figure of 100 MiB. It has to survive a kill.
+// references, nearly 16 MiB of text and a figure of 100 MiB, in the last of 1,996 listed folders.
+// It has to survive a kill.
 import exec
 import json { Json }
 import settings
@@ -53,10 +54,12 @@ fn main() {
     upload(api, paper, "part{i}", "text.tex", `\input{notation}`.repeat(9) + prose(61, "secret"))
   }
 
+  folders = List.filled_by(sections, i => "\{../part{i}/}").join("")
+  main_text.add("\\graphicspath\{{folders}}")
   figure = List.filled(100 << 20, u8('%'))
   upload(api, paper, "top", "main.tex", main_text)
   upload(api, paper, "top", "notation.tex", "")
-  upload(api, paper, "top", "knot.pdf", figure)
+  upload(api, paper, "part{sections - 1}", "knot.pdf", figure)
   upload(api, paper, "top", "one-too-many.tex", "", 409)
   upload(api, paper, "top", "notation.tex", prose(1 << 13, "secret"), 409)
 
