@@ -92,13 +92,14 @@ fn survey(settings: Settings, sources: Sources) -> Survey {
   }
 }
 
-// Sorts by file and line. A circle has no line, and comes last.
+// Sorts by file and line. A circle has no line, and comes last. Just before it are the lists in
+// files that only the walk without figures reached, as when a figure's command names a TeX file.
 fn in_reading_order(files: [Reached], problems: [Problem]) -> List<Problem> {
   order = Map.of_pairs(List.filled_by(files.size, at => (files[at].path, at)))
   problems.sorted_by(problem => if problem.line is some(line) {
-    (order[problem.file], line)
+    (order.get(problem.file) else files.size, line)
   } else {
-    (files.size, 0)
+    (files.size + 1, 0)
   })
 }
 

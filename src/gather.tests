@@ -127,6 +127,16 @@ test "problems are listed by file and line" {
   ]
 }
 
+test "a list is reported even if another problem keeps its file from being gathered" {
+  files = [
+    ("main.tex", `\includegraphics{a.tex}\input{a}`),
+    ("a.tex", `\input{b}`),
+    ("b.tex", `\graphicspath{{#1}}`),
+  ]
+
+  expect reported(files) == ["used_two_ways main.tex:1 a", "unreadable b.tex:1 #1"]
+}
+
 test "a chapter that's imported isn't silently left out" {
   main = "\\import\{ch/}\{one}\n\\subfile\{ch/two}"
   expect reported([("main.tex", main), ("ch/one.tex", ""), ("ch/two.tex", "")])
