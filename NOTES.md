@@ -1,17 +1,14 @@
 # Notes
 
 ## Open questions
-- **Is anything but a percent-sign comment private?** SPEC.md names only those. So `\iffalse`, a
-  `comment` environment and text after `\end{document}` are submitted, and their references followed.
-- **Is `\begin{minted}{c}` in a macro's body the start of a listing?** Macros aren't expanded, so it's
-  taken for a definition only if `}` follows it and its options on the same line, or if it's between
-  `\VerbatimEnvironment` and the next `\end`. Otherwise the text up to `\end{minted}` is submitted as
-  a listing, with any comments that it has. The alternative is to take a `}` on a later line for a
-  definition too, which would cut the lines of a real listing that starts with one.
-- **Is a `%` inside a BibTeX value private?** BibTeX reads it as data, so it's submitted. That includes
-  a coauthor who is commented out of a long `author`, and the comments in an entry that lacks a brace.
-  The alternative is to strip any line of a value that starts with `%`.
-- **Should anything be deletable?** SPEC.md doesn't say. Papers, submissions and accounts are kept.
+- **Is a macro that only opens `alltt` a definition, if a comment in it has a `{` or `\end{alltt}`?**
+  That reads just like a real `alltt` that prints `if (n % 2) {`, or whose last line has a `%`. It's
+  taken for a definition if the next `\end{alltt}` is in a second body, as in `\newenvironment`.
+  Otherwise its comments are submitted, against rule 9. The other way round, a real `alltt` loses text
+  if it has both a `{` after a `%` that closes on a later line, and a later `%` inside braces. The
+  alternative is to block both with a new kind of problem.
+- **Should `alltt` in a paper's `verbatim` setting switch its rule off?** It doesn't, since stored papers
+  are to get the new rules, and TeX does follow an `\input` there.
 
 ## Rules that must always hold
 1. My submission has every file that the main file leads to, and no other.
@@ -26,6 +23,8 @@
 9. Keeping printed text sends the editor no comment from outside it.
 
 ## Other rules
+- Only percent-sign comments are private. So `\iffalse`, a `comment` environment and text after
+  `\end{document}` are submitted, and their references followed.
 - A stripped comment leaves its `%`, so spacing and line numbers stay the same.
 - `\%` is no comment. Nor is a `%` inside a closed `\verb`, `\lstinline`, `\mintinline`, `\url`,
   `\nolinkurl`, `\href` address, `\path`, `\Verb`, `alltt` or verbatim environment, or inside a
@@ -38,11 +37,14 @@
 - It's a definition, and loses its comments, if a `}` closes nothing before its `\end{alltt}`. So is
   one that would have such a `}`, and then its `\end{alltt}` in braces, once its comments were gone.
 - A listing starts on the line after its options and language, so comments among those are stripped.
+- A listing that's opened in a macro's body is a definition only if `}` follows it and its options on
+  the same line, or if it's between `\VerbatimEnvironment` and the next `\end`. Otherwise the text up
+  to its `\end` is submitted as a listing, with any comments that it has.
+- A BibTeX value is submitted whole, even a coauthor who is commented out of a long `author`.
 - A BibTeX value is the braces or quotes after an entry's `=` or `#`, or at its start, as in a
   `@preamble`. If one is never closed, each `%` starts a comment up to where BibTeX would give up.
   If it's closed by a brace or quote that was meant for something else, it runs that far.
-- Macros aren't expanded, and `\catcode` isn't obeyed. A command that isn't
-  configured isn't followed.
+- Macros aren't expanded, and `\catcode` isn't obeyed. A command that isn't configured isn't followed.
 - `\import`, `\subimport`, `\inputfrom`, `\subinputfrom`, `\includefrom`, `\subincludefrom` and
   `\subfile` with braces are `unreadable`. So are `\IfFileExists` and `\InputIfFileExists` if the paper
   has the file, looked up as for `\input`. They don't block if the command is configured, or if what's
@@ -70,6 +72,7 @@
 - A file that `\includegraphics` names is TeX if it ends in .tikz, in any capitals. Other raw files
   are submitted whole, such as a listing, a .bst file, or a figure with its metadata.
 - A file that no command names, such as a .bbl, isn't submitted.
+- Problems are listed by file, in the order that the files are reached, and then by line.
 - A file that's named by commands of two formats blocks freezing. Only one circle is reported at a time.
 - Of files with one name, the first that's reached keeps it, and the others become name-2.ext and so
   on. Names clash if they differ only in case, or if one is the other plus an extension. No file
@@ -87,6 +90,7 @@
 - Each upload, removal or change of settings makes a new revision. A change of title doesn't.
 - A freeze gets 409 `paper_changed` if the files or settings change while it's gathering them.
 - An editor sees all of a paper's submissions, but not the paths that their files came from.
+- Papers, submissions and accounts can't be deleted.
 - The lead author can add any member without asking, and they can leave. The lead's role never moves.
 - Settings can have 100 commands, each with 8 extensions and 8 folders, and 200 entries in each of
   `external` and `verbatim`. A request that sets them can be 64 KiB.

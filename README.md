@@ -68,8 +68,8 @@ when a macro makes the path), `ambiguous` (when two `\graphicspath` lists lead t
 |-|-|-|
 | `main` | `main.tex` | The main file's path |
 | `commands` | `input`, `include`, `includeonly`, `usepackage`, `RequirePackage`, `documentclass`, `LoadClass`, `bibliography`, `addbibresource`, `bibliographystyle`, `includegraphics`, `includepdf`, `lstinputlisting`, `verbatiminput` | The commands to follow |
-| `external` | none | Paths, exactly as written, to leave alone if the paper has no such file, such as `xy` or `#1` |
-| `verbatim` | `verbatim`, `Verbatim`, `lstlisting`, `minted` | Environments in which `%` and `\` are just text |
+| `external` | none | Paths, exactly as written, to leave alone if the paper has no such file, such as `xy` or `#1`. It also excuses a folder in a `\graphicspath`, and what `\import` or `\IfFileExists` names |
+| `verbatim` | `verbatim`, `Verbatim`, `lstlisting`, `minted` | Environments in which `%` and `\` are just text. `alltt` needn't be listed, and has its own rule |
 
 | A command's field | Meaning |
 |-|-|
@@ -87,6 +87,39 @@ A paper can have 2,000 files, 16 MiB of text, 20,000 references, 100 people and 
 figure can be 100 MiB, and a paper's figures 1 GiB, counting those that only a submission still has.
 A member can lead 1,000 papers. NOTES.md has the finer rules.
 
+A preview or a freeze is stopped after two minutes. The largest papers take a few seconds, unless
+they have both thousands of figures and tens of thousands of different `\graphicspath` lists.
+
+## What an author could trip on
+
+The service reads TeX without running it, so these freeze with no warning.
+
+**Text that you may think is private is submitted** if it's:
+- not a percent-sign comment, as with `\iffalse`, a `comment` environment or text after `\end{document}`
+- inside a BibTeX value, such as a coauthor who is commented out of a long `author`
+- in a raw file, such as a listing, a .bst file, or any figure but a .tikz one
+- after a macro that opens a listing, if the macro's `}` doesn't follow on the same line and it has
+  no `\VerbatimEnvironment`. The comments are kept up to the listing's next `\end`
+- in an `alltt` that's wholly inside a macro's body, or after a macro that only opens `alltt` and has
+  a comment with a `{` or `\end{alltt}` in it
+
+**A printed `%` loses the rest of its line** after `\catcode`, in an environment that isn't `alltt` or
+listed in `verbatim`, in your own environment that wraps one of those, and in a `\Verb` or `\path`
+with other delimiters than bars, or braces for `\path`.
+
+**A file is left out, or its path isn't rewritten,** if:
+- it's a bare package, class or .bst file that nobody uploaded. That's taken for the journal's, so
+  check `left_alone` in the preview
+- a macro names it with no braces, as in `\include\name`, or its command isn't configured
+- its path is in `external`. That's submitted as it's written, so `figs/#1` finds nothing in a flat
+  folder, and nor does an `\import` that you excuse there
+
+**A figure may not be the one that you meant** if its folder is in `external`, or has no braces of its
+own, as in `\graphicspath{figs/}`. That folder isn't tried, and a file beside the section is taken if
+nothing else fits.
+
+**Papers, submissions and accounts can't be deleted,** so preview a paper before you freeze it.
+
 ## What's proved, and what's only tested
 
 The proofs take the store, and the rest of Stet's libraries, to work as documented. Nothing is
@@ -101,19 +134,23 @@ file that each was taken to mean. Finding and looking those up is only tested.
   for TeX. That it does so for just the .tikz files is only tested.
 - A rewritten path is its file's flat name, with or without one of the command's extensions, and fits
   no other file in the folder. A path that's left to the journal is unchanged, and fits none.
-- Gathering is blocked if a reference is missing or unreadable, or if they form a circle.
-- It's blocked for nothing else, except a main file that isn't there, a figure or UTF-16 that's read as text, a
-  file that's used two ways, a flat folder that reads back differently, or too many references. The
-  last takes over 20,000 backslashes and commas, and the exact count is only tested. So is that an
-  ordinary paper reads back the same.
+- No file that starts with a UTF-16 byte-order mark is submitted as TeX or a bibliography.
+- Gathering is blocked if a reference is missing, unreadable or ambiguous, if they form a circle, or
+  if a listed folder or a command such as `\import` was found to be unreadable. Finding those last
+  two is only tested.
+- It's blocked for nothing else, except a main file that isn't there, a figure or UTF-16 that's read
+  as text, a file that's used two ways, a flat folder that reads back differently, or too many
+  references. The last takes over 20,000 backslashes and commas, and the exact count is only tested.
+  So is that an ordinary paper reads back the same.
 
 **Proved: stripping**
 - It leaves exactly what src/tex_spec.stet and src/bibtex_spec.stet say. Those restate the rules in
-  NOTES.md about escapes, verbatim text and values, and so share any mistake in those rules. NOTES.md
-  has the known cases where a comment is kept or printed text is cut.
+  NOTES.md about escapes, verbatim text and values, and so share any mistake in those rules. The
+  known cases where a comment is kept or printed text is cut are above, and in NOTES.md.
 - Whatever those rules say, it only cuts lines short after a percent sign. In a TeX file with no
-  verbatim text, `alltt`, inline code, `\url`, `\nolinkurl`, `\href` or `\path`, no text is left after a `%` that
-  doesn't follow a backslash. In other files, that the rules find every comment is only tested.
+  verbatim text, `alltt`, inline code, `\url`, `\nolinkurl`, `\href` or `\path`, no text is left after
+  a `%` that doesn't follow a backslash. In other files, that the rules find every comment is only
+  tested.
 
 **Proved: stored data**
 - Gathering is given the paper's stored settings and files. Saving its answer stores each gathered
@@ -140,6 +177,8 @@ file that each was taken to mean. Finding and looking those up is only tested.
 - Finding references, working out which file each means, and that a sound paper isn't blocked.
   Generated papers that use every usual command are compared, byte for byte, with a model that has
   its own lookup. Generated documents and bibliographies test stripping in the same way.
+- Which figure `\graphicspath` leads to. Generated lists and folders are compared with a model.
+- That no flat file gets a name that `\IfFileExists` looked for and didn't find.
 - That the routes call those functions and send what they return, with the right hashes, and that an
   upload is stored as it's sent. The server is compared with a model over generated steps.
 - That no reply to an editor depends on what a comment says, even after a freeze.
