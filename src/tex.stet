@@ -179,8 +179,6 @@ fn next_alltt(text: [u8], from: Size) -> Size {
   claim result == tex_spec.next_alltt(text, from)
 
   for at in from..text.size {
-    invariant tex_spec.next_alltt(text, at) == tex_spec.next_alltt(text, from)
-
     if text[at..].starts_with(`\begin`) and opens_alltt(text, at + 6) { return at }
   }
 
