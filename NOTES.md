@@ -1,14 +1,12 @@
 # Notes
 
 ## Open questions
-- **Is a macro that only opens `alltt` a definition, if a comment in it has a `{` or `\end{alltt}`?**
-  That reads just like a real `alltt` that prints `if (n % 2) {`, or whose last line has a `%`. It's
-  taken for a definition if the next `\end{alltt}` is in a second body, as in `\newenvironment`.
-  Otherwise its comments are submitted, against rule 9. The other way round, a real `alltt` loses text
-  if it has both a `{` after a `%` that closes on a later line, and a later `%` inside braces. The
-  alternative is to block both with a new kind of problem.
-- **Should `alltt` in a paper's `verbatim` setting switch its rule off?** It doesn't, since stored papers
-  are to get the new rules, and TeX does follow an `\input` there.
+- **Should an `\iffalse` that TeX doesn't obey block freezing?** Only one that `\let` assigns is excused.
+  So after `\unless\iffalse` or `\ifx\ifdraft\iffalse`, text is cut that may be printed. The preview
+  lists it, but nothing warns.
+- **Should an ending that doesn't count block freezing?** A `{` that's never closed before it, or a
+  stray `\fi` among the scraps after it, means that the scraps are submitted. The only sign is that
+  the preview lists no ending.
 
 ## Rules that must always hold
 1. My submission has every file that the main file leads to, and no other.
@@ -20,11 +18,44 @@
 7. Only the lead author freezes, only authors see or change the sources, and strangers see nothing.
 8. When my `\graphicspath` leads to a figure, that's the one submitted, or I'm told why the paper
    can't be frozen.
-9. Keeping printed text sends the editor no comment from outside it.
+9. Keeping printed text sends the editor no comment from outside it, except after a macro that can't
+   be told from a real `alltt`, as below.
+10. Nothing that a private passage says reaches the editor, as text or as a file that only it names.
+11. Cutting a passage takes nothing outside it but the blanks beside a note. A paper that has none
+    loses only its comments, or I'm told why it can't be frozen.
 
 ## Other rules
-- Only percent-sign comments are private. So `\iffalse`, a `comment` environment and text after
-  `\end{document}` are submitted, and their references followed.
+- Private passages are skipped text, endings and notes. They're cut from each gathered TeX file whose
+  name doesn't end in .sty or .cls, in any capitals. Comments are then stripped from what's left.
+- Nothing opens a passage in a comment, `alltt` or verbatim text. Inside a passage, `%` hides the rest
+  of its line, nothing is verbatim, and nothing is followed, obeyed or reported.
+- Skipped text lies between `\iffalse` and its own `\else` or `\fi`, which stay. Inside it, each command
+  that starts with `if` opens a conditional, even after `\newif` or `\let`, except `\iff` and
+  `\ifthenelse`. An `\iffalse` that `\let` assigns opens no passage, even if `\csname` makes the name.
+- An ending is `\end{document}` or `\endinput`. Its file stops at that line's end, and the rest of an
+  `\end{document}`'s line goes too. A passage on the rest of an `\endinput`'s line has to end there,
+  and is listed before the ending.
+- An ending doesn't count inside braces or a closed `filecontents`, if a later `\else` or `\fi` belongs
+  to no conditional opened after it, or if only blanks and comments would go. The later text is read
+  as the inside of a passage is.
+- A note is a private environment, from `\begin` through `\end`, or a private command with its star,
+  options and arguments in braces, in that order. Blanks, comments and line ends may come between
+  those, but an empty line may not. A private environment is a note even if it's listed in `verbatim`,
+  and its starred form has to be listed too.
+- A command is no note if it has neither options nor braces, or if it's being defined by `\def`, `\let`,
+  `\newcommand`, `\NewDocumentCommand`, `\newrobustcmd` or the like.
+- A note with only spaces and tabs beside it leaves just `%` on each of its lines. Any other leaves
+  `{}` where it ended, even if only a comment is beside it. Each line end inside skipped text or a
+  note stays, after a `%`.
+- Skipped text or a note is `unclear`, at its first line, if it never ends, lacks an argument, starts
+  inside braces and has braces that don't pair up, or is an environment that begins again before it
+  ends. It isn't listed as a passage, and nothing in it is reported. One that never ends takes the
+  rest of its file.
+- While `comment` is private, a `\newtheorem` or `\newenvironment` that defines it is `unclear`, even in
+  a .sty or .cls file. Only the first 20,000 `unclear` problems are reported.
+- Passages are listed in the order of problems, and one inside another isn't listed. An ending runs
+  from its command's line to its file's last. A paper with over 20,000 references lists only its main
+  file's passages.
 - A stripped comment leaves its `%`, so spacing and line numbers stay the same.
 - `\%` is no comment. Nor is a `%` inside a closed `\verb`, `\lstinline`, `\mintinline`, `\url`,
   `\nolinkurl`, `\href` address, `\path`, `\Verb`, `alltt` or verbatim environment, or inside a
@@ -36,6 +67,9 @@
   text, and its references are followed, even if it's listed in `verbatim`.
 - It's a definition, and loses its comments, if a `}` closes nothing before its `\end{alltt}`. So is
   one that would have such a `}`, and then its `\end{alltt}` in braces, once its comments were gone.
+- So a macro that only opens `alltt`, and has a comment with a `{` or `\end{alltt}` in it, keeps its
+  comments unless the next `\end{alltt}` is in a second body. And a real `alltt` loses text if it has
+  both a `{` after a `%` that closes on a later line, and a later `%` inside braces.
 - A listing starts on the line after its options and language, so comments among those are stripped.
 - A listing that's opened in a macro's body is a definition only if `}` follows it and its options on
   the same line, or if it's between `\VerbatimEnvironment` and the next `\end`. Otherwise the text up
@@ -61,6 +95,8 @@
   only through a figure. Its text is submitted as it is.
 - Its folders start from the main file's folder, with or without their last slash. Only
   `\includegraphics` tries them: in order, after the main file's folder and before `folders`.
+- More than 100 different lists are `too_many_references`. Lists are the same if they name the same
+  folders in the same order, however those are spelled, and whether or not the paper has them.
 - Each figure is looked up under each list, even an empty one. Two different files are `ambiguous`.
 - A listed folder that the paper doesn't have is passed over. So are `C:/figs/`, `~/figs/`, and text
   that has no braces of its own, as in `\graphicspath{figs/}`, where TeX finds no folder either.
@@ -93,4 +129,5 @@
 - Papers, submissions and accounts can't be deleted.
 - The lead author can add any member without asking, and they can leave. The lead's role never moves.
 - Settings can have 100 commands, each with 8 extensions and 8 folders, and 200 entries in each of
-  `external` and `verbatim`. A request that sets them can be 64 KiB.
+  `external`, `verbatim` and `private_environments`. Private commands need different names. A request
+  that sets them can be 64 KiB.
