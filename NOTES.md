@@ -96,7 +96,7 @@
 - Its folders start from the main file's folder, with or without their last slash. Only
   `\includegraphics` tries them: in order, after the main file's folder and before `folders`.
 - More than 100 different lists are `too_many_references`. Lists are the same if they name the same
-  folders in the same order, however those are spelled, and whether or not the paper has them.
+  folders in the same order, whether or not the paper has them. `figs`, `figs/` and `./figs/` are one.
 - Each figure is looked up under each list, even an empty one. Two different files are `ambiguous`.
 - A listed folder that the paper doesn't have is passed over. So are `C:/figs/`, `~/figs/`, and text
   that has no braces of its own, as in `\graphicspath{figs/}`, where TeX finds no folder either.

@@ -25,6 +25,7 @@ pub fn gather(settings: Settings, sources: Sources) -> Gathered {
     sources.has(settings.main)
       and survey(settings, sources) returns found
       and found.unreadable.is_empty()
+      and not found.has_too_many_lists
       and is_submission_of(settings, sources, found.files, flat.files)
   }
 
@@ -43,6 +44,7 @@ pub fn gather(settings: Settings, sources: Sources) -> Gathered {
       and not walk.has_utf16_mark(original) {
     if survey(settings, sources) returns found {
       not found.unreadable.is_empty()
+        or found.has_too_many_lists
         or not walk.is_complete(settings, found.files)
         or first_misread(
           settings,
@@ -60,12 +62,14 @@ pub fn gather(settings: Settings, sources: Sources) -> Gathered {
     return :blocked([Problem { kind: :not_text, file: settings.main }])
   }
 
-  Survey { files, unreadable, absent_names } = survey(
+  too_many = Problem { kind: :too_many_references, file: settings.main }
+  Survey { files, unreadable, absent_names, has_too_many_lists } = survey(
     settings, sources,
   ) catch references.TooMany(_) {
-    return :blocked([Problem { kind: :too_many_references, file: settings.main }])
+    return :blocked([too_many])
   }
 
+  if has_too_many_lists { return :blocked([too_many]) }
   problems = unreadable + walk.problems(settings, files)
   if not problems.is_empty() { return :blocked(in_reading_order(files, problems)) }
 
@@ -79,7 +83,12 @@ pub fn gather(settings: Settings, sources: Sources) -> Gathered {
 
 // The files that the main file leads to, and what's unreadable in them besides their references.
 // They test for `absent_names`, and have to go on finding nothing.
-data Survey { files: List<Reached>, unreadable: List<Problem>, absent_names: List<Text> }
+data Survey {
+  files: List<Reached>,
+  unreadable: List<Problem>,
+  absent_names: List<Text>,
+  has_too_many_lists: Bool,
+}
 
 fn survey(settings: Settings, sources: Sources) -> Survey {
   graphics = graphics_path.of_paper(settings, sources)
@@ -89,6 +98,7 @@ fn survey(settings: Settings, sources: Sources) -> Survey {
     files,
     unreadable: graphics.unreadable + others.unreadable,
     absent_names: others.absent_names,
+    has_too_many_lists: graphics.has_too_many,
   }
 }
 

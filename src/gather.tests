@@ -116,6 +116,17 @@ test "a folder that a macro makes is unreadable, unless it's external" {
   ]
 }
 
+test "a paper can have 100 different lists of folders, even if it has none of the folders" {
+  lists = List.filled_by(100, i => "\\graphicspath\{\{f{i + 1}/}}\n").join("").repeat(2)
+  expect reported([("main.tex", lists)]).is_empty()
+  expect reported([("main.tex", lists + "\\graphicspath\{ \{./f1}%\n}")]).is_empty()
+
+  one_more = each(`{{f101/}}`, `{{f1/}{f2/}}`, `{{C:/f1/}}`, `{{\f}}`, `{}`)
+  files = [("main.tex", lists + `\input{a}\input{gone}`), ("a.tex", `\graphicspath` + one_more)]
+  expect reported(files.map(((path, text)) => (path, text[..])))
+    == ["too_many_references main.tex:0 "]
+}
+
 test "problems are listed by file and line" {
   main = "\\input\{main}\\input\{a}\\input\{b}\n\\graphicspath\{\{#1}}\n\\input\{c}"
   expect reported([("main.tex", main), ("a.tex", `\graphicspath{{#2}}`)]) == [

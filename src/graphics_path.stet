@@ -5,8 +5,16 @@ import ./references
 import ./tex { Span }
 import ./walk { Problem, Sources }
 
-// `lists` has the different lists, each with just the folders that the paper has.
-pub data Declared { lists: List<List<Text>> = [], unreadable: List<Problem> = [] }
+// Each figure is looked up under each list, so their number is limited.
+const max_lists = 100
+
+// `lists` has the different lists, each with just the folders that the paper has. It's empty if
+// there are too many.
+pub data Declared {
+  lists: List<List<Text>> = [],
+  unreadable: List<Problem> = [],
+  has_too_many: Bool = false,
+}
 
 // TeX would make another folder of a text with one of these. It takes any other text as it is, so
 // C:/figs/ is only a folder that the paper doesn't have.
@@ -17,6 +25,7 @@ const expanded = ascii_set("\\#\{}^\"%\r\n")
 pub fn of_paper(settings: Settings, sources: Sources) -> Declared {
   require sources.has(settings.main)
   claim if fails { walk.most_references(sources) > walk.max_references }
+  claim if succeeds { result.lists.size <= 100 }
 
   if not sources.any((_, content) => content is :text(text) and text.contains(`\graphicspath`)) {
     return Declared {}
@@ -25,13 +34,15 @@ pub fn of_paper(settings: Settings, sources: Sources) -> Declared {
   commands = settings.commands.filter(command => not command.is_graphics())
   sorted_paths = sources.keys().sorted()
   var lists = Set<List<Text>>(), unreadable = List<Problem>()
+  var whole_lists = Set<Text>()  // These also have the folders that lead nowhere.
   for file in walk.reach(Settings { ..settings, commands }, sources) {
     if file.format is not :tex { continue }
     text = file.text else continue
     for use in references.uses_of(text, settings, ["graphicspath"]) {
       list = list_after(text, use.name) else continue
-      var folders = Set<Text>()
+      var folders = Set<Text>(), whole = ""
       for_each_folder(text, list, written => {
+        whole.add("\{{plain_spelling(written)}}")
         if written.find_in(expanded) is none {
           folder = paths.resolve(paths.folder_of(settings.main), written) else return
           if has_folder(sorted_paths, folder) { folders.add(folder) }
@@ -40,6 +51,8 @@ pub fn of_paper(settings: Settings, sources: Sources) -> Declared {
         }
       })
 
+      if not whole_lists.add(whole) { continue }
+      if whole_lists.size > max_lists { return Declared { has_too_many: true } }
       lists.add(folders.keys())
     }
   }
@@ -77,6 +90,13 @@ fn for_each_folder(text: [u8], list: Span, visit: fn(Text)) {
     visit(references.path_at(text, folder))
     at = folder.end
   }
+}
+
+// Spells figs, figs/ and ./figs/ alike.
+fn plain_spelling(written: Str) -> Text {
+  if written.find_in(expanded) is not none { return written }
+  route = paths.route_of(written) else return written
+  "../".repeat(route.ups) + route.down
 }
 
 fn has_folder(sorted_paths: [Text], folder: Str) -> Bool {

@@ -211,7 +211,7 @@ pub table ProblemKind | advice: Str {
   circular            | "These files include one another in a circle."
   not_text            | "This has to be a text file, but it's a figure or is in UTF-16."
   used_two_ways       | "Commands of two formats name this file, and one copy can't serve both."
-  too_many_references | "A submission can have at most 20,000 references."
+  too_many_references | "A submission can have at most 20,000 references, and 100 different lists of figure folders."
   not_rewritable      | "This file would be read differently once its paths were rewritten."
 }
 
