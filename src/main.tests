@@ -66,10 +66,32 @@ test "only a real change of settings makes a new revision" with scenarios {
       (`{"settings":{"commands":[]}}`, 1),
       (`{"settings":{"external":["xy"]}}`, 1),
       (`{"settings":{"verbatim":[]}}`, 1),
+      (`{"settings":{"cut_unprinted":false}}`, 1),
+      (`{"settings":{"private_environments":[]}}`, 1),
+      (`{"settings":{"private_commands":[{"name":"todo"}]}}`, 1),
     )
 
     expect ann.patch(paper, change).status() == 200
     expect ann.get("{paper}/files").int_at("revision") == revision
+  })
+}
+
+test "a bad number of arguments leaves the settings for private passages as they were"
+    with scenarios {
+  with_server(() => {
+    ann = sign_up("ann")
+    paper = new_paper(ann)
+    for count in [0, 10] {
+      command = json.object().put("name", "todo").put("arguments", count).finish()
+      change = `{"settings":{"cut_unprinted":false,"private_commands":[` + command + "]}}"
+      expect ann.patch(paper, change).status() == 400
+    }
+
+    saved = ann.get(paper)
+    expect saved.json_at("settings.cut_unprinted") == "true"
+    expect saved.json_at("settings.private_environments") == `["comment"]`
+    expect saved.json_at("settings.private_commands") == "[]"
+    expect ann.get("{paper}/files").int_at("revision") == 0
   })
 }
 

@@ -1,4 +1,4 @@
-// How a paper's files are gathered: where to start, and which commands to follow.
+// How a paper's files are gathered: where to start, which commands to follow, and what's private.
 import json { Json }
 import ./paths { FilePath }
 
@@ -49,11 +49,20 @@ pub type Commands = List<Command>
 pub type Word = Text where 1 <= it.size <= 200
 pub type Words = List<Word> where it.size <= 200
 
+pub type ArgumentCount = Int where 1 <= it <= 9
+pub data PrivateCommand { name: CommandName, arguments: ArgumentCount = 1 }
+
+pub type PrivateCommands = List<PrivateCommand>
+  where Set.of(it.map(command => command.name)).size == it.size, "must have different names"
+
 pub data Settings {
   main: FilePath = "main.tex",
   commands: Commands = usual_commands,
   external: Words = [],              // Paths, as they're written, that the paper needn't have.
   verbatim: Words = usual_verbatim,  // Environments whose text is printed as it is.
+  cut_unprinted: Bool = true,        // Skipped text and endings are private.
+  private_environments: Words = ["comment"],
+  private_commands: PrivateCommands = [],
 }
 
 pub Settings is Json

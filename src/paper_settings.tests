@@ -26,3 +26,17 @@ test "a command that couldn't be followed is refused" {
     )
   )
 }
+
+test "a private command has a name of its own, and 1 to 9 arguments" {
+  (commands, counts): (Str, List<Int>?) = each(
+    (`{"name":"todo"},{"name":"says","arguments":9}`, [1, 9]),
+    (`{"name":"todo","arguments":0}`, none),
+    (`{"name":"todo","arguments":10}`, none),
+    (`{"name":"\\todo"}`, none),
+    (`{"arguments":1}`, none),
+    (`{"name":"todo"},{"name":"todo","arguments":2}`, none),
+  )
+
+  settings = json.try_decode<Settings>(`{"private_commands":[` + commands + "]}")
+  expect settings?.private_commands.map(command => Int(command.arguments)) == counts
+}
