@@ -9,6 +9,7 @@ import ./naming
 import ./paper_settings { Settings }
 import ./paths
 import ./references
+import ./unclear
 import ./unfollowed
 import ./walk { Link, Problem, Reached, Sources }
 
@@ -70,7 +71,7 @@ pub fn gather(settings: Settings, sources: Sources) -> Gathered {
   }
 
   if has_too_many_lists { return :blocked([too_many]) }
-  problems = unreadable + walk.problems(settings, files)
+  problems = unreadable + unclear.in_files(files) + walk.problems(settings, files)
   if not problems.is_empty() { return :blocked(in_reading_order(files, problems)) }
 
   flat = flatten(settings, files, absent_names)

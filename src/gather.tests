@@ -301,6 +301,32 @@ test "a reference in alltt is followed, even after a percent sign" {
     == [("main.tex", `\begin{alltt}%1 \input{b.tex}\end{alltt}%`), ("b.tex", "")]
 }
 
+fn lines(texts: [Str]) -> Text { texts.map(text => "{text}\n").join("") }
+
+test "skipped text is cut, and a file that only it names isn't submitted" {
+  main = lines([
+    `a \iffalse old \input{gone} % \fi`,
+    `\ifx\p\q $p \iff q$ \else \input{old} \fi`,
+    `\else b\fi`,
+  ])
+
+  files = [("main.tex", main[..]), ("old.tex", "")]
+  expect flattened(files) == [("main.tex", lines([`a \iffalse%`, "%", `\else b\fi`]))]
+  expect reported(files, Settings { cut_unprinted: false }) == ["missing main.tex:1 gone"]
+}
+
+test "an unclear passage is reported among the other problems, and nothing in it is" {
+  main =
+    lines([`\input{a}\input{b}`, `\def\hide{\iffalse} \input{c} \def\unhide{\fi}`, `\input{d}`])
+
+  expect reported([("main.tex", main), ("a.tex", `\iffalse\import{e}{f}`)])
+    == ["missing main.tex:1 b", "unclear main.tex:2 ", "missing main.tex:3 d", "unclear a.tex:1 "]
+}
+
+test "a text of unclear passages has a bounded report" {
+  expect blocked_by([("main.tex", `{\iffalse{\fi`.repeat(30_000))]).size == walk.max_references
+}
+
 // The files of a generated paper. Their names clash in each way that naming.stet knows.
 const places = [
   "main.tex", "a/main.tex", "a/x.tex", "b/x.tex", "b/X.tex", "c/x", "c/x-2.tex", "a/b/x.tex",

@@ -45,7 +45,7 @@ pub fn find(text: [u8], settings: Settings, limit: Int) -> List<Reference> {
     command = settings.find_command(text[name.start..name.end]) else continue
     argument = argument_of(text, name, settings) else continue
     read_until = argument.end
-    line += count_line_ends(text[counted..name.start])
+    line += tex.count_line_ends(text[counted..name.start])
     counted = name.start
     proof counts_argument(text, done, name.start - 1, argument.start, argument.end)
     spans = paths_in(text, argument, settings.commands[command].takes_list, limit - found.size)
@@ -75,7 +75,7 @@ pub fn uses_of(text: [u8], settings: Settings, names: [Text]) -> List<Use> {
   while scanner.next() is some(token) {
     :command(name) = token else continue
     if not names.any(wanted => wanted.bytes == text[name.start..name.end]) { continue }
-    line += count_line_ends(text[counted..name.start])
+    line += tex.count_line_ends(text[counted..name.start])
     counted = name.start
     found.push(Use { name, line })
   }
@@ -103,16 +103,6 @@ pub fn group_at(text: [u8], open: Size) -> Span? {
 // The path that's in `span`, without the blanks around it.
 pub fn path_at(text: [u8], span: Span) -> Text {
   text[span.start..span.end].trim_chars(blanks).utf8_lossy()
-}
-
-// A line ends with LF, CR LF or CR.
-fn count_line_ends(text: [u8]) -> Int {
-  var count = 0
-  for at, byte in text {
-    if byte == '\n' or (byte == '\r' and text.get(at + 1) != '\n') { count += 1 }
-  }
-
-  count
 }
 
 // Returns what's inside the braces of a command such as \name*[options]{…}. A command with no

@@ -11,8 +11,9 @@ pub type Token = comment(Span) | command(Span)
 pub const line_ends = ascii_set("\r\n")
 const backslashes = ascii_set(`\`)
 const token_starts = ascii_set(`\%`)
+pub const marks = ascii_set(`\%{}`)
 pub const letters = ascii_set_where(byte => byte.is_letter())
-const name_bytes = ascii_set_where(byte => byte.is_letter() or byte == '@')
+pub const name_bytes = ascii_set_where(byte => byte.is_letter() or byte == '@')
 const brace_or_line_end = ascii_set("\{}\r\n")
 
 // Deeper braces count as never closed, so that a text of unclosed ones isn't read over and over.
@@ -139,6 +140,39 @@ pub fn Scanner.next(edit self) -> Token? {
   :command(Span { start, end })
 }
 
+// Moves on to the next command or brace that's outside comments, alltt and verbatim text, and
+// returns where it is. The caller then reads it with `next`, or passes it with `skip_to`.
+pub fn Scanner.seek(edit self) -> Size? {
+  loop {
+    mark = @at + try @text[@at..].find_in(marks)
+    if @listing is some(body) and mark >= body.start {
+      @skip_to(body.end)
+      continue
+    }
+
+    @at = mark
+    if mark < @printed_until {
+      if @text[mark] == '\\' { _ = @next() } else { @at += 1 }
+    } else if @text[mark] == '%' {
+      @at = line_end(@text, mark)
+    } else {
+      return mark
+    }
+  }
+}
+
+// Passes over text without obeying it. If that reaches into a listing, the rest of that goes too.
+pub fn Scanner.skip_to(edit self, end: Size) {
+  require @at <= end <= @text.size
+
+  if @listing is some(body) and end > body.start {
+    @listing = none
+    @at = max(end, body.end)
+  } else {
+    @at = end
+  }
+}
+
 // Returns where the next command or comment starts, or else the end of the text.
 fn Scanner.next_mark(self, from: Size) -> Size {
   from
@@ -224,7 +258,7 @@ fn read_alltt(text: [u8], from: Size, has_comments: Bool) -> Reading? {
 }
 
 // A name is a run of letters, or else one other character, as in \% and \\.
-fn name_end(text: [u8], start: Size) -> Size {
+pub fn name_end(text: [u8], start: Size) -> Size {
   require start <= text.size
   claim result == tex_spec.name_end(text, start)
 
@@ -320,8 +354,7 @@ fn after_gap(text: [u8], from: Size, crosses_lines: Bool) -> Size {
       == tex_spec.after_gap(text, from, crosses_lines)
 
     if byte == '%' {
-      end = line_end(text, at + 1)
-      at = if text[end..].starts_with("\r\n") { end + 2 } else { min(end + 1, text.size) }
+      at = next_line(text, at + 1)
     } else if byte is ' ' | '\t' or (crosses_lines and line_ends.has(byte)) {
       at += 1
     } else {
@@ -456,6 +489,22 @@ pub fn line_end(text: [u8], from: Size) -> Size {
   claim result == tex_spec.line_end(text, from)
 
   from + text[from..].find_in_or_end(line_ends)
+}
+
+// Where the line after this one starts, or else the end of the text.
+pub fn next_line(text: [u8], from: Size) -> Size {
+  end = line_end(text, from)
+  if text[end..].starts_with("\r\n") { end + 2 } else { min(end + 1, text.size) }
+}
+
+// A line ends with LF, CR LF or CR.
+pub fn count_line_ends(text: [u8]) -> Int {
+  var count = 0
+  for at, byte in text {
+    if byte == '\n' or (byte == '\r' and text.get(at + 1) != '\n') { count += 1 }
+  }
+
+  count
 }
 
 // Removes what each comment says. Its percent sign stays, because that also swallows the end of the

@@ -7,6 +7,7 @@ import ./bibtex_spec
 import ./cycles
 import ./lookup { Listing, Outcome }
 import ./paper_settings { Format, Settings }
+import ./passages { Passage }
 import ./references { Reference }
 import ./tex
 import ./tex_spec
@@ -26,8 +27,15 @@ pub fn Content.can_be_read(self) -> Bool {
 
 pub data Link { at: Reference, written: Text, outcome: Outcome }
 
-// A file that the main file leads to. `text` has no comments, and is none if the file wasn't read.
-pub data Reached { path: Text, format: Format, text: List<u8>?, links: List<Link> }
+// A file that the main file leads to. `text` has no comments or passages, and is none if the file
+// wasn't read. `passages` are places in the original.
+pub data Reached {
+  path: Text,
+  format: Format,
+  text: List<u8>?,
+  links: List<Link>,
+  passages: List<Passage> = [],
+}
 
 spec fn links_to(file: Reached, path: Str) -> Bool {
   any link in file.links { link.outcome is :file(target) and target == path }
@@ -175,10 +183,11 @@ fn read(
     :raw => unread
     :bibtex => Reached { path, format, text: bibtex.strip_comments(original), links: [] }
     :tex => {
-      text = tex.strip_comments(original, settings.verbatim)
+      found = passages.find(settings, path, original)
+      text = tex.strip_comments(passages.cut(original, found), settings.verbatim)
       proof cutting_adds_none(original, 0, text)
       links = links_in(settings, listing, path, text, room)
-      Reached { path, format, text, links }
+      Reached { path, format, text, links, passages: found }
     }
   }
 }
@@ -213,10 +222,11 @@ pub table ProblemKind | advice: Str {
   used_two_ways       | "Commands of two formats name this file, and one copy can't serve both."
   too_many_references | "A submission can have at most 20,000 references, and 100 different lists of figure folders."
   not_rewritable      | "This file would be read differently once its paths were rewritten."
+  unclear             | "It isn't clear where this private passage ends."
 }
 
-// `line` and `written` are there if a reference is at fault. In a `circle`, each file includes the
-// next, and the last includes the first.
+// `line` and `written` are there if a reference is at fault, and just `line` if a passage is. In a
+// `circle`, each file includes the next, and the last includes the first.
 pub data Problem {
   kind: ProblemKind,
   file: Text,
