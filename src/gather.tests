@@ -315,6 +315,27 @@ test "skipped text is cut, and a file that only it names isn't submitted" {
   expect reported(files, Settings { cut_unprinted: false }) == ["missing main.tex:1 gone"]
 }
 
+test "what follows an ending is cut, in each file" {
+  main = lines([`\input{n}`, `\end{document} mine`, `\includegraphics{gone}`])
+  kept = lines([`\ifdefined\N\endinput\fi`, `\def\N{1}\endinput\relax`])
+  expect flattened([("main.tex", main), ("n.tex", kept + "mine\n")])
+    == [("main.tex", lines([`\input{n.tex}`, `\end{document}`])), ("n.tex", kept)]
+}
+
+test "a paper that only seems to have passages is submitted whole" {
+  main = lines([
+    `\let\ifdraft=\iffalse \usepackage{j}`,
+    `\newcommand{\finish}{\end{document}}`,
+    "text",
+    `\end{document}`,
+    "% mine",
+  ])
+
+  package = lines([`\iffalse{\fi}\endinput`, "more"])
+  expect flattened([("main.tex", main), ("j.sty", package)])
+    == [("main.tex", main.replace("% mine", "%")), ("j.sty", package)]
+}
+
 test "an unclear passage is reported among the other problems, and nothing in it is" {
   main =
     lines([`\input{a}\input{b}`, `\def\hide{\iffalse} \input{c} \def\unhide{\fi}`, `\input{d}`])

@@ -350,6 +350,22 @@ test "a submission outlasts its originals and a power failure" with scenarios {
   })
 }
 
+test "cutting passages changes no original, and no earlier submission" with scenarios {
+  with_server(() => {
+    Team { paper, ann, ed, .. } = new_team()
+    text = "\\end\{document}\nmine\n"
+    expect upload(ann, paper, "main.tex", text).status() == 201
+    for is_cut in [false, true] {
+      expect ann.patch(paper, `{"settings":{"cut_unprinted":` + "{is_cut}}}").status() == 200
+      expect freeze(ann, paper).status() == 201
+    }
+
+    expect ed.get("{paper}/submissions/1/files/main.tex").body == text
+    expect ed.get("{paper}/submissions/2/files/main.tex").body == "\\end\{document}\n"
+    expect ann.get("{paper}/files/main.tex").body == text
+  })
+}
+
 test "a missing file or a circle blocks freezing" with scenarios {
   with_server(() => {
     Team { paper, ann, ed, .. } = new_team()

@@ -78,14 +78,84 @@ test "inside braces, the braces of skipped text have to pair up" {
   expect find(Settings {}, "a", "{before}\\iffalse}\\fi").all(passage => not passage.is_unclear)
 }
 
-test "a package or a class has no passages, and nor is text skipped if that's switched off" {
-  text = `\iffalse a\fi`
+test "a file stops at the end of its ending's line" {
+  (line, left) = each(
+    (`a\end{document} b \iffalse`, `a\end{document}`),
+    (`\end {document}% b`, `\end {document}`),
+    (`a\endinput b % c`, `a\endinput b % c`),
+    (`\endinput\endinput b \end{document} c`, `\endinput\endinput b \end{document}`),
+  )
+
+  end = each("\n", "\r\n", "\r")
+  text = "a{end}{line}{end}\\iffalse mine\\fi{end}\\endinput{each("", end)}"
+  expect left_of(text) == "a{end}{left}{end}" and listed(text) == ["ending 2-4"]
+}
+
+test "an ending on a file's last line needs no line end" {
+  expect left_of(`\end{document}a`) == `\end{document}`
+  expect listed(`\end{document}a`) == ["ending 1-1"]
+}
+
+test "an ending doesn't count if only blanks and comments would go" {
+  ending = each(`\end{document}`, `\end{document} % a`, `\endinput a`)
+  expect listed(ending + each("", "\n", "\r\n \t\n% mine\n")).is_empty()
+  expect listed("{ending}\n% mine\n\\%") == ["ending 1-3"]
+}
+
+test "an ending that TeX may not obey doesn't count, and a later one does" {
+  (before, after) = each(
+    (`\def\a{`, "}"),
+    (`\let\a`, ""),
+    ("\\let\\a=\n", ""),
+    (`\ifx\a\b`, `\fi`),
+    (`\ifx\a\b`, `\ifx\c\d\endinput\else\fi\else b\fi`),
+    (`\begin{filecontents}{a}`, `\end{filecontents*}\endinput\end{filecontents}`),
+    (`\begin{filecontents*}[force]{a}`, "\{a%20b}\n%\\end\{filecontents*}"),
+    ("%", ""),
+    (`\verb|`, "|"),
+    (`\begin{verbatim}`, `\end{verbatim}`),
+    (`\begin{alltt}`, `\end{alltt}`),
+  )
+
+  text = "{before}{each(`\endinput`, `\end{document}`)} {after}\nprinted\n"
+  expect listed(text).is_empty()
+  expect left_of("{text}\\endinput\nmine") == "{text}\\endinput\n"
+}
+
+test "an ending counts if each later else and fi has a conditional of its own" {
+  later = each(`\ifx\a\b\else\fi`, `a % \fi`, `\ifdraft`, `\fill}`)
+  expect listed("\\endinput\n{later}") == ["ending 1-2"]
+  expect listed("\\endinput\n{each(`\iff\fi`, `\ifx\fi\else`, `\verb|\fi|`)}").is_empty()
+}
+
+test "a filecontents that isn't closed hides no ending" {
+  expect listed(`\def\a{\begin{filecontents}}\end{document}a`) == ["ending 1-1"]
+}
+
+test "a passage on the line of an endinput has to end there" {
+  text = "\\endinput\\iffalse a\\fi b\nc"
+  expect left_of(text) == "\\endinput\\iffalse\\fi b\n"
+  expect listed(text) == ["skipped 1-1", "ending 1-2"]
+  expect listed("\\endinput\\iffalse a\n\\fi") == ["unclear 1", "ending 1-2"]
+}
+
+test "a package or a class has no passages, and unprinted text stays if its setting is off" {
+  text = each(`\iffalse a\fi`, `\end{document}a`, "\\endinput\na")
   expect find(Settings {}, each("a.sty", "b/a.CLS"), text).is_empty()
   expect find(Settings {}, each("a.sty.tex", "sty", "a.tikz"), text).size == 1
   expect listed(text, Settings { cut_unprinted: false }).is_empty()
 }
 
 test "no text is read ahead over and over" {
-  text = each(`\let\csname`, "\\let\t\\verb%a%", `\iffalse`).repeat(200_000)
-  expect listed(text).size <= 1
+  (piece, count) = each(
+    (`\let\csname`, 0),
+    ("\\let\t\\verb%a%", 0),
+    (`\iffalse`, 1),
+    (`\endinput`, 0),
+    (`\endinput\fi`, 0),
+    (`\end{document}\ifx\fi`, 0),
+    (`\begin{filecontents}`, 0),
+  )
+
+  expect listed(piece.repeat(200_000) + `\else`).size == count
 }

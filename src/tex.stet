@@ -344,7 +344,7 @@ fn after_arguments(text: [u8], name: [u8], at: Size) -> Size {
 }
 
 // Passes over blanks and comments. A comment hides the end of its line.
-fn after_gap(text: [u8], from: Size, crosses_lines: Bool) -> Size {
+pub fn after_gap(text: [u8], from: Size, crosses_lines: Bool) -> Size {
   require from <= text.size
   claim result == tex_spec.after_gap(text, from, crosses_lines)
 
@@ -471,7 +471,7 @@ fn delimited_end(text: [u8], at: Size) -> Size? {
 }
 
 // The end of {…} on one line, with no braces inside.
-fn group_end(text: [u8], at: Size) -> Size? {
+pub fn group_end(text: [u8], at: Size) -> Size? {
   claim result == tex_spec.after_braces(text, at)
 
   if text.get(at) != '{' { return none }
