@@ -1,4 +1,4 @@
-import ./helpers { sources_of }
+import ./helpers { sources_of, with_notes }
 
 // Each flat file's name and text, or else the path that it's copied from.
 fn flattened(files: [(Str, Str)], settings: Settings = Settings {}) -> List<(Text, Text)> {
@@ -320,6 +320,44 @@ test "what follows an ending is cut, in each file" {
   kept = lines([`\ifdefined\N\endinput\fi`, `\def\N{1}\endinput\relax`])
   expect flattened([("main.tex", main), ("n.tex", kept + "mine\n")])
     == [("main.tex", lines([`\input{n.tex}`, `\end{document}`])), ("n.tex", kept)]
+}
+
+test "private commands are cut" {
+  definition = `\newcommand\todo[1]{\marginpar{#1}}`
+  main = lines([
+    definition,
+    `$\alpha\todo{a {b} \}}x$ \says{Ann}{one`,
+    `two} y`,
+    `  \todo[inline]{\input{gone}}`,
+    "z",
+  ])
+
+  expect flattened([("main.tex", main)], with_notes)
+    == [("main.tex", lines([definition, `$\alpha{}x$ %`, `{} y`, "%", "z"]))]
+}
+
+test "nothing in a comment environment is obeyed" {
+  listing = lines([`\begin{verbatim}`, `\iffalse \end{document}`, `\end{verbatim}`])
+  main = lines([
+    `\begin{comment}`,
+    `\graphicspath{{old/}}\import{ch/}{one}\begin{verbatim} }`,
+    `\end{comment}`,
+    `\includegraphics{k} % mine`,
+  ])
+
+  expect flattened([("main.tex", main + listing), ("k.png", "figure"), ("old/k.pdf", "figure")])
+    == [
+      ("main.tex", lines(["%", "%", "%", `\includegraphics{k.png} %`]) + listing),
+      ("k.png", "copy of k.png"),
+    ]
+}
+
+test "passages are cut from a drawing, but not from a listing or a bibliography" {
+  text = `\todo{a}`
+  main = `\includegraphics{k.tikz}\verbatiminput{a.tex}\bibliography{b}`
+  files = [("main.tex", main), ("k.tikz", text), ("a.tex", text), ("b.bib", text)]
+  expect flattened(files, with_notes)[1..]
+    == [("k.tikz", "%"), ("a.tex", "copy of a.tex"), ("b.bib", text)]
 }
 
 test "a paper that only seems to have passages is submitted whole" {

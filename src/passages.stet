@@ -4,14 +4,14 @@ import json { Json }
 import ./paper_settings { Settings }
 import ./tex { Span }
 
-pub type Kind = skipped | ending
+pub type Kind = skipped | ending | note
 pub Kind is Json
 
-// `span` is the text that goes. An unclear passage blocks the paper, and is cut only so that
-// nothing in it is followed.
+// An unclear passage blocks the paper, and is cut only so that nothing in it is followed.
 pub data Passage {
   kind: Kind,
-  span: Span,
+  span: Span,              // The text that goes.
+  is_alone: Bool = false,  // It's a note with only blanks beside it, which its span takes in.
   is_unclear: Bool = false,
   line: Size = 0,
   last_line: Size = 0,
@@ -22,6 +22,7 @@ const spaces = ascii_set(" \t")
 // Returns the passages of the TeX file at `path`, in the order of its text.
 pub fn find(settings: Settings, path: Str, text: [u8]) -> List<Passage> {
   if is_package(path) { return [] }
+  arguments = Map.of(settings.private_commands, it => (copy it.name.bytes, Int(it.arguments)))
   var scanner = tex.Scanner(text, settings.verbatim), found = List<Passage>()
   var endings = Endings { text }, depth = 0, named: Size? = none
   while scanner.seek() is some(at) and at < endings.read().size {
@@ -34,8 +35,8 @@ pub fn find(settings: Settings, path: Str, text: [u8]) -> List<Passage> {
 
     name = name_at(text, at)
     if named != at {
-      if opened_by(settings, endings.read(), name, depth > 0) is some(passage) {
-        found.push(passage)
+      if opened_by(settings, arguments, endings.read(), name, depth > 0) is some(passage) {
+        found.push(with_blanks(text, found.last()?.span.end else 0, passage))
         scanner.skip_to(passage.span.end)
         continue
       }
@@ -74,12 +75,16 @@ fn number_lines(text: [u8], edit passages: List<Passage>) {
   }
 }
 
-// Where the command is that the one called `name` assigns, if it does. The scanner passes over such
-// a command only in the simplest cases.
+// Where the command is that the one called `name` defines or assigns, if it does. The scanner
+// passes over such a command only in the simplest cases.
 fn named_by(text: [u8], name: Span) -> Size? {
   match text[name.start..name.end] {
     "let" => after_optional(text, after_name(text, after_space(text, name.end)), '=')
-    else => none
+    "def" | "gdef" | "edef" | "xdef" | "newcommand" | "renewcommand" | "providecommand"
+      | "DeclareRobustCommand" | "newcommandx" | "renewcommandx" | "providecommandx"
+      | "newrobustcmd" | "renewrobustcmd" | "providerobustcmd" =>
+        after_optional(text, name.end, '*')
+    other => if other.ends_with("DocumentCommand") { after_space(text, name.end) } else { none }
   }
 }
 
@@ -111,17 +116,54 @@ fn after_space(text: [u8], from: Size) -> Size {
   at
 }
 
-// The passage that the command called `name` opens, if it opens one.
-fn opened_by(settings: Settings, text: [u8], name: Span, is_in_braces: Bool) -> Passage? {
-  if not settings.cut_unprinted or text[name.start..name.end] != "iffalse" { return none }
+// The number of arguments that each private command takes.
+type Arguments = Map<List<u8>, Int>
+
+// The skipped text or note that the command called `name` opens, if it opens one.
+fn opened_by(
+  settings: Settings,
+  arguments: Arguments,
+  text: [u8],
+  name: Span,
+  is_in_braces: Bool,
+) -> Passage? {
   var reader = Reader { text, at: name.end }
-  end = reader.find_branch_end()
+  word = text[name.start..name.end]
+  is_skipped = word == "iffalse" and settings.cut_unprinted
+  is_whole = if is_skipped {
+    reader.read_branch()
+  } else if word == "begin" {
+    environment = try environment_at(text, name.end)
+    title = text[environment.start..environment.end]
+    if not settings.private_environments.any(private => private.bytes == title) { return none }
+    reader.read_environment(title)
+  } else {
+    count = try arguments.get(word)
+    first = after_optional(text, name.end, '*')
+    if text.get(first) is not some('[' | '{') { return none }
+    reader.at = first
+    reader.read_arguments(count)
+  }
+
   Passage {
-    kind: :skipped,
-    span: Span { start: name.end, end: end else text.size },
-    is_unclear: end is none or (is_in_braces and not reader.has_paired_braces()),
+    kind: if is_skipped { :skipped } else { :note },
+    span: Span { start: if is_skipped { name.end } else { name.start - 1 }, end: reader.at },
+    is_unclear: not is_whole or (is_in_braces and not reader.has_paired_braces()),
   }
 }
+
+// Widens a note to its whole lines, if it has only blanks beside it. Earlier passages end by
+// `from`.
+fn with_blanks(text: [u8], from: Size, passage: Passage) -> Passage {
+  if passage.kind is not :note { return passage }
+  var start = passage.span.start
+  while start > from and spaces.has(text[start - 1]) { start -= 1 }
+  end = text.skip(passage.span.end, spaces)
+  is_alone = is_line_edge(text, start - 1) and is_line_edge(text, end)
+  if is_alone { Passage { ..passage, span: Span { start, end }, is_alone } } else { passage }
+}
+
+fn is_line_edge(text: [u8], at: Int) -> Bool { text.get(at) is none | some('\r' | '\n') }
 
 // The environment's name in the braces after a \begin or an \end that ends at `at`.
 fn environment_at(text: [u8], at: Size) -> Span? {
@@ -172,7 +214,8 @@ fn Endings.obey(edit self, name: Span, depth: Int) {
 fn Endings.is_certain(edit self, at: Size) -> Bool {
   if at <= @conditional_until { return false }
   var reader = Reader { text: @text, at }
-  @conditional_until = reader.find_branch_end() else return true
+  if not reader.read_branch() { return true }
+  @conditional_until = reader.at
   false
 }
 
@@ -201,41 +244,101 @@ type Reader { text: [u8], at: Size, depth: Int = 0, has_stray_brace: Bool = fals
 
 fn Reader.has_paired_braces(self) -> Bool { @depth == 0 and not @has_stray_brace }
 
-// Returns the next command's name.
+// Reads one character, comment or command, and returns a command's name.
+fn Reader.step(edit self) -> Span? {
+  mark = @at
+  @at += 1
+  match @text[mark] {
+    '%' => @at = tex.line_end(@text, @at)
+    '{' => @depth += 1
+    '}' if @depth == 0 => @has_stray_brace = true
+    '}' => @depth -= 1
+    '\\' => {
+      name = name_at(@text, mark)
+      @at = name.end
+      return name
+    }
+    else => {}
+  }
+
+  none
+}
+
+// Returns the next command's name, or else reads to the end of the text.
 fn Reader.next(edit self) -> Span? {
   loop {
-    mark = @at + try @text[@at..].find_in(tex.marks)
-    @at = mark + 1
-    match @text[mark] {
-      '%' => @at = tex.line_end(@text, @at)
-      '{' => @depth += 1
-      '}' if @depth == 0 => @has_stray_brace = true
-      '}' => @depth -= 1
-      else => {
-        name = name_at(@text, mark)
-        @at = name.end
-        return name
-      }
-    }
+    @at += @text[@at..].find_in_or_end(tex.marks)
+    if @at == @text.size { return none }
+    if @step() is some(name) { return name }
   }
 }
 
-// Returns where the first \else or \fi is that belongs to no conditional opened from here on.
-fn Reader.find_branch_end(edit self) -> Size? {
+// Reads up to the first \else or \fi that belongs to no conditional opened from here on. Returns
+// false if there isn't one.
+fn Reader.read_branch(edit self) -> Bool {
   var open = 0
   while @next() is some(name) {
     match @text[name.start..name.end] {
-      "else" | "fi" if open == 0 => return name.start - 1
+      "else" | "fi" if open == 0 => {
+        @at = name.start - 1
+        return true
+      }
       "fi" => open -= 1
       "iff" | "ifthenelse" => {}
       other => if other.starts_with("if") { open += 1 }
     }
   }
 
-  none
+  false
 }
 
-// Removes what the passages say. An ending leaves just the end of its own line.
+// Reads past the environment's first \end. Returns false if it has none, or begins again before it.
+fn Reader.read_environment(edit self, title: [u8]) -> Bool {
+  var begins_again = false
+  while @next() is some(name) {
+    word = @text[name.start..name.end]
+    if word != "begin" and word != "end" { continue }
+    environment = environment_at(@text, name.end) else continue
+    if @text[environment.start..environment.end] != title { continue }
+    if word == "end" {
+      @at = environment.end + 1
+      return not begins_again
+    }
+
+    begins_again = true
+  }
+
+  false
+}
+
+// Reads past a command's options and arguments. Returns false if one is missing or never closed.
+fn Reader.read_arguments(edit self, count: Int) -> Bool {
+  while @read_argument('[', ']') {}
+  for _ in 0..count {
+    if not @read_argument('{', '}') { return false }
+  }
+
+  true
+}
+
+fn Reader.read_argument(edit self, opener: u8, closer: u8) -> Bool {
+  open = after_space(@text, @at)
+  if @text.get(open) != opener { return false }
+  @at = open + 1
+  while @text.get(@at) is some(byte) {
+    if byte == closer and @depth == 0 {
+      @at += 1
+      return true
+    }
+
+    _ = @step()
+  }
+
+  false
+}
+
+// Removes what the passages say. An ending leaves just the end of its own line. A note among other
+// text leaves braces, so that a command before it doesn't run into a word or swallow a space.
 pub fn cut(text: [u8], passages: [Passage]) -> List<u8> {
   var left = List<u8>(), copied = 0
   for passage in passages {
@@ -243,6 +346,10 @@ pub fn cut(text: [u8], passages: [Passage]) -> List<u8> {
     inside = text[passage.span.start..passage.span.end]
     match passage.kind {
       :skipped => add_line_ends(edit left, inside)
+      :note => {
+        add_line_ends(edit left, inside)
+        left.extend(if passage.is_alone { "%" } else { `{}` })
+      }
       :ending => left.extend(inside[tex.line_end(inside, 0)..tex.next_line(inside, 0)])
     }
 

@@ -1,9 +1,11 @@
-fn left_of(text: Str, settings: Settings = Settings {}) -> Text {
+import ./helpers { with_notes }
+
+fn left_of(text: Str, settings: Settings = with_notes) -> Text {
   cut(text, find(settings, "main.tex", text)).utf8_lossy()
 }
 
 // Each passage's kind and lines, or just the first line of one that's unclear.
-fn listed(text: Str, settings: Settings = Settings {}) -> List<Text> {
+fn listed(text: Str, settings: Settings = with_notes) -> List<Text> {
   find(settings, "main.tex", text).map(it => {
     if it.is_unclear { "unclear {it.line}" } else { "{it.kind.name} {it.line}-{it.last_line}" }
   })
@@ -139,6 +141,105 @@ test "a passage on the line of an endinput has to end there" {
   expect listed("\\endinput\\iffalse a\n\\fi") == ["unclear 1", "ending 1-2"]
 }
 
+test "a note goes with its star, its options and its arguments, and no more" {
+  note = each(
+    `\todo{}`,
+    `\todo{a {b} \} \\}`,
+    `\todo * [a={]}, \]] [b] {c]}`,
+    `\todo{\verb|}`,
+    `\todo{\todo{a} \iffalse \begin{comment} \end{document}}`,
+    `\todo` + `{`.repeat(40) + "}".repeat(40),
+    `\says{a} {b}`,
+    `\begin{comment}\end{comment}`,
+    `\begin {comment} } \begin{verbatim} \\end{comment} \end{comments} \end {comment}`,
+  )
+
+  after = `{a}[b]|\end{verbatim}`
+  expect left_of("\\alpha{note}{after}") == "\\alpha\{}{after}"
+  expect listed("\\alpha{note}{after}") == ["note 1-1"]
+}
+
+test "a note leaves a percent sign if it's alone on its lines, and otherwise braces" {
+  (before, after, first, last) = each(
+    ("", "", "", "%"),
+    (" \t", "\t ", "", "%"),
+    ("a ", " ", "a ", `{} `),
+    (" ", " a", " ", `{} a`),
+    ("", "% a", "", `{}% a`),
+  )
+
+  (opening, closing) = each(
+    (`\todo{a`, "b}"),
+    (`\todo{% }`, "}"),
+    (`\says{a}% b`, ` {c}`),
+    (`\todo `, `[a]{b}`),
+    (`\begin{comment}% \end{comment}`, `\end{comment}`),
+  )
+
+  end = each("\n", "\r\n", "\r")
+  (above, below) = each(("", ""), ("a{end}", "{end}b"))
+  text = "{above}{before}{opening}{end}{closing}{after}{below}"
+  expect left_of(text) == "{above}{first}%{end}{last}{below}"
+  expect listed(text) == if above == "" { ["note 1-2"] } else { ["note 2-3"] }
+}
+
+test "a note isn't alone beside another" { expect left_of(` \todo{a} \todo{b}`) == ` {} {}` }
+
+test "a command that's defined, only mentioned or printed is no note" {
+  expect listed(
+    each(
+      `\newcommand\todo[1]{a}`,
+      `\newcommand{\todo}[1]{a}`,
+      "\\renewcommand*%\n\t\\todo[1]\{a}",
+      `\NewDocumentCommand \todo {m} {a}`,
+      `\newrobustcmd*\todo[1]{a}`,
+      `\def\todo{a}`,
+      `\let\old\todo {a}`,
+      `\todo a{b}\todo*\todos{a}\\todo{a}\todo`,
+      "\\todo\n \n\{a}",
+      `\begin{comment*}a\end{comment*}\end{comment}`,
+      `\verb|\todo{a}| % \todo{a}`,
+      `\begin{alltt}\todo{a}\begin{comment}\end{comment}\end{alltt}`,
+    )
+  ).is_empty()
+}
+
+test "a private environment is a note even if it's verbatim too" {
+  title = each("aside", "alltt")
+  settings = Settings { private_environments: [title], verbatim: ["aside"] }
+  expect left_of("\\begin\{{title}}a\\end\{{title}}\\iffalse b\\fi", settings) == `{}\iffalse\fi`
+}
+
+test "a note is cut from a listing's options, and the listing stays whole" {
+  rest = "}]\n\\todo\{b} \{\n\\end\{lstlisting}\\end\{document}"
+  expect left_of(`\begin{lstlisting}[caption={\todo{a}` + rest + "c")
+    == `\begin{lstlisting}[caption={{}` + rest
+}
+
+test "notes are cut from unprinted text that's kept" {
+  settings = Settings { ..with_notes, cut_unprinted: false }
+  expect left_of(`\iffalse\todo{a}\fi\end{document}\todo{b}`, settings)
+    == `\iffalse{}\fi\end{document}{}`
+}
+
+test "a note is unclear if it never ends, lacks an argument, crosses a brace or begins again" {
+  note = each(
+    `\todo{a`,
+    `\todo{a % }`,
+    `\todo[a{b}`,
+    `\todo[a] b`,
+    `\says{a}`,
+    `\says{a}[b]{c}`,
+    "\\says\{a}\n\n\{b}",
+    `{\todo[a}{]{b}}`,
+    `\begin{comment}`,
+    `\begin{comment}\begin{comment}\end{comment}\end{comment}`,
+    `\newenvironment{a}{\begin{comment}}{\end{comment}}`,
+  )
+
+  expect listed("a\n{note}\nb") == ["unclear 2"]
+}
+
 test "a package or a class has no passages, and unprinted text stays if its setting is off" {
   text = each(`\iffalse a\fi`, `\end{document}a`, "\\endinput\na")
   expect find(Settings {}, each("a.sty", "b/a.CLS"), text).is_empty()
@@ -155,6 +256,10 @@ test "no text is read ahead over and over" {
     (`\endinput\fi`, 0),
     (`\end{document}\ifx\fi`, 0),
     (`\begin{filecontents}`, 0),
+    (`\begin{comment}`, 1),
+    (`\begin{`, 0),
+    (`\todo{`, 1),
+    (`\todo[`, 1),
   )
 
   expect listed(piece.repeat(200_000) + `\else`).size == count
