@@ -71,7 +71,7 @@ pub fn gather(settings: Settings, sources: Sources) -> Gathered {
   }
 
   if has_too_many_lists { return :blocked([too_many]) }
-  problems = unreadable + unclear.in_files(files) + walk.problems(settings, files)
+  problems = unreadable + unclear.in_files(settings, files) + walk.problems(settings, files)
   if not problems.is_empty() { return :blocked(in_reading_order(files, problems)) }
 
   flat = flatten(settings, files, absent_names)

@@ -366,6 +366,36 @@ test "cutting passages changes no original, and no earlier submission" with scen
   })
 }
 
+const with_notes =
+  `{"settings":{"private_commands":[{"name":"todo"},{"name":"says","arguments":2}]}}`
+
+test "it blocks freezing if it isn't clear what's private" with scenarios {
+  with_server(() => {
+    ann = sign_up("ann")
+    paper = new_paper(ann)
+    expect ann.patch(paper, with_notes).status() == 200
+    for line in [
+      `\iffalse \ifdraft b\fi`,
+      `\def\hide{\iffalse} \def\unhide{\fi}`,
+      `\begin{comment}\begin{comment}\end{comment}`,
+      `\says{Ann} b`,
+      `\newtheorem{comment}{Comment}`,
+    ] {
+      _ = upload(ann, paper, "main.tex", "a\n{line}\n")
+      refused = freeze(ann, paper)
+      expect refused.status() == 409 and refused.int_at("problems.size") == 1
+      expect refused.text_at("problems.0.kind") == "unclear"
+      expect refused.text_at("problems.0.file") == "main.tex"
+      expect refused.int_at("problems.0.line") == 2
+    }
+
+    expect ann.patch(paper, `{"settings":{"private_environments":[]}}`).status() == 200
+    expect freeze(ann, paper).status() == 201
+    expect ann.get("{paper}/submissions/1/files/main.tex").body
+      == "a\n\\newtheorem\{comment}\{Comment}\n"
+  })
+}
+
 test "a missing file or a circle blocks freezing" with scenarios {
   with_server(() => {
     Team { paper, ann, ed, .. } = new_team()

@@ -83,6 +83,16 @@ pub fn uses_of(text: [u8], settings: Settings, names: [Text]) -> List<Use> {
   found
 }
 
+// What's in the first braces after a command's name, star and options. If they're never closed,
+// that's just the opening brace.
+pub fn first_braces(text: [u8], name: Span) -> Span? {
+  var at = text.skip(name.end, blanks)
+  if text.get(at) == '*' { at = text.skip(at + 1, blanks) }
+  at = text.skip(tex.after_options(text, at), blanks)
+  if text.get(at) != '{' { return none }
+  group_at(text, at) else Span { start: at, end: at + 1 }
+}
+
 // What's inside the braces that open at `open`. Returns none if they're never closed.
 pub fn group_at(text: [u8], open: Size) -> Span? {
   var at = open + 1, depth = 0

@@ -1,15 +1,28 @@
 // Reports the places where it isn't clear what's private.
+import ./paper_settings { Settings }
+import ./references
 import ./walk { Problem, Reached }
 
-pub fn in_files(files: [Reached]) -> List<Problem> {
+pub fn in_files(settings: Settings, files: [Reached]) -> List<Problem> {
   var found = List<Problem>()
   for file in files {
-    for passage in file.passages {
-      if not passage.is_unclear { continue }
+    passage_lines = file.passages.filter_map(it => if it.is_unclear { it.line } else { none })
+    for line in passage_lines + printed_comments(settings, file) {
       if found.size == walk.max_references { return found }
-      found.push(Problem { kind: :unclear, file: file.path, line: passage.line })
+      found.push(Problem { kind: :unclear, file: file.path, line })
     }
   }
 
   found
+}
+
+// The lines on which a file defines an environment called comment, while that's private. It's
+// private unless the authors say otherwise, so they may not know that their own would be cut.
+fn printed_comments(settings: Settings, file: Reached) -> List<Size> {
+  if file.format is not :tex or not settings.private_environments.has("comment") { return [] }
+  text = file.text else return []
+  references.uses_of(text, settings, ["newtheorem", "newenvironment"]).filter_map(use => {
+    defined = references.path_at(text, try references.first_braces(text, use.name))
+    if defined == "comment" { use.line } else { none }
+  })
 }

@@ -4,7 +4,6 @@ import ./naming
 import ./paper_settings { Command, Settings }
 import ./paths
 import ./references
-import ./tex { Span }
 import ./walk { Problem, Reached, Sources }
 
 const importers: List<Text> = [
@@ -24,7 +23,7 @@ pub fn in_files(settings: Settings, sources: Sources, files: [Reached]) -> Found
     if file.format is not :tex { continue }
     text = file.text else continue
     for use in references.uses_of(text, settings, watched) {
-      written = references.path_at(text, first_braces(text, use.name) else continue)
+      written = references.path_at(text, references.first_braces(text, use.name) else continue)
       is_test = testers.any(name => name.bytes == text[use.name.start..use.name.end])
       if is_test and listing.look_up(settings, input, file.path, written) is not :file(_) {
         absent_names.extend(names_at_risk(listing, input, written))
@@ -35,16 +34,6 @@ pub fn in_files(settings: Settings, sources: Sources, files: [Reached]) -> Found
   }
 
   Found { unreadable, absent_names: absent_names.keys() }
-}
-
-// What's in the first braces after a command's name, star and options. If they're never closed,
-// that's just the opening brace.
-fn first_braces(text: [u8], name: Span) -> Span? {
-  var at = text.skip(name.end, references.blanks)
-  if text.get(at) == '*' { at = text.skip(at + 1, references.blanks) }
-  at = text.skip(tex.after_options(text, at), references.blanks)
-  if text.get(at) != '{' { return none }
-  references.group_at(text, at) else Span { start: at, end: at + 1 }
 }
 
 // The names that a test would find in the flat folder, and that a gathered file might be given.
