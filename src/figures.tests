@@ -141,7 +141,10 @@ fn Paper.outcome(self, command: Str, written: Written) -> Text {
     settings.commands = settings.commands.map(usual => Command { ..usual, folders: ["library"] })
   }
 
-  match gather.gather(settings, @sources("\\{command}\{{written.route}x{written.extension}}")) {
+  match gather.gather(
+    settings,
+    @sources("\\{command}\{{written.route}x{written.extension}}"),
+  ).verdict {
     :blocked(problems) => problems.map(problem => problem.kind.name).join(" ")
     :ready(flat) =>
       flat.files.filter(file => file.name.starts_with("x")).map(file => file.source).join(" ")

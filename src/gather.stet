@@ -7,6 +7,7 @@ import ./graphics_path
 import ./lookup { Listing }
 import ./naming
 import ./paper_settings { Settings }
+import ./passages { Passage }
 import ./paths
 import ./references
 import ./unclear
@@ -19,10 +20,15 @@ pub data FlatFile { name: Text, source: Text, text: List<u8>? }
 // The main file is first. `left_alone` has the paths that the journal's TeX is expected to supply.
 pub data Flat { files: List<FlatFile>, left_alone: List<Text> }
 
-pub type Gathered = ready(Flat) | blocked(List<Problem>)
+pub type Verdict = ready(Flat) | blocked(List<Problem>)
+
+pub data FilePassages { path: Text, passages: List<Passage> }
+
+// `private` is in the order that the files are reached.
+pub data Gathered { verdict: Verdict, private: List<FilePassages> = [] }
 
 pub fn gather(settings: Settings, sources: Sources) -> Gathered {
-  claim if result is :ready(flat) {
+  claim if result.verdict is :ready(flat) {
     sources.has(settings.main)
       and survey(settings, sources) returns found
       and found.unreadable.is_empty()
@@ -31,7 +37,7 @@ pub fn gather(settings: Settings, sources: Sources) -> Gathered {
   }
 
   // No file in UTF-16 is taken for TeX or a bibliography.
-  claim if result is :ready(flat) {
+  claim if result.verdict is :ready(flat) {
     every file in flat.files {
       file.text is none
         or (sources.get(file.source) is some(:text(original)) and not walk.has_utf16_mark(original))
@@ -39,8 +45,8 @@ pub fn gather(settings: Settings, sources: Sources) -> Gathered {
   }
 
   // A paper is blocked only for a cause, and some problem is always reported.
-  claim if result is :blocked(problems) { not problems.is_empty() }
-  claim if result is :blocked(_)
+  claim if result.verdict is :blocked(problems) { not problems.is_empty() }
+  claim if result.verdict is :blocked(_)
       and sources.get(settings.main) is some(:text(original))
       and not walk.has_utf16_mark(original) {
     if survey(settings, sources) returns found {
@@ -57,20 +63,34 @@ pub fn gather(settings: Settings, sources: Sources) -> Gathered {
     }
   }
 
-  main = sources.get(settings.main)
-    else return :blocked([Problem { kind: :missing, file: settings.main }])
-  if not main.can_be_read() {
-    return :blocked([Problem { kind: :not_text, file: settings.main }])
+  main = sources.get(settings.main) else return Gathered { verdict: refusal(settings, :missing) }
+  original = main.readable_text() else return Gathered { verdict: refusal(settings, :not_text) }
+
+  found = survey(settings, sources) catch references.TooMany(_) {
+    // The walk was given up, so only the main file is known to be part of the paper.
+    in_main = passages.find(settings, settings.main, original)
+    return Gathered {
+      verdict: refusal(settings, :too_many_references),
+      private: [FilePassages { path: settings.main, passages: in_main }],
+    }
   }
 
-  too_many = Problem { kind: :too_many_references, file: settings.main }
-  Survey { files, unreadable, absent_names, has_too_many_lists } = survey(
-    settings, sources,
-  ) catch references.TooMany(_) {
-    return :blocked([too_many])
+  verdict = judge(settings, found)
+  var private = List<FilePassages>()
+  for file in take found.files {
+    private.push(FilePassages { path: file.path, passages: take file.passages })
   }
 
-  if has_too_many_lists { return :blocked([too_many]) }
+  Gathered { verdict, private }
+}
+
+fn refusal(settings: Settings, kind: walk.ProblemKind) -> Verdict {
+  :blocked([Problem { kind, file: settings.main }])
+}
+
+fn judge(settings: Settings, found: Survey) -> Verdict {
+  Survey { files, unreadable, absent_names, has_too_many_lists } = found
+  if has_too_many_lists { return refusal(settings, :too_many_references) }
   problems = unreadable + unclear.in_files(settings, files) + walk.problems(settings, files)
   if not problems.is_empty() { return :blocked(in_reading_order(files, problems)) }
 

@@ -2,18 +2,18 @@ import ./helpers { sources_of, with_notes }
 
 // Each flat file's name and text, or else the path that it's copied from.
 fn flattened(files: [(Str, Str)], settings: Settings = Settings {}) -> List<(Text, Text)> {
-  :ready(flat) = gather(settings, sources_of(files)) else panic("the paper is blocked")
+  :ready(flat) = gather(settings, sources_of(files)).verdict else panic("the paper is blocked")
   flat.files.map(file => (file.name, file.text?.utf8_lossy() else "copy of {file.source}"))
 }
 
 fn blocked_by(files: [(Str, Str)]) -> List<walk.ProblemKind> {
-  :blocked(problems) = gather(Settings {}, sources_of(files)) else return []
+  :blocked(problems) = gather(Settings {}, sources_of(files)).verdict else return []
   problems.map(problem => problem.kind)
 }
 
 // Each problem's kind, file, line and path.
 fn reported(files: [(Str, Str)], settings: Settings = Settings {}) -> List<Text> {
-  :blocked(problems) = gather(settings, sources_of(files)) else return []
+  :blocked(problems) = gather(settings, sources_of(files)).verdict else return []
   problems.map(it => "{it.kind.name} {it.file}:{it.line else 0} {it.written else ""}")
 }
 
@@ -61,7 +61,8 @@ test "a file of ours doesn't take the place of one that the journal supplies" {
 
 test "what's left to the journal is listed once" {
   sources = sources_of([("main.tex", `\documentclass{amsart}\usepackage{tikz,tikz}`)])
-  expect gather(Settings {}, sources) is :ready(flat) and flat.left_alone == ["amsart", "tikz"]
+  expect gather(Settings {}, sources).verdict is :ready(flat)
+    and flat.left_alone == ["amsart", "tikz"]
 }
 
 test "a missing file, a circle or too many references blocks the paper" {
@@ -250,11 +251,11 @@ test "a figure that's drawn in TeX loses its comments, and brings the files that
 test "a file in UTF-16 isn't read as TeX, but can be printed" {
   var sources = sources_of([("main.tex", `\input{a}`)])
   sources["a.tex"] = :text([0xff, 0xfe, '%', 0, 'a', 0, '\n', 0])
-  expect gather(Settings {}, sources)
+  expect gather(Settings {}, sources).verdict
     == :blocked([Problem { kind: :not_text, file: "main.tex", line: 1, written: "a" }])
 
   sources["main.tex"] = :text(copy `\lstinputlisting{a.tex}`.bytes)
-  expect gather(Settings {}, sources) is :ready(flat)
+  expect gather(Settings {}, sources).verdict is :ready(flat)
     and flat.files[1] == FlatFile { name: "a.tex", source: "a.tex", text: none }
 }
 
@@ -277,7 +278,7 @@ test "just a byte-order mark of UTF-16 blocks a file, wherever it's read as text
 
   var sources = sources_of([("main.tex", main)])
   sources[path] = :text(start)
-  match gather(Settings {}, sources) {
+  match gather(Settings {}, sources).verdict {
     :blocked(problems) => expect is_blocked and problems.map(problem => problem.kind) == [:not_text]
     :ready(_) => expect not is_blocked
   }
@@ -404,6 +405,18 @@ test "such a definition doesn't count in a passage, or in a file that isn't gath
   expect reported([("main.tex", main), ("a.bib", text), ("b", text), ("c.tex", text)]).is_empty()
 }
 
+test "passages are listed even if there are too many lists or references" {
+  (text, expected): (Text, List<Text>) = each(
+    (List.filled_by(101, i => "\\graphicspath\{\{f{i}}}").join(""), ["main.tex", "a.tex"]),
+    (`\usepackage{b}`.repeat(20_000), ["main.tex"]),
+  )
+
+  files = [("main.tex", `\input{a}\todo{b}`), ("a.tex", "\\todo\{c}{text}"[..])]
+  gathered = gather(with_notes, sources_of(files))
+  expect gathered.verdict == refusal(with_notes, :too_many_references)
+  expect gathered.private.flat_map(file => file.passages.map(_ => file.path)) == expected
+}
+
 test "a text of unclear passages has a bounded report" {
   expect blocked_by([("main.tex", `{\iffalse{\fi`.repeat(30_000))]).size == walk.max_references
 }
@@ -467,7 +480,7 @@ fn expect_model(as_written: [Mention], absent: Place?) {
   mentions = as_written.map(mention => mention.as_found(absent))
   reachable = beyond(mentions, 0).union(Set.of([0])).keys()
   is_blocked = reachable.any(place => absent == place or beyond(mentions, place).has(place))
-  :ready(flat) = gather(Settings {}, paper_with(as_written, absent)) else {
+  :ready(flat) = gather(Settings {}, paper_with(as_written, absent)).verdict else {
     expect is_blocked
     return
   }

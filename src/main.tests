@@ -369,6 +369,72 @@ test "cutting passages changes no original, and no earlier submission" with scen
 const with_notes =
   `{"settings":{"private_commands":[{"name":"todo"},{"name":"says","arguments":2}]}}`
 
+// Each passage's file, kind and lines.
+fn passages_in(preview: Reply) -> List<Text> {
+  List.filled_by(preview.int_at("passages.size"), i => {
+    place = "{preview.text_at("passages.{i}.file")} {preview.text_at("passages.{i}.kind")}"
+    "{place} {preview.int_at("passages.{i}.line")}-{preview.int_at("passages.{i}.last_line")}"
+  })
+}
+
+test "a preview lists the passages that would go" with scenarios {
+  cases: List<(List<Text>, List<Text>)> = [
+    (["a"], []),
+    (
+      [
+        `a \iffalse old \input{gone} % \fi`,
+        `\ifx\p\q $p \iff q$ \else \input{old} \fi`,
+        `\else b\fi`,
+      ],
+      ["main.tex skipped 1-3"],
+    ),
+    (
+      [`\input{n}`, `\end{document} mine`, `\includegraphics{gone}`],
+      ["main.tex ending 2-3", "n.tex ending 2-3"],
+    ),
+    (
+      [
+        `\newcommand\todo[1]{\marginpar{#1}}`,
+        `$\alpha\todo{a {b} \}}x$ \says{Ann}{one`,
+        `two} y`,
+        `  \todo[inline]{\input{gone}}`,
+        "z",
+      ],
+      ["main.tex note 2-2", "main.tex note 2-3", "main.tex note 4-4"],
+    ),
+    ([`\begin{comment}`, `\todo{a}\begin{verbatim} }`, `\end{comment}`], ["main.tex note 1-3"]),
+  ]
+
+  with_server(() => {
+    ann = sign_up("ann")
+    paper = new_paper(ann)
+    expect ann.patch(paper, with_notes).status() == 200
+    other = [`\ifdefined\N\endinput\fi`, `\def\N{1}\endinput\relax`, "mine\n"].join("\n")
+    expect upload(ann, paper, "n.tex", other).status() == 201
+    for (lines, expected) in cases {
+      _ = upload(ann, paper, "main.tex", lines.join("\n") + "\n")
+      preview = ann.get("{paper}/preview")
+      expect preview.json_at("ready") == "true" and passages_in(preview) == expected
+    }
+  })
+}
+
+test "a blocked paper's preview lists its clear passages too" with scenarios {
+  with_server(() => {
+    ann = sign_up("ann")
+    paper = new_paper(ann)
+    expect ann.patch(paper, with_notes).status() == 200
+    expect passages_in(ann.get("{paper}/preview")).is_empty()
+
+    main = `\input{z/a}\input{gone}\says{a} b` + "\n" + `\todo{c}`
+    expect upload(ann, paper, "main.tex", main).status() == 201
+    expect upload(ann, paper, "z/a.tex", `\iffalse a\fi`).status() == 201
+    preview = ann.get("{paper}/preview")
+    expect preview.int_at("problems.size") == 2
+    expect passages_in(preview) == ["main.tex note 2-2", "z/a.tex skipped 1-1"]
+  })
+}
+
 test "it blocks freezing if it isn't clear what's private" with scenarios {
   with_server(() => {
     ann = sign_up("ann")
@@ -596,9 +662,9 @@ test "after any steps, the originals are as uploaded and each submission is as f
   })
 }
 
-// The comments differ in their words, their lengths and the files that they name. The scene is
-// small because each of its words is then tried in every input of every route.
-test "an editor can't tell what the comments say" with scenarios {
+// The comments and passages differ in their words, their lengths and the files that they name. The
+// scene is small because each of its words is then tried in every input of every route.
+test "an editor can't tell what the comments and passages say" with scenarios {
   set_time_limit(5m)
   two_worlds.run(with_server, worlds => {
     (ann, ed) = (sign_up("ann"), sign_up("ed"))
@@ -621,7 +687,9 @@ test "an editor can't tell what the comments say" with scenarios {
 
 fn upload_with_comment(by: TestClient, paper: Str, comment: Str) -> Reply {
   expect upload(by, paper, "a.bib", "%{comment}").status() == 201
-  upload(by, paper, "main.tex", "\\bibliography\{a}%{comment}")
+  passages =
+    "\\iffalse {comment}\\fi\\begin\{comment}{comment}\\end\{comment}\\end\{document}{comment}"
+  upload(by, paper, "main.tex", "\\bibliography\{a}%{comment}\n{passages}")
 }
 
 // A customer is one paper, with a person in each role and a spare coauthor to remove.

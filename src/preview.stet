@@ -4,7 +4,8 @@ import json { Json }
 import server/http { Request, SignedIn }
 import server/verbs { Verbs }
 import ./access { Viewer }
-import ./gather { FlatFile }
+import ./gather { FilePassages, FlatFile }
+import ./passages { Passage }
 import ./state { database, State, StoredFile }
 import ./walk { Problem, Sources }
 
@@ -26,7 +27,8 @@ pub type Ready {
   left_alone: List<Text>,
 }
 
-pub type Prepared = ready(Ready) | blocked(List<Problem>)
+pub type Verdict = ready(Ready) | blocked(List<Problem>)
+pub data Prepared { verdict: Verdict, private: List<FilePassages> }
 
 pub fn prepare(state: State, viewer: Viewer) -> Prepared {
   claim before gather.gather(settings, sources) {
@@ -39,7 +41,8 @@ pub fn prepare(state: State, viewer: Viewer) -> Prepared {
 
   originals = Map.of_pairs(access.sources(state, viewer))
   sources = read_sources(state, viewer, originals)
-  match gather.gather(access.paper(state, viewer).settings, sources) {
+  gathered = gather.gather(access.paper(state, viewer).settings, sources)
+  verdict: Verdict = match gathered.verdict {
     :blocked(problems) => :blocked(problems)
     :ready(flat) => :ready(Ready {
       paper: viewer.paper(),
@@ -48,6 +51,8 @@ pub fn prepare(state: State, viewer: Viewer) -> Prepared {
       left_alone: flat.left_alone,
     })
   }
+
+  Prepared { verdict, private: take gathered.private }
 }
 
 // `sources` has each of the paper's files as it's stored, and no others.
@@ -71,9 +76,9 @@ spec fn is_prepared_from(
   gathered: gather.Gathered,
   prepared: Prepared,
 ) -> Bool {
-  match gathered {
-    :blocked(problems) => prepared is :blocked(reported) and reported == problems
-    :ready(flat) => prepared is :ready(ready)
+  prepared.private == gathered.private and match gathered.verdict {
+    :blocked(problems) => prepared.verdict is :blocked(reported) and reported == problems
+    :ready(flat) => prepared.verdict is :ready(ready)
       and ready.paper == viewer.paper()
       and ready.revision == state.revision(viewer.paper())
       and ready.files.size == flat.files.size
@@ -147,28 +152,50 @@ pub fn problem_responses(problems: [Problem]) -> List<ProblemResponse> {
   })
 }
 
+data PassageResponse is Json { file: Text, kind: passages.Kind, line: Int, last_line: Int }
+
+// An unclear passage is among the problems instead.
+fn passage_responses(private: [FilePassages]) -> List<PassageResponse> {
+  var listed = List<PassageResponse>()
+  for file in private {
+    for passage in file.passages {
+      Passage { kind, line, last_line, is_unclear, .. } = passage
+      if not is_unclear {
+        listed.push(PassageResponse { file: file.path, kind, line, last_line })
+      }
+    }
+  }
+
+  listed
+}
+
 data PreviewResponse is Json {
   revision: Int,
   ready: Bool,
   files: List<FileResponse> = [],
   left_alone: List<Text> = [],
   problems: List<ProblemResponse> = [],
+  passages: List<PassageResponse>,
 }
 
 fn show(caller: SignedIn<Text>, request: Request, paper: Str) -> PreviewResponse {
   database.read(request, state => {
     revision = state.revision(paper)
-    match prepare(state, access.viewer_for(state, caller, paper)) {
+    prepared = prepare(state, access.viewer_for(state, caller, paper))
+    listed = passage_responses(prepared.private)
+    match prepared.verdict {
       :blocked(problems) => PreviewResponse {
         revision,
         ready: false,
         problems: problem_responses(problems),
+        passages: listed,
       }
       :ready(ready) => PreviewResponse {
         revision,
         ready: true,
         files: ready.files.map(file => file_response(file.name, file.stored, file.source)),
         left_alone: ready.left_alone,
+        passages: listed,
       }
     }
   })

@@ -39,10 +39,10 @@ data BlockedResponse is Json { error: Text, message: Text, problems: List<Proble
 
 fn freeze(caller: SignedIn<Text>, request: Request, paper: Str, previewed: Previewed) -> Response {
   // Gathering can take seconds, so it's done before the change, which other writers wait for.
-  (revision, prepared) = database.read(request, state => {
+  (revision, verdict) = database.read(request, state => {
     viewer = access.viewer_for(state, caller, paper)
     viewer.permit(:freeze)
-    (state.revision(paper), preview.prepare(state, viewer))
+    (state.revision(paper), preview.prepare(state, viewer).verdict)
   })
 
   database.write(request, caller, (state, tx) => {
@@ -55,7 +55,7 @@ fn freeze(caller: SignedIn<Text>, request: Request, paper: Str, previewed: Previ
       )
     }
 
-    match prepared {
+    match verdict {
       :ready(ready) => Created(save(edit state, viewer, ready, tx.now)).respond()
       :blocked(problems) => refusal(problems)
     }

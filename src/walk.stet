@@ -19,10 +19,9 @@ pub type Content = text(List<u8>) | figure
 pub type Sources = Map<Text, Content>
 
 // In UTF-16, a percent sign's or a backslash's byte may be half of any character.
-pub fn Content.can_be_read(self) -> Bool {
-  self is :text(bytes)
-    and not bytes.starts_with([0xff, 0xfe])
-    and not bytes.starts_with([0xfe, 0xff])
+pub fn Content.readable_text(self) -> [u8]? {
+  :text(bytes) = self else return none
+  if bytes.starts_with([0xff, 0xfe]) or bytes.starts_with([0xfe, 0xff]) { none } else { bytes }
 }
 
 pub data Link { at: Reference, written: Text, outcome: Outcome }
@@ -177,8 +176,7 @@ fn read(
     and if succeeds { result.links.size <= most_in(content) } else { room < most_in(content) }
 
   unread = Reached { path, format, text: none, links: [] }
-  :text(original) = sources[path] else return unread
-  if not sources[path].can_be_read() { return unread }
+  original = sources[path].readable_text() else return unread
   match format {
     :raw => unread
     :bibtex => Reached { path, format, text: bibtex.strip_comments(original), links: [] }

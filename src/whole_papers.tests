@@ -227,7 +227,7 @@ fn Paper.original(self, path: Str) -> Text {
   @text(path, ` secret \input{x} ]`, (_, written) => written)
 }
 
-fn Paper.gather(self) -> gather.Gathered {
+fn Paper.gather(self) -> gather.Verdict {
   var settings = Settings { main: @main() }, sources = Sources()
   if @setup.has_library {
     settings.commands =
@@ -239,7 +239,7 @@ fn Paper.gather(self) -> gather.Gathered {
     sources[path] = if is_figure(path) { :figure } else { :text(@original(path).into_bytes()) }
   }
 
-  gather.gather(settings, sources)
+  gather.gather(settings, sources).verdict
 }
 
 fn expect_submission(paper: Paper, flat: Flat) {
