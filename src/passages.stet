@@ -33,7 +33,7 @@ pub fn find(settings: Settings, path: Str, text: [u8]) -> List<Passage> {
       continue
     }
 
-    name = name_at(text, at)
+    name = name_at(endings.read(), at)
     if named != at {
       if opened_by(settings, arguments, endings.read(), name, depth > 0) is some(passage) {
         found.push(with_blanks(text, found.last()?.span.end else 0, passage))

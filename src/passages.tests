@@ -141,6 +141,10 @@ test "a passage on the line of an endinput has to end there" {
   expect listed("\\endinput\\iffalse a\n\\fi") == ["unclear 1", "ending 1-2"]
 }
 
+test "the line of an endinput may end in a backslash" {
+  expect left_of("\\endinput\\\na") == "\\endinput\\\n"
+}
+
 test "a note goes with its star, its options and its arguments, and no more" {
   note = each(
     `\todo{}`,
@@ -263,4 +267,35 @@ test "no text is read ahead over and over" {
   )
 
   expect listed(piece.repeat(200_000) + `\else`).size == count
+}
+
+const pieces: List<Text> = concat([
+  `\iffalse,\ifx,\else,\fi,\let,\csname,\endcsname,\def,\endinput,\todo,\says,\begin,\end,\verb,`,
+  `{document},{comment},{filecontents},{lstlisting},{alltt},\,{,},[,],*,%,#,`,
+  " ,\n,\r",
+])
+  .utf8_lossy()
+  .split(',')
+  .map(piece => copy piece)
+
+type Piece = Int where 0 <= it < 30
+
+test "in any text, lines keep their numbers, and those outside passages are unchanged" (
+  chosen: List<Piece>,
+) {
+  text = chosen.map(piece => pieces[piece]).join("")
+  found = find(with_notes, "main.tex", text)
+  (before, after) = (lines_of(text), lines_of(left_of(text)))
+  ending = found.first_where(passage => passage.kind is :ending)
+  expect after.size
+    == if ending is some(last) { min(last.line + 1, before.size) } else { before.size }
+  for at, line in after {
+    is_touched = found.any(passage => passage.line <= at + 1 <= passage.last_line)
+    expect is_touched or line == before[at]
+  }
+}
+
+// The last is whatever follows the last line end, even if that's nothing.
+fn lines_of(text: Str) -> List<Text> {
+  text.replace("\r\n", "\n").replace("\r", "\n").split('\n').map(line => copy line)
 }

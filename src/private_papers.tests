@@ -1,0 +1,130 @@
+// Gathers generated papers that have private passages. Each is built from parts that are known to
+// be printed or private, so the model never scans any text, and it shares no code with the program.
+import ./gather
+import ./helpers { sources_of, with_notes }
+
+table LineEnd | text: Str {
+  unix        | "\n"
+  windows     | "\r\n"
+  old_mac     | "\r"
+}
+
+// A | stands for a line end, here and below.
+table Printed | original: Str                              | submitted: Str {
+  word        | "a"                                        | "a"
+  space       | " "                                        | " "
+  new_line    | "|"                                        | "|"
+  comment     | `% secret \iffalse \todo{ \fi|`            | "%|"
+  escaped     | `\%\{\\iffalse\\todo{a}`                   | `\%\{\\iffalse\\todo{a}`
+  reference   | `\input{a/kept}`                           | `\input{kept.tex}`
+  conditional | `\ifx\a\b\endinput\else\end{document}\fi.` | `\ifx\a\b\endinput\else\end{document}\fi.`
+  macro       | `\def\a{\end{document}}`                   | `\def\a{\end{document}}`
+  assigned    | `\let\a=|\iffalse.`                        | `\let\a=|\iffalse.`
+  defined     | `\newcommand\todo[1]{a}`                   | `\newcommand\todo[1]{a}`
+  code        | `\verb+\todo{%+`                           | `\verb+\todo{%+`
+  listing     | `\begin{verbatim}|\begin{comment}{%a|\end{verbatim}` | `\begin{verbatim}|\begin{comment}{%a|\end{verbatim}`
+  typed       | `\begin{alltt}\todo{a}%\endinput|\end{alltt}` | `\begin{alltt}\todo{a}%\endinput|\end{alltt}`
+}
+
+// Any of these can be inside any passage.
+table Secret  | text: Str {
+  word        | " secret"
+  new_line    | "|"
+  broken_line | `\|`
+  comment     | `% \fi } ] \end{comment}|`
+  escaped     | `\} \] \% \\fi \\end{comment}`
+  group       | `{secret]}`
+  file        | `\input{secret}`
+  dead        | `\includegraphics{gone}\import{a}{b}\graphicspath{\a}\newtheorem{comment}{a}`
+  conditional | `\iffalse\ifx\else\fi\fi\iff\ifthenelse`
+  note        | `\todo{secret}\says{secret}`
+  ending      | `\endinput\end{document}`
+  code        | `\verb+`
+  listing     | `\begin{verbatim}`
+  typed       | `\begin{alltt}`
+  wrapper     | `\VerbatimEnvironment`
+}
+
+table Form    | opening: Str         | closing: Str    | kind: Str {
+  to_fi       | `\iffalse`           | `\fi`           | "skipped"
+  to_else     | `\iffalse`           | `\else`         | "skipped"
+  command     | `\todo{`             | "}"             | "note"
+  in_options  | `\todo* [`           | `]|{secret}`    | "note"
+  two_parts   | `\says{secret} %a|{` | "}"             | "note"
+  environment | `\begin{comment}`    | `\end{comment}` | "note"
+}
+
+table Place | before: Str | after: Str {
+  in_text   | "a "        | " b"
+  first     | "| "        | " b"
+  last      | "a"         | " |"
+  in_braces | `{\bf`      | "}"
+  alone     | "| \t"      | " |"
+}
+
+table Ending | original: Str            | submitted: Str {
+  document   | `\end{document} secret|` | `\end{document}|`
+  input      | `\endinput a % secret|`  | `\endinput a %|`
+}
+
+type Part = printed(Printed) | private(Form, Place, List<Secret>)
+
+// `passages` has each one's kind and lines.
+type Paper { original: Text = "", submitted: Text = "", passages: List<Text> = [] }
+
+fn Paper.add(edit self, original: Str, submitted: Str) {
+  @original.add(original)
+  @submitted.add(submitted)
+}
+
+fn Paper.add_passage(edit self, kind: Str, original: Str, submitted: Str) {
+  line = @original.count("|") + 1
+  @passages.push("{kind} {line}-{line + original.count("|")}")
+  @add(original, submitted)
+}
+
+fn Paper.add_private(edit self, form: Form, place: Place, secrets: [Secret]) {
+  passage = form.opening + secrets.map(secret => secret.text).join("") + form.closing
+  line_ends = "%|".repeat(passage.count("|"))
+  is_alone = form.kind == "note" and place is :alone
+  left = if form.kind == "skipped" {
+    form.opening + line_ends + form.closing
+  } else {
+    line_ends + if is_alone { "%" } else { `{}` }
+  }
+
+  @add(place.before, if is_alone { "|" } else { place.before })
+  @add_passage(form.kind, passage, left)
+  @add(place.after, if is_alone { "|" } else { place.after })
+  if form is :to_else { @add(`\fi.`, `\fi.`) }
+}
+
+test "any paper loses all that its passages say, and nothing else" (
+  parts: List<Part>,
+  ending: (Ending, List<Secret>)?,
+  line_end: LineEnd,
+) {
+  var paper = Paper {}
+  for part in parts {
+    match part {
+      :printed(text) => paper.add(text.original, text.submitted)
+      :private(form, place, secrets) => paper.add_private(form, place, secrets)
+    }
+  }
+
+  if ending is some((how, secrets)) {
+    scraps = secrets.map(secret => secret.text).join("")
+    paper.add_passage("ending", "{how.original}{scraps} secret", how.submitted)
+    paper.add("|", "")
+  }
+
+  main = paper.original.replace("|", line_end.text)
+  sources = sources_of([("main.tex", main), ("a/kept.tex", ""), ("secret.tex", "")])
+  gathered = gather.gather(with_notes, sources)
+  :ready(flat) = gathered.verdict else panic("a sound paper is blocked")
+  expect flat.files[0].text?.utf8_lossy() == paper.submitted.replace("|", line_end.text)
+  expect flat.files[1..].map(file => file.name).join(" ")
+    == if parts.has(:printed(:reference)) { "kept.tex" } else { "" }
+  expect gathered.private[0].passages.map(it => "{it.kind.name} {it.line}-{it.last_line}")
+    == paper.passages
+}
