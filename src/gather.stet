@@ -33,7 +33,16 @@ pub fn gather(settings: Settings, sources: Sources) -> Gathered {
       and survey(settings, sources) returns found
       and found.unreadable.is_empty()
       and not found.has_too_many_lists
+      and unclear.is_all_clear(settings, found.files)
       and is_submission_of(settings, sources, found.files, flat.files)
+  }
+
+  // The passages that are listed are those that were cut, even if the paper is blocked.
+  claim if sources.get(settings.main)?.readable_text() is not none
+      and survey(settings, sources) returns found {
+    result.private.size == found.files.size and every at, file in found.files {
+      result.private[at].path == file.path and result.private[at].passages == file.passages
+    }
   }
 
   // No file in UTF-16 is taken for TeX or a bibliography.
@@ -52,6 +61,7 @@ pub fn gather(settings: Settings, sources: Sources) -> Gathered {
     if survey(settings, sources) returns found {
       not found.unreadable.is_empty()
         or found.has_too_many_lists
+        or not unclear.is_all_clear(settings, found.files)
         or not walk.is_complete(settings, found.files)
         or first_misread(
           settings,
@@ -89,6 +99,11 @@ fn refusal(settings: Settings, kind: walk.ProblemKind) -> Verdict {
 }
 
 fn judge(settings: Settings, found: Survey) -> Verdict {
+  proved require walk.has_no_repeats(found.files)
+  proved require every file in found.files {
+    walk.are_links_in(settings, file.text else [], file.links)
+  }
+
   Survey { files, unreadable, absent_names, has_too_many_lists } = found
   if has_too_many_lists { return refusal(settings, :too_many_references) }
   problems = unreadable + unclear.in_files(settings, files) + walk.problems(settings, files)

@@ -7,8 +7,8 @@ import ./paper_settings { Settings }
 import ./paths
 import ./walk { Link, Reached, Sources }
 
-// `flat` has just the files that the main file leads to, without their comments. Nothing that they
-// need is missing, and they have no circle.
+// `flat` has just the files that the main file leads to, without their passages and comments.
+// Nothing that they need is missing, and they have no circle.
 pub spec fn is_submission_of(
   settings: Settings,
   sources: Sources,

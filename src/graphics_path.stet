@@ -33,16 +33,17 @@ pub fn of_paper(settings: Settings, sources: Sources) -> Declared {
 
   commands = settings.commands.filter(command => not command.is_graphics())
   sorted_paths = sources.keys().sorted()
-  var lists = Set<List<Text>>(), unreadable = List<Problem>()
-  var whole_lists = Set<Text>()  // These also have the folders that lead nowhere.
+
+  // A list's key also has the folders that lead nowhere.
+  var lists = Map<Text, List<Text>>(), unreadable = List<Problem>()
   for file in walk.reach(Settings { ..settings, commands }, sources) {
     if file.format is not :tex { continue }
     text = file.text else continue
     for use in references.uses_of(text, settings, ["graphicspath"]) {
       list = list_after(text, use.name) else continue
-      var folders = Set<Text>(), whole = ""
+      var folders = Set<Text>(), key = ""
       for_each_folder(text, list, written => {
-        whole.add("\{{plain_spelling(written)}}")
+        key.add("\{{plain_spelling(written)}}")
         if written.find_in(expanded) is none {
           folder = paths.resolve(paths.folder_of(settings.main), written) else return
           if has_folder(sorted_paths, folder) { folders.add(folder) }
@@ -51,13 +52,12 @@ pub fn of_paper(settings: Settings, sources: Sources) -> Declared {
         }
       })
 
-      if not whole_lists.add(whole) { continue }
-      if whole_lists.size > max_lists { return Declared { has_too_many: true } }
-      lists.add(folders.keys())
+      lists[key] = folders.keys()
+      if lists.size > max_lists { return Declared { has_too_many: true } }
     }
   }
 
-  Declared { lists: lists.keys(), unreadable }
+  Declared { lists: Set.of(lists.values()).keys(), unreadable }
 }
 
 // Returns the list that follows the command's name, or none if the command is only being mentioned.

@@ -2,6 +2,7 @@
 // stripped, since text that looks verbatim inside a passage isn't.
 import json { Json }
 import ./paper_settings { Settings }
+import ./passages_spec { are_in_order }
 import ./tex { Span }
 
 pub type Kind = skipped | ending | note
@@ -21,11 +22,16 @@ const spaces = ascii_set(" \t")
 
 // Returns the passages of the TeX file at `path`, in the order of its text.
 pub fn find(settings: Settings, path: Str, text: [u8]) -> List<Passage> {
+  claim are_in_order(result, text.size)
+
   if is_package(path) { return [] }
   arguments = Map.of(settings.private_commands, it => (copy it.name.bytes, Int(it.arguments)))
   var scanner = tex.Scanner(text, settings.verbatim), found = List<Passage>()
   var endings = Endings { text }, depth = 0, named: Size? = none
   while scanner.seek() is some(at) and at < endings.read().size {
+    invariant scanner.text == text and endings.text == text
+    invariant are_in_order(found, min(scanner.at, endings.read().size))
+
     if endings.leave_embedded(at) is some(outer_depth) { depth = outer_depth }
     if text[at] != '\\' {
       depth = if text[at] == '{' { depth + 1 } else { max(depth - 1, 0) }
@@ -35,8 +41,9 @@ pub fn find(settings: Settings, path: Str, text: [u8]) -> List<Passage> {
 
     name = name_at(endings.read(), at)
     if named != at {
-      if opened_by(settings, arguments, endings.read(), name, depth > 0) is some(passage) {
-        found.push(with_blanks(text, found.last()?.span.end else 0, passage))
+      if opened_by(settings, arguments, endings.read(), name, depth > 0) is some(opened) {
+        passage = with_blanks(endings.read(), found.last()?.span.end else 0, opened)
+        found.push(passage)
         scanner.skip_to(passage.span.end)
         continue
       }
@@ -44,7 +51,7 @@ pub fn find(settings: Settings, path: Str, text: [u8]) -> List<Passage> {
       if settings.cut_unprinted { endings.obey(name, depth) }
     }
 
-    // No text is read ahead twice.
+    // A command that was in the last lookahead starts no other, so no text is read over and over.
     if named is none or named is some(last) and last < at { named = named_by(text, name) }
     _ = scanner.next()
   }
@@ -63,6 +70,9 @@ fn name_at(text: [u8], backslash: Size) -> Span {
 }
 
 fn number_lines(text: [u8], edit passages: List<Passage>) {
+  claim passages.size == (old passages).size
+  claim every at, passage in passages { passage.span == (old passages)[at].span }
+
   var line = 1, counted = 0
   for edit passage in passages {
     passage.line = line + tex.count_line_ends(text[counted..passage.span.start])
@@ -106,6 +116,8 @@ fn after_optional(text: [u8], from: Size, byte: u8) -> Size {
 
 // Passes over blanks, comments and line ends, but not an empty line, which TeX takes for \par.
 fn after_space(text: [u8], from: Size) -> Size {
+  claim from <= result
+
   var at = text.skip(from, spaces)
   while text.get(at) is some('%' | '\r' | '\n') {
     next = text.skip(tex.next_line(text, at), spaces)
@@ -127,6 +139,11 @@ fn opened_by(
   name: Span,
   is_in_braces: Bool,
 ) -> Passage? {
+  require 0 < name.start and name.end <= text.size
+  claim if result is some(passage) {
+    name.start - 1 <= passage.span.start and name.end <= passage.span.end <= text.size
+  }
+
   var reader = Reader { text, at: name.end }
   word = text[name.start..name.end]
   is_skipped = word == "iffalse" and settings.cut_unprinted
@@ -155,6 +172,9 @@ fn opened_by(
 // Widens a note to its whole lines, if it has only blanks beside it. Earlier passages end by
 // `from`.
 fn with_blanks(text: [u8], from: Size, passage: Passage) -> Passage {
+  proved require from <= passage.span.start and passage.span.end <= text.size
+  claim from <= result.span.start and passage.span.end <= result.span.end <= text.size
+
   if passage.kind is not :note { return passage }
   var start = passage.span.start
   while start > from and spaces.has(text[start - 1]) { start -= 1 }
@@ -167,6 +187,8 @@ fn is_line_edge(text: [u8], at: Int) -> Bool { text.get(at) is none | some('\r' 
 
 // The environment's name in the braces after a \begin or an \end that ends at `at`.
 fn environment_at(text: [u8], at: Size) -> Span? {
+  claim if result is some(name) { at < name.start and name.end < text.size }
+
   open = after_space(text, at)
   Span { start: open + 1, end: try tex.group_end(text, open) - 1 }
 }
@@ -182,6 +204,7 @@ type Endings {
   embedded: Embedded? = none,
   embedders: List<Text> = ["filecontents", "filecontents*"],  // Those that may still have an \end.
 }
+  claim if @stop is some(stop) { stop <= @text.size }
 
 // The text that TeX reads, as far as is known.
 fn Endings.read(self) -> [u8] { @text[..@stop else @text.size] }
@@ -194,6 +217,8 @@ fn Endings.passage(self) -> Passage? {
 
 // Takes in the command called `name`, which is inside `depth` braces.
 fn Endings.obey(edit self, name: Span, depth: Int) {
+  claim @text == old @text and (@stop == old @stop or @stop is some(stop) and name.end <= stop)
+
   if @embedded is not none { return }
   match @text[name.start..name.end] {
     "begin" => @begin(environment_at(@text, name.end) else return, depth)
@@ -212,6 +237,8 @@ fn Endings.obey(edit self, name: Span, depth: Int) {
 
 // Returns false if the command that ends at `at` is in a branch of a conditional.
 fn Endings.is_certain(edit self, at: Size) -> Bool {
+  require at <= @text.size
+
   if at <= @conditional_until { return false }
   var reader = Reader { text: @text, at }
   if not reader.read_branch() { return true }
@@ -241,6 +268,8 @@ fn Endings.leave_embedded(edit self, at: Size) -> Int? {
 // Reads the inside of a passage, where a percent sign hides the rest of its line and nothing is
 // verbatim.
 type Reader { text: [u8], at: Size, depth: Int = 0, has_stray_brace: Bool = false }
+  claim @at <= @text.size
+  claim every method { @text == old @text and old @at <= @at }
 
 fn Reader.has_paired_braces(self) -> Bool { @depth == 0 and not @has_stray_brace }
 
@@ -340,8 +369,15 @@ fn Reader.read_argument(edit self, opener: u8, closer: u8) -> Bool {
 // Removes what the passages say. An ending leaves just the end of its own line. A note among other
 // text leaves braces, so that a command before it doesn't run into a word or swallow a space.
 pub fn cut(text: [u8], passages: [Passage]) -> List<u8> {
+  proved require are_in_order(passages, text.size)
+  claim result == passages_spec.without(text, passages)
+  claim if passages.is_empty() { result == text }
+
   var left = List<u8>(), copied = 0
-  for passage in passages {
+  for at, passage in passages {
+    invariant copied == passages_spec.end_of(passages, at)
+      and left == passages_spec.left_by(text, passages, at)
+
     left.extend(text[copied..passage.span.start])
     inside = text[passage.span.start..passage.span.end]
     match passage.kind {
@@ -363,7 +399,11 @@ pub fn cut(text: [u8], passages: [Passage]) -> List<u8> {
 // Each line end stays, so that lines keep their numbers. A percent sign before it keeps it from
 // printing a space or starting a paragraph.
 fn add_line_ends(edit left: List<u8>, inside: [u8]) {
+  claim left == old left + passages_spec.line_ends_in(inside, inside.size)
+
   for at, byte in inside {
+    invariant left == old left + passages_spec.line_ends_in(inside, at)
+
     if not tex.line_ends.has(byte) { continue }
     if byte == '\r' or inside.get(at - 1) != '\r' { left.push('%') }
     left.push(byte)

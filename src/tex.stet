@@ -23,7 +23,7 @@ pub const max_depth = 16
 // text counts only if it's closed, so that a stray \verb can't hide the comments that follow it.
 pub type Scanner {
   pub readonly text: [u8],
-  at: Size,
+  pub readonly at: Size,
   environments: List<Text>,  // The verbatim environments that may still have an \end.
   listing: Span?,            // The body of one whose options are being read.
   is_wrapper: Bool,          // An environment that wraps a verbatim one is being defined.
@@ -94,7 +94,7 @@ pub fn Scanner.of_stripped(text: [u8], verbatim: [Text]) -> Scanner {
 }
 
 pub fn Scanner.next(edit self) -> Token? {
-  claim @text == old @text
+  claim @text == old @text and old @at <= @at
   claim match result {
     none => (old self).rest() == @text[old @at..]
     some(:comment(span)) => old @at <= span.start
@@ -143,6 +143,9 @@ pub fn Scanner.next(edit self) -> Token? {
 // Moves on to the next command or brace that's outside comments, alltt and verbatim text, and
 // returns where it is. The caller then reads it with `next`, or passes it with `skip_to`.
 pub fn Scanner.seek(edit self) -> Size? {
+  claim @text == old @text and old @at <= @at
+  claim if result is some(mark) { mark == @at and mark < @text.size }
+
   loop {
     mark = @at + try @text[@at..].find_in(marks)
     if @listing is some(body) and mark >= body.start {

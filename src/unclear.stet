@@ -3,9 +3,21 @@ import ./paper_settings { Settings }
 import ./references
 import ./walk { Problem, Reached }
 
+// No passage is unclear, and no file is found to define a comment environment that's private.
+pub spec fn is_all_clear(settings: Settings, files: [Reached]) -> Bool {
+  every file in files {
+    (every passage in file.passages { not passage.is_unclear })
+      and printed_comments(settings, file).is_empty()
+  }
+}
+
 pub fn in_files(settings: Settings, files: [Reached]) -> List<Problem> {
+  claim result.is_empty() == is_all_clear(settings, files)
+
   var found = List<Problem>()
-  for file in files {
+  for done, file in files {
+    invariant found.is_empty() == is_all_clear(settings, files[..done])
+
     passage_lines = file.passages.filter_map(it => if it.is_unclear { it.line } else { none })
     for line in passage_lines + printed_comments(settings, file) {
       if found.size == walk.max_references { return found }

@@ -8,6 +8,7 @@ import ./cycles
 import ./lookup { Listing, Outcome }
 import ./paper_settings { Format, Settings }
 import ./passages { Passage }
+import ./passages_spec
 import ./references { Reference }
 import ./tex
 import ./tex_spec
@@ -70,7 +71,8 @@ pub spec fn is_all_reached_from(files: [Reached], main: Str) -> Bool {
     and every file in files { has_targets(files, file.links) }
 }
 
-// The file's text is the original without its comments, and its links are places in that text.
+// The file's text is the original without its passages and comments, and its links are places in
+// that text.
 pub spec fn is_read_from(settings: Settings, sources: Sources, file: Reached) -> Bool {
   content = sources.get(file.path) else return false
   if file.format is :raw or content is :figure {
@@ -84,7 +86,9 @@ pub spec fn is_read_from(settings: Settings, sources: Sources, file: Reached) ->
     return text == bibtex_spec.stripped(original) and file.links.is_empty()
   }
 
-  text == tex_spec.stripped(original, settings.verbatim)
+  file.passages == passages.find(settings, file.path, original)
+    and passages_spec.are_in_order(file.passages, original.size)
+    and text == tex_spec.stripped(passages_spec.without(original, file.passages), settings.verbatim)
     and are_links_in(settings, text, file.links)
 }
 
@@ -182,8 +186,10 @@ fn read(
     :bibtex => Reached { path, format, text: bibtex.strip_comments(original), links: [] }
     :tex => {
       found = passages.find(settings, path, original)
-      text = tex.strip_comments(passages.cut(original, found), settings.verbatim)
-      proof cutting_adds_none(original, 0, text)
+      public = passages.cut(original, found)
+      text = tex.strip_comments(public, settings.verbatim)
+      proof passages_add_none(original, found, found.size)
+      proof cutting_adds_none(public, 0, text)
       links = links_in(settings, listing, path, text, room)
       Reached { path, format, text, links, passages: found }
     }

@@ -30,3 +30,15 @@ proof fn cutting_adds_none(text: [u8], at: Int, left: [u8]) {
     cutting_adds_none(text, next, left[1..])
   }
 }
+
+proof fn passages_add_none(text: [u8], found: [Passage], count: Int) {
+  require 0 <= count <= found.size, passages_spec.are_in_order(found, text.size)
+  decreases count
+  claim references.most_in(passages_spec.left_by(text, found, count))
+    <= references.most_in(text[..passages_spec.end_of(found, count)])
+  claim if count == found.size {
+    references.most_in(passages_spec.without(text, found)) <= references.most_in(text)
+  }
+
+  if count > 0 { passages_add_none(text, found, count - 1) }
+}
