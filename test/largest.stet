@@ -1,6 +1,6 @@
 // Sends the largest paper that the limits allow through the built server: 2,000 files, 20,000
 // references, nearly 16 MiB of text and a figure of 100 MiB, in the last of 1,996 listed folders.
-// It has to survive a kill.
+// It has to survive a kill. Two more papers are all private passages.
 import exec
 import json { Json }
 import settings
@@ -10,6 +10,8 @@ data Joined is Json { token: Text }
 data Paper is Json { id: Text }
 data File is Json { name: Text }
 data Listed is Json { files: List<File> }
+data Passage is Json { last_line: Int }
+data Preview is Json { passages: List<Passage> }
 
 const sections = 1_996
 
@@ -37,12 +39,27 @@ fn expect_file(api: web.Client, paper: Str, name: Str, bytes: [u8]) {
 // 64 bytes a line.
 fn prose(lines: Int, comment: Str) -> Text { "{"x".repeat(56)}%{comment}\n".repeat(lines) }
 
+fn new_paper(api: web.Client) -> Text {
+  api.post_json<Paper>("/papers", `{"title":"Knots","settings":{"main":"top/main.tex"}}`).id
+}
+
+// `text` has `count` passages, and the last ends on `last_line`.
+fn expect_cut(api: web.Client, text: Str, count: Int, last_line: Int, submitted: Str) {
+  paper = new_paper(api)
+  upload(api, paper, "top", "main.tex", text)
+  reply = api.request("/papers/{paper}/preview", web.Request { max_body: 128 << 20 })
+  listed = json.decode<Preview>(reply.body).passages
+  if listed.size != count or listed.last()?.last_line != last_line { panic("passages are wrong") }
+  _ = api.post("/papers/{paper}/submissions", :empty)
+  expect_file(api, paper, "main.tex", submitted)
+}
+
 fn main() {
   url = settings.url("URL") else panic("URL isn't set")
   var api = web.Client { site: web.site(url), timeout: 120s }, server = start()
   token = api.post_json<Joined>("/join", `{"name":"ann","password":"a long password"}`).token
   api.auth = web.bearer_from_secret(copy token, url)
-  paper = api.post_json<Paper>("/papers", `{"title":"Knots","settings":{"main":"top/main.tex"}}`).id
+  paper = new_paper(api)
 
   // One file may have all of the text, and is then replaced by a smaller one.
   upload(api, paper, "top", "long.tex", prose(1 << 18, "secret"))
@@ -78,5 +95,24 @@ fn main() {
   expect_file(api, paper, "long.tex", prose(1 << 17, ""))
   expect_file(api, paper, "text-{sections}.tex", `\input{notation.tex}`.repeat(9) + prose(61, ""))
   expect_file(api, paper, "knot.pdf", figure)
+
+  lines = 1 << 20
+  expect_cut(
+    api,
+    "\\iffalse abc\\fi\n".repeat(lines),
+    lines,
+    lines,
+    "\\iffalse\\fi\n".repeat(lines),
+  )
+
+  // Cutting doubles the size of this one.
+  ends = (16 << 20) - 11
+  expect_cut(
+    api,
+    "\\iffalse{"\n".repeat(ends)}\\fi",
+    1,
+    ends + 1,
+    "\\iffalse{"%\n".repeat(ends)}\\fi",
+  )
   if exec.stop(server, :term, 30s) is not :exited(0) { panic("the server didn't stop cleanly") }
 }
