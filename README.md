@@ -1,8 +1,9 @@
 # Journal Submission File Gatherer
 
 An HTTP service that stores a paper's source folders, and freezes the flat set of files that a
-journal wants. It follows commands such as `\input{…}` from the main file, strips comments, renames
-files that clash, and rewrites each reference to match. An editor then downloads the files.
+journal wants. It follows commands such as `\input{…}` from the main file, cuts private passages
+and comments, renames files that clash, and rewrites each reference to match. An editor then downloads
+the files.
 
 ## Running it
 
@@ -50,7 +51,7 @@ no role in a paper gets 404, and someone with the wrong role gets 403.
 | `DELETE /papers/ID/people/MEMBER_ID` | lead, or that member | Takes the role away |
 | `GET /papers/ID/files` | authors | Lists the originals |
 | `PUT`, `GET`, `DELETE /papers/ID/files/PATH` | authors | Uploads, downloads or removes one. The body is the file, as curl's `--data-binary` or `-T` sends it |
-| `GET /papers/ID/preview` | authors | Shows the `revision`, and the flat `files` or the `problems` |
+| `GET /papers/ID/preview` | authors | Shows the `revision`, the private `passages`, and the flat `files` or the `problems` |
 | `POST /papers/ID/submissions` | lead | Freezes a submission, or gets 409 with the `problems`. With `?revision=N`, only that revision is frozen |
 | `GET /papers/ID/submissions` | any role | Lists the submissions |
 | `GET /papers/ID/submissions/N` | any role | Lists one's files, with their sizes and SHA-256 hashes |
@@ -60,7 +61,17 @@ no role in a paper gets 404, and someone with the wrong role gets 403.
 A problem has a `kind`, a `file` and a `message`, and either the `line` and the path as `written`, or
 the files in the `circle`, where those apply. The kinds are `missing`, `circular`, `unreadable` (as
 when a macro makes the path), `ambiguous` (when two `\graphicspath` lists lead to different figures),
-`not_text`, `used_two_ways`, `too_many_references` and `not_rewritable`.
+`not_text`, `used_two_ways`, `too_many_references`, `not_rewritable` and `unclear` (when it can't be
+told what's private, which has a `line` but no path).
+
+A passage has a `file`, a `kind`, a `line` and a `last_line`. Passages are cut from every gathered TeX
+file but .sty and .cls files, and nothing in them is followed. NOTES.md has the exact rules.
+
+| Kind | What goes | What's left |
+|-|-|-|
+| `skipped` | The text between `\iffalse` and its own `\else` or `\fi` | Those commands, and a `%` before each line end |
+| `ending` | The lines after `\end{document}` or `\endinput`, and the rest of an `\end{document}`'s line | Nothing |
+| `note` | A private environment, or a private command with its options and arguments | A `%` on each line. Among other text, it leaves `{}` where it ended |
 
 ## Settings
 
@@ -70,6 +81,9 @@ when a macro makes the path), `ambiguous` (when two `\graphicspath` lists lead t
 | `commands` | `input`, `include`, `includeonly`, `usepackage`, `RequirePackage`, `documentclass`, `LoadClass`, `bibliography`, `addbibresource`, `bibliographystyle`, `includegraphics`, `includepdf`, `lstinputlisting`, `verbatiminput` | The commands to follow |
 | `external` | none | Paths, exactly as written, to leave alone if the paper has no such file, such as `xy` or `#1`. It also excuses a folder in a `\graphicspath`, and what `\import` or `\IfFileExists` names |
 | `verbatim` | `verbatim`, `Verbatim`, `lstlisting`, `minted` | Environments in which `%` and `\` are just text. `alltt` needn't be listed, and has its own rule |
+| `cut_unprinted` | true | Whether skipped text and endings are cut |
+| `private_environments` | `comment` | Environments that are notes. Take `comment` out if your paper defines and prints its own |
+| `private_commands` | none | Commands that are notes, each with a `name` and 1 (the default) to 9 `arguments`, as in `[{"name":"todo"},{"name":"says","arguments":2}]` |
 
 | A command's field | Meaning |
 |-|-|
@@ -83,25 +97,45 @@ when a macro makes the path), `ambiguous` (when two `\graphicspath` lists lead t
 
 ## Limits
 
-A paper can have 2,000 files, 16 MiB of text, 20,000 references, 100 people and 100 submissions. A
-figure can be 100 MiB, and a paper's figures 1 GiB, counting those that only a submission still has.
-A member can lead 1,000 papers. NOTES.md has the finer rules.
+A paper can have 2,000 files, 16 MiB of text, 20,000 references, 100 different `\graphicspath` lists,
+100 people and 100 submissions. A figure can be 100 MiB, and a paper's figures 1 GiB, counting those
+that only a submission still has. A member can lead 1,000 papers. NOTES.md has the finer rules.
 
 A preview or a freeze is stopped after two minutes. The largest papers take a few seconds, unless
-they have both thousands of figures and tens of thousands of different `\graphicspath` lists.
+they have both thousands of figures and many `\graphicspath` lists of thousands of folders each.
 
 ## What an author could trip on
 
 The service reads TeX without running it, so these freeze with no warning.
 
 **Text that you may think is private is submitted** if it's:
-- not a percent-sign comment, as with `\iffalse`, a `comment` environment or text after `\end{document}`
+- in the false branch of any conditional but `\iffalse`, such as your own `\ifdraft`, `\if0`, or the
+  `\else` of an `\iftrue`
+- in a command or an environment that isn't listed as private, even your own macro for one that is. A
+  starred environment has to be listed with its star
+- after a private command without braces, as in `\todo x`, or after its last listed argument
+- a passage in a .sty or .cls file, a bibliography, `alltt` or verbatim text
+- on the rest of an `\endinput`'s line, or in another file than the `\iffalse` or the ending. So text
+  after `\input{last}` is submitted even if last.tex ends the document
+- after an ending that doesn't count: one that a macro makes, one after a `{` that's never closed, or
+  one with a stray `\else` or `\fi` in the scraps after it. Check `passages` in the preview
 - inside a BibTeX value, such as a coauthor who is commented out of a long `author`
 - in a raw file, such as a listing, a .bst file, or any figure but a .tikz one
 - after a macro that opens a listing, if the macro's `}` doesn't follow on the same line and it has
   no `\VerbatimEnvironment`. The comments are kept up to the listing's next `\end`
 - in an `alltt` that's wholly inside a macro's body, or after a macro that only opens `alltt` and has
   a comment with a `{` or `\end{alltt}` in it
+
+**Text that's printed may be cut** if it's:
+- after an `\iffalse` that TeX doesn't obey and `\let` doesn't assign, as in `\unless\iffalse` or
+  `\ifx\ifdraft\iffalse`
+- after an `\endinput` or `\end{document}` that's only mentioned, as by `\string`
+- what looks like a passage, in an environment or inline code that isn't known to be verbatim
+- in a `comment` environment that's printed, unless `\newtheorem` or `\newenvironment` defines it in one
+  of your gathered files
+
+Inside skipped text, a macro such as `\ifdef` or `\iftoggle` is taken for a conditional. That usually
+blocks the paper as `unclear`, but if a later `\fi` is free to match it, the text up to there is cut.
 
 **A printed `%` loses the rest of its line** after `\catcode`, in an environment that isn't `alltt` or
 listed in `verbatim`, in your own environment that wraps one of those, and in a `\Verb` or `\path`
@@ -129,21 +163,33 @@ checked against a real TeX or BibTeX.
 file that each was taken to mean. Finding and looking those up is only tested.
 - The gathered files are exactly those that the main file leads to, and no two have the same name,
   even ignoring case.
-- Each TeX file or bibliography is its stripped original, with no change but to its paths. A file
-  that a `raw` command names is copied whole, with any comments, unless `\includegraphics` takes it
-  for TeX. That it does so for just the .tikz files is only tested.
+- Each TeX file or bibliography is its original, stripped of comments and of the passages that were
+  found, with no other change but to its paths. A file that a `raw` command names is copied whole,
+  with any comments, unless `\includegraphics` takes it for TeX. That it does so for just the .tikz
+  files is only tested.
 - A rewritten path is its file's flat name, with or without one of the command's extensions, and fits
   no other file in the folder. A path that's left to the journal is unchanged, and fits none.
 - No file that starts with a UTF-16 byte-order mark is submitted as TeX or a bibliography.
 - Gathering is blocked if a reference is missing, unreadable or ambiguous, if they form a circle, or
-  if a listed folder or a command such as `\import` was found to be unreadable. Finding those last
-  two is only tested.
+  if a listed folder or a command such as `\import` was found to be unreadable, or a passage or a
+  definition of `comment` to be unclear. Finding those last four is only tested.
+- No figure is looked up under more than 100 lists, and a paper that was found to have more is blocked.
+  Counting them is only tested.
 - It's blocked for nothing else, except a main file that isn't there, a figure or UTF-16 that's read
   as text, a file that's used two ways, a flat folder that reads back differently, or too many
   references. The last takes over 20,000 backslashes and commas, and the exact count is only tested.
   So is that an ordinary paper reads back the same.
 
-**Proved: stripping**
+**Proved: cutting passages.** These start from the passages that were found. Finding them, and their
+line numbers, is only tested.
+- Cutting leaves all the text outside them, and in their places only line ends, `%` and `{}`, as
+  src/passages_spec.stet says. A file that has none is unchanged.
+- What's left doesn't depend on what they say, but only on where they are, their kinds and their line
+  ends. References are looked for only in what's left.
+- The passages that gathering hands to the preview are those that it cut, even if the paper is blocked,
+  unless it has too many references.
+
+**Proved: stripping comments,** which starts from what cutting left
 - It leaves exactly what src/tex_spec.stet and src/bibtex_spec.stet say. Those restate the rules in
   NOTES.md about escapes, verbatim text and values, and so share any mistake in those rules. The
   known cases where a comment is kept or printed text is cut are above, and in NOTES.md.
@@ -177,9 +223,11 @@ file that each was taken to mean. Finding and looking those up is only tested.
 - Finding references, working out which file each means, and that a sound paper isn't blocked.
   Generated papers that use every usual command are compared, byte for byte, with a model that has
   its own lookup. Generated documents and bibliographies test stripping in the same way.
+- Finding passages, and that a file which only they name isn't submitted. Generated papers are built
+  from parts that are known to be printed or private, and compared byte for byte.
 - Which figure `\graphicspath` leads to. Generated lists and folders are compared with a model.
 - That no flat file gets a name that `\IfFileExists` looked for and didn't find.
 - That the routes call those functions and send what they return, with the right hashes, and that an
   upload is stored as it's sent. The server is compared with a model over generated steps.
-- That no reply to an editor depends on what a comment says, even after a freeze.
+- That no reply to an editor depends on what a comment or a passage says, even after a freeze.
 - Crashes, a failing disk, freezes that race with uploads, the limit on text, and the largest paper.
