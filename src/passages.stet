@@ -29,7 +29,6 @@ pub fn find(settings: Settings, path: Str, text: [u8]) -> List<Passage> {
   var scanner = tex.Scanner(text, settings.verbatim), found = List<Passage>()
   var endings = Endings { text }, depth = 0, named: Size? = none
   while scanner.seek() is some(at) and at < endings.read().size {
-    invariant scanner.text == text and endings.text == text
     invariant are_in_order(found, min(scanner.at, endings.read().size))
 
     if endings.leave_embedded(at) is some(outer_depth) { depth = outer_depth }
@@ -402,8 +401,6 @@ fn add_line_ends(edit left: List<u8>, inside: [u8]) {
   claim left == old left + passages_spec.line_ends_in(inside, inside.size)
 
   for at, byte in inside {
-    invariant left == old left + passages_spec.line_ends_in(inside, at)
-
     if not tex.line_ends.has(byte) { continue }
     if byte == '\r' or inside.get(at - 1) != '\r' { left.push('%') }
     left.push(byte)

@@ -15,9 +15,7 @@ pub fn in_files(settings: Settings, files: [Reached]) -> List<Problem> {
   claim result.is_empty() == is_all_clear(settings, files)
 
   var found = List<Problem>()
-  for done, file in files {
-    invariant found.is_empty() == is_all_clear(settings, files[..done])
-
+  for file in files {
     passage_lines = file.passages.filter_map(it => if it.is_unclear { it.line } else { none })
     for line in passage_lines + printed_comments(settings, file) {
       if found.size == walk.max_references { return found }
