@@ -173,8 +173,8 @@ file that each was taken to mean. Finding and looking those up is only tested.
 - Gathering is blocked if a reference is missing, unreadable or ambiguous, if they form a circle, or
   if a listed folder or a command such as `\import` was found to be unreadable, or a passage or a
   definition of `comment` to be unclear. Finding those last four is only tested.
-- No figure is looked up under more than 100 lists, and a paper that was found to have more is blocked.
-  Counting them is only tested.
+- At most 100 `\graphicspath` lists are collected, and a paper that was found to have more is blocked.
+  Telling which lists differ is only tested.
 - It's blocked for nothing else, except a main file that isn't there, a figure or UTF-16 that's read
   as text, a file that's used two ways, a flat folder that reads back differently, or too many
   references. The last takes over 20,000 backslashes and commas, and the exact count is only tested.
