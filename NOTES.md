@@ -1,12 +1,11 @@
 # Notes
 
 ## Open questions
-- **Should an `\iffalse` that TeX doesn't obey block freezing?** Only one that `\let` assigns is excused.
-  So after `\unless\iffalse` or `\ifx\ifdraft\iffalse`, text is cut that may be printed. The preview
-  lists it, but nothing warns.
-- **Should an ending that doesn't count block freezing?** A `{` that's never closed before it, or a
-  stray `\fi` among the scraps after it, means that the scraps are submitted. The only sign is that
-  the preview lists no ending.
+- **Should the .bbl lose its comments?** The ticket doesn't say. It's gathered as TeX, since rules 1, 4
+  and 10 call for that, but it keeps what biblatex needs. So a `%` in a `\doi{…}` cuts its line, as in
+  any TeX file, and a file that it inputs has to be uploaded or be in `external`.
+- **Should another .bbl be renamed if the paper lacks its own?** `\input{old/main.bbl}` is submitted as
+  main.bbl, as it always was. The journal's TeX then takes it for main.tex's reference list too.
 
 ## Rules that must always hold
 1. My submission has every file that the main file leads to, and no other.
@@ -23,8 +22,25 @@
 10. Nothing that a private passage says reaches the editor, as text or as a file that only it names.
 11. Cutting a passage takes nothing outside it but the blanks beside a note. A paper that has none
     loses only its comments, or I'm told why it can't be frozen.
+12. When my paper has a bibliography and its .bbl, the journal's TeX finds that .bbl in the
+    submission, or I'm told why the paper can't be frozen.
+13. No other .bbl is submitted unless a command names it.
 
 ## Other rules
+- The paper's .bbl has exactly the main file's path, with `.bbl` in place of its name's last extension,
+  or added if it has none. A main file that ends in .bbl has no other.
+- Each gathered TeX file that has a path in a `bibtex` command leads to the .bbl, even if that path is
+  in `external`. `\bibliography{}` has none. It's a circle if the .bbl leads back to such a file.
+- The .bbl is reached after the files that the main file's commands lead to, and is TeX like them. But
+  one that a `raw` or `bibtex` command names is submitted as that command says. It's then
+  `used_two_ways` if, read as TeX, it has a reference that isn't left to the journal.
+- Its flat name is made in the same way from the main file's, and any file that clashes with that is
+  renamed. If that name is left to the journal, both get a number, as in main-2.tex and main-2.bbl.
+- A main file whose name could be taken for its .bbl's is submitted as name.tex. That's main.BBL, or one
+  with no extension if a command has `.bbl` among its `extensions`.
+- A TeX file whose first line is `% $ biblatex auxiliary file $`, as in Biber's .bbl, keeps that line,
+  and the next if it's just the format's version. There `\verb` or `\lverb` and a space make the rest
+  of the line verbatim.
 - Private passages are skipped text, endings and notes. They're cut from each gathered TeX file whose
   name doesn't end in .sty or .cls, in any capitals. Comments are then stripped from what's left.
 - Nothing opens a passage in a comment, `alltt` or verbatim text. Inside a passage, `%` hides the rest
@@ -38,6 +54,9 @@
 - An ending doesn't count inside braces or a closed `filecontents`, if a later `\else` or `\fi` belongs
   to no conditional opened after it, or if only blanks and comments would go. The later text is read
   as the inside of a passage is.
+- An ending that would count but for a `{` that its file never closes is `unclear`, at its own line.
+  Only a file's first is reported, and nothing that it would cut is. A `}` closes nothing if it's in a
+  comment, verbatim text, `alltt`, a `filecontents`, skipped text or a note.
 - A note is a private environment, from `\begin` through `\end`, or a private command with its star,
   options and arguments in braces, in that order. Blanks, comments and line ends may come between
   those, but an empty line may not. A private environment is a note even if it's listed in `verbatim`,
@@ -107,7 +126,7 @@
   it's in `external`, if its path has a folder or the paper has such a file anywhere, in any capitals.
 - A file that `\includegraphics` names is TeX if it ends in .tikz, in any capitals. Other raw files
   are submitted whole, such as a listing, a .bst file, or a figure with its metadata.
-- A file that no command names, such as a .bbl, isn't submitted.
+- A file that no command names isn't submitted, except for the paper's .bbl.
 - Problems are listed by file, in the order that the files are reached, and then by line.
 - A file that's named by commands of two formats blocks freezing. Only one circle is reported at a time.
 - Of files with one name, the first that's reached keeps it, and the others become name-2.ext and so
