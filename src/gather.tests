@@ -383,6 +383,11 @@ test "an unclear passage is reported among the other problems, and nothing in it
     == ["missing main.tex:1 b", "unclear main.tex:2 ", "missing main.tex:3 d", "unclear a.tex:1 "]
 }
 
+test "nothing after an unclear ending is followed" {
+  files = [("main.tex", `\input{a}`), ("a.tex", "\{\n\\endinput\n\\input\{gone}\\iffalse")]
+  expect reported(files) == ["unclear a.tex:2 "]
+}
+
 test "a comment environment of the paper's own is unclear while that's private" {
   (text, is_defined) = each(
     (`\newtheorem{comment}[theorem]{Comment}`, true),

@@ -462,6 +462,29 @@ test "it blocks freezing if it isn't clear what's private" with scenarios {
   })
 }
 
+test "an ending after a brace that's never closed blocks freezing, if it has scraps"
+    with scenarios {
+  with_server(() => {
+    ann = sign_up("ann")
+    paper = new_paper(ann)
+    printed = "\{\\small text\n\\end\{document}\n"
+    expect upload(ann, paper, "main.tex", "{printed}mine\n").status() == 201
+    refused = freeze(ann, paper)
+    expect refused.status() == 409 and refused.int_at("problems.size") == 1
+    expect refused.text_at("problems.0.kind") == "unclear"
+      and refused.int_at("problems.0.line") == 2
+
+    expect upload(ann, paper, "main.tex", printed).status() == 200
+    expect freeze(ann, paper).status() == 201
+    expect ann.get("{paper}/submissions/1/files/main.tex").body == printed
+
+    expect upload(ann, paper, "main.tex", "{printed}mine\n").status() == 200
+    expect ann.patch(paper, `{"settings":{"cut_unprinted":false}}`).status() == 200
+    expect freeze(ann, paper).status() == 201
+    expect ann.get("{paper}/submissions/2/files/main.tex").body == "{printed}mine\n"
+  })
+}
+
 test "a missing file or a circle blocks freezing" with scenarios {
   with_server(() => {
     Team { paper, ann, ed, .. } = new_team()

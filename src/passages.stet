@@ -34,6 +34,7 @@ pub fn find(settings: Settings, path: Str, text: [u8]) -> List<Passage> {
     if endings.leave_embedded(at) is some(outer_depth) { depth = outer_depth }
     if text[at] != '\\' {
       depth = if text[at] == '{' { depth + 1 } else { max(depth - 1, 0) }
+      endings.close_braces(depth)
       scanner.skip_to(at + 1)
       continue
     }
@@ -55,9 +56,25 @@ pub fn find(settings: Settings, path: Str, text: [u8]) -> List<Passage> {
     _ = scanner.next()
   }
 
-  if endings.passage() is some(ending) { found.push(ending) }
+  if endings.finish() is some(ending) { add_ending(edit found, ending) }
   number_lines(text, edit found)
   found
+}
+
+// The text after an unclear ending was read too, so the ending takes in the passages found there.
+fn add_ending(edit found: List<Passage>, ending: Passage) {
+  proved require are_in_order(found, ending.span.end)
+  claim are_in_order(found, ending.span.end)
+
+  var start = ending.span.start
+  while found.last() is some(last) and last.span.end > start {
+    invariant are_in_order(found, ending.span.end)
+
+    start = min(start, last.span.start)
+    _ = found.pop()
+  }
+
+  found.push(Passage { ..ending, span: Span { start, end: ending.span.end } })
 }
 
 fn is_package(path: Str) -> Bool {
@@ -195,11 +212,15 @@ fn environment_at(text: [u8], at: Size) -> Span? {
 // A filecontents, whose text is another file's. `depth` braces were open where it began.
 data Embedded { end: Size, depth: Int }
 
+// An \end{document} or an \endinput that's inside `depth` braces.
+data Enclosed { name: Span, depth: Int }
+
 // Works out where TeX stops reading a file.
 type Endings {
   text: [u8],
   stop: Size? = none,
-  conditional_until: Size = 0,  // An \else or \fi is here, so no ending before it counts.
+  conditional_until: Size = 0,    // An \else or \fi is here, so no ending before it counts.
+  enclosed: List<Enclosed> = [],  // Those whose braces are all still open.
   embedded: Embedded? = none,
   embedders: List<Text> = ["filecontents", "filecontents*"],  // Those that may still have an \end.
 }
@@ -208,10 +229,24 @@ type Endings {
 // The text that TeX reads, as far as is known.
 fn Endings.read(self) -> [u8] { @text[..@stop else @text.size] }
 
-fn Endings.passage(self) -> Passage? {
+// Returns the ending, once the text has been read. One that's in braces which were never closed is
+// unclear.
+fn Endings.finish(edit self) -> Passage? {
+  clear_stop = @stop
+  @embedded = none
+  for ending in replace(edit @enclosed, []) {
+    if ending.name.end <= @read().size { @obey(ending.name, 0) }
+  }
+
   start = try @stop
   if tex.after_gap(@text, start, true) == @text.size { return none }
-  Passage { kind: :ending, span: Span { start, end: @text.size } }
+  Passage { kind: :ending, span: Span { start, end: @text.size }, is_unclear: @stop != clear_stop }
+}
+
+// Forgets the endings that were inside more than the `depth` braces that are still open.
+fn Endings.close_braces(edit self, depth: Int) {
+  if @embedded is not none { return }
+  while @enclosed.last() is some(ending) and ending.depth > depth { _ = @enclosed.pop() }
 }
 
 // Takes in the command called `name`, which is inside `depth` braces.
@@ -221,17 +256,24 @@ fn Endings.obey(edit self, name: Span, depth: Int) {
   if @embedded is not none { return }
   match @text[name.start..name.end] {
     "begin" => @begin(environment_at(@text, name.end) else return, depth)
-    "end" if depth == 0 => {
+    "end" => {
       environment = environment_at(@read(), name.end) else return
-      if @text[environment.start..environment.end] == "document" and @is_certain(name.end) {
+      if @text[environment.start..environment.end] == "document" and @counts(name, depth) {
         @stop = environment.end + 1
       }
     }
-    "endinput" if depth == 0 and @stop is none => {
-      if @is_certain(name.end) { @stop = tex.line_end(@text, name.end) }
+    "endinput" if @stop is none => {
+      if @counts(name, depth) { @stop = tex.line_end(@text, name.end) }
     }
     else => {}
   }
+}
+
+// An ending that's in braces doesn't count yet, and is kept in case they're never closed.
+fn Endings.counts(edit self, name: Span, depth: Int) -> Bool {
+  if depth == 0 { return @is_certain(name.end) }
+  @enclosed.push(Enclosed { name, depth })
+  false
 }
 
 // Returns false if the command that ends at `at` is in a branch of a conditional.

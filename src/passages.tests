@@ -130,6 +130,46 @@ test "an ending counts if each later else and fi has a conditional of its own" {
   expect listed("\\endinput\n{each(`\iff\fi`, `\ifx\fi\else`, `\verb|\fi|`)}").is_empty()
 }
 
+test "an ending is unclear if it would count but for a brace that's never closed" {
+  before = each(`{\small`, `{{`, `{a}}{{b}`, `{\def\a{\endinput}`, `{\ifx\a\b\endinput\fi`)
+  ending = each(`\end{document}`, `\endinput`, `\endinput\end{document} a`)
+  after = each(
+    "mine",
+    `{a} \} % }`,
+    `\verb|}|\begin{verbatim} }\end{verbatim}`,
+    `\begin{filecontents}{a}}}\end{filecontents}`,
+    "\\begin\{filecontents}\{a}\n%\\end\{filecontents}",
+    `\todo{a}\iffalse`,
+    "\{\\end\{document}\na",
+  )
+
+  text = "{before}\n{ending}\n{after}\n"
+  expect listed(text) == ["unclear 2"]
+  expect listed(text, Settings { cut_unprinted: false }).is_empty()
+}
+
+test "it isn't unclear if the brace is closed, or if it wouldn't count anyway" {
+  (before, after) = each(
+    (`{`, "\nprinted\n}"),
+    (`{\def\a{`, "}\nprinted"),
+    (`\def\a{`, "}\n\{printed"),
+    (`{`, ""),
+    (`{`, " % mine\n\n% mine"),
+    (`{`, "\nprinted\\fi"),
+    (`{\let\a`, "\nprinted"),
+    (`{\begin{filecontents}{a}`, "\n\\end\{filecontents}"),
+    (`\{`, ""),
+  )
+
+  expect listed(before + each(`\end{document}`, `\endinput`) + after).is_empty()
+}
+
+test "an unclear ending leaves the passages before it, and takes one that runs past its line" {
+  text = "\\todo\{a}\n\{\\endinput\\todo\{b} c\\todo\{d\ne}\nmine"
+  expect listed(text) == ["note 1-1", "note 2-2", "unclear 2"]
+  expect left_of(text) == "%\n\{\\endinput\{} c\n"
+}
+
 test "a filecontents that isn't closed hides no ending" {
   expect listed(`\def\a{\begin{filecontents}}\end{document}a`) == ["ending 1-1"]
 }
@@ -258,6 +298,8 @@ test "no text is read ahead over and over" {
     (`\iffalse`, 1),
     (`\endinput`, 0),
     (`\endinput\fi`, 0),
+    (`{\endinput`, 0),
+    (`{\end{document}}`, 0),
     (`\end{document}\ifx\fi`, 0),
     (`\begin{filecontents}`, 0),
     (`\begin{comment}`, 1),
@@ -267,6 +309,10 @@ test "no text is read ahead over and over" {
   )
 
   expect listed(piece.repeat(200_000) + `\else`).size == count
+}
+
+test "nor is the text after each ending that's in braces" {
+  expect listed(each(`{\endinput`, `{\end{document}`).repeat(200_000) + "\na") == ["unclear 1"]
 }
 
 const pieces: List<Text> = concat([

@@ -99,19 +99,22 @@ fn Paper.add_private(edit self, form: Form, place: Place, secrets: [Secret]) {
   if form is :to_else { @add(`\fi.`, `\fi.`) }
 }
 
+fn Paper.add_parts(edit self, parts: [Part]) {
+  for part in parts {
+    match part {
+      :printed(text) => @add(text.original, text.submitted)
+      :private(form, place, secrets) => @add_private(form, place, secrets)
+    }
+  }
+}
+
 test "any paper loses all that its passages say, and nothing else" (
   parts: List<Part>,
   ending: (Ending, List<Secret>)?,
   line_end: LineEnd,
 ) {
   var paper = Paper {}
-  for part in parts {
-    match part {
-      :printed(text) => paper.add(text.original, text.submitted)
-      :private(form, place, secrets) => paper.add_private(form, place, secrets)
-    }
-  }
-
+  paper.add_parts(parts)
   if ending is some((how, secrets)) {
     scraps = secrets.map(secret => secret.text).join("")
     paper.add_passage("ending", "{how.original}{scraps} secret", how.submitted)
@@ -127,4 +130,32 @@ test "any paper loses all that its passages say, and nothing else" (
     == if parts.has(:printed(:reference)) { "kept.tex" } else { "" }
   expect gathered.private[0].passages.map(it => "{it.kind.name} {it.line}-{it.last_line}")
     == paper.passages
+}
+
+test "any paper is blocked at an ending that would count without its unclosed brace" (
+  before: List<Part>,
+  inside: List<Part>,
+  how: Ending,
+  scraps: List<Part>,
+) {
+  var paper = Paper {}
+  paper.add_parts(before)
+  paper.add("BRACE", "")
+  paper.add_parts(inside)
+  line = paper.original.count("|") + 1
+  paper.add(how.original, "")
+  paper.add_parts(scraps)
+
+  [plain, braced] = ["", `{`].map(brace => {
+    main = paper.original.replace("|", "\n").replace("BRACE", " {brace}") + " secret"
+    gather.gather(with_notes, sources_of([("main.tex", main), ("a/kept.tex", "")]))
+  }) else panic("there are two papers")
+
+  // Among the scraps, a percent sign in code can hide an \iffalse, and leave its \fi stray.
+  if plain.private[0].passages.any(passage => passage.kind is :ending) {
+    expect braced.verdict is :blocked(problems)
+      and problems.map(it => (it.kind.name, it.line)) == [("unclear", line)]
+  } else {
+    expect scraps.has(:printed(:code)) and braced.verdict is :ready(_)
+  }
 }

@@ -226,7 +226,7 @@ pub table ProblemKind | advice: Str {
   used_two_ways       | "Commands of two formats name this file, and one copy can't serve both."
   too_many_references | "A submission can have at most 20,000 references, and 100 different lists of figure folders."
   not_rewritable      | "This file would be read differently once its paths were rewritten."
-  unclear             | "It isn't clear where this private passage ends, or this defines a comment environment that's printed but is listed in private_environments."
+  unclear             | "It isn't clear where this private passage ends, or a brace before this ending is never closed, or this defines a comment environment that's printed but is listed in private_environments."
 }
 
 // `line` and `written` are there if a reference is at fault, and just `line` if a passage is. In a
