@@ -70,13 +70,13 @@ spec fn Scanner.mode(self) -> Mode {
 spec fn Scanner.rest(self) -> [u8] { tex_spec.stripped_from(@text, @verbatim, @at, @mode()) }
 
 pub fn Scanner.new(text: [u8], verbatim: [Text]) -> Scanner {
-  claim result.text == text and result.at == 0
-  claim result.rest() == tex_spec.stripped(text, verbatim)
+  claim result.text == text and result.at == tex_spec.signature_end(text)
+  claim text[..result.at] + result.rest() == tex_spec.stripped(text, verbatim)
 
   environments = verbatim.map(name => "{name}*") + verbatim
   Scanner {
     text,
-    at: 0,
+    at: signature_end(text),
     environments,
     listing: none,
     is_wrapper: false,
@@ -88,9 +88,32 @@ pub fn Scanner.new(text: [u8], verbatim: [Text]) -> Scanner {
 // For a text whose comments are gone, so that no percent sign that stripping kept can hide a
 // command.
 pub fn Scanner.of_stripped(text: [u8], verbatim: [Text]) -> Scanner {
-  claim result.text == text and result.at == 0
+  claim result.text == text
 
   Scanner { ..Scanner(text, verbatim), printed_until: text.size }
+}
+
+// A .bbl that's made for biblatex starts with these two comments, and is refused without them.
+const signature = "% $ biblatex auxiliary file $"
+const version_start = "% $ biblatex bbl format version "
+const version_bytes = ascii_set("0123456789.")
+
+fn is_signed(text: [u8]) -> Bool {
+  claim result == tex_spec.is_signed(text)
+
+  text.starts_with(signature) and text.get(signature.size) is some('\r' | '\n')
+}
+
+// Where the text of those comments ends, or 0 if the file doesn't have them.
+fn signature_end(text: [u8]) -> Size {
+  claim result == tex_spec.signature_end(text)
+
+  if not is_signed(text) { return 0 }
+  second = next_line(text, signature.size)
+  if not text[second..].starts_with(version_start) { return signature.size }
+  number_end = text.skip(second + version_start.size, version_bytes)
+  end = line_end(text, number_end)
+  if text[number_end..end] == " $" { end } else { signature.size }
 }
 
 pub fn Scanner.next(edit self) -> Token? {
@@ -425,6 +448,8 @@ fn inline_verbatim_end(text: [u8], command: [u8], at: Size) -> Size? {
   claim result == tex_spec.after_inline(text, command, at)
 
   match command {
+    // This is how biblatex is given a field such as a URL.
+    "verb" | "lverb" if text.get(at) == ' ' and is_signed(text) => line_end(text, at)
     "verb" => delimited_end(text, if text.get(at) == '*' { at + 1 } else { at })
     "Verb" => {
       bar = after_options(text, if text.get(at) == '*' { at + 1 } else { at })
@@ -515,7 +540,13 @@ pub fn count_line_ends(text: [u8]) -> Int {
 pub fn strip_comments(text: [u8], verbatim: [Text]) -> List<u8> {
   claim result == tex_spec.stripped(text, verbatim)
   claim tex_spec.is_cut_from(text, 0, result) by {
-    tex_spec.only_cuts_lines(text, verbatim, 0, tex_spec.at_first())
+    tex_spec.only_cuts_lines(text, verbatim, tex_spec.signature_end(text), tex_spec.at_first())
+    tex_spec.copying_cuts_nothing(
+      text,
+      0,
+      tex_spec.signature_end(text),
+      tex_spec.stripped_from(text, verbatim, tex_spec.signature_end(text), tex_spec.at_first()),
+    )
   }
 
   claim if tex_spec.has_no_verbatim(text, verbatim) { tex_spec.has_no_comments(result) } by {

@@ -453,3 +453,31 @@ test "a listing's options aren't read again for each listing" {
   text = opening.repeat(200_000) + each("\n]}", "\n]}\n\\end\{minted}", "\n\\end\{minted}]")
   expect stripped(text) == text
 }
+
+const first_line = "% $ biblatex auxiliary file $"
+const second_line = "% $ biblatex bbl format version 3.2 $"
+
+test "a file for biblatex keeps its signature and its verbatim fields, and loses its comments" {
+  text = [
+    first_line,
+    second_line,
+    "% secret",
+    `\field{title}{Knots}% secret`,
+    `\verb{url}% secret`,
+    `\verb http://a/b%20c`,
+    `\endverb % secret`,
+    `\lverb a%20b`,
+  ].join(each("\n", "\r\n", "\r"))
+
+  expect stripped(text) == text.replace(" secret", "")
+}
+
+test "no other words are kept with the signature" {
+  second = each("% secret", "{second_line} secret", second_line.replace("3.2", "3.2 secret"))
+  expect stripped("{first_line}\n{second}\n{second_line}") == "{first_line}\n%\n%"
+}
+
+test "a file is for biblatex only if its first line is just the signature" {
+  (start, left) = each(("{first_line} secret", "%"), ("\n{first_line}", "\n%"), ("", ""))
+  expect stripped("{start}\n{second_line}\n\\verb a% secret") == "{left}\n%\n\\verb a%"
+}

@@ -99,6 +99,38 @@ pub spec fn name_end(text: [u8], start: Int) -> Int {
   if is_letter_at(text, start) { after_letters(text, start) } else { min(start + 1, text.size) }
 }
 
+// The first line says that the file is for biblatex.
+pub spec fn is_signed(text: [u8]) -> Bool {
+  appears_at(text, "% $ biblatex auxiliary file $".bytes, 0)
+    and text.get(29) is some(byte)
+    and is_line_end(byte)
+}
+
+// Where that line ends, or the next if it gives the format's version and says nothing else.
+pub spec fn signature_end(text: [u8]) -> Int {
+  opaque
+
+  claim 0 <= result <= text.size and (result > 0) == is_signed(text)
+
+  if not is_signed(text) { return 0 }
+  second = if text[29] == '\r' and text.get(30) == '\n' { 31 } else { 30 }
+  if not appears_at(text, "% $ biblatex bbl format version ".bytes, second) { return 29 }
+  number_end = after_number(text, second + 32)
+  is_whole =
+    appears_at(text, " $".bytes, number_end) and line_end(text, number_end) == number_end + 2
+  if is_whole { number_end + 2 } else { 29 }
+}
+
+spec fn is_number_at(text: [u8], at: Int) -> Bool { text.get(at) is some('0'..='9' | '.') }
+
+spec fn after_number(text: [u8], at: Int) -> Int {
+  decreases text.size - at
+  claim at <= result <= max(at, text.size) and not is_number_at(text, result)
+  claim every i in at..result { is_number_at(text, i) }
+
+  if is_number_at(text, at) { after_number(text, at + 1) } else { at }
+}
+
 // Where a command's argument ends, if it's closed and is printed as it is.
 pub spec fn after_inline(text: [u8], name: [u8], at: Int) -> Int? {
   opaque
@@ -107,7 +139,9 @@ pub spec fn after_inline(text: [u8], name: [u8], at: Int) -> Int? {
   claim if result is some(end) { is_within_line(text, at, end) }
 
   start = after_options(text, at)
-  if name == "verb" {
+  if is_signed(text) and (name == "verb" or name == "lverb") and text.get(at) == ' ' {
+    line_end(text, at)
+  } else if name == "verb" {
     after_delimiters(text, if text.get(at) == '*' { at + 1 } else { at })
   } else if name == "Verb" {
     after_bars(text, after_options(text, if text.get(at) == '*' { at + 1 } else { at }))
@@ -401,7 +435,7 @@ pub spec fn stripped_from(text: [u8], verbatim: [Text], at: Int, mode: Mode) -> 
 }
 
 pub spec fn stripped(text: [u8], verbatim: [Text]) -> [u8] {
-  stripped_from(text, verbatim, 0, at_first())
+  text[..signature_end(text)] + stripped_from(text, verbatim, signature_end(text), at_first())
 }
 
 // Text that has no comment or backslash is kept.
@@ -462,9 +496,9 @@ pub proof fn only_cuts_lines(text: [u8], verbatim: [Text], at: Int, mode: Mode) 
 }
 
 // The text has no command that prints its argument as it is, and no \end of an alltt or of a
-// verbatim environment.
+// verbatim environment. Nor is it for biblatex.
 pub spec fn has_no_verbatim(text: [u8], verbatim: [Text]) -> Bool {
-  every at in 0..text.size {
+  not is_signed(text) and every at in 0..text.size {
     if text[at] == '\\' {
       not is_inline_command(text[at + 1..name_end(text, at + 1)])
         and not appears_at(text, `\end{alltt}`.bytes, at)
