@@ -184,7 +184,7 @@ fn flat_names(
   proved require every link in left_alone { link.at.command < settings.commands.size }
   claim result.size == files.size
     and naming.are_distinct(result)
-    and naming.are_unmistakable(result, [])
+    and naming.are_unmistakable(result, [], true)
   claim every link in left_alone { is_spared(settings, result, link) }
 
   tried = left_alone.map(link => {
@@ -209,7 +209,7 @@ fn flat_names(
 fn rewritten(settings: Settings, files: [Reached], names: [Text], file: Reached) -> List<u8>? {
   proved require walk.has_no_repeats(files)
     and names.size == files.size
-    and naming.are_unmistakable(names, [])
+    and naming.are_unmistakable(names, [], true)
   proved require walk.are_links_in(settings, file.text else [], file.links)
   proved require every link in file.links {
     link.outcome is :file(_) or is_spared(settings, names, link)
@@ -243,7 +243,7 @@ fn new_path(
 ) -> List<u8> {
   proved require walk.has_no_repeats(files)
     and names.size == files.size
-    and naming.are_unmistakable(names, [])
+    and naming.are_unmistakable(names, [], true)
   proved require link.outcome is :file(_) or is_spared(settings, names, link)
   claim is_right_path(settings, files, names, text, link, result)
 

@@ -167,7 +167,7 @@ pub spec fn stands_for(command: Command, written: [u8], tried: [Text]) -> Bool {
 }
 
 pub proof fn opens_no_other(command: Command, written: [u8], names: [Text], target: Int) {
-  require naming.are_unmistakable(names, []), 0 <= target < names.size
+  require naming.are_unmistakable(names, [], true), 0 <= target < names.size
   require could_mean(command, written, names[target].bytes)
   require written == names[target].bytes or command.extensions.size == 1
   claim every at, name in names { could_mean(command, written, name.bytes) == (at == target) }

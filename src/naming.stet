@@ -7,16 +7,10 @@ import ./paths
 pub fn assign(files: [Text], reserved: [Text]) -> List<Text> {
   claim result.size == files.size
   claim are_distinct(result)
-  claim are_unmistakable(result, reserved)
+  claim are_unmistakable(result, reserved, true)
 
-  var taken = Taken {}, names = List<Text>(), last_numbers = Map<Text, Int>()
-  for at, name in reserved {
-    invariant every earlier in reserved[..at] { taken.has(earlier) }
-
-    taken.add(name)
-  }
-
-  own_names = Set.of(files.map(path => unicode.name_key(paths.name_of(path))))
+  var taken = Taken.of(reserved), names = List<Text>(), last_numbers = Map<Text, Int>()
+  own_names = name_keys(files)
   for path in files {
     invariant every name in reserved { taken.has(name) }
     invariant every name in names { taken.has(name) }
@@ -38,17 +32,72 @@ pub fn assign(files: [Text], reserved: [Text]) -> List<Text> {
   names
 }
 
+// Like `assign`, but the file at `bbl` is named after the first, which is the main file. Those two
+// come before all others. If no command `tries_bbl` as an extension, main can be beside main.bbl.
+pub fn assign_with_bbl(files: [Text], bbl: Size, reserved: [Text], tries_bbl: Bool) -> List<Text> {
+  require 0 < bbl < files.size
+  claim result.size == files.size and paths.is_bbl_of(result[bbl].bytes, result[0].bytes)
+  claim are_distinct(result)
+  claim are_unmistakable(result, reserved, tries_bbl)
+
+  (main, bbl_name) = pair_of_names(files, reserved, tries_bbl)
+  others = assign(files[1..bbl] + files[bbl + 1..], [main, bbl_name] + reserved)
+  List.filled_by(files.size, at => {
+    if at == 0 {
+      main
+    } else if at == bbl {
+      bbl_name
+    } else {
+      others[at - if at < bbl { 1 } else { 2 }]
+    }
+  })
+}
+
+// The names of the main file and its .bbl, which are numbered together if either is `reserved`.
+fn pair_of_names(files: [Text], reserved: [Text], tries_bbl: Bool) -> (Text, Text) {
+  require files.size > 0
+  claim paths.is_bbl_of(result.1.bytes, result.0.bytes)
+  claim are_distinct([result.0, result.1])
+  claim are_unmistakable([result.0, result.1], reserved, tries_bbl)
+
+  (taken, own_names) = (Taken.of(reserved), name_keys(files))
+  own = paths.name_of(files[0])
+  var main = copy own, number = 1
+  loop {
+    if is_like_its_bbl(main, tries_bbl) { main = "{paths.split_extension(main).0}.tex" }
+    bbl = paths.bbl_of(main)
+    is_free = not taken.clashes_with(main)
+      and not taken.clashes_with(bbl)
+      and (main == own or not own_names.has(unicode.name_key(main)))
+    if is_free and not is_like_its_bbl(main, tries_bbl) { return (main, bbl) }
+    number += 1
+    main = numbered(own, number)
+  }
+}
+
+fn is_like_its_bbl(main: Str, tries_bbl: Bool) -> Bool {
+  unicode.name_key(main) == unicode.name_key(paths.bbl_of(main))
+    or (tries_bbl and not main.has('.'))
+}
+
+fn name_keys(files: [Text]) -> Set<Text> {
+  Set.of(files.map(path => unicode.name_key(paths.name_of(path))))
+}
+
 pub spec fn are_distinct(names: [Text]) -> Bool {
   every i in 0..names.size {
     every j in 0..i { unicode.name_key(names[j]) != unicode.name_key(names[i]) }
   }
 }
 
-// No name is another one or a reserved one, even with an extension added to either.
-pub spec fn are_unmistakable(names: [Text], reserved: [Text]) -> Bool {
+// No name is another one or a reserved one, even with an extension added to either. But one may be
+// an earlier one plus .bbl, unless a command `tries_bbl`.
+pub spec fn are_unmistakable(names: [Text], reserved: [Text], tries_bbl: Bool) -> Bool {
   every i in 0..names.size {
-    (every j in 0..i { are_apart(names[i].bytes, names[j].bytes) })
-      and every other in reserved { are_apart(names[i].bytes, other.bytes) }
+    (every j in 0..i {
+      are_apart(names[i].bytes, names[j].bytes)
+        or (not tries_bbl and names[i].bytes == names[j].bytes + ".bbl".bytes)
+    }) and every other in reserved { are_apart(names[i].bytes, other.bytes) }
   }
 }
 
@@ -74,6 +123,19 @@ fn stem_key(name: Str) -> Text { unicode.name_key(paths.split_extension(name).0)
 
 spec fn Taken.has(self, name: Str) -> Bool {
   @names.has(unicode.name_key(name)) and @stems.has(stem_key(name))
+}
+
+fn Taken.of(names: [Text]) -> Taken {
+  claim every name in names { result.has(name) }
+
+  var taken = Taken {}
+  for at, name in names {
+    invariant every earlier in names[..at] { taken.has(earlier) }
+
+    taken.add(name)
+  }
+
+  taken
 }
 
 fn Taken.add(edit self, name: Str) {

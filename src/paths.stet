@@ -64,6 +64,28 @@ pub spec fn is_extended(name: [u8], stem: [u8]) -> Bool {
     and every i in stem.size + 1..name.size { name[i] != '.' }
 }
 
+// The compiled reference list that TeX reads when it's run on the file at `main`.
+pub fn bbl_of(main: Str) -> Text {
+  claim is_bbl_of(result.bytes, main.bytes)
+
+  extension = split_extension(name_of(main)).1
+  "{main[..main.size - extension.size]}.bbl"
+}
+
+// `bbl` is `main` with .bbl in place of its name's last extension, or after a name that has none.
+pub spec fn is_bbl_of(bbl: [u8], main: [u8]) -> Bool {
+  stem = bbl.size - 4
+  0 <= stem <= main.size
+    and bbl == main[..stem] + ".bbl".bytes
+    and if stem < main.size {
+      is_extended(main, main[..stem]) and every i in stem..main.size { main[i] != '/' }
+    } else {
+      every dot in 0..main.size {
+        main[dot] != '.' or any slash in dot..main.size { main[slash] == '/' }
+      }
+    }
+}
+
 pub fn path_in(folder: Str, rest: Str) -> Text {
   if folder == "" or rest == "" { folder + rest } else { "{folder}/{rest}" }
 }

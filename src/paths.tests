@@ -22,6 +22,11 @@ test "a path splits into its folder, its name and its extension" {
   expect split_extension("macros") == ("macros", "")
 }
 
+test "a .bbl has its main file's path, but for the last extension" {
+  expect bbl_of("paper/knots.v2.tex") == "paper/knots.v2.bbl"
+  expect bbl_of("v1.2/knots") == "v1.2/knots.bbl"
+}
+
 test "a relative path is followed from a folder" {
   expect resolve("", "a.tex") == "a.tex"
   expect resolve("paper", "./text//a.tex") == "paper/text/a.tex"
