@@ -33,7 +33,8 @@
   in `external`. `\bibliography{}` has none. It's a circle if the .bbl leads back to such a file.
 - The .bbl is reached after the files that the main file's commands lead to, and is TeX like them. But
   one that a `raw` or `bibtex` command names is submitted as that command says. It's then
-  `used_two_ways` if, read as TeX, it has a reference that isn't left to the journal.
+  `used_two_ways` if, read as TeX, it has any reference. That problem and the .bbl's `not_text` have
+  no line, and come last.
 - Its flat name is made in the same way from the main file's, and any file that clashes with that is
   renamed. If that name is left to the journal, both get a number, as in main-2.tex and main-2.bbl.
 - A main file whose name could be taken for its .bbl's is submitted as name.tex. That's main.BBL, or one

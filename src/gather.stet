@@ -1,7 +1,7 @@
 // Turns a paper's folders into the flat set of files that a submission would have.
 import ./gather_spec {
-  end_of, is_flat_form_of, is_rewriting_of, is_right_path, is_spared, is_submission_of,
-  is_with_paths, reads_back, with_paths,
+  end_of, has_its_bbl, has_no_strays, is_flat_form_of, is_rewriting_of, is_right_path, is_spared,
+  is_submission_of, is_with_paths, reads_back, with_paths,
 }
 import ./graphics_path
 import ./lookup { Listing }
@@ -33,8 +33,15 @@ pub fn gather(settings: Settings, sources: Sources) -> Gathered {
       and survey(settings, sources) returns found
       and found.unreadable.is_empty()
       and not found.has_too_many_lists
+      and found.bbl_problem is none
       and unclear.is_all_clear(settings, found.files)
       and is_submission_of(settings, sources, found.files, flat.files)
+  }
+
+  // The journal's TeX finds the paper's .bbl, and no other file is there unless a command names it.
+  claim if result.verdict is :ready(flat) and survey(settings, sources) returns found {
+    has_its_bbl(settings, sources, found.files, flat.files)
+      and has_no_strays(settings, sources, found.files, flat.files)
   }
 
   // The passages that are listed are those that were cut, even if the paper is blocked.
@@ -61,6 +68,7 @@ pub fn gather(settings: Settings, sources: Sources) -> Gathered {
     if survey(settings, sources) returns found {
       not found.unreadable.is_empty()
         or found.has_too_many_lists
+        or found.bbl_problem is not none
         or not unclear.is_all_clear(settings, found.files)
         or not walk.is_complete(settings, found.files)
         or first_misread(
@@ -104,9 +112,10 @@ fn judge(settings: Settings, found: Survey) -> Verdict {
     walk.are_links_in(settings, file.text else [], file.links)
   }
 
-  Survey { files, unreadable, absent_names, has_too_many_lists } = found
+  Survey { files, unreadable, absent_names, has_too_many_lists, bbl_problem } = found
   if has_too_many_lists { return refusal(settings, :too_many_references) }
-  problems = unreadable + unclear.in_files(settings, files) + walk.problems(settings, files)
+  var problems = unreadable + unclear.in_files(settings, files) + walk.problems(settings, files)
+  if bbl_problem is some(problem) { problems.push(problem) }
   if not problems.is_empty() { return :blocked(in_reading_order(files, problems)) }
 
   flat = flatten(settings, files, absent_names)
@@ -124,6 +133,7 @@ data Survey {
   unreadable: List<Problem>,
   absent_names: List<Text>,
   has_too_many_lists: Bool,
+  bbl_problem: Problem?,
 }
 
 fn survey(settings: Settings, sources: Sources) -> Survey {
@@ -135,11 +145,13 @@ fn survey(settings: Settings, sources: Sources) -> Survey {
     unreadable: graphics.unreadable + others.unreadable,
     absent_names: others.absent_names,
     has_too_many_lists: graphics.has_too_many,
+    bbl_problem: walk.bbl_problem(settings, sources, files),
   }
 }
 
-// Sorts by file and line. A circle has no line, and comes last. Just before it are the lists in
-// files that only the walk without figures reached, as when a figure's command names a TeX file.
+// Sorts by file and line. A circle and a problem with the whole .bbl have no line, and come last.
+// Just before them are the lists in files that only the walk without figures reached, as when a
+// figure's command names a TeX file.
 fn in_reading_order(files: [Reached], problems: [Problem]) -> List<Problem> {
   order = Map.of_pairs(List.filled_by(files.size, at => (files[at].path, at)))
   problems.sorted_by(problem => if problem.line is some(line) {
@@ -154,6 +166,9 @@ fn flatten(settings: Settings, files: [Reached], absent_names: [Text]) -> Flat {
   proved require every file in files { walk.are_links_in(settings, file.text else [], file.links) }
 
   claim is_flat_form_of(settings, files, result.files)
+  claim if walk.bbl_among(files) is some(at) {
+    paths.is_bbl_of(result.files[at].name.bytes, result.files[0].name.bytes)
+  }
 
   left_alone = files.flat_map(file => file.links.filter(link => link.outcome is :left_alone))
   names = flat_names(settings, files, left_alone, absent_names)
@@ -184,15 +199,22 @@ fn flat_names(
   proved require every link in left_alone { link.at.command < settings.commands.size }
   claim result.size == files.size
     and naming.are_distinct(result)
-    and naming.are_unmistakable(result, [], true)
+    and naming.are_unmistakable(result, [], settings.tries_bbl())
   claim every link in left_alone { is_spared(settings, result, link) }
+  claim if walk.bbl_among(files) is some(at) { paths.is_bbl_of(result[at].bytes, result[0].bytes) }
 
   tried = left_alone.map(link => {
     lookup.file_names(settings.commands[link.at.command], paths.name_of(link.written))
   })
 
   reserved = tried.flat_map(names => names) + absent_names
-  names = naming.assign(files.map(file => file.path), reserved)
+  sources = files.map(file => file.path)
+  names = if walk.bbl_among(files) is some(at) {
+    naming.assign_with_bbl(sources, at, reserved, settings.tries_bbl())
+  } else {
+    naming.assign(sources, reserved)
+  }
+
   prove every at, link in left_alone { is_spared(settings, names, link) } by {
     lookup.opens_none(
       settings.commands[link.at.command],
@@ -209,7 +231,7 @@ fn flat_names(
 fn rewritten(settings: Settings, files: [Reached], names: [Text], file: Reached) -> List<u8>? {
   proved require walk.has_no_repeats(files)
     and names.size == files.size
-    and naming.are_unmistakable(names, [], true)
+    and naming.are_unmistakable(names, [], settings.tries_bbl())
   proved require walk.are_links_in(settings, file.text else [], file.links)
   proved require every link in file.links {
     link.outcome is :file(_) or is_spared(settings, names, link)
@@ -243,7 +265,7 @@ fn new_path(
 ) -> List<u8> {
   proved require walk.has_no_repeats(files)
     and names.size == files.size
-    and naming.are_unmistakable(names, [], true)
+    and naming.are_unmistakable(names, [], settings.tries_bbl())
   proved require link.outcome is :file(_) or is_spared(settings, names, link)
   claim is_right_path(settings, files, names, text, link, result)
 
@@ -252,8 +274,8 @@ fn new_path(
   command = settings.commands[link.at.command]
   path = lookup.spelling(command, names[target])
 
-  // No flat name is another plus an extension, so this spelling fits no other file.
-  proof lookup.opens_no_other(command, path.bytes, names, target)
+  // No flat name is another plus an extension that's tried, so this spelling fits no other file.
+  proof lookup.opens_no_other(command, path.bytes, names, target, settings.tries_bbl())
   path.into_bytes()
 }
 

@@ -22,6 +22,40 @@ pub spec fn is_submission_of(
     and is_flat_form_of(settings, files, flat)
 }
 
+// If a file refers to a bibliography and the paper has its .bbl, that's where TeX looks for it.
+pub spec fn has_its_bbl(
+  settings: Settings,
+  sources: Sources,
+  files: [Reached],
+  flat: [FlatFile],
+) -> Bool {
+  path = paths.bbl_of(settings.main)
+  main = flat.first() else return false
+  every file in files {
+    if walk.needs_bbl(settings, sources, file, path) {
+      any bbl in flat {
+        bbl.source == path and paths.is_bbl_of(bbl.name.bytes, main.name.bytes)
+      }
+    }
+  }
+}
+
+// Each file is the main file, or is named by a command, or is the .bbl that a bibliography needs.
+pub spec fn has_no_strays(
+  settings: Settings,
+  sources: Sources,
+  files: [Reached],
+  flat: [FlatFile],
+) -> Bool {
+  path = paths.bbl_of(settings.main)
+  every submitted in flat {
+    submitted.source == settings.main or any file in files {
+      walk.names(file, submitted.source)
+        or (submitted.source == path and walk.needs_bbl(settings, sources, file, path))
+    }
+  }
+}
+
 // The files have different names, and only their paths have changed.
 pub spec fn is_flat_form_of(settings: Settings, files: [Reached], flat: [FlatFile]) -> Bool {
   names = flat.map(file => file.name)

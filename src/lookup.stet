@@ -166,8 +166,15 @@ pub spec fn stands_for(command: Command, written: [u8], tried: [Text]) -> Bool {
     })
 }
 
-pub proof fn opens_no_other(command: Command, written: [u8], names: [Text], target: Int) {
-  require naming.are_unmistakable(names, [], true), 0 <= target < names.size
+pub proof fn opens_no_other(
+  command: Command,
+  written: [u8],
+  names: [Text],
+  target: Int,
+  tries_bbl: Bool,
+) {
+  require naming.are_unmistakable(names, [], tries_bbl), 0 <= target < names.size
+  require tries_bbl or not command.extensions.has(".bbl")
   require could_mean(command, written, names[target].bytes)
   require written == names[target].bytes or command.extensions.size == 1
   claim every at, name in names { could_mean(command, written, name.bytes) == (at == target) }

@@ -332,6 +332,27 @@ test "an editor downloads a frozen submission file by file, and the originals st
   })
 }
 
+test "the preview lists the .bbl, and the editor downloads it" with scenarios {
+  with_server(() => {
+    Team { paper, ann, ed, .. } = new_team()
+    bib = "@book\{k,title=\{Knots}}\n"
+    bbl = "\\begin\{thebibliography}\{1}\n\\bibitem\{k} Knots.\n\\end\{thebibliography}\n"
+    expect upload(ann, paper, "main.tex", "\\bibliography\{bib/refs}\n").status() == 201
+    expect upload(ann, paper, "bib/refs.bib", bib).status() == 201
+    expect upload(ann, paper, "main.bbl", bbl).status() == 201
+    preview = ann.get("{paper}/preview")
+    expect preview.int_at("files.size") == 3 and preview.text_at("files.2.source") == "main.bbl"
+
+    expect freeze(ann, paper).status() == 201
+    expect ed.get("{paper}/submissions/1").int_at("files.size") == 3
+    flat = [("main.tex", "\\bibliography\{refs}\n"), ("refs.bib", bib), ("main.bbl", bbl)]
+    for i, (name, text) in flat {
+      expect preview.text_at("files.{i}.name") == name
+      expect ed.get("{paper}/submissions/1/files/{name}").body == text
+    }
+  })
+}
+
 test "a submission outlasts its originals and a power failure" with scenarios {
   with_server(() => {
     Team { paper, ann, bo, ed } = new_team()

@@ -109,4 +109,7 @@ pub fn Settings.input_command(self) -> Command {
     else panic("input is a usual command")
 }
 
+// Returns whether a command could take the name main for a file called main.bbl.
+pub fn Settings.tries_bbl(self) -> Bool { @commands.any(command => command.extensions.has(".bbl")) }
+
 pub fn Settings.is_external(self, written: Str) -> Bool { @external.any(path => path == written) }

@@ -9,6 +9,7 @@ import ./lookup { Listing, Outcome }
 import ./paper_settings { Format, Settings }
 import ./passages { Passage }
 import ./passages_spec
+import ./paths
 import ./references { Reference }
 import ./tex
 import ./tex_spec
@@ -28,17 +29,23 @@ pub fn Content.readable_text(self) -> [u8]? {
 pub data Link { at: Reference, written: Text, outcome: Outcome }
 
 // A file that the main file leads to. `text` has no comments or passages, and is none if the file
-// wasn't read. `passages` are places in the original.
+// wasn't read. `passages` are places in the original. A file that refers to a bibliography also
+// leads to the paper's `bbl`, if there is one, though it doesn't name it.
 pub data Reached {
   path: Text,
   format: Format,
   text: List<u8>?,
   links: List<Link>,
   passages: List<Passage> = [],
+  bbl: Text? = none,
+}
+
+pub spec fn names(file: Reached, path: Str) -> Bool {
+  any link in file.links { link.outcome is :file(target) and target == path }
 }
 
 spec fn links_to(file: Reached, path: Str) -> Bool {
-  any link in file.links { link.outcome is :file(target) and target == path }
+  names(file, path) or (file.bbl is some(bbl) and bbl == path)
 }
 
 spec fn has_targets(files: [Reached], links: [Link]) -> Bool {
@@ -68,13 +75,31 @@ pub spec fn is_all_reached_from(files: [Reached], main: Str) -> Bool {
     and files[0].path == main
     and stems_from_first(files)
     and has_no_repeats(files)
-    and every file in files { has_targets(files, file.links) }
+    and every file in files {
+      has_targets(files, file.links)
+        and if file.bbl is some(path) {
+          any other in files { other.path == path }
+        }
+    }
+}
+
+// The file refers to a bibliography, and the paper has a .bbl at `path` that isn't its main file.
+pub spec fn needs_bbl(settings: Settings, sources: Sources, file: Reached, path: Str) -> Bool {
+  sources.has(path) and path != settings.main and any link in file.links {
+    settings.commands.get(link.at.command)?.format is some(:bibtex)
+  }
+}
+
+pub spec fn has_right_bbl(settings: Settings, sources: Sources, file: Reached) -> Bool {
+  path = paths.bbl_of(settings.main)
+  if needs_bbl(settings, sources, file, path) { file.bbl == path } else { file.bbl is none }
 }
 
 // The file's text is the original without its passages and comments, and its links are places in
 // that text.
 pub spec fn is_read_from(settings: Settings, sources: Sources, file: Reached) -> Bool {
   content = sources.get(file.path) else return false
+  if not has_right_bbl(settings, sources, file) { return false }
   if file.format is :raw or content is :figure {
     return file.text is none and file.links.is_empty()
   }
@@ -161,6 +186,14 @@ pub fn reach(
     }
 
     done += 1
+
+    // The .bbl waits until the rest is reached, since a command that names it decides its format.
+    if done == files.size and bbl_path(files) is some(path) and bbl_among(files) is none {
+      proof counts_one_more(sources, files.map(file => file.path), path)
+      file = read(settings, sources, listing, path, :tex, room)
+      room -= file.links.size
+      files.push(file)
+    }
   }
 
   files
@@ -191,9 +224,41 @@ fn read(
       proof passages_add_none(original, found, found.size)
       proof cutting_adds_none(public, 0, text)
       links = links_in(settings, listing, path, text, room)
-      Reached { path, format, text, links, passages: found }
+      Reached { path, format, text, links, passages: found, bbl: bbl_for(settings, sources, links) }
     }
   }
+}
+
+fn bbl_for(settings: Settings, sources: Sources, links: [Link]) -> Text? {
+  if not links.any(link => settings.commands[link.at.command].format is :bibtex) { return none }
+  path = paths.bbl_of(settings.main)
+  if sources.has(path) and path != settings.main { path } else { none }
+}
+
+fn bbl_path(files: [Reached]) -> Text? { files.first_where(file => file.bbl is not none)?.bbl }
+
+// The position of the paper's .bbl, if a bibliography leads to it.
+pub fn bbl_among(files: [Reached]) -> Size? { position_of(files, try bbl_path(files)) }
+
+// The journal's TeX reads the .bbl as TeX, whichever command names it. So one that's submitted in
+// another format can have no references, which wouldn't be followed.
+pub fn bbl_problem(settings: Settings, sources: Sources, files: [Reached]) -> Problem? {
+  claim if bbl_among(files) is some(at) {
+    files[at].format is not :tex or (result is none) == (files[at].text is not none)
+  } else {
+    result is none
+  }
+
+  Reached { path, format, text, .. } = files[try bbl_among(files)]
+  if format is :tex {
+    return if text is none { Problem { kind: :not_text, file: path } } else { none }
+  }
+
+  _ = read(settings, sources, Listing([]), path, :tex, 0) catch references.TooMany(_) {
+    return Problem { kind: :used_two_ways, file: path }
+  }
+
+  none
 }
 
 pub fn links_in(
@@ -280,8 +345,8 @@ pub fn problems(settings: Settings, files: [Reached]) -> List<Problem> {
   }
 
   if cycles.find(inclusions(files)) is some(circle) {
-    paths = circle.map(at => files[at].path)
-    found.push(Problem { kind: :circular, file: paths[0], circle: paths })
+    members = circle.map(at => files[at].path)
+    found.push(Problem { kind: :circular, file: members[0], circle: members })
   }
 
   found
@@ -296,7 +361,11 @@ fn inclusions(files: [Reached]) -> List<List<Size>> {
     }
   }
 
-  files.map(file => file.links.filter_map(link => target_of(files, link)))
+  files.map(file => {
+    var targets = file.links.filter_map(link => target_of(files, link))
+    if file.bbl is some(path) and position_of(files, path) is some(at) { targets.push(at) }
+    targets
+  })
 }
 
 fn fault_in(settings: Settings, files: [Reached], link: Link) -> ProblemKind? {
@@ -321,5 +390,7 @@ fn fault_in(settings: Settings, files: [Reached], link: Link) -> ProblemKind? {
 // The position in `files` of the file that a link leads to.
 pub fn target_of(files: [Reached], link: Link) -> Size? {
   :file(path) = link.outcome else return none
-  files.find_where(file => file.path == path)
+  position_of(files, path)
 }
+
+fn position_of(files: [Reached], path: Str) -> Size? { files.find_where(file => file.path == path) }

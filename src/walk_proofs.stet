@@ -1,18 +1,18 @@
 // Shows that the files which were read can't have more references than the whole paper could.
 part of walk
 
-spec fn most_among(entries: [MapEntry<Text, Content>], paths: [Text]) -> Int {
-  entries.sum(entry => if paths.has(entry.key) { most_in(entry.value) } else { 0 })
+spec fn most_among(entries: [MapEntry<Text, Content>], counted: [Text]) -> Int {
+  entries.sum(entry => if counted.has(entry.key) { most_in(entry.value) } else { 0 })
 }
 
-proof fn counts_one_more(sources: Sources, paths: [Text], path: Text) {
-  require not paths.has(path)
+proof fn counts_one_more(sources: Sources, counted: [Text], path: Text) {
+  require not counted.has(path)
   claim if sources.get(path) is some(content) {
-    most_among(sources.entry_list(), paths) + most_in(content)
-      <= most_among(sources.entry_list(), paths + [path])
+    most_among(sources.entry_list(), counted) + most_in(content)
+      <= most_among(sources.entry_list(), counted + [path])
   }
 
-  claim most_among(sources.entry_list(), paths + [path]) <= most_references(sources)
+  claim most_among(sources.entry_list(), counted + [path]) <= most_references(sources)
 }
 
 proof fn cutting_adds_none(text: [u8], at: Int, left: [u8]) {
