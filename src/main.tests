@@ -723,14 +723,14 @@ test "an editor can't tell what the comments and passages say" with scenarios {
 
     expect freeze(ann, paper).status() == 201
     expect ed.delete("{paper}/files/main.tex").status() == 403
-    for name in ["main.tex", "a.bib"] {
+    for name in ["main.tex", "a.bib", "main.bbl"] {
       worlds.also_get(["{paper}/files/{name}", "{paper}/submissions/1/files/{name}"])
     }
   })
 }
 
 fn upload_with_comment(by: TestClient, paper: Str, comment: Str) -> Reply {
-  expect upload(by, paper, "a.bib", "%{comment}").status() == 201
+  for path in ["a.bib", "main.bbl"] { expect upload(by, paper, path, "%{comment}").status() == 201 }
   passages =
     "\\iffalse {comment}\\fi\\begin\{comment}{comment}\\end\{comment}\\end\{document}{comment}"
   upload(by, paper, "main.tex", "\\bibliography\{a}%{comment}\n{passages}")

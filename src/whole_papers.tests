@@ -9,7 +9,7 @@ type Kind = tex | bibtex | raw
 
 // `tries` has the extensions that TeX tries, and `exists` has those that the named files may have.
 table Use | opening: Str                   | kind: Kind | tries: Str       | exists: Str {
-  input   | `\input{`                      | :tex       | ".tex"           | ".tex none .pgf .tikz"
+  input   | `\input{`                      | :tex       | ".tex"           | ".tex none .pgf .tikz .bbl"
   plain   | `\input `                      | :tex       | ".tex"           | ".tex"
   include | `\include {`                   | :tex       | ".tex"           | ".tex"
   only    | `\includeonly{`                | :tex       | ".tex"           | ".tex"
@@ -22,7 +22,7 @@ table Use | opening: Str                   | kind: Kind | tries: Str       | exi
   style   | `\bibliographystyle{`          | :raw       | ".bst"           | ".bst"
   figure  | `\includegraphics*[a=\b] [c]{` | :raw       | ".pdf .png .eps" | ".pdf .png .eps .tikz"
   pages   | `\includepdf[pages=-]{`        | :raw       | ".pdf"           | ".pdf"
-  listing | `\lstinputlisting{`            | :raw       | ""               | ".m .tex none .tikz"
+  listing | `\lstinputlisting{`            | :raw       | ""               | ".m .tex none .tikz .bbl"
   printed | `\verbatiminput{`              | :raw       | ""               | ".m"
 }
 
@@ -67,16 +67,19 @@ data Wish { from: Small, use: Use, targets: Targets, layout: Layout }
 type Wishes = List<Wish> where it.size <= 24
 
 // With `has_library`, every command also looks in library/, and "X" is listed as external.
-data Setup { main_folder: Folder, has_library: Bool }
+// Each of `bbl_folders` starts with a main.bbl.
+data Setup { main_folder: Folder, has_library: Bool, bbl_folders: List<Folder> }
 
 data Mention { use: Use, paths: List<Text>, layout: Layout }
 type Paper { setup: Setup, files: Map<Text, List<Mention>> }
 
 fn Paper.main(self) -> Text { "{@setup.main_folder.path}main.tex" }
+fn Paper.bbl(self) -> Text { "{@setup.main_folder.path}main.bbl" }
 
 fn Paper.new(setup: Setup) -> Paper {
   var paper = Paper { setup, files: Map() }
   paper.files[paper.main()] = []
+  for folder in setup.bbl_folders { paper.files["{folder.path}main.bbl"] = [] }
   paper
 }
 
@@ -163,15 +166,27 @@ fn Paper.edges(self, from: Str) -> List<Edge> {
   })
 }
 
+fn Paper.reads_bbl(self, from: Str) -> Bool {
+  @files.has(@bbl()) and @edges(from).any(edge => edge.use.kind is :bibtex)
+}
+
 // The files that `from` leads to, each with the way that it's first read.
 fn Paper.beyond(self, from: Str) -> Map<Text, Kind> {
   var found = Map<Text, Kind>(), waiting: List<Text> = [from]
+  var needs_bbl = false
   while not waiting.is_empty() {
-    for edge in @edges(waiting.remove(0)) {
+    path = waiting.remove(0)
+    if @reads_bbl(path) { needs_bbl = true }
+    for edge in @edges(path) {
       target = edge.target else continue
       if found.has(target) { continue }
       found[target] = edge.use.kind_of(target)
       if found[target] is :tex { waiting.push(target) }
+    }
+
+    if waiting.is_empty() and needs_bbl and not found.has(@bbl()) {
+      found[@bbl()] = :tex
+      waiting.push(@bbl())
     }
   }
 
@@ -184,8 +199,13 @@ fn Paper.reached(self) -> Map<Text, Kind> {
   reached
 }
 
+fn Paper.needs_bbl(self) -> Bool {
+  @reached().any((path, kind) => kind is :tex and @reads_bbl(path))
+}
+
 fn Paper.is_sound(self) -> Bool {
   reached = @reached()
+  if @needs_bbl() and reached[@bbl()] is not :tex and not @edges(@bbl()).is_empty() { return false }
   reached.all(
     (path, kind) => kind is not :tex
       or (not @beyond(path).has(path) and @edges(path).all(edge => {
@@ -249,6 +269,9 @@ fn expect_submission(paper: Paper, flat: Flat) {
   names = Map.of(flat.files, file => (file.source, file.name))
   folder = names.values().map(name => name.lower_ascii())
   expect Set.of(folder).size == flat.files.size and not folder.any(name => name.has('/'))
+  if paper.needs_bbl() {
+    expect names[paper.bbl()] == names[paper.main()].replace(".tex", ".bbl")
+  }
 
   var left_alone = Set<Text>()
   for file in flat.files {

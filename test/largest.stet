@@ -1,6 +1,6 @@
 // Sends the largest paper that the limits allow through the built server: 2,000 files, 20,000
 // references, nearly 16 MiB of text and a figure of 100 MiB, in the last of 1,996 listed folders.
-// It has to survive a kill. Two more papers are all private passages.
+// It has to survive a kill. Two more papers are all private passages, and one is nearly all .bbl.
 import exec
 import json { Json }
 import settings
@@ -52,6 +52,18 @@ fn expect_cut(api: web.Client, text: Str, count: Int, last_line: Int, submitted:
   if listed.size != count or listed.last()?.last_line != last_line { panic("passages are wrong") }
   _ = api.post("/papers/{paper}/submissions", :empty)
   expect_file(api, paper, "main.tex", submitted)
+}
+
+fn expect_long_bbl(api: web.Client) {
+  signature = "% $ biblatex auxiliary file $\n% $ biblatex bbl format version 3.2 $\n"
+  entry = "\\verb\{url}%mine\n\\verb a%20bcdef\n"
+  bbl = signature + entry.repeat((1 << 19) - 3)
+  paper = new_paper(api)
+  upload(api, paper, "top", "main.tex", `\addbibresource{a.bib}`)
+  upload(api, paper, "top", "a.bib", "")
+  upload(api, paper, "top", "main.bbl", bbl)
+  _ = api.post("/papers/{paper}/submissions", :empty)
+  expect_file(api, paper, "main.bbl", bbl.replace("mine", ""))
 }
 
 fn main() {
@@ -114,5 +126,6 @@ fn main() {
     ends + 1,
     "\\iffalse{"%\n".repeat(ends)}\\fi",
   )
+  expect_long_bbl(api)
   if exec.stop(server, :term, 30s) is not :exited(0) { panic("the server didn't stop cleanly") }
 }
