@@ -94,6 +94,10 @@ pub fn gather(settings: Settings, sources: Sources) -> Gathered {
   }
 
   verdict = judge(settings, found)
+  if verdict is :ready(flat) {
+    proof gather_spec.brings_no_strays(settings, sources, found.files, flat.files)
+  }
+
   var private = List<FilePassages>()
   for file in take found.files {
     private.push(FilePassages { path: file.path, passages: take file.passages })

@@ -56,6 +56,18 @@ pub spec fn has_no_strays(
   }
 }
 
+pub proof fn brings_no_strays(
+  settings: Settings,
+  sources: Sources,
+  files: [Reached],
+  flat: [FlatFile],
+) {
+  require is_submission_of(settings, sources, files, flat)
+  claim has_no_strays(settings, sources, files, flat)
+
+  prove every file in files { walk.has_right_bbl(settings, sources, file) }
+}
+
 // The files have different names, and only their paths have changed.
 pub spec fn is_flat_form_of(settings: Settings, files: [Reached], flat: [FlatFile]) -> Bool {
   names = flat.map(file => file.name)

@@ -8,6 +8,9 @@ pub fn assign(files: [Text], reserved: [Text]) -> List<Text> {
   claim result.size == files.size
   claim are_distinct(result)
   claim are_unmistakable(result, reserved, true)
+  claim every name in result {
+    every other in reserved { unicode.name_key(name) != unicode.name_key(other) }
+  }
 
   var taken = Taken.of(reserved), names = List<Text>(), last_numbers = Map<Text, Int>()
   own_names = name_keys(files)
@@ -76,8 +79,12 @@ fn pair_of_names(files: [Text], reserved: [Text], tries_bbl: Bool) -> (Text, Tex
 }
 
 fn is_like_its_bbl(main: Str, tries_bbl: Bool) -> Bool {
-  unicode.name_key(main) == unicode.name_key(paths.bbl_of(main))
-    or (tries_bbl and not main.has('.'))
+  claim result
+    or are_apart(main.bytes, paths.bbl_of(main).bytes)
+    or (not tries_bbl and paths.bbl_of(main).bytes == main.bytes + ".bbl".bytes)
+
+  bbl = paths.bbl_of(main)
+  unicode.name_key(main) == unicode.name_key(bbl) or (tries_bbl and bbl == "{main}.bbl")
 }
 
 fn name_keys(files: [Text]) -> Set<Text> {

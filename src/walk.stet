@@ -164,6 +164,7 @@ pub fn reach(
   var room = max_references - files[0].links.size, done = 0
   while done < files.size {
     invariant stems_from_first(files) and has_no_repeats(files)
+    invariant done < files.size or bbl_path(files) is none or bbl_among(files) is not none
     invariant max_references - room
       <= most_among(sources.entry_list(), files.map(file => file.path))
 
