@@ -2,8 +2,8 @@
 
 An HTTP service that stores a paper's source folders, and freezes the flat set of files that a
 journal wants. It follows commands such as `\input{…}` from the main file, cuts private passages
-and comments, renames files that clash, and rewrites each reference to match. An editor then downloads
-the files.
+and comments, renames files that clash, and rewrites each reference to match. A paper with a
+bibliography brings its compiled .bbl too. An editor then downloads the files.
 
 ## Running it
 
@@ -62,7 +62,8 @@ A problem has a `kind`, a `file` and a `message`, and either the `line` and the 
 the files in the `circle`, where those apply. The kinds are `missing`, `circular`, `unreadable` (as
 when a macro makes the path), `ambiguous` (when two `\graphicspath` lists lead to different figures),
 `not_text`, `used_two_ways`, `too_many_references`, `not_rewritable` and `unclear` (when it can't be
-told what's private, which has a `line` but no path).
+told what's private, which has a `line` but no path). An ending is `unclear` if it's inside a `{` that
+its file never closes, and has more than comments after it.
 
 A passage has a `file`, a `kind`, a `line` and a `last_line`. Passages are cut from every gathered TeX
 file but .sty and .cls files, and nothing in them is followed. NOTES.md has the exact rules.
@@ -72,6 +73,20 @@ file but .sty and .cls files, and nothing in them is followed. NOTES.md has the 
 | `skipped` | The text between `\iffalse` and its own `\else` or `\fi` | Those commands, and a `%` before each line end |
 | `ending` | The lines after `\end{document}` or `\endinput`, and the rest of an `\end{document}`'s line | Nothing |
 | `note` | A private environment, or a private command with its options and arguments | A `%` on each line. Among other text, it leaves `{}` where it ended |
+
+## The compiled reference list
+
+If a gathered TeX file refers to a bibliography, by any command whose format is `bibtex`, the main
+file's .bbl is submitted too. For paper/knots.tex that's paper/knots.bbl, and it's renamed whenever the
+main file is. A paper isn't blocked for having none, and no other .bbl is submitted unless a command
+names it.
+
+**The service doesn't run BibTeX or Biber, so it can't tell whether the .bbl is out of date.** Upload it
+again whenever your citations or your .bib files change.
+
+The .bbl is gathered like any TeX file, so it loses its comments and passages, and its references are
+followed. Biber's keeps its first two lines and its `\verb` fields, which biblatex needs. One that a
+`raw` command names is submitted whole.
 
 ## Settings
 
@@ -117,8 +132,8 @@ The service reads TeX without running it, so these freeze with no warning.
 - a passage in a .sty or .cls file, a bibliography, `alltt` or verbatim text
 - on the rest of an `\endinput`'s line, or in another file than the `\iffalse` or the ending. So text
   after `\input{last}` is submitted even if last.tex ends the document
-- after an ending that doesn't count: one that a macro makes, one after a `{` that's never closed, or
-  one with a stray `\else` or `\fi` in the scraps after it. Check `passages` in the preview
+- after an ending that doesn't count: one that a macro makes, one with a stray `\else` or `\fi` in the
+  scraps after it, or one after a `{` that a stray `}` there closes. Check `passages` in the preview
 - inside a BibTeX value, such as a coauthor who is commented out of a long `author`
 - in a raw file, such as a listing, a .bst file, or any figure but a .tikz one
 - after a macro that opens a listing, if the macro's `}` doesn't follow on the same line and it has
@@ -139,7 +154,8 @@ blocks the paper as `unclear`, but if a later `\fi` is free to match it, the tex
 
 **A printed `%` loses the rest of its line** after `\catcode`, in an environment that isn't `alltt` or
 listed in `verbatim`, in your own environment that wraps one of those, and in a `\Verb` or `\path`
-with other delimiters than bars, or braces for `\path`.
+with other delimiters than bars, or braces for `\path`. That goes for a .bbl too, where BibTeX may have
+put one in a `\doi{…}`, or in a `\url{…}` that it broke across lines.
 
 **A file is left out, or its path isn't rewritten,** if:
 - it's a bare package, class or .bst file that nobody uploaded. That's taken for the journal's, so
@@ -157,12 +173,14 @@ nothing else fits.
 ## What's proved, and what's only tested
 
 The proofs take the store, and the rest of Stet's libraries, to work as documented. Nothing is
-checked against a real TeX or BibTeX.
+checked against a real TeX, BibTeX or Biber.
 
 **Proved: gathering.** All of these start from the references that were found in each file, and the
 file that each was taken to mean. Finding and looking those up is only tested.
 - The gathered files are exactly those that the main file leads to, and no two have the same name,
-  even ignoring case.
+  even ignoring case. A file that refers to a bibliography leads to the main file's .bbl.
+- That .bbl is then in the submission, if the paper has it, under the submitted main file's name with
+  `.bbl` for its last extension. Every other file but the main one is named by a command.
 - Each TeX file or bibliography is its original, stripped of comments and of the passages that were
   found, with no other change but to its paths. A file that a `raw` command names is copied whole,
   with any comments, unless `\includegraphics` takes it for TeX. That it does so for just the .tikz
@@ -171,14 +189,16 @@ file that each was taken to mean. Finding and looking those up is only tested.
   no other file in the folder. A path that's left to the journal is unchanged, and fits none.
 - No file that starts with a UTF-16 byte-order mark is submitted as TeX or a bibliography.
 - Gathering is blocked if a reference is missing, unreadable or ambiguous, if they form a circle, or
-  if a listed folder or a command such as `\import` was found to be unreadable, or a passage or a
-  definition of `comment` to be unclear. Finding those last four is only tested.
+  if a listed folder or a command such as `\import` was found to be unreadable, a passage or a
+  definition of `comment` to be unclear, or the .bbl to be used two ways. Finding those last five is
+  only tested.
 - At most 100 `\graphicspath` lists are collected, and a paper that was found to have more is blocked.
   Telling which lists differ is only tested.
 - It's blocked for nothing else, except a main file that isn't there, a figure or UTF-16 that's read
   as text, a file that's used two ways, a flat folder that reads back differently, or too many
   references. The last takes over 20,000 backslashes and commas, and the exact count is only tested.
-  So is that an ordinary paper reads back the same.
+  So is that an ordinary paper reads back the same, and that a .bbl which a `raw` or `bibtex` command
+  names is blocked only if it has references.
 
 **Proved: cutting passages.** These start from the passages that were found. Finding them, and their
 line numbers, is only tested.
@@ -194,9 +214,9 @@ line numbers, is only tested.
   NOTES.md about escapes, verbatim text and values, and so share any mistake in those rules. The
   known cases where a comment is kept or printed text is cut are above, and in NOTES.md.
 - Whatever those rules say, it only cuts lines short after a percent sign. In a TeX file with no
-  verbatim text, `alltt`, inline code, `\url`, `\nolinkurl`, `\href` or `\path`, no text is left after
-  a `%` that doesn't follow a backslash. In other files, that the rules find every comment is only
-  tested.
+  verbatim text, `alltt`, inline code, `\url`, `\nolinkurl`, `\href`, `\path` or biblatex signature, no
+  text is left after a `%` that doesn't follow a backslash. In other files, that the rules find every
+  comment is only tested.
 
 **Proved: stored data**
 - Gathering is given the paper's stored settings and files. Saving its answer stores each gathered
@@ -225,6 +245,7 @@ line numbers, is only tested.
   its own lookup. Generated documents and bibliographies test stripping in the same way.
 - Finding passages, and that a file which only they name isn't submitted. Generated papers are built
   from parts that are known to be printed or private, and compared byte for byte.
+- That the .bbl is gathered as TeX unless a command names it in another format.
 - Which figure `\graphicspath` leads to. Generated lists and folders are compared with a model.
 - That no flat file gets a name that `\IfFileExists` looked for and didn't find.
 - That the routes call those functions and send what they return, with the right hashes, and that an
