@@ -64,8 +64,6 @@ pub proof fn brings_no_strays(
 ) {
   require is_submission_of(settings, sources, files, flat)
   claim has_no_strays(settings, sources, files, flat)
-
-  prove every file in files { walk.has_right_bbl(settings, sources, file) }
 }
 
 // The files have different names, and only their paths have changed.

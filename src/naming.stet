@@ -136,11 +136,7 @@ fn Taken.of(names: [Text]) -> Taken {
   claim every name in names { result.has(name) }
 
   var taken = Taken {}
-  for at, name in names {
-    invariant every earlier in names[..at] { taken.has(earlier) }
-
-    taken.add(name)
-  }
+  for name in names { taken.add(name) }
 
   taken
 }

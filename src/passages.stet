@@ -68,8 +68,6 @@ fn add_ending(edit found: List<Passage>, ending: Passage) {
 
   var start = ending.span.start
   while found.last() is some(last) and last.span.end > start {
-    invariant are_in_order(found, ending.span.end)
-
     start = min(start, last.span.start)
     _ = found.pop()
   }
