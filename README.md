@@ -173,32 +173,38 @@ nothing else fits.
 ## What's proved, and what's only tested
 
 The proofs take the store, and the rest of Stet's libraries, to work as documented. Nothing is
-checked against a real TeX, BibTeX or Biber.
+checked against a real TeX, BibTeX or Biber, so nothing here says that a submission compiles.
 
-**Proved: gathering.** All of these start from the references that were found in each file, and the
-file that each was taken to mean. Finding and looking those up is only tested.
-- The gathered files are exactly those that the main file leads to, and no two have the same name,
-  even ignoring case. A file that refers to a bibliography leads to the main file's .bbl.
-- That .bbl is then in the submission, if the paper has it, under the submitted main file's name with
-  `.bbl` for its last extension. Every other file but the main one is named by a command.
-- Each TeX file or bibliography is its original, stripped of comments and of the passages that were
-  found, with no other change but to its paths. A file that a `raw` command names is copied whole,
-  with any comments, unless `\includegraphics` takes it for TeX. That it does so for just the .tikz
-  files is only tested.
+**Proved: gathering.** These rules start from what was found in each file: its references, the file
+that each means, its lists of figure folders, and anything unreadable or unclear. Finding those is
+only tested.
+- The submission has exactly the files that the main file leads to. A command names each of them,
+  except the main file and its .bbl.
+- If a file refers to a bibliography and the paper has the main file's .bbl, that's submitted. It's
+  named after the submitted main file, with `.bbl` for its last extension.
+- No two files have the same name, even ignoring case.
 - A rewritten path is its file's flat name, with or without one of the command's extensions, and fits
-  no other file in the folder. A path that's left to the journal is unchanged, and fits none.
-- No file that starts with a UTF-16 byte-order mark is submitted as TeX or a bibliography.
-- Gathering is blocked if a reference is missing, unreadable or ambiguous, if they form a circle, or
-  if a listed folder or a command such as `\import` was found to be unreadable, a passage or a
-  definition of `comment` to be unclear, or the .bbl to be used two ways. Finding those last five is
-  only tested.
-- At most 100 `\graphicspath` lists are collected, and a paper that was found to have more is blocked.
-  Telling which lists differ is only tested.
-- It's blocked for nothing else, except a main file that isn't there, a figure or UTF-16 that's read
-  as text, a file that's used two ways, a flat folder that reads back differently, or too many
-  references. The last takes over 20,000 backslashes and commas, and the exact count is only tested.
-  So is that an ordinary paper reads back the same, and that a .bbl which a `raw` or `bibtex` command
-  names is blocked only if it has references.
+  no other submitted file. A path that's left to the journal is unchanged, and fits none.
+- Those rules on names cover only the submitted files. A file can still get the name of one that TeX
+  writes, as when figures/main.pdf lands beside main.tex, or of one that the journal's packages load.
+- Each TeX file or bibliography loses its comments, and each TeX file the passages that were found.
+  Nothing else changes but its paths.
+- A file that a `raw` command names is copied whole, with any comments, unless `\includegraphics`
+  takes it for TeX. That it does so for just the .tikz files is only tested.
+- A file that starts with a UTF-16 byte-order mark blocks the paper if a command reads it as TeX or a
+  bibliography. That such a main file blocks it too is only tested.
+- A paper is blocked if:
+  - a reference is missing, unreadable or ambiguous, or the references form a circle
+  - a figure folder, or a command such as `\import`, is unreadable
+  - a passage, or a definition of `comment`, is unclear
+  - it has more than 100 different `\graphicspath` lists
+  - a file is used two ways. Telling when that's so of the .bbl is only tested
+- A blocked paper always has a problem listed. The only other causes are that:
+  - the main file isn't there
+  - a figure, or a file in UTF-16, is read as text
+  - the flat folder reads back differently. That an ordinary paper's doesn't is only tested
+  - it has too many references. That takes over 20,000 backslashes and commas in the paper's texts,
+    and the exact count is only tested
 
 **Proved: cutting passages.** These start from the passages that were found. Finding them, and their
 line numbers, is only tested.
@@ -213,10 +219,11 @@ line numbers, is only tested.
 - It leaves exactly what src/tex_spec.stet and src/bibtex_spec.stet say. Those restate the rules in
   NOTES.md about escapes, verbatim text and values, and so share any mistake in those rules. The
   known cases where a comment is kept or printed text is cut are above, and in NOTES.md.
-- Whatever those rules say, it only cuts lines short after a percent sign. In a TeX file with no
-  verbatim text, `alltt`, inline code, `\url`, `\nolinkurl`, `\href`, `\path` or biblatex signature, no
-  text is left after a `%` that doesn't follow a backslash. In other files, that the rules find every
-  comment is only tested.
+- Whatever those rules say, it only cuts lines short after a percent sign.
+- Whatever they say, it leaves no text after a `%` in a TeX file that has no verbatim text, `alltt`,
+  inline code, `\url`, `\nolinkurl`, `\href`, `\path` or biblatex signature. That doesn't cover a `%`
+  straight after a backslash, even in `\\% a comment`. There, and in all other files, it's only tested
+  that the rules find every comment.
 
 **Proved: stored data**
 - Gathering is given the paper's stored settings and files. Saving its answer stores each gathered
@@ -226,8 +233,9 @@ line numbers, is only tested.
 - Each change to a paper's files or settings makes a new revision, revisions never go back, and a
   submission records the revision that the paper had when it was saved.
 - Only the lead author freezes or gives roles, and only authors change a paper's files or settings.
-- A paper's stored contents are opened only for someone who has a role in it, or by the rules that
-  check a change. The functions that return the originals or the settings refuse an editor.
+- A paper's title, settings, files and submissions are read only for someone who has a role in it, or
+  by the rules that check a change. The functions that return the originals or the settings refuse an
+  editor. That only authors see the list of people is only tested.
 - Adding or replacing an original changes no answer or refusal that an editor gets from the reads
   that are listed in src/privacy.stet. That leaves out timing, and a later freeze.
 
