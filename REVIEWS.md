@@ -68,3 +68,99 @@ These follow README.md or NOTES.md, but could hurt an author. Each was seen, and
 **A sound paper is blocked**
 - A setup/tikz.sty that has `\RequirePackage{tikz}` is `circular`, even with `tikz` in `external`.
 - A .bbl that inputs babelbst.tex is blocked until that's uploaded or in `external`.
+
+## 2027-01-07, a second look, at ccc82a2
+
+I looked where the review above didn't. I tried about 60 more odd papers, freezing a submission again
+and inside its own paper, about 100 odd file names, and data saved by the first version. I also tried
+losing a role during an upload, replacing a figure during its download, and 16 uploads at once. At the
+limits, I tried 1,000 papers, 100 submissions of 16 MiB and then a kill, and 17 more texts of 16 MiB
+made to be slow. Nothing panicked or was lost, and no preview or freeze took over 3 seconds. As above,
+what the service did was seen, but what TeX or BibTeX would do is from my knowledge of them.
+
+### Bugs, worst first
+Each of these papers freezes with no warning, under the default settings.
+
+1. **A file that's input inside `alltt` loses its printed text at each `%`.** That's a usual way to
+   print a program's output, and the paper still compiles, so nobody would notice.
+   - Input: main.tex is `\begin{alltt}\input{runs/gp.txt}\end{alltt}`, and runs/gp.txt is the two lines
+     `? 1000 % 7` and `%1 = 6`.
+   - Right answer: gp.txt keeps both lines, as they're kept when they're typed in the `alltt`, or the
+     paper is blocked. By rule 4, stripping doesn't change what's printed.
+   - It did: submitted gp.txt as `? 1000 %` and `%`.
+2. **A .bib entry's values are cut at `%` if its type has a `_`, a `-` or a digit.** BibTeX reads such
+   an entry, and reference managers export them.
+   - Input: main.tex is `\bibliography{refs}`, and refs.bib is:
+
+         @web_page{k,
+           title = {The 5\% rule},
+           url = {https://a.org/a%20b},
+         }
+
+   - Right answer: refs.bib is unchanged, as it is with `@misc`. NOTES.md says that a `%` inside a closed
+     BibTeX value is no comment.
+   - It did: wrote `title = {The 5\%` and `url = {https://a.org/a%`. The braces no longer close, so
+     BibTeX would lose the later entries too.
+3. **A comment or a note reaches the editor if the paper has its own `\path` and restricts it.** It
+   takes a second bar later on the line, so it's rare.
+   - Input: main.tex is `\def\path{\gamma}`, and then
+     `So $\path|_I$ is simple. % Bob is wrong, it needs $|I|<1$`.
+   - Right answer: the comment goes, or the paper is blocked. NOTES.md keeps what `\path` has between
+     bars, but rules 4 and 9 allow no such leak, and README.md's list of them doesn't have it.
+   - It did: submitted the whole comment. With `todo` private, `$\path|_I$ \todo{false?} has $|I|=1$.`
+     kept its note too, and the preview listed no passage.
+4. **A file is left out if `\expandafter` comes before its command's options.** That's a common way to
+   take options from a macro.
+   - Input: main.tex is `\def\opts{width=3cm}\expandafter\includegraphics\expandafter[\opts]{figs/a}`,
+     and the paper has figs/a.pdf.
+   - Right answer: a.pdf is submitted and the path is rewritten, or the paper is blocked, by rules 1
+     and 3. The command is configured, and its path is written out in braces.
+   - It did: submitted main.tex alone, unchanged. A missing figure doesn't block, and `\usepackage`
+     loses its file in the same way.
+5. **After `\end {verbatim}`, with a space, all up to the next listing's end is taken for verbatim.**
+   The verbatim package allows that space, though few write it.
+   - Input: the paper has sec/one.tex, and main.tex is:
+
+         \usepackage{verbatim}
+         \begin{verbatim}
+         a
+         \end {verbatim}
+         \input{sec/one} % mine
+         \begin{verbatim}
+         b
+         \end{verbatim}
+
+   - Right answer: one.tex is submitted and the comment goes, or the paper is blocked, by rules 1 and 9.
+   - It did: submitted main.tex alone, with `% mine`.
+
+### For the owner to decide
+These follow README.md or NOTES.md, but could hurt an author. Each was seen, and freezes unless it says so.
+
+**What's printed changes**
+- A note on its own line, after a line that ends in `%`, joins two words. With `todo` private and
+  defined as a `\marginpar`, the lines `Every knot%`, `\todo{tame?}` and `is trivial.` come to print
+  "knotis". That's a common way to lay out a note, so I'd decide this first.
+- `\IfFileExists{figs/a.pdf}{\includegraphics{figs/a.pdf}}{}` is blocked, with the advice to list the
+  path in `external`. Once that's done, the test keeps its folder, so the figure is never printed.
+- A `\loop\ifnum…\repeat` in skipped text is taken for an open conditional. Inside an `\ifdraft`, the
+  printed text up to the outer `\fi` is cut.
+- Code is cut at its `%` if a space comes before its braces, as in `\lstinline[language=C] {a % b}`.
+- An EPS figure in a `filecontents` loses its `%%BoundingBox`. A first line `%&latex` is emptied too.
+- A .bib entry whose key has a `%`, as in `@misc{wiki:Poincar%C3%A9, title={P}}`, loses the rest of
+  that line.
+
+**A file is wrong or left out**
+- No setting can follow `\begin{overpic}{figs/a}` or `\@@input t/rows.tex`, so their files are left out.
+  If `inputminted` is configured, its language is taken for the path, and blocks.
+- Once `subfile` is configured, `\includegraphics{plot}` in ch/one.tex gets the top folder's plot.pdf,
+  though the subfiles package would print ch/plot.pdf.
+- `\includegraphics{photo}` doesn't find photo.JPG, as pdfTeX does. It blocks, or takes an old photo.eps.
+- A paper that loads graphicx with `dvips`, and has both a.eps and a.pdf, gets only a.pdf.
+- An `\input` after a .sty file's `\endinput` sends its file to the editor.
+
+**A sound paper is blocked, and no entry in `external` helps**
+- A package or class that shows its own use is `circular`, as with `\usepackage[super]{cite}` after
+  cite.sty's `\endinput`, or `\string\documentclass{j}` in one of j.cls's warnings.
+- The same figure counts toward the 1 GiB again each time that it's uploaded and frozen. After ten
+  rounds with one of 100 MiB, the paper can never take a figure over 24 MiB. Removing the figure frees
+  nothing, and then it can't be put back.
