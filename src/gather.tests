@@ -514,6 +514,22 @@ test "Biber's .bbl can still be read once it's gathered" {
     == text.replace(" mine", "")
 }
 
+test "the .bbl keeps the percent signs of its addresses, and the main file doesn't" {
+  text = lines([
+    `\doi{10.1/a%3Cb%3E}. % ask Bob`,
+    `\href`,
+    `  {https://a.org/%28x%29} {Knots}`,
+    "%added by hand}",
+  ])
+
+  files = [("main.tex", "\\bibliography\{refs}a%3Cb}\n"), ("refs.bib", bib), ("main.bbl", text[..])]
+  expect flattened(files) == [
+    ("main.tex", "\\bibliography\{refs}a%\n"),
+    ("refs.bib", bib),
+    ("main.bbl", text.replace(" ask Bob", "").replace("added by hand}", "")),
+  ]
+}
+
 test "the .bbl is there once, in the format of a command that names it" {
   (command, text) = each((`\input`, "a %"), (`\verbatiminput`, "copy of main.bbl"))
   files = [
