@@ -1,9 +1,10 @@
 # Notes
 
 ## Open questions
-- **Should the .bbl lose its comments?** The ticket doesn't say. It's gathered as TeX, since rules 1, 4
-  and 10 call for that, but it keeps what biblatex needs. So a `%` in a `\doi{…}` cuts its line, as in
-  any TeX file, and a file that it inputs has to be uploaded or be in `external`.
+- **Does the rule for a `%` in a .bbl hold inside a private passage?** I took it that it doesn't. TeX
+  reads any `%` there as a comment, so ending a note at its `}` could send the rest, against rule 10.
+- **Does it hold for refs.BBL?** I took it that it doesn't, since the ticket says "in any capitals" only
+  of the names that the journal's TeX uses.
 - **Should another .bbl be renamed if the paper lacks its own?** `\input{old/main.bbl}` is submitted as
   main.bbl, as it always was. The journal's TeX then takes it for main.tex's reference list too.
 
@@ -17,14 +18,15 @@
 7. Only the lead author freezes, only authors see or change the sources, and strangers see nothing.
 8. When my `\graphicspath` leads to a figure, that's the one submitted, or I'm told why the paper
    can't be frozen.
-9. Keeping printed text sends the editor no comment from outside it, except after a macro that can't
-   be told from a real `alltt`, as below.
+9. Keeping printed text sends the editor no comment from outside it, except one in a .bbl that looks
+   like an address, or after a macro that can't be told from a real `alltt`, as below.
 10. Nothing that a private passage says reaches the editor, as text or as a file that only it names.
 11. Cutting a passage takes nothing outside it but the blanks beside a note. A paper that has none
     loses only its comments, or I'm told why it can't be frozen.
 12. When my paper has a bibliography and its .bbl, the journal's TeX finds that .bbl in the
     submission, or I'm told why the paper can't be frozen.
 13. No other .bbl is submitted unless a command names it.
+14. My references print as they did for me, within README.md's limits.
 
 ## Other rules
 - The paper's .bbl has exactly the main file's path, with `.bbl` in place of its name's last extension,

@@ -88,6 +88,16 @@ The .bbl is gathered like any TeX file, so it loses its comments and passages, a
 followed. Biber's keeps its first two lines and its `\verb` fields, which biblatex needs. One that a
 `raw` command names is submitted whole.
 
+In any file whose name ends in .bbl, a `%` is no comment if two hexadecimal digits follow it, and then a
+`}` comes before any blank or line end. That keeps an address such as `\doi{10.1/a%3Cb}`, whichever
+command prints it. The rule has limits:
+- A comment that fits it, such as `%added}` or `%face{x} is wrong`, is submitted with the rest of its
+  line, and its commands are followed. Put a space after a comment's `%`.
+- An address that doesn't fit it is cut at its `%`: one that has a blank or a line end before its `}`,
+  as when BibTeX breaks it across lines, or that has no braces. Each `%` is judged alone, so
+  `\doi{a%20b%zz}` is cut at its second. The commands that are verbatim in any file keep theirs.
+- It doesn't hold inside a private passage, in a file that the .bbl inputs, or in one named .BBL.
+
 ## Settings
 
 | Setting | Default | Meaning |
@@ -134,6 +144,7 @@ The service reads TeX without running it, so these freeze with no warning.
   after `\input{last}` is submitted even if last.tex ends the document
 - after an ending that doesn't count: one that a macro makes, one with a stray `\else` or `\fi` in the
   scraps after it, or one after a `{` that a stray `}` there closes. Check `passages` in the preview
+- in a .bbl's comment that looks like an address, as above
 - inside a BibTeX value, such as a coauthor who is commented out of a long `author`
 - in a raw file, such as a listing, a .bst file, or any figure but a .tikz one
 - after a macro that opens a listing, if the macro's `}` doesn't follow on the same line and it has
@@ -154,8 +165,8 @@ blocks the paper as `unclear`, but if a later `\fi` is free to match it, the tex
 
 **A printed `%` loses the rest of its line** after `\catcode`, in an environment that isn't `alltt` or
 listed in `verbatim`, in your own environment that wraps one of those, and in a `\Verb` or `\path`
-with other delimiters than bars, or braces for `\path`. That goes for a .bbl too, where BibTeX may have
-put one in a `\doi{…}`, or in a `\url{…}` that it broke across lines.
+with other delimiters than bars, or braces for `\path`. That goes for a .bbl too, unless it fits the
+rule for addresses above.
 
 **A file is left out, or its path isn't rewritten,** if:
 - it's a bare package, class or .bst file that nobody uploaded. That's taken for the journal's, so
@@ -221,9 +232,9 @@ line numbers, is only tested.
   known cases where a comment is kept or printed text is cut are above, and in NOTES.md.
 - Whatever those rules say, it only cuts lines short after a percent sign.
 - Whatever they say, it leaves no text after a `%` in a TeX file that has no verbatim text, `alltt`,
-  inline code, `\url`, `\nolinkurl`, `\href`, `\path` or biblatex signature. That doesn't cover a `%`
-  straight after a backslash, even in `\\% a comment`. There, and in all other files, it's only tested
-  that the rules find every comment.
+  inline code, `\url`, `\nolinkurl`, `\href`, `\path` or biblatex signature, nor, if it's a .bbl, a `%`
+  that fits the rule for addresses. That doesn't cover a `%` straight after a backslash, even in
+  `\\% a comment`. There, and in all other files, it's only tested that the rules find every comment.
 
 **Proved: stored data**
 - Gathering is given the paper's stored settings and files. Saving its answer stores each gathered

@@ -1,24 +1,27 @@
 // Strips comments from a bibliography. Inside a field's value a percent sign is data, as in a URL.
 import ./bibtex_spec
-import ./tex
+import ./comments { Comments }
 import ./tex_spec
 
 // Removes what each comment outside a value says, and keeps its percent sign and its line. A value
 // counts only if it's closed, so that a stray quote or brace can't hide later comments.
-pub fn strip_comments(text: [u8]) -> List<u8> {
-  claim result == bibtex_spec.stripped(text)
+pub fn strip_comments(text: [u8], is_bbl: Bool = false) -> List<u8> {
+  claim result == bibtex_spec.stripped(text, is_bbl)
   claim tex_spec.is_cut_from(text, 0, result) by {
-    bibtex_spec.only_cuts_lines(text, 0, 0, '}', false)
+    bibtex_spec.only_cuts_lines(text, is_bbl, 0, 0, '}', false)
   }
 
   var stripped = List<u8>(), place = Place.between_entries, at = 0, broken_until = 0
+  var percent_signs = Comments(text, is_bbl)
   while text.get(at) is some(byte) {
+    invariant percent_signs.text == text and percent_signs.is_bbl == is_bbl
     invariant if place is :in_entry(closer) | :before_value(closer) { closer is '}' | ')' }
-    invariant stripped + rest(text, at, broken_until, place) == bibtex_spec.stripped(text)
+    invariant stripped + rest(text, is_bbl, at, broken_until, place)
+      == bibtex_spec.stripped(text, is_bbl)
 
     if byte == '%' {
       stripped.push(byte)
-      at = tex.line_end(text, at + 1)
+      at = percent_signs.end_of(at)
       continue
     }
 
@@ -36,14 +39,14 @@ pub fn strip_comments(text: [u8]) -> List<u8> {
   stripped
 }
 
-spec fn rest(text: [u8], at: Int, broken_until: Int, place: Place) -> [u8] {
+spec fn rest(text: [u8], is_bbl: Bool, at: Int, broken_until: Int, place: Place) -> [u8] {
   require 0 <= at <= text.size
 
   match place {
-    :between_entries => bibtex_spec.between_entries(text, at, broken_until)
-    :in_type => bibtex_spec.in_type(text, at, broken_until)
-    :in_entry(closer) => bibtex_spec.in_entry(text, at, broken_until, closer, false)
-    :before_value(closer) => bibtex_spec.in_entry(text, at, broken_until, closer, true)
+    :between_entries => bibtex_spec.between_entries(text, is_bbl, at, broken_until)
+    :in_type => bibtex_spec.in_type(text, is_bbl, at, broken_until)
+    :in_entry(closer) => bibtex_spec.in_entry(text, is_bbl, at, broken_until, closer, false)
+    :before_value(closer) => bibtex_spec.in_entry(text, is_bbl, at, broken_until, closer, true)
   }
 }
 

@@ -1,39 +1,41 @@
 // What stripping a bibliography has to leave, said as a grammar. It's only used by proofs, and
 // shares no code with bibtex.stet, which is proved to agree with it.
-import ./tex_spec { line_end }
+import ./tex_spec { comment_end }
 
-pub spec fn stripped(text: [u8]) -> [u8] { between_entries(text, 0, 0) }
+pub spec fn stripped(text: [u8], is_bbl: Bool) -> [u8] { between_entries(text, is_bbl, 0, 0) }
 
 // Each of these three is what's left of the text from `at` on. A value that wasn't closed was given
 // up on at `broken_until`, and nothing before there is a value.
-pub spec fn between_entries(text: [u8], at: Int, broken_until: Int) -> [u8] {
+pub spec fn between_entries(text: [u8], is_bbl: Bool, at: Int, broken_until: Int) -> [u8] {
   require 0 <= at <= text.size
   decreases text.size - at
 
   byte = text.get(at) else return []
   [byte] + match byte {
-    '%' => between_entries(text, line_end(text, at + 1), broken_until)
-    '@' => in_type(text, at + 1, broken_until)
-    else => between_entries(text, at + 1, broken_until)
+    '%' => between_entries(text, is_bbl, comment_end(text, at, is_bbl), broken_until)
+    '@' => in_type(text, is_bbl, at + 1, broken_until)
+    else => between_entries(text, is_bbl, at + 1, broken_until)
   }
 }
 
-pub spec fn in_type(text: [u8], at: Int, broken_until: Int) -> [u8] {
+pub spec fn in_type(text: [u8], is_bbl: Bool, at: Int, broken_until: Int) -> [u8] {
   require 0 <= at <= text.size
   decreases text.size - at
 
   byte = text.get(at) else return []
   [byte] + match byte {
-    '%' => in_type(text, line_end(text, at + 1), broken_until)
-    '{' => in_entry(text, at + 1, broken_until, '}', true)
-    '(' => in_entry(text, at + 1, broken_until, ')', true)
-    _ if byte == '@' or byte.is_letter() or byte.is_space() => in_type(text, at + 1, broken_until)
-    else => between_entries(text, at + 1, broken_until)
+    '%' => in_type(text, is_bbl, comment_end(text, at, is_bbl), broken_until)
+    '{' => in_entry(text, is_bbl, at + 1, broken_until, '}', true)
+    '(' => in_entry(text, is_bbl, at + 1, broken_until, ')', true)
+    _ if byte == '@' or byte.is_letter() or byte.is_space() =>
+      in_type(text, is_bbl, at + 1, broken_until)
+    else => between_entries(text, is_bbl, at + 1, broken_until)
   }
 }
 
 pub spec fn in_entry(
   text: [u8],
+  is_bbl: Bool,
   at: Int,
   broken_until: Int,
   closer: u8,
@@ -46,17 +48,17 @@ pub spec fn in_entry(
   if wants_value and (byte == '{' or byte == '"') and at >= broken_until {
     last = value_end(text, at, at + 1)
     if text.get(last) == (if byte == '{' { '}' } else { '"' }) {
-      return text[at..last + 1] + in_entry(text, last + 1, broken_until, closer, false)
+      return text[at..last + 1] + in_entry(text, is_bbl, last + 1, broken_until, closer, false)
     }
 
-    return [byte] + in_entry(text, at + 1, last, closer, false)
+    return [byte] + in_entry(text, is_bbl, at + 1, last, closer, false)
   }
 
   [byte] + match byte {
-    '%' => in_entry(text, line_end(text, at + 1), broken_until, closer, wants_value)
-    '=' | '#' => in_entry(text, at + 1, broken_until, closer, true)
-    _ if byte == closer => between_entries(text, at + 1, broken_until)
-    else => in_entry(text, at + 1, broken_until, closer, wants_value and byte.is_space())
+    '%' => in_entry(text, is_bbl, comment_end(text, at, is_bbl), broken_until, closer, wants_value)
+    '=' | '#' => in_entry(text, is_bbl, at + 1, broken_until, closer, true)
+    _ if byte == closer => between_entries(text, is_bbl, at + 1, broken_until)
+    else => in_entry(text, is_bbl, at + 1, broken_until, closer, wants_value and byte.is_space())
   }
 }
 
@@ -81,6 +83,7 @@ pub spec fn open_braces(text: [u8]) -> Int {
 
 pub proof fn only_cuts_lines(
   text: [u8],
+  is_bbl: Bool,
   at: Int,
   broken_until: Int,
   closer: u8,
@@ -88,25 +91,29 @@ pub proof fn only_cuts_lines(
 ) {
   require 0 <= at <= text.size
   decreases text.size - at
-  claim tex_spec.is_cut_from(text, at, between_entries(text, at, broken_until))
-  claim tex_spec.is_cut_from(text, at, in_type(text, at, broken_until))
-  claim tex_spec.is_cut_from(text, at, in_entry(text, at, broken_until, closer, wants_value))
+  claim tex_spec.is_cut_from(text, at, between_entries(text, is_bbl, at, broken_until))
+  claim tex_spec.is_cut_from(text, at, in_type(text, is_bbl, at, broken_until))
+  claim tex_spec.is_cut_from(
+    text,
+    at,
+    in_entry(text, is_bbl, at, broken_until, closer, wants_value),
+  )
 
   if at < text.size {
-    only_cuts_lines(text, line_end(text, at + 1), broken_until, closer, wants_value)
-    only_cuts_lines(text, at + 1, broken_until, '}', true)
-    only_cuts_lines(text, at + 1, broken_until, ')', true)
-    only_cuts_lines(text, at + 1, broken_until, closer, true)
-    only_cuts_lines(text, at + 1, broken_until, closer, false)
+    only_cuts_lines(text, is_bbl, comment_end(text, at, is_bbl), broken_until, closer, wants_value)
+    only_cuts_lines(text, is_bbl, at + 1, broken_until, '}', true)
+    only_cuts_lines(text, is_bbl, at + 1, broken_until, ')', true)
+    only_cuts_lines(text, is_bbl, at + 1, broken_until, closer, true)
+    only_cuts_lines(text, is_bbl, at + 1, broken_until, closer, false)
     last = value_end(text, at, at + 1)
-    only_cuts_lines(text, at + 1, last, closer, false)
+    only_cuts_lines(text, is_bbl, at + 1, last, closer, false)
     if last < text.size {
-      only_cuts_lines(text, last + 1, broken_until, closer, false)
+      only_cuts_lines(text, is_bbl, last + 1, broken_until, closer, false)
       tex_spec.copying_cuts_nothing(
         text,
         at,
         last + 1,
-        in_entry(text, last + 1, broken_until, closer, false),
+        in_entry(text, is_bbl, last + 1, broken_until, closer, false),
       )
     }
   }

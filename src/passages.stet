@@ -1,6 +1,7 @@
 // Finds the private passages in TeX source, and cuts them out. That comes before comments are
 // stripped, since text that looks verbatim inside a passage isn't.
 import json { Json }
+import ./comments { Comments }
 import ./paper_settings { Settings }
 import ./passages_spec { are_in_order }
 import ./tex { Span }
@@ -19,6 +20,7 @@ pub data Passage {
 }
 
 const spaces = ascii_set(" \t")
+const blanks = ascii_set(" \t\r\n")
 
 // Returns the passages of the TeX file at `path`, in the order of its text.
 pub fn find(settings: Settings, path: Str, text: [u8]) -> List<Passage> {
@@ -26,7 +28,8 @@ pub fn find(settings: Settings, path: Str, text: [u8]) -> List<Passage> {
 
   if is_package(path) { return [] }
   arguments = Map.of(settings.private_commands, it => (copy it.name.bytes, Int(it.arguments)))
-  var scanner = tex.Scanner(text, settings.verbatim), found = List<Passage>()
+  is_bbl = comments.is_bbl(path)
+  var scanner = tex.Scanner(text, settings.verbatim, is_bbl), found = List<Passage>()
   var endings = Endings { text }, depth = 0, named: Size? = none
   while scanner.seek() is some(at) and at < endings.read().size {
     invariant are_in_order(found, min(scanner.at, endings.read().size))
@@ -56,7 +59,7 @@ pub fn find(settings: Settings, path: Str, text: [u8]) -> List<Passage> {
     _ = scanner.next()
   }
 
-  if endings.finish() is some(ending) { add_ending(edit found, ending) }
+  if endings.finish(is_bbl) is some(ending) { add_ending(edit found, ending) }
   number_lines(text, edit found)
   found
 }
@@ -229,7 +232,7 @@ fn Endings.read(self) -> [u8] { @text[..@stop else @text.size] }
 
 // Returns the ending, once the text has been read. One that's in braces which were never closed is
 // unclear.
-fn Endings.finish(edit self) -> Passage? {
+fn Endings.finish(edit self, is_bbl: Bool) -> Passage? {
   clear_stop = @stop
   @embedded = none
   for ending in replace(edit @enclosed, []) {
@@ -237,8 +240,14 @@ fn Endings.finish(edit self) -> Passage? {
   }
 
   start = try @stop
-  if tex.after_gap(@text, start, true) == @text.size { return none }
+  if has_only_comments(@text[start..], is_bbl) { return none }
   Passage { kind: :ending, span: Span { start, end: @text.size }, is_unclear: @stop != clear_stop }
+}
+
+fn has_only_comments(text: [u8], is_bbl: Bool) -> Bool {
+  var percent_signs = Comments(text, is_bbl), at = text.skip(0, blanks)
+  while text.get(at) == '%' { at = text.skip(percent_signs.end_of(at), blanks) }
+  at == text.size
 }
 
 // Forgets the endings that were inside more than the `depth` braces that are still open.

@@ -105,3 +105,12 @@ test "any .bbl keeps its addresses, and what follows them is read as usual" (
 
   expect submitted(`\input`, "refs.bbl", original) == expected
 }
+
+test "a long address is read just a few times" {
+  text = "{"%20".repeat(1_000_000)}}"
+  expect submitted(each(`\input`, `\addbibresource`), "refs.bbl", "{text}% secret") == "{text}%"
+}
+
+test "inside a passage, any percent sign hides the rest of its line, as it does from TeX" {
+  expect submitted(`\input`, "refs.bbl", "a\\todo\{b%20}\nsecret}") == "a%\n\{}"
+}

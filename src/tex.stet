@@ -1,11 +1,12 @@
 // Finds the comments and commands in TeX source. It works on bytes, since older papers aren't
 // UTF-8.
+import ./comments { Comments }
 import ./tex_spec { Body, Mode }
 
 pub data Span { start: Size, end: Size } where start <= end
 
-// A comment's span is the text after its percent sign, and a command's is the name after its
-// backslash.
+// A comment's span is the text that its percent sign hides, which is none in a .bbl's address. A
+// command's is the name after its backslash.
 pub type Token = comment(Span) | command(Span)
 
 pub const line_ends = ascii_set("\r\n")
@@ -28,9 +29,10 @@ pub type Scanner {
   listing: Span?,            // The body of one whose options are being read.
   is_wrapper: Bool,          // An environment that wraps a verbatim one is being defined.
   printed_until: Size,       // A percent sign before this is text, though commands still count.
+  comments: Comments,
   verbatim: ProofOnly<List<Text>>,
 }
-  claim @at <= @text.size
+  claim @at <= @text.size and @comments.text == @text
   claim @printed_until == 0 or @printed_until == @text.size or @text.get(@printed_until) == '\\'
   claim if @listing is some(body) {
     body.start < body.end <= @text.size
@@ -63,15 +65,15 @@ spec fn Scanner.mode(self) -> Mode {
     none
   }
 
-  Mode { coming, is_wrapper: @is_wrapper, printed_until: @printed_until }
+  Mode { coming, is_wrapper: @is_wrapper, printed_until: @printed_until, is_bbl: @comments.is_bbl }
 }
 
 // What stripping has to leave of the text that hasn't been read.
 spec fn Scanner.rest(self) -> [u8] { tex_spec.stripped_from(@text, @verbatim, @at, @mode()) }
 
-pub fn Scanner.new(text: [u8], verbatim: [Text]) -> Scanner {
+pub fn Scanner.new(text: [u8], verbatim: [Text], is_bbl: Bool) -> Scanner {
   claim result.text == text and result.at == tex_spec.signature_end(text)
-  claim text[..result.at] + result.rest() == tex_spec.stripped(text, verbatim)
+  claim text[..result.at] + result.rest() == tex_spec.stripped(text, verbatim, is_bbl)
 
   environments = verbatim.map(name => "{name}*") + verbatim
   Scanner {
@@ -81,6 +83,7 @@ pub fn Scanner.new(text: [u8], verbatim: [Text]) -> Scanner {
     listing: none,
     is_wrapper: false,
     printed_until: 0,
+    comments: Comments(text, is_bbl),
     verbatim: proof_only(verbatim),
   }
 }
@@ -90,7 +93,7 @@ pub fn Scanner.new(text: [u8], verbatim: [Text]) -> Scanner {
 pub fn Scanner.of_stripped(text: [u8], verbatim: [Text]) -> Scanner {
   claim result.text == text
 
-  Scanner { ..Scanner(text, verbatim), printed_until: text.size }
+  Scanner { ..Scanner(text, verbatim, false), printed_until: text.size }
 }
 
 // A .bbl that's made for biblatex starts with these two comments, and is refused without them.
@@ -143,7 +146,7 @@ pub fn Scanner.next(edit self) -> Token? {
     == @text[@at..mark] + tex_spec.stripped_from(@text, @verbatim, mark, @mode())
   start = mark + 1
   if try @text.get(mark) == '%' {
-    @at = line_end(@text, start)
+    @at = @comments.end_of(mark)
     return :comment(Span { start, end: @at })
   }
 
@@ -180,7 +183,7 @@ pub fn Scanner.seek(edit self) -> Size? {
     if mark < @printed_until {
       if @text[mark] == '\\' { _ = @next() } else { @at += 1 }
     } else if @text[mark] == '%' {
-      @at = line_end(@text, mark)
+      @at = @comments.end_of(mark)
     } else {
       return mark
     }
@@ -299,6 +302,7 @@ fn after_use(text: [u8], command: [u8], at: Size) -> Size {
 fn Scanner.begin_environment(edit self) {
   claim @text == old @text and @verbatim == old @verbatim and old @at <= @at
   claim @is_wrapper == old @is_wrapper and @printed_until == old @printed_until
+  claim @comments.is_bbl == old @comments.is_bbl
   claim if old @listing is not none { @at == old @at and @listing == old @listing }
   claim if old @listing is none {
     tex_spec.stripped_from(@text, @verbatim, old @at, Mode {
@@ -370,7 +374,7 @@ fn after_arguments(text: [u8], name: [u8], at: Size) -> Size {
 }
 
 // Passes over blanks and comments. A comment hides the end of its line.
-pub fn after_gap(text: [u8], from: Size, crosses_lines: Bool) -> Size {
+fn after_gap(text: [u8], from: Size, crosses_lines: Bool) -> Size {
   require from <= text.size
   claim result == tex_spec.after_gap(text, from, crosses_lines)
 
@@ -537,27 +541,39 @@ pub fn count_line_ends(text: [u8]) -> Int {
 
 // Removes what each comment says. Its percent sign stays, because that also swallows the end of the
 // line, so removing it would print a space or start a paragraph. Lines keep their numbers.
-pub fn strip_comments(text: [u8], verbatim: [Text]) -> List<u8> {
-  claim result == tex_spec.stripped(text, verbatim)
+pub fn strip_comments(text: [u8], verbatim: [Text], is_bbl: Bool = false) -> List<u8> {
+  claim result == tex_spec.stripped(text, verbatim, is_bbl)
   claim tex_spec.is_cut_from(text, 0, result) by {
-    tex_spec.only_cuts_lines(text, verbatim, tex_spec.signature_end(text), tex_spec.at_first())
+    tex_spec.only_cuts_lines(
+      text,
+      verbatim,
+      tex_spec.signature_end(text),
+      tex_spec.at_first(is_bbl),
+    )
     tex_spec.copying_cuts_nothing(
       text,
       0,
       tex_spec.signature_end(text),
-      tex_spec.stripped_from(text, verbatim, tex_spec.signature_end(text), tex_spec.at_first()),
+      tex_spec.stripped_from(
+        text,
+        verbatim,
+        tex_spec.signature_end(text),
+        tex_spec.at_first(is_bbl),
+      ),
     )
   }
 
-  claim if tex_spec.has_no_verbatim(text, verbatim) { tex_spec.has_no_comments(result) } by {
-    tex_spec.leaves_no_comments(text, verbatim, 0, tex_spec.at_first())
+  claim if tex_spec.has_no_verbatim(text, verbatim, is_bbl) {
+    tex_spec.has_no_comments(result)
+  } by {
+    tex_spec.leaves_no_comments(text, verbatim, 0, tex_spec.at_first(is_bbl))
   }
 
-  var scanner = Scanner(text, verbatim), stripped = List<u8>(), copied = 0
+  var scanner = Scanner(text, verbatim, is_bbl), stripped = List<u8>(), copied = 0
   while scanner.next() is some(token) {
     invariant scanner.text == text and copied <= scanner.at
     invariant stripped + text[copied..scanner.at] + scanner.rest()
-      == tex_spec.stripped(text, verbatim)
+      == tex_spec.stripped(text, verbatim, is_bbl)
 
     if token is :comment(comment) {
       stripped.extend(text[copied..comment.start])

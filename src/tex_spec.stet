@@ -25,6 +25,32 @@ pub spec fn line_end(text: [u8], from: Int) -> Int {
   first_of(text, from, '\r', '\n')
 }
 
+pub spec fn ends_word(byte: u8) -> Bool { byte is '}' | ' ' | '\t' or is_line_end(byte) }
+
+spec fn is_digit_at(text: [u8], at: Int) -> Bool {
+  text.get(at) is some(byte) and ('0' <= byte <= '9' or 'a' <= byte <= 'f' or 'A' <= byte <= 'F')
+}
+
+// Two hexadecimal digits follow the percent sign at `at`, and then a } comes before any blank or
+// line end.
+pub spec fn is_in_address(text: [u8], at: Int) -> Bool {
+  require 0 <= at < text.size
+
+  is_digit_at(text, at + 1) and is_digit_at(text, at + 2) and any close in at..text.size {
+    text[close] == '}' and every i in at..close { not ends_word(text[i]) }
+  }
+}
+
+// Where the text ends that's hidden by the percent sign at `at`.
+pub spec fn comment_end(text: [u8], at: Int, is_bbl: Bool) -> Int {
+  opaque
+
+  require 0 <= at < text.size
+  claim result == line_end(text, at + 1) or (is_bbl and result == at + 1)
+
+  if is_bbl and is_in_address(text, at) { at + 1 } else { line_end(text, at + 1) }
+}
+
 // Where the text after `open` is closed, if that's on the same line and `nested` doesn't come
 // first.
 pub spec fn closed_by(text: [u8], open: Int, closer: u8, nested: u8) -> Int? {
@@ -390,9 +416,11 @@ pub spec fn alltt_end(text: [u8], at: Int) -> Int? {
 // `coming` is the body of an environment that has begun. `is_wrapper` holds from a
 // \VerbatimEnvironment to the next \end, where an environment is only being defined. An alltt
 // that has begun ends at `printed_until`.
-pub spec data Mode { coming: Body?, is_wrapper: Bool, printed_until: Int }
+pub spec data Mode { coming: Body?, is_wrapper: Bool, printed_until: Int, is_bbl: Bool }
 
-pub spec fn at_first() -> Mode { Mode { coming: none, is_wrapper: false, printed_until: 0 } }
+pub spec fn at_first(is_bbl: Bool) -> Mode {
+  Mode { coming: none, is_wrapper: false, printed_until: 0, is_bbl }
+}
 
 // The mode after the command `name`, which ends at `at`.
 pub spec fn Mode.after(self, text: [u8], verbatim: [Text], name: [u8], at: Int) -> Mode {
@@ -405,6 +433,7 @@ pub spec fn Mode.after(self, text: [u8], verbatim: [Text], name: [u8], at: Int) 
     coming: if may_begin and not is_alltt { body_after(text, verbatim, at) } else { @coming },
     is_wrapper: name == "VerbatimEnvironment" or (@is_wrapper and not name.starts_with("end")),
     printed_until: closing else @printed_until,
+    is_bbl: @is_bbl,
   }
 }
 
@@ -420,7 +449,8 @@ pub spec fn stripped_from(text: [u8], verbatim: [Text], at: Int, mode: Mode) -> 
 
   if at == text.size { return [] }
   if text[at] == '%' and at >= mode.printed_until {
-    return text[at..at + 1] + stripped_from(text, verbatim, line_end(text, at + 1), mode)
+    return text[at..at + 1]
+      + stripped_from(text, verbatim, comment_end(text, at, mode.is_bbl), mode)
   }
 
   if text[at] != '\\' {
@@ -434,8 +464,8 @@ pub spec fn stripped_from(text: [u8], verbatim: [Text], at: Int, mode: Mode) -> 
   text[at..next] + stripped_from(text, verbatim, next, next_mode)
 }
 
-pub spec fn stripped(text: [u8], verbatim: [Text]) -> [u8] {
-  text[..signature_end(text)] + stripped_from(text, verbatim, signature_end(text), at_first())
+pub spec fn stripped(text: [u8], verbatim: [Text], is_bbl: Bool) -> [u8] {
+  text[..signature_end(text)] + stripped_from(text, verbatim, signature_end(text), at_first(is_bbl))
 }
 
 // Text that has no comment or backslash is kept.
@@ -482,7 +512,7 @@ pub proof fn only_cuts_lines(text: [u8], verbatim: [Text], at: Int, mode: Mode) 
   if mode.coming is some(body) and body.start <= at <= body.end <= text.size {
     only_cuts_lines(text, verbatim, body.end, Mode { ..mode, coming: none })
   } else if text.get(at) == '%' and at >= mode.printed_until {
-    only_cuts_lines(text, verbatim, line_end(text, at + 1), mode)
+    only_cuts_lines(text, verbatim, comment_end(text, at, mode.is_bbl), mode)
   } else if text.get(at) == '\\' {
     end = name_end(text, at + 1)
     name = text[at + 1..end]
@@ -496,10 +526,12 @@ pub proof fn only_cuts_lines(text: [u8], verbatim: [Text], at: Int, mode: Mode) 
 }
 
 // The text has no command that prints its argument as it is, and no \end of an alltt or of a
-// verbatim environment. Nor is it for biblatex.
-pub spec fn has_no_verbatim(text: [u8], verbatim: [Text]) -> Bool {
+// verbatim environment. Nor is it for biblatex, or a .bbl with a percent sign in an address.
+pub spec fn has_no_verbatim(text: [u8], verbatim: [Text], is_bbl: Bool) -> Bool {
   not is_signed(text) and every at in 0..text.size {
-    if text[at] == '\\' {
+    if text[at] == '%' {
+      not (is_bbl and is_in_address(text, at))
+    } else if text[at] == '\\' {
       not is_inline_command(text[at + 1..name_end(text, at + 1)])
         and not appears_at(text, `\end{alltt}`.bytes, at)
         and every listed in verbatim {
@@ -532,12 +564,16 @@ pub proof fn leaves_no_comments(text: [u8], verbatim: [Text], at: Int, mode: Mod
   require 0 <= at <= text.size,
     mode.coming is none,
     mode.printed_until == 0,
-    has_no_verbatim(text, verbatim)
+    has_no_verbatim(text, verbatim, mode.is_bbl)
   decreases text.size - at
   claim has_no_comments(stripped_from(text, verbatim, at, mode))
   claim stripped_from(text, verbatim, at, mode).get(0) == text.get(at)
 
   if text.get(at) == '%' {
+    prove comment_end(text, at, mode.is_bbl) == line_end(text, at + 1) by {
+      unfold comment_end(text, at, mode.is_bbl)
+    }
+
     leaves_no_comments(text, verbatim, line_end(text, at + 1), mode)
   } else if text.get(at) == '\\' {
     end = name_end(text, at + 1)

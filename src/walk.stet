@@ -4,6 +4,7 @@ part walk_proofs
 import json { Json }
 import ./bibtex
 import ./bibtex_spec
+import ./comments
 import ./cycles
 import ./lookup { Listing, Outcome }
 import ./paper_settings { Format, Settings }
@@ -107,13 +108,18 @@ pub spec fn is_read_from(settings: Settings, sources: Sources, file: Reached) ->
   :text(original) = content else return false
   if has_utf16_mark(original) { return file.text is none and file.links.is_empty() }
   text = file.text else return false
+  is_bbl = file.path.ends_with(".bbl")
   if file.format is :bibtex {
-    return text == bibtex_spec.stripped(original) and file.links.is_empty()
+    return text == bibtex_spec.stripped(original, is_bbl) and file.links.is_empty()
   }
 
   file.passages == passages.find(settings, file.path, original)
     and passages_spec.are_in_order(file.passages, original.size)
-    and text == tex_spec.stripped(passages_spec.without(original, file.passages), settings.verbatim)
+    and text == tex_spec.stripped(
+      passages_spec.without(original, file.passages),
+      settings.verbatim,
+      is_bbl,
+    )
     and are_links_in(settings, text, file.links)
 }
 
@@ -215,13 +221,14 @@ fn read(
 
   unread = Reached { path, format, text: none, links: [] }
   original = sources[path].readable_text() else return unread
+  is_bbl = comments.is_bbl(path)
   match format {
     :raw => unread
-    :bibtex => Reached { path, format, text: bibtex.strip_comments(original), links: [] }
+    :bibtex => Reached { path, format, text: bibtex.strip_comments(original, is_bbl), links: [] }
     :tex => {
       found = passages.find(settings, path, original)
       public = passages.cut(original, found)
-      text = tex.strip_comments(public, settings.verbatim)
+      text = tex.strip_comments(public, settings.verbatim, is_bbl)
       proof passages_add_none(original, found, found.size)
       proof cutting_adds_none(public, 0, text)
       links = links_in(settings, listing, path, text, room)
