@@ -514,6 +514,18 @@ test "Biber's .bbl can still be read once it's gathered" {
     == text.replace(" mine", "")
 }
 
+test "so can one that starts with a UTF-8 mark" {
+  text = "\u{feff}" + lines([
+    "% $ biblatex auxiliary file $",
+    "% $ biblatex bbl format version 3.2 $",
+    "% mine",
+    `\verb http://a.org/b%20c`,
+  ])
+
+  files = [("main.tex", "\\bibliography\{refs}\n"), ("refs.bib", bib), ("main.bbl", text[..])]
+  expect flattened(files)[2] == ("main.bbl", text.replace(" mine", ""))
+}
+
 test "the .bbl keeps the percent signs of its addresses, and the main file doesn't" {
   text = lines([
     `\doi{10.1/a%3Cb%3E}. % ask Bob`,
