@@ -481,3 +481,26 @@ test "a file is for biblatex only if its first line is just the signature" {
   (start, left) = each(("{first_line} secret", "%"), ("\n{first_line}", "\n%"), ("", ""))
   expect stripped("{start}\n{second_line}\n\\verb a% secret") == "{left}\n%\n\\verb a%"
 }
+
+table Heading | text: Str {
+  nothing     | ""
+  first       | "% $ biblatex auxiliary file $"
+  second      | "% $ biblatex bbl format version 3.2 $"
+  comment     | "% secret"
+  field       | `\verb a%20b`
+  list        | `\lverb a%20b`
+}
+
+test "a file that starts with a UTF-8 mark is stripped as it would be without it" (
+  headings: List<Heading>,
+  parts: List<Part>,
+) {
+  var written = Written {}
+  for part in parts { written.add_part(part) }
+  for line_end in ["\n", "\r\n", "\r"] {
+    for start in ["", "{first_line}{line_end}", "{first_line}{line_end}{second_line}{line_end}"] {
+      text = start + headings.map(heading => "{heading.text}{line_end}").join("") + written.original
+      expect stripped("\u{feff}{text}") == "\u{feff}{stripped(text)}"
+    }
+  }
+}
