@@ -43,7 +43,7 @@
   with no extension if a command has `.bbl` among its `extensions`.
 - A TeX file whose first line is `% $ biblatex auxiliary file $`, as in Biber's .bbl, keeps that line,
   and the next if it's just the format's version. There `\verb` or `\lverb` and a space make the rest
-  of the line verbatim.
+  of the line verbatim. A UTF-8 byte-order mark may come before that first line, and stays.
 - Private passages are skipped text, endings and notes. They're cut from each gathered TeX file whose
   name doesn't end in .sty or .cls, in any capitals. Comments are then stripped from what's left.
 - Nothing opens a passage in a comment, `alltt` or verbatim text. Inside a passage, `%` hides the rest

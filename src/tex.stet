@@ -96,6 +96,13 @@ pub fn Scanner.of_stripped(text: [u8], verbatim: [Text]) -> Scanner {
   Scanner { ..Scanner(text, verbatim, false), printed_until: text.size }
 }
 
+// Where the first line starts, which is after any UTF-8 byte-order mark.
+pub fn text_start(text: [u8]) -> Size {
+  claim result == tex_spec.text_start(text)
+
+  if text.starts_with([0xef, 0xbb, 0xbf]) { 3 } else { 0 }
+}
+
 // A .bbl that's made for biblatex starts with these two comments, and is refused without them.
 const signature = "% $ biblatex auxiliary file $"
 const version_start = "% $ biblatex bbl format version "
@@ -104,7 +111,8 @@ const version_bytes = ascii_set("0123456789.")
 fn is_signed(text: [u8]) -> Bool {
   claim result == tex_spec.is_signed(text)
 
-  text.starts_with(signature) and text.get(signature.size) is some('\r' | '\n')
+  start = text_start(text)
+  text[start..].starts_with(signature) and text.get(start + signature.size) is some('\r' | '\n')
 }
 
 // Where the text of those comments ends, or 0 if the file doesn't have them.
@@ -112,11 +120,12 @@ fn signature_end(text: [u8]) -> Size {
   claim result == tex_spec.signature_end(text)
 
   if not is_signed(text) { return 0 }
-  second = next_line(text, signature.size)
-  if not text[second..].starts_with(version_start) { return signature.size }
+  first_end = text_start(text) + signature.size
+  second = next_line(text, first_end)
+  if not text[second..].starts_with(version_start) { return first_end }
   number_end = text.skip(second + version_start.size, version_bytes)
   end = line_end(text, number_end)
-  if text[number_end..end] == " $" { end } else { signature.size }
+  if text[number_end..end] == " $" { end } else { first_end }
 }
 
 pub fn Scanner.next(edit self) -> Token? {

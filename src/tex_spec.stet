@@ -125,10 +125,15 @@ pub spec fn name_end(text: [u8], start: Int) -> Int {
   if is_letter_at(text, start) { after_letters(text, start) } else { min(start + 1, text.size) }
 }
 
+// A UTF-8 byte-order mark is no part of the first line.
+pub spec fn text_start(text: [u8]) -> Int {
+  if text.get(0) == 0xef and text.get(1) == 0xbb and text.get(2) == 0xbf { 3 } else { 0 }
+}
+
 // The first line says that the file is for biblatex.
 pub spec fn is_signed(text: [u8]) -> Bool {
-  appears_at(text, "% $ biblatex auxiliary file $".bytes, 0)
-    and text.get(29) is some(byte)
+  appears_at(text, "% $ biblatex auxiliary file $".bytes, text_start(text))
+    and text.get(text_start(text) + 29) is some(byte)
     and is_line_end(byte)
 }
 
@@ -139,12 +144,14 @@ pub spec fn signature_end(text: [u8]) -> Int {
   claim 0 <= result <= text.size and (result > 0) == is_signed(text)
 
   if not is_signed(text) { return 0 }
-  second = if text[29] == '\r' and text.get(30) == '\n' { 31 } else { 30 }
-  if not appears_at(text, "% $ biblatex bbl format version ".bytes, second) { return 29 }
+  first_end = text_start(text) + 29
+  second = first_end
+    + if text[first_end] == '\r' and text.get(first_end + 1) == '\n' { 2 } else { 1 }
+  if not appears_at(text, "% $ biblatex bbl format version ".bytes, second) { return first_end }
   number_end = after_number(text, second + 32)
   is_whole =
     appears_at(text, " $".bytes, number_end) and line_end(text, number_end) == number_end + 2
-  if is_whole { number_end + 2 } else { 29 }
+  if is_whole { number_end + 2 } else { first_end }
 }
 
 spec fn is_number_at(text: [u8], at: Int) -> Bool { text.get(at) is some('0'..='9' | '.') }
