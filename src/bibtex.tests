@@ -15,6 +15,11 @@ test "a percent sign in a value stays" {
   expect stripped("{entry} % secret") == "{entry} %"
 }
 
+test "so does one in an entry whose type has more than letters" {
+  entry = "@web_page\{k,\n  title = \{The 5\\% rule},\n  url = \{https://a.org/a%20b},\n}\n"
+  expect stripped(entry) == entry
+}
+
 test "a stray quote or brace between entries hides no comment" {
   expect stripped("ann@example.org's \" \{\n% secret") == "ann@example.org's \" \{\n%"
 }
