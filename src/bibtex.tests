@@ -132,3 +132,34 @@ test "any bibliography loses every comment, and nothing else" (entries: List<Ent
   written.add_gap(end)
   expect stripped(written.original) == written.expected
 }
+
+// BibTeX takes any bytes for a type but these and control characters. It can't start with a digit.
+const not_in_types = " \"#%'(),=\{}"
+
+test "an entry keeps its values under any type that BibTeX accepts" (drawn: List<u8>, gap: Gap) {
+  usable = drawn.filter(byte => byte > ' ' and not not_in_types.bytes.has(byte))
+  first = usable.find_where(byte => not byte.is_digit()) else usable.size
+  var written = Written {}
+  written.add_gap(gap)
+  for body in [`{k, url = {a%20b}}`, `(k, url = "a%20b")`] {
+    (start, kind) = (written.original + "@", usable[first..])
+    expect strip_comments(concat([start, kind, written.original, body, "% secret"]))
+      == concat([written.expected, "@", kind, written.expected, body, "%"])
+  }
+}
+
+test "each byte is part of a type just if BibTeX takes it for one" {
+  byte = u8(each(0..256))
+  if byte.is_space() or byte is '%' | '{' | '(' { return }
+  (before, after) = each(("@", "a"), ("@ a", ""), ("@a_", "1 "), ("@a@", "-"))
+  is_type =
+    byte > ' ' and not not_in_types.bytes.has(byte) and not (before == "@" and byte.is_digit())
+  start = concat([before, [byte], after, `{k, url = {a%`])
+  expect strip_comments(concat([start, "20b}}"]))
+    == concat([start, if is_type { "20b}}" } else { "" }])
+}
+
+test "words after an e-mail address open no entry" {
+  text = "ann@example.org" + each(" ", "\n") + `says {x = {a %`
+  expect stripped("{text} secret}}") == text
+}
