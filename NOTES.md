@@ -97,6 +97,9 @@
   the same line, or if it's between `\VerbatimEnvironment` and the next `\end`. Otherwise the text up
   to its `\end` is submitted as a listing, with any comments that it has.
 - A BibTeX value is submitted whole, even a coauthor who is commented out of a long `author`.
+- An entry's type is one word that BibTeX accepts, or several of just letters. BibTeX accepts any bytes
+  but control characters and `"#%'(),={}`, and no digit at the start. So `ann@example.org (` opens an
+  entry, as it does for BibTeX.
 - A BibTeX value is the braces or quotes after an entry's `=` or `#`, or at its start, as in a
   `@preamble`. If one is never closed, each `%` starts a comment up to where BibTeX would give up.
   If it's closed by a brace or quote that was meant for something else, it runs that far.

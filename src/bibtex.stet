@@ -44,7 +44,9 @@ spec fn rest(text: [u8], is_bbl: Bool, at: Int, broken_until: Int, place: Place)
 
   match place {
     :between_entries => bibtex_spec.between_entries(text, is_bbl, at, broken_until)
-    :in_type => bibtex_spec.in_type(text, is_bbl, at, broken_until)
+    :before_type => bibtex_spec.in_type(text, is_bbl, at, broken_until, :before, true)
+    :in_type(is_plain) => bibtex_spec.in_type(text, is_bbl, at, broken_until, :inside, is_plain)
+    :after_type(is_plain) => bibtex_spec.in_type(text, is_bbl, at, broken_until, :after, is_plain)
     :in_entry(closer) => bibtex_spec.in_entry(text, is_bbl, at, broken_until, closer, false)
     :before_value(closer) => bibtex_spec.in_entry(text, is_bbl, at, broken_until, closer, true)
   }
@@ -76,14 +78,33 @@ fn value_end(text: [u8], open: Size) -> Size {
 }
 
 // An entry is written @type{…} or @type(…). A value follows = or #, or comes first in a @preamble.
-type Place = between_entries | in_type | in_entry(closer: u8) | before_value(closer: u8)
+// A plain type has only letters. Any other has to be one word, or else a sentence with an e-mail
+// address would pass for one.
+type Place =
+  | between_entries
+  | before_type
+  | in_type(is_plain: Bool)
+  | after_type(is_plain: Bool)
+  | in_entry(closer: u8)
+  | before_value(closer: u8)
+
+// BibTeX takes any of these in a type, but no digit at its start.
+fn is_type_byte(byte: u8) -> Bool {
+  byte > ' ' and byte is not '"' | '#' | '%' | '\'' | '(' | ')' | ',' | '=' | '{' | '}'
+}
 
 fn Place.after(self, byte: u8) -> Place {
   match self {
-    :between_entries | :in_type if byte == '@' => :in_type
+    :between_entries | :after_type(_) if byte == '@' => :before_type
     :between_entries => self
-    :in_type if byte is '{' | '(' => :before_value(closer_of(byte))
-    :in_type => if byte.is_letter() or byte.is_space() { self } else { :between_entries }
+    :before_type | :in_type(_) | :after_type(_) if byte is '{' | '(' =>
+      :before_value(closer_of(byte))
+    :before_type | :after_type(_) if byte.is_space() => self
+    :before_type if is_type_byte(byte) and not byte.is_digit() => :in_type(byte.is_letter())
+    :in_type(is_plain) if is_type_byte(byte) => :in_type(is_plain and byte.is_letter())
+    :in_type(is_plain) if byte.is_space() => :after_type(is_plain)
+    :after_type(is_plain) if is_plain and byte.is_letter() => self
+    :before_type | :in_type(_) | :after_type(_) => :between_entries
     :in_entry(closer) | :before_value(closer) => match byte {
       '=' | '#' => :before_value(closer)
       _ if byte == closer => :between_entries

@@ -13,22 +13,53 @@ pub spec fn between_entries(text: [u8], is_bbl: Bool, at: Int, broken_until: Int
   byte = text.get(at) else return []
   [byte] + match byte {
     '%' => between_entries(text, is_bbl, comment_end(text, at, is_bbl), broken_until)
-    '@' => in_type(text, is_bbl, at + 1, broken_until)
+    '@' => in_type(text, is_bbl, at + 1, broken_until, :before, true)
     else => between_entries(text, is_bbl, at + 1, broken_until)
   }
 }
 
-pub spec fn in_type(text: [u8], is_bbl: Bool, at: Int, broken_until: Int) -> [u8] {
+// Where a byte is, from the first word after an @.
+pub spec type Stage = before | inside | after
+
+spec fn Stage.past(self, byte: u8) -> Stage {
+  match self {
+    :before if byte.is_space() => :before
+    :before | :inside if not byte.is_space() => :inside
+    else => :after
+  }
+}
+
+// Whether the byte can be the next of a type. Only plain words, which are all letters, can be
+// several.
+spec fn goes_on_type(byte: u8, stage: Stage, is_plain: Bool) -> Bool {
+  is_legal = byte >= 33 and byte is not '"' | '#' | '%' | '\'' | '(' | ')' | ',' | '=' | '{' | '}'
+  match stage {
+    :before => is_legal and not '0' <= byte <= '9'
+    :inside => is_legal
+    :after => is_plain and byte.is_letter()
+  }
+}
+
+pub spec fn in_type(
+  text: [u8],
+  is_bbl: Bool,
+  at: Int,
+  broken_until: Int,
+  stage: Stage,
+  is_plain: Bool,
+) -> [u8] {
   require 0 <= at <= text.size
   decreases text.size - at
 
   byte = text.get(at) else return []
   [byte] + match byte {
-    '%' => in_type(text, is_bbl, comment_end(text, at, is_bbl), broken_until)
+    '%' => in_type(text, is_bbl, comment_end(text, at, is_bbl), broken_until, stage, is_plain)
     '{' => in_entry(text, is_bbl, at + 1, broken_until, '}', true)
     '(' => in_entry(text, is_bbl, at + 1, broken_until, ')', true)
-    _ if byte == '@' or byte.is_letter() or byte.is_space() =>
-      in_type(text, is_bbl, at + 1, broken_until)
+    '@' if stage is :after => in_type(text, is_bbl, at + 1, broken_until, :before, true)
+    _ if byte.is_space() => in_type(text, is_bbl, at + 1, broken_until, stage.past(byte), is_plain)
+    _ if goes_on_type(byte, stage, is_plain) =>
+      in_type(text, is_bbl, at + 1, broken_until, stage.past(byte), is_plain and byte.is_letter())
     else => between_entries(text, is_bbl, at + 1, broken_until)
   }
 }
@@ -92,7 +123,12 @@ pub proof fn only_cuts_lines(
   require 0 <= at <= text.size
   decreases text.size - at
   claim tex_spec.is_cut_from(text, at, between_entries(text, is_bbl, at, broken_until))
-  claim tex_spec.is_cut_from(text, at, in_type(text, is_bbl, at, broken_until))
+  claim every stage: Stage {
+    every is_plain: Bool {
+      tex_spec.is_cut_from(text, at, in_type(text, is_bbl, at, broken_until, stage, is_plain))
+    }
+  }
+
   claim tex_spec.is_cut_from(
     text,
     at,
