@@ -579,6 +579,35 @@ test "the .bbl is where TeX looks for it, whatever is renamed" {
   }) == ["main from main", "main.bbl from main.bbl"]
 }
 
+test "a file doesn't take the name of one that the journal's TeX writes" {
+  main = lines([`\includegraphics{figures/knots}\verbatiminput{runs/knots.log}\input{knots.toc}`])
+  files = [
+    ("knots.tex", main[..]),
+    ("figures/knots.pdf", "figure"),
+    ("runs/knots.log", "log"),
+    ("knots.toc", "toc"),
+  ]
+
+  expect flattened(files, Settings { main: "knots.tex" }) == [
+    (
+      "knots.tex",
+      lines([`\includegraphics{knots-2.pdf}\verbatiminput{knots-2.log}\input{knots.toc}`]),
+    ),
+    ("knots-2.pdf", "copy of figures/knots.pdf"),
+    ("knots-2.log", "copy of runs/knots.log"),
+    ("knots.toc", "toc"),
+  ]
+}
+
+test "nor does an old .bbl become the reference list of a paper that has none" {
+  main = lines([`\input{old/main.bbl}\bibliography{refs}`])
+  expect flattened([("main.tex", main), ("old/main.bbl", bbl), ("refs.bib", bib)]) == [
+    ("main.tex", lines([`\input{main-2.bbl}\bibliography{refs}`])),
+    ("main-2.bbl", bbl),
+    ("refs.bib", bib),
+  ]
+}
+
 test "a .bbl that the journal's TeX couldn't read blocks the paper" {
   (more, text, problem) = each(
     ("", `\input{gone}`, "missing main.bbl:1 gone"),
