@@ -44,6 +44,10 @@ pub fn gather(settings: Settings, sources: Sources) -> Gathered {
       and has_no_strays(settings, sources, found.files, flat.files)
   }
 
+  claim if result.verdict is :ready(flat) {
+    gather_spec.spares_job_files(settings.main, flat.files)
+  }
+
   // The passages that are listed are those that were cut, even if the paper is blocked.
   claim if sources.get(settings.main)?.readable_text() is not none
       and survey(settings, sources) returns found {

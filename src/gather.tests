@@ -608,6 +608,35 @@ test "nor does an old .bbl become the reference list of a paper that has none" {
   ]
 }
 
+test "a file is numbered just if the journal's TeX uses its name, and the author's didn't" {
+  used = ["pdf", "dvi", "ps", "aux", "log", "out", "toc", "bbl", "blg"]
+  extension = (used[..] + ["png", "v1.pdf", "pdf.txt"])[each(0..12)]
+  (main, stem) = each(("p/main.tex", "main"), ("p/Knots.v2.ltx", "KNOTS.v2"))
+  for (folder, route) in [("p/", ""), ("p/a/", "a/"), ("", "../")] {
+    for spelled in [copy extension, extension.upper_ascii()] {
+      path = "{folder}{stem}.{spelled}"
+      files = [(main, "\\verbatiminput\{{route}{stem}.{spelled}}"[..]), (path[..], "")]
+      is_numbered = used.has(extension) and folder != "p/"
+      expect (origins(files, Settings { main })[1] == "{stem}.{spelled} from {path}") != is_numbered
+    }
+  }
+}
+
+test "those names follow the main file's, if that gets a number" {
+  (bibliography, more) = each(("", ""), (`\bibliography{refs}`, " main-2.bbl"))
+  main = `\input{../main.tex}\includepdf{a/main}\includepdf{b/main}\includepdf{main-2}`
+  files = [
+    ("main.tex", "{main}{bibliography}"[..]),
+    ("a/main.pdf", "figure"),
+    ("b/main.pdf", "figure"),
+    ("main-2.pdf", "figure"),
+    ("main.bbl", ""),
+  ]
+
+  flat = flattened(files, Settings { external: ["refs", "../main.tex"] })
+  expect flat.map(file => file.0).join(" ") == "main-2.tex main.pdf main-3.pdf main-2-2.pdf{more}"
+}
+
 test "a .bbl that the journal's TeX couldn't read blocks the paper" {
   (more, text, problem) = each(
     ("", `\input{gone}`, "missing main.bbl:1 gone"),

@@ -1,5 +1,6 @@
 // What a gathered paper has to be. It's only used by proofs, and says what a rewritten path means
 // without the scanner or the lookup that gather.stet relies on.
+import unicode
 import ./gather { FlatFile }
 import ./lookup { could_mean, Listing }
 import ./naming
@@ -64,6 +65,26 @@ pub proof fn brings_no_strays(
 ) {
   require is_submission_of(settings, sources, files, flat)
   claim has_no_strays(settings, sources, files, flat)
+}
+
+// TeX writes or reads a file of this name, in some capitals, when it's run on the one called `main`.
+pub spec fn is_job_file(name: Str, main: Str) -> Bool {
+  any extension in [".pdf", ".dvi", ".ps", ".aux", ".log", ".out", ".toc", ".bbl", ".blg"] {
+    unicode.name_key(name) == unicode.name_key(paths.with_extension(main, extension))
+  }
+}
+
+// The file at `path` was already one of those in the author's folders, or is the main file.
+pub spec fn was_job_file(path: Str, main: Str) -> Bool {
+  path == main
+    or paths.bbl_of(main) == path
+    or (paths.folder_of(path) == paths.folder_of(main)
+      and is_job_file(paths.name_of(path), paths.name_of(main)))
+}
+
+// Flattening puts no file in the way of the journal's TeX.
+pub spec fn spares_job_files(main: Str, flat: [FlatFile]) -> Bool {
+  every file in flat { not is_job_file(file.name, flat[0].name) or was_job_file(file.source, main) }
 }
 
 // The files have different names, and only their paths have changed.

@@ -72,6 +72,12 @@ pub fn bbl_of(main: Str) -> Text {
   "{main[..main.size - extension.size]}.bbl"
 }
 
+pub fn with_extension(name: Str, extension: Str) -> Text {
+  claim result.bytes == split_extension(name).0.bytes + extension.bytes
+
+  "{split_extension(name).0}{extension}"
+}
+
 // `bbl` is `main` with .bbl in place of its name's last extension, or after a name that has none.
 pub spec fn is_bbl_of(bbl: [u8], main: [u8]) -> Bool {
   stem = bbl.size - 4

@@ -275,6 +275,10 @@ fn expect_submission(paper: Paper, flat: Flat) {
 
   var left_alone = Set<Text>()
   for file in flat.files {
+    if ["main.pdf", "main.bbl"].has(file.name.lower_ascii()) {
+      expect file.source == "{paper.setup.main_folder.path}{file.name}"
+    }
+
     if reached[file.source] is :raw {
       expect file.text is none
       continue
