@@ -5,8 +5,6 @@
   reads any `%` there as a comment, so ending a note at its `}` could send the rest, against rule 10.
 - **Does it hold for refs.BBL?** I took it that it doesn't, since the ticket says "in any capitals" only
   of the names that the journal's TeX uses.
-- **Should another .bbl be renamed if the paper lacks its own?** `\input{old/main.bbl}` is submitted as
-  main.bbl, as it always was. The journal's TeX then takes it for main.tex's reference list too.
 
 ## Rules that must always hold
 1. My submission has every file that the main file leads to, and no other.
@@ -27,6 +25,7 @@
     submission, or I'm told why the paper can't be frozen.
 13. No other .bbl is submitted unless a command names it.
 14. My references print as they did for me, within README.md's limits.
+15. Flattening never gives a file a name that the journal's TeX uses, as README.md lists them.
 
 ## Other rules
 - The paper's .bbl has exactly the main file's path, with `.bbl` in place of its name's last extension,

@@ -74,6 +74,13 @@ file but .sty and .cls files, and nothing in them is followed. NOTES.md has the 
 | `ending` | The lines after `\end{document}` or `\endinput`, and the rest of an `\end{document}`'s line | Nothing |
 | `note` | A private environment, or a private command with its options and arguments | A `%` on each line. Among other text, it leaves `{}` where it ended |
 
+## Names that the journal's TeX uses
+
+No file gets the submitted main file's name with `.pdf`, `.dvi`, `.ps`, `.aux`, `.log`, `.out`, `.toc`,
+`.bbl` or `.blg` for its extension, in any capitals. So beside main.tex, figures/main.pdf becomes
+main-2.pdf. The exception is a file that's already named so after the main file, in the main file's
+folder, such as a main.toc that you input. That gets a number only if it clashes.
+
 ## The compiled reference list
 
 If a gathered TeX file refers to a bibliography, by any command whose format is `bibtex`, the main
@@ -196,8 +203,10 @@ only tested.
 - No two files have the same name, even ignoring case.
 - A rewritten path is its file's flat name, with or without one of the command's extensions, and fits
   no other submitted file. A path that's left to the journal is unchanged, and fits none.
-- Those rules on names cover only the submitted files. A file can still get the name of one that TeX
-  writes, as when figures/main.pdf lands beside main.tex, or of one that the journal's packages load.
+- No file gets one of the names above that the journal's TeX uses, but for the exception there. That
+  no other file is numbered without cause is only tested.
+- A file can still get the name of another that TeX writes, such as main.idx, or of one that the
+  journal's packages load.
 - Each TeX file or bibliography loses its comments, and each TeX file the passages that were found.
   Nothing else changes but its paths.
 - A file that a `raw` command names is copied whole, with any comments, unless `\includegraphics`

@@ -44,8 +44,9 @@ pub fn gather(settings: Settings, sources: Sources) -> Gathered {
       and has_no_strays(settings, sources, found.files, flat.files)
   }
 
+  // No file takes a name that the journal's TeX uses, unless the author's TeX used that file too.
   claim if result.verdict is :ready(flat) {
-    gather_spec.spares_job_files(settings.main, flat.files)
+    gather_spec.is_out_of_the_way(settings.main, flat.files)
   }
 
   // The passages that are listed are those that were cut, even if the paper is blocked.

@@ -67,7 +67,8 @@ pub proof fn brings_no_strays(
   claim has_no_strays(settings, sources, files, flat)
 }
 
-// TeX writes or reads a file of this name, in some capitals, when it's run on the one called `main`.
+// TeX writes or reads a file of this name, in some capitals, when it's run on the one called
+// `main`.
 pub spec fn is_job_file(name: Str, main: Str) -> Bool {
   any extension in [".pdf", ".dvi", ".ps", ".aux", ".log", ".out", ".toc", ".bbl", ".blg"] {
     unicode.name_key(name) == unicode.name_key(paths.with_extension(main, extension))
@@ -82,9 +83,17 @@ pub spec fn was_job_file(path: Str, main: Str) -> Bool {
       and is_job_file(paths.name_of(path), paths.name_of(main)))
 }
 
-// Flattening puts no file in the way of the journal's TeX.
-pub spec fn spares_job_files(main: Str, flat: [FlatFile]) -> Bool {
-  every file in flat { not is_job_file(file.name, flat[0].name) or was_job_file(file.source, main) }
+// No file comes to be one of those by its new name.
+pub spec fn spares_job_files(main: Str, main_name: Str, files: [Text], names: [Text]) -> Bool {
+  files.size == names.size and every at, name in names {
+    not is_job_file(name, main_name) or was_job_file(files[at], main)
+  }
+}
+
+pub spec fn is_out_of_the_way(main: Str, flat: [FlatFile]) -> Bool {
+  every file in flat {
+    not is_job_file(file.name, flat[0].name) or was_job_file(file.source, main)
+  }
 }
 
 // The files have different names, and only their paths have changed.

@@ -1,11 +1,25 @@
 // Chooses each file's name in the flat folder.
 import unicode
+import ./gather_spec { spares_job_files }
 import ./paths
 
+// TeX writes or reads a file with the main file's name and each of these.
+const job_extensions = [".pdf", ".dvi", ".ps", ".aux", ".log", ".out", ".toc", ".bbl", ".blg"]
+
+// The main file's path, and its name in the flat folder.
+pub data Main { path: Text, name: Text }
+
 // Returns a name for each path. A file keeps its own unless an earlier file has taken it, or it's
-// `reserved`. Then it gets a number, as in knot-2.pdf, which is no other file's own name.
-pub fn assign(files: [Text], reserved: [Text]) -> List<Text> {
+// `reserved`, or the journal's TeX uses it. Then it gets a number, as in knot-2.pdf, which is no
+// other file's own name. The first file is the main file, unless that's `already_named`.
+pub fn assign(files: [Text], reserved: [Text], already_named: Main? = none) -> List<Text> {
   claim result.size == files.size
+  claim if already_named is some(main) {
+    spares_job_files(main.path, main.name, files, result)
+  } else {
+    files.is_empty() or spares_job_files(files[0], result[0], files, result)
+  }
+
   claim are_distinct(result)
   claim are_unmistakable(result, reserved, true)
   claim every name in result {
@@ -13,6 +27,7 @@ pub fn assign(files: [Text], reserved: [Text]) -> List<Text> {
   }
 
   var taken = Taken.of(reserved), names = List<Text>(), last_numbers = Map<Text, Int>()
+  var main = already_named
   own_names = name_keys(files)
   for path in files {
     invariant every name in reserved { taken.has(name) }
@@ -20,19 +35,38 @@ pub fn assign(files: [Text], reserved: [Text]) -> List<Text> {
 
     own = paths.name_of(path)
     var name = copy own
-    if taken.clashes_with(name) {
+    if taken.clashes_with(name) or is_in_the_way(main, path, name) {
       edit number = last_numbers.get_or_insert(unicode.name_key(own), 1)
-      while taken.clashes_with(name) or own_names.has(unicode.name_key(name)) {
+      while taken.clashes_with(name)
+          or own_names.has(unicode.name_key(name))
+          or is_in_the_way(main, path, name) {
         number += 1
         name = numbered(own, number)
       }
     }
 
+    if main is none { main = Main { path, name } }
     taken.add(name)
     names.push(name)
   }
 
   names
+}
+
+// Returns whether the journal's TeX would use the file at `path` under this name, though the
+// author's didn't use it.
+fn is_in_the_way(named: Main?, path: Str, name: Str) -> Bool {
+  main = named else return false
+  is_job_file(name, main.name)
+    and not (paths.folder_of(path) == paths.folder_of(main.path)
+      and is_job_file(paths.name_of(path), paths.name_of(main.path)))
+}
+
+fn is_job_file(name: Str, main: Str) -> Bool {
+  claim result == gather_spec.is_job_file(name, main)
+
+  key = unicode.name_key(name)
+  job_extensions.any(extension => key == unicode.name_key(paths.with_extension(main, extension)))
 }
 
 // Like `assign`, but the file at `bbl` is named after the first, which is the main file. Those two
@@ -42,9 +76,16 @@ pub fn assign_with_bbl(files: [Text], bbl: Size, reserved: [Text], tries_bbl: Bo
   claim result.size == files.size and paths.is_bbl_of(result[bbl].bytes, result[0].bytes)
   claim are_distinct(result)
   claim are_unmistakable(result, reserved, tries_bbl)
+  claim if files[bbl] == paths.bbl_of(files[0]) {
+    spares_job_files(files[0], result[0], files, result)
+  }
 
   (main, bbl_name) = pair_of_names(files, reserved, tries_bbl)
-  others = assign(files[1..bbl] + files[bbl + 1..], [main, bbl_name] + reserved)
+  others = assign(files[1..bbl] + files[bbl + 1..], [main, bbl_name] + reserved, Main {
+    path: files[0],
+    name: main,
+  })
+
   List.filled_by(files.size, at => {
     if at == 0 {
       main
