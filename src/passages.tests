@@ -227,6 +227,12 @@ test "a note leaves a percent sign if it's alone on its lines, and otherwise bra
   expect listed(text) == if above == "" { ["note 1-2"] } else { ["note 2-3"] }
 }
 
+test "a command leaves braces if its line end is all that parts two words" {
+  text = "Every knot%\n\\todo\{tame?}\nis trivial.\n\\todo\{false}\nSo there.\n"
+  expect left_of(text) == "Every knot%\n\{}\nis trivial.\n%\nSo there.\n"
+  expect listed(text) == ["note 2-2", "note 4-4"]
+}
+
 test "a note isn't alone beside another" { expect left_of(` \todo{a} \todo{b}`) == ` {} {}` }
 
 test "a command that's defined, only mentioned or printed is no note" {
