@@ -159,3 +159,59 @@ test "any paper is blocked at an ending that would count without its unclosed br
     expect scraps.has(:printed(:code)) and braced.verdict is :ready(_)
   }
 }
+
+// A whole line, or a few. A command prints nothing, and an environment takes its last line end too.
+table Line       | original: Str                      | is_command: Bool {
+  word           | "a"                                | false
+  joined         | "a%"                               | false
+  remarked       | "  a% secret "                     | false
+  spaced         | "a %"                              | false
+  tabbed         | "a\t%"                             | false
+  group          | `{a}%`                             | false
+  escaped        | `a\%`                              | false
+  new_row        | `a\\%`                             | false
+  code           | `\verb+%+`                         | false
+  empty          | ""                                 | false
+  blank          | " \t"                              | false
+  comment        | "%"                                | false
+  indented       | "  % secret%"                      | false
+  command        | `\todo{secret}`                    | true
+  set_in         | ` \todo{secret} `                  | true
+  long_command   | `\says{secret}%|{secret}`          | true
+  joined_command | `\todo{secret}%`                   | true
+  environment    | `\begin{comment}|a%|\end{comment}` | false
+}
+
+// What TeX prints of lines that have no notes, with one space or one paragraph's end for several.
+fn typeset(text: Str) -> Text {
+  var printed = ""
+  for line in text.replace(`\\`, "R").replace(`\%`, "P").replace("+%+", "V").split('|') {
+    (words, comment) = line.trim_start().cut('%')
+    printed.add(if line.is_blank() { " / " } else if comment is none { "{words} " } else { words })
+  }
+
+  words = printed.replace(`{}`, "").words().list()
+  var kept = List<Str>()
+  for word in words {
+    if word != "/" or kept.last() != "/" { kept.push(word) }
+  }
+
+  kept.join(" ")
+}
+
+test "the words around any notes print as they did" (lines: List<Line>, line_end: LineEnd) {
+  main = lines.map(line => "{line.original}|").join("") + "z"
+  sources = sources_of([("main.tex", main.replace("|", line_end.text))])
+  :ready(flat) = gather.gather(with_notes, sources).verdict else panic("a sound paper is blocked")
+  submitted = flat.files[0].text?.utf8_lossy() else panic("the main file wasn't read")
+
+  unseen = lines.filter(line => line is not :environment).map(line => {
+    if line.is_command {
+      `{}` + if line is :joined_command { "%|" } else { "|" }
+    } else {
+      "{line.original}|"
+    }
+  })
+
+  expect typeset(submitted.replace(line_end.text, "|")) == typeset(unseen.join("") + "z")
+}
