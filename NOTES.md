@@ -24,7 +24,7 @@
 12. When my paper has a bibliography and its .bbl, the journal's TeX finds that .bbl in the
     submission, or I'm told why the paper can't be frozen.
 13. No other .bbl is submitted unless a command names it.
-14. My references print as they did for me, within README.md's limits.
+14. My references and the words around a note print as they did for me, within README.md's limits.
 15. Flattening never gives a file a name that the journal's TeX uses, as README.md lists them.
 
 ## Other rules
@@ -68,6 +68,9 @@
 - A note with only spaces and tabs beside it leaves just `%` on each of its lines. Any other leaves
   `{}` where it ended, even if only a comment is beside it. Each line end inside skipped text or a
   note stays, after a `%`.
+- But a private command on its own lines keeps its blanks and leaves `{}` too, if the last text above
+  runs straight into a comment and no empty line comes between. Lines of comments aren't text there,
+  and nor is a private environment on its own lines. Another private command is.
 - Skipped text or a note is `unclear`, at its first line, if it never ends, lacks an argument, starts
   inside braces and has braces that don't pair up, or is an environment that begins again before it
   ends. It isn't listed as a passage, and nothing in it is reported. One that never ends takes the

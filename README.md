@@ -72,7 +72,7 @@ file but .sty and .cls files, and nothing in them is followed. NOTES.md has the 
 |-|-|-|
 | `skipped` | The text between `\iffalse` and its own `\else` or `\fi` | Those commands, and a `%` before each line end |
 | `ending` | The lines after `\end{document}` or `\endinput`, and the rest of an `\end{document}`'s line | Nothing |
-| `note` | A private environment, or a private command with its options and arguments | A `%` on each line. Among other text, it leaves `{}` where it ended |
+| `note` | A private environment, or a private command with its options and arguments | A `%` on each line. Among other text, it leaves `{}` where it ended. So does a command if the last text above runs straight into a comment, as `knot%` does, with no empty line after it |
 
 ## Names that the journal's TeX uses
 
@@ -169,6 +169,10 @@ The service reads TeX without running it, so these freeze with no warning.
 
 Inside skipped text, a macro such as `\ifdef` or `\iftoggle` is taken for a conditional. That usually
 blocks the paper as `unclear`, but if a later `\fi` is free to match it, the text up to there is cut.
+
+**Two words may be joined** if a private command is alone on its line, and its line end was the only space
+between them for another reason than a comment. The line above may end in a macro such as `\LaTeX` or
+`\fi`, or the command may be the first thing in a file that's input.
 
 **A printed `%` loses the rest of its line** after `\catcode`, in an environment that isn't `alltt` or
 listed in `verbatim`, in your own environment that wraps one of those, and in a `\Verb` or `\path`

@@ -13,7 +13,7 @@ pub Kind is Json
 pub data Passage {
   kind: Kind,
   span: Span,              // The text that goes.
-  is_alone: Bool = false,  // It's a note with only blanks beside it, which its span takes in.
+  is_alone: Bool = false,  // It's a note that goes with its whole lines, which its span takes in.
   is_unclear: Bool = false,
   line: Size = 0,
   last_line: Size = 0,
@@ -31,10 +31,17 @@ pub fn find(settings: Settings, path: Str, text: [u8]) -> List<Passage> {
   is_bbl = comments.is_bbl(path)
   var scanner = tex.Scanner(text, settings.verbatim, is_bbl), found = List<Passage>()
   var endings = Endings { text }, depth = 0, named: Size? = none
+  var joined: Size? = none  // Where a line starts that a comment joins to the last text above.
   while scanner.seek() is some(at) and at < endings.read().size {
     invariant are_in_order(found, min(scanner.at, endings.read().size))
 
     if endings.leave_embedded(at) is some(outer_depth) { depth = outer_depth }
+    if text[at] == '%' {
+      _ = scanner.next()
+      joined = joined_by(text, Span { start: at, end: scanner.at }, joined)
+      continue
+    }
+
     if text[at] != '\\' {
       depth = if text[at] == '{' { depth + 1 } else { max(depth - 1, 0) }
       endings.close_braces(depth)
@@ -45,7 +52,14 @@ pub fn find(settings: Settings, path: Str, text: [u8]) -> List<Passage> {
     name = name_at(endings.read(), at)
     if named != at {
       if opened_by(settings, arguments, endings.read(), name, depth > 0) is some(opened) {
-        passage = with_blanks(endings.read(), found.last()?.span.end else 0, opened)
+        var passage = with_blanks(endings.read(), found.last()?.span.end else 0, opened)
+        if passage.is_alone and joined == passage.span.start {
+          // A command's line end is all that parts two words, so it stays. An environment's
+          // doesn't.
+          is_command = text[name.start..name.end] != "begin"
+          if is_command { passage = opened } else { joined = tex.next_line(text, passage.span.end) }
+        }
+
         found.push(passage)
         scanner.skip_to(passage.span.end)
         continue
@@ -193,11 +207,30 @@ fn with_blanks(text: [u8], from: Size, passage: Passage) -> Passage {
   claim from <= result.span.start and passage.span.end <= result.span.end <= text.size
 
   if passage.kind is not :note { return passage }
-  var start = passage.span.start
-  while start > from and spaces.has(text[start - 1]) { start -= 1 }
+  start = before_spaces(text, from, passage.span.start)
   end = text.skip(passage.span.end, spaces)
   is_alone = is_line_edge(text, start - 1) and is_line_edge(text, end)
   if is_alone { Passage { ..passage, span: Span { start, end }, is_alone } } else { passage }
+}
+
+// Where the spaces start that end at `at`, going back no further than `from`.
+fn before_spaces(text: [u8], from: Size, at: Size) -> Size {
+  require from <= at <= text.size
+  claim from <= result <= at
+
+  var start = at
+  while start > from and spaces.has(text[start - 1]) { start -= 1 }
+  start
+}
+
+// Returns where the next line starts, if this comment joins it to the last text above. It does if
+// that text runs straight into it, or if it's alone on a line that was `joined` already.
+fn joined_by(text: [u8], comment: Span, joined: Size?) -> Size? {
+  if not is_line_edge(text, comment.end) { return none }  // It's part of a .bbl's address.
+  start = before_spaces(text, 0, comment.start)
+  is_alone = is_line_edge(text, start - 1) or start == tex.text_start(text)
+  does_join = if is_alone { joined == start } else { start == comment.start }
+  if does_join { tex.next_line(text, comment.end) } else { none }
 }
 
 fn is_line_edge(text: [u8], at: Int) -> Bool { text.get(at) is none | some('\r' | '\n') }

@@ -233,6 +233,38 @@ test "a command leaves braces if its line end is all that parts two words" {
   expect listed(text) == ["note 2-2", "note 4-4"]
 }
 
+test "it does so just if the last text above runs straight into a comment" {
+  (above, is_joined) = each(
+    ("a% b ", true),
+    (`a\\%`, true),
+    (`\alpha%|  % b|%`, true),
+    (`\todo{a}%`, true),
+    (`a%|\begin{comment}|b|\end{comment}`, true),
+    ("a %|%", false),
+    ("a\t%", false),
+    (`a\%`, false),
+    (`\url{a%20b}`, false),
+    ("a%| |%", false),
+    ("a%|b", false),
+    (`a%|\todo{b}`, false),
+    (`a|\begin{comment}|b%|\end{comment}`, false),
+    ("%", false),
+    ("\u{feff}%", false),
+  )
+
+  end = each("\n", "\r\n", "\r")
+  start = "{above}|".replace("|", end)
+  expect left_of("{start} \\todo\{a{end}b} {end}c")
+    == left_of(start) + if is_joined { " %{end}\{} {end}c" } else { "%{end}%{end}c" }
+  expect left_of("{start} \\begin\{comment}\\end\{comment} {end}c") == "{left_of(start)}%{end}c"
+}
+
+test "a percent sign in a .bbl's address joins no lines" {
+  text = "\\doi\{a%20b}\n\\todo\{c}"
+  expect find(with_notes, "a.bbl", text)[0].is_alone
+    and not find(with_notes, "a.tex", text)[0].is_alone
+}
+
 test "a note isn't alone beside another" { expect left_of(` \todo{a} \todo{b}`) == ` {} {}` }
 
 test "a command that's defined, only mentioned or printed is no note" {

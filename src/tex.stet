@@ -175,7 +175,7 @@ pub fn Scanner.next(edit self) -> Token? {
   :command(Span { start, end })
 }
 
-// Moves on to the next command or brace that's outside comments, alltt and verbatim text, and
+// Moves on to the next command, comment or brace that's outside alltt and verbatim text, and
 // returns where it is. The caller then reads it with `next`, or passes it with `skip_to`.
 pub fn Scanner.seek(edit self) -> Size? {
   claim @text == old @text and old @at <= @at
@@ -189,13 +189,8 @@ pub fn Scanner.seek(edit self) -> Size? {
     }
 
     @at = mark
-    if mark < @printed_until {
-      if @text[mark] == '\\' { _ = @next() } else { @at += 1 }
-    } else if @text[mark] == '%' {
-      @at = @comments.end_of(mark)
-    } else {
-      return mark
-    }
+    if mark >= @printed_until { return mark }
+    if @text[mark] == '\\' { _ = @next() } else { @at += 1 }
   }
 }
 
