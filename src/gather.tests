@@ -304,6 +304,15 @@ test "a reference in alltt is followed, even after a percent sign" {
 
 fn lines(texts: [Str]) -> Text { texts.map(text => "{text}\n").join("") }
 
+test "a file that's input inside alltt keeps its text, and can't be input outside it too" {
+  main = lines([`\begin{alltt}\input{runs/gp.txt}\end{alltt} % mine`])
+  output = lines(["? 1000 % 7", "%1 = 6"])
+  expect flattened([("main.tex", main), ("runs/gp.txt", output)])
+    == [("main.tex", lines([`\begin{alltt}\input{gp.txt}\end{alltt} %`])), ("gp.txt", output)]
+  expect reported([("main.tex", main + lines([`\input{runs/gp.txt}`])), ("runs/gp.txt", output)])
+    == ["used_two_ways main.tex:2 runs/gp.txt"]
+}
+
 test "skipped text is cut, and a file that only it names isn't submitted" {
   main = lines([
     `a \iffalse old \input{gone} % \fi`,
