@@ -24,7 +24,8 @@
 12. When my paper has a bibliography and its .bbl, the journal's TeX finds that .bbl in the
     submission, or I'm told why the paper can't be frozen.
 13. No other .bbl is submitted unless a command names it.
-14. My references and the words around a note print as they did for me, within README.md's limits.
+14. My references, my program output and the words around a note print as they did for me, within
+    README.md's limits.
 15. Flattening never gives a file a name that the journal's TeX uses, as README.md lists them.
 
 ## Other rules
@@ -35,7 +36,7 @@
 - The .bbl is reached after the files that the main file's commands lead to, and is TeX like them. But
   one that a `raw` or `bibtex` command names is submitted as that command says. It's then
   `used_two_ways` if, read as TeX, it has any reference. That problem and the .bbl's `not_text` have
-  no line, and come last.
+  no line, and come last. One that's read inside `alltt` is always `used_two_ways`.
 - Its flat name is made in the same way from the main file's, and any file that clashes with that is
   renamed. If that name is left to the journal, both get a number, as in main-2.tex and main-2.bbl.
 - A main file whose name could be taken for its .bbl's is submitted as name.tex. That's main.BBL, or one
@@ -94,6 +95,10 @@
 - So a macro that only opens `alltt`, and has a comment with a `{` or `\end{alltt}` in it, keeps its
   comments unless the next `\end{alltt}` is in a second body. And a real `alltt` loses text if it has
   both a `{` after a `%` that closes on a later line, and a later `%` inside braces.
+- A file is named inside `alltt` only if that keeps its own text, by those rules. It then has no
+  passages. A bibliography that's named there, and the .bbl that it leads to, are stripped as usual.
+- Such a file is `used_two_ways` if it has an `\end{alltt}` for no `\begin` of its own, and then a `%`, a
+  passage or a reference. Keeping all of it would break rule 9.
 - A listing starts on the line after its options and language, so comments among those are stripped.
 - A listing that's opened in a macro's body is a definition only if `}` follows it and its options on
   the same line, or if it's between `\VerbatimEnvironment` and the next `\end`. Otherwise the text up
@@ -136,7 +141,9 @@
   are submitted whole, such as a listing, a .bst file, or a figure with its metadata.
 - A file that no command names isn't submitted, except for the paper's .bbl.
 - Problems are listed by file, in the order that the files are reached, and then by line.
-- A file that's named by commands of two formats blocks freezing. Only one circle is reported at a time.
+- A file that's named by commands of two formats blocks freezing. That, and reading it both inside and
+  outside `alltt`, is reported at each reference that differs from the first. Only one circle is reported
+  at a time.
 - Of files with one name, the first that's reached keeps it, and the others become name-2.ext and so
   on. Names clash if they differ only in case, or if one is the other plus an extension. No file
   gets a name that's left to the journal's TeX, or that `\IfFileExists` or `\InputIfFileExists`

@@ -66,13 +66,20 @@ told what's private, which has a `line` but no path). An ending is `unclear` if 
 its file never closes, and has more than comments after it.
 
 A passage has a `file`, a `kind`, a `line` and a `last_line`. Passages are cut from every gathered TeX
-file but .sty and .cls files, and nothing in them is followed. NOTES.md has the exact rules.
+file but .sty and .cls files and those read inside `alltt`, and nothing in them is followed. NOTES.md has
+the exact rules.
 
 | Kind | What goes | What's left |
 |-|-|-|
 | `skipped` | The text between `\iffalse` and its own `\else` or `\fi` | Those commands, and a `%` before each line end |
 | `ending` | The lines after `\end{document}` or `\endinput`, and the rest of an `\end{document}`'s line | Nothing |
 | `note` | A private environment, or a private command with its options and arguments | A `%` on each line. Among other text, it leaves `{}` where it ended. So does a command if the last text above runs straight into a comment, as `knot%` does, with no empty line after it |
+
+## A program's output
+
+A TeX file that's named inside `alltt`, as in `\begin{alltt}\input{runs/gp.txt}\end{alltt}`, is treated as
+text typed there. It keeps everything, and its references are followed. So does any TeX file that it
+names in turn. If the paper also reads such a file outside `alltt`, it's blocked as `used_two_ways`.
 
 ## Names that the journal's TeX uses
 
@@ -147,6 +154,7 @@ The service reads TeX without running it, so these freeze with no warning.
   starred environment has to be listed with its star
 - after a private command without braces, as in `\todo x`, or after its last listed argument
 - a passage in a .sty or .cls file, a bibliography, `alltt` or verbatim text
+- in a file that's read inside `alltt`, or in one that it names
 - on the rest of an `\endinput`'s line, or in another file than the `\iffalse` or the ending. So text
   after `\input{last}` is submitted even if last.tex ends the document
 - after an ending that doesn't count: one that a macro makes, one with a stray `\else` or `\fi` in the
@@ -213,6 +221,9 @@ only tested.
   journal's packages load.
 - Each TeX file or bibliography loses its comments, and each TeX file the passages that were found.
   Nothing else changes but its paths.
+- The exception is a TeX file that's read inside `alltt`, of which only the paths change. It's never
+  the main file, and each reference to it is inside `alltt` or in another such file. Telling which
+  references are inside `alltt` is only tested.
 - A file that a `raw` command names is copied whole, with any comments, unless `\includegraphics`
   takes it for TeX. That it does so for just the .tikz files is only tested.
 - A file that starts with a UTF-16 byte-order mark blocks the paper if a command reads it as TeX or a
@@ -222,7 +233,8 @@ only tested.
   - a figure folder, or a command such as `\import`, is unreadable
   - a passage, or a definition of `comment`, is unclear
   - it has more than 100 different `\graphicspath` lists
-  - a file is used two ways. Telling when that's so of the .bbl is only tested
+  - a file is used two ways. Telling when that's so of the .bbl, or of a file that ends its own
+    `alltt`, is only tested
 - A blocked paper always has a problem listed. The only other causes are that:
   - the main file isn't there
   - a figure, or a file in UTF-16, is read as text

@@ -313,6 +313,54 @@ test "a file that's input inside alltt keeps its text, and can't be input outsid
     == ["used_two_ways main.tex:2 runs/gp.txt"]
 }
 
+fn printing(path: Str) -> Text { "\\begin\{alltt}\\input\{{path}}\\end\{alltt}" }
+
+test "such a file is checked as text in alltt is, and the other files that it names keep their formats" {
+  output = `%\graphicspath{{a/}}\includegraphics{k}\bibliography{b}`
+  files = [
+    ("main.tex", printing("out")[..]),
+    ("out", output),
+    ("a/k.pdf", "figure"),
+    ("b.bib", "% mine"),
+    ("main.bbl", "% mine"),
+  ]
+
+  expect flattened(files)[1..] == [
+    ("out", output.replace(`{k}`, `{k.pdf}`)),
+    ("k.pdf", "copy of a/k.pdf"),
+    ("b.bib", "%"),
+    ("main.bbl", "%"),
+  ]
+
+  expect reported([files[0], ("out", "%\\input\{gone}\n%\\import\{a}\{b}")])
+    == ["missing out:1 gone", "unreadable out:2 a"]
+}
+
+test "the .bbl is read outside alltt, so it can't be printed there too" {
+  main = `\bibliography{refs}` + printing("main.bbl")
+  expect reported([("main.tex", main), ("main.bbl", "% mine")], with_refs)
+    == ["used_two_ways main.bbl:0 "]
+}
+
+test "a file that ends its alltt is blocked, if what follows may be private" {
+  (output, is_blocked) = each(
+    (`\end{alltt} % mine`, true),
+    (`\end {alltt}\iffalse mine\fi`, true),
+    (`\begin{alltt}\end{alltt}\end{alltt}\input{a}`, true),
+    (`%1 \end{alltt} a \begin{alltt}`, false),
+    (`\begin{alltt}\end{alltt} %1`, false),
+    (`\verb|\end{alltt}| \end{itemize} } %1`, false),
+  )
+
+  expect reported([("main.tex", printing("out")), ("out", output), ("a.tex", "")])
+    == if is_blocked { ["used_two_ways main.tex:1 out"] } else { [] }
+}
+
+test "a file loses its comments if the alltt that names it loses its own" {
+  files = [("main.tex", "\\begin\{alltt}% }\n\\input\{a}\\end\{alltt}"), ("a.tex", "% mine")]
+  expect flattened(files)[1] == ("a.tex", "%")
+}
+
 test "skipped text is cut, and a file that only it names isn't submitted" {
   main = lines([
     `a \iffalse old \input{gone} % \fi`,

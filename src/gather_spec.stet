@@ -18,6 +18,7 @@ pub spec fn is_submission_of(
 ) -> Bool {
   walk.is_all_reached_from(files, settings.main)
     and files[0].format is :tex
+    and not files[0].is_in_alltt
     and (every file in files { walk.is_read_from(settings, sources, file) })
     and walk.is_complete(settings, files)
     and is_flat_form_of(settings, files, flat)

@@ -28,7 +28,8 @@ pub type Scanner {
   environments: List<Text>,  // The verbatim environments that may still have an \end.
   listing: Span?,            // The body of one whose options are being read.
   is_wrapper: Bool,          // An environment that wraps a verbatim one is being defined.
-  printed_until: Size,       // A percent sign before this is text, though commands still count.
+  // A percent sign before this is text, though commands still count.
+  pub readonly printed_until: Size,
   comments: Comments,
   verbatim: ProofOnly<List<Text>>,
 }
@@ -217,7 +218,7 @@ fn Scanner.begin_alltt(edit self) {
   @printed_until = alltt_end(@text, @at) else return
 }
 
-fn opens_alltt(text: [u8], at: Size) -> Bool {
+pub fn opens_alltt(text: [u8], at: Size) -> Bool {
   require at <= text.size
   claim result == tex_spec.opens_alltt(text, at)
 

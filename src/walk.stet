@@ -2,6 +2,7 @@
 part walk_proofs
 
 import json { Json }
+import ./alltt
 import ./bibtex
 import ./bibtex_spec
 import ./comments
@@ -12,7 +13,7 @@ import ./passages { Passage }
 import ./passages_spec
 import ./paths
 import ./references { Reference }
-import ./tex
+import ./tex { Span }
 import ./tex_spec
 
 pub const max_references = 20_000
@@ -27,11 +28,12 @@ pub fn Content.readable_text(self) -> [u8]? {
   if bytes.starts_with([0xff, 0xfe]) or bytes.starts_with([0xfe, 0xff]) { none } else { bytes }
 }
 
-pub data Link { at: Reference, written: Text, outcome: Outcome }
+pub data Link { at: Reference, written: Text, outcome: Outcome, is_in_alltt: Bool }
 
-// A file that the main file leads to. `text` has no comments or passages, and is none if the file
-// wasn't read. `passages` are places in the original. A file that refers to a bibliography also
-// leads to the paper's `bbl`, if there is one, though it doesn't name it.
+// A file that the main file leads to. `text` has no comments or passages, unless it's TeX that's
+// read in alltt, and is none if the file wasn't read. `passages` are places in the original. A file
+// that refers to a bibliography also leads to the paper's `bbl`, if there is one, though it doesn't
+// name it.
 pub data Reached {
   path: Text,
   format: Format,
@@ -39,6 +41,8 @@ pub data Reached {
   links: List<Link>,
   passages: List<Passage> = [],
   bbl: Text? = none,
+  is_in_alltt: Bool = false,
+  leaves_alltt: Bool = false,  // It starts in alltt, but some of it is read outside.
 }
 
 pub spec fn names(file: Reached, path: Str) -> Bool {
@@ -96,8 +100,8 @@ pub spec fn has_right_bbl(settings: Settings, sources: Sources, file: Reached) -
   if needs_bbl(settings, sources, file, path) { file.bbl == path } else { file.bbl is none }
 }
 
-// The file's text is the original without its passages and comments, and its links are places in
-// that text.
+// The file's text is the original, without its passages and comments unless it's in alltt. Its
+// links are places in that text.
 pub spec fn is_read_from(settings: Settings, sources: Sources, file: Reached) -> Bool {
   content = sources.get(file.path) else return false
   if not has_right_bbl(settings, sources, file) { return false }
@@ -111,6 +115,13 @@ pub spec fn is_read_from(settings: Settings, sources: Sources, file: Reached) ->
   is_bbl = file.path.ends_with(".bbl")
   if file.format is :bibtex {
     return text == bibtex_spec.stripped(original, is_bbl) and file.links.is_empty()
+  }
+
+  if file.is_in_alltt {
+    return text == original
+      and file.passages.is_empty()
+      and are_links_in(settings, text, file.links)
+      and every link in file.links { link.is_in_alltt }
   }
 
   file.passages == passages.find(settings, file.path, original)
@@ -156,7 +167,9 @@ pub fn reach(
 ) -> List<Reached> {
   require sources.has(settings.main)
   claim if succeeds {
-    is_all_reached_from(result, settings.main) and result[0].format is :tex
+    is_all_reached_from(result, settings.main)
+      and result[0].format is :tex
+      and not result[0].is_in_alltt
   }
 
   claim if succeeds {
@@ -166,7 +179,9 @@ pub fn reach(
   claim if fails { most_references(sources) > max_references }
 
   listing = Listing(sources.keys(), figure_lists)
-  var files: List<Reached> = [read(settings, sources, listing, settings.main, :tex, max_references)]
+  var files: List<Reached> = [
+    read(settings, sources, listing, settings.main, :tex, false, max_references),
+  ]
   var room = max_references - files[0].links.size, done = 0
   while done < files.size {
     invariant stems_from_first(files) and has_no_repeats(files)
@@ -187,7 +202,7 @@ pub fn reach(
       spec earlier = files.map(file => file.path)
       proof counts_one_more(sources, earlier, path)
       format = settings.commands[link.at.command].format_of(path)
-      file = read(settings, sources, listing, path, format, room)
+      file = read(settings, sources, listing, path, format, link.is_in_alltt, room)
       room -= file.links.size
       files.push(file)
     }
@@ -197,7 +212,7 @@ pub fn reach(
     // The .bbl waits until the rest is reached, since a command that names it decides its format.
     if done == files.size and bbl_path(files) is some(path) and bbl_among(files) is none {
       proof counts_one_more(sources, files.map(file => file.path), path)
-      file = read(settings, sources, listing, path, :tex, room)
+      file = read(settings, sources, listing, path, :tex, false, room)
       room -= file.links.size
       files.push(file)
     }
@@ -212,26 +227,41 @@ fn read(
   listing: Listing,
   path: Str,
   format: Format,
+  is_named_in_alltt: Bool,
   room: Int,
 ) -> Reached {
   claim if succeeds { result.path == path and result.format == format }
+  claim if succeeds { result.is_in_alltt == (format is :tex and is_named_in_alltt) }
   claim if succeeds { is_read_from(settings, sources, result) }
   claim sources.get(path) is some(content)
     and if succeeds { result.links.size <= most_in(content) } else { room < most_in(content) }
 
-  unread = Reached { path, format, text: none, links: [] }
+  is_in_alltt = format is :tex and is_named_in_alltt
+  unread = Reached { path, format, text: none, links: [], is_in_alltt }
   original = sources[path].readable_text() else return unread
   is_bbl = comments.is_bbl(path)
   match format {
     :raw => unread
     :bibtex => Reached { path, format, text: bibtex.strip_comments(original, is_bbl), links: [] }
+    :tex if is_in_alltt => {
+      links =
+        links_in(settings, listing, path, original, room, [Span { start: 0, end: original.size }])
+      Reached {
+        ..unread,
+        text: original,
+        bbl: bbl_for(settings, sources, links),
+        links,
+        leaves_alltt: alltt.is_left_by(settings, path, original),
+      }
+    }
     :tex => {
       found = passages.find(settings, path, original)
       public = passages.cut(original, found)
       text = tex.strip_comments(public, settings.verbatim, is_bbl)
       proof passages_add_none(original, found, found.size)
       proof cutting_adds_none(public, 0, text)
-      links = links_in(settings, listing, path, text, room)
+      printed = alltt.spans_in(public, settings.verbatim, is_bbl)
+      links = links_in(settings, listing, path, text, room, printed)
       Reached { path, format, text, links, passages: found, bbl: bbl_for(settings, sources, links) }
     }
   }
@@ -249,20 +279,22 @@ fn bbl_path(files: [Reached]) -> Text? { files.first_where(file => file.bbl is n
 pub fn bbl_among(files: [Reached]) -> Size? { position_of(files, try bbl_path(files)) }
 
 // The journal's TeX reads the .bbl as TeX, whichever command names it. So one that's submitted in
-// another format can have no references, which wouldn't be followed.
+// another format can have no references, which wouldn't be followed. Nor is it read in alltt.
 pub fn bbl_problem(settings: Settings, sources: Sources, files: [Reached]) -> Problem? {
   claim if bbl_among(files) is some(at) {
-    files[at].format is not :tex or (result is none) == (files[at].text is not none)
+    files[at].format is not :tex
+      or (result is none) == (files[at].text is not none and not files[at].is_in_alltt)
   } else {
     result is none
   }
 
-  Reached { path, format, text, .. } = files[try bbl_among(files)]
+  Reached { path, format, text, is_in_alltt, .. } = files[try bbl_among(files)]
+  if is_in_alltt { return Problem { kind: :used_two_ways, file: path } }
   if format is :tex {
     return if text is none { Problem { kind: :not_text, file: path } } else { none }
   }
 
-  _ = read(settings, sources, Listing([]), path, :tex, 0) catch references.TooMany(_) {
+  _ = read(settings, sources, Listing([]), path, :tex, false, 0) catch references.TooMany(_) {
     return Problem { kind: :used_two_ways, file: path }
   }
 
@@ -275,6 +307,7 @@ pub fn links_in(
   path: Str,
   text: [u8],
   room: Int,
+  alltt_spans: [Span] = [],
 ) -> List<Link> {
   claim if succeeds { are_links_in(settings, text, result) }
   claim if succeeds {
@@ -286,7 +319,7 @@ pub fn links_in(
   references.find(text, settings, room).map(at => {
     written = text[at.span.start..at.span.end].utf8_lossy()
     outcome = listing.look_up(settings, settings.commands[at.command], path, written)
-    Link { at, written, outcome }
+    Link { at, written, outcome, is_in_alltt: alltt.covers(alltt_spans, at.span.start) }
   })
 }
 
@@ -296,7 +329,7 @@ pub table ProblemKind | advice: Str {
   ambiguous           | "Two lists of figure folders lead to different files. Write this figure's folder."
   circular            | "These files include one another in a circle."
   not_text            | "This has to be a text file, but it's a figure or is in UTF-16."
-  used_two_ways       | "Commands of two formats name this file, and one copy can't serve both."
+  used_two_ways       | "This file is named by commands of two formats, or is read both inside and outside alltt. One copy can't serve both."
   too_many_references | "A submission can have at most 20,000 references, and 100 different lists of figure folders."
   not_rewritable      | "This file would be read differently once its paths were rewritten."
   unclear             | "It isn't clear where this private passage ends, or a brace before this ending is never closed, or this defines a comment environment that's printed but is listed in private_environments."
@@ -325,6 +358,8 @@ spec fn can_follow(settings: Settings, files: [Reached], link: Link) -> Bool {
     or link.outcome is :file(path) and any file in files {
       file.path == path
         and settings.commands.get(link.at.command)?.format_of(path) == file.format
+        and (file.format is not :tex
+          or (file.is_in_alltt == link.is_in_alltt and not file.leaves_alltt))
         and (file.format is :raw or file.text is not none)
     }
 }
@@ -387,6 +422,10 @@ fn fault_in(settings: Settings, files: [Reached], link: Link) -> ProblemKind? {
     :file(path) => {
       target = files[target_of(files, link) else panic("a linked file wasn't reached")]
       if target.format != settings.commands[link.at.command].format_of(path) {
+        return :used_two_ways
+      }
+
+      if target.format is :tex and (target.is_in_alltt != link.is_in_alltt or target.leaves_alltt) {
         return :used_two_ways
       }
 
