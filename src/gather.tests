@@ -77,6 +77,22 @@ test "a path without braces isn't silently left out" {
   expect blocked_by([("main.tex", `\includegraphics[width=1cm]\knot`)]) == [:unreadable]
 }
 
+test "nor is a figure that has an overlay, or whose options a macro expands" {
+  main = lines([
+    `\includegraphics<2>[width=3cm]{figs/a}`,
+    `\expandafter\includegraphics\expandafter[\opts]{figs/b}`,
+  ])
+
+  expect flattened([("main.tex", main), ("figs/a.pdf", "figure"), ("figs/b.pdf", "figure")]) == [
+    ("main.tex", main.replace("figs/a", "a.pdf").replace("figs/b", "b.pdf")),
+    ("a.pdf", "copy of figs/a.pdf"),
+    ("b.pdf", "copy of figs/b.pdf"),
+  ]
+
+  expect reported([("main.tex", main)])
+    == ["missing main.tex:1 figs/a", "missing main.tex:2 figs/b"]
+}
+
 test "the main file can't be a figure" {
   expect blocked_by([("main.tex", "figure")]) == [:not_text]
 }
