@@ -98,6 +98,34 @@ test "a use is found whatever blanks come before its path" {
   expect written("\{{opening}{gap}{argument}}") == [path]
 }
 
+// What may come between a command and its path.
+table Between | text: Str {
+  options     | `[a={]>}]`
+  overlay     | "<2->"
+  action      | `<beamer:1,\n| alert@+>`
+  expanded    | `\expandafter[\opts]`
+  thrice      | "\\expandafter\\expandafter %\n\\expandafter[\\opts]"
+  space       | " "
+  comment     | "% \{b}\n"
+}
+
+test "any command's path is found, whatever overlays and options come before it" (
+  star: Bool,
+  between: List<Between>,
+  is_expanded: Bool,
+) {
+  middle = concat([
+    if star { "*" } else { "" },
+    between.map(it => it.text).join(""),
+    if is_expanded { `\expandafter` } else { "" },
+  ]).utf8_lossy()
+
+  for command in Settings {}.commands {
+    opening = "\\expandafter\\{command.name}{middle}"
+    expect written("{opening}\{a/b}{opening}\{\\name}") == ["a/b", `\name`]
+  }
+}
+
 test "an argument that can't be read is still a reference" {
   expect written(`\input{\folder/a}\input{#1}\input\name`) == [`\folder/a`, "#1", `\name`]
   expect written(`\includegraphics{{a.b}.pdf}`) == [`{`]
