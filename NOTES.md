@@ -118,7 +118,11 @@
 - A path in `external` isn't rewritten, even if it has a folder, as `figs/#1` does.
 - A command that's named straight after a `\def`, a `\let` or the like isn't being used there.
 - `\input name`, without braces, is followed too. Any other command without braces is only being
-  mentioned, as in `\include\name`, unless it has options and then a macro, which is an unreadable path.
+  mentioned, as in `\include\name`, unless it has options or an overlay, and then a macro, which is an
+  unreadable path.
+- An overlay has no `<` inside. One that has a reference or unpaired braces is `unreadable`.
+- An `\expandafter` is passed over before an overlay or a star too, and after `\import` and the like.
+  It isn't after a command that's being defined, as in `\expandafter\def\expandafter\bibliography`.
 - A path starts from the main file's folder, and then from the command's `folders`. The folder of the
   file that has the reference is tried only if nothing else fits, though TeX wouldn't look there.
 - A command that has several extensions tries each in the main file's folder and its `folders` before

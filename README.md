@@ -124,6 +124,9 @@ command prints it. The rule has limits:
 | `private_environments` | `comment` | Environments that are notes. Take `comment` out if your paper defines and prints its own |
 | `private_commands` | none | Commands that are notes, each with a `name` and 1 (the default) to 9 `arguments`, as in `[{"name":"todo"},{"name":"says","arguments":2}]` |
 
+A command is followed past its star and options, an overlay such as `<2->` that closes on its line, and
+an `\expandafter` before its options or braces. Only the path is rewritten.
+
 | A command's field | Meaning |
 |-|-|
 | `name` | Its name, without the backslash |
@@ -191,6 +194,7 @@ rule for addresses above.
 - it's a bare package, class or .bst file that nobody uploaded. That's taken for the journal's, so
   check `left_alone` in the preview
 - a macro names it with no braces, as in `\include\name`, or its command isn't configured
+- its command's overlay doesn't close on its line
 - its path is in `external`. That's submitted as it's written, so `figs/#1` finds nothing in a flat
   folder, and nor does an `\import` that you excuse there
 

@@ -10,6 +10,7 @@ pub data TooMany {}
 
 pub const blanks = ascii_set(" \t\r\n%")  // A percent sign is all that's left of a comment.
 const braces = ascii_set(`{}`)
+const overlay_marks = ascii_set("<>\r\n")
 const word_ends = ascii_set(" \t\r\n%\\\{}~")
 
 // The references don't overlap, and none goes past `end`.
@@ -83,12 +84,13 @@ pub fn uses_of(text: [u8], settings: Settings, names: [Text]) -> List<Use> {
   found
 }
 
-// What's in the first braces after a command's name, star and options. If they're never closed,
-// that's just the opening brace.
+// What's in the first braces after a command's name, star and options, and any \expandafter. If
+// they're never closed, that's just the opening brace.
 pub fn first_braces(text: [u8], name: Span) -> Span? {
   var at = text.skip(name.end, blanks)
   if text.get(at) == '*' { at = text.skip(at + 1, blanks) }
-  at = text.skip(tex.after_options(text, at), blanks)
+  at = text.skip(tex.after_options(text, after_expandafters(text, at)), blanks)
+  at = after_expandafters(text, at)
   if text.get(at) != '{' { return none }
   group_at(text, at) else Span { start: at, end: at + 1 }
 }
@@ -115,21 +117,32 @@ pub fn path_at(text: [u8], span: Span) -> Text {
   text[span.start..span.end].trim_chars(blanks).utf8_lossy()
 }
 
-// Returns what's inside the braces of a command such as \name*[options]{…}. A command with no
-// braces after it is only being mentioned, except for plain TeX's \input name, and one whose
-// options are followed by a macro.
+// Returns what's inside the braces of a command such as \name*<overlay>[options]{…}. A command with
+// no braces after it is only being mentioned, except for plain TeX's \input name, and one whose
+// options or overlay are followed by a macro.
 fn argument_of(text: [u8], name: Span, settings: Settings) -> Span? {
   proved require 0 < name.start and name.end <= text.size
   claim if result is some(span) {
     name.start - 1 <= span.start and name.start <= span.end <= text.size
   }
 
-  var at = text.skip(name.end, blanks)
-  if text.get(at) == '*' { at = text.skip(at + 1, blanks) }
-  has_options = text.get(at) == '['
-  while text.get(at) == '[' {
-    end = options_end(text, at, settings) else return Span { start: name.start - 1, end: at + 1 }
-    at = text.skip(end, blanks)
+  var at = text.skip(name.end, blanks), has_star = false, has_options = false
+  is_being_defined = is_defined(text, name)
+  loop {
+    open = if is_being_defined { at } else { after_expandafters(text, at) }
+    end = match text.get(open) {
+      some('*') if not has_star => open + 1
+      some('[') => options_end(text, open, ']', settings)
+      some('<') => options_end(text[..overlay_end(text, open) else break], open, '>', settings)
+      some('{') => {
+        at = open
+        break
+      }
+      else => break
+    }
+
+    if text[open] == '*' { has_star = true } else { has_options = true }
+    at = text.skip(end else return Span { start: name.start - 1, end: open + 1 }, blanks)
   }
 
   if text.get(at) != '{' {
@@ -146,8 +159,39 @@ fn argument_of(text: [u8], name: Span, settings: Settings) -> Span? {
   }
 }
 
+// Passes over each \expandafter, and the blanks after it.
+fn after_expandafters(text: [u8], from: Size) -> Size {
+  require from <= text.size
+  claim from <= result <= text.size
+
+  var at = from
+  while text.get(at) == '\\' and text[at + 1..tex.name_end(text, at + 1)] == "expandafter" {
+    at = text.skip(tex.name_end(text, at + 1), blanks)
+  }
+
+  at
+}
+
+// Returns whether the command is being defined, as in \expandafter\def\expandafter\name.
+fn is_defined(text: [u8], name: Span) -> Bool {
+  var before = text[..name.start - 1]
+  while before.cut_last('\\') is (earlier, some(rest)) {
+    command = rest.trim_chars(blanks).trim_chars("*")
+    if command != "expandafter" { return tex.is_definer(command) }
+    before = earlier
+  }
+
+  false
+}
+
+// The end of <…> on one line.
+fn overlay_end(text: [u8], open: Size) -> Size? {
+  stop = open + 1 + try text[open + 1..].find_in(overlay_marks)
+  if text[stop] == '>' { stop + 1 } else { none }
+}
+
 // Returns none if the options never end, or if they hold a reference of their own.
-fn options_end(text: [u8], open: Size, settings: Settings) -> Size? {
+fn options_end(text: [u8], open: Size, closer: u8, settings: Settings) -> Size? {
   claim if result is some(end) { open < end <= text.size }
 
   var at = open + 1, depth = 0
@@ -155,7 +199,7 @@ fn options_end(text: [u8], open: Size, settings: Settings) -> Size? {
     byte = try text.get(at)
     at += 1
     match byte {
-      ']' if depth == 0 => return at
+      _ if byte == closer and depth == 0 => return at
       '{' => depth += 1
       '}' => depth -= 1
       '\\' => {

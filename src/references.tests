@@ -126,6 +126,37 @@ test "any command's path is found, whatever overlays and options come before it"
   }
 }
 
+test "a star may come after an overlay, or be expanded past" {
+  expect written(
+    each(`\includegraphics<2>*[a]{b}`, `\includegraphics\expandafter*\expandafter[\a]{b}`)
+  ) == ["b"]
+}
+
+test "a macro after an overlay is a path, as it is after options" {
+  expect written(`\includegraphics<2>\name\include<2>#1 \input<2> a/b`) == [`\name`, "#1", "a/b"]
+  expect written(`\includegraphics<\input{a}>{b}`) == [`\includegraphics<`, "a"]
+}
+
+test "a command is still only mentioned if no path follows, or if it's being defined" {
+  expect written(
+    each(
+      "\\include<2\n>\{a}",
+      "\\include<2%>\n\{a}",
+      `\include<2> a`,
+      `\include\expandafter\name{a}`,
+      `\include\expandafters{a}`,
+      `\expandafter\def\expandafter\bibliography\expandafter{\old}`,
+      `\expandafter\renewcommand\expandafter\expandafter\expandafter\include\expandafter{\old}`,
+    )
+  ).is_empty()
+}
+
+test "overlays that are never closed, and runs of \\expandafter, are read just a few times" {
+  expect written(each(`\include<`, `\include\expandafter`).repeat(300_000)).is_empty()
+  expect written(`\expandafter`.repeat(100_000) + `\include` + `\expandafter[]`.repeat(100_000))
+    .is_empty()
+}
+
 test "an argument that can't be read is still a reference" {
   expect written(`\input{\folder/a}\input{#1}\input\name`) == [`\folder/a`, "#1", `\name`]
   expect written(`\includegraphics{{a.b}.pdf}`) == [`{`]

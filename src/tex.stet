@@ -433,12 +433,13 @@ fn after_named(text: [u8], command: [u8], at: Size) -> Size {
   require at <= text.size
   claim result == tex_spec.after_named(text, command, at)
 
-  match command {
-    "let" => after_command(text, after_command(text, at))
-    "def" | "gdef" | "edef" | "xdef" | "newcommand" | "renewcommand" | "providecommand"
-      | "DeclareRobustCommand" => after_command(text, at)
-    else => at
-  }
+  if command == "let" { return after_command(text, after_command(text, at)) }
+  if is_definer(command) { after_command(text, at) } else { at }
+}
+
+pub fn is_definer(command: [u8]) -> Bool {
+  command is "def" | "gdef" | "edef" | "xdef" | "newcommand" | "renewcommand" | "providecommand"
+    | "DeclareRobustCommand"
 }
 
 fn after_command(text: [u8], at: Size) -> Size {

@@ -27,3 +27,7 @@ test "a text of unclosed arguments is read just a few times, and has a bounded r
   text = each(`\import{`, `\import[\import{a}`).repeat(100_000)
   expect written_in([("main.tex", text)]).size == walk.max_references
 }
+
+test "an \\expandafter hides no such command" {
+  expect written_in([("main.tex", `\expandafter\import\expandafter{\folder}{one}`)]) == [`\folder`]
+}
