@@ -177,6 +177,15 @@ test "nor is a file that's input if it exists" {
   expect reported([("main.tex", main), ("j.cfg", "")]) == ["unreadable main.tex:1 j.cfg"]
 }
 
+test "an option isn't passed to a package whose folder is gone" {
+  main = lines([`\PassOptionsToPackage{final}{sty/notes}\usepackage{sty/notes}`])
+  expect reported([("main.tex", main), ("sty/notes.sty", "")])
+    == ["unreadable main.tex:1 sty/notes"]
+
+  usual = lines([`\PassOptionsToPackage{hyphens}{url}`])
+  expect flattened([("main.tex", usual)]) == [("main.tex", usual)]
+}
+
 table Naming   | command: Str        | is_test: Bool {
   plain_import | "import"            | false
   sub_import   | "subimport"         | false
