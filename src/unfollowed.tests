@@ -31,3 +31,38 @@ test "a text of unclosed arguments is read just a few times, and has a bounded r
 test "an \\expandafter hides no such command" {
   expect written_in([("main.tex", `\expandafter\import\expandafter{\folder}{one}`)]) == [`\folder`]
 }
+
+// The options that are passed, and what comes between them and the names.
+table Passed | text: Str {
+  plain      | `{final}`
+  empty      | ` {} `
+  slashed    | `{dir=a/b,c={d/e}}`
+  spread     | "%\n\{a,% }\{b/c}\n b}%\n "
+  macro      | `\CurrentOption`
+  parameter  | "#1"
+  expanded   | `\expandafter{\opts}\expandafter`
+}
+
+table Package | text: Str      | blocks: Bool {
+  bare        | "notes"        | false
+  empty       | ""             | false
+  macro       | `\name`        | false
+  excused     | "lib/notes"    | false
+  in_folder   | "sty/notes"    | true
+  here        | "./notes"      | true
+  under_macro | `\top{}/notes` | true
+}
+
+test "options are passed to no name that has a folder, unless it's external" (
+  is_class: Bool,
+  passed: Passed,
+  names: List<Package>,
+  is_spread: Bool,
+) {
+  command = if is_class { `\PassOptionsToClass` } else { `\PassOptionsToPackage` }
+  list = names.map(name => name.text).join(if is_spread { " ,% a/b\n " } else { "," })
+  use = "{command}{passed.text}\{{list}}"
+  main = use + `{a/b}\verb|\PassOptionsToClass{a}{b/c}|\let\a\PassOptionsToClass{a}{b/c}`
+  expect written_in([("main.tex", main)], Settings { external: ["lib/notes"] })
+    == names.filter(name => name.blocks).map(name => copy name.text)
+}
