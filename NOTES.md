@@ -115,6 +115,9 @@
   `\subfile` with braces are `unreadable`. So are `\IfFileExists` and `\InputIfFileExists` if the paper
   has the file, looked up as for `\input`. They don't block if the command is configured, or if what's
   in their first braces is in `external`. Only the first 20,000 are reported.
+- `\PassOptionsToPackage` and `\PassOptionsToClass` have a problem for each name with a `/`, at the
+  command's line, even if they're configured. Their options may be a macro with no braces. These count
+  toward the same 20,000.
 - A path in `external` isn't rewritten, even if it has a folder, as `figs/#1` does.
 - A command that's named straight after a `\def`, a `\let` or the like isn't being used there.
 - `\input name`, without braces, is followed too. Any other command without braces is only being

@@ -118,7 +118,7 @@ command prints it. The rule has limits:
 |-|-|-|
 | `main` | `main.tex` | The main file's path |
 | `commands` | `input`, `include`, `includeonly`, `usepackage`, `RequirePackage`, `documentclass`, `LoadClass`, `bibliography`, `addbibresource`, `bibliographystyle`, `includegraphics`, `includepdf`, `lstinputlisting`, `verbatiminput` | The commands to follow |
-| `external` | none | Paths, exactly as written, to leave alone if the paper has no such file, such as `xy` or `#1`. It also excuses a folder in a `\graphicspath`, and what `\import` or `\IfFileExists` names |
+| `external` | none | Paths, exactly as written, to leave alone if the paper has no such file, such as `xy` or `#1`. It also excuses a folder in a `\graphicspath`, and what `\import`, `\IfFileExists` or `\PassOptionsToPackage` names |
 | `verbatim` | `verbatim`, `Verbatim`, `lstlisting`, `minted` | Environments in which `%` and `\` are just text. `alltt` needn't be listed, and has its own rule |
 | `cut_unprinted` | true | Whether skipped text and endings are cut |
 | `private_environments` | `comment` | Environments that are notes. Take `comment` out if your paper defines and prints its own |
@@ -126,6 +126,9 @@ command prints it. The rule has limits:
 
 A command is followed past its star and options, an overlay such as `<2->` that closes on its line, and
 an `\expandafter` before its options or braces. Only the path is rewritten.
+
+`\PassOptionsToPackage` and `\PassOptionsToClass` are `unreadable` if a name in their second braces has a
+folder and isn't in `external`, since the package loses that folder. Give the options where it's loaded.
 
 | A command's field | Meaning |
 |-|-|
@@ -197,6 +200,8 @@ rule for addresses above.
 - its command's overlay doesn't close on its line
 - its path is in `external`. That's submitted as it's written, so `figs/#1` finds nothing in a flat
   folder, and nor does an `\import` that you excuse there
+- it's named by `\PassOptionsToPackage` or `\PassOptionsToClass`, and doesn't block. So the options are
+  lost if the package loses a folder that you excused, or gets a number
 
 **A figure may not be the one that you meant** if its folder is in `external`, or has no braces of its
 own, as in `\graphicspath{figs/}`. That folder isn't tried, and a file beside the section is taken if

@@ -95,6 +95,19 @@ pub fn first_braces(text: [u8], name: Span) -> Span? {
   group_at(text, at) else Span { start: at, end: at + 1 }
 }
 
+// What's in the braces of a command's second argument. Its first is in braces, or is a macro.
+pub fn second_braces(text: [u8], name: Span) -> Span? {
+  first = after_expandafters(text, text.skip(name.end, blanks))
+  first_end = match try text.get(first) {
+    '{' => (try group_at(text, first)).end + 1
+    '\\' | '#' => (try word_at(text, first)).end
+    else => return none
+  }
+
+  open = after_expandafters(text, text.skip(first_end, blanks))
+  if text.get(open) == '{' { group_at(text, open) } else { none }
+}
+
 // What's inside the braces that open at `open`. Returns none if they're never closed.
 pub fn group_at(text: [u8], open: Size) -> Span? {
   var at = open + 1, depth = 0

@@ -3,7 +3,7 @@ import ./lookup { Listing }
 import ./naming
 import ./paper_settings { Command, Settings }
 import ./paths
-import ./references
+import ./references { Use }
 import ./walk { Problem, Reached, Sources }
 
 const importers: List<Text> = [
@@ -12,28 +12,54 @@ const importers: List<Text> = [
 
 const testers: List<Text> = ["IfFileExists", "InputIfFileExists"]
 
+// A package or a class loses its folder where it's loaded, so it wouldn't get these options.
+const passers: List<Text> = ["PassOptionsToPackage", "PassOptionsToClass"]
+
 // No flat file may have one of `absent_names`, or a test that found no file would find that one.
 pub data Found { unreadable: List<Problem>, absent_names: List<Text> }
 
 pub fn in_files(settings: Settings, sources: Sources, files: [Reached]) -> Found {
   (listing, input) = (Listing(sources.keys()), settings.input_command())
-  watched = (importers + testers).filter(name => settings.find_command(name) is none)
+  watched = (importers + testers).filter(name => settings.find_command(name) is none) + passers
   var unreadable = List<Problem>(), absent_names = Set<Text>()
   for file in files {
     if file.format is not :tex { continue }
     text = file.text else continue
     for use in references.uses_of(text, settings, watched) {
+      command = text[use.name.start..use.name.end]
+      if passers.any(name => name.bytes == command) {
+        list = references.second_braces(text, use.name) else continue
+        for part in text[list.start..list.end].split(',') {
+          if not part.has('/') { continue }
+          report(
+            edit unreadable,
+            settings,
+            file.path,
+            use,
+            part.trim_chars(references.blanks).utf8_lossy(),
+          )
+        }
+
+        continue
+      }
+
       written = references.path_at(text, references.first_braces(text, use.name) else continue)
-      is_test = testers.any(name => name.bytes == text[use.name.start..use.name.end])
+      is_test = testers.any(name => name.bytes == command)
       if is_test and listing.look_up(settings, input, file.path, written) is not :file(_) {
         absent_names.extend(names_at_risk(listing, input, written))
-      } else if not settings.is_external(written) and unreadable.size < walk.max_references {
-        unreadable.push(Problem.of_path(:unreadable, file.path, use.line, written))
+      } else {
+        report(edit unreadable, settings, file.path, use, written)
       }
     }
   }
 
   Found { unreadable, absent_names: absent_names.keys() }
+}
+
+fn report(edit unreadable: List<Problem>, settings: Settings, file: Str, use: Use, written: Str) {
+  if unreadable.size < walk.max_references and not settings.is_external(written) {
+    unreadable.push(Problem.of_path(:unreadable, file, use.line, written))
+  }
 }
 
 // The names that a test would find in the flat folder, and that a gathered file might be given.

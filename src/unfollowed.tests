@@ -24,7 +24,8 @@ test "a test looks where the paper's input command does, or else where the usual
 }
 
 test "a text of unclosed arguments is read just a few times, and has a bounded report" {
-  text = each(`\import{`, `\import[\import{a}`).repeat(100_000)
+  text = each(`\import{`, `\import[\import{a}`, `\PassOptionsToClass{\PassOptionsToClass{}{a/b}`)
+    .repeat(100_000)
   expect written_in([("main.tex", text)]).size == walk.max_references
 }
 
