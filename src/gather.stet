@@ -100,6 +100,7 @@ pub fn gather(settings: Settings, sources: Sources) -> Gathered {
 
   verdict = judge(settings, found)
   if verdict is :ready(flat) {
+    proof gather_spec.brings_its_bbl(settings, sources, found.files, flat.files)
     proof gather_spec.brings_no_strays(settings, sources, found.files, flat.files)
   }
 
@@ -170,6 +171,12 @@ fn in_reading_order(files: [Reached], problems: [Problem]) -> List<Problem> {
   })
 }
 
+spec fn starts_from_main(settings: Settings, files: [Reached]) -> Bool {
+  files.size > 0
+    and files[0].path == settings.main
+    and every file in files { file.bbl is none or file.bbl == paths.bbl_of(settings.main) }
+}
+
 fn flatten(settings: Settings, files: [Reached], absent_names: [Text]) -> Flat {
   proved require walk.has_no_repeats(files) and walk.is_complete(settings, files)
   proved require every file in files { walk.are_links_in(settings, file.text else [], file.links) }
@@ -177,6 +184,10 @@ fn flatten(settings: Settings, files: [Reached], absent_names: [Text]) -> Flat {
   claim is_flat_form_of(settings, files, result.files)
   claim if walk.bbl_among(files) is some(at) {
     paths.is_bbl_of(result.files[at].name.bytes, result.files[0].name.bytes)
+  }
+
+  claim if starts_from_main(settings, files) {
+    gather_spec.is_out_of_the_way(settings.main, result.files)
   }
 
   left_alone = files.flat_map(file => file.links.filter(link => link.outcome is :left_alone))
@@ -211,6 +222,9 @@ fn flat_names(
     and naming.are_unmistakable(result, [], settings.tries_bbl())
   claim every link in left_alone { is_spared(settings, result, link) }
   claim if walk.bbl_among(files) is some(at) { paths.is_bbl_of(result[at].bytes, result[0].bytes) }
+  claim if starts_from_main(settings, files) {
+    gather_spec.spares_job_files(settings.main, result[0], files.map(file => file.path), result)
+  }
 
   tried = left_alone.map(link => {
     lookup.file_names(settings.commands[link.at.command], paths.name_of(link.written))

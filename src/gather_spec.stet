@@ -58,6 +58,20 @@ pub spec fn has_no_strays(
   }
 }
 
+pub proof fn brings_its_bbl(
+  settings: Settings,
+  sources: Sources,
+  files: [Reached],
+  flat: [FlatFile],
+) {
+  require is_submission_of(settings, sources, files, flat)
+  require if walk.bbl_among(files) is some(at) {
+    paths.is_bbl_of(flat[at].name.bytes, flat[0].name.bytes)
+  }
+
+  claim has_its_bbl(settings, sources, files, flat)
+}
+
 pub proof fn brings_no_strays(
   settings: Settings,
   sources: Sources,

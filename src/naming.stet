@@ -29,9 +29,18 @@ pub fn assign(files: [Text], reserved: [Text], already_named: Main? = none) -> L
   var taken = Taken.of(reserved), names = List<Text>(), last_numbers = Map<Text, Int>()
   var main = already_named
   own_names = name_keys(files)
-  for path in files {
+  for at, path in files {
     invariant every name in reserved { taken.has(name) }
     invariant every name in names { taken.has(name) }
+    invariant if already_named is none and at > 0 {
+      main is some(first) and first.path == files[0] and first.name == names[0]
+    } else {
+      main == already_named
+    }
+
+    invariant if main is some(known) {
+      spares_job_files(known.path, known.name, files[..at], names)
+    }
 
     own = paths.name_of(path)
     var name = copy own
@@ -56,6 +65,10 @@ pub fn assign(files: [Text], reserved: [Text], already_named: Main? = none) -> L
 // Returns whether the journal's TeX would use the file at `path` under this name, though the
 // author's didn't use it.
 fn is_in_the_way(named: Main?, path: Str, name: Str) -> Bool {
+  claim if named is some(known) and not result {
+    not gather_spec.is_job_file(name, known.name) or gather_spec.was_job_file(path, known.path)
+  }
+
   main = named else return false
   is_job_file(name, main.name)
     and not (paths.folder_of(path) == paths.folder_of(main.path)
