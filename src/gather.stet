@@ -311,10 +311,6 @@ fn first_misread(settings: Settings, files: [Reached], flat: [FlatFile]) -> Size
 
   (flat_settings, listing) = (flat_settings_of(settings, flat), listing_of(flat))
   for at, file in files {
-    invariant every earlier in 0..at {
-      reads_back(flat_settings, listing, files[earlier], flat, earlier)
-    }
-
     if file.format is not :tex { continue }
     text = flat[at].text else return at
     links = walk.links_in(

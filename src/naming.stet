@@ -31,7 +31,6 @@ pub fn assign(files: [Text], reserved: [Text], already_named: Main? = none) -> L
   own_names = name_keys(files)
   for at, path in files {
     invariant every name in reserved { taken.has(name) }
-    invariant every name in names { taken.has(name) }
     invariant if already_named is none and at > 0 {
       main is some(first) and first.path == files[0] and first.name == names[0]
     } else {

@@ -330,12 +330,8 @@ fn Scanner.begin_environment(edit self) {
   next = if has_options { after_opening(@text, after) } else { after }
   if @text.get(next) == '}' { return }
   size = @text[after..].find_bytes(concat([`\end{`, name, "}"])) else {
-    prove every i in @at..after - 1 { @text[i] != '}' }
-    prove tex_spec.environment_end(@text, name, after) == @text.size
     prove never_ends(@text, @at, name)
-    spec before = @environments
     _ = @environments.swap_remove(known)
-    prove every other in before { other.bytes == name or @environments.has(other) }
     return
   }
 

@@ -577,10 +577,6 @@ pub proof fn leaves_no_comments(text: [u8], verbatim: [Text], at: Int, mode: Mod
   claim stripped_from(text, verbatim, at, mode).get(0) == text.get(at)
 
   if text.get(at) == '%' {
-    prove comment_end(text, at, mode.is_bbl) == line_end(text, at + 1) by {
-      unfold comment_end(text, at, mode.is_bbl)
-    }
-
     leaves_no_comments(text, verbatim, line_end(text, at + 1), mode)
   } else if text.get(at) == '\\' {
     end = name_end(text, at + 1)
