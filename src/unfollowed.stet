@@ -25,19 +25,17 @@ pub fn in_files(settings: Settings, sources: Sources, files: [Reached]) -> Found
   for file in files {
     if file.format is not :tex { continue }
     text = file.text else continue
+    var listed_until = 0
     for use in references.uses_of(text, settings, watched) {
       command = text[use.name.start..use.name.end]
-      if passers.any(name => name.bytes == command) {
+      if passers.any(passer => passer.bytes == command) {
+        if use.name.start < listed_until { continue }  // No name is read for two lists.
         list = references.second_braces(text, use.name) else continue
+        listed_until = list.end
         for part in text[list.start..list.end].split(',') {
           if not part.has('/') { continue }
-          report(
-            edit unreadable,
-            settings,
-            file.path,
-            use,
-            part.trim_chars(references.blanks).utf8_lossy(),
-          )
+          name = part.trim_chars(references.blanks).utf8_lossy()
+          report(edit unreadable, settings, file.path, use, name)
         }
 
         continue

@@ -67,3 +67,8 @@ test "options are passed to no name that has a folder, unless it's external" (
   expect written_in([("main.tex", main)], Settings { external: ["lib/notes"] })
     == names.filter(name => name.blocks).map(name => copy name.text)
 }
+
+test "a list inside another is read just once" {
+  expect written_in([("main.tex", `\PassOptionsToClass{}{\PassOptionsToClass{}{a,b/c,d}}`)])
+    == ["b/c"]
+}
