@@ -139,12 +139,12 @@ fn argument_of(text: [u8], name: Span, settings: Settings) -> Span? {
     name.start - 1 <= span.start and name.start <= span.end <= text.size
   }
 
-  var at = text.skip(name.end, blanks), has_star = false, has_options = false
+  var at = text.skip(name.end, blanks), may_have_star = true, has_options = false
   is_being_defined = is_defined(text, name)
   loop {
     open = if is_being_defined { at } else { after_expandafters(text, at) }
     end = match text.get(open) {
-      some('*') if not has_star => open + 1
+      some('*') if may_have_star => open + 1
       some('[') => options_end(text, open, ']', settings)
       some('<') => options_end(text[..overlay_end(text, open) else break], open, '>', settings)
       some('{') => {
@@ -154,7 +154,8 @@ fn argument_of(text: [u8], name: Span, settings: Settings) -> Span? {
       else => break
     }
 
-    if text[open] == '*' { has_star = true } else { has_options = true }
+    if text[open] != '<' { may_have_star = false }
+    if text[open] != '*' { has_options = true }
     at = text.skip(end else return Span { start: name.start - 1, end: open + 1 }, blanks)
   }
 

@@ -143,6 +143,7 @@ test "a command is still only mentioned if no path follows, or if it's being def
       "\\include<2\n>\{a}",
       "\\include<2%>\n\{a}",
       `\include<2> a`,
+      `\include[2]*{a}`,
       `\include\expandafter\name{a}`,
       `\include\expandafters{a}`,
       `\expandafter\def\expandafter\bibliography\expandafter{\old}`,
