@@ -1,6 +1,7 @@
 // Sends the largest paper that the limits allow through the built server: 2,000 files, 20,000
 // references, nearly 16 MiB of text and a figure of 100 MiB, in the last of 1,996 listed folders.
-// It has to survive a kill. Two more papers are all private passages, and one is nearly all .bbl.
+// It has to survive a kill. Three more papers are all private passages, two are nearly all .bbl,
+// and one is a program's output.
 import exec
 import json { Json }
 import settings
@@ -40,7 +41,8 @@ fn expect_file(api: web.Client, paper: Str, name: Str, bytes: [u8]) {
 fn prose(lines: Int, comment: Str) -> Text { "{"x".repeat(56)}%{comment}\n".repeat(lines) }
 
 fn new_paper(api: web.Client) -> Text {
-  api.post_json<Paper>("/papers", `{"title":"Knots","settings":{"main":"top/main.tex"}}`).id
+  body = `{"title":"Knots","settings":{"main":"top/main.tex","private_commands":[{"name":"todo"}]}}`
+  api.post_json<Paper>("/papers", body).id
 }
 
 // `text` has `count` passages, and the last ends on `last_line`.
@@ -64,6 +66,15 @@ fn expect_long_bbl(api: web.Client) {
   upload(api, paper, "top", "main.bbl", bbl)
   _ = api.post("/papers/{paper}/submissions", :empty)
   expect_file(api, paper, "main.bbl", bbl.replace("mine", ""))
+}
+
+// The main file names a/`name`, which is `text` and is submitted whole.
+fn expect_kept(api: web.Client, main_text: Str, name: Str, text: Str) {
+  paper = new_paper(api)
+  upload(api, paper, "top", "main.tex", main_text)
+  upload(api, paper, "a", name, text)
+  _ = api.post("/papers/{paper}/submissions", :empty)
+  expect_file(api, paper, name, text)
 }
 
 fn main() {
@@ -126,6 +137,20 @@ fn main() {
     ends + 1,
     "\\iffalse{"%\n".repeat(ends)}\\fi",
   )
+  expect_cut(
+    api,
+    "knot%\n\\todo\{ab}\n".repeat(lines),
+    lines,
+    2 * lines,
+    "knot%\n\{}\n".repeat(lines),
+  )
   expect_long_bbl(api)
+  expect_kept(api, `\input{../a/refs.bbl}`, "refs.bbl", "\\doi\{{"a%3C".repeat((4 << 20) - 8)}}")
+  expect_kept(
+    api,
+    `\begin{alltt}\input{../a/gp.txt}\end{alltt}`,
+    "gp.txt",
+    prose((1 << 18) - 1, "1 = 6 "),
+  )
   if exec.stop(server, :term, 30s) is not :exited(0) { panic("the server didn't stop cleanly") }
 }
