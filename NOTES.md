@@ -45,7 +45,8 @@
   and the next if it's just the format's version. There `\verb` or `\lverb` and a space make the rest
   of the line verbatim. A UTF-8 byte-order mark may come before that first line, and stays.
 - Private passages are skipped text, endings and notes. They're cut from each gathered TeX file whose
-  name doesn't end in .sty or .cls, in any capitals. Comments are then stripped from what's left.
+  name doesn't end in .sty or .cls, in any capitals, unless it's read inside `alltt`. Comments are then
+  stripped from what's left.
 - Nothing opens a passage in a comment, `alltt` or verbatim text. Inside a passage, `%` hides the rest
   of its line, nothing is verbatim, and nothing is followed, obeyed or reported.
 - Skipped text lies between `\iffalse` and its own `\else` or `\fi`, which stay. Inside it, each command
@@ -95,10 +96,10 @@
 - So a macro that only opens `alltt`, and has a comment with a `{` or `\end{alltt}` in it, keeps its
   comments unless the next `\end{alltt}` is in a second body. And a real `alltt` loses text if it has
   both a `{` after a `%` that closes on a later line, and a later `%` inside braces.
-- A file is named inside `alltt` only if that keeps its own text, by those rules. It then has no
-  passages. A bibliography that's named there, and the .bbl that it leads to, are stripped as usual.
-- Such a file is `used_two_ways` if it has an `\end{alltt}` for no `\begin` of its own, and then a `%`, a
-  passage or a reference. Keeping all of it would break rule 9.
+- A TeX file counts as named inside `alltt` only if that `alltt` is closed and is no definition. A
+  bibliography that's named there, and the .bbl that it leads to, are stripped as usual.
+- A file that's read inside `alltt` is `used_two_ways` if it has an `\end{alltt}` for no `\begin` of its
+  own, and then a `%`, a passage or a reference. Keeping all of it would break rule 9.
 - A listing starts on the line after its options and language, so comments among those are stripped.
 - A listing that's opened in a macro's body is a definition only if `}` follows it and its options on
   the same line, or if it's between `\VerbatimEnvironment` and the next `\end`. Otherwise the text up

@@ -160,7 +160,7 @@ The service reads TeX without running it, so these freeze with no warning.
   starred environment has to be listed with its star
 - after a private command without braces, as in `\todo x`, or after its last listed argument
 - a passage in a .sty or .cls file, a bibliography, `alltt` or verbatim text
-- in a file that's read inside `alltt`, or in one that it names
+- in a TeX file that's read inside `alltt`, or in one that it names in turn
 - on the rest of an `\endinput`'s line, or in another file than the `\iffalse` or the ending. So text
   after `\input{last}` is submitted even if last.tex ends the document
 - after an ending that doesn't count: one that a macro makes, one with a stray `\else` or `\fi` in the
@@ -184,9 +184,9 @@ The service reads TeX without running it, so these freeze with no warning.
 Inside skipped text, a macro such as `\ifdef` or `\iftoggle` is taken for a conditional. That usually
 blocks the paper as `unclear`, but if a later `\fi` is free to match it, the text up to there is cut.
 
-**Two words may be joined** if a private command is alone on its line, and its line end was the only space
-between them for another reason than a comment. The line above may end in a macro such as `\LaTeX` or
-`\fi`, or the command may be the first thing in a file that's input.
+**Two words may be joined** if a private command is alone on its line, and something other than a
+comment swallows the space before it. That's so if the line above ends in a macro such as `\LaTeX` or
+`\fi`, or if the command is the first thing in a file that's input straight after a word.
 
 **A printed `%` loses the rest of its line** after `\catcode`, in an environment that isn't `alltt` or
 listed in `verbatim`, in your own environment that wraps one of those, and in a `\Verb` or `\path`
@@ -225,7 +225,7 @@ only tested.
 - A rewritten path is its file's flat name, with or without one of the command's extensions, and fits
   no other submitted file. A path that's left to the journal is unchanged, and fits none.
 - No file gets one of the names above that the journal's TeX uses, but for the exception there. That
-  no other file is numbered without cause is only tested.
+  those names cause no other file to be numbered is only tested.
 - A file can still get the name of another that TeX writes, such as main.idx, or of one that the
   journal's packages load.
 - Each TeX file or bibliography loses its comments, and each TeX file the passages that were found.
@@ -262,8 +262,9 @@ line numbers, is only tested.
 
 **Proved: stripping comments,** which starts from what cutting left
 - It leaves exactly what src/tex_spec.stet and src/bibtex_spec.stet say. Those restate the rules in
-  NOTES.md about escapes, verbatim text and values, and so share any mistake in those rules. The
-  known cases where a comment is kept or printed text is cut are above, and in NOTES.md.
+  NOTES.md about escapes, verbatim text and values, and the one above about addresses, and so share any
+  mistake in those rules. The known cases where a comment is kept or printed text is cut are above, and
+  in NOTES.md.
 - Whatever those rules say, it only cuts lines short after a percent sign.
 - Whatever they say, it leaves no text after a `%` in a TeX file that has no verbatim text, `alltt`,
   inline code, `\url`, `\nolinkurl`, `\href`, `\path` or biblatex signature, nor, if it's a .bbl, a `%`
@@ -298,6 +299,10 @@ line numbers, is only tested.
   its own lookup. Generated documents and bibliographies test stripping in the same way.
 - Finding passages, and that a file which only they name isn't submitted. Generated papers are built
   from parts that are known to be printed or private, and compared byte for byte.
+- That the words around a note print as they did. Generated lines are typeset by a small model of how
+  TeX reads line ends.
+- Which files are read inside `alltt`, and that what follows an address in a .bbl is read as usual.
+  Both are compared with generated papers.
 - That the .bbl is gathered as TeX unless a command names it in another format.
 - Which figure `\graphicspath` leads to. Generated lists and folders are compared with a model.
 - That no flat file gets a name that `\IfFileExists` looked for and didn't find.
