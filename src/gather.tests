@@ -1,21 +1,8 @@
-import ./helpers { sources_of, with_notes }
-
-// Each flat file's name and text, or else the path that it's copied from.
-fn flattened(files: [(Str, Str)], settings: Settings = Settings {}) -> List<(Text, Text)> {
-  :ready(flat) = gather(settings, sources_of(files)).verdict else panic("the paper is blocked")
-  flat.files.map(file => (file.name, file.text?.utf8_lossy() else "copy of {file.source}"))
+import ./helpers {
+  bbl, bib, flattened, lines, origins, reported, sources_of, with_notes, with_refs,
 }
 
-fn blocked_by(files: [(Str, Str)]) -> List<walk.ProblemKind> {
-  :blocked(problems) = gather(Settings {}, sources_of(files)).verdict else return []
-  problems.map(problem => problem.kind)
-}
-
-// Each problem's kind, file, line and path.
-fn reported(files: [(Str, Str)], settings: Settings = Settings {}) -> List<Text> {
-  :blocked(problems) = gather(settings, sources_of(files)).verdict else return []
-  problems.map(it => "{it.kind.name} {it.file}:{it.line else 0} {it.written else ""}")
-}
+fn printing(path: Str) -> Text { "\\begin\{alltt}\\input\{{path}}\\end\{alltt}" }
 
 test "a paper is flattened, with its clashes renamed and its comments stripped" {
   files = [
@@ -66,15 +53,18 @@ test "what's left to the journal is listed once" {
 }
 
 test "a missing file, a circle or too many references blocks the paper" {
-  expect blocked_by([]) == [:missing]
-  expect blocked_by([("main.tex", `\input{a}\input{main}`)]) == [:missing, :circular]
-  expect blocked_by([("main.tex", `\usepackage{a}`.repeat(20_001))]) == [:too_many_references]
+  expect reported([]) == ["missing main.tex:0 "]
+  expect reported([("main.tex", `\input{a}\input{main}`)])
+    == ["missing main.tex:1 a", "circular main.tex:0 "]
+  expect reported([("main.tex", `\usepackage{a}`.repeat(20_001))])
+    == ["too_many_references main.tex:0 "]
 }
 
 test "a path without braces isn't silently left out" {
   expect flattened([("main.tex", "\\input\n  a/b"), ("a/b.tex", "")])
     == [("main.tex", "\\input\n  b.tex"), ("b.tex", "")]
-  expect blocked_by([("main.tex", `\includegraphics[width=1cm]\knot`)]) == [:unreadable]
+  expect reported([("main.tex", `\includegraphics[width=1cm]\knot`)])
+    == [`unreadable main.tex:1 \knot`]
 }
 
 test "nor is a figure that has an overlay, or whose options a macro expands" {
@@ -94,11 +84,12 @@ test "nor is a figure that has an overlay, or whose options a macro expands" {
 }
 
 test "the main file can't be a figure" {
-  expect blocked_by([("main.tex", "figure")]) == [:not_text]
+  expect reported([("main.tex", "figure")]) == ["not_text main.tex:0 "]
 }
 
 test "a paper is blocked if a new name would change how it's read" {
-  expect blocked_by([("main.tex", `\verb.\input{a}`), ("a.tex", "")]) == [:not_rewritable]
+  expect reported([("main.tex", `\verb.\input{a}`), ("a.tex", "")])
+    == ["not_rewritable main.tex:0 "]
 }
 
 test "the figure that graphicspath leads to is submitted, and not an old one" {
@@ -327,8 +318,6 @@ test "a reference in alltt is followed, even after a percent sign" {
     == [("main.tex", `\begin{alltt}%1 \input{b.tex}\end{alltt}%`), ("b.tex", "")]
 }
 
-fn lines(texts: [Str]) -> Text { texts.map(text => "{text}\n").join("") }
-
 test "a file that's input inside alltt keeps its text, and can't be input outside it too" {
   main = lines([`\begin{alltt}\input{runs/gp.txt}\end{alltt} % mine`])
   output = lines(["? 1000 % 7", "%1 = 6"])
@@ -337,8 +326,6 @@ test "a file that's input inside alltt keeps its text, and can't be input outsid
   expect reported([("main.tex", main + lines([`\input{runs/gp.txt}`])), ("runs/gp.txt", output)])
     == ["used_two_ways main.tex:2 runs/gp.txt"]
 }
-
-fn printing(path: Str) -> Text { "\\begin\{alltt}\\input\{{path}}\\end\{alltt}" }
 
 test "such a file is checked as text in alltt is, and the other files that it names keep their formats" {
   output = `%\graphicspath{{a/}}\includegraphics{k}\bibliography{b}`
@@ -505,16 +492,7 @@ test "passages are listed even if there are too many lists or references" {
 }
 
 test "a text of unclear passages has a bounded report" {
-  expect blocked_by([("main.tex", `{\iffalse{\fi`.repeat(30_000))]).size == walk.max_references
-}
-
-const bib = "@book\{k,title=\{Knots}}\n"
-const bbl = "\\begin\{thebibliography}\{1}\n\\bibitem\{k} Knots.\n\\end\{thebibliography}\n"
-
-// Each flat file's name, and the path that it comes from.
-fn origins(files: [(Str, Str)], settings: Settings = Settings {}) -> List<Text> {
-  :ready(flat) = gather(settings, sources_of(files)).verdict else panic("the paper is blocked")
-  flat.files.map(file => "{file.name} from {file.source}")
+  expect reported([("main.tex", `{\iffalse{\fi`.repeat(30_000))]).size == walk.max_references
 }
 
 test "the .bbl that's submitted is the main file's, whichever file has the bibliography" {
@@ -561,8 +539,6 @@ test "a bibliography leads to the .bbl even if it's external, or has a command o
   expect flattened([("main.tex", main), ("main.bbl", bbl)], settings)
     == [("main.tex", main), ("main.bbl", bbl)]
 }
-
-const with_refs = Settings { ..with_notes, external: ["refs"] }
 
 test "the .bbl is TeX, so it loses what's private and brings the files that it names" {
   files = [

@@ -1,13 +1,7 @@
 // Gathers generated papers that have private passages. Each is built from parts that are known to
 // be printed or private, so the model never scans any text, and it shares no code with the program.
 import ./gather
-import ./helpers { sources_of, with_notes }
-
-table LineEnd | text: Str {
-  unix        | "\n"
-  windows     | "\r\n"
-  old_mac     | "\r"
-}
+import ./helpers { flattened, LineEnd, sources_of, with_notes }
 
 // A | stands for a line end, here and below.
 table Printed | original: Str                              | submitted: Str {
@@ -122,14 +116,14 @@ test "any paper loses all that its passages say, and nothing else" (
   }
 
   main = paper.original.replace("|", line_end.text)
-  sources = sources_of([("main.tex", main), ("a/kept.tex", ""), ("secret.tex", "")])
-  gathered = gather.gather(with_notes, sources)
-  :ready(flat) = gathered.verdict else panic("a sound paper is blocked")
-  expect flat.files[0].text?.utf8_lossy() == paper.submitted.replace("|", line_end.text)
-  expect flat.files[1..].map(file => file.name).join(" ")
+  files = [("main.tex", main[..]), ("a/kept.tex", ""), ("secret.tex", "")]
+  flat = flattened(files, with_notes)
+  expect flat[0].1 == paper.submitted.replace("|", line_end.text)
+  expect flat[1..].map(file => file.0).join(" ")
     == if parts.has(:printed(:reference)) { "kept.tex" } else { "" }
-  expect gathered.private[0].passages.map(it => "{it.kind.name} {it.line}-{it.last_line}")
-    == paper.passages
+
+  listed = gather.gather(with_notes, sources_of(files)).private[0].passages
+  expect listed.map(it => "{it.kind.name} {it.line}-{it.last_line}") == paper.passages
 }
 
 test "any paper is blocked at an ending that would count without its unclosed brace" (
@@ -201,9 +195,7 @@ fn typeset(text: Str) -> Text {
 
 test "the words around any notes print as they did" (lines: List<Line>, line_end: LineEnd) {
   main = lines.map(line => "{line.original}|").join("") + "z"
-  sources = sources_of([("main.tex", main.replace("|", line_end.text))])
-  :ready(flat) = gather.gather(with_notes, sources).verdict else panic("a sound paper is blocked")
-  submitted = flat.files[0].text?.utf8_lossy() else panic("the main file wasn't read")
+  submitted = flattened([("main.tex", main.replace("|", line_end.text))], with_notes)[0].1
 
   unseen = lines.filter(line => line is not :environment).map(line => {
     if line.is_command {

@@ -1,12 +1,9 @@
 // Gathers generated reference lists. The models share no code with the program.
-import ./gather
-import ./helpers { sources_of, with_notes }
+import ./helpers { flattened, with_notes }
 
 // What's submitted of the file at `path`, which the main file names by `command`.
 fn submitted(command: Str, path: Str, text: Str) -> Text {
-  sources = sources_of([("main.tex", "{command}\{{path}}"), (path, text), ("a/b.tex", "")])
-  :ready(flat) = gather.gather(with_notes, sources).verdict else panic("a sound paper is blocked")
-  flat.files[1].text?.utf8_lossy() else panic("the file wasn't read")
+  flattened([("main.tex", "{command}\{{path}}"), (path, text), ("a/b.tex", "")], with_notes)[1].1
 }
 
 table Piece  | text: Str {

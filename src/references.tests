@@ -1,3 +1,5 @@
+import ./helpers { LineEnd }
+
 fn written(source: Str) -> List<Text> {
   text = tex.strip_comments(source, Settings {}.verbatim)
   find(text, Settings {}, 100).map(found => text[found.span.start..found.span.end].utf8_lossy())
@@ -8,12 +10,6 @@ test "the configured commands are found, with their lines" {
   expect written(text) == ["a", "c/d"]
   expect find(text, Settings {}, 100).map(found => found.line) == [1, 3]
   expect find(text, Settings { commands: [] }, 100).is_empty()
-}
-
-table LineEnd | text: Str {
-  unix        | "\n"
-  windows     | "\r\n"
-  old_mac     | "\r"
 }
 
 test "a reference has its line, however the lines end" (lines: List<(Bool, LineEnd)>) {
