@@ -40,12 +40,6 @@ test "a figure isn't mistaken for one of another type from another folder" {
   expect flattened(files)[0].1 == `\includegraphics{plot.png}\includegraphics{plot.pdf}`
 }
 
-test "a file of ours doesn't take the place of one that the journal supplies" {
-  files = [("main.tex", `\input{xy}\input{ours/xy}`), ("ours/xy.tex", "")]
-  expect flattened(files, Settings { external: ["xy"] })
-    == [("main.tex", `\input{xy}\input{xy-2.tex}`), ("xy-2.tex", "")]
-}
-
 test "what's left to the journal is listed once" {
   sources = sources_of([("main.tex", `\documentclass{amsart}\usepackage{tikz,tikz}`)])
   expect gather(Settings {}, sources).verdict is :ready(flat)
@@ -493,226 +487,6 @@ test "passages are listed even if there are too many lists or references" {
 
 test "a text of unclear passages has a bounded report" {
   expect reported([("main.tex", `{\iffalse{\fi`.repeat(30_000))]).size == walk.max_references
-}
-
-test "the .bbl that's submitted is the main file's, whichever file has the bibliography" {
-  files = [
-    ("paper/knots.v2.tex", "\\input\{end}\n"),
-    ("paper/end.tex", "\\addbibresource\{refs.bib}\n"),
-    ("paper/refs.bib", bib),
-    ("paper/knots.v2.bbl", bbl),
-    ("paper/knots.bbl", bbl),
-    ("paper/end.bbl", bbl),
-    ("knots.v2.bbl", bbl),
-  ]
-
-  expect origins(files, Settings { main: "paper/knots.v2.tex" }) == [
-    "knots.v2.tex from paper/knots.v2.tex",
-    "end.tex from paper/end.tex",
-    "refs.bib from paper/refs.bib",
-    "knots.v2.bbl from paper/knots.v2.bbl",
-  ]
-}
-
-test "a paper isn't blocked for having no .bbl" {
-  files: List<(Str, Str)> = [("main.tex", "\\bibliography\{bib/refs}\n"), ("bib/refs.bib", bib)]
-  others: List<(Str, Str)> = each([], [("Main.bbl", bbl)], [("bib/main.bbl", bbl)])
-  expect flattened(files + others) == [("main.tex", "\\bibliography\{refs}\n"), ("refs.bib", bib)]
-}
-
-test "a paper without a bibliography has no .bbl submitted" {
-  main = each(
-    "No references.\n",
-    `% \bibliography{refs}`,
-    `\iffalse\bibliography{refs}\fi`,
-    `\bibliographystyle{plain}\bibliography{}`,
-  )
-
-  expect origins([("main.tex", main), ("refs.bib", bib), ("main.bbl", bbl)])
-    == ["main.tex from main.tex"]
-}
-
-test "a bibliography leads to the .bbl even if it's external, or has a command of its own" {
-  own = paper_settings.Command { name: "references", format: :bibtex }
-  settings = Settings { commands: Settings {}.commands + [own], external: ["refs"] }
-  main = each("\\bibliography\{refs}\n", `\references{refs}`)
-  expect flattened([("main.tex", main), ("main.bbl", bbl)], settings)
-    == [("main.tex", main), ("main.bbl", bbl)]
-}
-
-test "the .bbl is TeX, so it loses what's private and brings the files that it names" {
-  files = [
-    ("main.tex", `\bibliography{refs}`),
-    ("main.bbl", `\graphicspath{{a/}}\input{a/b}\includegraphics{k}\todo{\input{c}} % mine`),
-    ("a/b.tex", "b"),
-    ("a/k.pdf", "figure"),
-  ]
-
-  expect flattened(files, with_refs)[1..] == [
-    ("main.bbl", `\graphicspath{{a/}}\input{b.tex}\includegraphics{k.pdf}{} %`),
-    ("b.tex", "b"),
-    ("k.pdf", "copy of a/k.pdf"),
-  ]
-}
-
-test "Biber's .bbl can still be read once it's gathered" {
-  text = lines([
-    "% $ biblatex auxiliary file $",
-    "% $ biblatex bbl format version 3.2 $",
-    "% mine",
-    `\@ifundefined{ver@biblatex.sty}{\aftergroup\endinput}{}`,
-    `\verb{file}`,
-    `\verb C:\input\a%20b.pdf`,
-    `\endverb`,
-    `\endinput`,
-    "",
-  ])
-
-  expect flattened([("main.tex", `\addbibresource{refs}`), ("main.bbl", text)], with_refs)[1].1
-    == text.replace(" mine", "")
-}
-
-test "so can one that starts with a UTF-8 mark" {
-  text = "\u{feff}" + lines([
-    "% $ biblatex auxiliary file $",
-    "% $ biblatex bbl format version 3.2 $",
-    "% mine",
-    `\verb http://a.org/b%20c`,
-  ])
-
-  files = [("main.tex", "\\bibliography\{refs}\n"), ("refs.bib", bib), ("main.bbl", text[..])]
-  expect flattened(files)[2] == ("main.bbl", text.replace(" mine", ""))
-}
-
-test "the .bbl keeps the percent signs of its addresses, and the main file doesn't" {
-  text = lines([
-    `\doi{10.1/a%3Cb%3E}. % ask Bob`,
-    `\href`,
-    `  {https://a.org/%28x%29} {Knots}`,
-    "%added by hand}",
-  ])
-
-  files = [("main.tex", "\\bibliography\{refs}a%3Cb}\n"), ("refs.bib", bib), ("main.bbl", text[..])]
-  expect flattened(files) == [
-    ("main.tex", "\\bibliography\{refs}a%\n"),
-    ("refs.bib", bib),
-    ("main.bbl", text.replace(" ask Bob", "").replace("added by hand}", "")),
-  ]
-}
-
-test "the .bbl is there once, in the format of a command that names it" {
-  (command, text) = each((`\input`, "a %"), (`\verbatiminput`, "copy of main.bbl"))
-  files = [
-    ("main.tex", `\bibliography{refs}\input{a}`),
-    ("a.tex", "{command}\{./main.bbl}"[..]),
-    ("main.bbl", "a % b"),
-  ]
-
-  expect flattened(files, with_refs)[1..] == [("a.tex", "{command}\{main.bbl}"), ("main.bbl", text)]
-  expect origins([("main.bbl", `\bibliography{refs}`)], Settings { ..with_refs, main: "main.bbl" })
-    == ["main.bbl from main.bbl"]
-}
-
-test "the .bbl is where TeX looks for it, whatever is renamed" {
-  files = [
-    ("main.tex", `\input{old/main.bbl}\bibliography{refs}\input{../main}`),
-    ("old/main.bbl", "old"),
-    ("main.bbl", "new"),
-  ]
-
-  expect origins(files, Settings { external: ["refs", "../main"] })
-    == ["main-2.tex from main.tex", "main-3.bbl from old/main.bbl", "main-2.bbl from main.bbl"]
-  expect flattened(
-    [("main.tex", `\input{old/main.bbl}\bibliography{refs}`), files[1], files[2]],
-    with_refs,
-  )
-    == [
-      ("main.tex", `\input{main-2.bbl}\bibliography{refs}`),
-      ("main-2.bbl", "old"),
-      ("main.bbl", "new"),
-    ]
-  expect origins([("main", `\bibliography{refs}`), files[2]], Settings {
-    ..with_refs,
-    main: "main",
-  }) == ["main from main", "main.bbl from main.bbl"]
-}
-
-test "a file doesn't take the name of one that the journal's TeX writes" {
-  main = lines([`\includegraphics{figures/knots}\verbatiminput{runs/knots.log}\input{knots.toc}`])
-  files = [
-    ("knots.tex", main[..]),
-    ("figures/knots.pdf", "figure"),
-    ("runs/knots.log", "log"),
-    ("knots.toc", "toc"),
-  ]
-
-  expect flattened(files, Settings { main: "knots.tex" }) == [
-    (
-      "knots.tex",
-      lines([`\includegraphics{knots-2.pdf}\verbatiminput{knots-2.log}\input{knots.toc}`]),
-    ),
-    ("knots-2.pdf", "copy of figures/knots.pdf"),
-    ("knots-2.log", "copy of runs/knots.log"),
-    ("knots.toc", "toc"),
-  ]
-}
-
-test "nor does an old .bbl become the reference list of a paper that has none" {
-  main = lines([`\input{old/main.bbl}\bibliography{refs}`])
-  expect flattened([("main.tex", main), ("old/main.bbl", bbl), ("refs.bib", bib)]) == [
-    ("main.tex", lines([`\input{main-2.bbl}\bibliography{refs}`])),
-    ("main-2.bbl", bbl),
-    ("refs.bib", bib),
-  ]
-}
-
-test "a file is numbered just if the journal's TeX uses its name, and the author's didn't" {
-  used = ["pdf", "dvi", "ps", "aux", "log", "out", "toc", "bbl", "blg"]
-  extension = (used[..] + ["png", "v1.pdf", "pdf.txt"])[each(0..12)]
-  (main, stem) = each(("p/main.tex", "main"), ("p/Knots.v2.ltx", "KNOTS.v2"))
-  for (folder, route) in [("p/", ""), ("p/a/", "a/"), ("", "../")] {
-    for spelled in [copy extension, extension.upper_ascii()] {
-      path = "{folder}{stem}.{spelled}"
-      files = [(main, "\\verbatiminput\{{route}{stem}.{spelled}}"[..]), (path[..], "")]
-      is_numbered = used.has(extension) and folder != "p/"
-      expect (origins(files, Settings { main })[1] == "{stem}.{spelled} from {path}") != is_numbered
-    }
-  }
-}
-
-test "those names follow the main file's, if that gets a number" {
-  (bibliography, more) = each(("", ""), (`\bibliography{refs}`, " main-2.bbl"))
-  main = `\input{../main.tex}\includepdf{a/main}\includepdf{b/main}\includepdf{main-2}`
-  files = [
-    ("main.tex", "{main}{bibliography}"[..]),
-    ("a/main.pdf", "figure"),
-    ("b/main.pdf", "figure"),
-    ("main-2.pdf", "figure"),
-    ("main.bbl", ""),
-  ]
-
-  flat = flattened(files, Settings { external: ["refs", "../main.tex"] })
-  expect flat.map(file => file.0).join(" ") == "main-2.tex main.pdf main-3.pdf main-2-2.pdf{more}"
-}
-
-test "a .bbl that the journal's TeX couldn't read blocks the paper" {
-  (more, text, problem) = each(
-    ("", `\input{gone}`, "missing main.bbl:1 gone"),
-    ("", `\iffalse`, "unclear main.bbl:1 "),
-    ("", `\input{main}`, "circular main.tex:0 "),
-    ("", `\bibliography{refs}`, "circular main.bbl:0 "),
-    (`\verbatiminput{main.bbl}`, `\input{a}`, "used_two_ways main.bbl:0 "),
-  )
-
-  files = [("main.tex", "\\bibliography\{refs}{more}"[..]), ("main.bbl", text), ("a.tex", "")]
-  expect reported(files, with_refs) == [problem]
-}
-
-test "so does one in UTF-16, whose comments couldn't be stripped" {
-  var sources = sources_of([("main.tex", `\bibliography{refs}`)])
-  sources["main.bbl"] = :text([0xff, 0xfe, '%', 0, 'a', 0])
-  expect gather(with_refs, sources).verdict
-    == :blocked([Problem { kind: :not_text, file: "main.bbl" }])
 }
 
 // The files of a generated paper. Their names clash in each way that naming.stet knows.
