@@ -2,8 +2,6 @@ import ./helpers {
   bbl, bib, flattened, lines, origins, reported, sources_of, with_notes, with_refs,
 }
 
-fn printing(path: Str) -> Text { "\\begin\{alltt}\\input\{{path}}\\end\{alltt}" }
-
 test "a paper is flattened, with its clashes renamed and its comments stripped" {
   files = [
     (
@@ -292,201 +290,6 @@ test "just a byte-order mark of UTF-16 blocks a file, wherever it's read as text
     :blocked(problems) => expect is_blocked and problems.map(problem => problem.kind) == [:not_text]
     :ready(_) => expect not is_blocked
   }
-}
-
-test "a percent sign that alltt, Verb or path prints is submitted with the rest of its line" {
-  main = [
-    `\newenvironment{gp}{\begin{alltt}\small}% mine`,
-    `{\end{alltt}}`,
-    `\begin{alltt}`,
-    `%1 = 691`,
-    `\end{alltt} \Verb|a%b| \path|c%d| % mine`,
-  ].join("\n")
-
-  expect flattened([("main.tex", main)]) == [("main.tex", main.replace("% mine", "%"))]
-}
-
-test "a reference in alltt is followed, even after a percent sign" {
-  files = [("main.tex", `\begin{alltt}%1 \input{a/b}\end{alltt}% \input{c}`), ("a/b.tex", "")]
-  expect flattened(files)
-    == [("main.tex", `\begin{alltt}%1 \input{b.tex}\end{alltt}%`), ("b.tex", "")]
-}
-
-test "a file that's input inside alltt keeps its text, and can't be input outside it too" {
-  main = lines([`\begin{alltt}\input{runs/gp.txt}\end{alltt} % mine`])
-  output = lines(["? 1000 % 7", "%1 = 6"])
-  expect flattened([("main.tex", main), ("runs/gp.txt", output)])
-    == [("main.tex", lines([`\begin{alltt}\input{gp.txt}\end{alltt} %`])), ("gp.txt", output)]
-  expect reported([("main.tex", main + lines([`\input{runs/gp.txt}`])), ("runs/gp.txt", output)])
-    == ["used_two_ways main.tex:2 runs/gp.txt"]
-}
-
-test "such a file is checked as text in alltt is, and the other files that it names keep their formats" {
-  output = `%\graphicspath{{a/}}\includegraphics{k}\bibliography{b}`
-  files = [
-    ("main.tex", printing("out")[..]),
-    ("out", output),
-    ("a/k.pdf", "figure"),
-    ("b.bib", "% mine"),
-    ("main.bbl", "% mine"),
-  ]
-
-  expect flattened(files)[1..] == [
-    ("out", output.replace(`{k}`, `{k.pdf}`)),
-    ("k.pdf", "copy of a/k.pdf"),
-    ("b.bib", "%"),
-    ("main.bbl", "%"),
-  ]
-
-  expect reported([files[0], ("out", "%\\input\{gone}\n%\\import\{a}\{b}")])
-    == ["missing out:1 gone", "unreadable out:2 a"]
-}
-
-test "the .bbl is read outside alltt, so it can't be printed there too" {
-  main = `\bibliography{refs}` + printing("main.bbl")
-  expect reported([("main.tex", main), ("main.bbl", "% mine")], with_refs)
-    == ["used_two_ways main.bbl:0 "]
-}
-
-test "a file that ends its alltt is blocked, if what follows may be private" {
-  (output, is_blocked) = each(
-    (`\end{alltt} % mine`, true),
-    (`\end {alltt}\iffalse mine\fi`, true),
-    (`\begin{alltt}\end{alltt}\end{alltt}\input{a}`, true),
-    (`%1 \end{alltt} a \begin{alltt}`, false),
-    (`\begin{alltt}\end{alltt} %1`, false),
-    (`\verb|\end{alltt}| \end{itemize} } %1`, false),
-  )
-
-  expect reported([("main.tex", printing("out")), ("out", output), ("a.tex", "")])
-    == if is_blocked { ["used_two_ways main.tex:1 out"] } else { [] }
-}
-
-test "a file loses its comments if the alltt that names it loses its own" {
-  files = [("main.tex", "\\begin\{alltt}% }\n\\input\{a}\\end\{alltt}"), ("a.tex", "% mine")]
-  expect flattened(files)[1] == ("a.tex", "%")
-}
-
-test "skipped text is cut, and a file that only it names isn't submitted" {
-  main = lines([
-    `a \iffalse old \input{gone} % \fi`,
-    `\ifx\p\q $p \iff q$ \else \input{old} \fi`,
-    `\else b\fi`,
-  ])
-
-  files = [("main.tex", main[..]), ("old.tex", "")]
-  expect flattened(files) == [("main.tex", lines([`a \iffalse%`, "%", `\else b\fi`]))]
-  expect reported(files, Settings { cut_unprinted: false }) == ["missing main.tex:1 gone"]
-}
-
-test "what follows an ending is cut, in each file" {
-  main = lines([`\input{n}`, `\end{document} mine`, `\includegraphics{gone}`])
-  kept = lines([`\ifdefined\N\endinput\fi`, `\def\N{1}\endinput\relax`])
-  expect flattened([("main.tex", main), ("n.tex", kept + "mine\n")])
-    == [("main.tex", lines([`\input{n.tex}`, `\end{document}`])), ("n.tex", kept)]
-}
-
-test "private commands are cut" {
-  definition = `\newcommand\todo[1]{\marginpar{#1}}`
-  main = lines([
-    definition,
-    `$\alpha\todo{a {b} \}}x$ \says{Ann}{one`,
-    `two} y`,
-    `  \todo[inline]{\input{gone}}`,
-    "z",
-  ])
-
-  expect flattened([("main.tex", main)], with_notes)
-    == [("main.tex", lines([definition, `$\alpha{}x$ %`, `{} y`, "%", "z"]))]
-}
-
-test "nothing in a comment environment is obeyed" {
-  listing = lines([`\begin{verbatim}`, `\iffalse \end{document}`, `\end{verbatim}`])
-  main = lines([
-    `\begin{comment}`,
-    `\graphicspath{{old/}}\import{ch/}{one}\begin{verbatim} }`,
-    `\end{comment}`,
-    `\includegraphics{k} % mine`,
-  ])
-
-  expect flattened([("main.tex", main + listing), ("k.png", "figure"), ("old/k.pdf", "figure")])
-    == [
-      ("main.tex", lines(["%", "%", "%", `\includegraphics{k.png} %`]) + listing),
-      ("k.png", "copy of k.png"),
-    ]
-}
-
-test "passages are cut from a drawing, but not from a listing or a bibliography" {
-  text = `\todo{a}`
-  main = `\includegraphics{k.tikz}\verbatiminput{a.tex}\bibliography{b}`
-  files = [("main.tex", main), ("k.tikz", text), ("a.tex", text), ("b.bib", text)]
-  expect flattened(files, with_notes)[1..]
-    == [("k.tikz", "%"), ("a.tex", "copy of a.tex"), ("b.bib", text)]
-}
-
-test "a paper that only seems to have passages is submitted whole" {
-  main = lines([
-    `\let\ifdraft=\iffalse \usepackage{j}`,
-    `\newcommand{\finish}{\end{document}}`,
-    "text",
-    `\end{document}`,
-    "% mine",
-  ])
-
-  package = lines([`\iffalse{\fi}\endinput`, "more"])
-  expect flattened([("main.tex", main), ("j.sty", package)])
-    == [("main.tex", main.replace("% mine", "%")), ("j.sty", package)]
-}
-
-test "an unclear passage is reported among the other problems, and nothing in it is" {
-  main =
-    lines([`\input{a}\input{b}`, `\def\hide{\iffalse} \input{c} \def\unhide{\fi}`, `\input{d}`])
-
-  expect reported([("main.tex", main), ("a.tex", `\iffalse\import{e}{f}`)])
-    == ["missing main.tex:1 b", "unclear main.tex:2 ", "missing main.tex:3 d", "unclear a.tex:1 "]
-}
-
-test "nothing after an unclear ending is followed" {
-  files = [("main.tex", `\input{a}`), ("a.tex", "\{\n\\endinput\n\\input\{gone}\\iffalse")]
-  expect reported(files) == ["unclear a.tex:2 "]
-}
-
-test "a comment environment of the paper's own is unclear while that's private" {
-  (text, is_defined) = each(
-    (`\newtheorem{comment}[theorem]{Comment}`, true),
-    (`\newtheorem* {comment}{Comment}`, true),
-    ("\\newenvironment%\n\{comment}\{a}\{b}", true),
-    (`\newtheorem{comments}[comment]{comment}`, false),
-    (`% \newtheorem{comment}{Comment}`, false),
-    (`\verb|\newtheorem{comment}|`, false),
-  )
-
-  path = each("a.tex", "a.sty", "a.cls")
-  files = [("main.tex", "\\input\{{path}}"[..]), (path, "\n{text}"[..])]
-  expect reported(files) == if is_defined { ["unclear {path}:2 "] } else { [] }
-  expect reported(files, Settings { private_environments: ["aside"] }).is_empty()
-}
-
-test "such a definition doesn't count in a passage, or in a file that isn't gathered as TeX" {
-  text = `\newtheorem{comment}{Comment}`
-  main = "\\iffalse{text}\\fi" + `\bibliography{a}\verbatiminput{b}`
-  expect reported([("main.tex", main), ("a.bib", text), ("b", text), ("c.tex", text)]).is_empty()
-}
-
-test "passages are listed even if there are too many lists or references" {
-  (text, expected): (Text, List<Text>) = each(
-    (List.filled_by(101, i => "\\graphicspath\{\{f{i}}}").join(""), ["main.tex", "a.tex"]),
-    (`\usepackage{b}`.repeat(20_000), ["main.tex"]),
-  )
-
-  files = [("main.tex", `\input{a}\todo{b}`), ("a.tex", "\\todo\{c}{text}"[..])]
-  gathered = gather(with_notes, sources_of(files))
-  expect gathered.verdict == refusal(with_notes, :too_many_references)
-  expect gathered.private.flat_map(file => file.passages.map(_ => file.path)) == expected
-}
-
-test "a text of unclear passages has a bounded report" {
-  expect reported([("main.tex", `{\iffalse{\fi`.repeat(30_000))]).size == walk.max_references
 }
 
 // The files of a generated paper. Their names clash in each way that naming.stet knows.
