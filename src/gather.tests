@@ -84,49 +84,6 @@ test "a paper is blocked if a new name would change how it's read" {
     == ["not_rewritable main.tex:0 "]
 }
 
-test "the figure that graphicspath leads to is submitted, and not an old one" {
-  (preamble, submitted, figure, source) = each(
-    (`\graphicspath{{gone/}{figs}}`, `\graphicspath{{gone/}{figs}}`, "knot.pdf", "figs/knot.pdf"),
-    (`%\graphicspath{{gone/}{figs}}`, "%", "knot.png", "knot.png"),
-  )
-
-  files = [
-    ("main.tex", `\input{sec/one}\input{pre}`),
-    ("pre.tex", preamble),
-    ("sec/one.tex", `\includegraphics{knot}`),
-    ("figs/knot.pdf", "figure"),
-    ("sec/knot.pdf", "figure"),
-    ("knot.png", "figure"),
-  ]
-
-  expect flattened(files) == [
-    ("main.tex", `\input{one.tex}\input{pre.tex}`),
-    ("one.tex", "\\includegraphics\{{figure}}"),
-    ("pre.tex", submitted),
-    (figure, "copy of {source}"),
-  ]
-}
-
-test "a folder that a macro makes is unreadable, unless it's external" {
-  files = [("main.tex", `\graphicspath{{\figs/}{b/}}\includegraphics{y}`), ("b/y.pdf", "figure")]
-  expect reported(files) == [`unreadable main.tex:1 \figs/`]
-  expect flattened(files, Settings { external: [`\figs/`] }) == [
-    ("main.tex", `\graphicspath{{\figs/}{b/}}\includegraphics{y.pdf}`),
-    ("y.pdf", "copy of b/y.pdf"),
-  ]
-}
-
-test "a paper can have 100 different lists of folders, even if it has none of the folders" {
-  lists = List.filled_by(100, i => "\\graphicspath\{\{f{i + 1}/}}\n").join("").repeat(2)
-  expect reported([("main.tex", lists)]).is_empty()
-  expect reported([("main.tex", lists + "\\graphicspath\{ \{./f1}%\n}")]).is_empty()
-
-  one_more = each(`{{f101/}}`, `{{f1/}{f2/}}`, `{{C:/f1/}}`, `{{\f}}`, `{}`)
-  files = [("main.tex", lists + `\input{a}\input{gone}`), ("a.tex", `\graphicspath` + one_more)]
-  expect reported(files.map(((path, text)) => (path, text[..])))
-    == ["too_many_references main.tex:0 "]
-}
-
 test "problems are listed by file and line" {
   main = "\\input\{main}\\input\{a}\\input\{b}\n\\graphicspath\{\{#1}}\n\\input\{c}"
   expect reported([("main.tex", main), ("a.tex", `\graphicspath{{#2}}`)]) == [
@@ -136,106 +93,6 @@ test "problems are listed by file and line" {
     "unreadable a.tex:1 #2",
     "circular main.tex:0 ",
   ]
-}
-
-test "a list is reported even if another problem keeps its file from being gathered" {
-  files = [
-    ("main.tex", `\includegraphics{a.tex}\input{a}`),
-    ("a.tex", `\input{b}`),
-    ("b.tex", `\graphicspath{{#1}}`),
-  ]
-
-  expect reported(files) == ["used_two_ways main.tex:1 a", "unreadable b.tex:1 #1"]
-}
-
-test "a chapter that's imported isn't silently left out" {
-  main = "\\import\{ch/}\{one}\n\\subfile\{ch/two}"
-  expect reported([("main.tex", main), ("ch/one.tex", ""), ("ch/two.tex", "")])
-    == ["unreadable main.tex:1 ch/", "unreadable main.tex:2 ch/two"]
-}
-
-test "nor is a file that's input if it exists" {
-  main = `\def\import{x}\InputIfFileExists{j.cfg}{}{}`
-  expect flattened([("main.tex", main)]) == [("main.tex", main)]
-  expect reported([("main.tex", main), ("j.cfg", "")]) == ["unreadable main.tex:1 j.cfg"]
-}
-
-test "an option isn't passed to a package whose folder is gone" {
-  main = lines([`\PassOptionsToPackage{final}{sty/notes}\usepackage{sty/notes}`])
-  expect reported([("main.tex", main), ("sty/notes.sty", "")])
-    == ["unreadable main.tex:1 sty/notes"]
-
-  usual = lines([`\PassOptionsToPackage{hyphens}{url}`])
-  expect flattened([("main.tex", usual)]) == [("main.tex", usual)]
-}
-
-table Naming   | command: Str        | is_test: Bool {
-  plain_import | "import"            | false
-  sub_import   | "subimport"         | false
-  input_from   | "inputfrom"         | false
-  sub_input    | "subinputfrom"      | false
-  include_from | "includefrom"       | false
-  sub_include  | "subincludefrom"    | false
-  subfile      | "subfile"           | false
-  exists       | "IfFileExists"      | true
-  input_if     | "InputIfFileExists" | true
-}
-
-// What comes before the command's name, and between that and its path.
-table Layout | before: Str    | after: Str        | closing: Str | is_used: Bool {
-  tight      | ""             | `{`               | `}{b}`       | true
-  starred    | ""             | `* { `            | ` }{b}`      | true
-  options    | ""             | `[a={b}] {`       | "}"          | true
-  spread     | ""             | "% \{c}\n \{%\n " | "%\n}"       | true
-  in_macro   | `\def\a{`      | `{`               | "}}"         | true
-  comment    | "%"            | `{`               | "}"          | false
-  printed    | `\verb|`       | `{`               | "}|"         | false
-  defined    | `\def`         | `{`               | "}"          | false
-  mentioned  | `\newcommand{` | `}[1]{`           | "}"          | false
-  no_braces  | ""             | " "               | ""           | false
-  longer     | ""             | `s{`              | "}"          | false
-}
-
-// Where the paper has a file, if `a` is named in sec/one.tex.
-table Upload | path: Str   | is_found: Bool {
-  usual      | "a.tex"     | true
-  bare       | "a"         | true
-  beside     | "sec/a.tex" | true
-  elsewhere  | "old/a.tex" | false
-  figure     | "a.pdf"     | false
-  listed     | "figs/a"    | false
-}
-
-test "a file that's named in a way that can't be followed blocks the paper" (
-  how: Naming,
-  layout: Layout,
-  upload: Upload,
-  is_external: Bool,
-) {
-  files = [
-    ("main.tex", `\graphicspath{{figs/}}\input{sec/one}`),
-    ("sec/one.tex", "\n{layout.before}\\{how.command}{layout.after}a{layout.closing}"[..]),
-    ("unused.tex", `\import{a}{b}`),
-    (upload.path, ""),
-  ]
-
-  is_blocked = layout.is_used and not is_external and (upload.is_found or not how.is_test)
-  expect reported(files, Settings { external: if is_external { ["a"] } else { ["b"] } })
-    == if is_blocked { ["unreadable sec/one.tex:2 a"] } else { [] }
-}
-
-test "a test for a file that the paper lacks fails in the flat folder too" {
-  (tested, names) = each(
-    ("a", "main.tex a-2.tex a-3.tex"),
-    ("./a.tex", "main.tex a-2.tex a-3.tex"),
-    ("a-2", "main.tex a.tex a-3.tex"),
-    ("z/a", "main.tex a.tex a-2.tex"),
-    (`\jobname.bbl`, "main.tex a.tex a-2.tex"),
-  )
-
-  main = "\\InputIfFileExists\{{tested}}\{}\{}\\input\{x/a}\\input\{y/a}"
-  flat = flattened([("main.tex", main), ("x/a.tex", ""), ("y/a.tex", "")])
-  expect flat.map(file => file.0).join(" ") == names
 }
 
 test "a package that the paper has in other capitals isn't silently left out" {

@@ -1,4 +1,4 @@
-import ./helpers { sources_of }
+import ./helpers { flattened, reported, sources_of }
 
 fn declared(text: Str) -> Declared {
   of_paper(Settings {}, sources_of([
@@ -47,4 +47,57 @@ test "a folder that can't be read is reported on its command's line" {
 
 test "a text of unclosed lists is read just a few times, and has a bounded report" {
   expect declared(`\graphicspath{`.repeat(100_000)).unreadable.size == walk.max_references
+}
+
+test "the figure that graphicspath leads to is submitted, and not an old one" {
+  (preamble, submitted, figure, source) = each(
+    (`\graphicspath{{gone/}{figs}}`, `\graphicspath{{gone/}{figs}}`, "knot.pdf", "figs/knot.pdf"),
+    (`%\graphicspath{{gone/}{figs}}`, "%", "knot.png", "knot.png"),
+  )
+
+  files = [
+    ("main.tex", `\input{sec/one}\input{pre}`),
+    ("pre.tex", preamble),
+    ("sec/one.tex", `\includegraphics{knot}`),
+    ("figs/knot.pdf", "figure"),
+    ("sec/knot.pdf", "figure"),
+    ("knot.png", "figure"),
+  ]
+
+  expect flattened(files) == [
+    ("main.tex", `\input{one.tex}\input{pre.tex}`),
+    ("one.tex", "\\includegraphics\{{figure}}"),
+    ("pre.tex", submitted),
+    (figure, "copy of {source}"),
+  ]
+}
+
+test "a folder that a macro makes is unreadable, unless it's external" {
+  files = [("main.tex", `\graphicspath{{\figs/}{b/}}\includegraphics{y}`), ("b/y.pdf", "figure")]
+  expect reported(files) == [`unreadable main.tex:1 \figs/`]
+  expect flattened(files, Settings { external: [`\figs/`] }) == [
+    ("main.tex", `\graphicspath{{\figs/}{b/}}\includegraphics{y.pdf}`),
+    ("y.pdf", "copy of b/y.pdf"),
+  ]
+}
+
+test "a paper can have 100 different lists of folders, even if it has none of the folders" {
+  lists = List.filled_by(100, i => "\\graphicspath\{\{f{i + 1}/}}\n").join("").repeat(2)
+  expect reported([("main.tex", lists)]).is_empty()
+  expect reported([("main.tex", lists + "\\graphicspath\{ \{./f1}%\n}")]).is_empty()
+
+  one_more = each(`{{f101/}}`, `{{f1/}{f2/}}`, `{{C:/f1/}}`, `{{\f}}`, `{}`)
+  files = [("main.tex", lists + `\input{a}\input{gone}`), ("a.tex", `\graphicspath` + one_more)]
+  expect reported(files.map(((path, text)) => (path, text[..])))
+    == ["too_many_references main.tex:0 "]
+}
+
+test "a list is reported even if another problem keeps its file from being gathered" {
+  files = [
+    ("main.tex", `\includegraphics{a.tex}\input{a}`),
+    ("a.tex", `\input{b}`),
+    ("b.tex", `\graphicspath{{#1}}`),
+  ]
+
+  expect reported(files) == ["used_two_ways main.tex:1 a", "unreadable b.tex:1 #1"]
 }

@@ -1,4 +1,4 @@
-import ./helpers { sources_of }
+import ./helpers { flattened, lines, reported, sources_of }
 
 fn written_in(files: [(Str, Str)], settings: Settings = Settings {}) -> List<Text> {
   sources = sources_of(files)
@@ -29,8 +29,98 @@ test "a text of unclosed arguments is read just a few times, and has a bounded r
   expect written_in([("main.tex", text)]).size == walk.max_references
 }
 
-test "an \\expandafter hides no such command" {
+test "a chapter that's imported isn't silently left out" {
+  main = "\\import\{ch/}\{one}\n\\subfile\{ch/two}"
+  expect reported([("main.tex", main), ("ch/one.tex", ""), ("ch/two.tex", "")])
+    == ["unreadable main.tex:1 ch/", "unreadable main.tex:2 ch/two"]
+}
+
+test "a file that's input if it exists isn't silently left out" {
+  main = `\def\import{x}\InputIfFileExists{j.cfg}{}{}`
+  expect flattened([("main.tex", main)]) == [("main.tex", main)]
+  expect reported([("main.tex", main), ("j.cfg", "")]) == ["unreadable main.tex:1 j.cfg"]
+}
+
+table Naming   | command: Str        | is_test: Bool {
+  plain_import | "import"            | false
+  sub_import   | "subimport"         | false
+  input_from   | "inputfrom"         | false
+  sub_input    | "subinputfrom"      | false
+  include_from | "includefrom"       | false
+  sub_include  | "subincludefrom"    | false
+  subfile      | "subfile"           | false
+  exists       | "IfFileExists"      | true
+  input_if     | "InputIfFileExists" | true
+}
+
+// What comes before the command's name, and between that and its path.
+table Layout | before: Str    | after: Str        | closing: Str | is_used: Bool {
+  tight      | ""             | `{`               | `}{b}`       | true
+  starred    | ""             | `* { `            | ` }{b}`      | true
+  options    | ""             | `[a={b}] {`       | "}"          | true
+  spread     | ""             | "% \{c}\n \{%\n " | "%\n}"       | true
+  in_macro   | `\def\a{`      | `{`               | "}}"         | true
+  comment    | "%"            | `{`               | "}"          | false
+  printed    | `\verb|`       | `{`               | "}|"         | false
+  defined    | `\def`         | `{`               | "}"          | false
+  mentioned  | `\newcommand{` | `}[1]{`           | "}"          | false
+  no_braces  | ""             | " "               | ""           | false
+  longer     | ""             | `s{`              | "}"          | false
+}
+
+// Where the paper has a file, if `a` is named in sec/one.tex.
+table Upload | path: Str   | is_found: Bool {
+  usual      | "a.tex"     | true
+  bare       | "a"         | true
+  beside     | "sec/a.tex" | true
+  elsewhere  | "old/a.tex" | false
+  figure     | "a.pdf"     | false
+  listed     | "figs/a"    | false
+}
+
+test "a file that's named in a way that can't be followed blocks the paper" (
+  how: Naming,
+  layout: Layout,
+  upload: Upload,
+  is_external: Bool,
+) {
+  files = [
+    ("main.tex", `\graphicspath{{figs/}}\input{sec/one}`),
+    ("sec/one.tex", "\n{layout.before}\\{how.command}{layout.after}a{layout.closing}"[..]),
+    ("unused.tex", `\import{a}{b}`),
+    (upload.path, ""),
+  ]
+
+  is_blocked = layout.is_used and not is_external and (upload.is_found or not how.is_test)
+  expect reported(files, Settings { external: if is_external { ["a"] } else { ["b"] } })
+    == if is_blocked { ["unreadable sec/one.tex:2 a"] } else { [] }
+}
+
+test "a test for a file that the paper lacks fails in the flat folder too" {
+  (tested, names) = each(
+    ("a", "main.tex a-2.tex a-3.tex"),
+    ("./a.tex", "main.tex a-2.tex a-3.tex"),
+    ("a-2", "main.tex a.tex a-3.tex"),
+    ("z/a", "main.tex a.tex a-2.tex"),
+    (`\jobname.bbl`, "main.tex a.tex a-2.tex"),
+  )
+
+  main = "\\InputIfFileExists\{{tested}}\{}\{}\\input\{x/a}\\input\{y/a}"
+  flat = flattened([("main.tex", main), ("x/a.tex", ""), ("y/a.tex", "")])
+  expect flat.map(file => file.0).join(" ") == names
+}
+
+test "an \\expandafter doesn't hide an import" {
   expect written_in([("main.tex", `\expandafter\import\expandafter{\folder}{one}`)]) == [`\folder`]
+}
+
+test "an option isn't passed to a package whose folder is gone" {
+  main = lines([`\PassOptionsToPackage{final}{sty/notes}\usepackage{sty/notes}`])
+  expect reported([("main.tex", main), ("sty/notes.sty", "")])
+    == ["unreadable main.tex:1 sty/notes"]
+
+  usual = lines([`\PassOptionsToPackage{hyphens}{url}`])
+  expect flattened([("main.tex", usual)]) == [("main.tex", usual)]
 }
 
 // The options that are passed, and what comes between them and the names.
@@ -68,7 +158,7 @@ test "options are passed to no name that has a folder, unless it's external" (
     == names.filter(name => name.blocks).map(name => copy name.text)
 }
 
-test "a list inside another is read just once" {
+test "a list of packages inside another is read just once" {
   expect written_in([("main.tex", `\PassOptionsToClass{}{\PassOptionsToClass{}{a,b/c,d}}`)])
     == ["b/c"]
 }
