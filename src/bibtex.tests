@@ -15,7 +15,7 @@ test "a percent sign in a value stays" {
   expect stripped("{entry} % secret") == "{entry} %"
 }
 
-test "so does one in an entry whose type has more than letters" {
+test "a percent sign in a value stays if the entry's type has more than letters" {
   entry = "@web_page\{k,\n  title = \{The 5\\% rule},\n  url = \{https://a.org/a%20b},\n}\n"
   expect stripped(entry) == entry
 }

@@ -148,7 +148,7 @@ test "an ending is unclear if it would count but for a brace that's never closed
   expect listed(text, Settings { cut_unprinted: false }).is_empty()
 }
 
-test "it isn't unclear if the brace is closed, or if it wouldn't count anyway" {
+test "an ending isn't unclear if its brace is closed, or if it wouldn't count anyway" {
   (before, after) = each(
     (`{`, "\nprinted\n}"),
     (`{\def\a{`, "}\nprinted"),
@@ -233,7 +233,7 @@ test "a command leaves braces if its line end is all that parts two words" {
   expect listed(text) == ["note 2-2", "note 4-4"]
 }
 
-test "it does so just if the last text above runs straight into a comment" {
+test "a command on its own lines leaves braces just if the last text above runs into a comment" {
   (above, is_joined) = each(
     ("a% b ", true),
     (`a\\%`, true),
@@ -349,7 +349,7 @@ test "no text is read ahead over and over" {
   expect listed(piece.repeat(200_000) + `\else`).size == count
 }
 
-test "nor is the text after each ending that's in braces" {
+test "the text after each ending that's in braces isn't read over and over" {
   expect listed(each(`{\endinput`, `{\end{document}`).repeat(200_000) + "\na") == ["unclear 1"]
 }
 

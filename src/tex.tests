@@ -43,7 +43,7 @@ test "a comment on a listing's first line is stripped" {
     == "\\begin\{lstlisting}[a] %\n% b\n\\end\{lstlisting}"
 }
 
-test "so is a comment among options that take several lines" {
+test "a comment is stripped from a listing's options that take several lines" {
   (name, before, after) = each(
     ("lstlisting", "[language=C,\n", "numbers=left]"),
     ("lstlisting", "%\n[language=C,", "]"),
@@ -66,14 +66,14 @@ test "a macro that opens verbatim text hides no comment where it's defined" {
   expect stripped("{definition} % secret\n\\end\{verbatim}") == "{definition} %\n\\end\{verbatim}"
 }
 
-test "nor does a macro that opens a listing with options or a language" {
+test "a macro that opens a listing with options or a language hides no comment" {
   opening = each(`\begin{minted}[fontsize=\small]`, `\begin{minted}{c}`, `\begin{minted}[a]{c}`)
   definition = `\newenvironment{code}{\VerbatimEnvironment` + opening + "}"
   expect stripped("{definition}\n% secret\n\{\\end\{minted}}")
     == "{definition}\n%\n\{\\end\{minted}}"
 }
 
-test "nor does one whose closing brace comes after a space, or on a later line" {
+test "a macro that opens a listing hides no comment if it closes after a space, or on a later line" {
   (opening, closing) = each(
     (
       "\\newenvironment\{code}\{%\n\\VerbatimEnvironment\n\\begin\{minted}\{c}%\n}\{",
