@@ -1,5 +1,6 @@
 // Gathers papers that print text, or whole files, inside alltt.
-import ./helpers { flattened, lines, reported, with_refs }
+import ./gather
+import ./helpers { flattened, lines, reported, sources_of, with_notes, with_refs }
 
 fn printing(path: Str) -> Text { "\\begin\{alltt}\\input\{{path}}\\end\{alltt}" }
 
@@ -28,6 +29,14 @@ test "a file that's input inside alltt keeps its text, and can't be input outsid
     == [("main.tex", lines([`\begin{alltt}\input{gp.txt}\end{alltt} %`])), ("gp.txt", output)]
   expect reported([("main.tex", main + lines([`\input{runs/gp.txt}`])), ("runs/gp.txt", output)])
     == ["used_two_ways main.tex:2 runs/gp.txt"]
+}
+
+test "a file in alltt keeps its notes and lists no passage, even if it's numbered" {
+  output = lines([`\todo{a} % b`])
+  files = [("main.tex", lines([printing("runs/main.out")])[..]), ("runs/main.out", output[..])]
+  expect flattened(files, with_notes)
+    == [("main.tex", lines([printing("main-2.out")])), ("main-2.out", output)]
+  expect gather.gather(with_notes, sources_of(files)).private.all(file => file.passages.is_empty())
 }
 
 test "a file in alltt is checked as text there is, and the files that it names keep their formats" {

@@ -1,6 +1,4 @@
-import ./helpers {
-  bbl, bib, flattened, lines, origins, reported, sources_of, with_notes, with_refs,
-}
+import ./helpers { flattened, lines, reported, sources_of }
 
 test "a paper is flattened, with its clashes renamed and its comments stripped" {
   files = [
@@ -92,6 +90,16 @@ test "problems are listed by file and line" {
     "missing main.tex:3 c",
     "unreadable a.tex:1 #2",
     "circular main.tex:0 ",
+  ]
+}
+
+test "on one line, folders are reported first, then imports, passages and references" {
+  main = lines([`\input{gone}\import{a/}{b}\graphicspath{{\f}}\iffalse`])
+  expect reported([("main.tex", main)]) == [
+    `unreadable main.tex:1 \f`,
+    "unreadable main.tex:1 a/",
+    "unclear main.tex:1 ",
+    "missing main.tex:1 gone",
   ]
 }
 

@@ -1,6 +1,8 @@
 // Gathers papers that have a compiled reference list.
 import ./gather
-import ./helpers { bbl, bib, flattened, lines, origins, reported, sources_of, with_refs }
+import ./helpers {
+  bbl, bib, flattened, lines, origins, reported, sources_of, with_notes, with_refs,
+}
 import ./paper_settings { Settings }
 import ./walk { Problem }
 
@@ -107,6 +109,29 @@ test "the .bbl keeps the percent signs of its addresses, and the main file doesn
     ("refs.bib", bib),
     ("main.bbl", text.replace(" ask Bob", "").replace("added by hand}", "")),
   ]
+}
+
+test "addresses aren't kept in a file that a .bbl inputs, or in one named .BBL" {
+  files = [
+    ("main.tex", lines([`\input{a/refs.BBL}\input{b/list.bbl}`])[..]),
+    ("a/refs.BBL", "\\doi\{a%3Cb}\n"),
+    ("b/list.bbl", "\\doi\{a%3Cb}\\input\{b/more}\n"),
+    ("b/more.tex", "\\doi\{a%3Cb}\n"),
+  ]
+
+  expect flattened(files) == [
+    ("main.tex", lines([`\input{refs.BBL}\input{list.bbl}`])),
+    ("refs.BBL", lines([`\doi{a%`])),
+    ("list.bbl", lines([`\doi{a%3Cb}\input{more.tex}`])),
+    ("more.tex", lines([`\doi{a%`])),
+  ]
+}
+
+test "in a .bbl, a comment joins a note to the line above, and an address doesn't" {
+  text = lines(["knot%", `\todo{a}`, `\doi{a%3Cb}`, `\todo{b}`, "end"])
+  files = [("main.tex", "\\bibliography\{refs}\n"), ("refs.bib", bib), ("main.bbl", text[..])]
+  expect flattened(files, with_notes)[2]
+    == ("main.bbl", lines(["knot%", `{}`, `\doi{a%3Cb}`, "%", "end"]))
 }
 
 test "the .bbl is there once, in the format of a command that names it" {

@@ -51,6 +51,15 @@ test "a file is numbered just if the journal's TeX uses its name, and the author
   }
 }
 
+test "a file that the author's TeX already used is numbered only if it clashes" {
+  main = lines([`\input{main.toc}\input{Main.toc}`])
+  expect flattened([("main.tex", main), ("main.toc", "a\n"), ("Main.toc", "b\n")]) == [
+    ("main.tex", lines([`\input{main.toc}\input{Main-2.toc}`])),
+    ("main.toc", "a\n"),
+    ("Main-2.toc", "b\n"),
+  ]
+}
+
 test "the names that the journal's TeX uses follow the main file's, if that gets a number" {
   (bibliography, more) = each(("", ""), (`\bibliography{refs}`, " main-2.bbl"))
   main = `\input{../main.tex}\includepdf{a/main}\includepdf{b/main}\includepdf{main-2}`

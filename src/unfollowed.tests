@@ -123,6 +123,13 @@ test "an option isn't passed to a package whose folder is gone" {
   expect flattened([("main.tex", usual)]) == [("main.tex", usual)]
 }
 
+test "options passed to a class in a folder block the paper, even if that command is configured" {
+  passer = Command { name: "PassOptionsToClass", format: :raw, may_be_installed: true }
+  main = lines([`\PassOptionsToClass{a}{cls/j}`])
+  expect reported([("main.tex", main)], Settings { commands: [passer] })
+    == ["unreadable main.tex:1 cls/j"]
+}
+
 // The options that are passed, and what comes between them and the names.
 table Passed | text: Str {
   plain      | `{final}`
