@@ -1,7 +1,7 @@
 // Gathers generated papers whose files include one another, and have names that clash.
 import ./gather
 import ./paper_settings { Settings }
-import ./walk { Sources }
+import ./source_files { Sources }
 
 // The files of a generated paper. Their names clash in each way that naming.stet knows.
 const places = [

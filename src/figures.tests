@@ -2,7 +2,7 @@
 // model's. The model never scans any text, and shares no code with the program.
 import ./gather
 import ./paper_settings { Command, Settings }
-import ./walk { Sources }
+import ./source_files { Sources }
 
 // The main file is in paper/, and the figure is named in paper/sec/one.tex or one.tikz.
 table Place | path: Str {

@@ -10,9 +10,10 @@ import ./paper_settings { Settings }
 import ./passages { Passage }
 import ./paths
 import ./references
+import ./source_files { Sources }
 import ./unclear
 import ./unfollowed
-import ./walk { Link, Problem, Reached, Sources }
+import ./walk { Link, Problem, Reached }
 
 // `text` is none if the file is submitted just as it was uploaded.
 pub data FlatFile { name: Text, source: Text, text: List<u8>? }
@@ -61,7 +62,8 @@ pub fn gather(settings: Settings, sources: Sources) -> Gathered {
   claim if result.verdict is :ready(flat) {
     every file in flat.files {
       file.text is none
-        or (sources.get(file.source) is some(:text(original)) and not walk.has_utf16_mark(original))
+        or (sources.get(file.source) is some(:text(original))
+          and not source_files.has_utf16_mark(original))
     }
   }
 
@@ -69,7 +71,7 @@ pub fn gather(settings: Settings, sources: Sources) -> Gathered {
   claim if result.verdict is :blocked(problems) { not problems.is_empty() }
   claim if result.verdict is :blocked(_)
       and sources.get(settings.main) is some(:text(original))
-      and not walk.has_utf16_mark(original) {
+      and not source_files.has_utf16_mark(original) {
     if survey(settings, sources) returns found {
       not found.unreadable.is_empty()
         or found.has_too_many_lists
@@ -82,7 +84,7 @@ pub fn gather(settings: Settings, sources: Sources) -> Gathered {
           flatten(settings, found.files, found.absent_names).files,
         ) is not none
     } else {
-      walk.most_references(sources) > walk.max_references
+      source_files.most_references(sources) > walk.max_references
     }
   }
 

@@ -6,7 +6,8 @@ import ./lookup { could_mean, Listing }
 import ./naming
 import ./paper_settings { Settings }
 import ./paths
-import ./walk { Link, Reached, Sources }
+import ./source_files { Sources }
+import ./walk { Link, Reached }
 
 // `flat` has just the files that the main file leads to, without their passages and comments.
 // Nothing that they need is missing, and they have no circle.

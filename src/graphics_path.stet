@@ -2,8 +2,9 @@
 import ./paper_settings { Settings }
 import ./paths
 import ./references
+import ./source_files { Sources }
 import ./tex { Span }
-import ./walk { Problem, Sources }
+import ./walk { Problem }
 
 // Each figure is looked up under each list, so their number is limited.
 const max_lists = 100
@@ -24,7 +25,7 @@ const expanded = ascii_set("\\#\{}^\"%\r\n")
 // all. Fails if that walk has too many references.
 pub fn of_paper(settings: Settings, sources: Sources) -> Declared {
   require sources.has(settings.main)
-  claim if fails { walk.most_references(sources) > walk.max_references }
+  claim if fails { source_files.most_references(sources) > walk.max_references }
   claim if succeeds { result.lists.size <= 100 }
 
   if not sources.any((_, content) => content is :text(text) and text.contains(`\graphicspath`)) {

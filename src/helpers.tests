@@ -1,7 +1,7 @@
 // What the tests of gathering share. A paper is given as each file's path and text.
 import ./gather { Flat, Verdict }
 import ./paper_settings { PrivateCommand, Settings }
-import ./walk { Sources }
+import ./source_files { Sources }
 
 pub const with_notes = Settings {
   private_commands: [

@@ -6,8 +6,9 @@ import server/verbs { Verbs }
 import ./access { Viewer }
 import ./gather { FilePassages, FlatFile }
 import ./passages { Passage }
+import ./source_files { Content, Sources }
 import ./state { database, State, StoredFile }
-import ./walk { Problem, Sources }
+import ./walk { Problem }
 
 // For a route that gathers a paper, which holds its text a few times over.
 pub const limits = http.Options { cpu: 20s, time_limit: 2m, memory: 512 << 20 }
@@ -60,7 +61,7 @@ spec fn are_originals(state: State, viewer: Viewer, sources: Sources) -> Bool {
   every path: Text { is_original(state, viewer, path, sources.get(path)) }
 }
 
-spec fn is_original(state: State, viewer: Viewer, path: Str, content: walk.Content?) -> Bool {
+spec fn is_original(state: State, viewer: Viewer, path: Str, content: Content?) -> Bool {
   stored = access.original(state, viewer, path) else return content is none
   match content {
     none => false
@@ -124,7 +125,7 @@ fn read_sources(state: State, viewer: Viewer, originals: Map<Text, StoredFile>) 
   sources
 }
 
-fn ready_file(file: FlatFile, original: StoredFile, content: walk.Content) -> ReadyFile {
+fn ready_file(file: FlatFile, original: StoredFile, content: Content) -> ReadyFile {
   (name, source) = (file.name, file.source)
   if file.text is some(text) {
     return ReadyFile { name, source, stored: StoredFile.of_text(text), text }

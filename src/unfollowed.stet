@@ -4,7 +4,8 @@ import ./naming
 import ./paper_settings { Command, Settings }
 import ./paths
 import ./references { Use }
-import ./walk { Problem, Reached, Sources }
+import ./source_files { Sources }
+import ./walk { Problem, Reached }
 
 const importers: List<Text> = [
   "import", "subimport", "inputfrom", "subinputfrom", "includefrom", "subincludefrom", "subfile",

@@ -13,20 +13,11 @@ import ./passages { Passage }
 import ./passages_spec
 import ./paths
 import ./references { Reference }
+import ./source_files { Content, Sources }
 import ./tex { Span }
 import ./tex_spec
 
 pub const max_references = 20_000
-
-// A figure's bytes are never read, so only texts come with theirs.
-pub type Content = text(List<u8>) | figure
-pub type Sources = Map<Text, Content>
-
-// In UTF-16, a percent sign's or a backslash's byte may be half of any character.
-pub fn Content.readable_text(self) -> [u8]? {
-  :text(bytes) = self else return none
-  if bytes.starts_with([0xff, 0xfe]) or bytes.starts_with([0xfe, 0xff]) { none } else { bytes }
-}
 
 pub data Link { at: Reference, written: Text, outcome: Outcome, is_in_alltt: Bool }
 
@@ -110,7 +101,7 @@ pub spec fn is_read_from(settings: Settings, sources: Sources, file: Reached) ->
   }
 
   :text(original) = content else return false
-  if has_utf16_mark(original) { return file.text is none and file.links.is_empty() }
+  if source_files.has_utf16_mark(original) { return file.text is none and file.links.is_empty() }
   text = file.text else return false
   is_bbl = file.path.ends_with(".bbl")
   if file.format is :bibtex {
@@ -134,28 +125,12 @@ pub spec fn is_read_from(settings: Settings, sources: Sources, file: Reached) ->
     and are_links_in(settings, text, file.links)
 }
 
-pub spec fn has_utf16_mark(text: [u8]) -> Bool {
-  text.size >= 2
-    and ((text[0] == 0xff and text[1] == 0xfe) or (text[0] == 0xfe and text[1] == 0xff))
-}
-
 pub spec fn are_links_in(settings: Settings, text: [u8], links: [Link]) -> Bool {
   (every link in links {
     link.at.span.end <= text.size
       and link.at.command < settings.commands.size
       and link.written.bytes == text[link.at.span.start..link.at.span.end].utf8_lossy()
   }) and every i in 1..links.size { links[i - 1].at.span.end <= links[i].at.span.start }
-}
-
-// The paper can't have more references than this, which is its number of backslashes and commas.
-pub spec fn most_references(sources: Sources) -> Int {
-  sources.entry_list().sum(entry => most_in(entry.value))
-}
-
-spec fn most_in(content: Content) -> Int {
-  claim result >= 0
-
-  if content is :text(original) { references.most_in(original) } else { 0 }
 }
 
 // Returns the main file, and then each file that it leads to, once. Fails if those have more than
@@ -176,7 +151,7 @@ pub fn reach(
     every file in result { is_read_from(settings, sources, file) }
   }
 
-  claim if fails { most_references(sources) > max_references }
+  claim if fails { source_files.most_references(sources) > max_references }
 
   listing = Listing(sources.keys(), figure_lists)
   var files: List<Reached> = [
@@ -234,7 +209,11 @@ fn read(
   claim if succeeds { result.is_in_alltt == (format is :tex and is_named_in_alltt) }
   claim if succeeds { is_read_from(settings, sources, result) }
   claim sources.get(path) is some(content)
-    and if succeeds { result.links.size <= most_in(content) } else { room < most_in(content) }
+    and if succeeds {
+      result.links.size <= source_files.most_in(content)
+    } else {
+      room < source_files.most_in(content)
+    }
 
   is_in_alltt = format is :tex and is_named_in_alltt
   unread = Reached { path, format, text: none, links: [], is_in_alltt }

@@ -2,17 +2,17 @@
 part of walk
 
 spec fn most_among(entries: [MapEntry<Text, Content>], counted: [Text]) -> Int {
-  entries.sum(entry => if counted.has(entry.key) { most_in(entry.value) } else { 0 })
+  entries.sum(entry => if counted.has(entry.key) { source_files.most_in(entry.value) } else { 0 })
 }
 
 proof fn counts_one_more(sources: Sources, counted: [Text], path: Text) {
   require not counted.has(path)
   claim if sources.get(path) is some(content) {
-    most_among(sources.entry_list(), counted) + most_in(content)
+    most_among(sources.entry_list(), counted) + source_files.most_in(content)
       <= most_among(sources.entry_list(), counted + [path])
   }
 
-  claim most_among(sources.entry_list(), counted + [path]) <= most_references(sources)
+  claim most_among(sources.entry_list(), counted + [path]) <= source_files.most_references(sources)
 }
 
 proof fn cutting_adds_none(text: [u8], at: Int, left: [u8]) {

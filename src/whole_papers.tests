@@ -3,7 +3,7 @@
 // by its own reading of NOTES.md. It shares no code with the program.
 import ./gather { Flat }
 import ./paper_settings { Command, Settings }
-import ./walk { Sources }
+import ./source_files { Sources }
 
 type Kind = tex | bibtex | raw
 
