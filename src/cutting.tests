@@ -2,7 +2,7 @@
 import ./gather
 import ./helpers { flattened, lines, reported, sources_of, with_notes }
 import ./paper_settings { Settings }
-import ./walk { Problem }
+import ./problems { Problem }
 
 test "skipped text is cut, and a file that only it names isn't submitted" {
   main = lines([

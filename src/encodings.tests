@@ -2,7 +2,7 @@
 import ./gather { FlatFile }
 import ./helpers { sources_of }
 import ./paper_settings { Settings }
-import ./walk { Problem }
+import ./problems { Problem }
 
 test "a file in UTF-16 isn't read as TeX, but can be printed" {
   var sources = sources_of([("main.tex", `\input{a}`)])

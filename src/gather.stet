@@ -1,4 +1,5 @@
 // Turns a paper's folders into the flat set of files that a submission would have.
+import ./broken_links
 import ./gather_spec {
   end_of, has_its_bbl, has_no_strays, is_flat_form_of, is_rewriting_of, is_right_path, is_spared,
   is_submission_of, is_with_paths, reads_back, with_paths,
@@ -9,11 +10,12 @@ import ./naming
 import ./paper_settings { Settings }
 import ./passages { Passage }
 import ./paths
+import ./problems { Problem, ProblemKind }
 import ./references
 import ./source_files { Sources }
 import ./unclear
 import ./unfollowed
-import ./walk { Link, Problem, Reached }
+import ./walk { Link, Reached }
 
 // `text` is none if the file is submitted just as it was uploaded.
 pub data FlatFile { name: Text, source: Text, text: List<u8>? }
@@ -77,7 +79,7 @@ pub fn gather(settings: Settings, sources: Sources) -> Gathered {
         or found.has_too_many_lists
         or found.bbl_problem is not none
         or not unclear.is_all_clear(settings, found.files)
-        or not walk.is_complete(settings, found.files)
+        or not broken_links.is_complete(settings, found.files)
         or first_misread(
           settings,
           found.files,
@@ -114,7 +116,7 @@ pub fn gather(settings: Settings, sources: Sources) -> Gathered {
   Gathered { verdict, private }
 }
 
-fn refusal(settings: Settings, kind: walk.ProblemKind) -> Verdict {
+fn refusal(settings: Settings, kind: ProblemKind) -> Verdict {
   :blocked([Problem { kind, file: settings.main }])
 }
 
@@ -126,7 +128,8 @@ fn judge(settings: Settings, found: Survey) -> Verdict {
 
   Survey { files, unreadable, absent_names, has_too_many_lists, bbl_problem } = found
   if has_too_many_lists { return refusal(settings, :too_many_references) }
-  var problems = unreadable + unclear.in_files(settings, files) + walk.problems(settings, files)
+  var problems =
+    unreadable + unclear.in_files(settings, files) + broken_links.in_files(settings, files)
   if bbl_problem is some(problem) { problems.push(problem) }
   if not problems.is_empty() { return :blocked(in_reading_order(files, problems)) }
 
@@ -180,7 +183,7 @@ spec fn starts_from_main(settings: Settings, files: [Reached]) -> Bool {
 }
 
 fn flatten(settings: Settings, files: [Reached], absent_names: [Text]) -> Flat {
-  proved require walk.has_no_repeats(files) and walk.is_complete(settings, files)
+  proved require walk.has_no_repeats(files) and broken_links.is_complete(settings, files)
   proved require every file in files { walk.are_links_in(settings, file.text else [], file.links) }
 
   claim is_flat_form_of(settings, files, result.files)

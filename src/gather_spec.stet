@@ -1,6 +1,7 @@
 // What a gathered paper has to be. It's only used by proofs, and says what a rewritten path means
 // without the scanner or the lookup that gather.stet relies on.
 import unicode
+import ./broken_links
 import ./gather { FlatFile }
 import ./lookup { could_mean, Listing }
 import ./naming
@@ -21,7 +22,7 @@ pub spec fn is_submission_of(
     and files[0].format is :tex
     and not files[0].is_in_alltt
     and (every file in files { walk.is_read_from(settings, sources, file) })
-    and walk.is_complete(settings, files)
+    and broken_links.is_complete(settings, files)
     and is_flat_form_of(settings, files, flat)
 }
 

@@ -1,10 +1,11 @@
 // Reads the lists of folders that a paper's \graphicspath commands give.
 import ./paper_settings { Settings }
 import ./paths
+import ./problems { max_reported, Problem }
 import ./references
 import ./source_files { Sources }
 import ./tex { Span }
-import ./walk { Problem }
+import ./walk
 
 // Each figure is looked up under each list, so their number is limited.
 const max_lists = 100
@@ -48,7 +49,7 @@ pub fn of_paper(settings: Settings, sources: Sources) -> Declared {
         if written.find_in(expanded) is none {
           folder = paths.resolve(paths.folder_of(settings.main), written) else return
           if has_folder(sorted_paths, folder) { folders.add(folder) }
-        } else if not settings.is_external(written) and unreadable.size < walk.max_references {
+        } else if not settings.is_external(written) and unreadable.size < max_reported {
           unreadable.push(Problem.of_path(:unreadable, file.path, use.line, written))
         }
       })

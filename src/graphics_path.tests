@@ -46,7 +46,7 @@ test "a folder that can't be read is reported on its command's line" {
 }
 
 test "a text of unclosed lists is read just a few times, and has a bounded report" {
-  expect declared(`\graphicspath{`.repeat(100_000)).unreadable.size == walk.max_references
+  expect declared(`\graphicspath{`.repeat(100_000)).unreadable.size == max_reported
 }
 
 test "the figure that graphicspath leads to is submitted, and not an old one" {

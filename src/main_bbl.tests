@@ -4,7 +4,7 @@ import ./helpers {
   bbl, bib, flattened, lines, origins, reported, sources_of, with_notes, with_refs,
 }
 import ./paper_settings { Settings }
-import ./walk { Problem }
+import ./problems { Problem }
 
 test "the .bbl that's submitted is the main file's, whichever file has the bibliography" {
   files = [

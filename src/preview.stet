@@ -6,9 +6,9 @@ import server/verbs { Verbs }
 import ./access { Viewer }
 import ./gather { FilePassages, FlatFile }
 import ./passages { Passage }
+import ./problems { Problem }
 import ./source_files { Content, Sources }
 import ./state { database, State, StoredFile }
-import ./walk { Problem }
 
 // For a route that gathers a paper, which holds its text a few times over.
 pub const limits = http.Options { cpu: 20s, time_limit: 2m, memory: 512 << 20 }

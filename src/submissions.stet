@@ -7,8 +7,8 @@ import server/verbs { Verbs }
 import ./access { Viewer }
 import ./files
 import ./preview { FileResponse, ProblemResponse, Ready, ReadyFile }
+import ./problems { Problem }
 import ./state { database, State, StoredText, Submission, SubmittedFile }
-import ./walk
 
 pub fn add_routes(edit router: http.Router<Text>) {
   router.with(preview.limits, group => group.write("POST /papers/:paper/submissions", freeze))
@@ -62,7 +62,7 @@ fn freeze(caller: SignedIn<Text>, request: Request, paper: Str, previewed: Previ
   })
 }
 
-fn refusal(problems: [walk.Problem]) -> Response {
+fn refusal(problems: [Problem]) -> Response {
   blocked = BlockedResponse {
     error: "blocked",
     message: "The paper can't be frozen until these problems are fixed.",

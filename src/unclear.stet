@@ -1,7 +1,8 @@
 // Reports the places where it isn't clear what's private.
 import ./paper_settings { Settings }
+import ./problems { max_reported, Problem }
 import ./references
-import ./walk { Problem, Reached }
+import ./walk { Reached }
 
 // No passage is unclear, and no file is found to define a comment environment that's private.
 pub spec fn is_all_clear(settings: Settings, files: [Reached]) -> Bool {
@@ -18,7 +19,7 @@ pub fn in_files(settings: Settings, files: [Reached]) -> List<Problem> {
   for file in files {
     passage_lines = file.passages.filter_map(it => if it.is_unclear { it.line } else { none })
     for line in passage_lines + printed_comments(settings, file) {
-      if found.size == walk.max_references { return found }
+      if found.size == max_reported { return found }
       found.push(Problem { kind: :unclear, file: file.path, line })
     }
   }

@@ -36,5 +36,5 @@ test "a definition of comment doesn't count in a passage, or in a file that isn'
 }
 
 test "a text of unclear passages has a bounded report" {
-  expect reported([("main.tex", `{\iffalse{\fi`.repeat(30_000))]).size == walk.max_references
+  expect reported([("main.tex", `{\iffalse{\fi`.repeat(30_000))]).size == max_reported
 }

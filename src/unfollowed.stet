@@ -3,9 +3,10 @@ import ./lookup { Listing }
 import ./naming
 import ./paper_settings { Command, Settings }
 import ./paths
+import ./problems { max_reported, Problem }
 import ./references { Use }
 import ./source_files { Sources }
-import ./walk { Problem, Reached }
+import ./walk { Reached }
 
 const importers: List<Text> = [
   "import", "subimport", "inputfrom", "subinputfrom", "includefrom", "subincludefrom", "subfile",
@@ -56,7 +57,7 @@ pub fn in_files(settings: Settings, sources: Sources, files: [Reached]) -> Found
 }
 
 fn report(edit unreadable: List<Problem>, settings: Settings, file: Str, use: Use, written: Str) {
-  if unreadable.size < walk.max_references and not settings.is_external(written) {
+  if unreadable.size < max_reported and not settings.is_external(written) {
     unreadable.push(Problem.of_path(:unreadable, file, use.line, written))
   }
 }

@@ -26,7 +26,7 @@ test "a test looks where the paper's input command does, or else where the usual
 test "a text of unclosed arguments is read just a few times, and has a bounded report" {
   text = each(`\import{`, `\import[\import{a}`, `\PassOptionsToClass{\PassOptionsToClass{}{a/b}`)
     .repeat(100_000)
-  expect written_in([("main.tex", text)]).size == walk.max_references
+  expect written_in([("main.tex", text)]).size == max_reported
 }
 
 test "a chapter that's imported isn't silently left out" {

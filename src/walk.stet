@@ -1,17 +1,16 @@
-// Follows references from the main file, and says what stops a paper from being frozen.
+// Follows references from the main file.
 part walk_proofs
 
-import json { Json }
 import ./alltt
 import ./bibtex
 import ./bibtex_spec
 import ./comments
-import ./cycles
 import ./lookup { Listing, Outcome }
 import ./paper_settings { Format, Settings }
 import ./passages { Passage }
 import ./passages_spec
 import ./paths
+import ./problems { Problem }
 import ./references { Reference }
 import ./source_files { Content, Sources }
 import ./tex { Span }
@@ -40,7 +39,7 @@ pub spec fn names(file: Reached, path: Str) -> Bool {
   any link in file.links { link.outcome is :file(target) and target == path }
 }
 
-spec fn links_to(file: Reached, path: Str) -> Bool {
+pub spec fn links_to(file: Reached, path: Str) -> Bool {
   names(file, path) or (file.bbl is some(bbl) and bbl == path)
 }
 
@@ -302,121 +301,12 @@ pub fn links_in(
   })
 }
 
-pub table ProblemKind | advice: Str {
-  missing             | "Upload this file, or list its path under external in the settings."
-  unreadable          | "Write this path out in braces, or list it under external in the settings."
-  ambiguous           | "Two lists of figure folders lead to different files. Write this figure's folder."
-  circular            | "These files include one another in a circle."
-  not_text            | "This has to be a text file, but it's a figure or is in UTF-16."
-  used_two_ways       | "This file is named by commands of two formats, or is read both inside and outside alltt. One copy can't serve both."
-  too_many_references | "A submission can have at most 20,000 references, and 100 different lists of figure folders."
-  not_rewritable      | "This file would be read differently once its paths were rewritten."
-  unclear             | "It isn't clear where this private passage ends, or a brace before this ending is never closed, or this defines a comment environment that's printed but is listed in private_environments."
-}
-
-// `line` and `written` are there if a reference is at fault, and just `line` if a passage is. In a
-// `circle`, each file includes the next, and the last includes the first.
-pub data Problem {
-  kind: ProblemKind,
-  file: Text,
-  line: Int? = none,
-  written: Text? = none,
-  circle: List<Text>? = none,
-}
-
-pub Problem is Json
-
-pub fn Problem.of_path(kind: ProblemKind, file: Str, line: Int, written: Str) -> Problem {
-  Problem { kind, file, line, written: written.first_bytes(1_000) }
-}
-
-// The link leads to a file that can be read as its command reads it, or else it needn't lead to
-// one.
-spec fn can_follow(settings: Settings, files: [Reached], link: Link) -> Bool {
-  link.outcome is :left_alone
-    or link.outcome is :file(path) and any file in files {
-      file.path == path
-        and settings.commands.get(link.at.command)?.format_of(path) == file.format
-        and (file.format is not :tex
-          or (file.is_in_alltt == link.is_in_alltt and not file.leaves_alltt))
-        and (file.format is :raw or file.text is not none)
-    }
-}
-
-pub spec fn is_complete(settings: Settings, files: [Reached]) -> Bool {
-  (every file in files {
-    every link in file.links { can_follow(settings, files, link) }
-  }) and every circle: [Size] { not cycles.is_circle(inclusions(files), circle) }
-}
-
-// Returns every reference that can't be followed, and one circle if there are any.
-pub fn problems(settings: Settings, files: [Reached]) -> List<Problem> {
-  proved require has_no_repeats(files)
-  claim result.is_empty() == is_complete(settings, files)
-
-  var found = List<Problem>()
-  for done, file in files {
-    invariant found.is_empty() == every earlier in files[..done] {
-      every link in earlier.links { can_follow(settings, files, link) }
-    }
-
-    for link in file.links {
-      kind = fault_in(settings, files, link) else continue
-      found.push(Problem.of_path(kind, file.path, link.at.line, link.written))
-    }
-  }
-
-  if cycles.find(inclusions(files)) is some(circle) {
-    members = circle.map(at => files[at].path)
-    found.push(Problem { kind: :circular, file: members[0], circle: members })
-  }
-
-  found
-}
-
-// The positions of the files that each file links to.
-fn inclusions(files: [Reached]) -> List<List<Size>> {
-  claim result.size == files.size
-  claim if has_no_repeats(files) {
-    every a in 0..files.size {
-      every b in 0..files.size { result[a].has(b) == links_to(files[a], files[b].path) }
-    }
-  }
-
-  files.map(file => {
-    var targets = file.links.filter_map(link => target_of(files, link))
-    if file.bbl is some(path) and position_of(files, path) is some(at) { targets.push(at) }
-    targets
-  })
-}
-
-fn fault_in(settings: Settings, files: [Reached], link: Link) -> ProblemKind? {
-  claim if has_no_repeats(files) { (result is none) == can_follow(settings, files, link) }
-
-  match link.outcome {
-    :left_alone => none
-    :missing => :missing
-    :unreadable => :unreadable
-    :ambiguous => :ambiguous
-    :file(path) => {
-      target = files[target_of(files, link) else panic("a linked file wasn't reached")]
-      if target.format != settings.commands[link.at.command].format_of(path) {
-        return :used_two_ways
-      }
-
-      if target.format is :tex and (target.is_in_alltt != link.is_in_alltt or target.leaves_alltt) {
-        return :used_two_ways
-      }
-
-      if target.format is not :raw and target.text is none { :not_text } else { none }
-    }
-  }
-}
-
 // The position in `files` of the file that a link leads to.
 pub fn target_of(files: [Reached], link: Link) -> Size? {
   :file(path) = link.outcome else return none
   position_of(files, path)
 }
 
-fn position_of(files: [Reached], path: Str) -> Size? { files.find_where(file => file.path == path) }
+pub fn position_of(files: [Reached], path: Str) -> Size? {
+  files.find_where(file => file.path == path)
+}
