@@ -2,7 +2,8 @@
 import ./cycles
 import ./paper_settings { Settings }
 import ./problems { Problem, ProblemKind }
-import ./walk { Link, Reached }
+import ./reading { Link, Reached }
+import ./walk
 
 // The link leads to a file that can be read as its command reads it, or else it needn't lead to
 // one.

@@ -11,11 +11,12 @@ import ./paper_settings { Settings }
 import ./passages { Passage }
 import ./paths
 import ./problems { Problem, ProblemKind }
+import ./reading { Link, Reached }
 import ./references
 import ./source_files { Sources }
 import ./unclear
 import ./unfollowed
-import ./walk { Link, Reached }
+import ./walk
 
 // `text` is none if the file is submitted just as it was uploaded.
 pub data FlatFile { name: Text, source: Text, text: List<u8>? }
@@ -123,7 +124,7 @@ fn refusal(settings: Settings, kind: ProblemKind) -> Verdict {
 fn judge(settings: Settings, found: Survey) -> Verdict {
   proved require walk.has_no_repeats(found.files)
   proved require every file in found.files {
-    walk.are_links_in(settings, file.text else [], file.links)
+    reading.are_links_in(settings, file.text else [], file.links)
   }
 
   Survey { files, unreadable, absent_names, has_too_many_lists, bbl_problem } = found
@@ -184,7 +185,9 @@ spec fn starts_from_main(settings: Settings, files: [Reached]) -> Bool {
 
 fn flatten(settings: Settings, files: [Reached], absent_names: [Text]) -> Flat {
   proved require walk.has_no_repeats(files) and broken_links.is_complete(settings, files)
-  proved require every file in files { walk.are_links_in(settings, file.text else [], file.links) }
+  proved require every file in files {
+    reading.are_links_in(settings, file.text else [], file.links)
+  }
 
   claim is_flat_form_of(settings, files, result.files)
   claim if walk.bbl_among(files) is some(at) {
@@ -260,7 +263,7 @@ fn rewritten(settings: Settings, files: [Reached], names: [Text], file: Reached)
   proved require walk.has_no_repeats(files)
     and names.size == files.size
     and naming.are_unmistakable(names, [], settings.tries_bbl())
-  proved require walk.are_links_in(settings, file.text else [], file.links)
+  proved require reading.are_links_in(settings, file.text else [], file.links)
   proved require every link in file.links {
     link.outcome is :file(_) or is_spared(settings, names, link)
   }
@@ -318,7 +321,7 @@ fn first_misread(settings: Settings, files: [Reached], flat: [FlatFile]) -> Size
   for at, file in files {
     if file.format is not :tex { continue }
     text = flat[at].text else return at
-    links = walk.links_in(
+    links = reading.links_in(
       flat_settings,
       listing,
       flat[at].name,

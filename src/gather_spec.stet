@@ -7,8 +7,9 @@ import ./lookup { could_mean, Listing }
 import ./naming
 import ./paper_settings { Settings }
 import ./paths
+import ./reading { Link, Reached }
 import ./source_files { Sources }
-import ./walk { Link, Reached }
+import ./walk
 
 // `flat` has just the files that the main file leads to, without their passages and comments.
 // Nothing that they need is missing, and they have no circle.
@@ -21,7 +22,7 @@ pub spec fn is_submission_of(
   walk.is_all_reached_from(files, settings.main)
     and files[0].format is :tex
     and not files[0].is_in_alltt
-    and (every file in files { walk.is_read_from(settings, sources, file) })
+    and (every file in files { reading.is_read_from(settings, sources, file) })
     and broken_links.is_complete(settings, files)
     and is_flat_form_of(settings, files, flat)
 }
@@ -145,7 +146,7 @@ pub spec fn is_with_paths(
   new_paths: [List<u8>],
   output: [u8],
 ) -> Bool {
-  walk.are_links_in(settings, text, links)
+  reading.are_links_in(settings, text, links)
     and new_paths.size == links.size
     and output == with_paths(text, links, new_paths, links.size) + text[end_of(links, links.size)..]
 }
@@ -205,7 +206,7 @@ pub spec fn reads_back(
   if file.format is not :tex { return true }
   flat_file = flat.get(at) else return false
   text = flat_file.text else return false
-  walk.links_in(settings, listing, flat_file.name, text, file.links.size) returns links
+  reading.links_in(settings, listing, flat_file.name, text, file.links.size) returns links
     and links.size == file.links.size
     and every i, link in links { leads_alike(file.links[i], link, flat) }
 }

@@ -1,8 +1,8 @@
 // Reports the places where it isn't clear what's private.
 import ./paper_settings { Settings }
 import ./problems { max_reported, Problem }
+import ./reading { Reached }
 import ./references
-import ./walk { Reached }
 
 // No passage is unclear, and no file is found to define a comment environment that's private.
 pub spec fn is_all_clear(settings: Settings, files: [Reached]) -> Bool {

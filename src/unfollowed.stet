@@ -4,9 +4,9 @@ import ./naming
 import ./paper_settings { Command, Settings }
 import ./paths
 import ./problems { max_reported, Problem }
+import ./reading { Reached }
 import ./references { Use }
 import ./source_files { Sources }
-import ./walk { Reached }
 
 const importers: List<Text> = [
   "import", "subimport", "inputfrom", "subinputfrom", "includefrom", "subincludefrom", "subfile",

@@ -1,4 +1,5 @@
 import ./helpers { flattened, lines, reported, sources_of }
+import ./walk
 
 fn written_in(files: [(Str, Str)], settings: Settings = Settings {}) -> List<Text> {
   sources = sources_of(files)

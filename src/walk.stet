@@ -1,39 +1,15 @@
 // Follows references from the main file.
 part walk_proofs
 
-import ./alltt
-import ./bibtex
-import ./bibtex_spec
-import ./comments
-import ./lookup { Listing, Outcome }
-import ./paper_settings { Format, Settings }
-import ./passages { Passage }
-import ./passages_spec
+import ./lookup { Listing }
+import ./paper_settings { Settings }
 import ./paths
 import ./problems { Problem }
-import ./references { Reference }
+import ./reading { Link, Reached }
+import ./references
 import ./source_files { Content, Sources }
-import ./tex { Span }
-import ./tex_spec
 
 pub const max_references = 20_000
-
-pub data Link { at: Reference, written: Text, outcome: Outcome, is_in_alltt: Bool }
-
-// A file that the main file leads to. `text` has no comments or passages, unless it's TeX that's
-// read in alltt, and is none if the file wasn't read. `passages` are places in the original. A file
-// that refers to a bibliography also leads to the paper's `bbl`, if there is one, though it doesn't
-// name it.
-pub data Reached {
-  path: Text,
-  format: Format,
-  text: List<u8>?,
-  links: List<Link>,
-  passages: List<Passage> = [],
-  bbl: Text? = none,
-  is_in_alltt: Bool = false,
-  leaves_alltt: Bool = false,  // It starts in alltt, but some of it is read outside.
-}
 
 pub spec fn names(file: Reached, path: Str) -> Bool {
   any link in file.links { link.outcome is :file(target) and target == path }
@@ -90,48 +66,6 @@ pub spec fn has_right_bbl(settings: Settings, sources: Sources, file: Reached) -
   if needs_bbl(settings, sources, file, path) { file.bbl == path } else { file.bbl is none }
 }
 
-// The file's text is the original, without its passages and comments unless it's in alltt. Its
-// links are places in that text.
-pub spec fn is_read_from(settings: Settings, sources: Sources, file: Reached) -> Bool {
-  content = sources.get(file.path) else return false
-  if not has_right_bbl(settings, sources, file) { return false }
-  if file.format is :raw or content is :figure {
-    return file.text is none and file.links.is_empty()
-  }
-
-  :text(original) = content else return false
-  if source_files.has_utf16_mark(original) { return file.text is none and file.links.is_empty() }
-  text = file.text else return false
-  is_bbl = file.path.ends_with(".bbl")
-  if file.format is :bibtex {
-    return text == bibtex_spec.stripped(original, is_bbl) and file.links.is_empty()
-  }
-
-  if file.is_in_alltt {
-    return text == original
-      and file.passages.is_empty()
-      and are_links_in(settings, text, file.links)
-      and every link in file.links { link.is_in_alltt }
-  }
-
-  file.passages == passages.find(settings, file.path, original)
-    and passages_spec.are_in_order(file.passages, original.size)
-    and text == tex_spec.stripped(
-      passages_spec.without(original, file.passages),
-      settings.verbatim,
-      is_bbl,
-    )
-    and are_links_in(settings, text, file.links)
-}
-
-pub spec fn are_links_in(settings: Settings, text: [u8], links: [Link]) -> Bool {
-  (every link in links {
-    link.at.span.end <= text.size
-      and link.at.command < settings.commands.size
-      and link.written.bytes == text[link.at.span.start..link.at.span.end].utf8_lossy()
-  }) and every i in 1..links.size { links[i - 1].at.span.end <= links[i].at.span.start }
-}
-
 // Returns the main file, and then each file that it leads to, once. Fails if those have more than
 // `max_references` between them. `figure_lists` has the folders of each \graphicspath.
 pub fn reach(
@@ -147,14 +81,14 @@ pub fn reach(
   }
 
   claim if succeeds {
-    every file in result { is_read_from(settings, sources, file) }
+    every file in result { reading.is_read_from(settings, sources, file) }
   }
 
   claim if fails { source_files.most_references(sources) > max_references }
 
   listing = Listing(sources.keys(), figure_lists)
   var files: List<Reached> = [
-    read(settings, sources, listing, settings.main, :tex, false, max_references),
+    reading.read(settings, sources, listing, settings.main, :tex, false, max_references),
   ]
   var room = max_references - files[0].links.size, done = 0
   while done < files.size {
@@ -167,7 +101,7 @@ pub fn reach(
     for at, link in links {
       invariant stems_from_first(files) and has_no_repeats(files)
       invariant has_targets(files, links[..at])
-      invariant every file in files { is_read_from(settings, sources, file) }
+      invariant every file in files { reading.is_read_from(settings, sources, file) }
       invariant max_references - room
         <= most_among(sources.entry_list(), files.map(file => file.path))
 
@@ -176,7 +110,7 @@ pub fn reach(
       spec earlier = files.map(file => file.path)
       proof counts_one_more(sources, earlier, path)
       format = settings.commands[link.at.command].format_of(path)
-      file = read(settings, sources, listing, path, format, link.is_in_alltt, room)
+      file = reading.read(settings, sources, listing, path, format, link.is_in_alltt, room)
       room -= file.links.size
       files.push(file)
     }
@@ -186,7 +120,7 @@ pub fn reach(
     // The .bbl waits until the rest is reached, since a command that names it decides its format.
     if done == files.size and bbl_path(files) is some(path) and bbl_among(files) is none {
       proof counts_one_more(sources, files.map(file => file.path), path)
-      file = read(settings, sources, listing, path, :tex, false, room)
+      file = reading.read(settings, sources, listing, path, :tex, false, room)
       room -= file.links.size
       files.push(file)
     }
@@ -195,57 +129,7 @@ pub fn reach(
   files
 }
 
-fn read(
-  settings: Settings,
-  sources: Sources,
-  listing: Listing,
-  path: Str,
-  format: Format,
-  is_named_in_alltt: Bool,
-  room: Int,
-) -> Reached {
-  claim if succeeds { result.path == path and result.format == format }
-  claim if succeeds { result.is_in_alltt == (format is :tex and is_named_in_alltt) }
-  claim if succeeds { is_read_from(settings, sources, result) }
-  claim sources.get(path) is some(content)
-    and if succeeds {
-      result.links.size <= source_files.most_in(content)
-    } else {
-      room < source_files.most_in(content)
-    }
-
-  is_in_alltt = format is :tex and is_named_in_alltt
-  unread = Reached { path, format, text: none, links: [], is_in_alltt }
-  original = sources[path].readable_text() else return unread
-  is_bbl = comments.is_bbl(path)
-  match format {
-    :raw => unread
-    :bibtex => Reached { path, format, text: bibtex.strip_comments(original, is_bbl), links: [] }
-    :tex if is_in_alltt => {
-      links =
-        links_in(settings, listing, path, original, room, [Span { start: 0, end: original.size }])
-      Reached {
-        ..unread,
-        text: original,
-        bbl: bbl_for(settings, sources, links),
-        links,
-        leaves_alltt: alltt.is_left_by(settings, path, original),
-      }
-    }
-    :tex => {
-      found = passages.find(settings, path, original)
-      public = passages.cut(original, found)
-      text = tex.strip_comments(public, settings.verbatim, is_bbl)
-      proof passages_add_none(original, found, found.size)
-      proof cutting_adds_none(public, 0, text)
-      printed = alltt.spans_in(public, settings.verbatim, is_bbl)
-      links = links_in(settings, listing, path, text, room, printed)
-      Reached { path, format, text, links, passages: found, bbl: bbl_for(settings, sources, links) }
-    }
-  }
-}
-
-fn bbl_for(settings: Settings, sources: Sources, links: [Link]) -> Text? {
+pub fn bbl_for(settings: Settings, sources: Sources, links: [Link]) -> Text? {
   if not links.any(link => settings.commands[link.at.command].format is :bibtex) { return none }
   path = paths.bbl_of(settings.main)
   if sources.has(path) and path != settings.main { path } else { none }
@@ -272,33 +156,19 @@ pub fn bbl_problem(settings: Settings, sources: Sources, files: [Reached]) -> Pr
     return if text is none { Problem { kind: :not_text, file: path } } else { none }
   }
 
-  _ = read(settings, sources, Listing([]), path, :tex, false, 0) catch references.TooMany(_) {
+  _ = reading.read(
+    settings,
+    sources,
+    Listing([]),
+    path,
+    :tex,
+    false,
+    0,
+  ) catch references.TooMany(_) {
     return Problem { kind: :used_two_ways, file: path }
   }
 
   none
-}
-
-pub fn links_in(
-  settings: Settings,
-  listing: Listing,
-  path: Str,
-  text: [u8],
-  room: Int,
-  alltt_spans: [Span] = [],
-) -> List<Link> {
-  claim if succeeds { are_links_in(settings, text, result) }
-  claim if succeeds {
-    result.size <= references.most_in(text)
-  } else {
-    room < references.most_in(text)
-  }
-
-  references.find(text, settings, room).map(at => {
-    written = text[at.span.start..at.span.end].utf8_lossy()
-    outcome = listing.look_up(settings, settings.commands[at.command], path, written)
-    Link { at, written, outcome, is_in_alltt: alltt.covers(alltt_spans, at.span.start) }
-  })
 }
 
 // The position in `files` of the file that a link leads to.

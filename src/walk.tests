@@ -1,5 +1,5 @@
 import ./helpers { reported, sources_of }
-import ./paper_settings { Command }
+import ./paper_settings { Command, Format }
 
 fn reached(files: [(Str, Str)]) -> List<Text> {
   reach(Settings {}, sources_of(files)).map(file => file.path)

@@ -1,0 +1,182 @@
+// Reads one file of a paper: takes out what's private, and finds where its references lead.
+import ./alltt
+import ./bibtex
+import ./bibtex_spec
+import ./comments
+import ./lookup { Listing, Outcome }
+import ./paper_settings { Format, Settings }
+import ./passages { Passage }
+import ./passages_spec
+import ./references { Reference }
+import ./source_files { Sources }
+import ./tex { Span }
+import ./tex_spec
+import ./walk
+
+pub data Link { at: Reference, written: Text, outcome: Outcome, is_in_alltt: Bool }
+
+// A file that the main file leads to. `text` has no comments or passages, unless it's TeX that's
+// read in alltt, and is none if the file wasn't read. `passages` are places in the original. A file
+// that refers to a bibliography also leads to the paper's `bbl`, if there is one, though it doesn't
+// name it.
+pub data Reached {
+  path: Text,
+  format: Format,
+  text: List<u8>?,
+  links: List<Link>,
+  passages: List<Passage> = [],
+  bbl: Text? = none,
+  is_in_alltt: Bool = false,
+  leaves_alltt: Bool = false,  // It starts in alltt, but some of it is read outside.
+}
+
+// The file's text is the original, without its passages and comments unless it's in alltt. Its
+// links are places in that text.
+pub spec fn is_read_from(settings: Settings, sources: Sources, file: Reached) -> Bool {
+  content = sources.get(file.path) else return false
+  if not walk.has_right_bbl(settings, sources, file) { return false }
+  if file.format is :raw or content is :figure {
+    return file.text is none and file.links.is_empty()
+  }
+
+  :text(original) = content else return false
+  if source_files.has_utf16_mark(original) { return file.text is none and file.links.is_empty() }
+  text = file.text else return false
+  is_bbl = file.path.ends_with(".bbl")
+  if file.format is :bibtex {
+    return text == bibtex_spec.stripped(original, is_bbl) and file.links.is_empty()
+  }
+
+  if file.is_in_alltt {
+    return text == original
+      and file.passages.is_empty()
+      and are_links_in(settings, text, file.links)
+      and every link in file.links { link.is_in_alltt }
+  }
+
+  file.passages == passages.find(settings, file.path, original)
+    and passages_spec.are_in_order(file.passages, original.size)
+    and text == tex_spec.stripped(
+      passages_spec.without(original, file.passages),
+      settings.verbatim,
+      is_bbl,
+    )
+    and are_links_in(settings, text, file.links)
+}
+
+pub spec fn are_links_in(settings: Settings, text: [u8], links: [Link]) -> Bool {
+  (every link in links {
+    link.at.span.end <= text.size
+      and link.at.command < settings.commands.size
+      and link.written.bytes == text[link.at.span.start..link.at.span.end].utf8_lossy()
+  }) and every i in 1..links.size { links[i - 1].at.span.end <= links[i].at.span.start }
+}
+
+// Fails if the file has more references than there's `room` for.
+pub fn read(
+  settings: Settings,
+  sources: Sources,
+  listing: Listing,
+  path: Str,
+  format: Format,
+  is_named_in_alltt: Bool,
+  room: Int,
+) -> Reached {
+  claim if succeeds { result.path == path and result.format == format }
+  claim if succeeds { result.is_in_alltt == (format is :tex and is_named_in_alltt) }
+  claim if succeeds { is_read_from(settings, sources, result) }
+  claim sources.get(path) is some(content)
+    and if succeeds {
+      result.links.size <= source_files.most_in(content)
+    } else {
+      room < source_files.most_in(content)
+    }
+
+  is_in_alltt = format is :tex and is_named_in_alltt
+  unread = Reached { path, format, text: none, links: [], is_in_alltt }
+  original = sources[path].readable_text() else return unread
+  is_bbl = comments.is_bbl(path)
+  match format {
+    :raw => unread
+    :bibtex => Reached { path, format, text: bibtex.strip_comments(original, is_bbl), links: [] }
+    :tex if is_in_alltt => {
+      links =
+        links_in(settings, listing, path, original, room, [Span { start: 0, end: original.size }])
+      Reached {
+        ..unread,
+        text: original,
+        bbl: walk.bbl_for(settings, sources, links),
+        links,
+        leaves_alltt: alltt.is_left_by(settings, path, original),
+      }
+    }
+    :tex => {
+      found = passages.find(settings, path, original)
+      public = passages.cut(original, found)
+      text = tex.strip_comments(public, settings.verbatim, is_bbl)
+      proof passages_add_none(original, found, found.size)
+      proof cutting_adds_none(public, 0, text)
+      printed = alltt.spans_in(public, settings.verbatim, is_bbl)
+      links = links_in(settings, listing, path, text, room, printed)
+      Reached {
+        path,
+        format,
+        text,
+        links,
+        passages: found,
+        bbl: walk.bbl_for(settings, sources, links),
+      }
+    }
+  }
+}
+
+pub fn links_in(
+  settings: Settings,
+  listing: Listing,
+  path: Str,
+  text: [u8],
+  room: Int,
+  alltt_spans: [Span] = [],
+) -> List<Link> {
+  claim if succeeds { are_links_in(settings, text, result) }
+  claim if succeeds {
+    result.size <= references.most_in(text)
+  } else {
+    room < references.most_in(text)
+  }
+
+  references.find(text, settings, room).map(at => {
+    written = text[at.span.start..at.span.end].utf8_lossy()
+    outcome = listing.look_up(settings, settings.commands[at.command], path, written)
+    Link { at, written, outcome, is_in_alltt: alltt.covers(alltt_spans, at.span.start) }
+  })
+}
+
+// Neither stripping nor cutting gives a text a backslash or a comma, so neither adds a reference.
+proof fn cutting_adds_none(text: [u8], at: Int, left: [u8]) {
+  require 0 <= at <= text.size, tex_spec.is_cut_from(text, at, left)
+  decreases text.size - at
+  claim references.most_in(left) <= references.most_in(text[at..])
+
+  if at < text.size {
+    next = if tex_spec.is_cut_from(text, at + 1, left[1..]) {
+      at + 1
+    } else {
+      tex_spec.line_end(text, at + 1)
+    }
+
+    cutting_adds_none(text, next, left[1..])
+  }
+}
+
+proof fn passages_add_none(text: [u8], found: [Passage], count: Int) {
+  require 0 <= count <= found.size, passages_spec.are_in_order(found, text.size)
+  decreases count
+  claim references.most_in(passages_spec.left_by(text, found, count))
+    <= references.most_in(text[..passages_spec.end_of(found, count)])
+  claim if count == found.size {
+    references.most_in(passages_spec.without(text, found)) <= references.most_in(text)
+  }
+
+  if count > 0 { passages_add_none(text, found, count - 1) }
+}
