@@ -6,6 +6,7 @@ import ./gather_spec {
 }
 import ./graphics_path
 import ./lookup { Listing }
+import ./main_bbl
 import ./naming
 import ./paper_settings { Settings }
 import ./passages { Passage }
@@ -161,7 +162,7 @@ fn survey(settings: Settings, sources: Sources) -> Survey {
     unreadable: graphics.unreadable + others.unreadable,
     absent_names: others.absent_names,
     has_too_many_lists: graphics.has_too_many,
-    bbl_problem: walk.bbl_problem(settings, sources, files),
+    bbl_problem: main_bbl.problem_in(settings, sources, files),
   }
 }
 
@@ -178,9 +179,9 @@ fn in_reading_order(files: [Reached], problems: [Problem]) -> List<Problem> {
 }
 
 spec fn starts_from_main(settings: Settings, files: [Reached]) -> Bool {
-  files.size > 0
-    and files[0].path == settings.main
-    and every file in files { file.bbl is none or file.bbl == paths.bbl_of(settings.main) }
+  files.size > 0 and files[0].path == settings.main and every file in files {
+    file.bbl is none or file.bbl == paths.with_bbl_extension(settings.main)
+  }
 }
 
 fn flatten(settings: Settings, files: [Reached], absent_names: [Text]) -> Flat {
@@ -190,7 +191,7 @@ fn flatten(settings: Settings, files: [Reached], absent_names: [Text]) -> Flat {
   }
 
   claim is_flat_form_of(settings, files, result.files)
-  claim if walk.bbl_among(files) is some(at) {
+  claim if main_bbl.position_in(files) is some(at) {
     paths.is_bbl_of(result.files[at].name.bytes, result.files[0].name.bytes)
   }
 
@@ -229,7 +230,10 @@ fn flat_names(
     and naming.are_distinct(result)
     and naming.are_unmistakable(result, [], settings.tries_bbl())
   claim every link in left_alone { is_spared(settings, result, link) }
-  claim if walk.bbl_among(files) is some(at) { paths.is_bbl_of(result[at].bytes, result[0].bytes) }
+  claim if main_bbl.position_in(files) is some(at) {
+    paths.is_bbl_of(result[at].bytes, result[0].bytes)
+  }
+
   claim if starts_from_main(settings, files) {
     gather_spec.spares_job_files(settings.main, result[0], files.map(file => file.path), result)
   }
@@ -240,7 +244,7 @@ fn flat_names(
 
   reserved = tried.flat_map(names => names) + absent_names
   sources = files.map(file => file.path)
-  names = if walk.bbl_among(files) is some(at) {
+  names = if main_bbl.position_in(files) is some(at) {
     naming.assign_with_bbl(sources, at, reserved, settings.tries_bbl())
   } else {
     naming.assign(sources, reserved)

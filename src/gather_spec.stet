@@ -4,6 +4,7 @@ import unicode
 import ./broken_links
 import ./gather { FlatFile }
 import ./lookup { could_mean, Listing }
+import ./main_bbl
 import ./naming
 import ./paper_settings { Settings }
 import ./paths
@@ -34,10 +35,10 @@ pub spec fn has_its_bbl(
   files: [Reached],
   flat: [FlatFile],
 ) -> Bool {
-  path = paths.bbl_of(settings.main)
+  path = paths.with_bbl_extension(settings.main)
   main = flat.first() else return false
   every file in files {
-    if walk.needs_bbl(settings, sources, file, path) {
+    if main_bbl.needs_bbl(settings, sources, file, path) {
       any bbl in flat {
         bbl.source == path and paths.is_bbl_of(bbl.name.bytes, main.name.bytes)
       }
@@ -52,11 +53,11 @@ pub spec fn has_no_strays(
   files: [Reached],
   flat: [FlatFile],
 ) -> Bool {
-  path = paths.bbl_of(settings.main)
+  path = paths.with_bbl_extension(settings.main)
   every submitted in flat {
     submitted.source == settings.main or any file in files {
       walk.names(file, submitted.source)
-        or (submitted.source == path and walk.needs_bbl(settings, sources, file, path))
+        or (submitted.source == path and main_bbl.needs_bbl(settings, sources, file, path))
     }
   }
 }
@@ -68,7 +69,7 @@ pub proof fn brings_its_bbl(
   flat: [FlatFile],
 ) {
   require is_submission_of(settings, sources, files, flat)
-  require if walk.bbl_among(files) is some(at) {
+  require if main_bbl.position_in(files) is some(at) {
     paths.is_bbl_of(flat[at].name.bytes, flat[0].name.bytes)
   }
 
@@ -96,7 +97,7 @@ pub spec fn is_job_file(name: Str, main: Str) -> Bool {
 // The file at `path` was already one of those in the author's folders, or is the main file.
 pub spec fn was_job_file(path: Str, main: Str) -> Bool {
   path == main
-    or paths.bbl_of(main) == path
+    or paths.with_bbl_extension(main) == path
     or (paths.folder_of(path) == paths.folder_of(main)
       and is_job_file(paths.name_of(path), paths.name_of(main)))
 }

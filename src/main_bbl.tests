@@ -3,8 +3,6 @@ import ./gather
 import ./helpers {
   bbl, bib, flattened, lines, origins, reported, sources_of, with_notes, with_refs,
 }
-import ./paper_settings { Settings }
-import ./problems { Problem }
 
 test "the .bbl that's submitted is the main file's, whichever file has the bibliography" {
   files = [

@@ -88,7 +88,7 @@ pub fn assign_with_bbl(files: [Text], bbl: Size, reserved: [Text], tries_bbl: Bo
   claim result.size == files.size and paths.is_bbl_of(result[bbl].bytes, result[0].bytes)
   claim are_distinct(result)
   claim are_unmistakable(result, reserved, tries_bbl)
-  claim if files[bbl] == paths.bbl_of(files[0]) {
+  claim if files[bbl] == paths.with_bbl_extension(files[0]) {
     spares_job_files(files[0], result[0], files, result)
   }
 
@@ -121,7 +121,7 @@ fn pair_of_names(files: [Text], reserved: [Text], tries_bbl: Bool) -> (Text, Tex
   var main = copy own, number = 1
   loop {
     if is_like_its_bbl(main, tries_bbl) { main = "{paths.split_extension(main).0}.tex" }
-    bbl = paths.bbl_of(main)
+    bbl = paths.with_bbl_extension(main)
     is_free = not taken.clashes_with(main)
       and not taken.clashes_with(bbl)
       and (main == own or not own_names.has(unicode.name_key(main)))
@@ -133,10 +133,10 @@ fn pair_of_names(files: [Text], reserved: [Text], tries_bbl: Bool) -> (Text, Tex
 
 fn is_like_its_bbl(main: Str, tries_bbl: Bool) -> Bool {
   claim result
-    or are_apart(main.bytes, paths.bbl_of(main).bytes)
-    or (not tries_bbl and paths.bbl_of(main).bytes == main.bytes + ".bbl".bytes)
+    or are_apart(main.bytes, paths.with_bbl_extension(main).bytes)
+    or (not tries_bbl and paths.with_bbl_extension(main).bytes == main.bytes + ".bbl".bytes)
 
-  bbl = paths.bbl_of(main)
+  bbl = paths.with_bbl_extension(main)
   unicode.name_key(main) == unicode.name_key(bbl) or (tries_bbl and bbl == "{main}.bbl")
 }
 

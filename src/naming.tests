@@ -57,7 +57,7 @@ test "the main file gets another extension only if it could be taken for its .bb
 
 test "the longest main files get usable names for both" {
   own = each("é".repeat(98), "é".repeat(98) + ".BBL", "a.bbl{" ".repeat(190)}b")
-  bbl = paths.bbl_of(own)
+  bbl = paths.with_bbl_extension(own)
   reserved: List<Text> = if each(true, false) { [own] } else { [] }
   names = assign_with_bbl([own, bbl], 1, reserved, each(true, false))
   expect names.all(name => paths.is_name(name)) and names[0] != names[1]

@@ -64,18 +64,21 @@ pub spec fn is_extended(name: [u8], stem: [u8]) -> Bool {
     and every i in stem.size + 1..name.size { name[i] != '.' }
 }
 
-// The compiled reference list that TeX reads when it's run on the file at `main`.
-pub fn bbl_of(main: Str) -> Text {
-  claim is_bbl_of(result.bytes, main.bytes)
+// Replaces the last extension of the path's name, or adds one if it has none.
+pub fn with_extension(path: Str, extension: Str) -> Text {
+  claim if not path.has('/') {
+    result.bytes == split_extension(path).0.bytes + extension.bytes
+  }
 
-  extension = split_extension(name_of(main)).1
-  "{main[..main.size - extension.size]}.bbl"
+  replaced = split_extension(name_of(path)).1
+  "{path[..path.size - replaced.size]}{extension}"
 }
 
-pub fn with_extension(name: Str, extension: Str) -> Text {
-  claim result.bytes == split_extension(name).0.bytes + extension.bytes
+// The compiled reference list that TeX reads when it's run on the file at `main`.
+pub fn with_bbl_extension(main: Str) -> Text {
+  claim is_bbl_of(result.bytes, main.bytes)
 
-  "{split_extension(name).0}{extension}"
+  with_extension(main, ".bbl")
 }
 
 // `bbl` is `main` with .bbl in place of its name's last extension, or after a name that has none.

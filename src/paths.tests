@@ -23,8 +23,8 @@ test "a path splits into its folder, its name and its extension" {
 }
 
 test "a .bbl has its main file's path, but for the last extension" {
-  expect bbl_of("paper/knots.v2.tex") == "paper/knots.v2.bbl"
-  expect bbl_of("v1.2/knots") == "v1.2/knots.bbl"
+  expect with_bbl_extension("paper/knots.v2.tex") == "paper/knots.v2.bbl"
+  expect with_bbl_extension("v1.2/knots") == "v1.2/knots.bbl"
 }
 
 test "a relative path is followed from a folder" {

@@ -4,6 +4,7 @@ import ./bibtex
 import ./bibtex_spec
 import ./comments
 import ./lookup { Listing, Outcome }
+import ./main_bbl
 import ./paper_settings { Format, Settings }
 import ./passages { Passage }
 import ./passages_spec
@@ -11,7 +12,6 @@ import ./references { Reference }
 import ./source_files { Sources }
 import ./tex { Span }
 import ./tex_spec
-import ./walk
 
 pub data Link { at: Reference, written: Text, outcome: Outcome, is_in_alltt: Bool }
 
@@ -34,7 +34,7 @@ pub data Reached {
 // links are places in that text.
 pub spec fn is_read_from(settings: Settings, sources: Sources, file: Reached) -> Bool {
   content = sources.get(file.path) else return false
-  if not walk.has_right_bbl(settings, sources, file) { return false }
+  if not main_bbl.has_right_bbl(settings, sources, file) { return false }
   if file.format is :raw or content is :figure {
     return file.text is none and file.links.is_empty()
   }
@@ -105,7 +105,7 @@ pub fn read(
       Reached {
         ..unread,
         text: original,
-        bbl: walk.bbl_for(settings, sources, links),
+        bbl: main_bbl.path_needed_by(settings, sources, links),
         links,
         leaves_alltt: alltt.is_left_by(settings, path, original),
       }
@@ -124,7 +124,7 @@ pub fn read(
         text,
         links,
         passages: found,
-        bbl: walk.bbl_for(settings, sources, links),
+        bbl: main_bbl.path_needed_by(settings, sources, links),
       }
     }
   }

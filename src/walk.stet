@@ -2,11 +2,9 @@
 part walk_proofs
 
 import ./lookup { Listing }
+import ./main_bbl
 import ./paper_settings { Settings }
-import ./paths
-import ./problems { Problem }
 import ./reading { Link, Reached }
-import ./references
 import ./source_files { Content, Sources }
 
 pub const max_references = 20_000
@@ -54,18 +52,6 @@ pub spec fn is_all_reached_from(files: [Reached], main: Str) -> Bool {
     }
 }
 
-// The file refers to a bibliography, and the paper has a .bbl at `path` that isn't its main file.
-pub spec fn needs_bbl(settings: Settings, sources: Sources, file: Reached, path: Str) -> Bool {
-  sources.has(path) and path != settings.main and any link in file.links {
-    settings.commands.get(link.at.command)?.format is some(:bibtex)
-  }
-}
-
-pub spec fn has_right_bbl(settings: Settings, sources: Sources, file: Reached) -> Bool {
-  path = paths.bbl_of(settings.main)
-  if needs_bbl(settings, sources, file, path) { file.bbl == path } else { file.bbl is none }
-}
-
 // Returns the main file, and then each file that it leads to, once. Fails if those have more than
 // `max_references` between them. `figure_lists` has the folders of each \graphicspath.
 pub fn reach(
@@ -93,7 +79,9 @@ pub fn reach(
   var room = max_references - files[0].links.size, done = 0
   while done < files.size {
     invariant stems_from_first(files) and has_no_repeats(files)
-    invariant done < files.size or bbl_path(files) is none or bbl_among(files) is not none
+    invariant done < files.size
+      or main_bbl.first_needed_path(files) is none
+      or main_bbl.position_in(files) is not none
     invariant max_references - room
       <= most_among(sources.entry_list(), files.map(file => file.path))
 
@@ -118,7 +106,9 @@ pub fn reach(
     done += 1
 
     // The .bbl waits until the rest is reached, since a command that names it decides its format.
-    if done == files.size and bbl_path(files) is some(path) and bbl_among(files) is none {
+    if done == files.size
+        and main_bbl.first_needed_path(files) is some(path)
+        and main_bbl.position_in(files) is none {
       proof counts_one_more(sources, files.map(file => file.path), path)
       file = reading.read(settings, sources, listing, path, :tex, false, room)
       room -= file.links.size
@@ -127,48 +117,6 @@ pub fn reach(
   }
 
   files
-}
-
-pub fn bbl_for(settings: Settings, sources: Sources, links: [Link]) -> Text? {
-  if not links.any(link => settings.commands[link.at.command].format is :bibtex) { return none }
-  path = paths.bbl_of(settings.main)
-  if sources.has(path) and path != settings.main { path } else { none }
-}
-
-fn bbl_path(files: [Reached]) -> Text? { files.first_where(file => file.bbl is not none)?.bbl }
-
-// The position of the paper's .bbl, if a bibliography leads to it.
-pub fn bbl_among(files: [Reached]) -> Size? { position_of(files, try bbl_path(files)) }
-
-// The journal's TeX reads the .bbl as TeX, whichever command names it. So one that's submitted in
-// another format can have no references, which wouldn't be followed. Nor is it read in alltt.
-pub fn bbl_problem(settings: Settings, sources: Sources, files: [Reached]) -> Problem? {
-  claim if bbl_among(files) is some(at) {
-    files[at].format is not :tex
-      or (result is none) == (files[at].text is not none and not files[at].is_in_alltt)
-  } else {
-    result is none
-  }
-
-  Reached { path, format, text, is_in_alltt, .. } = files[try bbl_among(files)]
-  if is_in_alltt { return Problem { kind: :used_two_ways, file: path } }
-  if format is :tex {
-    return if text is none { Problem { kind: :not_text, file: path } } else { none }
-  }
-
-  _ = reading.read(
-    settings,
-    sources,
-    Listing([]),
-    path,
-    :tex,
-    false,
-    0,
-  ) catch references.TooMany(_) {
-    return Problem { kind: :used_two_ways, file: path }
-  }
-
-  none
 }
 
 // The position in `files` of the file that a link leads to.

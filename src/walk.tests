@@ -1,5 +1,6 @@
 import ./helpers { reported, sources_of }
 import ./paper_settings { Command, Format }
+import ./references
 
 fn reached(files: [(Str, Str)]) -> List<Text> {
   reach(Settings {}, sources_of(files)).map(file => file.path)

@@ -1,0 +1,70 @@
+// The main file's .bbl is its compiled reference list. No command has to name it, since any file
+// that refers to a bibliography leads to it.
+import ./lookup { Listing }
+import ./paper_settings { Settings }
+import ./paths
+import ./problems { Problem }
+import ./reading { Link, Reached }
+import ./references
+import ./source_files { Sources }
+import ./walk
+
+// The file refers to a bibliography, and the paper has a .bbl at `path` that isn't its main file.
+pub spec fn needs_bbl(settings: Settings, sources: Sources, file: Reached, path: Str) -> Bool {
+  sources.has(path) and path != settings.main and any link in file.links {
+    settings.commands.get(link.at.command)?.format is some(:bibtex)
+  }
+}
+
+pub spec fn has_right_bbl(settings: Settings, sources: Sources, file: Reached) -> Bool {
+  path = paths.with_bbl_extension(settings.main)
+  if needs_bbl(settings, sources, file, path) { file.bbl == path } else { file.bbl is none }
+}
+
+// The path of the .bbl, if one of these links is to a bibliography and the paper has that file.
+pub fn path_needed_by(settings: Settings, sources: Sources, links: [Link]) -> Text? {
+  if not links.any(link => settings.commands[link.at.command].format is :bibtex) { return none }
+  path = paths.with_bbl_extension(settings.main)
+  if sources.has(path) and path != settings.main { path } else { none }
+}
+
+// The path of the .bbl, once any of these files has led to it.
+pub fn first_needed_path(files: [Reached]) -> Text? {
+  files.first_where(file => file.bbl is not none)?.bbl
+}
+
+// The position of the .bbl, if a bibliography leads to it and it has been reached.
+pub fn position_in(files: [Reached]) -> Size? {
+  walk.position_of(files, try first_needed_path(files))
+}
+
+// The journal's TeX reads the .bbl as TeX, whichever command names it. So one that's submitted in
+// another format can have no references, which wouldn't be followed. Nor is it read in alltt.
+pub fn problem_in(settings: Settings, sources: Sources, files: [Reached]) -> Problem? {
+  claim if position_in(files) is some(at) {
+    files[at].format is not :tex
+      or (result is none) == (files[at].text is not none and not files[at].is_in_alltt)
+  } else {
+    result is none
+  }
+
+  Reached { path, format, text, is_in_alltt, .. } = files[try position_in(files)]
+  if is_in_alltt { return Problem { kind: :used_two_ways, file: path } }
+  if format is :tex {
+    return if text is none { Problem { kind: :not_text, file: path } } else { none }
+  }
+
+  _ = reading.read(
+    settings,
+    sources,
+    Listing([]),
+    path,
+    :tex,
+    false,
+    0,
+  ) catch references.TooMany(_) {
+    return Problem { kind: :used_two_ways, file: path }
+  }
+
+  none
+}
