@@ -11,10 +11,11 @@ spec fn can_follow(settings: Settings, files: [Reached], link: Link) -> Bool {
   link.outcome is :left_alone
     or link.outcome is :file(path) and any file in files {
       file.path == path
-        and settings.commands.get(link.at.command)?.format_of(path) == file.format
-        and (file.format is not :tex
-          or (file.is_in_alltt == link.is_in_alltt and not file.leaves_alltt))
-        and (file.format is :raw or file.text is not none)
+        and settings.commands.get(link.at.command)?.format_of(path) == file.read_as.format
+        and (file.read_as.format is not :tex
+          or (file.read_as.starts_in_alltt == link.is_in_alltt
+            and file.read_as is not :leaving_alltt))
+        and (file.read_as is :raw or file.text is not none)
     }
 }
 
@@ -75,15 +76,8 @@ fn fault_in(settings: Settings, files: [Reached], link: Link) -> ProblemKind? {
     :ambiguous => :ambiguous
     :file(path) => {
       target = files[walk.target_of(files, link) else panic("a linked file wasn't reached")]
-      if target.format != settings.commands[link.at.command].format_of(path) {
-        return :used_two_ways
-      }
-
-      if target.format is :tex and (target.is_in_alltt != link.is_in_alltt or target.leaves_alltt) {
-        return :used_two_ways
-      }
-
-      if target.format is not :raw and target.text is none { :not_text } else { none }
+      if target.read_as != link.asks_for(settings, path) { return :used_two_ways }
+      if target.read_as is not :raw and target.text is none { :not_text } else { none }
     }
   }
 }

@@ -323,7 +323,7 @@ fn first_misread(settings: Settings, files: [Reached], flat: [FlatFile]) -> Size
 
   (flat_settings, listing) = (flat_settings_of(settings, flat), listing_of(flat))
   for at, file in files {
-    if file.format is not :tex { continue }
+    if file.read_as.format is not :tex { continue }
     text = flat[at].text else return at
     links = reading.links_in(
       flat_settings,

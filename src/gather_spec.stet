@@ -21,8 +21,7 @@ pub spec fn is_submission_of(
   flat: [FlatFile],
 ) -> Bool {
   walk.is_all_reached_from(files, settings.main)
-    and files[0].format is :tex
-    and not files[0].is_in_alltt
+    and files[0].read_as is :tex
     and (every file in files { reading.is_read_from(settings, sources, file) })
     and broken_links.is_complete(settings, files)
     and is_flat_form_of(settings, files, flat)
@@ -204,7 +203,7 @@ pub spec fn reads_back(
   flat: [FlatFile],
   at: Int,
 ) -> Bool {
-  if file.format is not :tex { return true }
+  if file.read_as.format is not :tex { return true }
   flat_file = flat.get(at) else return false
   text = flat_file.text else return false
   reading.links_in(settings, listing, flat_file.name, text, file.links.size) returns links

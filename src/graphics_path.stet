@@ -39,8 +39,7 @@ pub fn of_paper(settings: Settings, sources: Sources) -> Declared {
   // A list's key also has the folders that lead nowhere.
   var lists = Map<Text, List<Text>>(), unreadable = List<Problem>()
   for file in walk.reach(Settings { ..settings, commands }, sources) {
-    if file.format is not :tex { continue }
-    text = file.text else continue
+    text = file.tex_text() else continue
     for use in references.uses_of(text, settings, ["graphicspath"]) {
       list = list_after(text, use.name) else continue
       var folders = Set<Text>(), key = ""

@@ -42,27 +42,19 @@ pub fn position_in(files: [Reached]) -> Size? {
 // another format can have no references, which wouldn't be followed. Nor is it read in alltt.
 pub fn problem_in(settings: Settings, sources: Sources, files: [Reached]) -> Problem? {
   claim if position_in(files) is some(at) {
-    files[at].format is not :tex
-      or (result is none) == (files[at].text is not none and not files[at].is_in_alltt)
+    files[at].read_as.format is not :tex
+      or (result is none) == (files[at].text is not none and files[at].read_as is :tex)
   } else {
     result is none
   }
 
-  Reached { path, format, text, is_in_alltt, .. } = files[try position_in(files)]
-  if is_in_alltt { return Problem { kind: :used_two_ways, file: path } }
-  if format is :tex {
+  Reached { path, read_as, text, .. } = files[try position_in(files)]
+  if read_as.starts_in_alltt { return Problem { kind: :used_two_ways, file: path } }
+  if read_as is :tex {
     return if text is none { Problem { kind: :not_text, file: path } } else { none }
   }
 
-  _ = reading.read(
-    settings,
-    sources,
-    Listing([]),
-    path,
-    :tex,
-    false,
-    0,
-  ) catch references.TooMany(_) {
+  _ = reading.read(settings, sources, Listing([]), path, :tex, 0) catch references.TooMany(_) {
     return Problem { kind: :used_two_ways, file: path }
   }
 

@@ -13,7 +13,27 @@ import ./source_files { Sources }
 import ./tex { Span }
 import ./tex_spec
 
+// How a file is read. TeX that starts in alltt keeps all of its text, though its references are
+// followed. It's `leaving_alltt` if it's found to end that alltt, and to go on with what may be
+// private. No link asks for that, so each link to such a file is at fault.
+pub table ReadAs | format: Format | starts_in_alltt: Bool {
+  tex            | :tex           | false
+  in_alltt       | :tex           | true
+  leaving_alltt  | :tex           | true
+  bibtex         | :bibtex        | false
+  raw            | :raw           | false
+}
+
 pub data Link { at: Reference, written: Text, outcome: Outcome, is_in_alltt: Bool }
+
+// How the link needs the file at `path` to be read.
+pub fn Link.asks_for(self, settings: Settings, path: Str) -> ReadAs {
+  match settings.commands[@at.command].format_of(path) {
+    :tex => if @is_in_alltt { :in_alltt } else { :tex }
+    :bibtex => :bibtex
+    :raw => :raw
+  }
+}
 
 // A file that the main file leads to. `text` has no comments or passages, unless it's TeX that's
 // read in alltt, and is none if the file wasn't read. `passages` are places in the original. A file
@@ -21,13 +41,17 @@ pub data Link { at: Reference, written: Text, outcome: Outcome, is_in_alltt: Boo
 // name it.
 pub data Reached {
   path: Text,
-  format: Format,
+  read_as: ReadAs,
   text: List<u8>?,
   links: List<Link>,
   passages: List<Passage> = [],
   bbl: Text? = none,
-  is_in_alltt: Bool = false,
-  leaves_alltt: Bool = false,  // It starts in alltt, but some of it is read outside.
+}
+
+// The file's text, if it was read as TeX.
+pub fn Reached.tex_text(self) -> [u8]? {
+  if @read_as.format is not :tex { return none }
+  try @text
 }
 
 // The file's text is the original, without its passages and comments unless it's in alltt. Its
@@ -35,7 +59,7 @@ pub data Reached {
 pub spec fn is_read_from(settings: Settings, sources: Sources, file: Reached) -> Bool {
   content = sources.get(file.path) else return false
   if not main_bbl.has_right_bbl(settings, sources, file) { return false }
-  if file.format is :raw or content is :figure {
+  if file.read_as is :raw or content is :figure {
     return file.text is none and file.links.is_empty()
   }
 
@@ -43,11 +67,11 @@ pub spec fn is_read_from(settings: Settings, sources: Sources, file: Reached) ->
   if source_files.has_utf16_mark(original) { return file.text is none and file.links.is_empty() }
   text = file.text else return false
   is_bbl = file.path.ends_with(".bbl")
-  if file.format is :bibtex {
+  if file.read_as is :bibtex {
     return text == bibtex_spec.stripped(original, is_bbl) and file.links.is_empty()
   }
 
-  if file.is_in_alltt {
+  if file.read_as.starts_in_alltt {
     return text == original
       and file.passages.is_empty()
       and are_links_in(settings, text, file.links)
@@ -78,12 +102,14 @@ pub fn read(
   sources: Sources,
   listing: Listing,
   path: Str,
-  format: Format,
-  is_named_in_alltt: Bool,
+  read_as: ReadAs,
   room: Int,
 ) -> Reached {
-  claim if succeeds { result.path == path and result.format == format }
-  claim if succeeds { result.is_in_alltt == (format is :tex and is_named_in_alltt) }
+  claim if succeeds { result.path == path }
+  claim if succeeds {
+    result.read_as == read_as or (read_as is :in_alltt and result.read_as is :leaving_alltt)
+  }
+
   claim if succeeds { is_read_from(settings, sources, result) }
   claim sources.get(path) is some(content)
     and if succeeds {
@@ -92,22 +118,21 @@ pub fn read(
       room < source_files.most_in(content)
     }
 
-  is_in_alltt = format is :tex and is_named_in_alltt
-  unread = Reached { path, format, text: none, links: [], is_in_alltt }
+  unread = Reached { path, read_as, text: none, links: [] }
   original = sources[path].readable_text() else return unread
   is_bbl = comments.is_bbl(path)
-  match format {
+  match read_as {
     :raw => unread
-    :bibtex => Reached { path, format, text: bibtex.strip_comments(original, is_bbl), links: [] }
-    :tex if is_in_alltt => {
-      links =
-        links_in(settings, listing, path, original, room, [Span { start: 0, end: original.size }])
+    :bibtex => Reached { ..unread, text: bibtex.strip_comments(original, is_bbl) }
+    :in_alltt | :leaving_alltt => {
+      whole = Span { start: 0, end: original.size }
+      links = links_in(settings, listing, path, original, room, [whole])
       Reached {
-        ..unread,
+        path,
+        read_as: if alltt.is_left_by(settings, path, original) { :leaving_alltt } else { read_as },
         text: original,
         bbl: main_bbl.path_needed_by(settings, sources, links),
         links,
-        leaves_alltt: alltt.is_left_by(settings, path, original),
       }
     }
     :tex => {
@@ -118,14 +143,8 @@ pub fn read(
       proof cutting_adds_none(public, 0, text)
       printed = alltt.spans_in(public, settings.verbatim, is_bbl)
       links = links_in(settings, listing, path, text, room, printed)
-      Reached {
-        path,
-        format,
-        text,
-        links,
-        passages: found,
-        bbl: main_bbl.path_needed_by(settings, sources, links),
-      }
+      bbl = main_bbl.path_needed_by(settings, sources, links)
+      Reached { path, read_as, text, links, passages: found, bbl }
     }
   }
 }

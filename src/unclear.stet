@@ -30,8 +30,8 @@ pub fn in_files(settings: Settings, files: [Reached]) -> List<Problem> {
 // The lines on which a file defines an environment called comment, while that's private. It's
 // private unless the authors say otherwise, so they may not know that their own would be cut.
 fn printed_comments(settings: Settings, file: Reached) -> List<Size> {
-  if file.format is not :tex or not settings.private_environments.has("comment") { return [] }
-  text = file.text else return []
+  if not settings.private_environments.has("comment") { return [] }
+  text = file.tex_text() else return []
   references.uses_of(text, settings, ["newtheorem", "newenvironment"]).filter_map(use => {
     defined = references.path_at(text, try references.first_braces(text, use.name))
     if defined == "comment" { use.line } else { none }

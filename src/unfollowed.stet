@@ -25,8 +25,7 @@ pub fn in_files(settings: Settings, sources: Sources, files: [Reached]) -> Found
   watched = (importers + testers).filter(name => settings.find_command(name) is none) + passers
   var unreadable = List<Problem>(), absent_names = Set<Text>()
   for file in files {
-    if file.format is not :tex { continue }
-    text = file.text else continue
+    text = file.tex_text() else continue
     var listed_until = 0
     for use in references.uses_of(text, settings, watched) {
       command = text[use.name.start..use.name.end]

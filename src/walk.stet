@@ -61,9 +61,7 @@ pub fn reach(
 ) -> List<Reached> {
   require sources.has(settings.main)
   claim if succeeds {
-    is_all_reached_from(result, settings.main)
-      and result[0].format is :tex
-      and not result[0].is_in_alltt
+    is_all_reached_from(result, settings.main) and result[0].read_as is :tex
   }
 
   claim if succeeds {
@@ -74,7 +72,7 @@ pub fn reach(
 
   listing = Listing(sources.keys(), figure_lists)
   var files: List<Reached> = [
-    reading.read(settings, sources, listing, settings.main, :tex, false, max_references),
+    reading.read(settings, sources, listing, settings.main, :tex, max_references),
   ]
   var room = max_references - files[0].links.size, done = 0
   while done < files.size {
@@ -97,8 +95,7 @@ pub fn reach(
       if files.any(file => file.path == path) { continue }
       spec earlier = files.map(file => file.path)
       proof counts_one_more(sources, earlier, path)
-      format = settings.commands[link.at.command].format_of(path)
-      file = reading.read(settings, sources, listing, path, format, link.is_in_alltt, room)
+      file = reading.read(settings, sources, listing, path, link.asks_for(settings, path), room)
       room -= file.links.size
       files.push(file)
     }
@@ -110,7 +107,7 @@ pub fn reach(
         and main_bbl.first_needed_path(files) is some(path)
         and main_bbl.position_in(files) is none {
       proof counts_one_more(sources, files.map(file => file.path), path)
-      file = reading.read(settings, sources, listing, path, :tex, false, room)
+      file = reading.read(settings, sources, listing, path, :tex, room)
       room -= file.links.size
       files.push(file)
     }

@@ -1,5 +1,6 @@
 import ./helpers { reported, sources_of }
-import ./paper_settings { Command, Format }
+import ./paper_settings { Command }
+import ./reading { ReadAs }
 import ./references
 
 fn reached(files: [(Str, Str)]) -> List<Text> {
@@ -34,14 +35,14 @@ test "a listing's or a bibliography's commands aren't followed" {
 test "a drawing is TeX only to includegraphics, however its name is found" {
   graphics = Command { name: "includegraphics", format: :raw, extensions: [".tikz"] }
   settings = Settings { commands: [graphics, Command { name: "includepdf", format: :raw }] }
-  (main, path, format) = each(
-    (`\includegraphics{k}`, "k.tikz", Format.tex),
-    (`\includegraphics{k.TikZ}`, "k.TikZ", Format.tex),
-    (`\includegraphics{k.tikz.txt}`, "k.tikz.txt", Format.raw),
-    (`\includepdf{k.tikz}`, "k.tikz", Format.raw),
+  (main, path, read_as) = each(
+    (`\includegraphics{k}`, "k.tikz", ReadAs.tex),
+    (`\includegraphics{k.TikZ}`, "k.TikZ", ReadAs.tex),
+    (`\includegraphics{k.tikz.txt}`, "k.tikz.txt", ReadAs.raw),
+    (`\includepdf{k.tikz}`, "k.tikz", ReadAs.raw),
   )
 
-  expect reach(settings, sources_of([("main.tex", main), (path, "% a")]))[1].format == format
+  expect reach(settings, sources_of([("main.tex", main), (path, "% a")]))[1].read_as == read_as
 }
 
 test "the limit on references is for all the files together" {
