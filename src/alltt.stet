@@ -30,8 +30,9 @@ pub fn covers(spans: [Span], at: Size) -> Bool {
 pub fn is_left_by(settings: Settings, path: Str, text: [u8]) -> Bool {
   end = end_in(settings, text) else return false
   rest = text[end..]
-  _ = references.find(rest, settings, 0) catch references.TooMany(_) { return true }
-  rest.has('%') or not passages.find(settings, path, rest).is_empty()
+  references.has_any(rest, settings)
+    or rest.has('%')
+    or not passages.find(settings, path, rest).is_empty()
 }
 
 // Where the text ends an alltt that it didn't begin.

@@ -1,9 +1,8 @@
 // The main file's .bbl is its compiled reference list. No command has to name it, since any file
 // that refers to a bibliography leads to it.
-import ./lookup { Listing }
 import ./paper_settings { Settings }
 import ./paths
-import ./problems { Problem }
+import ./problems { Problem, ProblemKind }
 import ./reading { Link, Reached }
 import ./references
 import ./source_files { Sources }
@@ -49,14 +48,17 @@ pub fn problem_in(settings: Settings, sources: Sources, files: [Reached]) -> Pro
   }
 
   Reached { path, read_as, text, .. } = files[try position_in(files)]
-  if read_as.starts_in_alltt { return Problem { kind: :used_two_ways, file: path } }
-  if read_as is :tex {
-    return if text is none { Problem { kind: :not_text, file: path } } else { none }
+  kind: ProblemKind = match read_as {
+    :tex if text is none => :not_text
+    :in_alltt | :leaving_alltt => :used_two_ways
+    :bibtex | :raw if has_references_as_tex(settings, sources, path) => :used_two_ways
+    :tex | :bibtex | :raw => return none
   }
 
-  _ = reading.read(settings, sources, Listing([]), path, :tex, 0) catch references.TooMany(_) {
-    return Problem { kind: :used_two_ways, file: path }
-  }
+  Problem { kind, file: path }
+}
 
-  none
+fn has_references_as_tex(settings: Settings, sources: Sources, path: Str) -> Bool {
+  original = sources[path].readable_text() else return false
+  references.has_any(reading.strip_tex(settings, path, original).text, settings)
 }

@@ -66,9 +66,9 @@ pub spec fn is_read_from(settings: Settings, sources: Sources, file: Reached) ->
   :text(original) = content else return false
   if source_files.has_utf16_mark(original) { return file.text is none and file.links.is_empty() }
   text = file.text else return false
-  is_bbl = file.path.ends_with(".bbl")
   if file.read_as is :bibtex {
-    return text == bibtex_spec.stripped(original, is_bbl) and file.links.is_empty()
+    return text == bibtex_spec.stripped(original, file.path.ends_with(".bbl"))
+      and file.links.is_empty()
   }
 
   if file.read_as.starts_in_alltt {
@@ -78,14 +78,24 @@ pub spec fn is_read_from(settings: Settings, sources: Sources, file: Reached) ->
       and every link in file.links { link.is_in_alltt }
   }
 
-  file.passages == passages.find(settings, file.path, original)
-    and passages_spec.are_in_order(file.passages, original.size)
-    and text == tex_spec.stripped(
-      passages_spec.without(original, file.passages),
-      settings.verbatim,
-      is_bbl,
-    )
+  is_stripped_from(settings, file.path, original, file.passages, text)
     and are_links_in(settings, text, file.links)
+}
+
+spec fn is_stripped_from(
+  settings: Settings,
+  path: Str,
+  original: [u8],
+  found: [Passage],
+  text: [u8],
+) -> Bool {
+  found == passages.find(settings, path, original)
+    and passages_spec.are_in_order(found, original.size)
+    and text == tex_spec.stripped(
+      passages_spec.without(original, found),
+      settings.verbatim,
+      path.ends_with(".bbl"),
+    )
 }
 
 pub spec fn are_links_in(settings: Settings, text: [u8], links: [Link]) -> Bool {
@@ -120,10 +130,9 @@ pub fn read(
 
   unread = Reached { path, read_as, text: none, links: [] }
   original = sources[path].readable_text() else return unread
-  is_bbl = comments.is_bbl(path)
   match read_as {
     :raw => unread
-    :bibtex => Reached { ..unread, text: bibtex.strip_comments(original, is_bbl) }
+    :bibtex => Reached { ..unread, text: bibtex.strip_comments(original, comments.is_bbl(path)) }
     :in_alltt | :leaving_alltt => {
       whole = Span { start: 0, end: original.size }
       links = links_in(settings, listing, path, original, room, [whole])
@@ -136,17 +145,34 @@ pub fn read(
       }
     }
     :tex => {
-      found = passages.find(settings, path, original)
-      public = passages.cut(original, found)
-      text = tex.strip_comments(public, settings.verbatim, is_bbl)
-      proof passages_add_none(original, found, found.size)
-      proof cutting_adds_none(public, 0, text)
-      printed = alltt.spans_in(public, settings.verbatim, is_bbl)
-      links = links_in(settings, listing, path, text, room, printed)
-      bbl = main_bbl.path_needed_by(settings, sources, links)
-      Reached { path, read_as, text, links, passages: found, bbl }
+      stripped = strip_tex(settings, path, original)
+      links = links_in(settings, listing, path, stripped.text, room, stripped.alltt_spans)
+      Reached {
+        ..unread,
+        text: take stripped.text,
+        passages: take stripped.passages,
+        bbl: main_bbl.path_needed_by(settings, sources, links),
+        links,
+      }
     }
   }
+}
+
+// `passages` are places in the original, and `alltt_spans` are places in `text`.
+pub data Stripped { text: List<u8>, passages: List<Passage>, alltt_spans: List<Span> }
+
+// Cuts a TeX file's passages, and then strips its comments.
+pub fn strip_tex(settings: Settings, path: Str, original: [u8]) -> Stripped {
+  claim is_stripped_from(settings, path, original, result.passages, result.text)
+  claim references.most_in(result.text) <= references.most_in(original)
+
+  is_bbl = comments.is_bbl(path)
+  found = passages.find(settings, path, original)
+  public = passages.cut(original, found)
+  text = tex.strip_comments(public, settings.verbatim, is_bbl)
+  proof passages_add_none(original, found, found.size)
+  proof cutting_adds_none(public, 0, text)
+  Stripped { text, passages: found, alltt_spans: alltt.spans_in(public, settings.verbatim, is_bbl) }
 }
 
 pub fn links_in(

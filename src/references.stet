@@ -62,6 +62,12 @@ pub fn find(text: [u8], settings: Settings, limit: Int) -> List<Reference> {
   found
 }
 
+pub fn has_any(text: [u8], settings: Settings) -> Bool {
+  // With a limit of 0, the search fails at the first reference, and reads no further.
+  _ = find(text, settings, limit: 0) catch TooMany(_) { return true }
+  false
+}
+
 // A command that's in the text, for those whose arguments aren't rewritten.
 pub data Use { name: Span, line: Size }
 
