@@ -1,7 +1,8 @@
-// Finds the private passages in TeX source, and cuts them out. That comes before comments are
-// stripped, since text that looks verbatim inside a passage isn't.
+// Finds the private passages in TeX source that still has its comments.
 import json { Json }
 import ./comments { Comments }
+import ./insides
+import ./lookahead { after_optional, after_space, environment_at, name_at, spaces }
 import ./paper_settings { Settings }
 import ./passages_spec { are_in_order }
 import ./tex { Span }
@@ -19,7 +20,6 @@ pub data Passage {
   last_line: Size = 0,
 }
 
-const spaces = ascii_set(" \t")
 const blanks = ascii_set(" \t\r\n")
 
 // Returns the passages of the TeX file at `path`, in the order of its text.
@@ -27,7 +27,7 @@ pub fn find(settings: Settings, path: Str, text: [u8]) -> List<Passage> {
   claim are_in_order(result, text.size)
 
   if is_package(path) { return [] }
-  arguments = Map.of(settings.private_commands, it => (copy it.name.bytes, Int(it.arguments)))
+  arguments = insides.arguments_of(settings)
   is_bbl = comments.is_bbl(path)
   var scanner = tex.Scanner(text, settings.verbatim, is_bbl), found = List<Passage>()
   var endings = Endings { text }, depth = 0, named: Size? = none
@@ -51,7 +51,7 @@ pub fn find(settings: Settings, path: Str, text: [u8]) -> List<Passage> {
 
     name = name_at(endings.read(), at)
     if named != at {
-      if opened_by(settings, arguments, endings.read(), name, depth > 0) is some(opened) {
+      if insides.opened_by(settings, arguments, endings.read(), name, depth > 0) is some(opened) {
         var passage = with_blanks(endings.read(), found.last()?.span.end else 0, opened)
         if passage.is_alone and joined == passage.span.start {
           // A command's line end is all that parts two words, so it stays. An environment's
@@ -96,10 +96,6 @@ fn is_package(path: Str) -> Bool {
   [".sty", ".cls"].any(extension => path.lower_ascii().ends_with(extension))
 }
 
-fn name_at(text: [u8], backslash: Size) -> Span {
-  Span { start: backslash + 1, end: tex.name_end(text, backslash + 1) }
-}
-
 fn number_lines(text: [u8], edit passages: List<Passage>) {
   claim passages.size == (old passages).size
   claim every at, passage in passages { passage.span == (old passages)[at].span }
@@ -139,67 +135,6 @@ fn after_name(text: [u8], at: Size) -> Size {
   max(text.skip(at + 1, tex.name_bytes), name_at(text, at).end)
 }
 
-// Passes over `byte` if it comes next, and the space around it.
-fn after_optional(text: [u8], from: Size, byte: u8) -> Size {
-  at = after_space(text, from)
-  if text.get(at) == byte { after_space(text, at + 1) } else { at }
-}
-
-// Passes over blanks, comments and line ends, but not an empty line, which TeX takes for \par.
-fn after_space(text: [u8], from: Size) -> Size {
-  claim from <= result
-
-  var at = text.skip(from, spaces)
-  while text.get(at) is some('%' | '\r' | '\n') {
-    next = text.skip(tex.next_line(text, at), spaces)
-    if text.get(next) is some('\r' | '\n') { break }
-    at = next
-  }
-
-  at
-}
-
-// The number of arguments that each private command takes.
-type Arguments = Map<List<u8>, Int>
-
-// The skipped text or note that the command called `name` opens, if it opens one.
-fn opened_by(
-  settings: Settings,
-  arguments: Arguments,
-  text: [u8],
-  name: Span,
-  is_in_braces: Bool,
-) -> Passage? {
-  require 0 < name.start and name.end <= text.size
-  claim if result is some(passage) {
-    name.start - 1 <= passage.span.start and name.end <= passage.span.end <= text.size
-  }
-
-  var reader = Reader { text, at: name.end }
-  word = text[name.start..name.end]
-  is_skipped = word == "iffalse" and settings.cut_unprinted
-  is_whole = if is_skipped {
-    reader.read_branch()
-  } else if word == "begin" {
-    environment = try environment_at(text, name.end)
-    title = text[environment.start..environment.end]
-    if not settings.private_environments.any(private => private.bytes == title) { return none }
-    reader.read_environment(title)
-  } else {
-    count = try arguments.get(word)
-    first = after_optional(text, name.end, '*')
-    if text.get(first) is not some('[' | '{') { return none }
-    reader.at = first
-    reader.read_arguments(count)
-  }
-
-  Passage {
-    kind: if is_skipped { :skipped } else { :note },
-    span: Span { start: if is_skipped { name.end } else { name.start - 1 }, end: reader.at },
-    is_unclear: not is_whole or (is_in_braces and not reader.has_paired_braces()),
-  }
-}
-
 // Widens a note to its whole lines, if it has only blanks beside it. Earlier passages end by
 // `from`.
 fn with_blanks(text: [u8], from: Size, passage: Passage) -> Passage {
@@ -234,14 +169,6 @@ fn joined_by(text: [u8], comment: Span, joined: Size?) -> Size? {
 }
 
 fn is_line_edge(text: [u8], at: Int) -> Bool { text.get(at) is none | some('\r' | '\n') }
-
-// The environment's name in the braces after a \begin or an \end that ends at `at`.
-fn environment_at(text: [u8], at: Size) -> Span? {
-  claim if result is some(name) { at < name.start and name.end < text.size }
-
-  open = after_space(text, at)
-  Span { start: open + 1, end: try tex.group_end(text, open) - 1 }
-}
 
 // A filecontents, whose text is another file's. `depth` braces were open where it began.
 data Embedded { end: Size, depth: Int }
@@ -321,9 +248,7 @@ fn Endings.is_certain(edit self, at: Size) -> Bool {
   require at <= @text.size
 
   if at <= @conditional_until { return false }
-  var reader = Reader { text: @text, at }
-  if not reader.read_branch() { return true }
-  @conditional_until = reader.at
+  @conditional_until = insides.branch_end(@text, at) else return true
   false
 }
 
@@ -344,147 +269,4 @@ fn Endings.leave_embedded(edit self, at: Size) -> Int? {
   if at < end { return none }
   @embedded = none
   depth
-}
-
-// Reads the inside of a passage, where a percent sign hides the rest of its line and nothing is
-// verbatim.
-type Reader { text: [u8], at: Size, depth: Int = 0, has_stray_brace: Bool = false }
-  claim @at <= @text.size
-  claim every method { @text == old @text and old @at <= @at }
-
-fn Reader.has_paired_braces(self) -> Bool { @depth == 0 and not @has_stray_brace }
-
-// Reads one character, comment or command, and returns a command's name.
-fn Reader.step(edit self) -> Span? {
-  mark = @at
-  @at += 1
-  match @text[mark] {
-    '%' => @at = tex.line_end(@text, @at)
-    '{' => @depth += 1
-    '}' if @depth == 0 => @has_stray_brace = true
-    '}' => @depth -= 1
-    '\\' => {
-      name = name_at(@text, mark)
-      @at = name.end
-      return name
-    }
-    else => {}
-  }
-
-  none
-}
-
-// Returns the next command's name, or else reads to the end of the text.
-fn Reader.next(edit self) -> Span? {
-  loop {
-    @at += @text[@at..].find_in_or_end(tex.marks)
-    if @at == @text.size { return none }
-    if @step() is some(name) { return name }
-  }
-}
-
-// Reads up to the first \else or \fi that belongs to no conditional opened from here on. Returns
-// false if there isn't one.
-fn Reader.read_branch(edit self) -> Bool {
-  var open = 0
-  while @next() is some(name) {
-    match @text[name.start..name.end] {
-      "else" | "fi" if open == 0 => {
-        @at = name.start - 1
-        return true
-      }
-      "fi" => open -= 1
-      "iff" | "ifthenelse" => {}
-      other => if other.starts_with("if") { open += 1 }
-    }
-  }
-
-  false
-}
-
-// Reads past the environment's first \end. Returns false if it has none, or begins again before it.
-fn Reader.read_environment(edit self, title: [u8]) -> Bool {
-  var begins_again = false
-  while @next() is some(name) {
-    word = @text[name.start..name.end]
-    if word != "begin" and word != "end" { continue }
-    environment = environment_at(@text, name.end) else continue
-    if @text[environment.start..environment.end] != title { continue }
-    if word == "end" {
-      @at = environment.end + 1
-      return not begins_again
-    }
-
-    begins_again = true
-  }
-
-  false
-}
-
-// Reads past a command's options and arguments. Returns false if one is missing or never closed.
-fn Reader.read_arguments(edit self, count: Int) -> Bool {
-  while @read_argument('[', ']') {}
-  for _ in 0..count {
-    if not @read_argument('{', '}') { return false }
-  }
-
-  true
-}
-
-fn Reader.read_argument(edit self, opener: u8, closer: u8) -> Bool {
-  open = after_space(@text, @at)
-  if @text.get(open) != opener { return false }
-  @at = open + 1
-  while @text.get(@at) is some(byte) {
-    if byte == closer and @depth == 0 {
-      @at += 1
-      return true
-    }
-
-    _ = @step()
-  }
-
-  false
-}
-
-// Removes what the passages say. An ending leaves just the end of its own line. A note among other
-// text leaves braces, so that a command before it doesn't run into a word or swallow a space.
-pub fn cut(text: [u8], passages: [Passage]) -> List<u8> {
-  proved require are_in_order(passages, text.size)
-  claim result == passages_spec.without(text, passages)
-  claim if passages.is_empty() { result == text }
-
-  var left = List<u8>(), copied = 0
-  for at, passage in passages {
-    invariant copied == passages_spec.end_of(passages, at)
-      and left == passages_spec.left_by(text, passages, at)
-
-    left.extend(text[copied..passage.span.start])
-    inside = text[passage.span.start..passage.span.end]
-    match passage.kind {
-      :skipped => add_line_ends(edit left, inside)
-      :note => {
-        add_line_ends(edit left, inside)
-        left.extend(if passage.is_alone { "%" } else { `{}` })
-      }
-      :ending => left.extend(inside[tex.line_end(inside, 0)..tex.next_line(inside, 0)])
-    }
-
-    copied = passage.span.end
-  }
-
-  left.extend(text[copied..])
-  left
-}
-
-// Each line end stays, so that lines keep their numbers. A percent sign before it keeps it from
-// printing a space or starting a paragraph.
-fn add_line_ends(edit left: List<u8>, inside: [u8]) {
-  claim left == old left + passages_spec.line_ends_in(inside, inside.size)
-
-  for at, byte in inside {
-    if not tex.line_ends.has(byte) { continue }
-    if byte == '\r' or inside.get(at - 1) != '\r' { left.push('%') }
-    left.push(byte)
-  }
 }

@@ -1,7 +1,8 @@
+import ./cutting
 import ./helpers { with_notes }
 
 fn left_of(text: Str, settings: Settings = with_notes) -> Text {
-  cut(text, find(settings, "main.tex", text)).utf8_lossy()
+  cutting.cut(text, find(settings, "main.tex", text)).utf8_lossy()
 }
 
 // Each passage's kind and lines, or just the first line of one that's unclear.

@@ -1,5 +1,5 @@
 // What cutting has to leave of a TeX file, given its passages. It's only used by proofs, and shares
-// no code with passages.stet, which is proved to agree with it.
+// no code with cutting.stet, which is proved to agree with it.
 import ./passages { Passage }
 import ./tex_spec { is_line_end }
 

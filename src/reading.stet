@@ -3,6 +3,7 @@ import ./alltt
 import ./bibtex
 import ./bibtex_spec
 import ./comments
+import ./cutting
 import ./lookup { Listing, Outcome }
 import ./main_bbl
 import ./paper_settings { Format, Settings }
@@ -168,7 +169,7 @@ pub fn strip_tex(settings: Settings, path: Str, original: [u8]) -> Stripped {
 
   is_bbl = comments.is_bbl(path)
   found = passages.find(settings, path, original)
-  public = passages.cut(original, found)
+  public = cutting.cut(original, found)
   text = tex.strip_comments(public, settings.verbatim, is_bbl)
   proof passages_add_none(original, found, found.size)
   proof cutting_adds_none(public, 0, text)
