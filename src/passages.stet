@@ -1,8 +1,9 @@
 // Finds the private passages in TeX source that still has its comments.
 import json { Json }
-import ./comments { Comments }
+import ./comments
+import ./endings { Endings }
 import ./insides
-import ./lookahead { after_optional, after_space, environment_at, name_at, spaces }
+import ./lookahead { after_optional, after_space, name_at, spaces }
 import ./paper_settings { Settings }
 import ./passages_spec { are_in_order }
 import ./tex { Span }
@@ -20,8 +21,6 @@ pub data Passage {
   last_line: Size = 0,
 }
 
-const blanks = ascii_set(" \t\r\n")
-
 // Returns the passages of the TeX file at `path`, in the order of its text.
 pub fn find(settings: Settings, path: Str, text: [u8]) -> List<Passage> {
   claim are_in_order(result, text.size)
@@ -30,12 +29,12 @@ pub fn find(settings: Settings, path: Str, text: [u8]) -> List<Passage> {
   arguments = insides.arguments_of(settings)
   is_bbl = comments.is_bbl(path)
   var scanner = tex.Scanner(text, settings.verbatim, is_bbl), found = List<Passage>()
-  var endings = Endings { text }, depth = 0, named: Size? = none
+  var endings = Endings(text), named: Size? = none
   var joined: Size? = none  // Where a line starts that a comment joins to the last text above.
   while scanner.seek() is some(at) and at < endings.read().size {
     invariant are_in_order(found, min(scanner.at, endings.read().size))
 
-    if endings.leave_embedded(at) is some(outer_depth) { depth = outer_depth }
+    endings.move_to(at)
     if text[at] == '%' {
       _ = scanner.next()
       joined = joined_by(text, Span { start: at, end: scanner.at }, joined)
@@ -43,15 +42,15 @@ pub fn find(settings: Settings, path: Str, text: [u8]) -> List<Passage> {
     }
 
     if text[at] != '\\' {
-      depth = if text[at] == '{' { depth + 1 } else { max(depth - 1, 0) }
-      endings.close_braces(depth)
+      if text[at] == '{' { endings.open_brace() } else { endings.close_brace() }
       scanner.skip_to(at + 1)
       continue
     }
 
     name = name_at(endings.read(), at)
     if named != at {
-      if insides.opened_by(settings, arguments, endings.read(), name, depth > 0) is some(opened) {
+      if insides.opened_by(settings, arguments, endings.read(), name, endings.is_in_braces())
+          is some(opened) {
         var passage = with_blanks(endings.read(), found.last()?.span.end else 0, opened)
         if passage.is_alone and joined == passage.span.start {
           // A command's line end is all that parts two words, so it stays. An environment's
@@ -65,7 +64,7 @@ pub fn find(settings: Settings, path: Str, text: [u8]) -> List<Passage> {
         continue
       }
 
-      if settings.cut_unprinted { endings.obey(name, depth) }
+      if settings.cut_unprinted { endings.obey(name) }
     }
 
     // A command that was in the last lookahead starts no other, so no text is read over and over.
@@ -169,104 +168,3 @@ fn joined_by(text: [u8], comment: Span, joined: Size?) -> Size? {
 }
 
 fn is_line_edge(text: [u8], at: Int) -> Bool { text.get(at) is none | some('\r' | '\n') }
-
-// A filecontents, whose text is another file's. `depth` braces were open where it began.
-data Embedded { end: Size, depth: Int }
-
-// An \end{document} or an \endinput that's inside `depth` braces.
-data Enclosed { name: Span, depth: Int }
-
-// Works out where TeX stops reading a file.
-type Endings {
-  text: [u8],
-  stop: Size? = none,
-  conditional_until: Size = 0,    // An \else or \fi is here, so no ending before it counts.
-  enclosed: List<Enclosed> = [],  // Those whose braces are all still open.
-  embedded: Embedded? = none,
-  embedders: List<Text> = ["filecontents", "filecontents*"],  // Those that may still have an \end.
-}
-  claim if @stop is some(stop) { stop <= @text.size }
-
-// The text that TeX reads, as far as is known.
-fn Endings.read(self) -> [u8] { @text[..@stop else @text.size] }
-
-// Returns the ending, once the text has been read. One that's in braces which were never closed is
-// unclear.
-fn Endings.finish(edit self, is_bbl: Bool) -> Passage? {
-  clear_stop = @stop
-  @embedded = none
-  for ending in replace(edit @enclosed, []) {
-    if ending.name.end <= @read().size { @obey(ending.name, 0) }
-  }
-
-  start = try @stop
-  if has_only_comments(@text[start..], is_bbl) { return none }
-  Passage { kind: :ending, span: Span { start, end: @text.size }, is_unclear: @stop != clear_stop }
-}
-
-fn has_only_comments(text: [u8], is_bbl: Bool) -> Bool {
-  var percent_signs = Comments(text, is_bbl), at = text.skip(0, blanks)
-  while text.get(at) == '%' { at = text.skip(percent_signs.end_of(at), blanks) }
-  at == text.size
-}
-
-// Forgets the endings that were inside more than the `depth` braces that are still open.
-fn Endings.close_braces(edit self, depth: Int) {
-  if @embedded is not none { return }
-  while @enclosed.last() is some(ending) and ending.depth > depth { _ = @enclosed.pop() }
-}
-
-// Takes in the command called `name`, which is inside `depth` braces.
-fn Endings.obey(edit self, name: Span, depth: Int) {
-  claim @text == old @text and (@stop == old @stop or @stop is some(stop) and name.end <= stop)
-
-  if @embedded is not none { return }
-  match @text[name.start..name.end] {
-    "begin" => @begin(environment_at(@text, name.end) else return, depth)
-    "end" => {
-      environment = environment_at(@read(), name.end) else return
-      if @text[environment.start..environment.end] == "document" and @counts(name, depth) {
-        @stop = environment.end + 1
-      }
-    }
-    "endinput" if @stop is none => {
-      if @counts(name, depth) { @stop = tex.line_end(@text, name.end) }
-    }
-    else => {}
-  }
-}
-
-// An ending that's in braces doesn't count yet, and is kept in case they're never closed.
-fn Endings.counts(edit self, name: Span, depth: Int) -> Bool {
-  if depth == 0 { return @is_certain(name.end) }
-  @enclosed.push(Enclosed { name, depth })
-  false
-}
-
-// Returns false if the command that ends at `at` is in a branch of a conditional.
-fn Endings.is_certain(edit self, at: Size) -> Bool {
-  require at <= @text.size
-
-  if at <= @conditional_until { return false }
-  @conditional_until = insides.branch_end(@text, at) else return true
-  false
-}
-
-fn Endings.begin(edit self, environment: Span, depth: Int) {
-  name = @text[environment.start..environment.end]
-  known = @embedders.find_where(embedder => embedder.bytes == name) else return
-  if @text[environment.end..].find_bytes(concat([`\end{`, name, "}"])) is some(size) {
-    @embedded = Embedded { end: environment.end + size, depth }
-  } else {
-    _ = @embedders.swap_remove(known)
-  }
-}
-
-// If a filecontents has ended by `at`, returns how many braces were open outside it. Its own
-// needn't pair up, as when a percent sign in an address hides one.
-fn Endings.leave_embedded(edit self, at: Size) -> Int? {
-  Embedded { end, depth } = try @embedded
-  if at < end { return none }
-  @embedded = none
-  depth
-}
