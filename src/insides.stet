@@ -1,24 +1,26 @@
 // Reads the inside of skipped text or a note, to find where it ends.
 import ./lookahead { after_optional, after_space, environment_at, name_at }
-import ./paper_settings { Settings }
+import ./paper_settings { Settings, Word }
 import ./passages { Passage }
 import ./tex { Span }
 
-// The number of arguments that each private command takes.
-pub type Arguments = Map<List<u8>, Int>
+// What opens skipped text or a note, under one paper's settings.
+pub type Openers {
+  does_skip: Bool,
+  environments: [Word],
+  arguments: Map<List<u8>, Int>,  // How many each private command takes.
+}
 
-pub fn arguments_of(settings: Settings) -> Arguments {
-  Map.of(settings.private_commands, it => (copy it.name.bytes, Int(it.arguments)))
+pub fn Openers.new(settings: Settings) -> Openers {
+  Openers {
+    does_skip: settings.cut_unprinted,
+    environments: settings.private_environments,
+    arguments: Map.of(settings.private_commands, it => (copy it.name.bytes, Int(it.arguments))),
+  }
 }
 
 // The skipped text or note that the command called `name` opens, if it opens one.
-pub fn opened_by(
-  settings: Settings,
-  arguments: Arguments,
-  text: [u8],
-  name: Span,
-  is_in_braces: Bool,
-) -> Passage? {
+pub fn Openers.passage_at(self, text: [u8], name: Span, is_in_braces: Bool) -> Passage? {
   require 0 < name.start and name.end <= text.size
   claim if result is some(passage) {
     name.start - 1 <= passage.span.start and name.end <= passage.span.end <= text.size
@@ -26,16 +28,16 @@ pub fn opened_by(
 
   var reader = Reader { text, at: name.end }
   word = text[name.start..name.end]
-  is_skipped = word == "iffalse" and settings.cut_unprinted
+  is_skipped = word == "iffalse" and @does_skip
   is_whole = if is_skipped {
     reader.read_branch()
   } else if word == "begin" {
     environment = try environment_at(text, name.end)
     title = text[environment.start..environment.end]
-    if not settings.private_environments.any(private => private.bytes == title) { return none }
+    if not @environments.any(private => private.bytes == title) { return none }
     reader.read_environment(title)
   } else {
-    count = try arguments.get(word)
+    count = try @arguments.get(word)
     first = after_optional(text, name.end, '*')
     if text.get(first) is not some('[' | '{') { return none }
     reader.at = first

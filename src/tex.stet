@@ -433,6 +433,7 @@ fn after_named(text: [u8], command: [u8], at: Size) -> Size {
   if is_definer(command) { after_command(text, at) } else { at }
 }
 
+// definitions.stet knows these and a few more.
 pub fn is_definer(command: [u8]) -> Bool {
   command is "def" | "gdef" | "edef" | "xdef" | "newcommand" | "renewcommand" | "providecommand"
     | "DeclareRobustCommand"
