@@ -7,82 +7,33 @@ import ./paths
 const job_extensions = [".pdf", ".dvi", ".ps", ".aux", ".log", ".out", ".toc", ".bbl", ".blg"]
 
 // The main file's path, and its name in the flat folder.
-pub data Main { path: Text, name: Text }
+data Main { path: Text, name: Text }
 
-// Returns a name for each path. A file keeps its own unless an earlier file has taken it, or it's
-// `reserved`, or the journal's TeX uses it. Then it gets a number, as in knot-2.pdf, which is no
-// other file's own name. The first file is the main file, unless that's `already_named`.
-pub fn assign(files: [Text], reserved: [Text], already_named: Main? = none) -> List<Text> {
+// Returns a name for each path, of which the first is the main file's. A file keeps its own unless
+// an earlier file has taken it, or it's `reserved`, or the journal's TeX uses it. Then it gets a
+// number, as in knot-2.pdf, which is no other file's own name.
+pub fn assign(files: [Text], reserved: [Text]) -> List<Text> {
   claim result.size == files.size
-  claim if already_named is some(main) {
-    spares_job_files(main.path, main.name, files, result)
-  } else {
-    files.is_empty() or spares_job_files(files[0], result[0], files, result)
-  }
-
+  claim files.is_empty() or spares_job_files(files[0], result[0], files, result)
   claim are_distinct(result)
   claim are_unmistakable(result, reserved, true)
   claim every name in result {
     every other in reserved { unicode.name_key(name) != unicode.name_key(other) }
   }
 
-  var taken = Taken.of(reserved), names = List<Text>(), last_numbers = Map<Text, Int>()
-  var main = already_named
-  own_names = name_keys(files)
-  for at, path in files {
-    invariant every name in reserved { taken.has(name) }
-    invariant if already_named is none and at > 0 {
-      main is some(first) and first.path == files[0] and first.name == names[0]
-    } else {
-      main == already_named
-    }
-
-    invariant if main is some(known) {
-      spares_job_files(known.path, known.name, files[..at], names)
-    }
-
-    own = paths.name_of(path)
-    var name = copy own
-    if taken.clashes_with(name) or is_in_the_way(main, path, name) {
-      edit number = last_numbers.get_or_insert(unicode.name_key(own), 1)
-      while taken.clashes_with(name)
-          or own_names.has(unicode.name_key(name))
-          or is_in_the_way(main, path, name) {
-        number += 1
-        name = numbered(own, number)
-      }
-    }
-
-    if main is none { main = Main { path, name } }
-    taken.add(name)
-    names.push(name)
+  if files.is_empty() { return [] }
+  var namer = Namer(files, reserved)
+  main = Main { path: files[0], name: namer.name(files[0], _ => false) }
+  var names: List<Text> = [main.name]
+  for path in files[1..] {
+    names.push(namer.name(path, name => main.would_use(path, name)))
   }
 
   names
 }
 
-// Returns whether the journal's TeX would use the file at `path` under this name, though the
-// author's didn't use it.
-fn is_in_the_way(named: Main?, path: Str, name: Str) -> Bool {
-  claim if named is some(known) and not result {
-    not gather_spec.is_job_file(name, known.name) or gather_spec.was_job_file(path, known.path)
-  }
-
-  main = named else return false
-  is_job_file(name, main.name)
-    and not (paths.folder_of(path) == paths.folder_of(main.path)
-      and is_job_file(paths.name_of(path), paths.name_of(main.path)))
-}
-
-fn is_job_file(name: Str, main: Str) -> Bool {
-  claim result == gather_spec.is_job_file(name, main)
-
-  key = unicode.name_key(name)
-  job_extensions.any(extension => key == unicode.name_key(paths.with_extension(main, extension)))
-}
-
-// Like `assign`, but the file at `bbl` is named after the first, which is the main file. Those two
-// come before all others. If no command `tries_bbl` as an extension, main can be beside main.bbl.
+// Like `assign`, but the file at `bbl` is named after the main file, and the others make way for
+// both. If no command `tries_bbl` as an extension, main can be beside main.bbl.
 pub fn assign_with_bbl(files: [Text], bbl: Size, reserved: [Text], tries_bbl: Bool) -> List<Text> {
   require 0 < bbl < files.size
   claim result.size == files.size and paths.is_bbl_of(result[bbl].bytes, result[0].bytes)
@@ -92,21 +43,18 @@ pub fn assign_with_bbl(files: [Text], bbl: Size, reserved: [Text], tries_bbl: Bo
     spares_job_files(files[0], result[0], files, result)
   }
 
-  (main, bbl_name) = pair_of_names(files, reserved, tries_bbl)
-  others = assign(files[1..bbl] + files[bbl + 1..], [main, bbl_name] + reserved, Main {
-    path: files[0],
-    name: main,
-  })
+  (main_name, bbl_name) = pair_of_names(files, reserved, tries_bbl)
+  main = Main { path: files[0], name: main_name }
+  others = files.filter(path => path != main.path and path != files[bbl])
+  var namer = Namer(others, [main.name, bbl_name] + reserved), names: List<Text> = [main.name]
+  for at in 1..files.size {
+    path = files[at]
+    names.push(
+      if at == bbl { bbl_name } else { namer.name(path, name => main.would_use(path, name)) }
+    )
+  }
 
-  List.filled_by(files.size, at => {
-    if at == 0 {
-      main
-    } else if at == bbl {
-      bbl_name
-    } else {
-      others[at - if at < bbl { 1 } else { 2 }]
-    }
-  })
+  names
 }
 
 // The names of the main file and its .bbl, which are numbered together if either is `reserved`.
@@ -138,6 +86,50 @@ fn is_like_its_bbl(main: Str, tries_bbl: Bool) -> Bool {
 
   bbl = paths.with_bbl_extension(main)
   unicode.name_key(main) == unicode.name_key(bbl) or (tries_bbl and bbl == "{main}.bbl")
+}
+
+fn is_job_file(name: Str, main: Str) -> Bool {
+  claim result == gather_spec.is_job_file(name, main)
+
+  key = unicode.name_key(name)
+  job_extensions.any(extension => key == unicode.name_key(paths.with_extension(main, extension)))
+}
+
+// Hands out names, one file at a time.
+type Namer {
+  taken: Taken,
+  own_names: Set<Text>,  // Those of the files that it's to name.
+  last_numbers: Map<Text, Int> = Map(),
+}
+
+fn Namer.new(files: [Text], reserved: [Text]) -> Namer {
+  Namer { taken: Taken.of(reserved), own_names: name_keys(files) }
+}
+
+// Gives the file its own name, or else the next numbered one that's free and isn't barred.
+fn Namer.name(edit self, path: Str, is_barred: fn(Str) -> Bool) -> Text {
+  own = paths.name_of(path)
+  var name = copy own
+  if @taken.clashes_with(name) or is_barred(name) {
+    edit number = @last_numbers.get_or_insert(unicode.name_key(own), 1)
+    while @taken.clashes_with(name) or @own_names.has(unicode.name_key(name)) or is_barred(name) {
+      number += 1
+      name = numbered(own, number)
+    }
+  }
+
+  @taken.add(name)
+  name
+}
+
+// Returns whether the journal's TeX would use the file at `path` under this name, though the
+// author's didn't use it.
+fn Main.would_use(self, path: Str, name: Str) -> Bool {
+  claim result or not gather_spec.is_job_file(name, @name) or gather_spec.was_job_file(path, @path)
+
+  is_job_file(name, @name)
+    and not (paths.folder_of(path) == paths.folder_of(@path)
+      and is_job_file(paths.name_of(path), paths.name_of(@path)))
 }
 
 fn name_keys(files: [Text]) -> Set<Text> {
