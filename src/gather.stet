@@ -2,7 +2,7 @@
 import ./broken_links
 import ./gather_spec {
   end_of, has_its_bbl, has_no_strays, is_flat_form_of, is_rewriting_of, is_right_path, is_spared,
-  is_submission_of, is_with_paths, reads_back, with_paths,
+  is_submission_of, is_with_paths, reads_back, spares_job_files, with_paths,
 }
 import ./graphics_path
 import ./lookup { Listing }
@@ -51,7 +51,11 @@ pub fn gather(settings: Settings, sources: Sources) -> Gathered {
 
   // No file takes a name that the journal's TeX uses, unless the author's TeX used that file too.
   claim if result.verdict is :ready(flat) {
-    gather_spec.is_out_of_the_way(settings.main, flat.files)
+    spares_job_files(
+      settings.main,
+      flat.files.map(file => file.source),
+      flat.files.map(file => file.name),
+    )
   }
 
   // The passages that are listed are those that were cut, even if the paper is blocked.
@@ -196,7 +200,11 @@ fn flatten(settings: Settings, files: [Reached], absent_names: [Text]) -> Flat {
   }
 
   claim if starts_from_main(settings, files) {
-    gather_spec.is_out_of_the_way(settings.main, result.files)
+    spares_job_files(
+      settings.main,
+      result.files.map(file => file.source),
+      result.files.map(file => file.name),
+    )
   }
 
   left_alone = files.flat_map(file => file.links.filter(link => link.outcome is :left_alone))
@@ -235,7 +243,7 @@ fn flat_names(
   }
 
   claim if starts_from_main(settings, files) {
-    gather_spec.spares_job_files(settings.main, result[0], files.map(file => file.path), result)
+    spares_job_files(settings.main, files.map(file => file.path), result)
   }
 
   tried = left_alone.map(link => {

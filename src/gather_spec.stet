@@ -101,16 +101,10 @@ pub spec fn was_job_file(path: Str, main: Str) -> Bool {
       and is_job_file(paths.name_of(path), paths.name_of(main)))
 }
 
-// No file comes to be one of those by its new name.
-pub spec fn spares_job_files(main: Str, main_name: Str, files: [Text], names: [Text]) -> Bool {
+// No file comes to be one of those by its new name. `main` is the path of the first.
+pub spec fn spares_job_files(main: Str, files: [Text], names: [Text]) -> Bool {
   files.size == names.size and every at, name in names {
-    not is_job_file(name, main_name) or was_job_file(files[at], main)
-  }
-}
-
-pub spec fn is_out_of_the_way(main: Str, flat: [FlatFile]) -> Bool {
-  every file in flat {
-    not is_job_file(file.name, flat[0].name) or was_job_file(file.source, main)
+    not is_job_file(name, names[0]) or was_job_file(files[at], main)
   }
 }
 

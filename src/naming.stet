@@ -14,7 +14,7 @@ data Main { path: Text, name: Text }
 // number, as in knot-2.pdf, which is no other file's own name.
 pub fn assign(files: [Text], reserved: [Text]) -> List<Text> {
   claim result.size == files.size
-  claim files.is_empty() or spares_job_files(files[0], result[0], files, result)
+  claim files.is_empty() or spares_job_files(files[0], files, result)
   claim are_distinct(result)
   claim are_unmistakable(result, reserved, true)
   claim every name in result {
@@ -40,7 +40,7 @@ pub fn assign_with_bbl(files: [Text], bbl: Size, reserved: [Text], tries_bbl: Bo
   claim are_distinct(result)
   claim are_unmistakable(result, reserved, tries_bbl)
   claim if files[bbl] == paths.with_bbl_extension(files[0]) {
-    spares_job_files(files[0], result[0], files, result)
+    spares_job_files(files[0], files, result)
   }
 
   (main_name, bbl_name) = pair_of_names(files, reserved, tries_bbl)
