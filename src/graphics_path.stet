@@ -1,4 +1,5 @@
 // Reads the lists of folders that a paper's \graphicspath commands give.
+import ./arguments
 import ./paper_settings { Settings }
 import ./paths
 import ./problems { max_reported, Problem }
@@ -64,12 +65,12 @@ pub fn of_paper(settings: Settings, sources: Sources) -> Declared {
 // Returns the list that follows the command's name, or none if the command is only being mentioned.
 // If the list is never closed, that's just its opening brace.
 fn list_after(text: [u8], name: Span) -> Span? {
-  at = text.skip(name.end, references.blanks)
+  at = text.skip(name.end, arguments.blanks)
   before = text[..name.start - 1].trim_end()
   is_tested = before.ends_with(`\ifx`) or before.ends_with(`\ifdefined`)
   match try text.get(at) {
-    '{' => references.group_at(text, at) else Span { start: at, end: at + 1 }
-    '\\' | '#' if not is_tested => references.word_at(text, at)
+    '{' => arguments.group_at(text, at) else Span { start: at, end: at + 1 }
+    '\\' | '#' if not is_tested => arguments.word_at(text, at)
     else => none
   }
 }
@@ -80,15 +81,15 @@ fn for_each_folder(text: [u8], list: Span, visit: fn(Text)) {
   var at = list.start
   while at < list.end {
     folder = match text[at] {
-      '{' => references.group_at(text[..list.end], at) else Span { start: at, end: list.end }
-      '\\' | '#' => references.word_at(text[..list.end], at) else panic("a macro is no word")
+      '{' => arguments.group_at(text[..list.end], at) else Span { start: at, end: list.end }
+      '\\' | '#' => arguments.word_at(text[..list.end], at) else panic("a macro is no word")
       else => {
         at += 1
         continue
       }
     }
 
-    visit(references.path_at(text, folder))
+    visit(arguments.path_at(text, folder))
     at = folder.end
   }
 }

@@ -1,4 +1,5 @@
 // Reports the places where it isn't clear what's private.
+import ./arguments
 import ./paper_settings { Settings }
 import ./problems { max_reported, Problem }
 import ./reading { Reached }
@@ -33,7 +34,7 @@ fn printed_comments(settings: Settings, file: Reached) -> List<Size> {
   if not settings.private_environments.has("comment") { return [] }
   text = file.tex_text() else return []
   references.uses_of(text, settings, ["newtheorem", "newenvironment"]).filter_map(use => {
-    defined = references.path_at(text, try references.first_braces(text, use.name))
+    defined = arguments.path_at(text, try arguments.first_braces(text, use.name))
     if defined == "comment" { use.line } else { none }
   })
 }

@@ -1,4 +1,5 @@
 // Finds the commands that name a file in a way that isn't followed, so that it isn't left out.
+import ./arguments
 import ./lookup { Listing }
 import ./naming
 import ./paper_settings { Command, Settings }
@@ -31,18 +32,18 @@ pub fn in_files(settings: Settings, sources: Sources, files: [Reached]) -> Found
       command = text[use.name.start..use.name.end]
       if passers.any(passer => passer.bytes == command) {
         if use.name.start < listed_until { continue }  // No name is read for two lists.
-        list = references.second_braces(text, use.name) else continue
+        list = arguments.second_braces(text, use.name) else continue
         listed_until = list.end
         for part in text[list.start..list.end].split(',') {
           if not part.has('/') { continue }
-          name = part.trim_chars(references.blanks).utf8_lossy()
+          name = part.trim_chars(arguments.blanks).utf8_lossy()
           report(edit unreadable, settings, file.path, use, name)
         }
 
         continue
       }
 
-      written = references.path_at(text, references.first_braces(text, use.name) else continue)
+      written = arguments.path_at(text, arguments.first_braces(text, use.name) else continue)
       is_test = testers.any(name => name.bytes == command)
       if is_test and listing.look_up(settings, input, file.path, written) is not :file(_) {
         absent_names.extend(names_at_risk(listing, input, written))
