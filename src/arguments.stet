@@ -13,10 +13,12 @@
 import ./paper_settings { Settings }
 import ./tex { Span }
 
-pub const blanks = ascii_set(" \t\r\n%")  // A percent sign is all that's left of a comment.
+// A percent sign is all that's left of a comment.
+pub const blanks_and_percents = ascii_set(" \t\r\n%")
+
 const braces = ascii_set(`{}`)
 const overlay_marks = ascii_set("<>\r\n")
-const word_ends = ascii_set(" \t\r\n%\\\{}~")
+const bare_word_ends = ascii_set(" \t\r\n%\\\{}~")
 
 // Returns what's inside the braces of a command such as \name*<overlay>[options]{…}. A command with
 // no braces after it is only being mentioned, except for plain TeX's \input name, and one whose
@@ -27,7 +29,7 @@ pub fn of_reference(text: [u8], name: Span, settings: Settings) -> Span? {
     name.start - 1 <= span.start and name.start <= span.end <= text.size
   }
 
-  var at = text.skip(name.end, blanks), may_have_star = true, has_options = false
+  var at = text.skip(name.end, blanks_and_percents), may_have_star = true, has_options = false
   is_being_defined = is_defined(text, name)
   loop {
     open = if is_being_defined { at } else { after_expandafters(text, at) }
@@ -44,7 +46,10 @@ pub fn of_reference(text: [u8], name: Span, settings: Settings) -> Span? {
 
     if text[open] != '<' { may_have_star = false }
     if text[open] != '*' { has_options = true }
-    at = text.skip(end else return Span { start: name.start - 1, end: open + 1 }, blanks)
+    at = text.skip(
+      end else return Span { start: name.start - 1, end: open + 1 },
+      blanks_and_percents,
+    )
   }
 
   if text.get(at) != '{' {
@@ -64,9 +69,9 @@ pub fn of_reference(text: [u8], name: Span, settings: Settings) -> Span? {
 // What's in the first braces after a command's name, star and options, and any \expandafter. If
 // they're never closed, that's just the opening brace.
 pub fn first_braces(text: [u8], name: Span) -> Span? {
-  var at = text.skip(name.end, blanks)
-  if text.get(at) == '*' { at = text.skip(at + 1, blanks) }
-  at = text.skip(tex.after_options(text, after_expandafters(text, at)), blanks)
+  var at = text.skip(name.end, blanks_and_percents)
+  if text.get(at) == '*' { at = text.skip(at + 1, blanks_and_percents) }
+  at = text.skip(tex.after_options(text, after_expandafters(text, at)), blanks_and_percents)
   at = after_expandafters(text, at)
   if text.get(at) != '{' { return none }
   group_at(text, at) else Span { start: at, end: at + 1 }
@@ -74,14 +79,14 @@ pub fn first_braces(text: [u8], name: Span) -> Span? {
 
 // What's in the braces of a command's second argument. Its first is in braces, or is a macro.
 pub fn second_braces(text: [u8], name: Span) -> Span? {
-  first = after_expandafters(text, text.skip(name.end, blanks))
+  first = after_expandafters(text, text.skip(name.end, blanks_and_percents))
   first_end = match try text.get(first) {
     '{' => (try group_at(text, first)).end + 1
     '\\' | '#' => (try word_at(text, first)).end
     else => return none
   }
 
-  open = after_expandafters(text, text.skip(first_end, blanks))
+  open = after_expandafters(text, text.skip(first_end, blanks_and_percents))
   if text.get(open) == '{' { group_at(text, open) } else { none }
 }
 
@@ -104,12 +109,12 @@ pub fn group_at(text: [u8], open: Size) -> Span? {
 
 pub fn word_at(text: [u8], start: Size) -> Span? {
   if try text.get(start) is '}' | '@' { return none }  // \input@path is another command.
-  Span { start, end: start + 1 + text[start + 1..].find_in_or_end(word_ends) }
+  Span { start, end: start + 1 + text[start + 1..].find_in_or_end(bare_word_ends) }
 }
 
 // The path that's in `span`, without the blanks around it.
 pub fn path_at(text: [u8], span: Span) -> Text {
-  text[span.start..span.end].trim_chars(blanks).utf8_lossy()
+  text[span.start..span.end].trim_chars(blanks_and_percents).utf8_lossy()
 }
 
 // Passes over each \expandafter, and the blanks after it.
@@ -119,7 +124,7 @@ fn after_expandafters(text: [u8], from: Size) -> Size {
 
   var at = from
   while text.get(at) == '\\' and text[at + 1..tex.name_end(text, at + 1)] == "expandafter" {
-    at = text.skip(tex.name_end(text, at + 1), blanks)
+    at = text.skip(tex.name_end(text, at + 1), blanks_and_percents)
   }
 
   at
@@ -129,7 +134,7 @@ fn after_expandafters(text: [u8], from: Size) -> Size {
 fn is_defined(text: [u8], name: Span) -> Bool {
   var before = text[..name.start - 1]
   while before.cut_last('\\') is (earlier, some(rest)) {
-    command = rest.trim_chars(blanks).trim_chars("*")
+    command = rest.trim_chars(blanks_and_percents).trim_chars("*")
     if command != "expandafter" { return tex.is_definer(command) }
     before = earlier
   }

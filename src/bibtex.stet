@@ -1,6 +1,6 @@
 // Strips comments from a bibliography. Inside a field's value a percent sign is data, as in a URL.
 import ./bibtex_spec
-import ./comments { Comments }
+import ./percent_signs { PercentSigns }
 import ./tex_spec
 
 // Removes what each comment outside a value says, and keeps its percent sign and its line. A value
@@ -12,7 +12,7 @@ pub fn strip_comments(text: [u8], is_bbl: Bool = false) -> List<u8> {
   }
 
   var stripped = List<u8>(), place = Place.between_entries, at = 0, broken_until = 0
-  var percent_signs = Comments(text, is_bbl)
+  var percent_signs = PercentSigns(text, is_bbl)
   while text.get(at) is some(byte) {
     invariant percent_signs.text == text and percent_signs.is_bbl == is_bbl
     invariant if place is :in_entry(closer) | :before_value(closer) { closer is '}' | ')' }
@@ -21,7 +21,7 @@ pub fn strip_comments(text: [u8], is_bbl: Bool = false) -> List<u8> {
 
     if byte == '%' {
       stripped.push(byte)
-      at = percent_signs.end_of(at)
+      at = percent_signs.hidden_until(at)
       continue
     }
 

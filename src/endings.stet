@@ -1,11 +1,11 @@
 // Works out where TeX stops reading a file, from the braces and commands that it's told of in turn.
-import ./comments { Comments }
 import ./insides
 import ./lookahead { environment_at }
 import ./passages { Passage }
+import ./percent_signs { PercentSigns }
 import ./tex { Span }
 
-const blanks = ascii_set(" \t\r\n")
+const whitespace = ascii_set(" \t\r\n")
 
 // A filecontents, whose text is another file's. `depth` braces were open where it began.
 data Embedded { end: Size, depth: Int }
@@ -111,7 +111,7 @@ pub fn Endings.finish(edit self, is_bbl: Bool) -> Passage? {
 }
 
 fn has_only_comments(text: [u8], is_bbl: Bool) -> Bool {
-  var percent_signs = Comments(text, is_bbl), at = text.skip(0, blanks)
-  while text.get(at) == '%' { at = text.skip(percent_signs.end_of(at), blanks) }
+  var percent_signs = PercentSigns(text, is_bbl), at = text.skip(0, whitespace)
+  while text.get(at) == '%' { at = text.skip(percent_signs.hidden_until(at), whitespace) }
   at == text.size
 }

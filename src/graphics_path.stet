@@ -65,7 +65,7 @@ pub fn of_paper(settings: Settings, sources: Sources) -> Declared {
 // Returns the list that follows the command's name, or none if the command is only being mentioned.
 // If the list is never closed, that's just its opening brace.
 fn list_after(text: [u8], name: Span) -> Span? {
-  at = text.skip(name.end, arguments.blanks)
+  at = text.skip(name.end, arguments.blanks_and_percents)
   before = text[..name.start - 1].trim_end()
   is_tested = before.ends_with(`\ifx`) or before.ends_with(`\ifdefined`)
   match try text.get(at) {

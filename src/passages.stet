@@ -1,6 +1,5 @@
 // Finds the private passages in TeX source that still has its comments.
 import json { Json }
-import ./comments
 import ./definitions { Definitions }
 import ./endings { Endings }
 import ./insides { Openers }
@@ -8,6 +7,7 @@ import ./lookahead
 import ./note_lines { NoteLines }
 import ./paper_settings { Settings }
 import ./passages_spec { are_in_order }
+import ./paths
 import ./tex { Span }
 
 pub type Kind = skipped | ending | note
@@ -28,7 +28,7 @@ pub fn find(settings: Settings, path: Str, text: [u8]) -> List<Passage> {
   claim are_in_order(result, text.size)
 
   if is_package(path) { return [] }
-  (openers, is_bbl) = (Openers(settings), comments.is_bbl(path))
+  (openers, is_bbl) = (Openers(settings), paths.has_bbl_extension(path))
   var scanner = tex.Scanner(text, settings.verbatim, is_bbl), found = List<Passage>()
   var endings = Endings(text), definitions = Definitions(text), note_lines = NoteLines(text)
   while scanner.seek() is some(at) and at < endings.read().size {

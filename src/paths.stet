@@ -81,6 +81,8 @@ pub fn with_bbl_extension(main: Str) -> Text {
   with_extension(main, ".bbl")
 }
 
+pub fn has_bbl_extension(path: Str) -> Bool { path.ends_with(".bbl") }
+
 // `bbl` is `main` with .bbl in place of its name's last extension, or after a name that has none.
 pub spec fn is_bbl_of(bbl: [u8], main: [u8]) -> Bool {
   stem = bbl.size - 4

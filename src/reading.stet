@@ -2,13 +2,13 @@
 import ./alltt
 import ./bibtex
 import ./bibtex_spec
-import ./comments
 import ./cutting
 import ./lookup { Listing, Outcome }
 import ./main_bbl
 import ./paper_settings { Format, Settings }
 import ./passages { Passage }
 import ./passages_spec
+import ./paths
 import ./references { Reference }
 import ./source_files { Sources }
 import ./tex { Span }
@@ -133,7 +133,10 @@ pub fn read(
   original = sources[path].readable_text() else return unread
   match read_as {
     :raw => unread
-    :bibtex => Reached { ..unread, text: bibtex.strip_comments(original, comments.is_bbl(path)) }
+    :bibtex => Reached {
+      ..unread,
+      text: bibtex.strip_comments(original, paths.has_bbl_extension(path)),
+    }
     :in_alltt | :leaving_alltt => {
       whole = Span { start: 0, end: original.size }
       links = links_in(settings, listing, path, original, room, [whole])
@@ -167,7 +170,7 @@ pub fn strip_tex(settings: Settings, path: Str, original: [u8]) -> Stripped {
   claim is_stripped_from(settings, path, original, result.passages, result.text)
   claim references.most_in(result.text) <= references.most_in(original)
 
-  is_bbl = comments.is_bbl(path)
+  is_bbl = paths.has_bbl_extension(path)
   found = passages.find(settings, path, original)
   public = cutting.cut(original, found)
   text = tex.strip_comments(public, settings.verbatim, is_bbl)

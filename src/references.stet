@@ -109,8 +109,12 @@ fn paths_in(text: [u8], argument: Span, takes_list: Bool, room: Int) -> List<Spa
 
     rest = text[start..argument.end]
     part = if takes_list { rest.cut(',').0 } else { rest }
-    path_start = start + part.skip(0, arguments.blanks)
-    path = Span { start: path_start, end: path_start + part.trim_chars(arguments.blanks).size }
+    path_start = start + part.skip(0, arguments.blanks_and_percents)
+    path = Span {
+      start: path_start,
+      end: path_start + part.trim_chars(arguments.blanks_and_percents).size,
+    }
+
     if path.start < path.end or not takes_list {
       if found.size >= room { fail TooMany {} }
       found.push(path)

@@ -1,6 +1,6 @@
 // Finds the comments and commands in TeX source. It works on bytes, since older papers aren't
 // UTF-8.
-import ./comments { Comments }
+import ./percent_signs { PercentSigns }
 import ./tex_spec { Body, Mode }
 
 pub data Span { start: Size, end: Size } where start <= end
@@ -30,10 +30,10 @@ pub type Scanner {
   is_wrapper: Bool,          // An environment that wraps a verbatim one is being defined.
   // A percent sign before this is text, though commands still count.
   pub readonly printed_until: Size,
-  comments: Comments,
+  percent_signs: PercentSigns,
   verbatim: ProofOnly<List<Text>>,
 }
-  claim @at <= @text.size and @comments.text == @text
+  claim @at <= @text.size and @percent_signs.text == @text
   claim @printed_until == 0 or @printed_until == @text.size or @text.get(@printed_until) == '\\'
   claim if @listing is some(body) {
     body.start < body.end <= @text.size
@@ -66,7 +66,12 @@ spec fn Scanner.mode(self) -> Mode {
     none
   }
 
-  Mode { coming, is_wrapper: @is_wrapper, printed_until: @printed_until, is_bbl: @comments.is_bbl }
+  Mode {
+    coming,
+    is_wrapper: @is_wrapper,
+    printed_until: @printed_until,
+    is_bbl: @percent_signs.is_bbl,
+  }
 }
 
 // What stripping has to leave of the text that hasn't been read.
@@ -84,7 +89,7 @@ pub fn Scanner.new(text: [u8], verbatim: [Text], is_bbl: Bool) -> Scanner {
     listing: none,
     is_wrapper: false,
     printed_until: 0,
-    comments: Comments(text, is_bbl),
+    percent_signs: PercentSigns(text, is_bbl),
     verbatim: proof_only(verbatim),
   }
 }
@@ -156,7 +161,7 @@ pub fn Scanner.next(edit self) -> Token? {
     == @text[@at..mark] + tex_spec.stripped_from(@text, @verbatim, mark, @mode())
   start = mark + 1
   if try @text.get(mark) == '%' {
-    @at = @comments.end_of(mark)
+    @at = @percent_signs.hidden_until(mark)
     return :comment(Span { start, end: @at })
   }
 
@@ -307,7 +312,7 @@ fn after_use(text: [u8], command: [u8], at: Size) -> Size {
 fn Scanner.begin_environment(edit self) {
   claim @text == old @text and @verbatim == old @verbatim and old @at <= @at
   claim @is_wrapper == old @is_wrapper and @printed_until == old @printed_until
-  claim @comments.is_bbl == old @comments.is_bbl
+  claim @percent_signs.is_bbl == old @percent_signs.is_bbl
   claim if old @listing is not none { @at == old @at and @listing == old @listing }
   claim if old @listing is none {
     tex_spec.stripped_from(@text, @verbatim, old @at, Mode {

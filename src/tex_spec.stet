@@ -25,7 +25,7 @@ pub spec fn line_end(text: [u8], from: Int) -> Int {
   first_of(text, from, '\r', '\n')
 }
 
-pub spec fn ends_word(byte: u8) -> Bool { byte is '}' | ' ' | '\t' or is_line_end(byte) }
+pub spec fn ends_address(byte: u8) -> Bool { byte is '}' | ' ' | '\t' or is_line_end(byte) }
 
 spec fn is_digit_at(text: [u8], at: Int) -> Bool {
   text.get(at) is some(byte) and ('0' <= byte <= '9' or 'a' <= byte <= 'f' or 'A' <= byte <= 'F')
@@ -37,7 +37,7 @@ pub spec fn is_in_address(text: [u8], at: Int) -> Bool {
   require 0 <= at < text.size
 
   is_digit_at(text, at + 1) and is_digit_at(text, at + 2) and any close in at..text.size {
-    text[close] == '}' and every i in at..close { not ends_word(text[i]) }
+    text[close] == '}' and every i in at..close { not ends_address(text[i]) }
   }
 }
 

@@ -81,7 +81,7 @@ fn Search.check_passed_options(edit self, edit file: File, use: Use) {
   file.listed_until = list.end
   for part in file.text[list.start..list.end].split(',') {
     if part.has('/') {
-      @report(file, use, part.trim_chars(arguments.blanks).utf8_lossy())
+      @report(file, use, part.trim_chars(arguments.blanks_and_percents).utf8_lossy())
     }
   }
 }
