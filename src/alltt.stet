@@ -11,8 +11,8 @@ pub fn spans_in(text: [u8], verbatim: [Text], is_bbl: Bool) -> List<Span> {
   var scanner = tex.Scanner(text, verbatim, is_bbl), spans = List<Span>(), removed = 0, last_end = 0
   while scanner.next() is some(token) {
     if token is :comment(comment) { removed += comment.end - comment.start }
-    if scanner.printed_until > last_end {
-      last_end = scanner.printed_until
+    if scanner.alltt_until > last_end {
+      last_end = scanner.alltt_until
       spans.push(Span { start: scanner.at - removed, end: last_end - removed })
     }
   }

@@ -5,7 +5,7 @@ import ./tex_spec
 
 // Removes what each comment outside a value says, and keeps its percent sign and its line. A value
 // counts only if it's closed, so that a stray quote or brace can't hide later comments.
-pub fn strip_comments(text: [u8], is_bbl: Bool = false) -> List<u8> {
+pub fn strip_comments(text: [u8], is_bbl: Bool) -> List<u8> {
   claim result == bibtex_spec.stripped(text, is_bbl)
   claim tex_spec.is_cut_from(text, 0, result) by {
     bibtex_spec.only_cuts_lines(text, is_bbl, 0, 0, '}', false)

@@ -1,4 +1,4 @@
-fn stripped(text: Str) -> Text { strip_comments(text).utf8_lossy() }
+fn stripped(text: Str) -> Text { strip_comments(text, is_bbl: false).utf8_lossy() }
 
 test "comments between entries and between fields are stripped" {
   expect stripped("% dull \{ \"\n@book\{a, % wrong }\n year = 1} % unread\n")
@@ -143,7 +143,7 @@ test "an entry keeps its values under any type that BibTeX accepts" (drawn: List
   written.add_gap(gap)
   for body in [`{k, url = {a%20b}}`, `(k, url = "a%20b")`] {
     (start, kind) = (written.original + "@", usable[first..])
-    expect strip_comments(concat([start, kind, written.original, body, "% secret"]))
+    expect strip_comments(concat([start, kind, written.original, body, "% secret"]), is_bbl: false)
       == concat([written.expected, "@", kind, written.expected, body, "%"])
   }
 }
@@ -155,7 +155,7 @@ test "each byte is part of a type just if BibTeX takes it for one" {
   is_type =
     byte > ' ' and not not_in_types.bytes.has(byte) and not (before == "@" and byte.is_digit())
   start = concat([before, [byte], after, `{k, url = {a%`])
-  expect strip_comments(concat([start, "20b}}"]))
+  expect strip_comments(concat([start, "20b}}"]), is_bbl: false)
     == concat([start, if is_type { "20b}}" } else { "" }])
 }
 

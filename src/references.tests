@@ -1,7 +1,7 @@
 import ./helpers { LineEnd }
 
 fn written(source: Str) -> List<Text> {
-  text = tex.strip_comments(source, Settings {}.verbatim)
+  text = tex.strip_comments(source, Settings {}.verbatim, is_bbl: false)
   find(text, Settings {}, 100).map(found => text[found.span.start..found.span.end].utf8_lossy())
 }
 
@@ -187,7 +187,7 @@ const pieces = [
 type Piece = Int where 0 <= it < 14
 
 test "references are in order, and never overlap" (chosen: List<Piece>) {
-  text = tex.strip_comments(chosen.map(piece => pieces[piece]).join(""), [])
+  text = tex.strip_comments(chosen.map(piece => pieces[piece]).join(""), [], is_bbl: false)
   var end = 0
   for found in find(text, Settings {}, text.size) {
     expect end <= found.span.start and found.span.end <= text.size

@@ -28,13 +28,14 @@ pub type Scanner {
   environments: List<Text>,  // The verbatim environments that may still have an \end.
   listing: Span?,            // The body of one whose options are being read.
   is_wrapper: Bool,          // An environment that wraps a verbatim one is being defined.
-  // A percent sign before this is text, though commands still count.
-  pub readonly printed_until: Size,
+  is_stripped: Bool,         // The comments are gone, so every percent sign is text.
+  // The last alltt ends here. A percent sign inside it is text, though commands still count.
+  pub readonly alltt_until: Size,
   percent_signs: PercentSigns,
   verbatim: ProofOnly<List<Text>>,
 }
   claim @at <= @text.size and @percent_signs.text == @text
-  claim @printed_until == 0 or @printed_until == @text.size or @text.get(@printed_until) == '\\'
+  claim @alltt_until == 0 or @text.get(@alltt_until) == '\\'
   claim if @listing is some(body) {
     body.start < body.end <= @text.size
       and tex_spec.is_line_end(@text[body.start])
@@ -69,7 +70,7 @@ spec fn Scanner.mode(self) -> Mode {
   Mode {
     coming,
     is_wrapper: @is_wrapper,
-    printed_until: @printed_until,
+    printed_until: if @is_stripped { @text.size } else { @alltt_until },
     is_bbl: @percent_signs.is_bbl,
   }
 }
@@ -88,7 +89,8 @@ pub fn Scanner.new(text: [u8], verbatim: [Text], is_bbl: Bool) -> Scanner {
     environments,
     listing: none,
     is_wrapper: false,
-    printed_until: 0,
+    is_stripped: false,
+    alltt_until: 0,
     percent_signs: PercentSigns(text, is_bbl),
     verbatim: proof_only(verbatim),
   }
@@ -99,7 +101,7 @@ pub fn Scanner.new(text: [u8], verbatim: [Text], is_bbl: Bool) -> Scanner {
 pub fn Scanner.of_stripped(text: [u8], verbatim: [Text]) -> Scanner {
   claim result.text == text
 
-  Scanner { ..Scanner(text, verbatim, false), printed_until: text.size }
+  Scanner { ..Scanner(text, verbatim, false), is_stripped: true }
 }
 
 // Where the first line starts, which is after any UTF-8 byte-order mark.
@@ -195,7 +197,7 @@ pub fn Scanner.seek(edit self) -> Size? {
     }
 
     @at = mark
-    if mark >= @printed_until { return mark }
+    if not @is_printed(mark) { return mark }
     if @text[mark] == '\\' { _ = @next() } else { @at += 1 }
   }
 }
@@ -212,15 +214,17 @@ pub fn Scanner.skip_to(edit self, end: Size) {
   }
 }
 
+// Returns whether a percent sign at `at` is only text.
+fn Scanner.is_printed(self, at: Size) -> Bool { @is_stripped or at < @alltt_until }
+
 // Returns where the next command or comment starts, or else the end of the text.
 fn Scanner.next_mark(self, from: Size) -> Size {
-  from
-    + @text[from..].find_in_or_end(if from < @printed_until { backslashes } else { token_starts })
+  from + @text[from..].find_in_or_end(if @is_printed(from) { backslashes } else { token_starts })
 }
 
 fn Scanner.begin_alltt(edit self) {
-  if @is_wrapper or @listing is not none or @at < @printed_until { return }
-  @printed_until = alltt_end(@text, @at) else return
+  if @is_wrapper or @listing is not none or @is_printed(@at) { return }
+  @alltt_until = alltt_end(@text, @at) else return
 }
 
 pub fn opens_alltt(text: [u8], at: Size) -> Bool {
@@ -311,7 +315,9 @@ fn after_use(text: [u8], command: [u8], at: Size) -> Size {
 
 fn Scanner.begin_environment(edit self) {
   claim @text == old @text and @verbatim == old @verbatim and old @at <= @at
-  claim @is_wrapper == old @is_wrapper and @printed_until == old @printed_until
+  claim @is_wrapper == old @is_wrapper
+    and @alltt_until == old @alltt_until
+    and @is_stripped == old @is_stripped
   claim @percent_signs.is_bbl == old @percent_signs.is_bbl
   claim if old @listing is not none { @at == old @at and @listing == old @listing }
   claim if old @listing is none {
@@ -549,7 +555,7 @@ pub fn count_line_ends(text: [u8]) -> Int {
 
 // Removes what each comment says. Its percent sign stays, because that also swallows the end of the
 // line, so removing it would print a space or start a paragraph. Lines keep their numbers.
-pub fn strip_comments(text: [u8], verbatim: [Text], is_bbl: Bool = false) -> List<u8> {
+pub fn strip_comments(text: [u8], verbatim: [Text], is_bbl: Bool) -> List<u8> {
   claim result == tex_spec.stripped(text, verbatim, is_bbl)
   claim tex_spec.is_cut_from(text, 0, result) by {
     tex_spec.only_cuts_lines(

@@ -1,5 +1,5 @@
 fn stripped(text: Str) -> Text {
-  strip_comments(text, ["verbatim", "lstlisting", "minted"]).utf8_lossy()
+  strip_comments(text, ["verbatim", "lstlisting", "minted"], is_bbl: false).utf8_lossy()
 }
 
 test "a comment loses its words, and keeps its percent sign and its line" {
@@ -95,7 +95,7 @@ test "a comment can't open verbatim text" {
 }
 
 test "text that isn't UTF-8 is kept" {
-  expect strip_comments([0xe9, '%', 0xe9, '\n', '\\'], []) == [0xe9, '%', '\n', '\\']
+  expect strip_comments([0xe9, '%', 0xe9, '\n', '\\'], [], is_bbl: false) == [0xe9, '%', '\n', '\\']
 }
 
 table Piece     | text: Str {
@@ -431,7 +431,7 @@ test "Verb and path keep only what's between bars on one line" {
 
 test "alltt has the same rule if it's listed as verbatim" {
   text = "\\def\\a\{\\begin\{alltt}\\tt}\n% secret\n\\begin\{alltt}%1\n\\end\{alltt}"
-  expect strip_comments(text, ["alltt"]).utf8_lossy() == text.replace(" secret", "")
+  expect strip_comments(text, ["alltt"], is_bbl: false).utf8_lossy() == text.replace(" secret", "")
 }
 
 test "no text is read for more than one alltt" {
