@@ -445,7 +445,7 @@ fn after_named(text: [u8], command: [u8], at: Size) -> Size {
 }
 
 // definitions.stet knows these and a few more.
-pub fn is_definer(command: [u8]) -> Bool {
+pub inline fn is_definer(command: [u8]) -> Bool {
   command is "def" | "gdef" | "edef" | "xdef" | "newcommand" | "renewcommand" | "providecommand"
     | "DeclareRobustCommand"
 }
