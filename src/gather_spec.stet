@@ -88,6 +88,8 @@ pub proof fn brings_no_strays(
 // TeX writes or reads a file of this name, in some capitals, when it's run on the one called
 // `main`.
 pub spec fn is_job_file(name: Str, main: Str) -> Bool {
+  opaque
+
   any extension in [".pdf", ".dvi", ".ps", ".aux", ".log", ".out", ".toc", ".bbl", ".blg"] {
     unicode.name_key(name) == unicode.name_key(paths.with_extension(main, extension))
   }
@@ -95,6 +97,8 @@ pub spec fn is_job_file(name: Str, main: Str) -> Bool {
 
 // The file at `path` was already one of those in the author's folders, or is the main file.
 pub spec fn was_job_file(path: Str, main: Str) -> Bool {
+  opaque
+
   path == main
     or paths.with_bbl_extension(main) == path
     or (paths.folder_of(path) == paths.folder_of(main)

@@ -6,9 +6,6 @@ import ./paths
 // TeX writes or reads a file with the main file's name and each of these.
 const job_extensions = [".pdf", ".dvi", ".ps", ".aux", ".log", ".out", ".toc", ".bbl", ".blg"]
 
-// The main file's path, and its name in the flat folder.
-data Main { path: Text, name: Text }
-
 // Returns a name for each path, of which the first is the main file's. A file keeps its own unless
 // an earlier file has taken it, or it's `reserved`, or the journal's TeX uses it. Then it gets a
 // number, as in knot-2.pdf, which is no other file's own name.
@@ -23,10 +20,20 @@ pub fn assign(files: [Text], reserved: [Text]) -> List<Text> {
 
   if files.is_empty() { return [] }
   var namer = Namer(files, reserved)
-  main = Main { path: files[0], name: namer.name(files[0], _ => false) }
-  var names: List<Text> = [main.name]
-  for path in files[1..] {
-    names.push(namer.name(path, name => main.would_use(path, name)))
+  main = namer.name(files[0], barred: [])
+  job = job_keys(main)
+  var names: List<Text> = [copy main]
+  for at in 1..files.size {
+    invariant names.size == at and names[0] == main
+    invariant every other in reserved { namer.taken.has(other) }
+    invariant every other in names { namer.taken.has(other) }
+    invariant are_distinct(names) and are_unmistakable(names, reserved, true)
+    invariant spares_job_files(files[0], files[..at], names)
+
+    path = files[at]
+    name = namer.name(path, barred_to(path, files[0], job))
+    prove not gather_spec.is_job_file(name, main) or gather_spec.was_job_file(path, files[0])
+    names.push(name)
   }
 
   names
@@ -43,15 +50,31 @@ pub fn assign_with_bbl(files: [Text], bbl: Size, reserved: [Text], tries_bbl: Bo
     spares_job_files(files[0], files, result)
   }
 
-  (main_name, bbl_name) = pair_of_names(files, reserved, tries_bbl)
-  main = Main { path: files[0], name: main_name }
-  others = files.filter(path => path != main.path and path != files[bbl])
-  var namer = Namer(others, [main.name, bbl_name] + reserved), names: List<Text> = [main.name]
+  (main, bbl_name) = pair_of_names(files, reserved, tries_bbl)
+  job = job_keys(main)
+  others = files.filter(path => path != files[0] and path != files[bbl])
+  var namer = Namer(others, [main, bbl_name] + reserved), names: List<Text> = [copy main]
   for at in 1..files.size {
+    invariant names.size == at and names[0] == main and (at <= bbl or names[bbl] == bbl_name)
+    invariant namer.taken.has(bbl_name) and every other in reserved { namer.taken.has(other) }
+    invariant every other in names { namer.taken.has(other) }
+    invariant are_distinct(names) and are_unmistakable(names, reserved, tries_bbl)
+    invariant if at <= bbl {
+      every i in 1..at {
+        are_distinct([names[i], bbl_name]) and are_apart(names[i].bytes, bbl_name.bytes)
+      }
+    }
+
+    invariant if files[bbl] == paths.with_bbl_extension(files[0]) {
+      spares_job_files(files[0], files[..at], names)
+    }
+
     path = files[at]
-    names.push(
-      if at == bbl { bbl_name } else { namer.name(path, name => main.would_use(path, name)) }
-    )
+    name = if at == bbl { copy bbl_name } else { namer.name(path, barred_to(path, files[0], job)) }
+    prove at == bbl
+      or not gather_spec.is_job_file(name, main)
+      or gather_spec.was_job_file(path, files[0])
+    names.push(name)
   }
 
   names
@@ -88,11 +111,23 @@ fn is_like_its_bbl(main: Str, tries_bbl: Bool) -> Bool {
   unicode.name_key(main) == unicode.name_key(bbl) or (tries_bbl and bbl == "{main}.bbl")
 }
 
-fn is_job_file(name: Str, main: Str) -> Bool {
-  claim result == gather_spec.is_job_file(name, main)
+// The keys of the names that TeX uses when it's run on the file called `main`.
+fn job_keys(main: Str) -> List<Text> {
+  claim every name: Text {
+    gather_spec.is_job_file(name, main) == result.has(unicode.name_key(name))
+  }
 
-  key = unicode.name_key(name)
-  job_extensions.any(extension => key == unicode.name_key(paths.with_extension(main, extension)))
+  job_extensions.map(extension => unicode.name_key(paths.with_extension(main, extension)))
+}
+
+// Returns the keys that are barred to the file at `path`. Those are the journal's `job`, unless
+// the author's TeX used that file too, when it was run on the one at `main`.
+fn barred_to(path: Str, main: Str, job: [Text]) -> [Text] {
+  claim result == job or gather_spec.was_job_file(path, main)
+
+  was_used = paths.folder_of(path) == paths.folder_of(main)
+    and job_keys(paths.name_of(main)).has(unicode.name_key(paths.name_of(path)))
+  if was_used { [] } else { job }
 }
 
 // Hands out names, one file at a time.
@@ -103,33 +138,35 @@ type Namer {
 }
 
 fn Namer.new(files: [Text], reserved: [Text]) -> Namer {
+  claim every name in reserved { result.taken.has(name) }
+
   Namer { taken: Taken.of(reserved), own_names: name_keys(files) }
 }
 
-// Gives the file its own name, or else the next numbered one that's free and isn't barred.
-fn Namer.name(edit self, path: Str, is_barred: fn(Str) -> Bool) -> Text {
+// Gives the file its own name, or else the next numbered one that's free. Its key isn't `barred`.
+fn Namer.name(edit self, path: Str, barred: [Text]) -> Text {
+  claim not barred.has(unicode.name_key(result))
+  claim @taken.has(result) and not (old @taken).names.has(unicode.name_key(result))
+  claim every other: Text {
+    if (old @taken).has(other) { are_apart(result.bytes, other.bytes) }
+  }
+
+  claim every key in (old @taken).names { @taken.names.has(key) }
+  claim every key in (old @taken).stems { @taken.stems.has(key) }
+
   own = paths.name_of(path)
-  var name = copy own
-  if @taken.clashes_with(name) or is_barred(name) {
-    edit number = @last_numbers.get_or_insert(unicode.name_key(own), 1)
-    while @taken.clashes_with(name) or @own_names.has(unicode.name_key(name)) or is_barred(name) {
+  var name = copy own, key = unicode.name_key(own)
+  if @taken.clashes_with(name) or barred.has(key) {
+    edit number = @last_numbers.get_or_insert(key, 1)
+    while @taken.clashes_with(name) or barred.has(key) or @own_names.has(key) {
       number += 1
       name = numbered(own, number)
+      key = unicode.name_key(name)
     }
   }
 
   @taken.add(name)
   name
-}
-
-// Returns whether the journal's TeX would use the file at `path` under this name, though the
-// author's didn't use it.
-fn Main.would_use(self, path: Str, name: Str) -> Bool {
-  claim result or not gather_spec.is_job_file(name, @name) or gather_spec.was_job_file(path, @path)
-
-  is_job_file(name, @name)
-    and not (paths.folder_of(path) == paths.folder_of(@path)
-      and is_job_file(paths.name_of(path), paths.name_of(@path)))
 }
 
 fn name_keys(files: [Text]) -> Set<Text> {

@@ -180,6 +180,7 @@ pub fn Scanner.next(edit self) -> Token? {
     @at = after_use(@text, name, end)
   }
 
+  prove (old self).rest() == @text[old @at..@at] + @rest() by { cases @is_stripped }
   :command(Span { start, end })
 }
 
@@ -223,6 +224,10 @@ fn Scanner.next_mark(self, from: Size) -> Size {
 }
 
 fn Scanner.begin_alltt(edit self) {
+  proved require tex_spec.opens_alltt(@text, @at)
+  claim @text == old @text and @verbatim == old @verbatim and @at == old @at
+  claim @mode() == (old self).mode().after(@text, @verbatim, "begin".bytes, @at)
+
   if @is_wrapper or @listing is not none or @is_printed(@at) { return }
   @alltt_until = alltt_end(@text, @at) else return
 }
