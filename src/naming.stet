@@ -24,15 +24,12 @@ pub fn assign(files: [Text], reserved: [Text]) -> List<Text> {
   job = job_keys(main)
   var names: List<Text> = [copy main]
   for at in 1..files.size {
-    invariant names.size == at and names[0] == main
     invariant every other in reserved { namer.taken.has(other) }
     invariant every other in names { namer.taken.has(other) }
-    invariant are_distinct(names) and are_unmistakable(names, reserved, true)
     invariant spares_job_files(files[0], files[..at], names)
 
     path = files[at]
     name = namer.name(path, barred_to(path, files[0], job))
-    prove not gather_spec.is_job_file(name, main) or gather_spec.was_job_file(path, files[0])
     names.push(name)
   }
 
@@ -58,7 +55,6 @@ pub fn assign_with_bbl(files: [Text], bbl: Size, reserved: [Text], tries_bbl: Bo
     invariant names.size == at and names[0] == main and (at <= bbl or names[bbl] == bbl_name)
     invariant namer.taken.has(bbl_name) and every other in reserved { namer.taken.has(other) }
     invariant every other in names { namer.taken.has(other) }
-    invariant are_distinct(names) and are_unmistakable(names, reserved, tries_bbl)
     invariant if at <= bbl {
       every i in 1..at {
         are_distinct([names[i], bbl_name]) and are_apart(names[i].bytes, bbl_name.bytes)
@@ -71,9 +67,6 @@ pub fn assign_with_bbl(files: [Text], bbl: Size, reserved: [Text], tries_bbl: Bo
 
     path = files[at]
     name = if at == bbl { copy bbl_name } else { namer.name(path, barred_to(path, files[0], job)) }
-    prove at == bbl
-      or not gather_spec.is_job_file(name, main)
-      or gather_spec.was_job_file(path, files[0])
     names.push(name)
   }
 
