@@ -151,63 +151,118 @@ they have both thousands of figures and many `\graphicspath` lists of thousands 
 
 ## What an author could trip on
 
-The service reads TeX without running it, so these freeze with no warning.
+The service reads TeX without running it. It expands no macro, and doesn't obey `\catcode`. Except
+under the last heading here, such a paper freezes with no warning. **Papers, submissions and accounts
+can't be deleted,** so preview a paper before you freeze it.
 
-**Text that you may think is private is submitted** if it's:
-- in the false branch of any conditional but `\iffalse`, such as your own `\ifdraft`, `\if0`, or the
-  `\else` of an `\iftrue`
-- in a command or an environment that isn't listed as private, even your own macro for one that is. A
-  starred environment has to be listed with its star
-- after a private command without braces, as in `\todo x`, or after its last listed argument
-- a passage in a .sty or .cls file, a bibliography, `alltt` or verbatim text
-- in a TeX file that's read inside `alltt`, or in one that it names in turn
-- on the rest of an `\endinput`'s line, or in another file than the `\iffalse` or the ending. So text
-  after `\input{last}` is submitted even if last.tex ends the document
-- after an ending that doesn't count: one that a macro makes, one with a stray `\else` or `\fi` in the
-  scraps after it, or one after a `{` that a stray `}` there closes. Check `passages` in the preview
-- in a .bbl's comment that looks like an address, as above
+### Text that you may think is private is submitted
+
+A comment is kept if it's:
+- after your own `\path|`, as in `$\path|_I$`, when a second `|` comes later on that line. What lies
+  between the bars is taken for verbatim, so a note there is kept too. Write `\path |`, with a space
+- after `\end {verbatim}`, with a space, and before the next `\end{verbatim}`. All of that text is taken
+  for verbatim, so the files that it names are left out too. Take the space out
+- in a .bbl, and looks like an address, as "The compiled reference list" explains
 - inside a BibTeX value, such as a coauthor who is commented out of a long `author`
-- in a raw file, such as a listing, a .bst file, or any figure but a .tikz one
+- in a raw file, such as a listing, a .bst file, or any figure but a .tikz one. A figure keeps its
+  metadata too
+- in a TeX file that's read inside `alltt`, or in one that it names in turn
 - after a macro that opens a listing, if the macro's `}` doesn't follow on the same line and it has
   no `\VerbatimEnvironment`. The comments are kept up to the listing's next `\end`
 - in an `alltt` that's wholly inside a macro's body, or after a macro that only opens `alltt` and has
   a comment with a `{` or `\end{alltt}` in it
 
-**Text that's printed may be cut** if it's:
+Other text is kept if it's:
+- in a .bib file's `@comment{…}`, or between its entries. Only what follows a `%` is stripped there
+- in the false branch of any conditional but `\iffalse`, such as your own `\ifdraft`, `\if0`, or the
+  `\else` of an `\iftrue`
+- in a command or an environment that isn't listed as private, even your own macro for one that is. A
+  starred environment has to be listed with its star
+- after a private command without braces, as in `\todo x`, or after its last listed argument
+- a passage in a .sty or .cls file, a bibliography, `alltt`, a file read there, or verbatim text
+- on the rest of an `\endinput`'s line, or in another file than the `\iffalse` or the ending. So text
+  after `\input{last}` is submitted even if last.tex ends the document
+- after an ending that doesn't count: one that a macro makes, one with a stray `\else` or `\fi` in the
+  scraps after it, or one after a `{` that a stray `}` there closes. Check `passages` in the preview
+
+A whole file is sent if `\includeonly` still names it, even though no `\include` does. So is one that
+a .sty file inputs after its `\endinput`. Check `files` in the preview.
+
+### Text that's printed is cut or changed
+
+A `%` that isn't a comment still loses the rest of its line if it's:
+- in a .bib entry's key, as in `@misc{wiki:Poincar%C3%A9,`. Give the entry another key
+- in a `filecontents`, as in an address or an EPS figure's `%%BoundingBox`. Upload that file by itself
+- in an environment that isn't `alltt` or listed in `verbatim`, or in your own that wraps one of those
+- in `\mint`, in `\MakeShortVerb`'s bars, or in `\lstinline` with a space before its braces
+- in a `\Verb` or `\path` with other delimiters than bars, or braces for `\path`
+- after `\catcode`, or in a first line such as `%&latex`
+- before a .bib entry's `@`, where BibTeX would still have read the entry
+
+That goes for a .bbl too, unless the `%` fits the rule for addresses.
+
+Text is taken for a private passage, and is cut, if it's:
 - after an `\iffalse` that TeX doesn't obey and `\let` doesn't assign, as in `\unless\iffalse` or
   `\ifx\ifdraft\iffalse`
-- after an `\endinput` or `\end{document}` that's only mentioned, as by `\string`
+- after an `\endinput` or `\end{document}` that's only mentioned, as by `\string`, or that a macro may
+  skip, as in `\@ifundefined{x}\relax\endinput`. So it is after `\ifx\a\b\endinput\newif\ifz\fi`
 - what looks like a passage, in an environment or inline code that isn't known to be verbatim
 - in a `comment` environment that's printed, unless `\newtheorem` or `\newenvironment` defines it in one
-  of your gathered files
+  of your gathered files. A `\declaretheorem` isn't noticed
 
-Inside skipped text, a macro such as `\ifdef` or `\iftoggle` is taken for a conditional. That usually
-blocks the paper as `unclear`, but if a later `\fi` is free to match it, the text up to there is cut.
+Inside skipped text, a macro such as `\ifdef` or `\iftoggle` is taken for an open conditional, and so is
+a `\loop\ifnum…\repeat`. That usually blocks the paper as `unclear`, but if a later `\fi` is free to
+match it, the text up to there is cut.
 
-**Two words may be joined** if a private command is alone on its line, and something other than a
-comment swallows the space before it. That's so if the line above ends in a macro such as `\LaTeX` or
-`\fi`, or if the command is the first thing in a file that's input straight after a word.
+Two words may be joined if a private command is alone on its line, and something other than a comment
+swallows the space before it. That's so if the line above ends in a macro such as `\LaTeX` or `\fi`, or
+if the command is the first thing in a file that's input straight after a word.
 
-**A printed `%` loses the rest of its line** after `\catcode`, in an environment that isn't `alltt` or
-listed in `verbatim`, in your own environment that wraps one of those, and in a `\Verb` or `\path`
-with other delimiters than bars, or braces for `\path`. That goes for a .bbl too, unless it fits the
-rule for addresses above.
+A note with a comment beside it, such as `\end{comment} % old`, leaves `{}`. TeX takes that for an error
+before a table's `\hline`.
 
-**A file is left out, or its path isn't rewritten,** if:
+### A figure isn't the one that you meant
+
+- With `ext=` among its options, as in `\includegraphics[ext=.pdf]{figs/a}`, the path still becomes
+  `a.pdf`, so TeX looks for a.pdf.pdf. Take the option out.
+- `\DeclareGraphicsExtensions` and graphicx's `dvips` option aren't obeyed, so a.pdf is submitted even if
+  your TeX prints a.png or a.eps. Write the extension in the path, or reorder the command's `extensions`.
+- An `\IfFileExists{figs/a.pdf}` that you excuse in `external` keeps its folder. The test then fails in
+  the flat folder, and the figure that it guards is never printed. Remove the test instead.
+- `\includegraphics{photo}` doesn't find photo.JPG. It takes an old photo.eps, or else the paper is blocked.
+- A `\graphicspath` folder isn't tried if it's in `external`, or has no braces of its own, as in
+  `\graphicspath{figs/}`. Nor does `\includepdf` try any, and `\input@path` isn't obeyed. In each case
+  a file beside the section is taken if nothing else fits.
+- If you configure `subfile`, a chapter's `\includegraphics{plot}` gets the plot.pdf beside the main
+  file, and not the one beside the chapter.
+
+### A file is left out, or hides another
+
+A file is left out, or its path isn't rewritten, if:
 - it's a bare package, class or .bst file that nobody uploaded. That's taken for the journal's, so
   check `left_alone` in the preview
-- a macro names it with no braces, as in `\include\name`, or its command isn't configured
+- a macro names it with no braces, as in `\include\name`, or in a test, as in `\InputIfFileExists{\d/a}`
+- its command isn't configured, as `\LoadClassWithOptions` isn't by default. No setting can follow
+  `\begin{overpic}{figs/a}`, `\@@input` or `\inputminted`
 - its command's overlay doesn't close on its line
 - its path is in `external`. That's submitted as it's written, so `figs/#1` finds nothing in a flat
   folder, and nor does an `\import` that you excuse there
 - it's named by `\PassOptionsToPackage` or `\PassOptionsToClass`, and doesn't block. So the options are
   lost if the package loses a folder that you excused, or gets a number
 
-**A figure may not be the one that you meant** if its folder is in `external`, or has no braces of its
-own, as in `\graphicspath{figs/}`. That folder isn't tried, and a file beside the section is taken if
-nothing else fits.
+A file can also get a name that TeX needs for something else. Your setup/xy.tex becomes xy.tex, and
+hides the one that the journal's xy package loads. Your a/data.csv becomes data.csv, even if a
+`filecontents` writes that name. Rename such a file yourself.
 
-**Papers, submissions and accounts can't be deleted,** so preview a paper before you freeze it.
+### A sound paper is refused
+
+- A package or a class that shows its own use is `circular`, and `external` doesn't help. That's so of
+  `\usepackage{cite}` after cite.sty's `\endinput`, of `\string\documentclass{j}` in one of j.cls's
+  warnings, and of your own tikz.sty if it loads the real one. Comment the line out, or rename the file.
+- A .bbl that inputs babelbst.tex is blocked until you upload that file, or list it in `external`.
+- The same figure counts toward the 1 GiB again each time that it's uploaded and then frozen, and removing
+  it frees nothing. After ten such rounds with 100 MiB, a figure over 24 MiB gets 403 `over_quota` for
+  good. Freezing again costs nothing, so upload a figure only when it has changed.
 
 ## What's proved, and what's only tested
 
