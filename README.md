@@ -1,37 +1,118 @@
 # Journal Submission File Gatherer
 
-An HTTP service that stores a paper's source folders, and freezes the flat set of files that a
-journal wants. It follows commands such as `\input{…}` from the main file, cuts private passages
-and comments, renames files that clash, and rewrites each reference to match. A paper with a
-bibliography brings its compiled .bbl too. An editor then downloads the files.
+A paper is often spread over folders of text, figures and shared notation, but a journal accepts only
+one flat folder. This HTTP service makes that folder. Coauthors upload their files as they have them,
+the lead author freezes a submission, and an editor downloads it file by file.
 
-## Running it
+The service follows commands such as `\input{…}` from the main file, and takes just the files that they
+lead to, along with the paper's compiled reference list. It renames files whose names clash, and rewrites
+each reference to match. It also cuts what's private, which is comments and passages such as the scraps
+after `\end{document}`. The originals stay as they were uploaded.
+
+## Freezing your first paper
+
+Build the server and start it:
 
     stet build
     tmp/main
 
 It listens on http://127.0.0.1:8080 and keeps its data in data/. The environment variables HOST,
-PORT and DATA change those, and HOSTS lists the names that it answers to. In another shell, with
-curl 7.82 or later and jq:
+PORT and DATA change those, and HOSTS lists the names that it answers to. Then run this in another
+shell. It needs curl 7.82 or later, and jq.
 
 ```sh
 api=http://127.0.0.1:8080
+
+# Ann and Ed each make an account, and get a token.
 join() { curl -s $api/join --json "{\"name\":\"$1\",\"password\":\"a long password\"}" | jq -r .token; }
 ann="Authorization: Bearer $(join ann)"
 ed="Authorization: Bearer $(join ed)"
 
+# Ann creates a paper, and makes Ed its editor.
 paper=$api/papers/$(curl -s -H "$ann" $api/papers --json '{"title":"Knots"}' | jq -r .id)
-curl -s -H "$ann" $paper/people --json '{"name":"ed","role":"editor"}'
+curl -s -o /dev/null -H "$ann" $paper/people --json '{"name":"ed","role":"editor"}'
 
-put() { curl -s -H "$ann" -X PUT "$paper/files/$1" --data-binary "$2"; }
+# She uploads three files. Two of them have the same name.
+put() { curl -s -o /dev/null -H "$ann" -X PUT "$paper/files/$1" --data-binary "$2"; }
 put main.tex '\input{one/text} \input{two/text} % Is Lemma 2 true?'
 put one/text.tex 'The first part.'
 put two/text.tex 'The second part.'
 
-curl -s -H "$ann" $paper/preview
-curl -s -H "$ann" -X POST $paper/submissions
-curl -s -H "$ed" $paper/submissions/1/files/main.tex    # \input{text.tex} \input{text-2.tex} %
+# She previews the flat folder, and freezes the revision that she saw.
+preview=$(curl -s -H "$ann" $paper/preview)
+jq -rn --argjson it "$preview" '$it.files[] | .name + " from " + .source'
+revision=$(jq -n --argjson it "$preview" '$it.revision')
+curl -s -H "$ann" -X POST "$paper/submissions?revision=$revision" | jq -c '{number, main}'
+
+# Ed downloads the main file.
+curl -s -w '\n' -H "$ed" $paper/submissions/1/files/main.tex
 ```
+
+It prints the flat files, the new submission, and the main file with its new paths and no comment:
+
+```text
+main.tex from main.tex
+text.tex from one/text.tex
+text-2.tex from two/text.tex
+{"number":1,"main":"main.tex"}
+\input{text.tex} \input{text-2.tex} %
+```
+
+Each upload, removal or change of settings makes a new revision. With `?revision=N`, a freeze gets 409
+`paper_changed` if the paper is no longer at that revision. **A freeze takes `revision` only from its
+query.** It ignores one in its body, and then freezes the paper as it is now.
+
+Before you freeze a real paper, read "What an author could trip on" below.
+
+## Settings
+
+The defaults suit a paper whose main file is main.tex. To change them, give `settings` when you create
+the paper, or send `PATCH /papers/ID` a body such as `{"settings":{"main":"paper/knots.tex"}}`. A list is
+replaced whole, so to add one command, send the usual ones too. `GET /papers/ID` shows them.
+
+The last three settings choose the private passages, of which there are three kinds. Skipped text follows
+an `\iffalse`, an ending is what follows `\end{document}` or `\endinput`, and a note is an environment
+or a command that you list as private, such as `\todo{…}`.
+
+| Setting | Default | Meaning |
+|-|-|-|
+| `main` | `main.tex` | The main file's path |
+| `commands` | `input`, `include`, `includeonly`, `usepackage`, `RequirePackage`, `documentclass`, `LoadClass`, `bibliography`, `addbibresource`, `bibliographystyle`, `includegraphics`, `includepdf`, `lstinputlisting`, `verbatiminput` | The commands to follow |
+| `external` | none | Paths, exactly as written, to leave alone if the paper has no such file, such as `xy` or `#1`. It also excuses a folder in a `\graphicspath`, and what `\import`, `\IfFileExists` or `\PassOptionsToPackage` names |
+| `verbatim` | `verbatim`, `Verbatim`, `lstlisting`, `minted` | Environments in which `%` and `\` are just text. `alltt` needn't be listed, and has its own rule |
+| `cut_unprinted` | true | Whether skipped text and endings are cut |
+| `private_environments` | `comment` | Environments that are notes. Take `comment` out if your paper defines and prints its own |
+| `private_commands` | none | Commands that are notes, each with a `name` and 1 (the default) to 9 `arguments`, as in `[{"name":"todo"},{"name":"says","arguments":2}]` |
+
+Each entry in `commands` has these fields.
+
+| A command's field | Meaning |
+|-|-|
+| `name` | Its name, without the backslash |
+| `format` | `tex` files are stripped and followed, `bibtex` files are only stripped, and `raw` files are copied. A .tikz file that `\includegraphics` names is always `tex` |
+| `extensions` | Tried in order when the path has none of them, as in `[".pdf", ".png"]` |
+| `folders` | More folders to look in, from the paper's top. `\includegraphics` tries those in a `\graphicspath` first |
+| `takes_list` | The braces hold paths between commas |
+| `adds_extension` | TeX always adds the extension, so it's left off the rewritten path |
+| `may_be_installed` | A bare name that the paper doesn't have, in any folder or capitals, is left to the journal's TeX. The preview lists these in `left_alone` |
+
+## When a paper is blocked
+
+A paper that has `problems` can't be frozen. The preview lists them, and a freeze gets 409 with the same
+list. Each has a `kind`, a `file` and a `message`. Where they apply, it also has a `line`, the path as
+it was `written`, or the files in the `circle`.
+
+| Kind | What it means | What to do |
+|-|-|-|
+| `missing` | The paper has no main file, or no file that this path leads to. | Upload the file, or correct the path or the `main` setting. If the journal supplies the file, list its path in `external`. |
+| `circular` | Files include one another in a circle. | Remove one of the references between the files in `circle`. |
+| `unreadable` | The path can't be followed. A macro may make it, or it may belong to a command such as `\import`, `\IfFileExists` or `\PassOptionsToPackage`. | Write the path out in braces, with a command such as `\input`. Give a package its options where it's loaded. A path that needs no file can go in `external`. |
+| `ambiguous` | Two `\graphicspath` lists lead to different figures. | Write the figure's folder in its path. |
+| `not_text` | A figure, or a file in UTF-16, is read as TeX or as a bibliography. | Save the file as UTF-8, or name the figure with `\includegraphics`. |
+| `used_two_ways` | One copy can't serve two uses, as when a file is both input and printed, or is read both inside and outside `alltt`. | Upload a second copy under another name, and use one for each. If a file ends the `alltt` that it's read in, move that `\end{alltt}` out of it. |
+| `too_many_references` | The paper has over 20,000 references, or over 100 different `\graphicspath` lists. | Merge some of the files or the lists. |
+| `not_rewritable` | The file would be read differently with its new paths. | Look for odd TeX before a reference, such as a `\verb` that isn't closed. |
+| `unclear` | It can't be told what's private. A passage never ends, or an ending is inside a `{` that's never closed, or the paper defines its own `comment` environment. | Close the passage or the brace. If your `comment` is printed, take it out of `private_environments`. |
 
 ## Routes
 
@@ -45,7 +126,7 @@ no role in a paper gets 404, and someone with the wrong role gets 403.
 | `POST /papers` | signed in | Creates a paper from a `title` and optional `settings` |
 | `GET /papers` | signed in | Lists your papers. Takes `?limit=`, and `?from=` with the last page's `next` |
 | `GET /papers/ID` | any role | Shows the title, and to authors the settings |
-| `PATCH /papers/ID` | authors | Changes the `title` or `settings`. A list is replaced whole |
+| `PATCH /papers/ID` | authors | Changes the `title` or `settings` |
 | `GET /papers/ID/people` | authors | Lists who has which role |
 | `POST /papers/ID/people` | lead | Gives the member called `name` a `role`, `coauthor` or `editor` |
 | `DELETE /papers/ID/people/MEMBER_ID` | lead, or that member | Takes the role away |
@@ -58,93 +139,11 @@ no role in a paper gets 404, and someone with the wrong role gets 403.
 | `GET /papers/ID/submissions/N/files/NAME` | any role | Downloads one file |
 | `GET /healthz` | anyone | Says that the server is up |
 
-A problem has a `kind`, a `file` and a `message`, and either the `line` and the path as `written`, or
-the files in the `circle`, where those apply. The kinds are `missing`, `circular`, `unreadable` (as
-when a macro makes the path), `ambiguous` (when two `\graphicspath` lists lead to different figures),
-`not_text`, `used_two_ways`, `too_many_references`, `not_rewritable` and `unclear` (when it can't be
-told what's private, which has a `line` but no path). An ending is `unclear` if it's inside a `{` that
-its file never closes, and has more than comments after it.
-
-A passage has a `file`, a `kind`, a `line` and a `last_line`. Passages are cut from every gathered TeX
-file but .sty and .cls files and those read inside `alltt`, and nothing in them is followed. NOTES.md has
-the exact rules.
-
-| Kind | What goes | What's left |
-|-|-|-|
-| `skipped` | The text between `\iffalse` and its own `\else` or `\fi` | Those commands, and a `%` before each line end |
-| `ending` | The lines after `\end{document}` or `\endinput`, and the rest of an `\end{document}`'s line | Nothing |
-| `note` | A private environment, or a private command with its options and arguments | A `%` on each line. Among other text, it leaves `{}` where it ended. So does a command if the last text above runs straight into a comment, as `knot%` does, with no empty line after it |
-
-## A program's output
-
-A TeX file that's named inside `alltt`, as in `\begin{alltt}\input{runs/gp.txt}\end{alltt}`, is treated as
-text typed there. It keeps everything, and its references are followed. So does any TeX file that it
-names in turn. If the paper also reads such a file outside `alltt`, it's blocked as `used_two_ways`.
-
-## Names that the journal's TeX uses
-
-No file gets the submitted main file's name with `.pdf`, `.dvi`, `.ps`, `.aux`, `.log`, `.out`, `.toc`,
-`.bbl` or `.blg` for its extension, in any capitals. So beside main.tex, figures/main.pdf becomes
-main-2.pdf. The exception is a file that's already named so after the main file, in the main file's
-folder, such as a main.toc that you input. That gets a number only if it clashes.
-
-## The compiled reference list
-
-If a gathered TeX file refers to a bibliography, by any command whose format is `bibtex`, the main
-file's .bbl is submitted too. For paper/knots.tex that's paper/knots.bbl, and it's renamed whenever the
-main file is. A paper isn't blocked for having none, and no other .bbl is submitted unless a command
-names it.
-
-**The service doesn't run BibTeX or Biber, so it can't tell whether the .bbl is out of date.** Upload it
-again whenever your citations or your .bib files change.
-
-The .bbl is gathered like any TeX file, so it loses its comments and passages, and its references are
-followed. Biber's keeps its first two lines and its `\verb` fields, which biblatex needs. One that a
-`raw` command names is submitted whole.
-
-In any file whose name ends in .bbl, a `%` is no comment if two hexadecimal digits follow it, and then a
-`}` comes before any blank or line end. That keeps an address such as `\doi{10.1/a%3Cb}`, whichever
-command prints it. The rule has limits:
-- A comment that fits it, such as `%added}` or `%face{x} is wrong`, is submitted with the rest of its
-  line, and its commands are followed. Put a space after a comment's `%`.
-- An address that doesn't fit it is cut at its `%`: one that has a blank or a line end before its `}`,
-  as when BibTeX breaks it across lines, or that has no braces. Each `%` is judged alone, so
-  `\doi{a%20b%zz}` is cut at its second. The commands that are verbatim in any file keep theirs.
-- It doesn't hold inside a private passage, in a file that the .bbl inputs, or in one named .BBL.
-
-## Settings
-
-| Setting | Default | Meaning |
-|-|-|-|
-| `main` | `main.tex` | The main file's path |
-| `commands` | `input`, `include`, `includeonly`, `usepackage`, `RequirePackage`, `documentclass`, `LoadClass`, `bibliography`, `addbibresource`, `bibliographystyle`, `includegraphics`, `includepdf`, `lstinputlisting`, `verbatiminput` | The commands to follow |
-| `external` | none | Paths, exactly as written, to leave alone if the paper has no such file, such as `xy` or `#1`. It also excuses a folder in a `\graphicspath`, and what `\import`, `\IfFileExists` or `\PassOptionsToPackage` names |
-| `verbatim` | `verbatim`, `Verbatim`, `lstlisting`, `minted` | Environments in which `%` and `\` are just text. `alltt` needn't be listed, and has its own rule |
-| `cut_unprinted` | true | Whether skipped text and endings are cut |
-| `private_environments` | `comment` | Environments that are notes. Take `comment` out if your paper defines and prints its own |
-| `private_commands` | none | Commands that are notes, each with a `name` and 1 (the default) to 9 `arguments`, as in `[{"name":"todo"},{"name":"says","arguments":2}]` |
-
-A command is followed past its star and options, an overlay such as `<2->` that closes on its line, and
-an `\expandafter` before its options or braces. Only the path is rewritten.
-
-`\PassOptionsToPackage` and `\PassOptionsToClass` are `unreadable` if a name in their second braces has a
-folder and isn't in `external`, since the package loses that folder. Give the options where it's loaded.
-
-| A command's field | Meaning |
-|-|-|
-| `name` | Its name, without the backslash |
-| `format` | `tex` files are stripped and followed, `bibtex` files are only stripped, and `raw` files are copied. A .tikz file that `\includegraphics` names is always `tex` |
-| `extensions` | Tried in order when the path has none of them, as in `[".pdf", ".png"]` |
-| `folders` | More folders to look in, from the paper's top. `\includegraphics` tries those in a `\graphicspath` first |
-| `takes_list` | The braces hold paths between commas |
-| `adds_extension` | TeX always adds the extension, so it's left off the rewritten path |
-| `may_be_installed` | A bare name that the paper doesn't have, in any folder or capitals, is left to the journal's TeX. The preview lists these in `left_alone` |
-
 ## Limits
 
 A paper can have 2,000 files, 16 MiB of text, 20,000 references, 100 different `\graphicspath` lists,
 100 people and 100 submissions. A figure can be 100 MiB, and a paper's figures 1 GiB, counting those
-that only a submission still has. A member can lead 1,000 papers. NOTES.md has the finer rules.
+that only a submission still has. A member can lead 1,000 papers.
 
 A preview or a freeze is stopped after two minutes. The largest papers take a few seconds, unless
 they have both thousands of figures and many `\graphicspath` lists of thousands of folders each.
@@ -205,7 +204,7 @@ Text is taken for a private passage, and is cut, if it's:
 - after an `\iffalse` that TeX doesn't obey and `\let` doesn't assign, as in `\unless\iffalse` or
   `\ifx\ifdraft\iffalse`
 - after an `\endinput` or `\end{document}` that's only mentioned, as by `\string`, or that a macro may
-  skip, as in `\@ifundefined{x}\relax\endinput`. So it is after `\ifx\a\b\endinput\newif\ifz\fi`
+  skip, as in `\@ifundefined{x}\relax\endinput`, or that's in `\ifx\a\b\endinput\newif\ifz\fi`
 - what looks like a passage, in an environment or inline code that isn't known to be verbatim
 - in a `comment` environment that's printed, unless `\newtheorem` or `\newenvironment` defines it in one
   of your gathered files. A `\declaretheorem` isn't noticed
@@ -264,14 +263,89 @@ hides the one that the journal's xy package loads. Your a/data.csv becomes data.
   it frees nothing. After ten such rounds with 100 MiB, a figure over 24 MiB gets 403 `over_quota` for
   good. Freezing again costs nothing, so upload a figure only when it has changed.
 
+## The finer rules
+
+These are the ones that an author is likeliest to meet. NOTES.md has the rest, and the rules that must
+always hold.
+
+### Commands
+
+A command is followed past its star and options, an overlay such as `<2->` that closes on its line, and
+an `\expandafter` before its options or braces. Only the path is rewritten.
+
+`\PassOptionsToPackage` and `\PassOptionsToClass` are `unreadable` if a name in their second braces has a
+folder and isn't in `external`, since the package loses that folder. Give the options where it's loaded.
+
+### Private passages
+
+Passages are cut from every gathered TeX file but .sty and .cls files and those read inside `alltt`, and
+nothing in them is followed. The preview lists each with its `file`, `kind`, `line` and `last_line`.
+
+| Kind | What goes | What's left |
+|-|-|-|
+| `skipped` | The text between `\iffalse` and its own `\else` or `\fi` | Those commands, and a `%` before each line end |
+| `ending` | The lines after `\end{document}` or `\endinput`, and the rest of an `\end{document}`'s line | Nothing |
+| `note` | A private environment, or a private command with its options and arguments | A `%` on each line. Among other text, it leaves `{}` where it ended. So does a command if the last text above runs straight into a comment, as `knot%` does, with no empty line after it |
+
+### A program's output
+
+A TeX file that's named inside `alltt`, as in `\begin{alltt}\input{runs/gp.txt}\end{alltt}`, is treated as
+text typed there. It keeps everything, and its references are followed. So does any TeX file that it
+names in turn. If the paper also reads such a file outside `alltt`, it's blocked as `used_two_ways`.
+
+### Names that the journal's TeX uses
+
+No file gets the submitted main file's name with `.pdf`, `.dvi`, `.ps`, `.aux`, `.log`, `.out`, `.toc`,
+`.bbl` or `.blg` for its extension, in any capitals. So beside main.tex, figures/main.pdf becomes
+main-2.pdf. The exception is a file that's already named so after the main file, in the main file's
+folder, such as a main.toc that you input. That gets a number only if it clashes.
+
+### The compiled reference list
+
+If a gathered TeX file refers to a bibliography, by any command whose format is `bibtex`, the main
+file's .bbl is submitted too. For paper/knots.tex that's paper/knots.bbl, and it's renamed whenever the
+main file is. A paper isn't blocked for having none, and no other .bbl is submitted unless a command
+names it.
+
+**The service doesn't run BibTeX or Biber, so it can't tell whether the .bbl is out of date.** Upload it
+again whenever your citations or your .bib files change.
+
+The .bbl is gathered like any TeX file, so it loses its comments and passages, and its references are
+followed. Biber's keeps its first two lines and its `\verb` fields, which biblatex needs. One that a
+`raw` command names is submitted whole.
+
+In any file whose name ends in .bbl, a `%` is no comment if two hexadecimal digits follow it, and then a
+`}` comes before any blank or line end. That keeps an address such as `\doi{10.1/a%3Cb}`, whichever
+command prints it. The rule has limits:
+- A comment that fits it, such as `%added}` or `%face{x} is wrong`, is submitted with the rest of its
+  line, and its commands are followed. Put a space after a comment's `%`.
+- An address that doesn't fit it is cut at its `%`: one that has a blank or a line end before its `}`,
+  as when BibTeX breaks it across lines, or that has no braces. Each `%` is judged alone, so
+  `\doi{a%20b%zz}` is cut at its second. The commands that are verbatim in any file keep theirs.
+- It doesn't hold inside a private passage, in a file that the .bbl inputs, or in one named .BBL.
+
 ## What's proved, and what's only tested
 
-The proofs take the store, and the rest of Stet's libraries, to work as documented. Nothing is
-checked against a real TeX, BibTeX or Biber, so nothing here says that a submission compiles.
+A proved rule holds for every input, and `stet prove --thorough` checks those. A tested rule has held
+for written and generated cases, which `stet test --thorough --scripts` runs. In short, what the service
+does with the references and passages that it finds is proved, and finding them is only tested.
 
-**Proved: gathering.** These rules start from what was found in each file: its references, the file
-that each means, its lists of figure folders, and anything unreadable or unclear. Finding those is
-only tested.
+| Subject | What's proved | What's only tested |
+|-|-|-|
+| Files | A submission has exactly the files that the references lead to. A missing file or a circle blocks it. | Finding the references, and working out which file each means |
+| Names | No two files share a name, and each rewritten path fits its own file and no other. | Which files get a number, and which number |
+| Comments | Stripping follows the written rules exactly, and only cuts lines short after a `%`. | That those rules find every comment in a file that has verbatim text, or a `%` after a backslash |
+| Passages | What's left doesn't depend on what the passages say, and all other text stays. | Finding the passages |
+| Stored data | A frozen submission never changes, freezing leaves the originals alone, and only the lead author freezes. | That the routes send what's stored, and what happens in a crash |
+
+The rest of this section gives each rule exactly. The proofs take the store, and the rest of Stet's
+libraries, to work as documented. Nothing is checked against a real TeX, BibTeX or Biber, so nothing
+here says that a submission compiles.
+
+### Proved: gathering
+
+These rules start from what was found in each file: its references, the file that each means, its lists
+of figure folders, and anything unreadable or unclear. Finding those is only tested.
 - The submission has exactly the files that the main file leads to. A command names each of them,
   except the main file and its .bbl.
 - If a file refers to a bibliography and the paper has the main file's .bbl, that's submitted. It's
@@ -306,8 +380,9 @@ only tested.
   - it has too many references. That takes over 20,000 backslashes and commas in the paper's texts,
     and the exact count is only tested
 
-**Proved: cutting passages.** These start from the passages that were found. Finding them, and their
-line numbers, is only tested.
+### Proved: cutting passages
+
+These rules start from the passages that were found. Finding them, and their line numbers, is only tested.
 - Cutting leaves all the text outside them, and in their places only line ends, `%` and `{}`, as
   src/passages_spec.stet says. A file that has none is unchanged.
 - What's left doesn't depend on what they say, but only on where they are, their kinds and their line
@@ -315,7 +390,9 @@ line numbers, is only tested.
 - The passages that gathering hands to the preview are those that it cut, even if the paper is blocked,
   unless it has too many references.
 
-**Proved: stripping comments,** which starts from what cutting left
+### Proved: stripping comments
+
+Stripping starts from what cutting left.
 - It leaves exactly what src/tex_spec.stet and src/bibtex_spec.stet say. Those restate the rules in
   NOTES.md about escapes, verbatim text and values, and the one above about addresses, and so share any
   mistake in those rules. The known cases where a comment is kept or printed text is cut are above, and
@@ -326,7 +403,8 @@ line numbers, is only tested.
   that fits the rule for addresses. That doesn't cover a `%` straight after a backslash, even in
   `\\% a comment`. There, and in all other files, it's only tested that the rules find every comment.
 
-**Proved: stored data**
+### Proved: stored data
+
 - Gathering is given the paper's stored settings and files. Saving its answer stores each gathered
   file, with its gathered text or else its original's contents, and no other file. The function that
   reads a file for a download returns what's stored under that name.
@@ -340,15 +418,17 @@ line numbers, is only tested.
 - Adding or replacing an original changes no answer or refusal that an editor gets from the reads
   that are listed in src/privacy.stet. That leaves out timing, and a later freeze.
 
-**Checked as it runs**
+### Checked as it runs
+
 - On each preview and freeze, the flat folder is read back with the same scanner and lookup, and a
   paper that reads differently is blocked.
 - A freeze saves only what was gathered from that paper's current revision.
 - A new submission has its main file and each text. Each of its files has an original, and each
   figure is that original.
-- The limits on the numbers of papers, people, files and submissions.
+- Each change keeps within the limits on the numbers of papers, people, files and submissions.
 
-**Only tested**
+### Only tested
+
 - Finding references, working out which file each means, and that a sound paper isn't blocked.
   Generated papers that use every usual command are compared, byte for byte, with a model that has
   its own lookup. Generated documents and bibliographies test stripping in the same way.
